@@ -1,0 +1,44 @@
+// Three machines that the tests share.
+import ./machine { Machine, natural_alignments }
+
+// An 8-bit machine that aligns nothing.
+pub fn wren() -> Machine {
+  Machine {
+    name: "wren",
+    order: :little,
+    char_sign: :unsigned,
+    short: 2,
+    int: 2,
+    long: 4,
+    long_long: 8,
+    pointer: 2,
+    alignments: natural_alignments(1),
+    record_alignment: 1,
+  }
+}
+
+// A big-endian machine that keeps words at even addresses.
+pub fn heron() -> Machine {
+  Machine {
+    ..wren(),
+    name: "heron",
+    order: :big,
+    char_sign: :signed,
+    pointer: 4,
+    alignments: natural_alignments(2),
+  }
+}
+
+// A 64-bit machine that aligns each number to its size.
+pub fn crane() -> Machine {
+  Machine {
+    ..wren(),
+    name: "crane",
+    int: 4,
+    long: 8,
+    pointer: 8,
+    alignments: natural_alignments(8),
+  }
+}
+
+pub fn birds() -> List<Machine> { [wren(), heron(), crane()] }

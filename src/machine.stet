@@ -1,0 +1,48 @@
+// One machine's rules for storing numbers and records.
+import ./numbers { Format, Number, Rank, Sign, Width }
+
+pub type Alignment = Int where it == 1 or it == 2 or it == 4 or it == 8 or it == 16
+
+pub type ByteOrder = little | big
+
+pub data Machine {
+  name: Text,
+  order: ByteOrder,
+  char_sign: Sign,
+  short: Width,
+  int: Width,
+  long: Width,
+  long_long: Width,
+  pointer: Width,
+  alignments: [Alignment; 8],   // These are for numbers of 1 to 8 bytes.
+  record_alignment: Alignment,  // No record is aligned to less than this.
+}
+
+pub fn Machine.width_of(self, rank: Rank) -> Width {
+  match rank {
+    :short => @short
+    :int => @int
+    :long => @long
+    :long_long => @long_long
+  }
+}
+
+pub fn Machine.format(self, number: Number) -> Format {
+  match number {
+    :plain_char => Format { encoding: :integer(@char_sign), width: 1 }
+    :ordinary(sign, rank) => Format { encoding: :integer(sign), width: @width_of(rank) }
+    :fixed(sign, fixed) => Format { encoding: :integer(sign), width: fixed.width }
+    :float => Format { encoding: :ieee, width: 4 }
+    :double => Format { encoding: :ieee, width: 8 }
+  }
+}
+
+// A single byte can go anywhere, which is what lets an array of bytes serve as padding.
+pub fn Machine.alignment(self, width: Width) -> Alignment {
+  if width == 1 { 1 } else { @alignments[width - 1] }
+}
+
+// Aligns each width to the largest power of two that divides it, but to no more than `limit`.
+pub fn natural_alignments(limit: Alignment) -> [Alignment; 8] {
+  [1, min(2, limit), 1, min(4, limit), 1, min(2, limit), 1, min(8, limit)]
+}

@@ -1,0 +1,42 @@
+// The number types that a declaration can name, and the ways that a machine can store one.
+
+// A number's size in bytes. The widest fixed-width integer in C has 8.
+pub type Width = Int where 1 <= it <= 8
+
+pub type Sign = signed | unsigned
+
+// The ordinary integers, whose sizes each machine chooses.
+pub table Rank | spelling: Str {
+  short        | "short"
+  int          | "int"
+  long         | "long"
+  long_long    | "long long"
+}
+
+pub table FixedWidth | width: Width {
+  bits8              | 1
+  bits16             | 2
+  bits32             | 4
+  bits64             | 8
+}
+
+// `signed char` and `unsigned char` are fixed at 8 bits. Only plain char's sign is up to a machine.
+pub type Number = plain_char | ordinary(Sign, Rank) | fixed(Sign, FixedWidth) | float | double
+
+// Integers are two's complement, and floats are IEEE 754.
+pub type Encoding = integer(Sign) | ieee
+
+// How one machine stores a Number, apart from the order of its bytes.
+pub data Format { encoding: Encoding, width: Width }
+
+pub fn Number.spelling(self) -> Text {
+  match self {
+    :plain_char => "char"
+    :ordinary(:signed, rank) => rank.spelling
+    :ordinary(:unsigned, rank) => "unsigned {rank.spelling}"
+    :fixed(:signed, fixed) => "int{8 * fixed.width}_t"
+    :fixed(:unsigned, fixed) => "uint{8 * fixed.width}_t"
+    :float => "float"
+    :double => "double"
+  }
+}

@@ -1,0 +1,51 @@
+// Chooses one type for a number, which every machine stores in the same way.
+import ./machine { Machine }
+import ./numbers { FixedWidth, Format, Number, Width }
+
+// Plain char stays as it is if the machines agree on its sign, since it's usually text.
+pub fn common_type(number: Number, machines: [Machine]) -> Number {
+  claim every a in machines {
+    every b in machines { a.format(result) == b.format(result) }
+  }
+
+  // Whatever the old type could hold on any machine, the new one can hold on every machine.
+  claim every from in machines {
+    every to in machines { holds_all(to.format(result), from.format(number)) }
+  }
+
+  match number {
+    :plain_char => if has_mixed_char_signs(machines) { :fixed(:signed, :bits16) } else { number }
+    :ordinary(sign, rank) => {
+      var widest: Width = 1
+      for machine in machines { widest = max(widest, machine.width_of(rank)) }
+      :fixed(sign, narrowest_fixed(widest))
+    }
+    :fixed(_, _) | :float | :double => number
+  }
+}
+
+fn has_mixed_char_signs(machines: [Machine]) -> Bool {
+  machines.any(machine => machine.char_sign is :signed)
+    and machines.any(machine => machine.char_sign is :unsigned)
+}
+
+table narrowest_fixed(width: Width) -> FixedWidth {
+  1     => :bits8
+  2     => :bits16
+  3..=4 => :bits32
+  else  => :bits64
+}
+
+// Whether every value of `narrow` is also a value of `wide`.
+pub spec fn holds_all(wide: Format, narrow: Format) -> Bool {
+  if wide.encoding is :ieee or narrow.encoding is :ieee { return wide == narrow }
+  lowest(wide) <= lowest(narrow) and highest(narrow) <= highest(wide)
+}
+
+spec fn lowest(format: Format) -> Int {
+  if format.encoding is :integer(:signed) { -value_count(format.width) / 2 } else { 0 }
+}
+
+spec fn highest(format: Format) -> Int { lowest(format) + value_count(format.width) - 1 }
+
+spec fn value_count(width: Int) -> Int { 1 << (8 * width) }
