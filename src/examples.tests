@@ -1,5 +1,7 @@
-// Three machines that the tests share.
+// Machines and fields that the tests share.
 import ./machine { Machine, natural_alignments }
+import ./numbers { Number }
+import ./records { Count, Field }
 
 // An 8-bit machine that aligns nothing.
 pub fn wren() -> Machine {
@@ -42,3 +44,18 @@ pub fn crane() -> Machine {
 }
 
 pub fn birds() -> List<Machine> { [wren(), heron(), crane()] }
+
+pub fn number_field(name: Str, number: Number, count: Count = 1) -> Field {
+  dimensions: List<Count> = if count == 1 { [] } else { [count] }
+  Field { name, kind: :number(number), spelling: number.spelling(), dimensions, count }
+}
+
+pub fn record_field(name: Str, record: Str) -> Field {
+  Field { name, kind: :record(record), spelling: "struct {record}" }
+}
+
+pub fn byte_field(name: Str, count: Count = 1) -> Field {
+  number_field(name, :fixed(:unsigned, :bits8), count)
+}
+
+pub fn long_field(name: Str) -> Field { number_field(name, :ordinary(:signed, :long)) }
