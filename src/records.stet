@@ -11,7 +11,8 @@ pub data Field {
   spelling: Text,         // The type as it's written, without its qualifiers.
   qualifiers: Text = "",  // Such as "const ".
   dimensions: List<Count> = [],
-  count: Count = 1,  // The product of the dimensions.
+  count: Count = 1,          // The product of the dimensions.
+  is_padding: Bool = false,  // True only for padding that a repair has just inserted.
 }
 
 pub data Record { name: Text, fields: List<Field> }

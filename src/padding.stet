@@ -1,0 +1,138 @@
+// Inserts bytes of padding wherever any machine would, so that no machine has to.
+import ./layout { Target, to_size }
+import ./machine { Alignment }
+import ./records { Count, Field, Kind }
+
+// Lays the fields out as a machine with everyone's strictest alignments would. Alignments are
+// powers of two, so an offset that suits the strictest machine suits the others too.
+pub fn pad(fields: [Field], targets: [Target]) -> List<Field> {
+  require targets.size > 0
+  proved require have_common_sizes(fields, targets)
+
+  claim if succeeds {
+    every target in targets { is_packed(target, result) }
+  }
+
+  claim if succeeds { have_common_sizes(result, targets) }
+
+  // The padding is all that changes.
+  claim if succeeds { without_padding(result) == without_padding(fields) }
+
+  var names = PaddingNames { taken: Set.of(fields.map(field => field.name)) }
+  var packer = Packer {
+    targets,
+    fields: [],
+    end: 0,
+    alignment: strictest_record_alignment(targets),
+  }
+
+  for at, field in fields {
+    invariant identical(packer.targets, targets)
+    invariant without_padding(packer.fields) == without_padding(fields[..at])
+
+    packer.pad_to(strictest_alignment(field.kind, targets), edit names)
+    packer.push(field)
+  }
+
+  packer.pad_to(packer.alignment, edit names)
+  packer.fields
+}
+
+// The start of a record, in which no machine has had to leave a gap.
+type Packer { targets: [Target], fields: List<Field>, end: Size, alignment: Alignment }
+  claim @targets.size > 0 and have_common_sizes(@fields, @targets)
+  claim every target in @targets {
+    has_no_gaps(target, @fields)
+      and target.end(@fields) == @end
+      and target.record_alignment(@fields) <= @alignment
+  }
+
+fn Packer.pad_to(edit self, alignment: Alignment, edit names: PaddingNames) {
+  claim identical(@targets, old @targets)
+  claim if succeeds { @alignment == max(old @alignment, alignment) }
+  claim if succeeds {
+    every smaller: Alignment { smaller > alignment or @end % smaller == 0 }
+  }
+
+  claim if succeeds { without_padding(@fields) == without_padding(old @fields) }
+
+  @alignment = max(@alignment, alignment)
+  offset = to_size(@end.round_up(alignment))
+  if offset > @end { @push(padding(names.next(), offset - @end)) }
+}
+
+fn Packer.push(edit self, field: Field) {
+  proved require has_common_size(field.kind, @targets)
+  proved require every target in @targets {
+    @end % target.item_alignment(field.kind) == 0
+      and target.item_alignment(field.kind) <= @alignment
+  }
+
+  claim identical(@targets, old @targets) and @alignment == old @alignment
+  claim if succeeds { @fields == old @fields + [field] }
+  claim if succeeds { @end == old @end + @targets[0].field_size(field) }
+
+  @end = to_size(@end + i128(@targets[0].shape(field.kind).size) * field.count)
+  @fields.push(field)
+}
+
+fn strictest_record_alignment(targets: [Target]) -> Alignment {
+  claim every target in targets { target.machine.record_alignment <= result }
+
+  var strictest: Alignment = 1
+  for target in targets { strictest = max(strictest, target.machine.record_alignment) }
+  strictest
+}
+
+fn strictest_alignment(kind: Kind, targets: [Target]) -> Alignment {
+  claim every target in targets { target.item_alignment(kind) <= result }
+
+  var strictest: Alignment = 1
+  for target in targets { strictest = max(strictest, target.shape(kind).alignment) }
+  strictest
+}
+
+fn padding(take name: Text, count: Count) -> Field {
+  Field {
+    name,
+    kind: :number(:fixed(:unsigned, :bits8)),
+    spelling: "uint8_t",
+    dimensions: [count],
+    count,
+    is_padding: true,
+  }
+}
+
+// Hands out _pad0, _pad1 and so on, apart from those that the record already uses.
+type PaddingNames { taken: Set<Text>, number: Int = 0 }
+
+fn PaddingNames.next(edit self) -> Text {
+  loop {
+    name = "_pad{@number}"
+    @number += 1
+    if not @taken.has(name) { return name }
+  }
+}
+
+pub spec fn have_common_sizes(fields: [Field], targets: [Target]) -> Bool {
+  every field in fields { has_common_size(field.kind, targets) }
+}
+
+pub spec fn has_common_size(kind: Kind, targets: [Target]) -> Bool {
+  every target in targets { target.item_size(kind) == targets[0].item_size(kind) }
+}
+
+pub spec fn without_padding(fields: [Field]) -> [Field] {
+  fields.filter(field => not field.is_padding)
+}
+
+// Whether the machine adds no padding of its own, either between the fields or after them.
+pub spec fn is_packed(target: Target, fields: [Field]) -> Bool {
+  has_no_gaps(target, fields) and target.end(fields) % target.record_alignment(fields) == 0
+}
+
+pub spec fn has_no_gaps(target: Target, fields: [Field]) -> Bool {
+  last = fields.last() else return true
+  before = fields[..fields.size - 1]
+  has_no_gaps(target, before) and target.end(before) % target.item_alignment(last.kind) == 0
+}
