@@ -18,11 +18,7 @@ pub data TooLarge {}
 
 pub fn to_size(bytes: i128) -> Size { Size.of(bytes) else fail TooLarge {} }
 
-pub fn Layout.agrees_with(self, other: Layout) -> Bool {
-  @size == other.size and @slots == other.slots
-}
-
-pub fn Target.layout_of(self, record: Str) -> read Layout {
+fn Target.layout_of(self, record: Str) -> read Layout {
   @layouts.get(record) else panic("an inner record is laid out before those that contain it")
 }
 
@@ -108,5 +104,36 @@ pub spec fn Target.item_alignment(self, kind: Kind) -> Alignment {
     :number(number) => @machine.alignment(@machine.format(number).width)
     :address => @machine.alignment(@machine.pointer)
     :record(name) => @layouts.get(name)?.alignment else 1
+  }
+}
+
+// A layout depends only on the sizes and alignments of the record's own fields.
+pub proof fn same_shapes_same_layout(
+  fields: [Field],
+  a: Target,
+  on_a: Layout,
+  b: Target,
+  on_b: Layout,
+) {
+  require a.is_layout_of(on_a, fields), b.is_layout_of(on_b, fields), have_same_shapes(fields, a, b)
+  claim on_a == on_b
+
+  same_shapes_same_end(fields, a, b)
+  prove every i in 0..fields.size { on_a.slots[i] == on_b.slots[i] } by {
+    same_shapes_same_end(fields[..i], a, b)
+  }
+}
+
+proof fn same_shapes_same_end(fields: [Field], a: Target, b: Target) {
+  require have_same_shapes(fields, a, b)
+  claim a.end(fields) == b.end(fields) and a.record_alignment(fields) == b.record_alignment(fields)
+
+  if fields.size > 0 { same_shapes_same_end(fields[..fields.size - 1], a, b) }
+}
+
+pub spec fn have_same_shapes(fields: [Field], a: Target, b: Target) -> Bool {
+  a.machine.record_alignment == b.machine.record_alignment and every field in fields {
+    a.item_size(field.kind) == b.item_size(field.kind)
+      and a.item_alignment(field.kind) == b.item_alignment(field.kind)
   }
 }

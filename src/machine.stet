@@ -42,6 +42,9 @@ pub fn Machine.alignment(self, width: Width) -> Alignment {
   if width == 1 { 1 } else { @alignments[width - 1] }
 }
 
+// A record's size has to fit in one of the machine's addresses.
+pub fn Machine.can_address(self, size: Size) -> Bool { i128(size) < i128(1) << (8 * @pointer) }
+
 // Aligns each width to the largest power of two that divides it, but to no more than `limit`.
 pub fn natural_alignments(limit: Alignment) -> [Alignment; 8] {
   [1, min(2, limit), 1, min(4, limit), 1, min(2, limit), 1, min(8, limit)]

@@ -1,5 +1,5 @@
 // Inserts bytes of padding wherever any machine would, so that no machine has to.
-import ./layout { Target, to_size }
+import ./layout { Layout, Target, to_size }
 import ./machine { Alignment }
 import ./records { Count, Field, Kind }
 
@@ -135,4 +135,35 @@ pub spec fn has_no_gaps(target: Target, fields: [Field]) -> Bool {
   last = fields.last() else return true
   before = fields[..fields.size - 1]
   has_no_gaps(target, before) and target.end(before) % target.item_alignment(last.kind) == 0
+}
+
+// Two machines that add no padding, and agree on each field's size, agree on every offset.
+pub proof fn packed_layouts_agree(
+  fields: [Field],
+  a: Target,
+  on_a: Layout,
+  b: Target,
+  on_b: Layout,
+) {
+  require is_packed(a, fields), is_packed(b, fields)
+  require a.is_layout_of(on_a, fields), b.is_layout_of(on_b, fields)
+  require every field in fields { a.item_size(field.kind) == b.item_size(field.kind) }
+  claim on_a.size == on_b.size and on_a.slots == on_b.slots
+
+  ends_agree(fields, a, b, fields.size)
+  prove every i in 0..fields.size { on_a.slots[i] == on_b.slots[i] } by {
+    ends_agree(fields, a, b, i)
+    ends_agree(fields, a, b, i + 1)
+  }
+}
+
+proof fn ends_agree(fields: [Field], a: Target, b: Target, count: Int) {
+  require has_no_gaps(a, fields), has_no_gaps(b, fields), 0 <= count <= fields.size
+  require every field in fields { a.item_size(field.kind) == b.item_size(field.kind) }
+  claim has_no_gaps(a, fields[..count]) and has_no_gaps(b, fields[..count])
+  claim a.end(fields[..count]) == b.end(fields[..count])
+
+  if fields.size > 0 {
+    ends_agree(fields[..fields.size - 1], a, b, min(count, fields.size - 1))
+  }
 }

@@ -1,0 +1,198 @@
+// Decides what becomes of each record, inner records first.
+import ./agreement { Disagreement }
+import ./layout { Layout, TooLarge, same_shapes_same_layout }
+import ./machine { Machine }
+import ./padding { is_packed, pad, packed_layouts_agree, without_padding }
+import ./records { Field, Kind, Record }
+import ./shelf { Shelf }
+import ./widths { common_type, holds_all }
+
+pub type Verdict =
+  | kept  // It needs no change, at least once its inner records are repaired.
+  | repaired
+  | unportable(List<Size>)  // These fields are raw addresses, or unportable records.
+  | outgrows(Text)          // A common layout would be too large for this machine to address.
+
+pub data Outcome {
+  record: Record,               // As it was declared.
+  declared: List<Layout>,       // Its layout on each machine, before any record was repaired.
+  disagreement: Disagreement?,  // The first one in those layouts.
+  revision: Revision,
+}
+
+// The fields are the declared ones unless the verdict is `repaired`.
+pub data Revision { verdict: Verdict, fields: List<Field>, layouts: List<Layout> }
+
+pub fn Verdict.is_portable(self) -> Bool { self is :kept | :repaired }
+
+pub data Uncountable { record: Text }
+
+// Each record has to come after those that it contains.
+pub fn repair_all(records: [Record], machines: [Machine]) -> List<Outcome> {
+  require machines.size > 0
+
+  claim if succeeds { result.size == records.size }
+  claim if succeeds {
+    every i in 0..records.size { is_outcome_of(result[i], records[i], machines) }
+  }
+
+  var declared = Shelf.new(machines), revised = Shelf.new(machines), outcomes = List<Outcome>()
+  for at, record in records {
+    invariant identical(declared.machines, machines) and identical(revised.machines, machines)
+    invariant revised.keeps_undisputed(declared)
+    invariant outcomes.size == at
+    invariant every i in 0..at { is_outcome_of(outcomes[i], records[i], machines) }
+
+    outcome = examine(record, declared, revised) catch TooLarge {} {
+      fail Uncountable { record: record.name }
+    }
+
+    declared.add(record.name, outcome.declared, outcome.disagreement is none)
+    revised.add(record.name, outcome.revision.layouts, outcome.revision.verdict.is_portable())
+    outcomes.push(outcome)
+  }
+
+  outcomes
+}
+
+fn examine(record: Record, declared: Shelf, revised: Shelf) -> Outcome {
+  proved require revised.keeps_undisputed(declared)
+  claim if succeeds { is_outcome_of(result, record, revised.machines) }
+
+  before = declared.lay_out(record.fields)
+  disagreement = declared.compare(record.fields, before).first_disagreement()
+  current = revised.lay_out(record.fields)
+
+  // If the machines agree on a record, they agree on all that it contains, so none of that changed.
+  prove if disagreement is none {
+    every field in record.fields {
+      field.kind is not :record(name) or not declared.disputed.has(name)
+    }
+  }
+
+  prove every i in 0..before.size {
+    if disagreement is none { current[i] == before[i] }
+  } by {
+    same_shapes_same_layout(
+      record.fields,
+      revised.targets[i],
+      current[i],
+      declared.targets[i],
+      before[i],
+    )
+  }
+
+  Outcome {
+    record,
+    declared: before,
+    disagreement,
+    revision: revise(record.fields, current, revised),
+  }
+}
+
+// `layouts` are those of the fields as they stand, now that their inner records are repaired.
+fn revise(fields: [Field], layouts: [Layout], shelf: Shelf) -> Revision {
+  require fields.all(field => not field.is_padding)
+  proved require shelf.are_layouts_of(layouts, fields)
+
+  claim if succeeds { is_revision_of(result, fields, shelf.machines) }
+  claim if succeeds { shelf.are_layouts_of(result.layouts, result.fields) }
+  claim if succeeds {
+    (result.verdict is :unportable(_)) == any field in fields { not shelf.is_settled(field.kind) }
+  }
+
+  claim if succeeds and result.verdict is :repaired { not shelf.compare(fields, layouts).agrees() }
+  claim if succeeds and result.verdict is not :repaired { result.layouts == layouts }
+
+  unchanged = Revision { verdict: :kept, fields, layouts }
+  obstacles = shelf.obstacles(fields)
+  if not obstacles.is_empty() {
+    return Revision { ..unchanged, verdict: :unportable(obstacles) }
+  }
+
+  agrees = shelf.compare(fields, layouts).first_disagreement() is none
+  revision = if agrees { unchanged } else { rewrite(fields, shelf) }
+  size = revision.layouts[0].size
+  if shelf.machines.first_where(machine => not machine.can_address(size)) is some(machine) {
+    return Revision { ..unchanged, verdict: :outgrows(machine.name) }
+  }
+
+  revision
+}
+
+fn rewrite(fields: [Field], shelf: Shelf) -> Revision {
+  proved require every field in fields { shelf.is_settled(field.kind) and not field.is_padding }
+
+  claim if succeeds { result.verdict is :repaired and all_agree(result.layouts) }
+  claim if succeeds { shelf.are_layouts_of(result.layouts, result.fields) }
+  claim if succeeds {
+    loses_nothing(without_padding(result.fields), fields, shelf.machines)
+  }
+
+  claim if succeeds {
+    every target in shelf.targets { is_packed(target, result.fields) }
+  }
+
+  widened = fields.map(field => widen(field, shelf.machines))
+  padded = pad(widened, shelf.targets)
+  layouts = shelf.lay_out(padded)
+  prove without_padding(widened) == widened
+  prove every i in 0..layouts.size {
+    layouts[i].size == layouts[0].size and layouts[i].slots == layouts[0].slots
+  } by {
+    packed_layouts_agree(padded, shelf.targets[i], layouts[i], shelf.targets[0], layouts[0])
+  }
+
+  Revision { verdict: :repaired, fields: padded, layouts }
+}
+
+fn widen(field: Field, machines: [Machine]) -> Field {
+  :number(number) = field.kind else return field
+  common = common_type(number, machines)
+  Field { ..field, kind: :number(common), spelling: common.spelling() }
+}
+
+spec fn is_outcome_of(outcome: Outcome, record: Record, machines: [Machine]) -> Bool {
+  outcome.record == record
+    and is_revision_of(outcome.revision, record.fields, machines)
+    and (outcome.disagreement is not none or is_unchanged(outcome))
+}
+
+spec fn is_unchanged(outcome: Outcome) -> Bool {
+  all_agree(outcome.declared)
+    and outcome.revision.fields == outcome.record.fields
+    and outcome.revision.layouts == outcome.declared
+}
+
+spec fn is_revision_of(revision: Revision, fields: [Field], machines: [Machine]) -> Bool {
+  if revision.layouts.size != machines.size { return false }
+  if revision.verdict is not :repaired and revision.fields != fields { return false }
+  if not revision.verdict.is_portable() { return true }
+  all_agree(revision.layouts)
+    and loses_nothing(without_padding(revision.fields), fields, machines)
+    and every field in fields { field.kind is not :address }
+}
+
+spec fn all_agree(layouts: [Layout]) -> Bool {
+  every a in layouts {
+    every b in layouts { a.size == b.size and a.slots == b.slots }
+  }
+}
+
+// Whether the fields are the same ones in the same order, and each can still hold all its values.
+spec fn loses_nothing(after: [Field], before: [Field], machines: [Machine]) -> Bool {
+  after.size == before.size and every i in 0..before.size {
+    after[i].name == before[i].name
+      and after[i].dimensions == before[i].dimensions
+      and after[i].count == before[i].count
+      and keeps_values(after[i].kind, before[i].kind, machines)
+  }
+}
+
+spec fn keeps_values(after: Kind, before: Kind, machines: [Machine]) -> Bool {
+  :number(old_number) = before else return after == before
+  :number(new_number) = after else return false
+  every from in machines {
+    every to in machines { holds_all(to.format(new_number), from.format(old_number)) }
+  }
+}

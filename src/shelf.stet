@@ -1,0 +1,97 @@
+// The records that have been laid out so far, on all the machines at once.
+import ./agreement { Comparison }
+import ./layout { Layout, Target }
+import ./machine { Machine }
+import ./records { Field, Kind }
+
+pub type Shelf {
+  pub readonly machines: [Machine],
+  pub readonly targets: List<Target>,
+  pub readonly disputed: Set<Text>,  // The records that have no common layout.
+}
+  claim @machines.size > 0 and @targets.size == @machines.size
+  claim every i in 0..@machines.size { @targets[i].machine == @machines[i] }
+  claim every name: Text {
+    @disputed.has(name) or every target in @targets {
+      target.layouts.get(name)?.size == @targets[0].layouts.get(name)?.size
+    }
+  }
+
+pub fn Shelf.new(machines: [Machine]) -> Shelf {
+  require machines.size > 0
+  claim identical(result.machines, machines)
+  claim every target in result.targets { target.layouts.is_empty() }
+
+  Shelf { machines, targets: machines.map(machine => Target { machine }), disputed: Set() }
+}
+
+pub fn Shelf.lay_out(self, fields: [Field]) -> List<Layout> {
+  claim if succeeds { @are_layouts_of(result, fields) }
+
+  var layouts = List<Layout>()
+  for at, target in @targets {
+    invariant layouts.size == at
+    invariant every i in 0..at { @targets[i].is_layout_of(layouts[i], fields) }
+
+    layouts.push(target.lay_out(fields))
+  }
+
+  layouts
+}
+
+pub fn Shelf.compare(self, fields: [Field], layouts: [Layout]) -> Comparison {
+  Comparison { fields, machines: @machines, layouts, disputed: @disputed }
+}
+
+pub fn Shelf.add(edit self, name: Str, layouts: [Layout], is_common: Bool) {
+  require layouts.size == @targets.size
+  proved require not is_common or every layout in layouts { layout.size == layouts[0].size }
+  claim identical(@machines, old @machines)
+  claim every other: Text {
+    @disputed.has(other) == ((old @disputed).has(other) or (other == name and not is_common))
+  }
+
+  claim every i in 0..@targets.size {
+    every other: Text {
+      @targets[i].layouts.get(other)
+        == if other == name { some(layouts[i]) } else { (old @targets)[i].layouts.get(other) }
+    }
+  }
+
+  if not is_common { @disputed.add(name) }
+  for i, edit target in @targets { target.layouts[name] = layouts[i] }
+}
+
+// Returns the positions of the fields that no choice of widths or padding could make portable.
+pub fn Shelf.obstacles(self, fields: [Field]) -> List<Size> {
+  claim result.is_empty() == every field in fields { @is_settled(field.kind) }
+
+  var found = List<Size>()
+  for index, field in fields {
+    if not @is_settled(field.kind) { found.push(index) }
+  }
+
+  found
+}
+
+pub fn Shelf.is_settled(self, kind: Kind) -> Bool {
+  match kind {
+    :number(_) => true
+    :address => false
+    :record(name) => not @disputed.has(name)
+  }
+}
+
+pub spec fn Shelf.are_layouts_of(self, layouts: [Layout], fields: [Field]) -> Bool {
+  layouts.size == @targets.size
+    and every i in 0..layouts.size { @targets[i].is_layout_of(layouts[i], fields) }
+}
+
+// Whether each record that the machines agree on in `other` has the same layouts here.
+pub spec fn Shelf.keeps_undisputed(self, other: Shelf) -> Bool {
+  @machines == other.machines and every name: Text {
+    other.disputed.has(name) or every i in 0..@targets.size {
+      @targets[i].layouts.get(name) == other.targets[i].layouts.get(name)
+    }
+  }
+}
