@@ -1,0 +1,45 @@
+import ./examples { heron }
+import ./tokens { Problem, Source }
+
+const heron_rules = "order big; char signed; int 2; long 4; pointer 4; align 2;"
+
+fn parse(rules: Str) -> Machine {
+  source = Source { name: "in", text: "heron \{\n{rules}\n}" }
+  var tokens = Tokens.new(source)
+  read_machine(edit tokens)
+}
+
+fn problem(rules: Str) -> Text {
+  _ = parse(rules) catch Problem { message } { return message }
+  "no problem"
+}
+
+test "six rules are enough" { expect parse(heron_rules) == heron() }
+
+test "the optional rules can come in any order, among comments" {
+  extras = "align 8 for 8; /* a */ long long 0x6; // b\n record align 010; short 1;"
+  expect parse("{extras} {heron_rules}") == Machine {
+    ..heron(),
+    short: 1,
+    long_long: 6,
+    alignments: [1, 2, 1, 2, 1, 2, 1, 8],
+    record_alignment: 8,
+  }
+}
+
+test "no required rule is guessed" {
+  rule = each("order big;", "char signed;", "int 2;", "long 4;", "pointer 4;", "align 2;")
+  expect problem(heron_rules.replace(rule, ""))
+    == "in:1:1: machine heron needs a rule for '{rule.cut(' ').0}'"
+}
+
+test "a mistake is reported with its place" {
+  expect problem("int 9;") == "in:2:5: expected a size from 1 to 8 bytes, but found '9'"
+  expect problem("int 0;") == "in:2:5: expected a size from 1 to 8 bytes, but found '0'"
+  expect problem("align 3;") == "in:2:7: expected an alignment of 1, 2, 4, 8 or 16, but found '3'"
+  expect problem("align 2 for 3;") == "in:2:7: an array of 3-byte numbers can't align each to 2"
+  expect problem("int 2; int 2;") == "in:2:8: 'int' is given twice"
+  expect problem("order é;") == "in:2:7: expected 'little' or 'big', but found 'é'"
+  expect problem("int 2") == "in:3:1: expected ';', but found '}'"
+  expect problem("int 2; /* and") == "in:2:8: this comment never ends"
+}
