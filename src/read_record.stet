@@ -1,0 +1,189 @@
+// Reads a C struct whose fields are numbers, other structs, pointers, or arrays of those.
+import ./numbers { FixedWidth, Number, Rank, Sign }
+import ./records { Count, Field, Kind, Record }
+import ./tokens { Tokens }
+
+// Reads all that follows the word `struct`, apart from the final semicolon.
+pub fn read_record(edit tokens: Tokens) -> Record {
+  start = tokens.offset
+  name = read_name(edit tokens, "the struct's name")
+  tokens.demand("\{")
+  var fields = List<Field>(), names = Set<Text>()
+  while not tokens.eat("}") {
+    base = read_base(edit tokens)
+    loop {
+      field_start = tokens.offset
+      field = read_field(edit tokens, base)
+      if names.has(field.name) {
+        fail tokens.problem_at(field_start, "struct {name} has two fields named {field.name}")
+      }
+
+      names.add(field.name)
+      fields.push(field)
+      if not tokens.eat(",") { break }
+    }
+
+    if tokens.next == ":" {
+      fail tokens.problem_at(tokens.offset, "bit-fields aren't supported")
+    }
+
+    tokens.demand(";")
+  }
+
+  if fields.is_empty() { fail tokens.problem_at(start, "struct {name} has no fields") }
+  Record { name, fields }
+}
+
+// The type that begins a declaration. One with no kind, such as void, can only be pointed to.
+data Base { kind: Kind?, spelling: Text, qualifiers: Text, offset: Size }
+
+fn read_base(edit tokens: Tokens) -> Base {
+  var qualifiers = read_qualifiers(edit tokens), words = List<Text>()
+  offset = tokens.offset
+  if tokens.next is "union" | "enum" {
+    fail tokens.problem_at(offset, "{tokens.next}s aren't supported")
+  }
+
+  var kind: Kind? = none
+  if tokens.eat("struct") {
+    name = read_name(edit tokens, "the struct's name")
+    words = ["struct", name]
+    kind = :record(name)
+  } else if is_number_word(tokens.next) {
+    while is_number_word(tokens.next) {
+      words.push(tokens.word("a type"))
+      qualifiers.add(read_qualifiers(edit tokens))
+    }
+
+    kind = number_spelled(words).map(number => Kind.number(number))
+  } else {
+    words.push(tokens.word("a type or '}'"))
+    kind = kind_named(words[0])
+  }
+
+  qualifiers.add(read_qualifiers(edit tokens))
+  Base { kind, spelling: words.join(" "), qualifiers, offset }
+}
+
+fn read_qualifiers(edit tokens: Tokens) -> Text {
+  var qualifiers = ""
+  while tokens.next is "const" | "volatile" {
+    qualifiers.add("{tokens.next} ")
+    tokens.advance()
+  }
+
+  qualifiers
+}
+
+fn is_number_word(word: Str) -> Bool {
+  word is "signed" | "unsigned" | "char" | "short" | "int" | "long" | "float" | "double"
+}
+
+// C allows the words in any order.
+fn number_spelled(words: [Text]) -> Number? {
+  signs = words.filter_map(word => Sign.from_name(word))
+  if signs.size > 1 { return none }
+  sign = signs.first() else Sign.signed
+  match words.filter(word => Sign.from_name(word) is none).sorted().join(" ") {
+    "char" => if signs.is_empty() { :plain_char } else { :fixed(sign, :bits8) }
+    "short" | "int short" => :ordinary(sign, :short)
+    "" | "int" => :ordinary(sign, :int)
+    "long" | "int long" => :ordinary(sign, :long)
+    "long long" | "int long long" => :ordinary(sign, :long_long)
+    "float" if signs.is_empty() => :float
+    "double" if signs.is_empty() => :double
+    else => none
+  }
+}
+
+// These are the names from <stdint.h>. An intptr_t exists only to hold an address.
+fn kind_named(word: Str) -> Kind? {
+  if word is "intptr_t" | "uintptr_t" { return :address }
+  for sign in Sign.all {
+    for width in FixedWidth.all {
+      number = Number.fixed(sign, width)
+      if number.spelling() == word { return :number(number) }
+    }
+  }
+
+  none
+}
+
+fn read_field(edit tokens: Tokens, base: Base) -> Field {
+  var stars = read_stars(edit tokens)
+
+  // Parentheses make a pointer to a function or to an array, as in `int (*f)(void)`.
+  is_wrapped = tokens.eat("(")
+  if is_wrapped {
+    if tokens.next != "*" { fail tokens.expected("'*'") }
+    stars.add("({read_stars(edit tokens)})")
+  }
+
+  name = read_name(edit tokens, "a field's name")
+  (dimensions, count) = read_dimensions(edit tokens)
+  if is_wrapped {
+    tokens.demand(")")
+    if tokens.eat("(") { skip_parameters(edit tokens) } else { _ = read_dimensions(edit tokens) }
+  }
+
+  field = Field {
+    name,
+    kind: :address,
+    spelling: "{base.spelling} {stars}",
+    qualifiers: base.qualifiers,
+    dimensions,
+    count,
+  }
+
+  if not stars.is_empty() { return field }
+  kind = base.kind else fail tokens.problem_at(base.offset, "unknown type '{base.spelling}'")
+  Field { ..field, kind, spelling: base.spelling }
+}
+
+fn read_stars(edit tokens: Tokens) -> Text {
+  var stars = ""
+  while tokens.eat("*") {
+    stars.add("*")
+    _ = read_qualifiers(edit tokens)
+  }
+
+  stars
+}
+
+// Returns the lengths, and their product.
+fn read_dimensions(edit tokens: Tokens) -> (List<Count>, Count) {
+  var dimensions = List<Count>(), count: Count = 1
+  while tokens.eat("[") {
+    length = tokens.number() else fail tokens.expected("an array length of 1 or more")
+    if length < 1 { fail tokens.expected("an array length of 1 or more") }
+    count = Count.of(i128(count) * length)
+      else fail tokens.problem_at(tokens.offset, "this array is too large")
+
+    dimensions.push(length)
+    tokens.advance()
+    tokens.demand("]")
+  }
+
+  (dimensions, count)
+}
+
+fn skip_parameters(edit tokens: Tokens) {
+  var depth = 1
+  while depth > 0 {
+    match tokens.next {
+      "(" => depth += 1
+      ")" => depth -= 1
+      "" | ";" => fail tokens.expected("')'")
+      else => {}
+    }
+
+    tokens.advance()
+  }
+}
+
+// Without this check, `int32_t long;` would declare a field named long.
+fn read_name(edit tokens: Tokens, what: Str) -> Text {
+  is_keyword = tokens.next is "struct" | "union" | "enum" | "void" | "const" | "volatile"
+  if is_keyword or is_number_word(tokens.next) { fail tokens.expected(what) }
+  tokens.word(what)
+}
