@@ -51,6 +51,15 @@ fn Tokens.skip_comments(edit self) {
   }
 }
 
+// Skips the next token and the rest of its line, though a comment there may run on past it.
+pub fn Tokens.skip_line(edit self) {
+  loop {
+    start = @offset
+    @advance()
+    if @next.is_empty() or @source.text[start..@offset].has('\n') { return }
+  }
+}
+
 pub fn Tokens.eat(edit self, token: Str) -> Bool {
   if @next != token { return false }
   @advance()

@@ -1,0 +1,82 @@
+// Reads the input files, and puts each record after those that it contains.
+import ./machine { Machine }
+import ./read_machine { read_machine }
+import ./read_record { read_record }
+import ./records { Record }
+import ./tokens { Problem, Source, Tokens }
+
+pub data Input { machines: List<Machine>, records: List<Record> }
+
+// A record, with the index of its source and its offset there.
+data Declared { record: Record, source: Size, offset: Size }
+
+pub fn read_input(sources: [Source]) -> Input {
+  var machines = Map<Text, Machine>(), records = Map<Text, Declared>()
+  for index, source in sources {
+    var tokens = Tokens.new(source)
+    while not tokens.next.is_empty() {
+      offset = tokens.offset
+      if tokens.eat("machine") {
+        machine = read_machine(edit tokens)
+        if machines.has(machine.name) {
+          fail source.problem(offset, "machine {machine.name} is described twice")
+        }
+
+        machines[machine.name] = machine
+      } else if tokens.eat("struct") {
+        record = read_record(edit tokens)
+        tokens.demand(";")
+        if records.has(record.name) {
+          fail source.problem(offset, "struct {record.name} is declared twice")
+        }
+
+        records[record.name] = Declared { record, source: index, offset }
+      } else if tokens.eat("#") {
+        // Any other directive, such as #pragma pack or #if, could change a layout.
+        if tokens.next != "include" { fail source.problem(offset, "only #include is supported") }
+        tokens.skip_line()
+      } else {
+        fail tokens.expected("'machine' or 'struct'")
+      }
+    }
+  }
+
+  if machines.is_empty() { fail Problem { message: "no machine is described" } }
+  if records.is_empty() { fail Problem { message: "no struct is declared" } }
+  Input { machines: machines.values(), records: inner_first(records, sources) }
+}
+
+data Visit { name: Text, next_field: Size = 0 }
+
+// A depth-first search, which keeps its own stack because the input chooses the depth. Records that
+// are already in a good order stay in it.
+fn inner_first(records: Map<Text, Declared>, sources: [Source]) -> List<Record> {
+  var ordered = List<Record>(), started = Set<Text>(), finished = Set<Text>()
+  for root, _ in records {
+    if started.has(root) { continue }
+    started.add(root)
+    var stack: List<Visit> = [Visit { name: root }]
+    while stack.pop() is some(visit) {
+      outer = records.get(visit.name) else panic("only declared records are visited")
+      field = outer.record.fields.get(visit.next_field) else {
+        finished.add(visit.name)
+        ordered.push(outer.record)
+        continue
+      }
+
+      stack.push(Visit { ..visit, next_field: visit.next_field + 1 })
+      :record(inner) = field.kind else continue
+      if finished.has(inner) { continue }
+      if started.has(inner) or not records.has(inner) {
+        fault = if started.has(inner) { "contains itself" } else { "isn't declared" }
+        message = "in {visit.name}.{field.name}, struct {inner} {fault}"
+        fail sources[outer.source].problem(outer.offset, message)
+      }
+
+      started.add(inner)
+      stack.push(Visit { name: inner })
+    }
+  }
+
+  ordered
+}

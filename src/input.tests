@@ -1,0 +1,44 @@
+const one_machine = "machine m \{ order big; char signed; int 2; long 4; pointer 4; align 2; }"
+
+// Returns the records' names in order, or else the problem.
+fn order(text: Str) -> Text {
+  sources = [Source { name: "machines", text: one_machine }, Source { name: "in", text }]
+  input = read_input(sources) catch Problem { message } { return message }
+  input.records.map(record => record.name).join(" ")
+}
+
+test "inner records come first, and the rest keep their order" {
+  expect order(`struct B { int x; }; struct A { struct B b; };`) == "B A"
+  outer = `struct A { struct C c, d; struct B b; }; struct D { int x; };`
+  expect order(outer + `struct B { struct C c; }; struct C { int x; };`) == "C B A D"
+}
+
+test "a record may point to itself, but not contain itself" {
+  expect order(`struct A { struct A *next; struct Unknown *other; };`) == "A"
+  expect order(`struct A { struct A a; };`) == "in:1:1: in A.a, struct A contains itself"
+  expect order(`struct A { struct B b; }; struct B { struct A a[2]; };`)
+    == "in:1:27: in B.a, struct A contains itself"
+}
+
+test "an #include is skipped, and other directives are refused" {
+  expect order("\u{feff}#include <stdint.h> /* a\r\nb */\r\nstruct A \{ int x; };\r\n") == "A"
+  expect order("#pragma pack(1)\nstruct A \{ int x; };") == "in:1:1: only #include is supported"
+}
+
+test "names have to be declared, and just once" {
+  expect order(`struct A { struct B b; };`) == "in:1:1: in A.b, struct B isn't declared"
+  expect order(`struct A { int x; }; struct A { int x; };`) == "in:1:22: struct A is declared twice"
+  expect order(one_machine) == "in:1:1: machine m is described twice"
+}
+
+test "there has to be a machine and a record" {
+  expect order("") == "no struct is declared"
+  expect read_input([Source { name: "in", text: `struct A { int x; };` }]) fails Problem {
+    message: "no machine is described",
+  }
+}
+
+test "anything else at the top level is refused" {
+  expect order("typedef int A;") == "in:1:1: expected 'machine' or 'struct', but found 'typedef'"
+  expect order(`struct A { int x; }`) == "in:1:20: expected ';', but found the end of the file"
+}
