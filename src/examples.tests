@@ -1,7 +1,10 @@
 // Machines and fields that the tests share.
-import ./machine { Machine, natural_alignments }
+import ./input { Input, read_input }
+import ./machine { ByteOrder, Machine, natural_alignments }
 import ./numbers { Number }
+import ./plan { Plan }
 import ./records { Count, Field }
+import ./tokens { Source }
 
 // An 8-bit machine that aligns nothing.
 pub fn wren() -> Machine {
@@ -59,3 +62,9 @@ pub fn byte_field(name: Str, count: Count = 1) -> Field {
 }
 
 pub fn long_field(name: Str) -> Field { number_field(name, :ordinary(:signed, :long)) }
+
+pub fn plan_for(declarations: Str, machines: [Machine] = birds(), wire: ByteOrder? = none) -> Plan {
+  stand_in = `machine m { order big; char signed; int 2; long 4; pointer 4; align 2; }`
+  sources = [Source { name: "machine", text: stand_in }, Source { name: "in", text: declarations }]
+  Plan.new(Input { machines, records: read_input(sources).records }, wire)
+}
