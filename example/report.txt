@@ -1,3 +1,4 @@
+==== findings ====
 Records travel little-endian, and marked fields are swapped on heron.
 
 struct Stamp: repaired, 16 bytes
@@ -23,3 +24,33 @@ struct Color: unchanged, 3 bytes
 struct Queue: UNPORTABLE
   first disagreement: first is 2 bytes on wren; 4 bytes on heron; 8 bytes on crane
   first is a raw address: send an index or an offset instead
+
+==== declarations ====
+/* onelayout: Records travel little-endian, and marked fields are swapped on heron. */
+#include <stdint.h>
+
+struct Stamp {
+  uint16_t day;  /* onelayout: swap on heron */
+  uint8_t _pad0[6];
+  uint64_t millis;  /* onelayout: swap on heron */  // since midnight
+};
+
+// One report from a weather station.
+struct Reading {
+  uint8_t station;
+  uint8_t _pad0[7];
+  struct Stamp taken;  /* onelayout: swap its marked fields on heron */
+  int32_t tenths[3];  /* onelayout: swap each on heron */  // indoors, outdoors, soil
+  int16_t trend;  /* onelayout: swap on heron */
+  uint8_t _pad1[2];
+  float pressure;  /* onelayout: swap on heron */
+  uint8_t _pad2[4];
+};
+
+struct Color { uint8_t red, green, blue; };
+
+/* onelayout: UNPORTABLE, so it's left as it was */
+struct Queue {
+  struct Reading *first;
+  int length;
+};

@@ -13,7 +13,7 @@ pub fn wire_summary(plan: Plan) -> Text {
     "marked fields are swapped on {swappers}"
   }
 
-  "Records travel {plan.wire.name}-endian, and {duty}"
+  "Records travel {plan.wire.name}-endian, and {duty}."
 }
 
 pub fn findings(plan: Plan, outcome: Outcome) -> Text {

@@ -16,16 +16,15 @@ pub fn read_input(sources: [Source]) -> Input {
     var tokens = Tokens.new(source)
     while not tokens.next.is_empty() {
       offset = tokens.offset
-      if tokens.eat("machine") {
+      if tokens.next == "machine" {
         machine = read_machine(edit tokens)
         if machines.has(machine.name) {
           fail source.problem(offset, "machine {machine.name} is described twice")
         }
 
         machines[machine.name] = machine
-      } else if tokens.eat("struct") {
+      } else if tokens.next == "struct" {
         record = read_record(edit tokens)
-        tokens.demand(";")
         if records.has(record.name) {
           fail source.problem(offset, "struct {record.name} is declared twice")
         }

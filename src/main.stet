@@ -2,6 +2,7 @@
 import cli
 import io
 import system
+import ./declarations { declaration, preamble }
 import ./findings { findings, wire_summary }
 import ./input { read_input }
 import ./machine { ByteOrder }
@@ -13,9 +14,12 @@ import ./tokens { Problem, Source }
 data Options {
   files: List<cli.File>,  // the machines and the structs (default: standard input)
   wire: ByteOrder?,       // the byte order that records travel in (default: the commonest)
+  only: Section?,         // print just this part of the report
 }
 
-Options is cli.Cli { files as "FILE", wire as "--wire" }
+type Section = findings | declarations
+
+Options is cli.Cli { files as "FILE", only as "--only", wire as "--wire" }
 
 fn read_sources(files: [cli.File]) -> List<Source> {
   if files.is_empty() { return [source("<stdin>", io.read_stdin())] }
@@ -25,9 +29,26 @@ fn read_sources(files: [cli.File]) -> List<Source> {
 // Only a comment can hold anything but ASCII, so an old machine's encoding does no harm.
 fn source(name: Str, contents: [u8]) -> Source { Source { name, text: contents.utf8_lossy() } }
 
-fn print_report(plan: Plan, add: fn([u8]) fails io.Error) {
-  add("{wire_summary(plan)}.\n")
-  for outcome in plan.outcomes { add("\n{findings(plan, outcome)}") }
+fn print_report(plan: Plan, only: Section?, add: fn([u8]) fails io.Error) {
+  if only is some(section) { return print_section(plan, section, add) }
+  for index, section in Section.all {
+    if index > 0 { add("\n") }
+    add("==== {section.name} ====\n")
+    print_section(plan, section, add)
+  }
+}
+
+fn print_section(plan: Plan, section: Section, add: fn([u8]) fails io.Error) {
+  match section {
+    :findings => {
+      add("{wire_summary(plan)}\n")
+      for outcome in plan.outcomes { add("\n{findings(plan, outcome)}") }
+    }
+    :declarations => {
+      add(preamble(plan))
+      for outcome in plan.outcomes { add("\n{declaration(plan, outcome)}") }
+    }
+  }
 }
 
 fn main() -> u8 {
@@ -37,9 +58,10 @@ fn main() -> u8 {
     return io.report(2, "onelayout: {system.unquoted_line(message)}")
   }
 
-  io.with_stdout(add => print_report(plan, add)) catch e {
+  io.with_stdout(add => print_report(plan, options.only, add)) catch e {
     return io.report(3, "onelayout: the output is incomplete: {e}")
   }
 
-  if plan.is_all_portable() { 0 } else { 1 }
+  if plan.is_all_portable() { return 0 }
+  io.report(1, "onelayout: some records are unportable, and the findings say why")
 }

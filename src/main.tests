@@ -20,15 +20,27 @@ fn with_tool(scene: fn()) {
 
 test "the example, which has an unportable record" with scenarios {
   with_tool(() => {
-    expect run_command("machines weather.h")
-      == CommandResult { exit_code: 1, stdout: text(weather_report) }
+    expect run_command("machines weather.h") == CommandResult {
+      exit_code: 1,
+      stdout: text(weather_report),
+      stderr: "onelayout: some records are unportable, and the findings say why\n",
+    }
   })
 }
 
 test "standard input is read if no file is named" with scenarios {
   with_tool(() => {
-    piped = run_command("", input: "struct Point \{ int x; };" + text(machines))
+    piped = run_command("", input: "struct Point \{ int x; };\n" + text(machines))
     expect piped.exit_code == 0 and piped == run_command("machines point.h")
+  })
+}
+
+test "one section can be printed alone" with scenarios {
+  with_tool(() => {
+    section = each(Section.all)
+    alone = run_command("--only {section.name} machines point.h").stdout
+    expect not alone.is_empty() and not alone.contains("====")
+    expect run_command("machines point.h").stdout.contains("==== {section.name} ====\n{alone}")
   })
 }
 
@@ -71,7 +83,7 @@ test "damaged input never causes a panic or a hang" (position: u16, new_byte: u8
   _ = tasks.isolated(limits: tasks.Limits { cpu: :total(5s), memory: 1 << 28 }, () => {
     plan = Plan.new(read_input([source("in", input)])) catch Problem { .. } { return 0 }
     var size = 0
-    print_report(plan, piece => size += piece.size)
+    print_report(plan, none, piece => size += piece.size)
     size
   })
 }

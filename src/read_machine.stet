@@ -13,13 +13,13 @@ type Rules {
   alignments: Map<Text, Alignment> = Map(),
 }
 
-// Reads all that follows the word `machine`.
 pub fn read_machine(edit tokens: Tokens) -> Machine {
+  tokens.demand("machine")
   start = tokens.offset
   name = tokens.word("the machine's name")
   tokens.demand("\{")
   var rules = Rules {}, given = Set<Text>()
-  while not tokens.eat("}") {
+  while tokens.next != "}" {
     rule_start = tokens.offset
     rule = rules.read(edit tokens)
     if given.has(rule) {
@@ -30,7 +30,9 @@ pub fn read_machine(edit tokens: Tokens) -> Machine {
     tokens.demand(";")
   }
 
-  _ = tokens.eat(";")
+  // Taking the wording keeps this machine's comments from being printed above the next record.
+  _ = tokens.end_with("}")
+  if tokens.next == ";" { _ = tokens.end_with(";") }
   rules.finish(name) catch Missing { rule } {
     fail tokens.problem_at(start, "machine {name} needs a rule for '{rule}'")
   }

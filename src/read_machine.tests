@@ -4,7 +4,7 @@ import ./tokens { Problem, Source }
 const heron_rules = "order big; char signed; int 2; long 4; pointer 4; align 2;"
 
 fn parse(rules: Str) -> Machine {
-  source = Source { name: "in", text: "heron \{\n{rules}\n}" }
+  source = Source { name: "in", text: "machine heron \{\n{rules}\n}" }
   var tokens = Tokens.new(source)
   read_machine(edit tokens)
 }
@@ -30,7 +30,7 @@ test "the optional rules can come in any order, among comments" {
 test "no required rule is guessed" {
   rule = each("order big;", "char signed;", "int 2;", "long 4;", "pointer 4;", "align 2;")
   expect problem(heron_rules.replace(rule, ""))
-    == "in:1:1: machine heron needs a rule for '{rule.cut(' ').0}'"
+    == "in:1:9: machine heron needs a rule for '{rule.cut(' ').0}'"
 }
 
 test "a mistake is reported with its place" {

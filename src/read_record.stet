@@ -3,8 +3,9 @@ import ./numbers { FixedWidth, Number, Rank, Sign }
 import ./records { Count, Field, Kind, Record }
 import ./tokens { Tokens }
 
-// Reads all that follows the word `struct`, apart from the final semicolon.
 pub fn read_record(edit tokens: Tokens) -> Record {
+  heading = tokens.take_heading()
+  tokens.demand("struct")
   start = tokens.offset
   name = read_name(edit tokens, "the struct's name")
   tokens.demand("\{")
@@ -19,19 +20,18 @@ pub fn read_record(edit tokens: Tokens) -> Record {
       }
 
       names.add(field.name)
-      fields.push(field)
-      if not tokens.eat(",") { break }
-    }
+      if tokens.next == ":" {
+        fail tokens.problem_at(tokens.offset, "bit-fields aren't supported")
+      }
 
-    if tokens.next == ":" {
-      fail tokens.problem_at(tokens.offset, "bit-fields aren't supported")
+      is_last = tokens.next != ","
+      fields.push(Field { ..field, wording: tokens.end_with(if is_last { ";" } else { "," }) })
+      if is_last { break }
     }
-
-    tokens.demand(";")
   }
 
   if fields.is_empty() { fail tokens.problem_at(start, "struct {name} has no fields") }
-  Record { name, fields }
+  Record { name, fields, heading, ending: tokens.end_with(";") }
 }
 
 // The type that begins a declaration. One with no kind, such as void, can only be pointed to.

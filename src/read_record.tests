@@ -1,7 +1,7 @@
 import ./tokens { Problem, Source }
 
 fn parse(body: Str) -> List<Field> {
-  source = Source { name: "in", text: "A \{\n{body}\n}" }
+  source = Source { name: "in", text: "struct A \{\n{body}\n};" }
   var tokens = Tokens.new(source)
   read_record(edit tokens).fields
 }
@@ -50,7 +50,7 @@ test "each way to spell an address" {
 }
 
 test "what can't be laid out is refused" {
-  expect problem("") == "in:1:1: struct A has no fields"
+  expect problem("") == "in:1:8: struct A has no fields"
   expect problem("int a, a;") == "in:2:8: struct A has two fields named a"
   expect problem("int a : 3;") == "in:2:7: bit-fields aren't supported"
   expect problem("union U a;") == "in:2:1: unions aren't supported"

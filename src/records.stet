@@ -5,6 +5,13 @@ pub type Count = Size where it >= 1
 
 pub type Kind = number(Number) | address | record(Text)
 
+// How a field, or the end of a record, was written.
+pub data Wording {
+  text: Text = "",  // All since the previous field or the record's start, through the ',' or ';'.
+  above: List<Text> = [],  // The comments before that ',' or ';'.
+  beside: List<Text> = [],  // The comments after it, on the same line.
+}
+
 pub data Field {
   name: Text,
   kind: Kind,
@@ -13,9 +20,15 @@ pub data Field {
   dimensions: List<Count> = [],
   count: Count = 1,          // The product of the dimensions.
   is_padding: Bool = false,  // True only for padding that a repair has just inserted.
+  wording: Wording = Wording {},
 }
 
-pub data Record { name: Text, fields: List<Field> }
+pub data Record {
+  name: Text,
+  fields: List<Field>,
+  heading: List<Text> = [],  // The comments above it.
+  ending: Wording = Wording {},
+}
 
 // Returns the name with its dimensions, such as "grid[2][3]".
 pub fn Field.declarator(self) -> Text {

@@ -1,5 +1,6 @@
-// Splits an input file into C's words, numbers and punctuation.
+// Splits an input file into C's words, numbers and punctuation, and keeps its comments.
 import scan
+import ./records { Wording }
 
 pub data Source { name: Text, text: Text }
 
@@ -14,12 +15,21 @@ pub fn Source.problem(self, offset: Size, message: Str) -> Problem {
 const word_bytes = ascii_set_where(c => c is 'a'..='z' | 'A'..='Z' | '0'..='9' | '_')
 const spaces = ascii_set(" \t\r\n")
 
+// The comments that this command writes begin so. They're dropped when they're read back, since
+// they may be out of date.
+pub const mark_start = "/* onelayout: "
+
+data Comment { text: Text, is_trailing: Bool }
+
 // A cursor that always has one token in hand.
 pub type Tokens {
   source: read Source,
   scanner: scan.Scanner,
   pub readonly next: Str,     // A word, a number or one other character. It's empty at the end.
   pub readonly offset: Size,  // Where `next` begins.
+  written: Text = "",         // What's been passed since the last wording was taken.
+  gap: Text = "",             // The spaces and comments before `next`.
+  comments: List<Comment> = [],
 }
 
 pub fn Tokens.new(source: Source) -> Tokens {
@@ -30,25 +40,62 @@ pub fn Tokens.new(source: Source) -> Tokens {
 }
 
 pub fn Tokens.advance(edit self) {
-  @skip_comments()
+  @written.add(@gap)
+  @written.add(@next)
+  @read_gap()
   @offset = @scanner.offset()
   if @scanner.eat_while(word_bytes).is_empty() { _ = @scanner.next() }
   @next = @scanner.text_since(@offset)
 }
 
-fn Tokens.skip_comments(edit self) {
+fn Tokens.read_gap(edit self) {
+  @gap.clear()
+  var is_trailing = true
   loop {
-    @scanner.skip_while(spaces)
-    start = @scanner.offset()
-    if @scanner.eat("//") {
-      _ = @scanner.eat_until('\n')
-    } else if @scanner.eat("/*") {
-      _ = @scanner.eat_until_text("*/")
-      if not @scanner.eat("*/") { fail @problem_at(start, "this comment never ends") }
-    } else {
+    space = @scanner.eat_while(spaces)
+    if space.has('\n') { is_trailing = false }
+    comment = @read_comment() else {
+      @gap.add(space)
       return
     }
+
+    if comment.starts_with(mark_start) {
+      @gap.add(space.trim_suffix("  "))
+    } else {
+      @gap.add("{space}{comment}")
+      @comments.push(Comment { text: comment.trim_end(), is_trailing })
+    }
   }
+}
+
+fn Tokens.read_comment(edit self) -> Text? {
+  start = @scanner.offset()
+  if @scanner.eat("//") {
+    _ = @scanner.eat_until('\n')
+  } else if @scanner.eat("/*") {
+    _ = @scanner.eat_until_text("*/")
+    if not @scanner.eat("*/") { fail @problem_at(start, "this comment never ends") }
+  } else {
+    return none
+  }
+
+  @scanner.text_since(start)
+}
+
+// Returns the comments that haven't been taken yet, and begins a new wording at the next token.
+pub fn Tokens.take_heading(edit self) -> List<Text> {
+  @written.clear()
+  @gap.clear()
+  replace(edit @comments, []).map(comment => comment.text)
+}
+
+// Passes the token that ends a field or a record, and returns how that was written.
+pub fn Tokens.end_with(edit self, token: Str) -> Wording {
+  above = replace(edit @comments, []).map(comment => comment.text)
+  @demand(token)
+  beside = @comments.filter(comment => comment.is_trailing).map(comment => comment.text)
+  @comments.retain(comment => not comment.is_trailing)
+  Wording { text: replace(edit @written, ""), above, beside }
 }
 
 // Skips the next token and the rest of its line, though a comment there may run on past it.

@@ -1,0 +1,62 @@
+// Writes the revised declarations, as a C header that this command can read again.
+import ./findings { wire_summary }
+import ./plan { Plan }
+import ./records { Field, Record }
+import ./repair { Outcome }
+import ./tokens { mark_start }
+
+pub fn preamble(plan: Plan) -> Text { "{mark(wire_summary(plan))}\n#include <stdint.h>\n" }
+
+pub fn declaration(plan: Plan, outcome: Outcome) -> Text {
+  record = outcome.record
+  var text = lines(record.heading, indent: "")
+  match outcome.revision.verdict {
+    :repaired => text.add(rewritten(plan, record, outcome.revision.fields))
+    :kept => text.add(as_written(record, field => swap_mark(plan, field)))
+    :unportable(_) | :outgrows(_) => {
+      text.add("{mark("UNPORTABLE, so it's left as it was")}\n")
+      text.add(as_written(record, _ => ""))
+    }
+  }
+
+  text + trailing(record.ending.beside) + "\n"
+}
+
+// Returns the record's own text, with whatever `suffix` adds after each field.
+fn as_written(record: Record, suffix: fn(Field) -> Text) -> Text {
+  var text = ""
+  for field in record.fields { text.add("{field.wording.text}{suffix(field)}") }
+  text + record.ending.text
+}
+
+fn rewritten(plan: Plan, record: Record, fields: [Field]) -> Text {
+  var text = "struct {record.name} \{\n"
+  for field in fields {
+    text.add(lines(field.wording.above, indent: "  "))
+    text.add("  {field.qualifiers}{field.spelling} {field.declarator()};")
+    text.add("{swap_mark(plan, field)}{trailing(field.wording.beside)}\n")
+  }
+
+  text + lines(record.ending.above, indent: "  ") + "};"
+}
+
+fn swap_mark(plan: Plan, field: Field) -> Text {
+  if not plan.is_swapped_anywhere(field) { return "" }
+  action = if field.kind is :record(_) {
+    "swap its marked fields"
+  } else if field.count > 1 {
+    "swap each"
+  } else {
+    "swap"
+  }
+
+  "  " + mark("{action} on {plan.swappers()}")
+}
+
+fn mark(message: Str) -> Text { "{mark_start}{message} */" }
+
+fn lines(comments: [Text], indent: Str) -> Text {
+  comments.map(comment => "{indent}{comment}\n").join("")
+}
+
+fn trailing(comments: [Text]) -> Text { comments.map(comment => "  {comment}").join("") }
