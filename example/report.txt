@@ -54,3 +54,95 @@ struct Queue {
   struct Reading *first;
   int length;
 };
+
+==== tables ====
+-- wren, little-endian --
+
+struct Stamp on wren: 16 bytes (was 6), aligned to 1
+  offset  size  type      field     old offset  old size  note
+       0     2  uint16_t  day                0         2
+       2     6  uint8_t   _pad0[6]
+       8     8  uint64_t  millis             2         4
+
+struct Reading on wren: 48 bytes (was 18), aligned to 1
+  offset  size  type          field      old offset  old size  note
+       0     1  uint8_t       station             0         1
+       1     7  uint8_t       _pad0[7]
+       8    16  struct Stamp  taken               1         6
+      24    12  int32_t       tenths[3]           7         6
+      36     2  int16_t       trend              13         1
+      38     2  uint8_t       _pad1[2]
+      40     4  float         pressure           14         4
+      44     4  uint8_t       _pad2[4]
+
+struct Color on wren: 3 bytes (was 3), aligned to 1
+  offset  size  type     field  old offset  old size  note
+       0     1  uint8_t  red             0         1
+       1     1  uint8_t  green           1         1
+       2     1  uint8_t  blue            2         1
+
+struct Queue on wren: 4 bytes (was 4), aligned to 1, UNPORTABLE
+  offset  size  type              field   old offset  old size  note
+       0     2  struct Reading *  first            0         2  raw address
+       2     2  int               length           2         2
+
+-- heron, big-endian --
+
+struct Stamp on heron: 16 bytes (was 6), aligned to 2
+  offset  size  type      field     old offset  old size  note
+       0     2  uint16_t  day                0         2  swap
+       2     6  uint8_t   _pad0[6]
+       8     8  uint64_t  millis             2         4  swap
+
+struct Reading on heron: 48 bytes (was 20), aligned to 2
+  offset  size  type          field      old offset  old size  note
+       0     1  uint8_t       station             0         1
+       1     7  uint8_t       _pad0[7]
+       8    16  struct Stamp  taken               2         6  swap its marked fields
+      24    12  int32_t       tenths[3]           8         6  swap each
+      36     2  int16_t       trend              14         1  swap
+      38     2  uint8_t       _pad1[2]
+      40     4  float         pressure           16         4  swap
+      44     4  uint8_t       _pad2[4]
+
+struct Color on heron: 3 bytes (was 3), aligned to 1
+  offset  size  type     field  old offset  old size  note
+       0     1  uint8_t  red             0         1
+       1     1  uint8_t  green           1         1
+       2     1  uint8_t  blue            2         1
+
+struct Queue on heron: 6 bytes (was 6), aligned to 2, UNPORTABLE
+  offset  size  type              field   old offset  old size  note
+       0     4  struct Reading *  first            0         4  raw address
+       4     2  int               length           4         2
+
+-- crane, little-endian --
+
+struct Stamp on crane: 16 bytes (was 16), aligned to 8
+  offset  size  type      field     old offset  old size  note
+       0     2  uint16_t  day                0         2
+       2     6  uint8_t   _pad0[6]
+       8     8  uint64_t  millis             8         8
+
+struct Reading on crane: 48 bytes (was 48), aligned to 8
+  offset  size  type          field      old offset  old size  note
+       0     1  uint8_t       station             0         1
+       1     7  uint8_t       _pad0[7]
+       8    16  struct Stamp  taken               8        16
+      24    12  int32_t       tenths[3]          24        12
+      36     2  int16_t       trend              36         1
+      38     2  uint8_t       _pad1[2]
+      40     4  float         pressure           40         4
+      44     4  uint8_t       _pad2[4]
+
+struct Color on crane: 3 bytes (was 3), aligned to 1
+  offset  size  type     field  old offset  old size  note
+       0     1  uint8_t  red             0         1
+       1     1  uint8_t  green           1         1
+       2     1  uint8_t  blue            2         1
+
+struct Queue on crane: 16 bytes (was 16), aligned to 8, UNPORTABLE
+  offset  size  type              field   old offset  old size  note
+       0     8  struct Reading *  first            0         8  raw address
+       8     4  int               length           8         4
+      12     4                    (gap)

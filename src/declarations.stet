@@ -42,15 +42,12 @@ fn rewritten(plan: Plan, record: Record, fields: [Field]) -> Text {
 
 fn swap_mark(plan: Plan, field: Field) -> Text {
   if not plan.is_swapped_anywhere(field) { return "" }
-  action = if field.kind is :record(_) {
-    "swap its marked fields"
-  } else if field.count > 1 {
-    "swap each"
-  } else {
-    "swap"
-  }
+  "  " + mark("{swap_action(field)} on {plan.swappers()}")
+}
 
-  "  " + mark("{action} on {plan.swappers()}")
+pub fn swap_action(field: Field) -> Text {
+  if field.kind is :record(_) { return "swap its marked fields" }
+  if field.count > 1 { "swap each" } else { "swap" }
 }
 
 fn mark(message: Str) -> Text { "{mark_start}{message} */" }

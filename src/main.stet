@@ -7,6 +7,7 @@ import ./findings { findings, wire_summary }
 import ./input { read_input }
 import ./machine { ByteOrder }
 import ./plan { Plan }
+import ./tables { offset_table }
 import ./tokens { Problem, Source }
 
 // Rewrites C structs with explicit padding and fixed-width types, until several machines agree on
@@ -17,7 +18,7 @@ data Options {
   only: Section?,         // print just this part of the report
 }
 
-type Section = findings | declarations
+type Section = findings | declarations | tables
 
 Options is cli.Cli { files as "FILE", only as "--only", wire as "--wire" }
 
@@ -47,6 +48,11 @@ fn print_section(plan: Plan, section: Section, add: fn([u8]) fails io.Error) {
     :declarations => {
       add(preamble(plan))
       for outcome in plan.outcomes { add("\n{declaration(plan, outcome)}") }
+    }
+    :tables => for index, machine in plan.machines {
+      if index > 0 { add("\n") }
+      add("-- {machine.name}, {machine.order.name}-endian --\n")
+      for outcome in plan.outcomes { add("\n{offset_table(plan, outcome, index)}") }
     }
   }
 }
