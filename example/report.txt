@@ -146,3 +146,41 @@ struct Queue on crane: 16 bytes (was 16), aligned to 8, UNPORTABLE
        0     8  struct Reading *  first            0         8  raw address
        8     4  int               length           8         4
       12     4                    (gap)
+
+==== samples ====
+Offsets are decimal, bytes are hex, and padding is shown as 00.
+
+struct Stamp: 16 bytes
+  day = 33154
+  millis = 9910887365768810384
+  on the wire, and on wren, crane:
+       0  82 81 00 00 00 00 00 00 90 8f 8e 8d 8c 8b 8a 89
+  on heron:
+       0  81 82 00 00 00 00 00 00 89 8a 8b 8c 8d 8e 8f 90
+
+struct Reading: 48 bytes
+  station = 129
+  taken.day = 35210
+  taken.millis = 10489608748473423768
+  tenths[0] = -1717920868
+  tenths[1] = -1650548832
+  tenths[2] = -1583176796
+  trend = -23130
+  pressure = -5.333456
+  on the wire, and on wren, crane:
+       0  81 00 00 00 00 00 00 00 8a 89 00 00 00 00 00 00
+      16  98 97 96 95 94 93 92 91 9c 9b 9a 99 a0 9f 9e 9d
+      32  a4 a3 a2 a1 a6 a5 00 00 ac ab aa c0 00 00 00 00
+  on heron:
+       0  81 00 00 00 00 00 00 00 89 8a 00 00 00 00 00 00
+      16  91 92 93 94 95 96 97 98 99 9a 9b 9c 9d 9e 9f a0
+      32  a1 a2 a3 a4 a5 a6 00 00 c0 aa ab ac 00 00 00 00
+
+struct Color: 3 bytes
+  red = 129
+  green = 130
+  blue = 131
+  on the wire, and on every machine:
+       0  81 82 83
+
+struct Queue: UNPORTABLE, so it has no sample

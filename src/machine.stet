@@ -5,6 +5,10 @@ pub type Alignment = Int where it == 1 or it == 2 or it == 4 or it == 8 or it ==
 
 pub type ByteOrder = little | big
 
+pub fn ByteOrder.opposite(self) -> ByteOrder {
+  if self is :big { :little } else { :big }
+}
+
 pub data Machine {
   name: Text,
   order: ByteOrder,

@@ -7,6 +7,7 @@ import ./findings { findings, wire_summary }
 import ./input { read_input }
 import ./machine { ByteOrder }
 import ./plan { Plan }
+import ./samples { write_sample }
 import ./tables { offset_table }
 import ./tokens { Problem, Source }
 
@@ -18,7 +19,7 @@ data Options {
   only: Section?,         // print just this part of the report
 }
 
-type Section = findings | declarations | tables
+type Section = findings | declarations | tables | samples
 
 Options is cli.Cli { files as "FILE", only as "--only", wire as "--wire" }
 
@@ -53,6 +54,13 @@ fn print_section(plan: Plan, section: Section, add: fn([u8]) fails io.Error) {
       if index > 0 { add("\n") }
       add("-- {machine.name}, {machine.order.name}-endian --\n")
       for outcome in plan.outcomes { add("\n{offset_table(plan, outcome, index)}") }
+    }
+    :samples => {
+      add("Offsets are decimal, bytes are hex, and padding is shown as 00.\n")
+      for outcome in plan.outcomes {
+        add("\n")
+        write_sample(plan, outcome, add)
+      }
     }
   }
 }

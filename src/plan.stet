@@ -74,9 +74,7 @@ pub fn Plan.machines_with(self, order: ByteOrder) -> Text {
 }
 
 // Returns the names of the machines whose order isn't the wire's.
-pub fn Plan.swappers(self) -> Text {
-  @machines_with(if @wire is :big { :little } else { :big })
-}
+pub fn Plan.swappers(self) -> Text { @machines_with(@wire.opposite()) }
 
 pub fn Plan.is_all_portable(self) -> Bool {
   @outcomes.all(outcome => outcome.revision.verdict.is_portable())
