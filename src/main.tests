@@ -1,6 +1,7 @@
 // These tests run the real main on a simulated machine.
 import tasks
 import server/scenarios { CommandResult, run_command, start_command }
+import ./model { Computer, Member, first_dispute, has_address, read_structs, struct_text }
 
 const machines: [u8] = embed "../example/machines.txt"
 const weather: [u8] = embed "../example/weather.h"
@@ -86,4 +87,106 @@ test "damaged input never causes a panic or a hang" (position: u16, new_byte: u8
     print_report(plan, none, piece => size += piece.size)
     size
   })
+}
+
+table Choice | spelling: Str {
+  char       | "char"
+  byte       | "uint8_t"
+  short      | "short"
+  int        | "int"
+  long       | "unsigned long"
+  widest     | "long long"
+  fixed      | "int32_t"
+  float      | "float"
+  double     | "double"
+  first      | "struct S0"
+  second     | "struct S1"
+  third      | "struct S2"
+}
+
+type Length = Int where 1 <= it <= 3
+type Choices = List<(Choice, Length)> where 1 <= it.size <= 5
+type Computers = List<Computer> where 1 <= it.size <= 4
+
+// A struct may contain only those before it. A later one stands for an address instead.
+fn structs_from(choices: [Choices]) -> List<List<Member>> {
+  List.filled_by(choices.size, index => List.filled_by(choices[index].size, at => {
+    (choice, count) = choices[index][at]
+    member = Member { spelling: choice.spelling, name: "f{at}", count }
+    match member.inner() {
+      some(inner) if inner == index + 2 => Member { ..member, spelling: "uintptr_t" }
+      some(inner) if inner >= index => Member { ..member, spelling: "uint8_t" }
+      else => member
+    }
+  }))
+}
+
+fn section_for(computers: [Computer], declarations: Str, section: Section) -> Text {
+  rules = List.filled_by(computers.size, at => computers[at].text("m{at}")).join("")
+  plan = Plan.new(read_input([source("rules", rules), source("in", declarations)]))
+  var output = List<u8>()
+  print_report(plan, section, piece => output.extend(piece))
+  text(output)
+}
+
+test "the printed report keeps every rule, as a plain model sees it" (
+  computers: Computers,
+  choices: [Choices; 4],
+) {
+  before = structs_from(choices)
+  input = List.filled_by(4, index => struct_text(before[index], index)).join("")
+  header = section_for(computers, input, :declarations)
+  after = read_structs(header)
+  findings = section_for(computers, input, :findings).split_text("\n\n").map(part => "{part}")
+  tables = section_for(computers, input, :tables)
+  expect section_for(computers, header, :declarations) == header
+
+  for index in 0..4 {
+    lines = findings[index + 1].lines()
+    dispute = first_dispute(computers, before, index)
+    expect_dispute(lines[1].trim_prefix("  first disagreement: "), dispute, before[index].size)
+    expect lines[0].contains("UNPORTABLE") == has_address(before, index)
+    if dispute is none or has_address(before, index) { expect after[index] == before[index] }
+    if not has_address(before, index) {
+      expect first_dispute(computers, after, index) is none
+      expect_nothing_lost(computers, before[index], after[index])
+    }
+
+    for at, computer in computers {
+      placed = computer.place(after, index)
+      (_, some(rest)) =
+        tables.cut_text("S{index} on m{at}: {placed.size} byte") else panic("no table")
+      rows = rest.cut_text("\n\n").0.lines()[2..].filter(row => not row.contains("(gap)"))
+      expect rows.map(row => row.words().list()[..2].join(" "))
+        == List.filled_by(after[index].size, i => "{placed.offsets[i]} {placed.sizes[i]}")
+    }
+  }
+}
+
+fn expect_dispute(finding: Str, dispute: Int?, member_count: Int) {
+  match dispute {
+    none => expect finding == "none" or finding.starts_with("only the byte order")
+    some(at) if at == member_count => expect finding.starts_with("the record is")
+    some(at) => expect finding.starts_with("f{at} is") or finding.starts_with("inside f{at},")
+  }
+}
+
+fn expect_nothing_lost(computers: [Computer], before: [Member], after: [Member]) {
+  kept = after.filter(member => not member.name.starts_with("_pad"))
+  expect kept.map(member => (member.name, member.count))
+    == before.map(member => (member.name, member.count))
+  for at, member in before {
+    if member.inner() is not none or member.spelling is "float" | "double" {
+      expect kept[at] == member
+      continue
+    }
+
+    for from in computers {
+      (low, high) = from.range(member.spelling)
+      expect computers.all(to => {
+        range = to.range(kept[at].spelling)
+        range.0 <= low and high <= range.1
+      })
+    }
+  }
 }
