@@ -1,0 +1,39 @@
+#!/bin/sh
+# Runs the built program on inputs that are long, wide, deep and large.
+set -eu
+
+cat > machines <<END
+machine a { order little; char signed; int 2; long 4; pointer 8; align 1; }
+machine b { order big; char signed; int 4; long 4; pointer 8; align 2; }
+machine c { order little; char signed; int 4; long 8; pointer 8; align 8; }
+END
+
+# Usage: expect_count N PATTERN ARGUMENTS...
+expect_count() {
+  expected=$1 pattern=$2
+  shift 2
+  "$PROGRAM" machines "$@" > out
+  count=$(grep -c -- "$pattern" out || true)
+  [ "$count" = "$expected" ] || { echo "$*: $count lines match '$pattern', not $expected"; exit 1; }
+}
+
+seq 20000 | sed 's/.*/struct S& { char a; long b; int c[2]; };/' > long.h
+expect_count 20000 ': repaired, 24 bytes' long.h
+
+{ echo 'struct Wide {'; seq 50000 | sed 's/.*/char a&; long b&;/'; echo '};'; } > wide.h
+expect_count 3 '^struct Wide on .: 800000 bytes' wide.h
+
+# The outermost record comes first. Its samples are left out, since their paths alone would fill 10 GB.
+awk 'BEGIN {
+  for (i = 100000; i > 0; i--) printf "struct S%d { struct S%d a; };\n", i, i - 1
+  print "struct S0 { int a; };"
+}' > deep.h
+expect_count 100000 'through its inner records, 4 bytes' --only findings deep.h
+tail -n 2000 deep.h > shallower.h
+expect_count 2000 'a = -2122153084$' --only samples shallower.h
+
+echo 'struct Big { int a[1000][1000]; };' > big.h
+expect_count 1000000 ' = -' big.h
+
+echo 'struct Huge { char a; long b[1000000][1000000]; };' > huge.h
+expect_count 3 '^struct Huge on .: 8000000000008 bytes' --only tables huge.h
