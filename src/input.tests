@@ -42,3 +42,9 @@ test "anything else at the top level is refused" {
   expect order("typedef int A;") == "in:1:1: expected 'machine' or 'struct', but found 'typedef'"
   expect order(`struct A { int x; }`) == "in:1:20: expected ';', but found the end of the file"
 }
+
+test "a // comment never hides the next line" {
+  expect order("#include <a.h>\rstruct A \{ int x; }; // a\rstruct B \{ int x; };\r") == "A B"
+  expect order("struct A \{ int x; // a \\\n int y; };")
+    == "in:1:19: a // comment can't end in a backslash"
+}

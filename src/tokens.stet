@@ -13,6 +13,7 @@ pub fn Source.problem(self, offset: Size, message: Str) -> Problem {
 }
 
 const word_bytes = ascii_set_where(c => c is 'a'..='z' | 'A'..='Z' | '0'..='9' | '_')
+const line_breaks = ascii_set("\r\n")
 const spaces = ascii_set(" \t\r\n")
 
 // The comments that this command writes begin so. They're dropped when they're read back, since
@@ -53,7 +54,7 @@ fn Tokens.read_gap(edit self) {
   var is_trailing = true
   loop {
     space = @scanner.eat_while(spaces)
-    if space.has('\n') { is_trailing = false }
+    if has_line_break(space) { is_trailing = false }
     comment = @read_comment() else {
       @gap.add(space)
       return
@@ -71,7 +72,10 @@ fn Tokens.read_gap(edit self) {
 fn Tokens.read_comment(edit self) -> Text? {
   start = @scanner.offset()
   if @scanner.eat("//") {
-    _ = @scanner.eat_until('\n')
+    // A compiler would take the next line as part of the comment, along with any field on it.
+    if @scanner.eat_until_one_of(line_breaks).trim_end().ends_with("\\") {
+      fail @problem_at(start, "a // comment can't end in a backslash")
+    }
   } else if @scanner.eat("/*") {
     _ = @scanner.eat_until_text("*/")
     if not @scanner.eat("*/") { fail @problem_at(start, "this comment never ends") }
@@ -81,6 +85,8 @@ fn Tokens.read_comment(edit self) -> Text? {
 
   @scanner.text_since(start)
 }
+
+fn has_line_break(text: Str) -> Bool { text.find_in(line_breaks) is not none }
 
 // Returns the comments that haven't been taken yet, and begins a new wording at the next token.
 pub fn Tokens.take_heading(edit self) -> List<Text> {
@@ -103,7 +109,7 @@ pub fn Tokens.skip_line(edit self) {
   loop {
     start = @offset
     @advance()
-    if @next.is_empty() or @source.text[start..@offset].has('\n') { return }
+    if @next.is_empty() or has_line_break(@source.text[start..@offset]) { return }
   }
 }
 
