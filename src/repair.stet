@@ -58,6 +58,10 @@ pub fn repair_all(records: [Record], machines: [Machine]) -> List<Outcome> {
 fn examine(record: Record, declared: Shelf, revised: Shelf) -> Outcome {
   proved require revised.keeps_undisputed(declared)
   claim if succeeds { is_outcome_of(result, record, revised.machines) }
+  claim if succeeds { declared.are_layouts_of(result.declared, record.fields) }
+  claim if succeeds {
+    (result.disagreement is none) == declared.compare(record.fields, result.declared).agrees()
+  }
 
   before = declared.lay_out(record.fields)
   disagreement = declared.compare(record.fields, before).first_disagreement()
