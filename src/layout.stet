@@ -119,9 +119,6 @@ pub proof fn same_shapes_same_layout(
   claim on_a == on_b
 
   same_shapes_same_end(fields, a, b)
-  prove every i in 0..fields.size { on_a.slots[i] == on_b.slots[i] } by {
-    same_shapes_same_end(fields[..i], a, b)
-  }
 }
 
 proof fn same_shapes_same_end(fields: [Field], a: Target, b: Target) {

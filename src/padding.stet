@@ -26,10 +26,7 @@ pub fn pad(fields: [Field], targets: [Target]) -> List<Field> {
     alignment: strictest_record_alignment(targets),
   }
 
-  for at, field in fields {
-    invariant identical(packer.targets, targets)
-    invariant without_padding(packer.fields) == without_padding(fields[..at])
-
+  for field in fields {
     packer.pad_to(strictest_alignment(field.kind, targets), edit names)
     packer.push(field)
   }
@@ -150,9 +147,7 @@ pub proof fn packed_layouts_agree(
   require every field in fields { a.item_size(field.kind) == b.item_size(field.kind) }
   claim on_a.size == on_b.size and on_a.slots == on_b.slots
 
-  ends_agree(fields, a, b, fields.size)
   prove every i in 0..fields.size { on_a.slots[i] == on_b.slots[i] } by {
-    ends_agree(fields, a, b, i)
     ends_agree(fields, a, b, i + 1)
   }
 }

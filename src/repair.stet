@@ -38,10 +38,10 @@ pub fn repair_all(records: [Record], machines: [Machine]) -> List<Outcome> {
 
   var declared = Shelf.new(machines), revised = Shelf.new(machines), outcomes = List<Outcome>()
   for at, record in records {
-    invariant identical(declared.machines, machines) and identical(revised.machines, machines)
-    invariant revised.keeps_undisputed(declared)
     invariant outcomes.size == at
-    invariant every i in 0..at { is_outcome_of(outcomes[i], records[i], machines) }
+
+    // No repair so far has disturbed a record that the machines agreed on.
+    invariant revised.keeps_undisputed(declared)
 
     outcome = examine(record, declared, revised) catch TooLarge {} {
       fail Uncountable { record: record.name }

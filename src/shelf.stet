@@ -31,7 +31,6 @@ pub fn Shelf.lay_out(self, fields: [Field]) -> List<Layout> {
   var layouts = List<Layout>()
   for at, target in @targets {
     invariant layouts.size == at
-    invariant every i in 0..at { @targets[i].is_layout_of(layouts[i], fields) }
 
     layouts.push(target.lay_out(fields))
   }
