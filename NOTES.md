@@ -12,3 +12,17 @@
 4. A record with a raw address in it, however deep, is reported as unportable.
 5. The disagreement that I'm shown is the first one in the record.
 6. If I swap just the marked fields, every machine reads the same values, and the sample bytes are what each machine really holds.
+
+## Other rules
+- At each field, the offset is compared first, then the inside of an inner record, the width and the sign. The record's size comes last. Byte order is named only if nothing else differs.
+- A disagreement inside an inner record is reported as that field. The inner record's own findings say where.
+- If repairing its inner records is enough, a record's own declaration stays as it is.
+- In a rewritten record, every ordinary integer gets the narrowest fixed width that will do, even one that the machines agree on. Plain `char` stays if they agree on its sign.
+- Padding is an array of `uint8_t` named `_pad0`, `_pad1` and so on, skipping names that are taken. If the output is read again, it's an ordinary field.
+- A number of an odd size is aligned to the largest power of two that divides that size, up to the machine's `align`.
+- Every pointer, `intptr_t` and `uintptr_t` is a raw address, even if its size agrees.
+- A record is also unportable if its common size wouldn't fit in one machine's pointer. One of over 2^56 bytes is an error in the input.
+- An unportable record has no swap marks and no sample. Its tables show it with its inner records repaired.
+- Comments that begin `/* onelayout: ` are the command's own, and are written afresh on each run, so running it on its own header changes nothing.
+- Comments above, in and beside a struct are kept, and others are dropped. Bytes in them that aren't UTF-8 become U+FFFD. A `//` comment can't end in a backslash.
+- An `#include` is neither followed nor copied.
