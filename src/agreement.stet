@@ -65,7 +65,7 @@ pub spec fn Comparison.agrees_on(self, index: Int) -> Bool {
 pub spec fn Comparison.agrees_on_values(self, kind: Kind) -> Bool {
   match kind {
     :number(number) => every a in @machines {
-      every b in @machines { a.format(number) == b.format(number) }
+      every b in @machines { a.stated_format(number) == b.stated_format(number) }
     }
     :record(name) => not @disputed.has(name)
     :address => true

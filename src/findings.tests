@@ -1,4 +1,5 @@
 import ./examples { birds, crane, heron, plan_for, wren }
+import ./machine { Machine }
 
 // Returns the findings on the last record.
 fn last(declarations: Str, machines: [Machine] = birds()) -> List<Text> {
@@ -28,6 +29,19 @@ test "each kind of disagreement" {
   expect last(`struct A { int a; }; struct B { float a; struct A b; };`)[..2] == [
     "struct B: repaired through its inner records, 8 bytes",
     "first disagreement: inside b, which is a struct A at offset 4",
+  ]
+}
+
+test "short and long long have the sizes that each machine gives them" {
+  expect last(`struct A { short x; };`, [Machine { ..wren(), short: 3 }, crane()]) == [
+    "struct A: repaired, 4 bytes",
+    "first disagreement: x is 3 bytes on wren; 2 bytes on crane",
+    "x: short becomes int32_t",
+  ]
+  expect last(`struct A { long long x; };`, [Machine { ..wren(), long_long: 6 }, crane()]) == [
+    "struct A: repaired, 8 bytes",
+    "first disagreement: x is 6 bytes on wren; 8 bytes on crane",
+    "x: long long becomes int64_t",
   ]
 }
 

@@ -93,7 +93,7 @@ pub spec fn Target.field_size(self, field: Field) -> Int { @item_size(field.kind
 
 pub spec fn Target.item_size(self, kind: Kind) -> Size {
   match kind {
-    :number(number) => @machine.format(number).width
+    :number(number) => @machine.stated_format(number).width
     :address => @machine.pointer
     :record(name) => @layouts.get(name)?.size else 0
   }
@@ -101,8 +101,8 @@ pub spec fn Target.item_size(self, kind: Kind) -> Size {
 
 pub spec fn Target.item_alignment(self, kind: Kind) -> Alignment {
   match kind {
-    :number(number) => @machine.alignment(@machine.format(number).width)
-    :address => @machine.alignment(@machine.pointer)
+    :number(number) => @machine.stated_alignment(@machine.stated_format(number).width)
+    :address => @machine.stated_alignment(@machine.pointer)
     :record(name) => @layouts.get(name)?.alignment else 1
   }
 }

@@ -197,6 +197,8 @@ spec fn keeps_values(after: Kind, before: Kind, machines: [Machine]) -> Bool {
   :number(old_number) = before else return after == before
   :number(new_number) = after else return false
   every from in machines {
-    every to in machines { holds_all(to.format(new_number), from.format(old_number)) }
+    every to in machines {
+      holds_all(to.stated_format(new_number), from.stated_format(old_number))
+    }
   }
 }

@@ -5,12 +5,14 @@ import ./numbers { FixedWidth, Format, Number, Width }
 // Plain char stays as it is if the machines agree on its sign, since it's usually text.
 pub fn common_type(number: Number, machines: [Machine]) -> Number {
   claim every a in machines {
-    every b in machines { a.format(result) == b.format(result) }
+    every b in machines { a.stated_format(result) == b.stated_format(result) }
   }
 
   // Whatever the old type could hold on any machine, the new one can hold on every machine.
   claim every from in machines {
-    every to in machines { holds_all(to.format(result), from.format(number)) }
+    every to in machines {
+      holds_all(to.stated_format(result), from.stated_format(number))
+    }
   }
 
   match number {
