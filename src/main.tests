@@ -1,7 +1,9 @@
 // These tests run the real main on a simulated machine.
 import tasks
 import server/scenarios { CommandResult, run_command, start_command }
-import ./model { Computer, Member, first_dispute, has_address, read_structs, struct_text }
+import ./model {
+  Bytes, Computer, Member, Placed, first_dispute, has_address, read_structs, repair, struct_text,
+}
 
 const machines: [u8] = embed "../example/machines.txt"
 const weather: [u8] = embed "../example/weather.h"
@@ -89,35 +91,51 @@ test "damaged input never causes a panic or a hang" (position: u16, new_byte: u8
   })
 }
 
-table Choice | spelling: Str {
-  char       | "char"
-  byte       | "uint8_t"
-  short      | "short"
-  int        | "int"
-  long       | "unsigned long"
-  widest     | "long long"
-  fixed      | "int32_t"
-  float      | "float"
-  double     | "double"
-  first      | "struct S0"
-  second     | "struct S1"
-  third      | "struct S2"
+table Choice      | spelling: Str {
+  char            | "char"
+  byte            | "uint8_t"
+  signed_char     | "signed char"
+  unsigned_char   | "unsigned char"
+  short           | "short"
+  unsigned_short  | "unsigned short"
+  int             | "int"
+  unsigned_int    | "unsigned int"
+  long            | "long"
+  unsigned_long   | "unsigned long"
+  widest          | "long long"
+  unsigned_widest | "unsigned long long"
+  fixed16         | "uint16_t"
+  fixed32         | "int32_t"
+  fixed64         | "int64_t"
+  float           | "float"
+  double          | "double"
+  pointer         | "char *"
 }
 
+// `inner` is one of the structs before this one.
+type Pick = plain(Choice) | inner(Earlier)
+type Earlier = Int where 0 <= it <= 2
 type Length = Int where 1 <= it <= 3
-type Choices = List<(Choice, Length)> where 1 <= it.size <= 5
+type Extent = single | row(Length) | grid
+type Picks = List<(Pick, Extent)> where 1 <= it.size <= 5
 type Computers = List<Computer> where 1 <= it.size <= 4
 
-// A struct may contain only those before it. A later one stands for an address instead.
-fn structs_from(choices: [Choices]) -> List<List<Member>> {
-  List.filled_by(choices.size, index => List.filled_by(choices[index].size, at => {
-    (choice, count) = choices[index][at]
-    member = Member { spelling: choice.spelling, name: "f{at}", count }
-    match member.inner() {
-      some(inner) if inner == index + 2 => Member { ..member, spelling: "uintptr_t" }
-      some(inner) if inner >= index => Member { ..member, spelling: "uint8_t" }
-      else => member
+fn structs_from(picks: [Picks]) -> List<List<Member>> {
+  List.filled_by(picks.size, index => List.filled_by(picks[index].size, at => {
+    (pick, extent) = picks[index][at]
+    spelling: Text = match pick {
+      :plain(choice) => choice.spelling
+      :inner(which) if index > 0 => "struct S{which % index}"
+      :inner(which) => if which == 2 { "uintptr_t" } else { "uint8_t" }
     }
+
+    lengths: List<Int> = match extent {
+      :single => []
+      :row(length) => [length]
+      :grid => [2, 3]
+    }
+
+    Member { spelling, name: "f{at}", lengths }
   }))
 }
 
@@ -131,35 +149,111 @@ fn section_for(computers: [Computer], declarations: Str, section: Section) -> Te
 
 test "the printed report keeps every rule, as a plain model sees it" (
   computers: Computers,
-  choices: [Choices; 4],
+  picks: [Picks; 4],
 ) {
-  before = structs_from(choices)
-  input = List.filled_by(4, index => struct_text(before[index], index)).join("")
+  expect_report(computers, structs_from(picks))
+}
+
+// Machines that are generated apart seldom agree on anything, so these differ in one rule at most.
+test "the same, on machines that are nearly alike" (
+  first: Computer,
+  other: Computer,
+  rule: Rule?,
+  picks: [Picks; 4],
+) {
+  second = Computer { ..with_rule(first, rule, other), is_big: other.is_big }
+  expect_report([first, second], structs_from(picks))
+}
+
+type Rule = char | short | int | long | long_long | pointer | align | align_for | record_align
+
+fn with_rule(computer: Computer, rule: Rule?, from: Computer) -> Computer {
+  match rule else return computer {
+    :char => Computer { ..computer, has_signed_char: from.has_signed_char }
+    :short => Computer { ..computer, short: from.short }
+    :int => Computer { ..computer, int: from.int }
+    :long => Computer { ..computer, long: from.long }
+    :long_long => Computer { ..computer, long_long: from.long_long }
+    :pointer => Computer { ..computer, pointer: from.pointer }
+    :align => Computer { ..computer, align: from.align }
+    :align_for => Computer { ..computer, align_for: from.align_for }
+    :record_align => Computer { ..computer, record_align: from.record_align }
+  }
+}
+
+// A computer on which everything that can have this width does.
+fn uniform(width: Bytes, is_big: Bool) -> Computer {
+  Computer {
+    is_big,
+    has_signed_char: true,
+    short: width,
+    int: width,
+    long: width,
+    long_long: width,
+    pointer: width,
+    align: 4,
+    align_for: [none; 8],
+    record_align: none,
+  }
+}
+
+test "the same, for each type whose size a machine chooses, at each pair of sizes" {
+  choice: Choice = each(:short, :unsigned_int, :long, :unsigned_widest, :pointer)
+  structs = structs_from([[(:plain(choice), :single)], [(:inner(0), :row(2))]])
+  for little in 1..=8 {
+    for big in 1..=8 {
+      expect_report([uniform(little, false), uniform(big, true)], structs)
+    }
+  }
+}
+
+fn expect_report(computers: [Computer], before: [List<Member>]) {
+  input = List.filled_by(before.size, index => struct_text(before[index], index)).join("")
   header = section_for(computers, input, :declarations)
   after = read_structs(header)
   findings = section_for(computers, input, :findings).split_text("\n\n").map(part => "{part}")
   tables = section_for(computers, input, :tables)
+  expected = repair(computers, before)
+  expect after == expected.structs
   expect section_for(computers, header, :declarations) == header
 
-  for index in 0..4 {
+  for index, is_portable in expected.is_portable {
     lines = findings[index + 1].lines()
     dispute = first_dispute(computers, before, index)
     expect_dispute(lines[1].trim_prefix("  first disagreement: "), dispute, before[index].size)
-    expect lines[0].contains("UNPORTABLE") == has_address(before, index)
-    if dispute is none or has_address(before, index) { expect after[index] == before[index] }
-    if not has_address(before, index) {
+    expect lines[0].contains("UNPORTABLE") == not is_portable
+    if has_address(before, index) { expect not is_portable }
+    if dispute is none or not is_portable { expect after[index] == before[index] }
+    if is_portable {
       expect first_dispute(computers, after, index) is none
       expect_nothing_lost(computers, before[index], after[index])
     }
 
     for at, computer in computers {
-      placed = computer.place(after, index)
-      (_, some(rest)) =
-        tables.cut_text("S{index} on m{at}: {placed.size} byte") else panic("no table")
-      rows = rest.cut_text("\n\n").0.lines()[2..].filter(row => not row.contains("(gap)"))
-      expect rows.map(row => row.words().list()[..2].join(" "))
-        == List.filled_by(after[index].size, i => "{placed.offsets[i]} {placed.sizes[i]}")
+      (now, was) = (computer.place(after, index), computer.place(before, index))
+      (_, some(rest)) = tables.cut_text("S{index} on m{at}: ") else panic("no table")
+      expect_table(rest.cut_text("\n\n").0, after[index], now, was)
     }
+  }
+}
+
+fn expect_table(text: Str, members: [Member], now: Placed, was: Placed) {
+  lines = text.lines()
+  size = if now.size == 1 { "1 byte" } else { "{now.size} bytes" }
+  expect lines[0].trim_suffix(", UNPORTABLE")
+    == "{size} (was {was.size}), aligned to {now.alignment}"
+
+  rows = lines[2..].filter(row => not row.contains("(gap)"))
+  expect rows.size == members.size
+  for at, member in members {
+    var row = "{now.offsets[at]} {now.sizes[at]} {member.spelling} {member.declarator()}"
+    if not member.is_padding() {
+      old_at = members[..at].count(earlier => not earlier.is_padding())
+      row.add(" {was.offsets[old_at]} {was.sizes[old_at]}")
+    }
+
+    if member.is_address() { row.add(" raw address") }
+    expect rows[at].words().list().join(" ").cut_text(" swap").0 == row
   }
 }
 
@@ -172,11 +266,11 @@ fn expect_dispute(finding: Str, dispute: Int?, member_count: Int) {
 }
 
 fn expect_nothing_lost(computers: [Computer], before: [Member], after: [Member]) {
-  kept = after.filter(member => not member.name.starts_with("_pad"))
-  expect kept.map(member => (member.name, member.count))
-    == before.map(member => (member.name, member.count))
+  kept = after.filter(member => not member.is_padding())
+  expect kept.map(member => (member.name, member.lengths))
+    == before.map(member => (member.name, member.lengths))
   for at, member in before {
-    if member.inner() is not none or member.spelling is "float" | "double" {
+    if member.inner() is not none or member.is_float() {
       expect kept[at] == member
       continue
     }

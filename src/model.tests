@@ -2,34 +2,60 @@
 // program's code, and deals only in the text that the program reads and prints.
 
 pub type Bytes = Int where 1 <= it <= 8
-pub type Power = Int where 0 <= it <= 3
+pub type Power = Int where 0 <= it <= 4
 
+// The alignments are given as powers of two. A rule that's none is left out of the text.
 pub data Computer {
   is_big: Bool,
   has_signed_char: Bool,
+  short: Bytes?,
   int: Bytes,
   long: Bytes,
+  long_long: Bytes?,
+  pointer: Bytes,
   align: Power,
-  align_for_8: Power,
-  record_align: Power,
+  align_for: [Power?; 8],  // The exceptions, for numbers of 1 to 8 bytes.
+  record_align: Power?,
 }
 
 pub fn Computer.text(self, name: Str) -> Text {
   order = if @is_big { "big" } else { "little" }
   sign = if @has_signed_char { "signed" } else { "unsigned" }
-  "machine {name} \{ order {order}; char {sign}; int {@int}; long {@long}; pointer 4; "
-    + "align {1 << @align}; align {1 << @align_for_8} for 8; record align {1 << @record_align}; }\n"
+  var rules = "order {order}; char {sign}; int {@int}; long {@long}; pointer {@pointer};"
+  rules.add(" align {1 << @align};")
+  if @short is some(width) { rules.add(" short {width};") }
+  if @long_long is some(width) { rules.add(" long long {width};") }
+  if @record_align is some(power) { rules.add(" record align {1 << power};") }
+  for at, exception in @align_for {
+    if exception is not none { rules.add(" align {@alignment(at + 1)} for {at + 1};") }
+  }
+
+  "machine {name} \{ {rules} }\n"
 }
 
 // A struct is spelled as "struct S0", where the digit is its place in the list of structs.
-pub data Member { spelling: Text, name: Text, count: Int }
+pub data Member { spelling: Text, name: Text, lengths: List<Int> }
+
+pub fn Member.count(self) -> Int {
+  var count = 1
+  for length in @lengths { count *= length }
+  count
+}
+
+pub fn Member.declarator(self) -> Text { @name + @lengths.map(length => "[{length}]").join("") }
+
+pub fn Member.is_padding(self) -> Bool { @name.starts_with("_pad") }
+
+pub fn Member.is_address(self) -> Bool { @spelling is "uintptr_t" | "char *" }
+
+pub fn Member.is_float(self) -> Bool { @spelling is "float" | "double" }
 
 pub fn Member.inner(self) -> Int? { (try @spelling.strip_prefix("struct S")).to_int() }
 
 pub data Placed { offsets: List<Int>, sizes: List<Int>, size: Int, alignment: Int }
 
 pub fn Computer.place(self, structs: [List<Member>], index: Int) -> Placed {
-  var placed = Placed { offsets: [], sizes: [], size: 0, alignment: 1 << @record_align }
+  var placed = Placed { offsets: [], sizes: [], size: 0, alignment: 1 << (@record_align else 0) }
   for member in structs[index] {
     (size, alignment) = if member.inner() is some(inner) {
       nested = @place(structs, inner)
@@ -40,8 +66,8 @@ pub fn Computer.place(self, structs: [List<Member>], index: Int) -> Placed {
 
     while placed.size % alignment != 0 { placed.size += 1 }
     placed.offsets.push(placed.size)
-    placed.sizes.push(size * member.count)
-    placed.size += size * member.count
+    placed.sizes.push(size * member.count())
+    placed.size += size * member.count()
     placed.alignment = max(placed.alignment, alignment)
   }
 
@@ -50,20 +76,22 @@ pub fn Computer.place(self, structs: [List<Member>], index: Int) -> Placed {
 }
 
 pub fn Computer.width(self, spelling: Str) -> Int {
-  match spelling {
-    "char" | "uint8_t" | "int8_t" => 1
-    "short" | "int16_t" | "uint16_t" => 2
+  match spelling.trim_prefix("unsigned ") {
+    "char" | "signed char" | "uint8_t" | "int8_t" => 1
+    "int16_t" | "uint16_t" => 2
+    "int32_t" | "uint32_t" | "float" => 4
+    "int64_t" | "uint64_t" | "double" => 8
+    "short" => @short else 2
     "int" => @int
-    "unsigned long" => @long
-    "int32_t" | "uint32_t" | "float" | "uintptr_t" => 4
-    "long long" | "int64_t" | "uint64_t" | "double" => 8
+    "long" => @long
+    "long long" => @long_long else 8
+    "uintptr_t" | "char *" => @pointer
     else => panic("the model doesn't know {spelling}")
   }
 }
 
 fn Computer.alignment(self, width: Int) -> Int {
-  if width == 8 { return 1 << @align_for_8 }
-  var alignment = 1 << @align
+  var alignment = 1 << (@align_for[width - 1] else @align)
   while width % alignment != 0 { alignment /= 2 }
   alignment
 }
@@ -95,13 +123,87 @@ pub fn first_dispute(computers: [Computer], structs: [List<Member>], index: Int)
 
 pub fn has_address(structs: [List<Member>], index: Int) -> Bool {
   structs[index].any(member => {
-    member.spelling == "uintptr_t"
-      or (member.inner() is some(inner) and has_address(structs, inner))
+    member.is_address() or (member.inner() is some(inner) and has_address(structs, inner))
   })
 }
 
+// The structs as they should be printed, and whether each is portable.
+pub data Repair { structs: List<List<Member>> = [], is_portable: List<Bool> = [] }
+
+pub fn repair(computers: [Computer], structs: [List<Member>]) -> Repair {
+  var done = Repair {}
+  for index, members in structs {
+    var trial = done.structs + [members]
+    is_blocked = members.any(member => {
+      member.is_address() or (member.inner() is some(inner) and not done.is_portable[inner])
+    })
+
+    if not is_blocked and first_dispute(computers, trial, index) is not none {
+      trial[index] = rewritten(computers, done.structs, members)
+    }
+
+    is_portable = not is_blocked and computers.all(computer => {
+      computer.place(trial, index).size < i128(1) << (8 * computer.pointer)
+    })
+
+    done.structs.push(if is_portable { trial[index] } else { members })
+    done.is_portable.push(is_portable)
+  }
+
+  done
+}
+
+// Adds a byte of padding at a time, for as long as any computer would leave a gap.
+fn rewritten(computers: [Computer], earlier: [List<Member>], members: [Member]) -> List<Member> {
+  var done = List<Member>()
+  for member in members {
+    widened = Member { ..member, spelling: narrowest(computers, member) }
+    while computers.any(computer => computer.gaps(earlier, done + [widened]).0 > 0) {
+      add_padding(edit done)
+    }
+
+    done.push(widened)
+  }
+
+  while computers.any(computer => computer.gaps(earlier, done).1 > 0) { add_padding(edit done) }
+  done
+}
+
+// Returns the number of unused bytes before the last member, and after it.
+fn Computer.gaps(self, earlier: [List<Member>], members: [Member]) -> (Int, Int) {
+  var structs = copy earlier
+  structs.push(copy members)
+  placed = @place(structs, earlier.size)
+  last = members.size - 1
+  end = placed.offsets[last] + placed.sizes[last]
+  (end - placed.sizes.sum(), placed.size - end)
+}
+
+fn add_padding(edit members: List<Member>) {
+  if members[members.size - 1].is_padding() {
+    members[members.size - 1].lengths[0] += 1
+  } else {
+    name = "_pad{members.count(member => member.is_padding())}"
+    members.push(Member { spelling: "uint8_t", name, lengths: [1] })
+  }
+}
+
+fn narrowest(computers: [Computer], member: Member) -> Text {
+  if member.inner() is not none or member.is_float() { return member.spelling }
+  ranges = computers.map(computer => computer.range(member.spelling))
+  if member.spelling == "char" and ranges.all(range => range == ranges[0]) { return "char" }
+  for bits in [8, 16, 32, 64] {
+    for spelling in ["uint{bits}_t", "int{bits}_t"] {
+      (low, high) = computers[0].range(spelling)
+      if ranges.all(range => low <= range.0 and range.1 <= high) { return spelling }
+    }
+  }
+
+  panic("no type holds every {member.spelling}")
+}
+
 pub fn struct_text(members: [Member], index: Int) -> Text {
-  lines = members.map(member => "  {member.spelling} {member.name}[{member.count}];\n")
+  lines = members.map(member => "  {member.spelling} {member.declarator()};\n")
   "struct S{index} \{\n{lines.join("")}};\n"
 }
 
@@ -112,9 +214,9 @@ pub fn read_structs(text: Str) -> List<List<Member>> {
     if line.starts_with("struct") { structs.push([]) }
     if not line.starts_with("  ") { continue }
     (spelling, some(declarator)) = line.cut(';').0.trim().cut_last(' ') else panic("no name")
-    (name, some(length)) = declarator.cut('[') else panic("no length")
-    count = length.trim_suffix("]").to_int() else panic("a bad length")
-    structs[structs.size - 1].push(Member { spelling, name, count })
+    parts = declarator.split('[').list()
+    lengths = parts[1..].map(part => part.trim_suffix("]").to_int() else panic("a bad length"))
+    structs[structs.size - 1].push(Member { spelling, name: parts[0], lengths })
   }
 
   structs
