@@ -4,6 +4,7 @@ import server/scenarios { CommandResult, run_command, start_command }
 import ./model {
   Bytes, Computer, Member, Placed, first_dispute, has_address, read_structs, repair, struct_text,
 }
+import ./wire_model { cells, follow_marks, read_marks, read_sample, stored }
 
 const machines: [u8] = embed "../example/machines.txt"
 const weather: [u8] = embed "../example/weather.h"
@@ -139,9 +140,14 @@ fn structs_from(picks: [Picks]) -> List<List<Member>> {
   }))
 }
 
-fn section_for(computers: [Computer], declarations: Str, section: Section) -> Text {
+fn section_for(
+  computers: [Computer],
+  declarations: Str,
+  section: Section,
+  wire: ByteOrder? = none,
+) -> Text {
   rules = List.filled_by(computers.size, at => computers[at].text("m{at}")).join("")
-  plan = Plan.new(read_input([source("rules", rules), source("in", declarations)]))
+  plan = Plan.new(read_input([source("rules", rules), source("in", declarations)]), wire)
   var output = List<u8>()
   print_report(plan, section, piece => output.extend(piece))
   text(output)
@@ -150,8 +156,9 @@ fn section_for(computers: [Computer], declarations: Str, section: Section) -> Te
 test "the printed report keeps every rule, as a plain model sees it" (
   computers: Computers,
   picks: [Picks; 4],
+  wire: ByteOrder?,
 ) {
-  expect_report(computers, structs_from(picks))
+  expect_report(computers, structs_from(picks), wire)
 }
 
 // Machines that are generated apart seldom agree on anything, so these differ in one rule at most.
@@ -160,9 +167,10 @@ test "the same, on machines that are nearly alike" (
   other: Computer,
   rule: Rule?,
   picks: [Picks; 4],
+  wire: ByteOrder?,
 ) {
   second = Computer { ..with_rule(first, rule, other), is_big: other.is_big }
-  expect_report([first, second], structs_from(picks))
+  expect_report([first, second], structs_from(picks), wire)
 }
 
 type Rule = char | short | int | long | long_long | pointer | align | align_for | record_align
@@ -207,15 +215,19 @@ test "the same, for each type whose size a machine chooses, at each pair of size
   }
 }
 
-fn expect_report(computers: [Computer], before: [List<Member>]) {
+fn expect_report(computers: [Computer], before: [List<Member>], wire: ByteOrder? = none) {
   input = List.filled_by(before.size, index => struct_text(before[index], index)).join("")
-  header = section_for(computers, input, :declarations)
+  header = section_for(computers, input, :declarations, wire)
+  findings = paragraphs(section_for(computers, input, :findings, wire))
+  tables = section_for(computers, input, :tables, wire)
+  samples = paragraphs(section_for(computers, input, :samples, wire))
   after = read_structs(header)
-  findings = section_for(computers, input, :findings).split_text("\n\n").map(part => "{part}")
-  tables = section_for(computers, input, :tables)
   expected = repair(computers, before)
   expect after == expected.structs
-  expect section_for(computers, header, :declarations) == header
+  expect section_for(computers, header, :declarations, wire) == header
+
+  order = wire else commonest_order(computers)
+  expect findings[0].starts_with("Records travel {order.name}-endian")
 
   for index, is_portable in expected.is_portable {
     lines = findings[index + 1].lines()
@@ -232,12 +244,73 @@ fn expect_report(computers: [Computer], before: [List<Member>]) {
     for at, computer in computers {
       (now, was) = (computer.place(after, index), computer.place(before, index))
       (_, some(rest)) = tables.cut_text("S{index} on m{at}: ") else panic("no table")
-      expect_table(rest.cut_text("\n\n").0, after[index], now, was)
+      marks = read_marks(header, "m{at}")
+      expect_table(rest.cut_text("\n\n").0, after[index], marks[index], now, was)
+      expect_swap_list(lines, "m{at}", after[index], marks[index])
+      if is_portable {
+        expect_exchange(computer, "m{at}", after, marks, index, samples[index + 1], order)
+      } else {
+        expect marks[index].all(mark => mark.is_empty())
+        expect samples[index + 1].trim() == "struct S{index}: UNPORTABLE, so it has no sample"
+      }
     }
   }
 }
 
-fn expect_table(text: Str, members: [Member], now: Placed, was: Placed) {
+fn paragraphs(text: Str) -> List<Text> { text.split_text("\n\n").map(part => "{part}") }
+
+fn commonest_order(computers: [Computer]) -> ByteOrder {
+  votes = computers.sum(computer => if computer.is_big { 1 } else { -1 })
+  if votes > 0 or (votes == 0 and computers[0].is_big) { :big } else { :little }
+}
+
+// Rule 6. The sample's values give the bytes that are shown for the computer, and following the
+// marks turns those into the wire's, which are the same for every computer.
+fn expect_exchange(
+  computer: Computer,
+  name: Str,
+  structs: [List<Member>],
+  marks: [List<Text>],
+  index: Int,
+  printed: Str,
+  wire: ByteOrder,
+) {
+  sample = read_sample(printed)
+  numbers = cells(computer, structs, index)
+  size = computer.place(structs, index).size
+  expect sample.paths == numbers.map(cell => cell.path)
+
+  var memory = stored(computer, size, numbers, sample.values)
+  expect sample.on(name) == [memory]
+
+  // A number with a repeated byte could hide a swap that's missing.
+  expect numbers.all(cell => Set.of(memory[cell.offset..][..cell.width]).size == cell.width)
+
+  unswapped = copy memory
+  follow_marks(computer, structs, marks, index, edit memory)
+  expect memory == sample.on_wire()
+  expect memory
+    == stored(Computer { ..computer, is_big: wire is :big }, size, numbers, sample.values)
+
+  // Nothing is marked in vain.
+  placed = computer.place(structs, index)
+  for at, mark in marks[index] {
+    (start, end) = (placed.offsets[at], placed.offsets[at] + placed.sizes[at])
+    expect mark.is_empty() == (memory[start..end] == unswapped[start..end])
+  }
+}
+
+fn expect_swap_list(findings: [Str], machine: Str, members: [Member], marks: [Text]) {
+  listed = findings.filter(line => line.starts_with("  swap on ") and line.contains(machine))
+  var marked = List<Text>()
+  for at, member in members {
+    if not marks[at].is_empty() { marked.push(member.name) }
+  }
+
+  expect listed.map(line => "{line.cut_text(": ").1 else ""}").join("; ") == marked.join(", ")
+}
+
+fn expect_table(text: Str, members: [Member], marks: [Text], now: Placed, was: Placed) {
   lines = text.lines()
   size = if now.size == 1 { "1 byte" } else { "{now.size} bytes" }
   expect lines[0].trim_suffix(", UNPORTABLE")
@@ -253,7 +326,7 @@ fn expect_table(text: Str, members: [Member], now: Placed, was: Placed) {
     }
 
     if member.is_address() { row.add(" raw address") }
-    expect rows[at].words().list().join(" ").cut_text(" swap").0 == row
+    expect rows[at].words().list().join(" ") == "{row} {marks[at]}".trim_end()
   }
 }
 

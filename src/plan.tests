@@ -18,6 +18,11 @@ test "numbers of several bytes are swapped, and single bytes and padding aren't"
   expect swapped(plan, wren(), "A") == "" and plan.swappers() == "heron"
 }
 
+test "a number of an odd size is swapped too" {
+  machines = [Machine { ..wren(), int: 3 }, Machine { ..heron(), int: 3 }]
+  expect swapped(plan_for(`struct A { int x; };`, machines), machines[1], "A") == "x"
+}
+
 test "an inner record is swapped only if it holds such a number, however deep" {
   plan = plan_for(`
     struct Bytes { uint8_t a, b; };
