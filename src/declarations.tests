@@ -60,3 +60,8 @@ test "a mark that's out of date is removed" {
   text = "struct A \{\n  short a;  // a\n};\n"
   expect revised(revised(text), [wren(), crane()]) == text
 }
+
+test "removing a mark never joins two words" {
+  text = `struct A { unsigned/* onelayout: a */short b; short  /* onelayout: c */d; };`
+  expect revised(text, [crane()]).lines() == [`struct A { unsigned short b; short d; };`]
+}

@@ -46,8 +46,14 @@ pub fn Tokens.advance(edit self) {
   @read_gap()
   @offset = @scanner.offset()
   if @scanner.eat_while(word_bytes).is_empty() { _ = @scanner.next() }
+  follows_word = is_word(@next)
   @next = @scanner.text_since(@offset)
+
+  // A mark that was dropped may have been all that kept two words apart.
+  if follows_word and is_word(@next) and @gap.is_empty() { @gap.add(" ") }
 }
+
+fn is_word(token: Str) -> Bool { token.get(0) is some(first) and word_bytes.has(first) }
 
 fn Tokens.read_gap(edit self) {
   @gap.clear()
@@ -123,9 +129,7 @@ pub fn Tokens.demand(edit self, token: Str) {
   if not @eat(token) { fail @expected("'{token}'") }
 }
 
-pub fn Tokens.is_at_word(self) -> Bool {
-  @next.get(0) is some(first) and word_bytes.has(first) and not first.is_digit()
-}
+pub fn Tokens.is_at_word(self) -> Bool { is_word(@next) and not @next[0].is_digit() }
 
 pub fn Tokens.word(edit self, what: Str) -> Text {
   if not @is_at_word() { fail @expected(what) }
