@@ -1,6 +1,7 @@
 // Lays out a record as one machine's compiler would.
 import ./machine { Alignment, Machine }
 import ./records { Field, Kind }
+import ./rooms { Room, alignment_of, end_of, offset_in, room_for_all }
 
 // The bytes that one field takes up in its record.
 pub data Slot { offset: Size, size: Size }
@@ -45,7 +46,10 @@ pub fn Target.lay_out(self, fields: [Field]) -> Layout {
   for at, field in fields {
     invariant slots.size == at and end == @end(fields[..at])
     invariant alignment == @record_alignment(fields[..at])
-    invariant every i in 0..at { @is_slot_of(slots[i], fields, i) }
+    invariant every i in 0..at { slots[i].is_place_of(@rooms(fields), i) }
+
+    prove @rooms(fields[..at]) == @rooms(fields)[..at]
+    prove @rooms(fields[..at + 1]) == @rooms(fields[..at]) + [@room(field)]
 
     shape = @shape(field.kind)
     offset = to_size(end.round_up(shape.alignment))
@@ -58,35 +62,32 @@ pub fn Target.lay_out(self, fields: [Field]) -> Layout {
   Layout { slots, size: to_size(end.round_up(alignment)), alignment }
 }
 
-// C's rule. Each field goes at the first aligned offset after the one before it. The record is
-// aligned as its strictest field is, and its size is rounded up to that.
+// Whether this is what C's rule makes of these fields.
+pub spec fn Layout.follows(self, rooms: [Room], least: Alignment) -> Bool {
+  @slots.size == rooms.size
+    and (every i in 0..rooms.size { @slots[i].is_place_of(rooms, i) })
+    and @size == room_for_all(rooms, least).size
+    and @alignment == room_for_all(rooms, least).alignment
+}
+
+pub spec fn Slot.is_place_of(self, rooms: [Room], index: Int) -> Bool {
+  0 <= index < rooms.size and @size == rooms[index].size and @offset == offset_in(rooms, index)
+}
+
 pub spec fn Target.is_layout_of(self, layout: Layout, fields: [Field]) -> Bool {
-  layout.slots.size == fields.size
-    and (every i in 0..fields.size { @is_slot_of(layout.slots[i], fields, i) })
-    and layout.alignment == @record_alignment(fields)
-    and layout.size == aligned(@end(fields), layout.alignment)
+  layout.follows(@rooms(fields), @machine.record_alignment)
 }
 
-pub spec fn aligned(offset: Int, alignment: Int) -> Int {
-  if alignment <= 0 or offset % alignment == 0 { return offset }
-  offset + alignment - offset % alignment
-}
-
-pub spec fn Target.is_slot_of(self, slot: Slot, fields: [Field], index: Int) -> Bool {
-  0 <= index < fields.size
-    and slot.size == @field_size(fields[index])
-    and slot.offset == aligned(@end(fields[..index]), @item_alignment(fields[index].kind))
-}
-
-// Where the last of the fields ends.
-pub spec fn Target.end(self, fields: [Field]) -> Int {
-  last = fields.last() else return 0
-  aligned(@end(fields[..fields.size - 1]), @item_alignment(last.kind)) + @field_size(last)
-}
+pub spec fn Target.end(self, fields: [Field]) -> Int { end_of(@rooms(fields)) }
 
 pub spec fn Target.record_alignment(self, fields: [Field]) -> Alignment {
-  last = fields.last() else return @machine.record_alignment
-  max(@record_alignment(fields[..fields.size - 1]), @item_alignment(last.kind))
+  alignment_of(@rooms(fields), @machine.record_alignment)
+}
+
+pub spec fn Target.rooms(self, fields: [Field]) -> [Room] { fields.map(field => @room(field)) }
+
+pub spec fn Target.room(self, field: Field) -> Room {
+  Room { size: @field_size(field), alignment: @item_alignment(field.kind) }
 }
 
 pub spec fn Target.field_size(self, field: Field) -> Int { @item_size(field.kind) * field.count }
@@ -118,14 +119,7 @@ pub proof fn same_shapes_same_layout(
   require a.is_layout_of(on_a, fields), b.is_layout_of(on_b, fields), have_same_shapes(fields, a, b)
   claim on_a == on_b
 
-  same_shapes_same_end(fields, a, b)
-}
-
-proof fn same_shapes_same_end(fields: [Field], a: Target, b: Target) {
-  require have_same_shapes(fields, a, b)
-  claim a.end(fields) == b.end(fields) and a.record_alignment(fields) == b.record_alignment(fields)
-
-  if fields.size > 0 { same_shapes_same_end(fields[..fields.size - 1], a, b) }
+  prove a.rooms(fields) == b.rooms(fields)
 }
 
 pub spec fn have_same_shapes(fields: [Field], a: Target, b: Target) -> Bool {

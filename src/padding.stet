@@ -71,6 +71,9 @@ fn Packer.push(edit self, field: Field) {
 
   @end = to_size(@end + i128(@targets[0].shape(field.kind).size) * field.count)
   @fields.push(field)
+  prove every target in @targets {
+    target.rooms(@fields) == target.rooms(old @fields) + [target.room(field)]
+  }
 }
 
 fn strictest_record_alignment(targets: [Target]) -> Alignment {
@@ -148,7 +151,12 @@ pub proof fn packed_layouts_agree(
   claim on_a.size == on_b.size and on_a.slots == on_b.slots
 
   prove every i in 0..fields.size { on_a.slots[i] == on_b.slots[i] } by {
+    ends_agree(fields, a, b, i)
     ends_agree(fields, a, b, i + 1)
+    prove a.rooms(fields)[..i] == a.rooms(fields[..i])
+      and b.rooms(fields)[..i] == b.rooms(fields[..i])
+    prove fields[..i + 1][..i] == fields[..i]
+    prove on_a.slots[i].offset == a.end(fields[..i]) and on_b.slots[i].offset == b.end(fields[..i])
   }
 }
 
