@@ -4,7 +4,8 @@ import ./layout { Layout, TooLarge, same_shapes_same_layout }
 import ./machine { Machine }
 import ./padding { is_packed, pad, packed_layouts_agree, without_padding }
 import ./records { Field, Kind, Record }
-import ./shelf { Shelf }
+import ./scope { Scope, scope_after }
+import ./shelf { Shelf, layouts_follow_scope }
 import ./widths { common_type, holds_all }
 
 pub type Verdict =
@@ -33,12 +34,26 @@ pub fn repair_all(records: [Record], machines: [Machine]) -> List<Outcome> {
 
   claim if succeeds { result.size == records.size }
   claim if succeeds {
-    every i in 0..records.size { is_outcome_of(result[i], records[i], machines) }
+    every i in 0..records.size {
+      is_outcome_of(result[i], records[i], machines)
+        and is_laid_out(result[i], scope_after(records[..i]), revised_scope(result[..i]), machines)
+    }
   }
 
   var declared = Shelf.new(machines), revised = Shelf.new(machines), outcomes = List<Outcome>()
   for at, record in records {
     invariant outcomes.size == at
+    invariant identical(declared.scope, scope_after(records[..at]))
+    invariant identical(revised.scope, revised_scope(outcomes))
+    invariant every i in 0..at {
+      is_outcome_of(outcomes[i], records[i], machines)
+        and is_laid_out(
+          outcomes[i],
+          scope_after(records[..i]),
+          revised_scope(outcomes[..i]),
+          machines,
+        )
+    }
 
     // No repair so far has disturbed a record that the machines agreed on.
     invariant revised.keeps_undisputed(declared)
@@ -47,8 +62,9 @@ pub fn repair_all(records: [Record], machines: [Machine]) -> List<Outcome> {
       fail Uncountable { record: record.name }
     }
 
-    declared.add(record.name, outcome.declared, outcome.disagreement is none)
-    revised.add(record.name, outcome.revision.layouts, outcome.revision.verdict.is_portable())
+    declared.add(record.name, record.fields, outcome.declared, outcome.disagreement is none)
+    revision = outcome.revision
+    revised.add(record.name, revision.fields, revision.layouts, revision.verdict.is_portable())
     outcomes.push(outcome)
   }
 
@@ -59,6 +75,10 @@ fn examine(record: Record, declared: Shelf, revised: Shelf) -> Outcome {
   proved require revised.keeps_undisputed(declared)
   claim if succeeds { is_outcome_of(result, record, revised.machines) }
   claim if succeeds { declared.are_layouts_of(result.declared, record.fields) }
+  claim if succeeds {
+    is_laid_out(result, declared.scope, revised.scope, revised.machines)
+  }
+
   claim if succeeds {
     (result.disagreement is none) == declared.compare(record.fields, result.declared).agrees()
   }
@@ -86,12 +106,10 @@ fn examine(record: Record, declared: Shelf, revised: Shelf) -> Outcome {
     )
   }
 
-  Outcome {
-    record,
-    declared: before,
-    disagreement,
-    revision: revise(record.fields, current, revised),
-  }
+  revision = revise(record.fields, current, revised)
+  proof layouts_follow_scope(declared, before, record.fields)
+  proof layouts_follow_scope(revised, revision.layouts, revision.fields)
+  Outcome { record, declared: before, disagreement, revision }
 }
 
 // `layouts` are those of the fields as they stand, now that their inner records are repaired.
@@ -160,6 +178,23 @@ spec fn is_outcome_of(outcome: Outcome, record: Record, machines: [Machine]) -> 
   outcome.record == record
     and is_revision_of(outcome.revision, record.fields, machines)
     and (outcome.disagreement is not none or is_unchanged(outcome))
+}
+
+// The records as they're finally declared.
+pub spec fn revised_scope(outcomes: [Outcome]) -> Scope {
+  last = outcomes.last() else return :empty
+  :after(last.record.name, last.revision.fields, revised_scope(outcomes[..outcomes.size - 1]))
+}
+
+// The old layouts follow from the old declarations, and the new ones from the new, at every depth.
+spec fn is_laid_out(
+  outcome: Outcome,
+  declared: Scope,
+  revised: Scope,
+  machines: [Machine],
+) -> Bool {
+  declared.are_layouts_of(outcome.declared, outcome.record.fields, machines)
+    and revised.are_layouts_of(outcome.revision.layouts, outcome.revision.fields, machines)
 }
 
 spec fn is_unchanged(outcome: Outcome) -> Bool {

@@ -3,6 +3,9 @@ import ./machine { Alignment }
 
 pub spec data Room { size: Int, alignment: Alignment }
 
+// The room for an array.
+pub spec fn Room.times(self, count: Int) -> Room { Room { ..self, size: @size * count } }
+
 // Each field goes at the first aligned offset after the one before it.
 pub spec fn offset_in(rooms: [Room], index: Int) -> Int {
   room = rooms.get(index) else return 0

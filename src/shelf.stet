@@ -3,11 +3,13 @@ import ./agreement { Comparison }
 import ./layout { Layout, Target }
 import ./machine { Machine }
 import ./records { Field, Kind }
+import ./scope { Scope, room_of_each }
 
 pub type Shelf {
   pub readonly machines: [Machine],
   pub readonly targets: List<Target>,
-  pub readonly disputed: Set<Text>,  // The records that have no common layout.
+  pub readonly disputed: Set<Text>,      // The records that have no common layout.
+  pub readonly scope: ProofOnly<Scope>,  // The declarations that the layouts were made from.
 }
   claim @machines.size > 0 and @targets.size == @machines.size
   claim every i in 0..@machines.size { @targets[i].machine == @machines[i] }
@@ -16,13 +18,25 @@ pub type Shelf {
       target.layouts.get(name)?.size == @targets[0].layouts.get(name)?.size
     }
   }
+  claim every i in 0..@targets.size {
+    every name: Text {
+      room = @scope.item_room(:record(name), @machines[i])
+      @targets[i].item_size(:record(name)) == room.size
+        and @targets[i].item_alignment(:record(name)) == room.alignment
+    }
+  }
 
 pub fn Shelf.new(machines: [Machine]) -> Shelf {
   require machines.size > 0
-  claim identical(result.machines, machines)
+  claim identical(result.machines, machines) and result.scope is :empty
   claim every target in result.targets { target.layouts.is_empty() }
 
-  Shelf { machines, targets: machines.map(machine => Target { machine }), disputed: Set() }
+  Shelf {
+    machines,
+    targets: machines.map(machine => Target { machine }),
+    disputed: Set(),
+    scope: proof_only(:empty),
+  }
 }
 
 pub fn Shelf.lay_out(self, fields: [Field]) -> List<Layout> {
@@ -42,10 +56,12 @@ pub fn Shelf.compare(self, fields: [Field], layouts: [Layout]) -> Comparison {
   Comparison { fields, machines: @machines, layouts, disputed: @disputed }
 }
 
-pub fn Shelf.add(edit self, name: Str, layouts: [Layout], is_common: Bool) {
+pub fn Shelf.add(edit self, name: Str, fields: [Field], layouts: [Layout], is_common: Bool) {
   require layouts.size == @targets.size
+  proved require @scope.are_layouts_of(layouts, fields, @machines)
   proved require not is_common or every layout in layouts { layout.size == layouts[0].size }
   claim identical(@machines, old @machines)
+  claim identical(@scope, :after(name, fields, old @scope))
   claim every other: Text {
     @disputed.has(other) == ((old @disputed).has(other) or (other == name and not is_common))
   }
@@ -57,6 +73,7 @@ pub fn Shelf.add(edit self, name: Str, layouts: [Layout], is_common: Bool) {
     }
   }
 
+  @scope = proof_only(:after(name, fields, @scope))
   if not is_common { @disputed.add(name) }
   for i, edit target in @targets { target.layouts[name] = layouts[i] }
 }
@@ -84,6 +101,18 @@ pub fn Shelf.is_settled(self, kind: Kind) -> Bool {
 pub spec fn Shelf.are_layouts_of(self, layouts: [Layout], fields: [Field]) -> Bool {
   layouts.size == @targets.size
     and every i in 0..layouts.size { @targets[i].is_layout_of(layouts[i], fields) }
+}
+
+// The shelf is a cache, and laying fields out by it gives what their declarations do.
+pub proof fn layouts_follow_scope(shelf: Shelf, layouts: [Layout], fields: [Field]) {
+  require shelf.are_layouts_of(layouts, fields)
+  claim shelf.scope.are_layouts_of(layouts, fields, shelf.machines)
+
+  prove every i in 0..layouts.size {
+    shelf.targets[i].rooms(fields) == shelf.scope.rooms(fields, shelf.machines[i])
+  } by {
+    room_of_each(shelf.scope, fields, shelf.machines[i])
+  }
 }
 
 // Whether each record that the machines agree on in `other` has the same layouts here.

@@ -1,0 +1,63 @@
+// What a record's fields mean after some other records have been declared. This is for claims. It
+// works from the declarations alone, down through every inner record, and keeps no results.
+import ./layout { Layout }
+import ./machine { Machine }
+import ./records { Field, Kind, Record }
+import ./rooms { Room, room_for_all }
+
+// The latest record's name and fields, and the scope in which it was declared.
+pub spec type Scope = empty | after(Text, [Field], Scope)
+
+pub spec fn scope_after(records: [Record]) -> Scope {
+  last = records.last() else return :empty
+  :after(last.name, last.fields, scope_after(records[..records.size - 1]))
+}
+
+pub spec fn Scope.size(self) -> Int {
+  claim result >= 0
+
+  if self is :after(_, _, earlier) { earlier.size() + 1 } else { 0 }
+}
+
+pub spec fn Scope.are_layouts_of(
+  self,
+  layouts: [Layout],
+  fields: [Field],
+  machines: [Machine],
+) -> Bool {
+  layouts.size == machines.size and every i in 0..machines.size {
+    layouts[i].follows(@rooms(fields, machines[i]), machines[i].record_alignment)
+  }
+}
+
+pub spec fn Scope.rooms(self, fields: [Field], machine: Machine) -> [Room] {
+  decreases (@size(), fields.size + 1)
+
+  last = fields.last() else return []
+  item = @item_room(last.kind, machine)
+  @rooms(fields[..fields.size - 1], machine) + [item.times(last.count)]
+}
+
+pub proof fn room_of_each(scope: Scope, fields: [Field], machine: Machine) {
+  claim scope.rooms(fields, machine).size == fields.size
+  claim every i, field in fields {
+    scope.rooms(fields, machine)[i] == scope.item_room(field.kind, machine).times(field.count)
+  }
+}
+
+pub spec fn Scope.item_room(self, kind: Kind, machine: Machine) -> Room {
+  decreases (@size(), 0)
+
+  match kind {
+    :number(number) => {
+      width = machine.stated_format(number).width
+      Room { size: width, alignment: machine.stated_alignment(width) }
+    }
+    :address => Room { size: machine.pointer, alignment: machine.stated_alignment(machine.pointer) }
+    :record(name) => {
+      :after(latest, fields, earlier) = self else return Room { size: 0, alignment: 1 }
+      if latest != name { return earlier.item_room(kind, machine) }
+      room_for_all(earlier.rooms(fields, machine), machine.record_alignment)
+    }
+  }
+}
