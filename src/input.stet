@@ -3,6 +3,7 @@ import ./machine { Machine }
 import ./read_machine { read_machine }
 import ./read_record { read_record }
 import ./records { Record }
+import ./scope { is_inner_first, scope_after }
 import ./tokens { Problem, Source, Tokens }
 
 pub data Input { machines: List<Machine>, records: List<Record> }
@@ -11,10 +12,16 @@ pub data Input { machines: List<Machine>, records: List<Record> }
 data Declared { record: Record, source: Size, offset: Size }
 
 pub fn read_input(sources: [Source]) -> Input {
+  claim if succeeds { is_inner_first(result.records) }
+
   var machines = Map<Text, Machine>(), records = Map<Text, Declared>()
   for index, source in sources {
+    invariant is_filed_by_name(records)
+
     var tokens = Tokens.new(source)
     while not tokens.next.is_empty() {
+      invariant is_filed_by_name(records)
+
       offset = tokens.offset
       if tokens.next == "machine" {
         machine = read_machine(edit tokens)
@@ -50,12 +57,34 @@ data Visit { name: Text, next_field: Size = 0 }
 // A depth-first search, which keeps its own stack because the input chooses the depth. Records that
 // are already in a good order stay in it.
 fn inner_first(records: Map<Text, Declared>, sources: [Source]) -> List<Record> {
+  proved require is_filed_by_name(records)
+  claim if succeeds { is_inner_first(result) }
+
+  // No record is lost, and none is made up.
+  claim if succeeds {
+    (every _, declared in records { result.has(declared.record) })
+      and every record in result { records.get(record.name)?.record == record }
+  }
+
   var ordered = List<Record>(), started = Set<Text>(), finished = Set<Text>()
   for root, _ in records {
+    invariant is_progress(ordered, finished, records)
+    invariant every name: Text { started.has(name) == finished.has(name) }
+    invariant every name, _ in records { _rest.has(name) or finished.has(name) }
+
     if started.has(root) { continue }
     started.add(root)
+    spec done = finished
     var stack: List<Visit> = [Visit { name: root }]
     while stack.pop() is some(visit) {
+      invariant is_progress(ordered, finished, records)
+      invariant is_path(stack, finished, records)
+      invariant every name: Text {
+        started.has(name) == (finished.has(name) or any open in stack { open.name == name })
+      }
+
+      invariant started.has(root) and every name: Text { not done.has(name) or finished.has(name) }
+
       outer = records.get(visit.name) else panic("only declared records are visited")
       field = outer.record.fields.get(visit.next_field) else {
         finished.add(visit.name)
@@ -78,4 +107,32 @@ fn inner_first(records: Map<Text, Declared>, sources: [Source]) -> List<Record> 
   }
 
   ordered
+}
+
+spec fn is_filed_by_name(records: Map<Text, Declared>) -> Bool {
+  every name, declared in records { declared.record.name == name }
+}
+
+// The finished records are the ones that have been put in order.
+spec fn is_progress(ordered: [Record], finished: Set<Text>, records: Map<Text, Declared>) -> Bool {
+  is_inner_first(ordered)
+    and (every name: Text { finished.has(name) == scope_after(ordered).declares(name) })
+    and (every record in ordered { records.get(record.name)?.record == record })
+    and every name, declared in records { not finished.has(name) or ordered.has(declared.record) }
+}
+
+// The stack holds different unfinished records. Each inner record that one of them has passed is
+// either finished or next on the stack.
+spec fn is_path(stack: [Visit], finished: Set<Text>, records: Map<Text, Declared>) -> Bool {
+  every i, visit in stack {
+    not finished.has(visit.name)
+      and (every j in 0..i { stack[j].name != visit.name })
+      and records.get(visit.name) is some(outer)
+      and every at, field in outer.record.fields {
+        at >= visit.next_field
+          or field.kind is not :record(inner)
+          or finished.has(inner)
+          or (i + 1 < stack.size and stack[i + 1].name == inner)
+      }
+  }
 }

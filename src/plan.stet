@@ -3,6 +3,7 @@ import ./input { Input }
 import ./machine { ByteOrder, Machine }
 import ./records { Field }
 import ./repair { Outcome, Uncountable, repair_all }
+import ./scope { is_inner_first }
 import ./tokens { Problem }
 
 pub type Plan {
@@ -14,6 +15,8 @@ pub type Plan {
 }
 
 pub fn Plan.new(input: Input, wire: ByteOrder? = none) -> Plan {
+  proved require is_inner_first(input.records)
+
   outcomes = repair_all(input.records, input.machines) catch Uncountable { record } {
     fail Problem { message: "struct {record} is too large: it has over 2^56 bytes" }
   }

@@ -4,7 +4,7 @@ import ./layout { Layout, TooLarge, same_shapes_same_layout }
 import ./machine { Machine }
 import ./padding { is_packed, pad, packed_layouts_agree, without_padding }
 import ./records { Field, Kind, Record }
-import ./scope { Scope, scope_after }
+import ./scope { Scope, is_inner_first, scope_after }
 import ./shelf { Shelf, layouts_follow_scope }
 import ./widths { common_type, holds_all }
 
@@ -28,9 +28,9 @@ pub fn Verdict.is_portable(self) -> Bool { self is :kept | :repaired }
 
 pub data Uncountable { record: Text }
 
-// Each record has to come after those that it contains.
 pub fn repair_all(records: [Record], machines: [Machine]) -> List<Outcome> {
   require machines.size > 0
+  proved require is_inner_first(records)
 
   claim if succeeds { result.size == records.size }
   claim if succeeds {

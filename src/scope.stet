@@ -19,6 +19,20 @@ pub spec fn Scope.size(self) -> Int {
   if self is :after(_, _, earlier) { earlier.size() + 1 } else { 0 }
 }
 
+pub spec fn Scope.declares(self, name: Text) -> Bool {
+  self is :after(latest, _, earlier) and (latest == name or earlier.declares(name))
+}
+
+// Whether each record has a name of its own, and comes after those that it contains.
+pub spec fn is_inner_first(records: [Record]) -> Bool {
+  every i, record in records { scope_after(records[..i]).can_declare(record) }
+}
+
+pub spec fn Scope.can_declare(self, record: Record) -> Bool {
+  not @declares(record.name)
+    and every field in record.fields { field.kind is not :record(inner) or @declares(inner) }
+}
+
 pub spec fn Scope.are_layouts_of(
   self,
   layouts: [Layout],
