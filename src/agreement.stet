@@ -18,8 +18,10 @@ pub data Comparison {
 }
 
 pub fn Comparison.first_disagreement(self) -> Disagreement? {
+  claim (result is none) == @agrees()
   claim match result {
-    some(:field(index, _)) => @agrees_before(index) and not @agrees_on(index)
+    some(:field(index, _)) =>
+      index < @fields.size and @agrees_before(index) and not @agrees_on(index)
     some(:size) => @agrees_before(@fields.size) and not @agrees_on_size()
     none => @agrees()
   }

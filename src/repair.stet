@@ -4,6 +4,7 @@ import ./layout { Layout, TooLarge, same_shapes_same_layout }
 import ./machine { Machine }
 import ./padding { is_packed, pad, packed_layouts_agree, without_padding }
 import ./records { Field, Kind, Record }
+import ./rules { all_agree, is_revision_of, keeps_rules, loses_nothing, revised_scope }
 import ./scope { Scope, is_inner_first, scope_after }
 import ./shelf { Shelf, layouts_follow_scope }
 import ./widths { common_type, holds_all }
@@ -35,8 +36,13 @@ pub fn repair_all(records: [Record], machines: [Machine]) -> List<Outcome> {
   claim if succeeds { result.size == records.size }
   claim if succeeds {
     every i in 0..records.size {
-      is_outcome_of(result[i], records[i], machines)
-        and is_laid_out(result[i], scope_after(records[..i]), revised_scope(result[..i]), machines)
+      keeps_rules(
+        result[i],
+        records[i],
+        scope_after(records[..i]),
+        revised_scope(result[..i]),
+        machines,
+      )
     }
   }
 
@@ -46,17 +52,16 @@ pub fn repair_all(records: [Record], machines: [Machine]) -> List<Outcome> {
     invariant identical(declared.scope, scope_after(records[..at]))
     invariant identical(revised.scope, revised_scope(outcomes))
     invariant every i in 0..at {
-      is_outcome_of(outcomes[i], records[i], machines)
-        and is_laid_out(
-          outcomes[i],
-          scope_after(records[..i]),
-          revised_scope(outcomes[..i]),
-          machines,
-        )
+      keeps_rules(
+        outcomes[i],
+        records[i],
+        scope_after(records[..i]),
+        revised_scope(outcomes[..i]),
+        machines,
+      )
     }
 
-    // No repair so far has disturbed a record that the machines agreed on.
-    invariant revised.keeps_undisputed(declared)
+    invariant are_in_step(declared, revised)
 
     outcome = examine(record, declared, revised) catch TooLarge {} {
       fail Uncountable { record: record.name }
@@ -72,13 +77,12 @@ pub fn repair_all(records: [Record], machines: [Machine]) -> List<Outcome> {
 }
 
 fn examine(record: Record, declared: Shelf, revised: Shelf) -> Outcome {
-  proved require revised.keeps_undisputed(declared)
-  claim if succeeds { is_outcome_of(result, record, revised.machines) }
-  claim if succeeds { declared.are_layouts_of(result.declared, record.fields) }
+  proved require are_in_step(declared, revised)
   claim if succeeds {
-    is_laid_out(result, declared.scope, revised.scope, revised.machines)
+    keeps_rules(result, record, declared.scope, revised.scope, revised.machines)
   }
 
+  claim if succeeds { declared.are_layouts_of(result.declared, record.fields) }
   claim if succeeds {
     (result.disagreement is none) == declared.compare(record.fields, result.declared).agrees()
   }
@@ -174,66 +178,10 @@ fn widen(field: Field, machines: [Machine]) -> Field {
   Field { ..field, kind: :number(common), spelling: common.spelling() }
 }
 
-spec fn is_outcome_of(outcome: Outcome, record: Record, machines: [Machine]) -> Bool {
-  outcome.record == record
-    and is_revision_of(outcome.revision, record.fields, machines)
-    and (outcome.disagreement is not none or is_unchanged(outcome))
-}
-
-// The records as they're finally declared.
-pub spec fn revised_scope(outcomes: [Outcome]) -> Scope {
-  last = outcomes.last() else return :empty
-  :after(last.record.name, last.revision.fields, revised_scope(outcomes[..outcomes.size - 1]))
-}
-
-// The old layouts follow from the old declarations, and the new ones from the new, at every depth.
-spec fn is_laid_out(
-  outcome: Outcome,
-  declared: Scope,
-  revised: Scope,
-  machines: [Machine],
-) -> Bool {
-  declared.are_layouts_of(outcome.declared, outcome.record.fields, machines)
-    and revised.are_layouts_of(outcome.revision.layouts, outcome.revision.fields, machines)
-}
-
-spec fn is_unchanged(outcome: Outcome) -> Bool {
-  all_agree(outcome.declared)
-    and outcome.revision.fields == outcome.record.fields
-    and outcome.revision.layouts == outcome.declared
-}
-
-spec fn is_revision_of(revision: Revision, fields: [Field], machines: [Machine]) -> Bool {
-  if revision.layouts.size != machines.size { return false }
-  if revision.verdict is not :repaired and revision.fields != fields { return false }
-  if not revision.verdict.is_portable() { return true }
-  all_agree(revision.layouts)
-    and loses_nothing(without_padding(revision.fields), fields, machines)
-    and every field in fields { field.kind is not :address }
-}
-
-spec fn all_agree(layouts: [Layout]) -> Bool {
-  every a in layouts {
-    every b in layouts { a.size == b.size and a.slots == b.slots }
-  }
-}
-
-// Whether the fields are the same ones in the same order, and each can still hold all its values.
-spec fn loses_nothing(after: [Field], before: [Field], machines: [Machine]) -> Bool {
-  after.size == before.size and every i in 0..before.size {
-    after[i].name == before[i].name
-      and after[i].dimensions == before[i].dimensions
-      and after[i].count == before[i].count
-      and keeps_values(after[i].kind, before[i].kind, machines)
-  }
-}
-
-spec fn keeps_values(after: Kind, before: Kind, machines: [Machine]) -> Bool {
-  :number(old_number) = before else return after == before
-  :number(new_number) = after else return false
-  every from in machines {
-    every to in machines {
-      holds_all(to.stated_format(new_number), from.stated_format(old_number))
-    }
+// What the two shelves have to do with each other.
+spec fn are_in_step(declared: Shelf, revised: Shelf) -> Bool {
+  // No repair so far has disturbed a record that the machines agreed on.
+  revised.keeps_undisputed(declared) and every name: Text {
+    not declared.scope.holds(:record(name), :address) or revised.disputed.has(name)
   }
 }

@@ -75,3 +75,15 @@ pub spec fn Scope.item_room(self, kind: Kind, machine: Machine) -> Room {
     }
   }
 }
+
+// Whether an item of this kind is a `leaf`, or has one inside it, however deep.
+pub spec fn Scope.holds(self, kind: Kind, leaf: Kind) -> Bool {
+  :record(name) = kind else return kind == leaf
+  :after(latest, fields, earlier) = self else return false
+  if latest != name { return earlier.holds(kind, leaf) }
+  any field in fields { earlier.holds(field.kind, leaf) }
+}
+
+pub spec fn Scope.has_address(self, fields: [Field]) -> Bool {
+  any field in fields { @holds(field.kind, :address) }
+}

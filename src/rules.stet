@@ -1,0 +1,86 @@
+// What's claimed of each record's outcome. These are rules 1 to 5 of NOTES.md.
+import ./layout { Layout }
+import ./machine { Machine }
+import ./padding { without_padding }
+import ./records { Field, Kind, Record }
+import ./repair { Outcome, Revision }
+import ./scope { Scope }
+import ./widths { holds_all }
+
+// `declared` has the records before this one as they were written, and `revised` has them as
+// they're finally declared.
+pub spec fn keeps_rules(
+  outcome: Outcome,
+  record: Record,
+  declared: Scope,
+  revised: Scope,
+  machines: [Machine],
+) -> Bool {
+  is_outcome_of(outcome, record, machines)
+    and is_laid_out(outcome, declared, revised, machines)
+    and (not declared.has_address(record.fields) or outcome.revision.verdict is :unportable(_))
+}
+
+spec fn is_outcome_of(outcome: Outcome, record: Record, machines: [Machine]) -> Bool {
+  outcome.record == record
+    and is_revision_of(outcome.revision, record.fields, machines)
+    and (outcome.disagreement is not none or is_unchanged(outcome))
+}
+
+// The records as they're finally declared.
+pub spec fn revised_scope(outcomes: [Outcome]) -> Scope {
+  last = outcomes.last() else return :empty
+  :after(last.record.name, last.revision.fields, revised_scope(outcomes[..outcomes.size - 1]))
+}
+
+// The old layouts follow from the old declarations, and the new ones from the new, at every depth.
+spec fn is_laid_out(
+  outcome: Outcome,
+  declared: Scope,
+  revised: Scope,
+  machines: [Machine],
+) -> Bool {
+  declared.are_layouts_of(outcome.declared, outcome.record.fields, machines)
+    and revised.are_layouts_of(outcome.revision.layouts, outcome.revision.fields, machines)
+}
+
+spec fn is_unchanged(outcome: Outcome) -> Bool {
+  all_agree(outcome.declared)
+    and outcome.revision.fields == outcome.record.fields
+    and outcome.revision.layouts == outcome.declared
+}
+
+pub spec fn is_revision_of(revision: Revision, fields: [Field], machines: [Machine]) -> Bool {
+  if revision.layouts.size != machines.size { return false }
+  if revision.verdict is not :repaired and revision.fields != fields { return false }
+  if not revision.verdict.is_portable() { return true }
+  all_agree(revision.layouts)
+    and loses_nothing(without_padding(revision.fields), fields, machines)
+    and every field in fields { field.kind is not :address }
+}
+
+pub spec fn all_agree(layouts: [Layout]) -> Bool {
+  every a in layouts {
+    every b in layouts { a.size == b.size and a.slots == b.slots }
+  }
+}
+
+// Whether the fields are the same ones in the same order, and each can still hold all its values.
+pub spec fn loses_nothing(after: [Field], before: [Field], machines: [Machine]) -> Bool {
+  after.size == before.size and every i in 0..before.size {
+    after[i].name == before[i].name
+      and after[i].dimensions == before[i].dimensions
+      and after[i].count == before[i].count
+      and keeps_values(after[i].kind, before[i].kind, machines)
+  }
+}
+
+spec fn keeps_values(after: Kind, before: Kind, machines: [Machine]) -> Bool {
+  :number(old_number) = before else return after == before
+  :number(new_number) = after else return false
+  every from in machines {
+    every to in machines {
+      holds_all(to.stated_format(new_number), from.stated_format(old_number))
+    }
+  }
+}
