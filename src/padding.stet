@@ -3,6 +3,8 @@ import ./layout { Layout, Target, to_size }
 import ./machine { Alignment }
 import ./records { Count, Field, Kind }
 
+const byte: Kind = :number(:fixed(:unsigned, :bits8))
+
 // Lays the fields out as a machine with everyone's strictest alignments would. Alignments are
 // powers of two, so an offset that suits the strictest machine suits the others too.
 pub fn pad(fields: [Field], targets: [Target]) -> List<Field> {
@@ -17,6 +19,9 @@ pub fn pad(fields: [Field], targets: [Target]) -> List<Field> {
 
   // The padding is all that changes.
   claim if succeeds { without_padding(result) == without_padding(fields) }
+  claim if succeeds {
+    every field in result { fields.has(field) or field.kind == byte }
+  }
 
   var names = PaddingNames { taken: Set.of(fields.map(field => field.name)) }
   var packer = Packer {
@@ -52,6 +57,9 @@ fn Packer.pad_to(edit self, alignment: Alignment, edit names: PaddingNames) {
   }
 
   claim if succeeds { without_padding(@fields) == without_padding(old @fields) }
+  claim if succeeds {
+    every field in @fields { (old @fields).has(field) or field.kind == byte }
+  }
 
   @alignment = max(@alignment, alignment)
   offset = to_size(@end.round_up(alignment))
@@ -93,14 +101,7 @@ fn strictest_alignment(kind: Kind, targets: [Target]) -> Alignment {
 }
 
 fn padding(take name: Text, count: Count) -> Field {
-  Field {
-    name,
-    kind: :number(:fixed(:unsigned, :bits8)),
-    spelling: "uint8_t",
-    dimensions: [count],
-    count,
-    is_padding: true,
-  }
+  Field { name, kind: byte, spelling: "uint8_t", dimensions: [count], count, is_padding: true }
 }
 
 // Hands out _pad0, _pad1 and so on, apart from those that the record already uses.

@@ -6,7 +6,7 @@ import ./padding { is_packed, pad, packed_layouts_agree, without_padding }
 import ./records { Field, Kind, Record }
 import ./rules { all_agree, is_revision_of, keeps_rules, loses_nothing, revised_scope }
 import ./scope { Scope, is_inner_first, scope_after }
-import ./shelf { Shelf, layouts_follow_scope }
+import ./shelf { Shelf, comparison_follows_scope, layouts_follow_scope }
 import ./widths { common_type, holds_all }
 
 pub type Verdict =
@@ -82,13 +82,13 @@ fn examine(record: Record, declared: Shelf, revised: Shelf) -> Outcome {
     keeps_rules(result, record, declared.scope, revised.scope, revised.machines)
   }
 
-  claim if succeeds { declared.are_layouts_of(result.declared, record.fields) }
   claim if succeeds {
-    (result.disagreement is none) == declared.compare(record.fields, result.declared).agrees()
+    (result.disagreement is none) == declared.scope.agrees_on(record.fields, declared.machines)
   }
 
   before = declared.lay_out(record.fields)
   disagreement = declared.compare(record.fields, before).first_disagreement()
+  proof comparison_follows_scope(declared, before, record.fields)
   current = revised.lay_out(record.fields)
 
   // If the machines agree on a record, they agree on all that it contains, so none of that changed.
@@ -119,12 +119,16 @@ fn examine(record: Record, declared: Shelf, revised: Shelf) -> Outcome {
 // `layouts` are those of the fields as they stand, now that their inner records are repaired.
 fn revise(fields: [Field], layouts: [Layout], shelf: Shelf) -> Revision {
   require fields.all(field => not field.is_padding)
-  proved require shelf.are_layouts_of(layouts, fields)
+  proved require shelf.are_layouts_of(layouts, fields) and is_agreed_if_settled(shelf)
 
   claim if succeeds { is_revision_of(result, fields, shelf.machines) }
   claim if succeeds { shelf.are_layouts_of(result.layouts, result.fields) }
   claim if succeeds {
     (result.verdict is :unportable(_)) == any field in fields { not shelf.is_settled(field.kind) }
+  }
+
+  claim if succeeds and result.verdict.is_portable() {
+    shelf.scope.agrees_on(result.fields, shelf.machines)
   }
 
   claim if succeeds and result.verdict is :repaired { not shelf.compare(fields, layouts).agrees() }
@@ -136,6 +140,7 @@ fn revise(fields: [Field], layouts: [Layout], shelf: Shelf) -> Revision {
     return Revision { ..unchanged, verdict: :unportable(obstacles) }
   }
 
+  proof comparison_follows_scope(shelf, layouts, fields)
   agrees = shelf.compare(fields, layouts).first_disagreement() is none
   revision = if agrees { unchanged } else { rewrite(fields, shelf) }
   size = revision.layouts[0].size
@@ -148,7 +153,9 @@ fn revise(fields: [Field], layouts: [Layout], shelf: Shelf) -> Revision {
 
 fn rewrite(fields: [Field], shelf: Shelf) -> Revision {
   proved require every field in fields { shelf.is_settled(field.kind) and not field.is_padding }
+  proved require is_agreed_if_settled(shelf)
 
+  claim if succeeds { shelf.scope.agrees_on(result.fields, shelf.machines) }
   claim if succeeds { result.verdict is :repaired and all_agree(result.layouts) }
   claim if succeeds { shelf.are_layouts_of(result.layouts, result.fields) }
   claim if succeeds {
@@ -169,6 +176,15 @@ fn rewrite(fields: [Field], shelf: Shelf) -> Revision {
     packed_layouts_agree(padded, shelf.targets[i], layouts[i], shelf.targets[0], layouts[0])
   }
 
+  prove every field in widened {
+    shelf.is_settled(field.kind) and shelf.scope.agrees_inside(field.kind, shelf.machines)
+  }
+
+  prove every field in padded {
+    shelf.is_settled(field.kind) and shelf.scope.agrees_inside(field.kind, shelf.machines)
+  }
+
+  proof comparison_follows_scope(shelf, layouts, padded)
   Revision { verdict: :repaired, fields: padded, layouts }
 }
 
@@ -181,7 +197,17 @@ fn widen(field: Field, machines: [Machine]) -> Field {
 // What the two shelves have to do with each other.
 spec fn are_in_step(declared: Shelf, revised: Shelf) -> Bool {
   // No repair so far has disturbed a record that the machines agreed on.
-  revised.keeps_undisputed(declared) and every name: Text {
-    not declared.scope.holds(:record(name), :address) or revised.disputed.has(name)
+  revised.keeps_undisputed(declared) and is_agreed_if_settled(revised) and every name: Text {
+    declared.disputed.has(name)
+        == not declared.scope.agrees_inside(:record(name), declared.machines)
+      and (not declared.scope.holds(:record(name), :address) or revised.disputed.has(name))
+      and (declared.scope.declares(name)
+        or not (declared.disputed.has(name) or revised.disputed.has(name)))
+  }
+}
+
+spec fn is_agreed_if_settled(shelf: Shelf) -> Bool {
+  every name: Text {
+    shelf.disputed.has(name) or shelf.scope.agrees_inside(:record(name), shelf.machines)
   }
 }

@@ -1,4 +1,5 @@
 // What's claimed of each record's outcome. These are rules 1 to 5 of NOTES.md.
+import ./agreement { Disagreement }
 import ./layout { Layout }
 import ./machine { Machine }
 import ./padding { without_padding }
@@ -18,6 +19,9 @@ pub spec fn keeps_rules(
 ) -> Bool {
   is_outcome_of(outcome, record, machines)
     and is_laid_out(outcome, declared, revised, machines)
+    and is_first_disagreement(outcome.disagreement, record.fields, declared, machines)
+    and (not outcome.revision.verdict.is_portable()
+      or revised.agrees_on(outcome.revision.fields, machines))
     and (not declared.has_address(record.fields) or outcome.revision.verdict is :unportable(_))
 }
 
@@ -42,6 +46,22 @@ spec fn is_laid_out(
 ) -> Bool {
   declared.are_layouts_of(outcome.declared, outcome.record.fields, machines)
     and revised.are_layouts_of(outcome.revision.layouts, outcome.revision.fields, machines)
+}
+
+pub spec fn is_first_disagreement(
+  found: Disagreement?,
+  fields: [Field],
+  scope: Scope,
+  machines: [Machine],
+) -> Bool {
+  match found {
+    some(:field(index, _)) => index < fields.size
+      and scope.agrees_before(index, fields, machines)
+      and not scope.agrees_at(index, fields, machines)
+    some(:size) => scope.agrees_before(fields.size, fields, machines)
+      and not scope.has_one_size(fields, machines)
+    none => scope.agrees_on(fields, machines)
+  }
 }
 
 spec fn is_unchanged(outcome: Outcome) -> Bool {

@@ -3,7 +3,7 @@
 import ./layout { Layout }
 import ./machine { Machine }
 import ./records { Field, Kind, Record }
-import ./rooms { Room, room_for_all }
+import ./rooms { Room, offset_in, room_for_all }
 
 // The latest record's name and fields, and the scope in which it was declared.
 pub spec type Scope = empty | after(Text, [Field], Scope)
@@ -74,6 +74,57 @@ pub spec fn Scope.item_room(self, kind: Kind, machine: Machine) -> Room {
       room_for_all(earlier.rooms(fields, machine), machine.record_alignment)
     }
   }
+}
+
+// Whether the machines agree on the record's size, on each field's place, and on all that's in
+// them.
+pub spec fn Scope.agrees_on(self, fields: [Field], machines: [Machine]) -> Bool {
+  @agrees_before(fields.size, fields, machines) and @has_one_size(fields, machines)
+}
+
+pub spec fn Scope.agrees_before(self, end: Int, fields: [Field], machines: [Machine]) -> Bool {
+  every index in 0..end { @agrees_at(index, fields, machines) }
+}
+
+pub spec fn Scope.agrees_at(self, index: Int, fields: [Field], machines: [Machine]) -> Bool {
+  field = fields.get(index) else return false
+  @has_one_place(index, fields, machines) and @agrees_inside(field.kind, machines)
+}
+
+pub spec fn Scope.agrees_inside(self, kind: Kind, machines: [Machine]) -> Bool {
+  match kind {
+    :number(number) => every a in machines {
+      every b in machines { a.stated_format(number) == b.stated_format(number) }
+    }
+    :address => true
+    :record(name) => {
+      :after(latest, fields, earlier) = self else return true
+      if latest != name { return earlier.agrees_inside(kind, machines) }
+      earlier.has_one_size(fields, machines) and every index, field in fields {
+        earlier.has_one_place(index, fields, machines)
+          and earlier.agrees_inside(field.kind, machines)
+      }
+    }
+  }
+}
+
+pub spec fn Scope.has_one_place(self, index: Int, fields: [Field], machines: [Machine]) -> Bool {
+  every a in machines {
+    every b in machines {
+      offset_in(@rooms(fields, a), index) == offset_in(@rooms(fields, b), index)
+        and @rooms(fields, a).get(index)?.size == @rooms(fields, b).get(index)?.size
+    }
+  }
+}
+
+pub spec fn Scope.has_one_size(self, fields: [Field], machines: [Machine]) -> Bool {
+  every a in machines {
+    every b in machines { @size_on(a, fields) == @size_on(b, fields) }
+  }
+}
+
+pub spec fn Scope.size_on(self, machine: Machine, fields: [Field]) -> Int {
+  room_for_all(@rooms(fields, machine), machine.record_alignment).size
 }
 
 // Whether an item of this kind is a `leaf`, or has one inside it, however deep.
