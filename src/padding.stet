@@ -2,6 +2,7 @@
 import ./layout { Layout, Target, to_size }
 import ./machine { Alignment }
 import ./records { Count, Field, Kind }
+import ./rooms { Room, aligned, alignment_of, end_of, room_for_all, strictest }
 
 const byte: Kind = :number(:fixed(:unsigned, :bits8))
 
@@ -17,6 +18,9 @@ pub fn pad(fields: [Field], targets: [Target]) -> List<Field> {
 
   claim if succeeds { have_common_sizes(result, targets) }
 
+  // There's no more padding than that machine would add.
+  claim if succeeds { targets[0].end(result) == padded_size(fields, targets) }
+
   // The padding is all that changes.
   claim if succeeds { without_padding(result) == without_padding(fields) }
   claim if succeeds {
@@ -31,7 +35,13 @@ pub fn pad(fields: [Field], targets: [Target]) -> List<Field> {
     alignment: strictest_record_alignment(targets),
   }
 
-  for field in fields {
+  for at, field in fields {
+    invariant packer.end == end_of(strict_rooms(fields[..at], targets))
+    invariant packer.alignment
+      == alignment_of(strict_rooms(fields[..at], targets), strict_least(targets))
+
+    prove strict_rooms(fields[..at + 1], targets)
+      == strict_rooms(fields[..at], targets) + [strict_room(field, targets)]
     packer.pad_to(strictest_alignment(field.kind, targets), edit names)
     packer.push(field)
   }
@@ -52,6 +62,7 @@ type Packer { targets: [Target], fields: List<Field>, end: Size, alignment: Alig
 fn Packer.pad_to(edit self, alignment: Alignment, edit names: PaddingNames) {
   claim identical(@targets, old @targets)
   claim if succeeds { @alignment == max(old @alignment, alignment) }
+  claim if succeeds { @end == aligned(old @end, alignment) }
   claim if succeeds {
     every smaller: Alignment { smaller > alignment or @end % smaller == 0 }
   }
@@ -86,18 +97,30 @@ fn Packer.push(edit self, field: Field) {
 
 fn strictest_record_alignment(targets: [Target]) -> Alignment {
   claim every target in targets { target.machine.record_alignment <= result }
+  claim result == strict_least(targets)
 
-  var strictest: Alignment = 1
-  for target in targets { strictest = max(strictest, target.machine.record_alignment) }
-  strictest
+  var alignment: Alignment = 1
+  for at, target in targets {
+    invariant alignment == strict_least(targets[..at])
+
+    alignment = max(alignment, target.machine.record_alignment)
+  }
+
+  alignment
 }
 
 fn strictest_alignment(kind: Kind, targets: [Target]) -> Alignment {
   claim every target in targets { target.item_alignment(kind) <= result }
+  claim result == strict_alignment(kind, targets)
 
-  var strictest: Alignment = 1
-  for target in targets { strictest = max(strictest, target.shape(kind).alignment) }
-  strictest
+  var alignment: Alignment = 1
+  for at, target in targets {
+    invariant alignment == strict_alignment(kind, targets[..at])
+
+    alignment = max(alignment, target.shape(kind).alignment)
+  }
+
+  alignment
 }
 
 fn padding(take name: Text, count: Count) -> Field {
@@ -113,6 +136,27 @@ fn PaddingNames.next(edit self) -> Text {
     @number += 1
     if not @taken.has(name) { return name }
   }
+}
+
+pub spec fn padded_size(fields: [Field], targets: [Target]) -> Int {
+  room_for_all(strict_rooms(fields, targets), strict_least(targets)).size
+}
+
+pub spec fn strict_rooms(fields: [Field], targets: [Target]) -> [Room] {
+  fields.map(field => strict_room(field, targets))
+}
+
+pub spec fn strict_room(field: Field, targets: [Target]) -> Room {
+  first = targets.first() else return Room { size: 0, alignment: 1 }
+  Room { size: first.field_size(field), alignment: strict_alignment(field.kind, targets) }
+}
+
+pub spec fn strict_alignment(kind: Kind, targets: [Target]) -> Alignment {
+  strictest(targets.map(target => target.item_alignment(kind)))
+}
+
+pub spec fn strict_least(targets: [Target]) -> Alignment {
+  strictest(targets.map(target => target.machine.record_alignment))
 }
 
 pub spec fn have_common_sizes(fields: [Field], targets: [Target]) -> Bool {

@@ -1,8 +1,15 @@
 // Decides what becomes of each record, inner records first.
 import ./agreement { Disagreement }
+import ./fit {
+  common_room, common_size, fits, is_addressable, item_fits, least_alignment, rewritten_size,
+  widened,
+}
 import ./layout { Layout, TooLarge, same_shapes_same_layout }
 import ./machine { Machine }
-import ./padding { is_packed, pad, packed_layouts_agree, without_padding }
+import ./padding {
+  is_packed, pad, packed_layouts_agree, padded_size, strict_alignment, strict_least, strict_room,
+  strict_rooms, without_padding,
+}
 import ./records { Field, Kind, Record }
 import ./rules { all_agree, is_revision_of, keeps_rules, loses_nothing, revised_scope }
 import ./scope { Scope, is_inner_first, scope_after }
@@ -86,6 +93,12 @@ fn examine(record: Record, declared: Shelf, revised: Shelf) -> Outcome {
     (result.disagreement is none) == declared.scope.agrees_on(record.fields, declared.machines)
   }
 
+  claim if succeeds {
+    result.revision.verdict.is_portable()
+      == (not declared.scope.has_address(record.fields)
+        and fits(result.revision.fields, revised.scope, revised.machines))
+  }
+
   before = declared.lay_out(record.fields)
   disagreement = declared.compare(record.fields, before).first_disagreement()
   proof comparison_follows_scope(declared, before, record.fields)
@@ -131,6 +144,16 @@ fn revise(fields: [Field], layouts: [Layout], shelf: Shelf) -> Revision {
     shelf.scope.agrees_on(result.fields, shelf.machines)
   }
 
+  spec common = common_size(fields, shelf.scope, shelf.machines)
+  claim if succeeds and result.verdict is not :unportable(_) {
+    result.verdict.is_portable() == is_addressable(common, shelf.machines)
+  }
+
+  claim if succeeds and result.verdict.is_portable() {
+    result.layouts[0].size == common
+      and every field in result.fields { shelf.is_settled(field.kind) }
+  }
+
   claim if succeeds and result.verdict is :repaired { not shelf.compare(fields, layouts).agrees() }
   claim if succeeds and result.verdict is not :repaired { result.layouts == layouts }
 
@@ -141,6 +164,7 @@ fn revise(fields: [Field], layouts: [Layout], shelf: Shelf) -> Revision {
   }
 
   proof comparison_follows_scope(shelf, layouts, fields)
+  proof layouts_follow_scope(shelf, layouts, fields)
   agrees = shelf.compare(fields, layouts).first_disagreement() is none
   revision = if agrees { unchanged } else { rewrite(fields, shelf) }
   size = revision.layouts[0].size
@@ -156,6 +180,14 @@ fn rewrite(fields: [Field], shelf: Shelf) -> Revision {
   proved require is_agreed_if_settled(shelf)
 
   claim if succeeds { shelf.scope.agrees_on(result.fields, shelf.machines) }
+  claim if succeeds {
+    result.layouts[0].size == rewritten_size(fields, shelf.scope, shelf.machines)
+  }
+
+  claim if succeeds {
+    every field in result.fields { shelf.is_settled(field.kind) }
+  }
+
   claim if succeeds { result.verdict is :repaired and all_agree(result.layouts) }
   claim if succeeds { shelf.are_layouts_of(result.layouts, result.fields) }
   claim if succeeds {
@@ -166,17 +198,18 @@ fn rewrite(fields: [Field], shelf: Shelf) -> Revision {
     every target in shelf.targets { is_packed(target, result.fields) }
   }
 
-  widened = fields.map(field => widen(field, shelf.machines))
-  padded = pad(widened, shelf.targets)
+  wider = fields.map(field => widen(field, shelf.machines))
+  proof padding_follows_scope(shelf, fields, wider)
+  padded = pad(wider, shelf.targets)
   layouts = shelf.lay_out(padded)
-  prove without_padding(widened) == widened
+  prove without_padding(wider) == wider
   prove every i in 0..layouts.size {
     layouts[i].size == layouts[0].size and layouts[i].slots == layouts[0].slots
   } by {
     packed_layouts_agree(padded, shelf.targets[i], layouts[i], shelf.targets[0], layouts[0])
   }
 
-  prove every field in widened {
+  prove every field in wider {
     shelf.is_settled(field.kind) and shelf.scope.agrees_inside(field.kind, shelf.machines)
   }
 
@@ -186,6 +219,30 @@ fn rewrite(fields: [Field], shelf: Shelf) -> Revision {
 
   proof comparison_follows_scope(shelf, layouts, padded)
   Revision { verdict: :repaired, fields: padded, layouts }
+}
+
+proof fn padding_follows_scope(shelf: Shelf, fields: [Field], wider: [Field]) {
+  require wider.size == fields.size and every i, field in fields {
+    wider[i].kind == widened(field.kind, shelf.machines) and wider[i].count == field.count
+  }
+
+  claim padded_size(wider, shelf.targets) == rewritten_size(fields, shelf.scope, shelf.machines)
+
+  prove shelf.targets.map(target => target.machine.record_alignment)
+    == shelf.machines.map(machine => machine.record_alignment)
+  prove strict_least(shelf.targets) == least_alignment(shelf.machines)
+  prove every field in wider {
+    strict_room(field, shelf.targets)
+      == common_room(field.kind, shelf.scope, shelf.machines).times(field.count)
+  } by {
+    prove shelf.targets.map(target => target.item_alignment(field.kind))
+      == shelf.machines.map(machine => shelf.scope.item_room(field.kind, machine).alignment)
+  }
+
+  prove strict_rooms(wider, shelf.targets) == fields.map(
+    field => common_room(widened(field.kind, shelf.machines), shelf.scope, shelf.machines)
+      .times(field.count)
+  )
 }
 
 fn widen(field: Field, machines: [Machine]) -> Field {
@@ -200,7 +257,9 @@ spec fn are_in_step(declared: Shelf, revised: Shelf) -> Bool {
   revised.keeps_undisputed(declared) and is_agreed_if_settled(revised) and every name: Text {
     declared.disputed.has(name)
         == not declared.scope.agrees_inside(:record(name), declared.machines)
-      and (not declared.scope.holds(:record(name), :address) or revised.disputed.has(name))
+      and revised.disputed.has(name)
+        == (declared.scope.holds(:record(name), :address)
+          or not item_fits(:record(name), revised.scope, revised.machines))
       and (declared.scope.declares(name)
         or not (declared.disputed.has(name) or revised.disputed.has(name)))
   }

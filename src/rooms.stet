@@ -29,6 +29,13 @@ pub spec fn alignment_of(rooms: [Room], least: Alignment) -> Alignment {
   max(alignment_of(rooms[..rooms.size - 1], least), last.alignment)
 }
 
+pub spec fn strictest(alignments: [Alignment]) -> Alignment {
+  claim every alignment in alignments { alignment <= result }
+
+  last = alignments.last() else return 1
+  max(strictest(alignments[..alignments.size - 1]), last)
+}
+
 pub spec fn aligned(offset: Int, alignment: Int) -> Int {
   if alignment <= 0 or offset % alignment == 0 { return offset }
   offset + alignment - offset % alignment

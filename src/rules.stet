@@ -1,5 +1,6 @@
 // What's claimed of each record's outcome. These are rules 1 to 5 of NOTES.md.
 import ./agreement { Disagreement }
+import ./fit { common_size, fits }
 import ./layout { Layout }
 import ./machine { Machine }
 import ./padding { without_padding }
@@ -22,6 +23,7 @@ pub spec fn keeps_rules(
     and is_first_disagreement(outcome.disagreement, record.fields, declared, machines)
     and (not outcome.revision.verdict.is_portable()
       or revised.agrees_on(outcome.revision.fields, machines))
+    and is_portable_if_possible(outcome, declared, revised, machines)
     and (not declared.has_address(record.fields) or outcome.revision.verdict is :unportable(_))
 }
 
@@ -61,6 +63,24 @@ pub spec fn is_first_disagreement(
     some(:size) => scope.agrees_before(fields.size, fields, machines)
       and not scope.has_one_size(fields, machines)
     none => scope.agrees_on(fields, machines)
+  }
+}
+
+// Only an address or its size makes a record unportable, and a repair makes it no larger than
+// needed.
+spec fn is_portable_if_possible(
+  outcome: Outcome,
+  declared: Scope,
+  revised: Scope,
+  machines: [Machine],
+) -> Bool {
+  fields = outcome.record.fields
+  if not outcome.revision.verdict.is_portable() {
+    return declared.has_address(fields) or not fits(fields, revised, machines)
+  }
+
+  fits(fields, revised, machines) and every layout in outcome.revision.layouts {
+    layout.size == common_size(fields, revised, machines)
   }
 }
 

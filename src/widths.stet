@@ -4,6 +4,7 @@ import ./numbers { FixedWidth, Format, Number, Width }
 
 // Plain char stays as it is if the machines agree on its sign, since it's usually text.
 pub fn common_type(number: Number, machines: [Machine]) -> Number {
+  claim result == narrowest_common(number, machines)
   claim every a in machines {
     every b in machines { a.stated_format(result) == b.stated_format(result) }
   }
@@ -19,7 +20,14 @@ pub fn common_type(number: Number, machines: [Machine]) -> Number {
     :plain_char => if has_mixed_char_signs(machines) { :fixed(:signed, :bits16) } else { number }
     :ordinary(sign, rank) => {
       var widest: Width = 1
-      for machine in machines { widest = max(widest, machine.width_of(rank)) }
+      for at, machine in machines {
+        invariant every limit: Width {
+          (widest <= limit) == is_within(number, limit, machines[..at])
+        }
+
+        widest = max(widest, machine.width_of(rank))
+      }
+
       :fixed(sign, narrowest_fixed(widest))
     }
     :fixed(_, _) | :float | :double => number
@@ -36,6 +44,23 @@ table narrowest_fixed(width: Width) -> FixedWidth {
   2     => :bits16
   3..=4 => :bits32
   else  => :bits64
+}
+
+pub spec fn narrowest_common(number: Number, machines: [Machine]) -> Number {
+  if number is :plain_char {
+    has_one_sign = every machine in machines { machine.char_sign == machines[0].char_sign }
+    return if has_one_sign { number } else { :fixed(:signed, :bits16) }
+  }
+
+  :ordinary(sign, _) = number else return number
+  if is_within(number, 1, machines) { return :fixed(sign, :bits8) }
+  if is_within(number, 2, machines) { return :fixed(sign, :bits16) }
+  if is_within(number, 4, machines) { return :fixed(sign, :bits32) }
+  :fixed(sign, :bits64)
+}
+
+spec fn is_within(number: Number, width: Int, machines: [Machine]) -> Bool {
+  every machine in machines { machine.stated_format(number).width <= width }
 }
 
 // Whether every value of `narrow` is also a value of `wide`.
