@@ -1,7 +1,7 @@
 // Lays out a record as one machine's compiler would.
 import ./machine { Alignment, Machine }
 import ./records { Field, Kind }
-import ./rooms { Room, alignment_of, end_of, offset_in, room_for_all }
+import ./rooms { Room, alignment_of, end_of, end_only_grows, offset_in, room_for_all }
 
 // The bytes that one field takes up in its record.
 pub data Slot { offset: Size, size: Size }
@@ -16,6 +16,8 @@ pub data Target { machine: Machine, layouts: Map<Text, Layout> = Map() }
 
 // An offset or a size doesn't fit in a Size.
 pub data TooLarge {}
+
+pub const max_size = 1 << 56
 
 pub fn to_size(bytes: i128) -> Size { Size.of(bytes) else fail TooLarge {} }
 
@@ -41,6 +43,7 @@ pub fn Target.shape(self, kind: Kind) -> Shape {
 
 pub fn Target.lay_out(self, fields: [Field]) -> Layout {
   claim if succeeds { @is_layout_of(result, fields) }
+  claim fails == (room_for_all(@rooms(fields), @machine.record_alignment).size > max_size)
 
   var slots = List<Slot>(), end: Size = 0, alignment = @machine.record_alignment
   for at, field in fields {
@@ -51,6 +54,9 @@ pub fn Target.lay_out(self, fields: [Field]) -> Layout {
     prove @rooms(fields[..at]) == @rooms(fields)[..at]
     prove @rooms(fields[..at + 1]) == @rooms(fields[..at]) + [@room(field)]
 
+    prove @rooms(fields[..at + 1]) == @rooms(fields)[..at + 1]
+    proof end_only_grows(@rooms(fields), at)
+    proof end_only_grows(@rooms(fields), at + 1)
     shape = @shape(field.kind)
     offset = to_size(end.round_up(shape.alignment))
     size = to_size(i128(shape.size) * field.count)

@@ -1,8 +1,8 @@
 // Inserts bytes of padding wherever any machine would, so that no machine has to.
-import ./layout { Layout, Target, to_size }
+import ./layout { Layout, Target, max_size, to_size }
 import ./machine { Alignment }
 import ./records { Count, Field, Kind }
-import ./rooms { Room, aligned, alignment_of, end_of, room_for_all, strictest }
+import ./rooms { Room, aligned, alignment_of, end_of, end_only_grows, room_for_all, strictest }
 
 const byte: Kind = :number(:fixed(:unsigned, :bits8))
 
@@ -20,6 +20,7 @@ pub fn pad(fields: [Field], targets: [Target]) -> List<Field> {
 
   // There's no more padding than that machine would add.
   claim if succeeds { targets[0].end(result) == padded_size(fields, targets) }
+  claim fails == (padded_size(fields, targets) > max_size)
 
   // The padding is all that changes.
   claim if succeeds { without_padding(result) == without_padding(fields) }
@@ -42,6 +43,8 @@ pub fn pad(fields: [Field], targets: [Target]) -> List<Field> {
 
     prove strict_rooms(fields[..at + 1], targets)
       == strict_rooms(fields[..at], targets) + [strict_room(field, targets)]
+    prove strict_rooms(fields[..at + 1], targets) == strict_rooms(fields, targets)[..at + 1]
+    proof end_only_grows(strict_rooms(fields, targets), at + 1)
     packer.pad_to(strictest_alignment(field.kind, targets), edit names)
     packer.push(field)
   }
@@ -63,6 +66,7 @@ fn Packer.pad_to(edit self, alignment: Alignment, edit names: PaddingNames) {
   claim identical(@targets, old @targets)
   claim if succeeds { @alignment == max(old @alignment, alignment) }
   claim if succeeds { @end == aligned(old @end, alignment) }
+  claim fails == (aligned(old @end, alignment) > max_size)
   claim if succeeds {
     every smaller: Alignment { smaller > alignment or @end % smaller == 0 }
   }
@@ -87,6 +91,7 @@ fn Packer.push(edit self, field: Field) {
   claim identical(@targets, old @targets) and @alignment == old @alignment
   claim if succeeds { @fields == old @fields + [field] }
   claim if succeeds { @end == old @end + @targets[0].field_size(field) }
+  claim fails == (old @end + @targets[0].field_size(field) > max_size)
 
   @end = to_size(@end + i128(@targets[0].shape(field.kind).size) * field.count)
   @fields.push(field)
@@ -205,7 +210,7 @@ pub proof fn packed_layouts_agree(
   }
 }
 
-proof fn ends_agree(fields: [Field], a: Target, b: Target, count: Int) {
+pub proof fn ends_agree(fields: [Field], a: Target, b: Target, count: Int) {
   require has_no_gaps(a, fields), has_no_gaps(b, fields), 0 <= count <= fields.size
   require every field in fields { a.item_size(field.kind) == b.item_size(field.kind) }
   claim has_no_gaps(a, fields[..count]) and has_no_gaps(b, fields[..count])

@@ -1,19 +1,20 @@
 // Decides what becomes of each record, inner records first.
 import ./agreement { Disagreement }
+import ./ceiling { ceiling, is_under_ceilings, layouts_under_ceiling, rewritten_under_ceiling }
 import ./fit {
   common_room, common_size, fits, is_addressable, item_fits, least_alignment, rewritten_size,
   widened,
 }
-import ./layout { Layout, TooLarge, same_shapes_same_layout }
+import ./layout { Layout, TooLarge, max_size, same_shapes_same_layout }
 import ./machine { Machine }
 import ./padding {
-  is_packed, pad, packed_layouts_agree, padded_size, strict_alignment, strict_least, strict_room,
-  strict_rooms, without_padding,
+  ends_agree, is_packed, pad, packed_layouts_agree, padded_size, strict_alignment, strict_least,
+  strict_room, strict_rooms, without_padding,
 }
 import ./records { Field, Kind, Record }
 import ./rules { all_agree, is_revision_of, keeps_rules, loses_nothing, revised_scope }
 import ./scope { Scope, is_inner_first, scope_after }
-import ./shelf { Shelf, comparison_follows_scope, layouts_follow_scope }
+import ./shelf { Shelf, comparison_follows_scope, layouts_follow_scope, rooms_follow_scope }
 import ./widths { common_type, holds_all }
 
 pub type Verdict =
@@ -39,6 +40,10 @@ pub data Uncountable { record: Text }
 pub fn repair_all(records: [Record], machines: [Machine]) -> List<Outcome> {
   require machines.size > 0
   proved require is_inner_first(records)
+
+  claim if fails {
+    any i, record in records { ceiling(record.fields, scope_after(records[..i])) > max_size }
+  }
 
   claim if succeeds { result.size == records.size }
   claim if succeeds {
@@ -68,7 +73,7 @@ pub fn repair_all(records: [Record], machines: [Machine]) -> List<Outcome> {
       )
     }
 
-    invariant are_in_step(declared, revised)
+    invariant are_in_step(declared, revised) and are_under_ceilings(declared, revised)
 
     outcome = examine(record, declared, revised) catch TooLarge {} {
       fail Uncountable { record: record.name }
@@ -84,7 +89,16 @@ pub fn repair_all(records: [Record], machines: [Machine]) -> List<Outcome> {
 }
 
 fn examine(record: Record, declared: Shelf, revised: Shelf) -> Outcome {
-  proved require are_in_step(declared, revised)
+  proved require are_in_step(declared, revised) and are_under_ceilings(declared, revised)
+  spec most = ceiling(record.fields, declared.scope)
+  claim if fails { most > max_size }
+  claim if succeeds {
+    every machine in revised.machines {
+      declared.scope.size_on(machine, record.fields) <= most
+        and revised.scope.size_on(machine, result.revision.fields) <= most
+    }
+  }
+
   claim if succeeds {
     keeps_rules(result, record, declared.scope, revised.scope, revised.machines)
   }
@@ -99,6 +113,9 @@ fn examine(record: Record, declared: Shelf, revised: Shelf) -> Outcome {
         and fits(result.revision.fields, revised.scope, revised.machines))
   }
 
+  proof layouts_under_ceiling(record.fields, declared.scope, declared.scope, revised.machines)
+  proof layouts_under_ceiling(record.fields, revised.scope, declared.scope, revised.machines)
+  proof rewritten_under_ceiling(record.fields, revised.scope, declared.scope, revised.machines)
   before = declared.lay_out(record.fields)
   disagreement = declared.compare(record.fields, before).first_disagreement()
   proof comparison_follows_scope(declared, before, record.fields)
@@ -133,6 +150,10 @@ fn examine(record: Record, declared: Shelf, revised: Shelf) -> Outcome {
 fn revise(fields: [Field], layouts: [Layout], shelf: Shelf) -> Revision {
   require fields.all(field => not field.is_padding)
   proved require shelf.are_layouts_of(layouts, fields) and is_agreed_if_settled(shelf)
+
+  claim if fails {
+    rewritten_size(fields, shelf.scope, shelf.machines) > max_size
+  }
 
   claim if succeeds { is_revision_of(result, fields, shelf.machines) }
   claim if succeeds { shelf.are_layouts_of(result.layouts, result.fields) }
@@ -179,6 +200,10 @@ fn rewrite(fields: [Field], shelf: Shelf) -> Revision {
   proved require every field in fields { shelf.is_settled(field.kind) and not field.is_padding }
   proved require is_agreed_if_settled(shelf)
 
+  claim if fails {
+    rewritten_size(fields, shelf.scope, shelf.machines) > max_size
+  }
+
   claim if succeeds { shelf.scope.agrees_on(result.fields, shelf.machines) }
   claim if succeeds {
     result.layouts[0].size == rewritten_size(fields, shelf.scope, shelf.machines)
@@ -201,6 +226,13 @@ fn rewrite(fields: [Field], shelf: Shelf) -> Revision {
   wider = fields.map(field => widen(field, shelf.machines))
   proof padding_follows_scope(shelf, fields, wider)
   padded = pad(wider, shelf.targets)
+  proof rooms_follow_scope(shelf, padded)
+  prove every i in 0..shelf.targets.size {
+    shelf.scope.size_on(shelf.machines[i], padded) == shelf.targets[0].end(padded)
+  } by {
+    ends_agree(padded, shelf.targets[i], shelf.targets[0], padded.size)
+  }
+
   layouts = shelf.lay_out(padded)
   prove without_padding(wider) == wider
   prove every i in 0..layouts.size {
@@ -263,6 +295,11 @@ spec fn are_in_step(declared: Shelf, revised: Shelf) -> Bool {
       and (declared.scope.declares(name)
         or not (declared.disputed.has(name) or revised.disputed.has(name)))
   }
+}
+
+spec fn are_under_ceilings(declared: Shelf, revised: Shelf) -> Bool {
+  is_under_ceilings(declared.scope, declared.scope, revised.machines)
+    and is_under_ceilings(revised.scope, declared.scope, revised.machines)
 }
 
 spec fn is_agreed_if_settled(shelf: Shelf) -> Bool {

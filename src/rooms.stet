@@ -40,3 +40,12 @@ pub spec fn aligned(offset: Int, alignment: Int) -> Int {
   if alignment <= 0 or offset % alignment == 0 { return offset }
   offset + alignment - offset % alignment
 }
+
+pub proof fn end_only_grows(rooms: [Room], count: Int) {
+  require 0 <= count <= rooms.size, every room in rooms { room.size >= 0 }
+  claim 0 <= end_of(rooms[..count]) <= end_of(rooms)
+
+  if rooms.size > 0 {
+    end_only_grows(rooms[..rooms.size - 1], min(count, rooms.size - 1))
+  }
+}

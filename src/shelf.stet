@@ -1,6 +1,6 @@
 // The records that have been laid out so far, on all the machines at once.
 import ./agreement { Comparison }
-import ./layout { Layout, Target }
+import ./layout { Layout, Target, max_size }
 import ./machine { Machine }
 import ./records { Field, Kind }
 import ./scope { Scope, room_of_each }
@@ -41,10 +41,13 @@ pub fn Shelf.new(machines: [Machine]) -> Shelf {
 
 pub fn Shelf.lay_out(self, fields: [Field]) -> List<Layout> {
   claim if succeeds { @are_layouts_of(result, fields) }
+  claim fails == any machine in @machines { @scope.size_on(machine, fields) > max_size }
 
+  proof rooms_follow_scope(self, fields)
   var layouts = List<Layout>()
   for at, target in @targets {
     invariant layouts.size == at
+    invariant every i in 0..at { @scope.size_on(@machines[i], fields) <= max_size }
 
     layouts.push(target.lay_out(fields))
   }
@@ -108,7 +111,11 @@ pub proof fn layouts_follow_scope(shelf: Shelf, layouts: [Layout], fields: [Fiel
   require shelf.are_layouts_of(layouts, fields)
   claim shelf.scope.are_layouts_of(layouts, fields, shelf.machines)
 
-  prove every i in 0..layouts.size {
+  rooms_follow_scope(shelf, fields)
+}
+
+pub proof fn rooms_follow_scope(shelf: Shelf, fields: [Field]) {
+  claim every i in 0..shelf.targets.size {
     shelf.targets[i].rooms(fields) == shelf.scope.rooms(fields, shelf.machines[i])
   } by {
     room_of_each(shelf.scope, fields, shelf.machines[i])
