@@ -1,9 +1,11 @@
 // All that the reports are made from: each record's outcome, and who has to swap which bytes.
 import ./input { Input }
 import ./machine { ByteOrder, Machine }
-import ./records { Field }
+import ./numbers { Width }
+import ./records { Field, Kind, Record }
 import ./repair { Outcome, Uncountable, repair_all }
-import ./scope { is_inner_first }
+import ./rules { are_outcomes_of, revised_scope }
+import ./scope { is_inner_first, scope_after }
 import ./tokens { Problem }
 
 pub type Plan {
@@ -13,9 +15,26 @@ pub type Plan {
   positions: Map<Text, Size>,
   order_sensitive: Set<Text>,  // The records that hold a number of several bytes, however deep.
 }
+  claim @machines.size > 0
 
 pub fn Plan.new(input: Input, wire: ByteOrder? = none) -> Plan {
   proved require is_inner_first(input.records)
+
+  claim if succeeds {
+    result.machines == input.machines
+      and are_outcomes_of(result.outcomes, input.records, input.machines)
+  }
+
+  claim if succeeds and wire is some(chosen) { result.wire == chosen }
+
+  // Rule 6 of NOTES.md.
+  claim if succeeds {
+    every outcome in result.outcomes {
+      not outcome.revision.verdict.is_portable() or every machine in result.machines {
+        every field in outcome.revision.fields { result.is_marked_rightly(machine, field) }
+      }
+    }
+  }
 
   outcomes = repair_all(input.records, input.machines) catch Uncountable { record } {
     fail Problem { message: "struct {record} is too large: it has over 2^56 bytes" }
@@ -29,7 +48,19 @@ pub fn Plan.new(input: Input, wire: ByteOrder? = none) -> Plan {
     order_sensitive: Set(),
   }
 
-  for outcome in take outcomes {
+  spec all = outcomes
+  proof inner_records_come_first(all, input.records, input.machines)
+  for at, outcome in take outcomes {
+    invariant identical(plan.outcomes, all[..at])
+    invariant every name: Text {
+      not plan.order_sensitive.has(name) or any i in 0..at { all[i].record.name == name }
+    }
+
+    invariant every done in all[..at] {
+      plan.order_sensitive.has(done.record.name)
+        == any field in done.revision.fields { plan.is_order_sensitive(field) }
+    }
+
     name = outcome.record.name
     if outcome.revision.fields.any(field => plan.is_order_sensitive(field)) {
       plan.order_sensitive.add(name)
@@ -37,6 +68,13 @@ pub fn Plan.new(input: Input, wire: ByteOrder? = none) -> Plan {
 
     plan.positions[name] = plan.outcomes.size
     plan.outcomes.push(outcome)
+  }
+
+  prove every i, outcome in all {
+    not outcome.revision.verdict.is_portable()
+      or every field in outcome.revision.fields { has_one_format(field.kind, input.machines) }
+  } by {
+    portable_formats_agree(all, input.records, input.machines, i)
   }
 
   plan
@@ -64,10 +102,14 @@ pub fn Plan.is_order_sensitive(self, field: Field) -> Bool {
 }
 
 pub fn Plan.swaps(self, machine: Machine, field: Field) -> Bool {
+  claim never panics
+
   machine.order != @wire and @is_order_sensitive(field)
 }
 
 pub fn Plan.is_swapped_anywhere(self, field: Field) -> Bool {
+  claim result == any machine in @machines { @swaps(machine, field) }
+
   @machines.any(machine => @swaps(machine, field))
 }
 
@@ -81,4 +123,97 @@ pub fn Plan.swappers(self) -> Text { @machines_with(@wire.opposite()) }
 
 pub fn Plan.is_all_portable(self) -> Bool {
   @outcomes.all(outcome => outcome.revision.verdict.is_portable())
+}
+
+// Whether swapping the field on this machine, just if it's marked, gives the wire's bytes. A mark
+// on an inner record says to swap that record's marked fields. Nothing may be marked in vain.
+spec fn Plan.is_marked_rightly(self, machine: Machine, field: Field) -> Bool {
+  is_marked = @swaps(machine, field)
+  match field.kind {
+    :number(number) =>
+      is_right_to_swap(is_marked, machine.stated_format(number).width, machine.order, @wire)
+    :record(name) => every inner in @outcomes {
+      inner.record.name != name
+        or is_marked == any part in inner.revision.fields { @swaps(machine, part) }
+    }
+    :address => false
+  }
+}
+
+spec fn is_right_to_swap(swaps: Bool, width: Width, order: ByteOrder, wire: ByteOrder) -> Bool {
+  opaque
+  held = significances(order, width)
+  sent = if swaps { held.reversed() } else { held }
+  sent == significances(wire, width) and swaps == (sent != held)
+}
+
+proof fn when_to_swap(swaps: Bool, width: Width, order: ByteOrder, wire: ByteOrder) {
+  about is_right_to_swap(swaps, width, order, wire)
+
+  require swaps == (order != wire and width > 1)
+
+  claim is_right_to_swap(swaps, width, order, wire)
+
+  held = significances(order, width)
+  prove held.size == width and held.reversed()[0] == held[width - 1]
+  prove width == 1 or held[0] != held[width - 1]
+}
+
+// The power of 256 that each of a number's bytes stands for.
+spec fn significances(order: ByteOrder, width: Int) -> [Int] {
+  if order is :little { range_list(0, width) } else { range_list(0, width).reversed() }
+}
+
+// No record has an earlier one's name, or is inside itself or an earlier one.
+proof fn inner_records_come_first(outcomes: [Outcome], records: [Record], machines: [Machine]) {
+  require is_inner_first(records), are_outcomes_of(outcomes, records, machines)
+  claim every later in 0..outcomes.size {
+    every i in 0..=later {
+      (i == later or outcomes[i].record.name != outcomes[later].record.name)
+        and every field in outcomes[i].revision.fields {
+          field.kind != :record(outcomes[later].record.name)
+        }
+    }
+  }
+
+  prove every count in 0..=records.size {
+    every name: Text {
+      scope_after(records[..count]).declares(name) == any i in 0..count { records[i].name == name }
+    }
+  } by {
+    declared_names(records[..count])
+  }
+}
+
+proof fn declared_names(records: [Record]) {
+  claim every name: Text {
+    scope_after(records).declares(name) == any record in records { record.name == name }
+  }
+}
+
+spec fn has_one_format(kind: Kind, machines: [Machine]) -> Bool {
+  :number(number) = kind else return kind is not :address
+  every machine in machines {
+    machine.stated_format(number) == machines[0].stated_format(number)
+  }
+}
+
+proof fn portable_formats_agree(
+  outcomes: [Outcome],
+  records: [Record],
+  machines: [Machine],
+  index: Int,
+) {
+  require are_outcomes_of(outcomes, records, machines), 0 <= index < outcomes.size
+
+  spec revision = outcomes[index].revision
+  claim not revision.verdict.is_portable()
+    or every field in revision.fields { has_one_format(field.kind, machines) }
+
+  scope = revised_scope(outcomes[..index])
+  if revision.verdict.is_portable() {
+    prove every at, field in revision.fields { has_one_format(field.kind, machines) } by {
+      prove scope.agrees_at(at, revision.fields, machines)
+    }
+  }
 }

@@ -12,7 +12,9 @@ import ./padding {
   strict_room, strict_rooms, without_padding,
 }
 import ./records { Field, Kind, Record }
-import ./rules { all_agree, is_revision_of, keeps_rules, loses_nothing, revised_scope }
+import ./rules {
+  all_agree, are_outcomes_of, is_revision_of, keeps_rules, loses_nothing, revised_scope,
+}
 import ./scope { Scope, is_inner_first, scope_after }
 import ./shelf { Shelf, comparison_follows_scope, layouts_follow_scope, rooms_follow_scope }
 import ./widths { common_type, holds_all }
@@ -45,34 +47,14 @@ pub fn repair_all(records: [Record], machines: [Machine]) -> List<Outcome> {
     any i, record in records { ceiling(record.fields, scope_after(records[..i])) > max_size }
   }
 
-  claim if succeeds { result.size == records.size }
-  claim if succeeds {
-    every i in 0..records.size {
-      keeps_rules(
-        result[i],
-        records[i],
-        scope_after(records[..i]),
-        revised_scope(result[..i]),
-        machines,
-      )
-    }
-  }
+  claim if succeeds { are_outcomes_of(result, records, machines) }
 
   var declared = Shelf.new(machines), revised = Shelf.new(machines), outcomes = List<Outcome>()
   for at, record in records {
     invariant outcomes.size == at
     invariant identical(declared.scope, scope_after(records[..at]))
     invariant identical(revised.scope, revised_scope(outcomes))
-    invariant every i in 0..at {
-      keeps_rules(
-        outcomes[i],
-        records[i],
-        scope_after(records[..i]),
-        revised_scope(outcomes[..i]),
-        machines,
-      )
-    }
-
+    invariant are_outcomes_of(outcomes, records[..at], machines)
     invariant are_in_step(declared, revised) and are_under_ceilings(declared, revised)
 
     outcome = examine(record, declared, revised) catch TooLarge {} {
@@ -211,6 +193,10 @@ fn rewrite(fields: [Field], shelf: Shelf) -> Revision {
 
   claim if succeeds {
     every field in result.fields { shelf.is_settled(field.kind) }
+  }
+
+  claim if succeeds {
+    every field in result.fields { field.kind is :number(_) or fields.has(field) }
   }
 
   claim if succeeds { result.verdict is :repaired and all_agree(result.layouts) }

@@ -6,8 +6,20 @@ import ./machine { Machine }
 import ./padding { without_padding }
 import ./records { Field, Kind, Record }
 import ./repair { Outcome, Revision }
-import ./scope { Scope }
+import ./scope { Scope, scope_after }
 import ./widths { holds_all }
+
+pub spec fn are_outcomes_of(outcomes: [Outcome], records: [Record], machines: [Machine]) -> Bool {
+  outcomes.size == records.size and every i in 0..records.size {
+    keeps_rules(
+      outcomes[i],
+      records[i],
+      scope_after(records[..i]),
+      revised_scope(outcomes[..i]),
+      machines,
+    )
+  }
+}
 
 // `declared` has the records before this one as they were written, and `revised` has them as
 // they're finally declared.
@@ -95,6 +107,7 @@ pub spec fn is_revision_of(revision: Revision, fields: [Field], machines: [Machi
   if revision.verdict is not :repaired and revision.fields != fields { return false }
   if not revision.verdict.is_portable() { return true }
   all_agree(revision.layouts)
+    and (every field in revision.fields { field.kind is :number(_) or fields.has(field) })
     and loses_nothing(without_padding(revision.fields), fields, machines)
     and every field in fields { field.kind is not :address }
 }
