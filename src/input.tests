@@ -31,6 +31,10 @@ test "names have to be declared, and just once" {
   expect order(one_machine) == "in:1:1: machine m is described twice"
 }
 
+test "a machine may end in a semicolon, as a struct does" {
+  expect order(one_machine.replace(" m ", " n ") + `; struct A { int x; };`) == "A"
+}
+
 test "there has to be a machine and a record" {
   expect order("") == "no struct is declared"
   expect read_input([Source { name: "in", text: `struct A { int x; };` }]) fails Problem {

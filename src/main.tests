@@ -71,6 +71,13 @@ test "bad input prints one line and nothing else" with scenarios {
   })
 }
 
+test "a wrong option prints nothing but the error" with scenarios {
+  with_tool(() => {
+    result = run_command("--wire middle machines point.h")
+    expect result.exit_code == 2 and result.stdout.is_empty() and result.stderr.contains("--wire")
+  })
+}
+
 test "a reader that goes away ends the tool with 141" with scenarios {
   with_tool(() => {
     process = start_command("machines point.h")
@@ -232,7 +239,7 @@ fn expect_report(computers: [Computer], before: [List<Member>], wire: ByteOrder?
   for index, is_portable in expected.is_portable {
     lines = findings[index + 1].lines()
     dispute = first_dispute(computers, before, index)
-    expect_dispute(lines[1].trim_prefix("  first disagreement: "), dispute, before[index].size)
+    expect lines[1] == "  first disagreement: {dispute_text(computers, before, index)}"
     expect lines[0].contains("UNPORTABLE") == not is_portable
     if has_address(before, index) { expect not is_portable }
     if dispute is none or not is_portable { expect after[index] == before[index] }
@@ -312,9 +319,8 @@ fn expect_swap_list(findings: [Str], machine: Str, members: [Member], marks: [Te
 
 fn expect_table(text: Str, members: [Member], marks: [Text], now: Placed, was: Placed) {
   lines = text.lines()
-  size = if now.size == 1 { "1 byte" } else { "{now.size} bytes" }
   expect lines[0].trim_suffix(", UNPORTABLE")
-    == "{size} (was {was.size}), aligned to {now.alignment}"
+    == "{byte_count(now.size)} (was {was.size}), aligned to {now.alignment}"
 
   rows = lines[2..].filter(row => not row.contains("(gap)"))
   expect rows.size == members.size
@@ -330,12 +336,48 @@ fn expect_table(text: Str, members: [Member], marks: [Text], now: Placed, was: P
   }
 }
 
-fn expect_dispute(finding: Str, dispute: Int?, member_count: Int) {
-  match dispute {
-    none => expect finding == "none" or finding.starts_with("only the byte order")
-    some(at) if at == member_count => expect finding.starts_with("the record is")
-    some(at) => expect finding.starts_with("f{at} is") or finding.starts_with("inside f{at},")
+fn dispute_text(computers: [Computer], structs: [List<Member>], index: Int) -> Text {
+  places = computers.map(computer => computer.place(structs, index))
+  at = first_dispute(computers, structs, index) else return order_text(computers, structs, index)
+  member = structs[index].get(at)
+    else return "the record is " + by_machine(places.map(place => byte_count(place.size)))
+
+  offsets = places.map(place => "at offset {place.offsets[at]}")
+  sizes = places.map(place => byte_count(place.sizes[at]))
+  signs: List<Text> =
+    computers.map(computer => if computer.has_signed_char { "signed" } else { "unsigned" })
+  if Set.of(offsets).size > 1 { return "{member.name} is {by_machine(offsets)}" }
+  if member.inner() is not none {
+    return "inside {member.name}, which is a {member.spelling} {offsets[0]}"
   }
+
+  "{member.name} is {by_machine(if Set.of(sizes).size > 1 { sizes } else { signs })}"
+}
+
+// What's said of a struct on which nothing but the byte order could differ.
+fn order_text(computers: [Computer], structs: [List<Member>], index: Int) -> Text {
+  if computers.all(computer => computer.is_big == computers[0].is_big) { return "none" }
+  cell = cells(computers[0], structs, index).first_where(cell => {
+    cell.width > 1 and cell.spelling is not "uintptr_t" | "char *"
+  }) else return "none"
+
+  "only the byte order, starting with {cell.path[..2]}"
+}
+
+// Each fact is said once, with the machines that it's true of.
+fn by_machine(facts: [Text]) -> Text {
+  Set.of(facts)
+    .keys()
+    .map(fact => {
+      names =
+        List.filled_by(facts.size, at => at).filter(at => facts[at] == fact).map(at => "m{at}")
+      "{fact} on {names.join(", ")}"
+    })
+    .join("; ")
+}
+
+fn byte_count(count: Int) -> Text {
+  if count == 1 { "1 byte" } else { "{count} bytes" }
 }
 
 fn expect_nothing_lost(computers: [Computer], before: [Member], after: [Member]) {

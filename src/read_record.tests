@@ -23,7 +23,18 @@ test "each way to spell a number" {
   expect meaning("signed") == "int" and meaning("unsigned") == "unsigned int"
   expect meaning("long int") == "long" and meaning("long unsigned") == "unsigned long"
   expect meaning("long unsigned int long") == "unsigned long long"
-  same = each("long long", "float", "double", "int8_t", "uint16_t", "int32_t", "uint64_t")
+  same = each(
+    "short",
+    "int",
+    "long",
+    "long long",
+    "float",
+    "double",
+    "int8_t",
+    "uint16_t",
+    "int32_t",
+    "uint64_t",
+  )
   expect meaning(same) == same
 }
 
@@ -61,5 +72,6 @@ test "what can't be laid out is refused" {
   expect problem("int a[0];") == "in:2:7: expected an array length of 1 or more, but found '0'"
   expect problem("int a[];") == "in:2:7: expected an array length of 1 or more, but found ']'"
   expect problem("int a[4294967296][4294967296];") == "in:2:19: this array is too large"
+  expect problem("int (a);") == "in:2:6: expected '*', but found 'a'"
   expect problem("int (*a)(int;") == "in:2:13: expected ')', but found ';'"
 }

@@ -65,6 +65,18 @@ test "a repair that would outgrow a machine isn't made" {
   expect outcomes[1].revision.verdict == :unportable([0])
 }
 
+test "a record that agrees is portable up to the last size that a pointer can hold" {
+  machines = [crane(), wren()]
+  expect repair_all([record("A", [byte_field("a", 65_535)])], machines)[0].revision.verdict == :kept
+  expect repair_all([record("A", [byte_field("a", 65_536)])], machines)[0].revision.verdict
+    == :outgrows("wren")
+}
+
+test "a record of just 2^56 bytes is still counted" {
+  outcomes = repair_all([record("A", [byte_field("a", 1 << 56)])], [crane()])
+  expect outcomes[0].revision.verdict == :kept
+}
+
 test "a record too large to count is named" {
   records = [record("A", [number_field("a", :double, 1 << 55)])]
   expect repair_all(records, birds()) fails Uncountable { record: "A" }
