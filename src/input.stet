@@ -1,4 +1,6 @@
 // Reads the input files, and puts each record after those that it contains.
+part proofs/input
+
 import ./machine { Machine }
 import ./read_machine { read_machine }
 import ./read_record { read_record }
@@ -111,28 +113,4 @@ fn inner_first(records: Map<Text, Declared>, sources: [Source]) -> List<Record> 
 
 spec fn is_filed_by_name(records: Map<Text, Declared>) -> Bool {
   every name, declared in records { declared.record.name == name }
-}
-
-// The finished records are the ones that have been put in order.
-spec fn is_progress(ordered: [Record], finished: Set<Text>, records: Map<Text, Declared>) -> Bool {
-  is_inner_first(ordered)
-    and (every name: Text { finished.has(name) == scope_after(ordered).declares(name) })
-    and (every record in ordered { records.get(record.name)?.record == record })
-    and every name, declared in records { not finished.has(name) or ordered.has(declared.record) }
-}
-
-// The stack holds different unfinished records. Each inner record that one of them has passed is
-// either finished or next on the stack.
-spec fn is_path(stack: [Visit], finished: Set<Text>, records: Map<Text, Declared>) -> Bool {
-  every i, visit in stack {
-    not finished.has(visit.name)
-      and (every j in 0..i { stack[j].name != visit.name })
-      and records.get(visit.name) is some(outer)
-      and every at, field in outer.record.fields {
-        at >= visit.next_field
-          or field.kind is not :record(inner)
-          or finished.has(inner)
-          or (i + 1 < stack.size and stack[i + 1].name == inner)
-      }
-  }
 }

@@ -1,4 +1,6 @@
 // All that the reports are made from: each record's outcome, and who has to swap which bytes.
+part proofs/plan
+
 import ./input { Input }
 import ./machine { ByteOrder, Machine }
 import ./numbers { Width }
@@ -147,73 +149,7 @@ spec fn is_right_to_swap(swaps: Bool, width: Width, order: ByteOrder, wire: Byte
   sent == significances(wire, width) and swaps == (sent != held)
 }
 
-proof fn when_to_swap(swaps: Bool, width: Width, order: ByteOrder, wire: ByteOrder) {
-  about is_right_to_swap(swaps, width, order, wire)
-
-  require swaps == (order != wire and width > 1)
-
-  claim is_right_to_swap(swaps, width, order, wire)
-
-  held = significances(order, width)
-  prove held.size == width and held.reversed()[0] == held[width - 1]
-  prove width == 1 or held[0] != held[width - 1]
-}
-
 // The power of 256 that each of a number's bytes stands for.
 spec fn significances(order: ByteOrder, width: Int) -> [Int] {
   if order is :little { range_list(0, width) } else { range_list(0, width).reversed() }
-}
-
-// No record has an earlier one's name, or is inside itself or an earlier one.
-proof fn inner_records_come_first(outcomes: [Outcome], records: [Record], machines: [Machine]) {
-  require is_inner_first(records), are_outcomes_of(outcomes, records, machines)
-  claim every later in 0..outcomes.size {
-    every i in 0..=later {
-      (i == later or outcomes[i].record.name != outcomes[later].record.name)
-        and every field in outcomes[i].revision.fields {
-          field.kind != :record(outcomes[later].record.name)
-        }
-    }
-  }
-
-  prove every count in 0..=records.size {
-    every name: Text {
-      scope_after(records[..count]).declares(name) == any i in 0..count { records[i].name == name }
-    }
-  } by {
-    declared_names(records[..count])
-  }
-}
-
-proof fn declared_names(records: [Record]) {
-  claim every name: Text {
-    scope_after(records).declares(name) == any record in records { record.name == name }
-  }
-}
-
-spec fn has_one_format(kind: Kind, machines: [Machine]) -> Bool {
-  :number(number) = kind else return kind is not :address
-  every machine in machines {
-    machine.stated_format(number) == machines[0].stated_format(number)
-  }
-}
-
-proof fn portable_formats_agree(
-  outcomes: [Outcome],
-  records: [Record],
-  machines: [Machine],
-  index: Int,
-) {
-  require are_outcomes_of(outcomes, records, machines), 0 <= index < outcomes.size
-
-  spec revision = outcomes[index].revision
-  claim not revision.verdict.is_portable()
-    or every field in revision.fields { has_one_format(field.kind, machines) }
-
-  scope = revised_scope(outcomes[..index])
-  if revision.verdict.is_portable() {
-    prove every at, field in revision.fields { has_one_format(field.kind, machines) } by {
-      prove scope.agrees_at(at, revision.fields, machines)
-    }
-  }
 }

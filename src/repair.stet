@@ -1,4 +1,6 @@
 // Decides what becomes of each record, inner records first.
+part proofs/repair
+
 import ./agreement { Disagreement }
 import ./ceiling { ceiling, is_under_ceilings, layouts_under_ceiling, rewritten_under_ceiling }
 import ./fit {
@@ -239,57 +241,8 @@ fn rewrite(fields: [Field], shelf: Shelf) -> Revision {
   Revision { verdict: :repaired, fields: padded, layouts }
 }
 
-proof fn padding_follows_scope(shelf: Shelf, fields: [Field], wider: [Field]) {
-  require wider.size == fields.size and every i, field in fields {
-    wider[i].kind == widened(field.kind, shelf.machines) and wider[i].count == field.count
-  }
-
-  claim padded_size(wider, shelf.targets) == rewritten_size(fields, shelf.scope, shelf.machines)
-
-  prove shelf.targets.map(target => target.machine.record_alignment)
-    == shelf.machines.map(machine => machine.record_alignment)
-  prove strict_least(shelf.targets) == least_alignment(shelf.machines)
-  prove every field in wider {
-    strict_room(field, shelf.targets)
-      == common_room(field.kind, shelf.scope, shelf.machines).times(field.count)
-  } by {
-    prove shelf.targets.map(target => target.item_alignment(field.kind))
-      == shelf.machines.map(machine => shelf.scope.item_room(field.kind, machine).alignment)
-  }
-
-  prove strict_rooms(wider, shelf.targets) == fields.map(
-    field => common_room(widened(field.kind, shelf.machines), shelf.scope, shelf.machines)
-      .times(field.count)
-  )
-}
-
 fn widen(field: Field, machines: [Machine]) -> Field {
   :number(number) = field.kind else return field
   common = common_type(number, machines)
   Field { ..field, kind: :number(common), spelling: common.spelling() }
-}
-
-// What the two shelves have to do with each other.
-spec fn are_in_step(declared: Shelf, revised: Shelf) -> Bool {
-  // No repair so far has disturbed a record that the machines agreed on.
-  revised.keeps_undisputed(declared) and is_agreed_if_settled(revised) and every name: Text {
-    declared.disputed.has(name)
-        == not declared.scope.agrees_inside(:record(name), declared.machines)
-      and revised.disputed.has(name)
-        == (declared.scope.holds(:record(name), :address)
-          or not item_fits(:record(name), revised.scope, revised.machines))
-      and (declared.scope.declares(name)
-        or not (declared.disputed.has(name) or revised.disputed.has(name)))
-  }
-}
-
-spec fn are_under_ceilings(declared: Shelf, revised: Shelf) -> Bool {
-  is_under_ceilings(declared.scope, declared.scope, revised.machines)
-    and is_under_ceilings(revised.scope, declared.scope, revised.machines)
-}
-
-spec fn is_agreed_if_settled(shelf: Shelf) -> Bool {
-  every name: Text {
-    shelf.disputed.has(name) or shelf.scope.agrees_inside(:record(name), shelf.machines)
-  }
 }

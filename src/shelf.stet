@@ -1,4 +1,6 @@
 // The records that have been laid out so far, on all the machines at once.
+part proofs/shelf
+
 import ./agreement { Comparison }
 import ./layout { Layout, Target, max_size }
 import ./machine { Machine }
@@ -106,75 +108,11 @@ pub spec fn Shelf.are_layouts_of(self, layouts: [Layout], fields: [Field]) -> Bo
     and every i in 0..layouts.size { @targets[i].is_layout_of(layouts[i], fields) }
 }
 
-// The shelf is a cache, and laying fields out by it gives what their declarations do.
-pub proof fn layouts_follow_scope(shelf: Shelf, layouts: [Layout], fields: [Field]) {
-  require shelf.are_layouts_of(layouts, fields)
-  claim shelf.scope.are_layouts_of(layouts, fields, shelf.machines)
-
-  rooms_follow_scope(shelf, fields)
-}
-
-pub proof fn rooms_follow_scope(shelf: Shelf, fields: [Field]) {
-  claim every i in 0..shelf.targets.size {
-    shelf.targets[i].rooms(fields) == shelf.scope.rooms(fields, shelf.machines[i])
-  } by {
-    room_of_each(shelf.scope, fields, shelf.machines[i])
-  }
-}
-
 // Whether each record that the machines agree on in `other` has the same layouts here.
 pub spec fn Shelf.keeps_undisputed(self, other: Shelf) -> Bool {
   @machines == other.machines and every name: Text {
     other.disputed.has(name) or every i in 0..@targets.size {
       @targets[i].layouts.get(name) == other.targets[i].layouts.get(name)
     }
-  }
-}
-
-// Whether the shelf's word on each of these inner records is what their declarations give.
-pub spec fn Shelf.knows_disputes(self, fields: [Field]) -> Bool {
-  every field in fields {
-    field.kind is not :record(name)
-      or @disputed.has(name) == not @scope.agrees_inside(field.kind, @machines)
-  }
-}
-
-// Comparing the layouts then gives the same answers as comparing the declarations.
-pub proof fn comparison_follows_scope(shelf: Shelf, layouts: [Layout], fields: [Field]) {
-  require shelf.are_layouts_of(layouts, fields), shelf.knows_disputes(fields)
-
-  spec comparison = shelf.compare(fields, layouts)
-  claim every index in 0..fields.size {
-    comparison.agrees_on(index) == shelf.scope.agrees_at(index, fields, shelf.machines)
-  }
-
-  claim comparison.agrees_on_size() == shelf.scope.has_one_size(fields, shelf.machines)
-  claim comparison.agrees() == shelf.scope.agrees_on(fields, shelf.machines)
-
-  layouts_follow_scope(shelf, layouts, fields)
-  prove every index in 0..fields.size {
-    comparison.agrees_on(index) == shelf.scope.agrees_at(index, fields, shelf.machines)
-  } by {
-    places_follow_scope(shelf.scope, layouts, fields, shelf.machines, index)
-  }
-}
-
-proof fn places_follow_scope(
-  scope: Scope,
-  layouts: [Layout],
-  fields: [Field],
-  machines: [Machine],
-  index: Int,
-) {
-  require scope.are_layouts_of(layouts, fields, machines), 0 <= index < fields.size
-  claim scope.has_one_place(index, fields, machines) == every a in layouts {
-    every b in layouts { a.slots.get(index) == b.slots.get(index) }
-  }
-
-  prove every i in 0..machines.size {
-    layouts[i].slots.size == fields.size
-      and layouts[i].slots[index].is_place_of(scope.rooms(fields, machines[i]), index)
-  } by {
-    room_of_each(scope, fields, machines[i])
   }
 }
