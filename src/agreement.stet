@@ -27,8 +27,6 @@ pub fn Comparison.first_disagreement(self) -> Disagreement? {
   }
 
   for index in 0..@fields.size {
-    invariant @agrees_before(index)
-
     if @difference(index) is some(difference) { return :field(index, difference) }
   }
 

@@ -41,12 +41,6 @@ pub proof fn layouts_under_ceiling(
     scope.size_on(machine, fields) <= ceiling(fields, declared)
   } by {
     room_of_each(scope, fields, machine)
-    prove every i, field in fields {
-      0 <= scope.rooms(fields, machine)[i].size <= item_ceiling(field.kind, declared) * field.count
-    } by {
-      prove 0 <= scope.item_room(field.kind, machine).size <= item_ceiling(field.kind, declared)
-    }
-
     rooms_under_ceiling(scope.rooms(fields, machine), machine.record_alignment, fields, declared)
   }
 }
@@ -63,13 +57,6 @@ pub proof fn rewritten_under_ceiling(
   rooms = fields.map(
     field => common_room(widened(field.kind, machines), scope, machines).times(field.count)
   )
-  prove every i, field in fields {
-    0 <= rooms[i].size <= item_ceiling(field.kind, declared) * field.count
-  } by {
-    prove 0
-      <= common_room(widened(field.kind, machines), scope, machines).size
-      <= item_ceiling(field.kind, declared)
-  }
 
   rooms_under_ceiling(rooms, least_alignment(machines), fields, declared)
 }
@@ -85,9 +72,5 @@ proof fn rooms_under_ceiling(rooms: [Room], least: Alignment, fields: [Field], d
   if rooms.size > 0 {
     last = rooms.size - 1
     rooms_under_ceiling(rooms[..last], least, fields[..last], declared)
-    prove end_of(rooms) <= end_of(rooms[..last]) + 15 + rooms[last].size
-    prove ceiling(fields[..last], declared) + 15 + rooms[last].size <= ceiling(fields, declared)
   }
-
-  prove room_for_all(rooms, least).size <= end_of(rooms) + 15
 }

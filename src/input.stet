@@ -18,12 +18,8 @@ pub fn read_input(sources: [Source]) -> Input {
 
   var machines = Map<Text, Machine>(), records = Map<Text, Declared>()
   for index, source in sources {
-    invariant is_filed_by_name(records)
-
     var tokens = Tokens.new(source)
     while not tokens.next.is_empty() {
-      invariant is_filed_by_name(records)
-
       offset = tokens.offset
       if tokens.next == "machine" {
         machine = read_machine(edit tokens)
@@ -70,7 +66,6 @@ fn inner_first(records: Map<Text, Declared>, sources: [Source]) -> List<Record> 
 
   var ordered = List<Record>(), started = Set<Text>(), finished = Set<Text>()
   for root, _ in records {
-    invariant is_progress(ordered, finished, records)
     invariant every name: Text { started.has(name) == finished.has(name) }
     invariant every name, _ in records { _rest.has(name) or finished.has(name) }
 

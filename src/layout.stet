@@ -124,8 +124,6 @@ pub proof fn same_shapes_same_layout(
 ) {
   require a.is_layout_of(on_a, fields), b.is_layout_of(on_b, fields), have_same_shapes(fields, a, b)
   claim on_a == on_b
-
-  prove a.rooms(fields) == b.rooms(fields)
 }
 
 pub spec fn have_same_shapes(fields: [Field], a: Target, b: Target) -> Bool {

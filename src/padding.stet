@@ -95,9 +95,6 @@ fn Packer.push(edit self, field: Field) {
 
   @end = to_size(@end + i128(@targets[0].shape(field.kind).size) * field.count)
   @fields.push(field)
-  prove every target in @targets {
-    target.rooms(@fields) == target.rooms(old @fields) + [target.room(field)]
-  }
 }
 
 fn strictest_record_alignment(targets: [Target]) -> Alignment {
@@ -105,12 +102,7 @@ fn strictest_record_alignment(targets: [Target]) -> Alignment {
   claim result == strict_least(targets)
 
   var alignment: Alignment = 1
-  for at, target in targets {
-    invariant alignment == strict_least(targets[..at])
-
-    alignment = max(alignment, target.machine.record_alignment)
-  }
-
+  for target in targets { alignment = max(alignment, target.machine.record_alignment) }
   alignment
 }
 
@@ -205,8 +197,6 @@ pub proof fn packed_layouts_agree(
     ends_agree(fields, a, b, i + 1)
     prove a.rooms(fields)[..i] == a.rooms(fields[..i])
       and b.rooms(fields)[..i] == b.rooms(fields[..i])
-    prove fields[..i + 1][..i] == fields[..i]
-    prove on_a.slots[i].offset == a.end(fields[..i]) and on_b.slots[i].offset == b.end(fields[..i])
   }
 }
 

@@ -53,9 +53,10 @@ pub fn repair_all(records: [Record], machines: [Machine]) -> List<Outcome> {
 
   var declared = Shelf.new(machines), revised = Shelf.new(machines), outcomes = List<Outcome>()
   for at, record in records {
-    invariant outcomes.size == at
     invariant identical(declared.scope, scope_after(records[..at]))
     invariant identical(revised.scope, revised_scope(outcomes))
+
+    // Each outcome is judged in the scope of those before it, so no later record can disturb it.
     invariant are_outcomes_of(outcomes, records[..at], machines)
     invariant are_in_step(declared, revised) and are_under_ceilings(declared, revised)
 

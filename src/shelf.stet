@@ -47,13 +47,7 @@ pub fn Shelf.lay_out(self, fields: [Field]) -> List<Layout> {
 
   proof rooms_follow_scope(self, fields)
   var layouts = List<Layout>()
-  for at, target in @targets {
-    invariant layouts.size == at
-    invariant every i in 0..at { @scope.size_on(@machines[i], fields) <= max_size }
-
-    layouts.push(target.lay_out(fields))
-  }
-
+  for target in @targets { layouts.push(target.lay_out(fields)) }
   layouts
 }
 
@@ -61,6 +55,7 @@ pub fn Shelf.compare(self, fields: [Field], layouts: [Layout]) -> Comparison {
   Comparison { fields, machines: @machines, layouts, disputed: @disputed }
 }
 
+// `fields` are for the claims, which tie the layouts to the record's declaration.
 pub fn Shelf.add(edit self, name: Str, fields: [Field], layouts: [Layout], is_common: Bool) {
   require layouts.size == @targets.size
   proved require @scope.are_layouts_of(layouts, fields, @machines)

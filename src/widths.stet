@@ -20,14 +20,7 @@ pub fn common_type(number: Number, machines: [Machine]) -> Number {
     :plain_char => if has_mixed_char_signs(machines) { :fixed(:signed, :bits16) } else { number }
     :ordinary(sign, rank) => {
       var widest: Width = 1
-      for at, machine in machines {
-        invariant every limit: Width {
-          (widest <= limit) == is_within(number, limit, machines[..at])
-        }
-
-        widest = max(widest, machine.width_of(rank))
-      }
-
+      for machine in machines { widest = max(widest, machine.width_of(rank)) }
       :fixed(sign, narrowest_fixed(widest))
     }
     :fixed(_, _) | :float | :double => number

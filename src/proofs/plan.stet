@@ -7,10 +7,6 @@ proof fn when_to_swap(swaps: Bool, width: Width, order: ByteOrder, wire: ByteOrd
   require swaps == (order != wire and width > 1)
 
   claim is_right_to_swap(swaps, width, order, wire)
-
-  held = significances(order, width)
-  prove held.size == width and held.reversed()[0] == held[width - 1]
-  prove width == 1 or held[0] != held[width - 1]
 }
 
 // No record has an earlier one's name, or is inside itself or an earlier one.

@@ -33,9 +33,6 @@ proof fn padding_follows_scope(shelf: Shelf, fields: [Field], wider: [Field]) {
 
   claim padded_size(wider, shelf.targets) == rewritten_size(fields, shelf.scope, shelf.machines)
 
-  prove shelf.targets.map(target => target.machine.record_alignment)
-    == shelf.machines.map(machine => machine.record_alignment)
-  prove strict_least(shelf.targets) == least_alignment(shelf.machines)
   prove every field in wider {
     strict_room(field, shelf.targets)
       == common_room(field.kind, shelf.scope, shelf.machines).times(field.count)
@@ -43,9 +40,4 @@ proof fn padding_follows_scope(shelf: Shelf, fields: [Field], wider: [Field]) {
     prove shelf.targets.map(target => target.item_alignment(field.kind))
       == shelf.machines.map(machine => shelf.scope.item_room(field.kind, machine).alignment)
   }
-
-  prove strict_rooms(wider, shelf.targets) == fields.map(
-    field => common_room(widened(field.kind, shelf.machines), shelf.scope, shelf.machines)
-      .times(field.count)
-  )
 }

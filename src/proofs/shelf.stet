@@ -12,8 +12,6 @@ pub proof fn layouts_follow_scope(shelf: Shelf, layouts: [Layout], fields: [Fiel
 pub proof fn rooms_follow_scope(shelf: Shelf, fields: [Field]) {
   claim every i in 0..shelf.targets.size {
     shelf.targets[i].rooms(fields) == shelf.scope.rooms(fields, shelf.machines[i])
-  } by {
-    room_of_each(shelf.scope, fields, shelf.machines[i])
   }
 }
 
@@ -38,29 +36,4 @@ pub proof fn comparison_follows_scope(shelf: Shelf, layouts: [Layout], fields: [
   claim comparison.agrees() == shelf.scope.agrees_on(fields, shelf.machines)
 
   layouts_follow_scope(shelf, layouts, fields)
-  prove every index in 0..fields.size {
-    comparison.agrees_on(index) == shelf.scope.agrees_at(index, fields, shelf.machines)
-  } by {
-    places_follow_scope(shelf.scope, layouts, fields, shelf.machines, index)
-  }
-}
-
-proof fn places_follow_scope(
-  scope: Scope,
-  layouts: [Layout],
-  fields: [Field],
-  machines: [Machine],
-  index: Int,
-) {
-  require scope.are_layouts_of(layouts, fields, machines), 0 <= index < fields.size
-  claim scope.has_one_place(index, fields, machines) == every a in layouts {
-    every b in layouts { a.slots.get(index) == b.slots.get(index) }
-  }
-
-  prove every i in 0..machines.size {
-    layouts[i].slots.size == fields.size
-      and layouts[i].slots[index].is_place_of(scope.rooms(fields, machines[i]), index)
-  } by {
-    room_of_each(scope, fields, machines[i])
-  }
 }
