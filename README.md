@@ -43,16 +43,23 @@ Machines and structs can come in any order, in any of the files. Sizes are in by
 A field can be one of C's ordinary integers, `int8_t` to `uint64_t`, `float`, `double`, another struct, a pointer, or an array of those. Unions, enums, bit-fields, typedefs, other type names and all directives but `#include` are refused. Every machine is taken to have the fixed-width integers, two's complement, and IEEE floats of 4 and 8 bytes.
 
 ## What's proved
-These hold for any machines and records, of the layouts that the command works out:
-- A record that's reported as repaired or unchanged has the same size and offsets on every machine, by C's layout rule. In one that's rewritten, no machine adds any padding of its own.
+These hold for any machines and records, from the input as it's been read to the results that are about to be printed. They're judged by C's layout rule and the declarations alone, down through every inner record. [src/rules.stet](src/rules.stet) states most of them.
+- Every record that was read is handled once, after those that it contains.
+- Each number has the size, sign and alignment that its machine's rules give it.
+- A record's old layouts follow from the old declarations, and its new ones from the inner records as they're finally declared.
+- A record that's reported as repaired or unchanged has the same size and offsets on every machine, and so has each record inside it. Each of its numbers has the same width and sign on all of them.
 - Its fields keep their names, order and lengths, and each can hold, on every machine, every value that it could hold on any of them.
-- A record that the machines agree on keeps its fields and its layouts.
-- The machines agree on every field before the one that's reported, and disagree on that one. They're said to agree only if they do.
-- A record with a raw address among its own fields is never called portable.
+- A record that the machines agree on keeps its fields and its layouts. One is rewritten only if repairing its inner records isn't enough, and then no machine adds any padding of its own.
+- The machines agree on every field before the one that's reported, and disagree on that one, or else on the record's size. They're said to agree only if they do.
+- A record with a raw address in it, however deep, is unportable.
+- Any other record is portable exactly when it and its inner records fit in every machine's pointers. A rewritten one has the size that the narrowest common widths and the strictest alignments give it, and no more.
+- The repair refuses a record as too large to count only if one would pass 2^56 bytes with 8 bytes for each number and 15 for each gap.
+- In a portable record, swapping just the fields that are chosen for a machine puts every number in the wire's byte order, at any depth. No field is chosen in vain.
 
 ## What's only tested
-- Reading the input, the size and alignment that a machine's rules give each number, and all of the printing, including the swap marks and the samples.
-- Passing an inner record's layout, its disagreement or its raw address on to the records that contain it.
-- That widths and padding are no larger than needed, and that a record is given up as too large only when it is.
+- Reading the input, including a machine's defaults and exceptions, and working out an array's count from its lengths.
+- All of the printing. That includes the type names in the header, turning the chosen swaps into marks, and the samples' values and bytes.
+- Which way a field is said to differ (its offset, inside, width or sign), which fields or machine are blamed for an unportable record, the wire's default order, and the exit codes.
+- That the command ends, and doesn't panic. Indexes, sums and the lookup of an inner record are checked at run time wherever they aren't proved.
 
-The tests compare the printed report with a plain model on generated machines, and have gcc confirm the tables and sample bytes as four different machines. The whole report on 20,000 records, or on an array of a million numbers, takes under a second.
+The tests compare the printed report with a plain model, on generated machines that vary every rule. The model repairs the structs itself, stores each sample's values on each machine, and follows the header's marks to the wire's bytes. A script has gcc confirm the tables and sample bytes as four different machines. The whole report on 20,000 records, or on an array of a million numbers, takes under a second.

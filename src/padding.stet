@@ -1,5 +1,5 @@
 // Inserts bytes of padding wherever any machine would, so that no machine has to.
-import ./layout { Layout, Target, max_size, to_size }
+import ./layout { Layout, Slot, Target, max_size, to_size }
 import ./machine { Alignment }
 import ./records { Count, Field, Kind }
 import ./rooms { Room, aligned, alignment_of, end_of, end_only_grows, room_for_all, strictest }
@@ -208,5 +208,26 @@ pub proof fn ends_agree(fields: [Field], a: Target, b: Target, count: Int) {
 
   if fields.size > 0 {
     ends_agree(fields[..fields.size - 1], a, b, min(count, fields.size - 1))
+  }
+}
+
+pub proof fn packed_layout_is_full(fields: [Field], target: Target, layout: Layout) {
+  require is_packed(target, fields), target.is_layout_of(layout, fields)
+  claim layout.slots.sum(slot => slot.size) == layout.size
+
+  prove every i, slot in layout.slots { slot.size == target.field_size(fields[i]) }
+
+  end_is_total(fields, target, layout.slots)
+}
+
+proof fn end_is_total(fields: [Field], target: Target, slots: [Slot]) {
+  require has_no_gaps(target, fields), slots.size == fields.size
+  require every i, slot in slots { slot.size == target.field_size(fields[i]) }
+  claim slots.sum(slot => slot.size) == target.end(fields)
+
+  if fields.size > 0 {
+    last = fields.size - 1
+    prove target.rooms(fields)[..last] == target.rooms(fields[..last])
+    end_is_total(fields[..last], target, slots[..last])
   }
 }

@@ -10,12 +10,12 @@ import ./fit {
 import ./layout { Layout, TooLarge, max_size, same_shapes_same_layout }
 import ./machine { Machine }
 import ./padding {
-  ends_agree, is_packed, pad, packed_layouts_agree, padded_size, strict_alignment, strict_least,
-  strict_room, strict_rooms, without_padding,
+  ends_agree, is_packed, packed_layout_is_full, pad, packed_layouts_agree, padded_size,
+  strict_alignment, strict_least, strict_room, strict_rooms, without_padding,
 }
 import ./records { Field, Kind, Record }
 import ./rules {
-  all_agree, are_outcomes_of, is_revision_of, keeps_rules, loses_nothing, revised_scope,
+  all_agree, are_full, are_outcomes_of, is_revision_of, keeps_rules, loses_nothing, revised_scope,
 }
 import ./scope { Scope, is_inner_first, scope_after }
 import ./shelf { Shelf, comparison_follows_scope, layouts_follow_scope, rooms_follow_scope }
@@ -160,6 +160,10 @@ fn revise(fields: [Field], layouts: [Layout], shelf: Shelf) -> Revision {
       and every field in result.fields { shelf.is_settled(field.kind) }
   }
 
+  claim if succeeds and result.verdict is :repaired {
+    not shelf.scope.agrees_on(fields, shelf.machines) and are_full(result.layouts)
+  }
+
   claim if succeeds and result.verdict is :repaired { not shelf.compare(fields, layouts).agrees() }
   claim if succeeds and result.verdict is not :repaired { result.layouts == layouts }
 
@@ -202,6 +206,7 @@ fn rewrite(fields: [Field], shelf: Shelf) -> Revision {
     every field in result.fields { field.kind is :number(_) or fields.has(field) }
   }
 
+  claim if succeeds { are_full(result.layouts) }
   claim if succeeds { result.verdict is :repaired and all_agree(result.layouts) }
   claim if succeeds { shelf.are_layouts_of(result.layouts, result.fields) }
   claim if succeeds {
@@ -223,6 +228,10 @@ fn rewrite(fields: [Field], shelf: Shelf) -> Revision {
   }
 
   layouts = shelf.lay_out(padded)
+  prove every i, layout in layouts { layout.slots.sum(slot => slot.size) == layout.size } by {
+    packed_layout_is_full(padded, shelf.targets[i], layout)
+  }
+
   prove without_padding(wider) == wider
   prove every i in 0..layouts.size {
     layouts[i].size == layouts[0].size and layouts[i].slots == layouts[0].slots

@@ -36,6 +36,7 @@ pub spec fn keeps_rules(
     and (not outcome.revision.verdict.is_portable()
       or revised.agrees_on(outcome.revision.fields, machines))
     and is_portable_if_possible(outcome, declared, revised, machines)
+    and is_rewritten_well(outcome, revised, machines)
     and (not declared.has_address(record.fields) or outcome.revision.verdict is :unportable(_))
 }
 
@@ -94,6 +95,17 @@ spec fn is_portable_if_possible(
   fits(fields, revised, machines) and every layout in outcome.revision.layouts {
     layout.size == common_size(fields, revised, machines)
   }
+}
+
+// A record is rewritten only if repairing its inner records wasn't enough.
+spec fn is_rewritten_well(outcome: Outcome, revised: Scope, machines: [Machine]) -> Bool {
+  if outcome.revision.verdict is not :repaired { return true }
+  not revised.agrees_on(outcome.record.fields, machines) and are_full(outcome.revision.layouts)
+}
+
+// Whether every byte belongs to a field, so that no machine has added padding of its own.
+pub spec fn are_full(layouts: [Layout]) -> Bool {
+  every layout in layouts { layout.slots.sum(slot => slot.size) == layout.size }
 }
 
 spec fn is_unchanged(outcome: Outcome) -> Bool {
