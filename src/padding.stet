@@ -215,8 +215,6 @@ pub proof fn packed_layout_is_full(fields: [Field], target: Target, layout: Layo
   require is_packed(target, fields), target.is_layout_of(layout, fields)
   claim layout.slots.sum(slot => slot.size) == layout.size
 
-  prove every i, slot in layout.slots { slot.size == target.field_size(fields[i]) }
-
   end_is_total(fields, target, layout.slots)
 }
 
@@ -227,7 +225,6 @@ proof fn end_is_total(fields: [Field], target: Target, slots: [Slot]) {
 
   if fields.size > 0 {
     last = fields.size - 1
-    prove target.rooms(fields)[..last] == target.rooms(fields[..last])
     end_is_total(fields[..last], target, slots[..last])
   }
 }

@@ -25,14 +25,6 @@ proof fn inner_records_come_first(outcomes: [Outcome], records: [Record], machin
     every name: Text {
       scope_after(records[..count]).declares(name) == any i in 0..count { records[i].name == name }
     }
-  } by {
-    declared_names(records[..count])
-  }
-}
-
-proof fn declared_names(records: [Record]) {
-  claim every name: Text {
-    scope_after(records).declares(name) == any record in records { record.name == name }
   }
 }
 
