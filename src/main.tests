@@ -99,6 +99,19 @@ test "damaged input never causes a panic or a hang" (position: u16, new_byte: u8
   })
 }
 
+fn header_for(declarations: [u8]) -> List<u8> {
+  plan = Plan.new(read_input([source("machines", machines), source("in", declarations)]))
+  var output = List<u8>()
+  print_report(plan, :declarations, piece => output.extend(piece))
+  output
+}
+
+test "a record with a comment in Latin-1 stays unchanged" {
+  degree: [u8; 1] = [0xb0]
+  record = concat(["struct A \{ uint8_t heat; /* in ", degree, "C */ };\n"])
+  expect header_for(record).ends_with(record)
+}
+
 table Choice      | spelling: Str {
   char            | "char"
   byte            | "uint8_t"
