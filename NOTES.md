@@ -24,5 +24,5 @@
 - A record is also unportable if its common size wouldn't fit in one machine's pointer. One of over 2^56 bytes is an error in the input.
 - An unportable record has no swap marks and no sample. Its tables show it with its inner records repaired.
 - Comments that begin `/* onelayout: ` are the command's own, and are written afresh on each run, so running it on its own header changes nothing.
-- Comments above, in and beside a struct are kept, and others are dropped. Bytes in them that aren't UTF-8 become U+FFFD. A `//` comment can't end in a backslash.
+- Comments above, in and beside a struct are kept, in whatever encoding they have, and others are dropped. A `//` comment can't end in a backslash.
 - An `#include` is neither followed nor copied.

@@ -3,11 +3,13 @@ import ./findings { wire_summary }
 import ./plan { Plan }
 import ./records { Field, Record }
 import ./repair { Outcome }
+import ./source { original_bytes }
 import ./tokens { mark_start }
 
 pub fn preamble(plan: Plan) -> Text { "{mark(wire_summary(plan))}\n#include <stdint.h>\n" }
 
-pub fn declaration(plan: Plan, outcome: Outcome) -> Text {
+// Returns bytes, since the comments keep whatever encoding they had.
+pub fn declaration(plan: Plan, outcome: Outcome) -> List<u8> {
   record = outcome.record
   var text = lines(record.heading, indent: "")
   match outcome.revision.verdict {
@@ -19,7 +21,7 @@ pub fn declaration(plan: Plan, outcome: Outcome) -> Text {
     }
   }
 
-  text + trailing(record.ending.beside) + "\n"
+  original_bytes(text + trailing(record.ending.beside) + "\n")
 }
 
 // Returns the record's own text, with whatever `suffix` adds after each field.

@@ -3,7 +3,7 @@ import ./machine { Machine }
 
 fn revised(declarations: Str, machines: [Machine] = birds()) -> Text {
   plan = plan_for(declarations, machines)
-  plan.outcomes.map(outcome => declaration(plan, outcome)).join("")
+  plan.outcomes.map(outcome => declaration(plan, outcome).utf8_lossy()).join("")
 }
 
 const commented = `

@@ -4,7 +4,7 @@ import ./machine { ByteOrder, Machine, natural_alignments }
 import ./numbers { Number }
 import ./plan { Plan }
 import ./records { Count, Field }
-import ./tokens { Source }
+import ./source { Source }
 
 // An 8-bit machine that aligns nothing.
 pub fn wren() -> Machine {
@@ -65,6 +65,6 @@ pub fn long_field(name: Str) -> Field { number_field(name, :ordinary(:signed, :l
 
 pub fn plan_for(declarations: Str, machines: [Machine] = birds(), wire: ByteOrder? = none) -> Plan {
   stand_in = `machine m { order big; char signed; int 2; long 4; pointer 4; align 2; }`
-  sources = [Source { name: "machine", text: stand_in }, Source { name: "in", text: declarations }]
+  sources = [Source("machine", stand_in), Source("in", declarations)]
   Plan.new(Input { machines, records: read_input(sources).records }, wire)
 }

@@ -6,7 +6,8 @@ import ./read_machine { read_machine }
 import ./read_record { read_record }
 import ./records { Record }
 import ./scope { is_inner_first, scope_after }
-import ./tokens { Problem, Source, Tokens }
+import ./source { Problem, Source }
+import ./tokens { Tokens }
 
 pub data Input { machines: List<Machine>, records: List<Record> }
 

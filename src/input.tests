@@ -2,7 +2,7 @@ const one_machine = "machine m \{ order big; char signed; int 2; long 4; pointer
 
 // Returns the records' names in order, or else the problem.
 fn order(text: Str) -> Text {
-  sources = [Source { name: "machines", text: one_machine }, Source { name: "in", text }]
+  sources = [Source("machines", one_machine), Source("in", text)]
   input = read_input(sources) catch Problem { message } { return message }
   input.records.map(record => record.name).join(" ")
 }
@@ -37,7 +37,7 @@ test "a machine may end in a semicolon, as a struct does" {
 
 test "there has to be a machine and a record" {
   expect order("") == "no struct is declared"
-  expect read_input([Source { name: "in", text: `struct A { int x; };` }]) fails Problem {
+  expect read_input([Source("in", `struct A { int x; };`)]) fails Problem {
     message: "no machine is described",
   }
 }

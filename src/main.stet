@@ -8,8 +8,8 @@ import ./input { read_input }
 import ./machine { ByteOrder }
 import ./plan { Plan }
 import ./samples { write_sample }
+import ./source { Problem, Source }
 import ./tables { offset_table }
-import ./tokens { Problem, Source }
 
 // Rewrites C structs with explicit padding and fixed-width types, until several machines agree on
 // every offset. Exits with 1 if a record is unportable, and with 2 if the input is wrong.
@@ -24,12 +24,9 @@ type Section = findings | declarations | tables | samples
 Options is cli.Cli { files as "FILE", only as "--only", wire as "--wire" }
 
 fn read_sources(files: [cli.File]) -> List<Source> {
-  if files.is_empty() { return [source("<stdin>", io.read_stdin())] }
-  files.map(file => source("{file.path()}", io.reader(file.path()).read_all()))
+  if files.is_empty() { return [Source("<stdin>", io.read_stdin())] }
+  files.map(file => Source("{file.path()}", io.reader(file.path()).read_all()))
 }
-
-// Only a comment can hold anything but ASCII, so an old machine's encoding does no harm.
-fn source(name: Str, contents: [u8]) -> Source { Source { name, text: contents.utf8_lossy() } }
 
 fn print_report(plan: Plan, only: Section?, add: fn([u8]) fails io.Error) {
   if only is some(section) { return print_section(plan, section, add) }
@@ -48,7 +45,7 @@ fn print_section(plan: Plan, section: Section, add: fn([u8]) fails io.Error) {
     }
     :declarations => {
       add(preamble(plan))
-      for outcome in plan.outcomes { add("\n{declaration(plan, outcome)}") }
+      for outcome in plan.outcomes { add(concat(["\n", declaration(plan, outcome)])) }
     }
     :tables => for index, machine in plan.machines {
       if index > 0 { add("\n") }

@@ -92,7 +92,7 @@ test "damaged input never causes a panic or a hang" (position: u16, new_byte: u8
   index = Int(position) % input.size
   if new_byte is some(byte) { input[index] = byte } else { input.truncate(index) }
   _ = tasks.isolated(limits: tasks.Limits { cpu: :total(5s), memory: 1 << 28 }, () => {
-    plan = Plan.new(read_input([source("in", input)])) catch Problem { .. } { return 0 }
+    plan = Plan.new(read_input([Source("in", input)])) catch Problem { .. } { return 0 }
     var size = 0
     print_report(plan, none, piece => size += piece.size)
     size
@@ -100,7 +100,7 @@ test "damaged input never causes a panic or a hang" (position: u16, new_byte: u8
 }
 
 fn header_for(declarations: [u8]) -> List<u8> {
-  plan = Plan.new(read_input([source("machines", machines), source("in", declarations)]))
+  plan = Plan.new(read_input([Source("machines", machines), Source("in", declarations)]))
   var output = List<u8>()
   print_report(plan, :declarations, piece => output.extend(piece))
   output
@@ -197,7 +197,7 @@ fn section_for(
   wire: ByteOrder? = none,
 ) -> Text {
   rules = List.filled_by(computers.size, at => computers[at].text("m{at}")).join("")
-  plan = Plan.new(read_input([source("rules", rules), source("in", declarations)]), wire)
+  plan = Plan.new(read_input([Source("rules", rules), Source("in", declarations)]), wire)
   var output = List<u8>()
   print_report(plan, section, piece => output.extend(piece))
   text(output)

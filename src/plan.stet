@@ -8,7 +8,7 @@ import ./records { Field, Kind, Record }
 import ./repair { Outcome, Uncountable, repair_all }
 import ./rules { are_outcomes_of, revised_scope }
 import ./scope { is_inner_first, scope_after }
-import ./tokens { Problem }
+import ./source { Problem }
 
 pub type Plan {
   pub readonly machines: List<Machine>,

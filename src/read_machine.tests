@@ -1,10 +1,10 @@
 import ./examples { heron }
-import ./tokens { Problem, Source }
+import ./source { Problem, Source }
 
 const heron_rules = "order big; char signed; int 2; long 4; pointer 4; align 2;"
 
 fn parse(rules: Str) -> Machine {
-  source = Source { name: "in", text: "machine heron \{\n{rules}\n}" }
+  source = Source("in", "machine heron \{\n{rules}\n}")
   var tokens = Tokens.new(source)
   read_machine(edit tokens)
 }

@@ -1,7 +1,7 @@
-import ./tokens { Problem, Source }
+import ./source { Problem, Source }
 
 fn parse(body: Str) -> List<Field> {
-  source = Source { name: "in", text: "struct A \{\n{body}\n};" }
+  source = Source("in", "struct A \{\n{body}\n};")
   var tokens = Tokens.new(source)
   read_record(edit tokens).fields
 }

@@ -5,7 +5,7 @@ pub type Count = Size where it >= 1
 
 pub type Kind = number(Number) | address | record(Text)
 
-// How a field, or the end of a record, was written.
+// How a field, or the end of a record, was written. These are pieces of a Source's text.
 pub data Wording {
   text: Text = "",  // All since the previous field or the record's start, through the ',' or ';'.
   above: List<Text> = [],  // The comments before that ',' or ';'.

@@ -1,16 +1,7 @@
 // Splits an input file into C's words, numbers and punctuation, and keeps its comments.
 import scan
 import ./records { Wording }
-
-pub data Source { name: Text, text: Text }
-
-// A mistake in the input. The message begins with its place, if it has one.
-pub data Problem { message: Text }
-
-pub fn Source.problem(self, offset: Size, message: Str) -> Problem {
-  position = scan.position(@text, offset)
-  Problem { message: "{@name}:{position.line}:{position.column}: {message}" }
-}
+import ./source { Problem, Source }
 
 const word_bytes = ascii_set_where(c => c is 'a'..='z' | 'A'..='Z' | '0'..='9' | '_')
 const line_breaks = ascii_set("\r\n")
@@ -35,7 +26,6 @@ pub type Tokens {
 
 pub fn Tokens.new(source: Source) -> Tokens {
   var tokens = Tokens { source, scanner: scan.new(source.text), next: "", offset: 0 }
-  _ = tokens.scanner.eat("\u{feff}")
   tokens.advance()
   tokens
 }
@@ -148,7 +138,12 @@ pub fn Tokens.number(self) -> Int? {
 }
 
 pub fn Tokens.expected(self, what: Str) -> Problem {
-  found = if @next.is_empty() { "the end of the file" } else { "'{@next}'" }
+  found: Text = match @source.character_at(@offset) {
+    some(_) if is_word(@next) => "'{@next}'"
+    some(character) => "'{character}'"
+    none => "the end of the file"
+  }
+
   @problem_at(@offset, "expected {what}, but found {found}")
 }
 

@@ -1,0 +1,32 @@
+// One input file, and the mistakes that can be found in it.
+import scan
+
+// An old machine's comments may be in any encoding, and have to be written out as they came. So
+// `text` has one character for each byte of the file, and `original_bytes` turns a piece of it
+// back.
+pub type Source { name: Text, pub readonly text: Text }
+
+pub fn Source.new(name: Str, contents: [u8]) -> Source {
+  Source { name, text: Text.from_latin1(contents.strip_prefix("\u{feff}") else contents) }
+}
+
+pub fn original_bytes(text: Str) -> List<u8> {
+  var bytes = List<u8>()
+  for character in text.chars { bytes.push(u8(Int(character))) }
+  bytes
+}
+
+// Messages are in UTF-8, and take the file to be so too.
+fn readable(text: Str) -> Text { original_bytes(text).utf8_lossy() }
+
+// Returns the character that begins at `offset`, for a message.
+pub fn Source.character_at(self, offset: Size) -> Char? { readable(@text[offset..]).chars.first() }
+
+// A mistake in the input. The message begins with its place, if it has one.
+pub data Problem { message: Text }
+
+pub fn Source.problem(self, offset: Size, message: Str) -> Problem {
+  before = readable(@text[..offset])
+  position = scan.position(before, before.size)
+  Problem { message: "{@name}:{position.line}:{position.column}: {message}" }
+}
