@@ -52,3 +52,12 @@ test "a // comment never hides the next line" {
   expect order("struct A \{ int x; // a \\\n int y; };")
     == "in:1:19: a // comment can't end in a backslash"
 }
+
+test "a comment is refused if joining two lines would move its end" {
+  expect order("struct A \{ char a; /* a *\\\n/ long b; /* b */ };")
+    == "in:1:20: a comment's */ can't be split over two lines"
+  for ending in ["??/", "\\\u{b}"] {
+    expect order("struct A \{ char a; // a{ending}\n long b;\n};")
+      == "in:1:20: a // comment can't end in a backslash, or in ??/"
+  }
+}
