@@ -1,3 +1,5 @@
+import ./c_model { dialects }
+
 const one_machine = "machine m \{ order big; char signed; int 2; long 4; pointer 4; align 2; }"
 
 // Returns the records' names in order, or else the problem.
@@ -60,4 +62,45 @@ test "a comment is refused if joining two lines would move its end" {
     expect order("struct A \{ char a; // a{ending}\n long b;\n};")
       == "in:1:20: a // comment can't end in a backslash, or in ??/"
   }
+}
+
+// Returns the records' names, or none if the text is refused.
+fn names(text: Str) -> List<Text>? {
+  input = read_input([Source("machines", one_machine), Source("in", text)]) catch Problem { .. } {
+    return none
+  }
+
+  input.records.map(record => record.name)
+}
+
+// The command may refuse a file only if some compiler would, or if it has lines to be joined.
+fn expect_read_as_in_c(file: Str) {
+  found = names(file)
+  if found is none and (file.has('\\') or file.contains("??/")) { return }
+  for dialect in dialects {
+    in_c = if dialect.code_in(file) is some(code) { names(code) } else { none }
+    expect (file, found) == (file, in_c)
+  }
+}
+
+// Puts a line before a struct, with each way to end the line and begin the next.
+fn expect_line_read_as_in_c(line: Str) {
+  for joiner in ["", "\\", "??/", "\\ \t", "\\\u{b}", "??/\u{c}", "\\\n\\", "\\\\\n"] {
+    for line_break in ["\n", "\r\n", "\r"] {
+      for start in ["", "/", "*/", "* "] {
+        for end in ["", "/* c */", "*/"] {
+          rest = "{start} struct B \{ int b; }; {end}\nstruct C \{ int c; };"
+          expect_read_as_in_c("struct A \{ int a; };\n{line}{joiner}{line_break}{rest}")
+        }
+      }
+    }
+  }
+}
+
+test "a comment ends where every C compiler ends it, or else the file is refused" {
+  expect_line_read_as_in_c(each("", "/", "/*", "//") + each("", "*", "/", " a *", " */", " */ /"))
+}
+
+test "a box that's drawn with backslashes is still a comment" {
+  expect order("/****\\\n * A *\n\\****/\nstruct A \{ int x; };") == "A"
 }

@@ -1,0 +1,45 @@
+// What a C compiler does to a file before it reads any declaration, from the standard's first
+// phases of translation. It calls none of the program's code.
+
+// Compilers differ on whether ??/ is a backslash, and on whether blanks may follow one that joins
+// two lines.
+pub data Dialect { has_trigraphs: Bool, allows_blanks: Bool }
+
+pub const dialects: [Dialect; 4] = [
+  Dialect { has_trigraphs: false, allows_blanks: false },
+  Dialect { has_trigraphs: false, allows_blanks: true },
+  Dialect { has_trigraphs: true, allows_blanks: false },
+  Dialect { has_trigraphs: true, allows_blanks: true },
+]
+
+// Returns the file's code without its comments, or none if the compiler would complain.
+pub fn Dialect.code_in(self, file: Str) -> Text? {
+  joined = @join_lines(file)
+  var code = "", rest = joined[..]
+  while not rest.is_empty() {
+    if rest.starts_with("/*") {
+      rest = try rest[2..].cut_text("*/").1
+      code.add(" ")
+    } else if rest.starts_with("//") {
+      rest = rest[rest.find_or_end('\n')..]
+    } else {
+      code.add(rest[..1])
+      rest = rest[1..]
+    }
+  }
+
+  code
+}
+
+const blanks = ascii_set(" \t\u{b}\u{c}")
+
+fn Dialect.join_lines(self, file: Str) -> Text {
+  var text = file.replace("\r\n", "\n").replace("\r", "\n"), joined = ""
+  if @has_trigraphs { text = text.replace("??/", "\\") }
+  for line in text.split('\n') {
+    end = if @allows_blanks { line.trim_end_chars(blanks) } else { line }
+    joined.add(end.strip_suffix("\\") else "{line}\n")
+  }
+
+  joined
+}
