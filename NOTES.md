@@ -24,5 +24,6 @@
 - A record is also unportable if its common size wouldn't fit in one machine's pointer. One of over 2^56 bytes is an error in the input.
 - An unportable record has no swap marks and no sample. Its tables show it with its inner records repaired.
 - Comments that begin `/* onelayout: ` are the command's own, and are written afresh on each run, so running it on its own header changes nothing.
-- Comments above, in and beside a struct are kept, in whatever encoding they have, and others are dropped. A `//` comment can't end in a backslash.
+- Comments above, in and beside a struct are kept, in whatever encoding they have, and others are dropped.
+- A backslash at the end of a line, or `??/`, is refused where it would make a `//` comment run on, or would join the two halves of a `*/`.
 - An `#include` is neither followed nor copied.

@@ -52,7 +52,7 @@ test "anything else at the top level is refused" {
 test "a // comment never hides the next line" {
   expect order("#include <a.h>\rstruct A \{ int x; }; // a\rstruct B \{ int x; };\r") == "A B"
   expect order("struct A \{ int x; // a \\\n int y; };")
-    == "in:1:19: a // comment can't end in a backslash"
+    == "in:1:19: a // comment can't end in a backslash, or in ??/"
 }
 
 test "a comment is refused if joining two lines would move its end" {

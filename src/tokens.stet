@@ -5,6 +5,7 @@ import ./source { Problem, Source }
 
 const word_bytes = ascii_set_where(c => c is 'a'..='z' | 'A'..='Z' | '0'..='9' | '_')
 const line_breaks = ascii_set("\r\n")
+const blanks = ascii_set(" \t\u{b}\u{c}")
 const spaces = ascii_set(" \t\r\n")
 
 // The comments that this command writes begin so. They're dropped when they're read back, since
@@ -69,17 +70,36 @@ fn Tokens.read_comment(edit self) -> Text? {
   start = @scanner.offset()
   if @scanner.eat("//") {
     // A compiler would take the next line as part of the comment, along with any field on it.
-    if @scanner.eat_until_one_of(line_breaks).trim_end().ends_with("\\") {
-      fail @problem_at(start, "a // comment can't end in a backslash")
+    if before_joiner(@scanner.eat_until_one_of(line_breaks)) is not none {
+      fail @problem_at(start, "a // comment can't end in a backslash, or in ??/")
     }
   } else if @scanner.eat("/*") {
-    _ = @scanner.eat_until_text("*/")
+    if join_lines(@scanner.eat_until_text("*/")).contains("*/") {
+      fail @problem_at(start, "a comment's */ can't be split over two lines")
+    }
+
     if not @scanner.eat("*/") { fail @problem_at(start, "this comment never ends") }
   } else {
     return none
   }
 
   @scanner.text_since(start)
+}
+
+// Returns the rest of a line that some compiler would join to the next. They differ on whether
+// blanks can follow the backslash, and on whether ??/ is one.
+fn before_joiner(line: Str) -> Str? {
+  trimmed = line.trim_end_chars(blanks)
+  trimmed.strip_suffix("\\") else trimmed.strip_suffix("??/")
+}
+
+fn join_lines(text: Str) -> Text {
+  var joined = ""
+  for line in text.replace("\r\n", "\n").split_in(line_breaks) {
+    joined.add(before_joiner(line) else "{line}\n")
+  }
+
+  joined
 }
 
 fn has_line_break(text: Str) -> Bool { text.find_in(line_breaks) is not none }
