@@ -65,3 +65,8 @@ test "removing a mark never joins two words" {
   text = `struct A { unsigned/* onelayout: a */short b; short  /* onelayout: c */d; };`
   expect revised(text, [crane()]).lines() == [`struct A { unsigned short b; short d; };`]
 }
+
+test "a comment on an #include's line isn't given to the next struct" {
+  record = "// a\nstruct A \{ uint8_t a; };\n"
+  expect revised("# /* b */ include /* c */ <pins.h> /* d\n */ // e\n{record}") == record
+}

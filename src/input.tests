@@ -104,3 +104,11 @@ test "a comment ends where every C compiler ends it, or else the file is refused
 test "a box that's drawn with backslashes is still a comment" {
   expect order("/****\\\n * A *\n\\****/\nstruct A \{ int x; };") == "A"
 }
+
+test "an #include never hides a struct" {
+  expect order("#include \"a/*.h\"\nstruct A \{ int x; }; /* a */ struct B \{ int x; };") == "A B"
+
+  // This is what `cat` makes of two files, if the first has no line break at its end.
+  expect order("#include <a.h>struct A \{ int x; };\nstruct B \{ int x; };")
+    == "in:1:15: expected the end of the #include's line"
+}
