@@ -12,7 +12,8 @@ pub const dialects: [Dialect; 4] = [
   Dialect { has_trigraphs: true, allows_blanks: true },
 ]
 
-// Returns the file's code without its comments, or none if the compiler would complain.
+// Returns the file's code without its comments and #includes, or none if the compiler would
+// complain.
 pub fn Dialect.code_in(self, file: Str) -> Text? {
   joined = @join_lines(file)
   var code = "", rest = joined[..]
@@ -22,13 +23,31 @@ pub fn Dialect.code_in(self, file: Str) -> Text? {
       code.add(" ")
     } else if rest.starts_with("//") {
       rest = rest[rest.find_or_end('\n')..]
+    } else if rest.strip_prefix("#include ") is some(name) {
+      rest = try after_file_name(name)
+      code.add("#")
     } else {
       code.add(rest[..1])
       rest = rest[1..]
     }
   }
 
-  code
+  // Any other # is left in, to be refused.
+  code.lines().filter(line => line.trim() != "#").join("\n")
+}
+
+// A file's name is one token, even if it seems to have a comment in it.
+fn after_file_name(text: Str) -> Str? {
+  closer = if text.starts_with("<") {
+    ">"
+  } else if text.starts_with("\"") {
+    "\""
+  } else {
+    return none
+  }
+
+  (name, rest) = text[1..].cut_text(closer)
+  if name.has('\n') { none } else { rest }
 }
 
 const blanks = ascii_set(" \t\u{b}\u{c}")

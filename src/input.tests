@@ -101,6 +101,13 @@ test "a comment ends where every C compiler ends it, or else the file is refused
   expect_line_read_as_in_c(each("", "/", "/*", "//") + each("", "*", "/", " a *", " */", " */ /"))
 }
 
+test "an #include ends where every C compiler ends it, or else the file is refused" {
+  name = each("<a.h>", `"a.h"`, "<a/*.h>", `"a/*.h"`, "<a//b.h>", "<a.h", "")
+  expect_line_read_as_in_c(
+    "#include {name}" + each("", " /*", " /* a */", " //", " struct D \{ int d; };")
+  )
+}
+
 test "a box that's drawn with backslashes is still a comment" {
   expect order("/****\\\n * A *\n\\****/\nstruct A \{ int x; };") == "A"
 }
