@@ -26,4 +26,4 @@
 - Comments that begin `/* onelayout: ` are the command's own, and are written afresh on each run, so running it on its own header changes nothing.
 - Comments above, in and beside a struct are kept, in whatever encoding they have, and others are dropped.
 - A backslash at the end of a line, or `??/`, is refused where it would make a `//` comment run on, or would join the two halves of a `*/`.
-- An `#include` is neither followed nor copied.
+- An `#include` is neither followed nor copied, and nor are the comments on its line. Anything else after its name is refused.

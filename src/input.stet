@@ -36,10 +36,8 @@ pub fn read_input(sources: [Source]) -> Input {
         }
 
         records[record.name] = Declared { record, source: index, offset }
-      } else if tokens.eat("#") {
-        // Any other directive, such as #pragma pack or #if, could change a layout.
-        if tokens.next != "include" { fail source.problem(offset, "only #include is supported") }
-        tokens.skip_line()
+      } else if tokens.next == "#" {
+        tokens.skip_include()
       } else {
         fail tokens.expected("'machine' or 'struct'")
       }

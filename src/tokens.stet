@@ -120,13 +120,42 @@ pub fn Tokens.end_with(edit self, token: Str) -> Wording {
   Wording { text: replace(edit @written, ""), above, beside }
 }
 
-// Skips the next token and the rest of its line, though a comment there may run on past it.
-pub fn Tokens.skip_line(edit self) {
-  loop {
-    start = @offset
-    @advance()
-    if @next.is_empty() or has_line_break(@source.text[start..@offset]) { return }
+// Skips the line that begins with the `#` in hand, along with its comments. Any other directive,
+// such as #pragma pack or #if, could change a layout.
+pub fn Tokens.skip_include(edit self) {
+  @skip_gap_in_line()
+  if @scanner.eat_while(word_bytes) != "include" {
+    fail @problem_at(@offset, "only #include is supported")
   }
+
+  @skip_gap_in_line()
+  start = @scanner.offset()
+  if not @eat_file_name() { fail @problem_at(start, "expected the name of a file") }
+  @skip_gap_in_line()
+  if @scanner.peek_byte() is some(byte) and not line_breaks.has(byte) {
+    fail @problem_at(@scanner.offset(), "expected the end of the #include's line")
+  }
+
+  @advance()
+}
+
+// A line break inside a comment doesn't end a directive.
+fn Tokens.skip_gap_in_line(edit self) {
+  @scanner.skip_while(blanks)
+  while @read_comment() is not none { @scanner.skip_while(blanks) }
+}
+
+// No comment begins inside a name. A bare word is a macro that stands for one.
+fn Tokens.eat_file_name(edit self) -> Bool {
+  for (opener, closer) in [('<', '>'), ('"', '"')] {
+    if @scanner.peek() == opener {
+      _ = @scanner.next()
+      _ = @scanner.eat_chars_while(c => c != closer and c is not '\r' | '\n')
+      return @scanner.next() == closer
+    }
+  }
+
+  not @scanner.eat_while(word_bytes).is_empty()
 }
 
 pub fn Tokens.eat(edit self, token: Str) -> Bool {
