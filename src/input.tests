@@ -121,3 +121,7 @@ test "an #include never hides a struct" {
   expect order("#include <a.h>struct A \{ int x; };\nstruct B \{ int x; };")
     == "in:1:15: expected the end of the #include's line"
 }
+
+test "a header may have a page break" {
+  expect order("struct A \{ int x; };\n\u{c}\nstruct B \{ int x; };") == "A B"
+}
