@@ -67,7 +67,7 @@ test "a comment is refused if joining two lines would move its end" {
 }
 
 // Returns the records' names, or none if the text is refused.
-fn names(text: Str) -> List<Text>? {
+fn names(text: [u8]) -> List<Text>? {
   input = read_input([Source("machines", one_machine), Source("in", text)]) catch Problem { .. } {
     return none
   }
@@ -124,4 +124,10 @@ test "an #include never hides a struct" {
 
 test "a header may have a page break" {
   expect order("struct A \{ int x; };\n\u{c}\nstruct B \{ int x; };") == "A B"
+}
+
+test "words are kept apart by C's six white-space characters, and by no other byte" {
+  byte = u8(each(0..256))
+  file = concat(["struct", [byte], "A \{ int x; };"])
+  expect (names(file) is not none) == (byte is ' ' | 9..=13)
 }
