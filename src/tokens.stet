@@ -6,7 +6,7 @@ import ./source { Problem, Source }
 const word_bytes = ascii_set_where(c => c is 'a'..='z' | 'A'..='Z' | '0'..='9' | '_')
 const line_breaks = ascii_set("\r\n")
 const blanks = ascii_set(" \t\u{b}\u{c}")
-const spaces = ascii_set(" \t\r\n")
+const spaces = ascii_set(" \t\u{b}\u{c}\r\n")
 
 // The comments that this command writes begin so. They're dropped when they're read back, since
 // they may be out of date.
