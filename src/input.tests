@@ -131,3 +131,7 @@ test "words are kept apart by C's six white-space characters, and by no other by
   file = concat(["struct", [byte], "A \{ int x; };"])
   expect (names(file) is not none) == (byte is ' ' | 9..=13)
 }
+
+test "a mistake is reported on its own line, in a file whose lines end in CR" {
+  expect order("struct A \{\r  int a;\r  bool b;\r};\r") == "in:3:3: unknown type 'bool'"
+}
