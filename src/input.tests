@@ -135,3 +135,19 @@ test "words are kept apart by C's six white-space characters, and by no other by
 test "a mistake is reported on its own line, in a file whose lines end in CR" {
   expect order("struct A \{\r  int a;\r  bool b;\r};\r") == "in:3:3: unknown type 'bool'"
 }
+
+table LineBreak | text: Str {
+  lf            | "\n"
+  cr_lf         | "\r\n"
+  cr            | "\r"
+}
+
+test "a mistake's place is the line and column that an editor shows" (
+  line_breaks: List<LineBreak>,
+  has_byte_order_mark: Bool,
+) {
+  start = if has_byte_order_mark { "\u{feff}" } else { "" }
+  lines = line_breaks.map(line_break => "// é{line_break.text}").join("")
+  expect order("{start}{lines}/* é */ ü")
+    == "in:{line_breaks.size + 1}:9: expected 'machine' or 'struct', but found 'ü'"
+}
