@@ -16,6 +16,9 @@ pub fn original_bytes(text: Str) -> List<u8> {
   bytes
 }
 
+// A line may end in LF, CR LF or just CR.
+pub fn with_line_feeds(text: Str) -> Text { text.replace("\r\n", "\n").replace("\r", "\n") }
+
 // Messages are in UTF-8, and take the file to be so too.
 fn readable(text: Str) -> Text { original_bytes(text).utf8_lossy() }
 
@@ -26,7 +29,7 @@ pub fn Source.character_at(self, offset: Size) -> Char? { readable(@text[offset.
 pub data Problem { message: Text }
 
 pub fn Source.problem(self, offset: Size, message: Str) -> Problem {
-  before = readable(@text[..offset])
+  before = with_line_feeds(readable(@text[..offset]))
   position = scan.position(before, before.size)
   Problem { message: "{@name}:{position.line}:{position.column}: {message}" }
 }

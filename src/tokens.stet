@@ -1,7 +1,7 @@
 // Splits an input file into C's words, numbers and punctuation, and keeps its comments.
 import scan
 import ./records { Wording }
-import ./source { Problem, Source }
+import ./source { Problem, Source, with_line_feeds }
 
 const word_bytes = ascii_set_where(c => c is 'a'..='z' | 'A'..='Z' | '0'..='9' | '_')
 const line_breaks = ascii_set("\r\n")
@@ -95,9 +95,7 @@ fn before_joiner(line: Str) -> Str? {
 
 fn join_lines(text: Str) -> Text {
   var joined = ""
-  for line in text.replace("\r\n", "\n").split_in(line_breaks) {
-    joined.add(before_joiner(line) else "{line}\n")
-  }
+  for line in with_line_feeds(text).split('\n') { joined.add(before_joiner(line) else "{line}\n") }
 
   joined
 }
