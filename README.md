@@ -17,7 +17,7 @@ It reads the named files, or else standard input, and prints four sections. [exa
 
 `--only SECTION` prints just one, which helps with huge arrays, since `samples` has a line for each number. Records travel in the byte order that most of the machines have, or else the first machine's, and `--wire little` or `--wire big` overrides that.
 
-The exit code is 0 if every record is portable, 1 if one isn't (the example's `Queue` holds a pointer), and 2 for a mistake in the input.
+The exit code is 0 if every record is portable, 1 if one isn't (the example's `Queue` holds a pointer), 2 for a mistake in the input, and 3 if the output couldn't all be written.
 
 ## The input
 Machines and structs can come in any order, in any of the files. Sizes are in bytes.
@@ -40,7 +40,7 @@ Machines and structs can come in any order, in any of the files. Sizes are in by
     struct Point { int x, y; };
     struct Path { unsigned char kind; struct Point corners[2][4]; };
 
-A field can be one of C's ordinary integers, `int8_t` to `uint64_t`, `float`, `double`, another struct, a pointer, or an array of those. Unions, enums, bit-fields, typedefs, other type names and all directives but `#include` are refused. Every machine is taken to have the fixed-width integers, two's complement, and IEEE floats of 4 and 8 bytes.
+A field can be one of C's ordinary integers, `int8_t` to `uint64_t`, `float`, `double`, another struct, a pointer, or an array of those. Unions, enums, bit-fields, typedefs, other type names, forward declarations, array lengths that aren't plain numbers, and all directives but `#include` are refused. An `#include` is neither followed nor copied. Every machine is taken to have the fixed-width integers, two's complement, and IEEE floats of 4 and 8 bytes.
 
 ## What's proved
 These hold for any machines and records, from the input as it's been read to the results that are about to be printed. They're judged by C's layout rule and the declarations alone, down through every inner record. [src/rules.stet](src/rules.stet) states most of them.
@@ -58,8 +58,9 @@ These hold for any machines and records, from the input as it's been read to the
 
 ## What's only tested
 - Reading the input, including a machine's defaults and exceptions, and working out an array's count from its lengths.
-- All of the printing. That includes the type names in the header, turning the chosen swaps into marks, and the samples' values and bytes.
+- Which inputs are refused as mistakes, such as a struct that contains itself.
+- All of the printing. That includes the header's type names and comments, the padding's names and written lengths, turning the chosen swaps into marks, and the samples' values and bytes.
 - Which way a field is said to differ (its offset, inside, width or sign), which fields or machine are blamed for an unportable record, the wire's default order, and the exit codes.
 - That the command ends, and doesn't panic. Indexes, sums and the lookup of an inner record are checked at run time wherever they aren't proved.
 
-The tests compare the printed report with a plain model, on generated machines that vary every rule. The model repairs the structs itself, stores each sample's values on each machine, and follows the header's marks to the wire's bytes. A script has gcc confirm the tables and sample bytes as four different machines. The whole report on 20,000 records, or on an array of a million numbers, takes under a second.
+The tests compare the printed report with a plain model, on generated machines that vary every rule. The model repairs the structs itself, stores each sample's values on each machine, and follows the header's marks to the wire's bytes. Another model says where C compilers end a comment or an `#include`. A script has gcc confirm the tables and sample bytes as four different machines. The whole report on 20,000 records, or on an array of a million numbers, takes under a second.
