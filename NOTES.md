@@ -1,12 +1,8 @@
 # Notes
 
 ## Open questions
-- **Should plain `char` grow when it's signed on one machine and unsigned on another?** It can then hold anything from -128 to 255, and no byte holds all of those. The spec says that no field loses a value, so it counts as a disagreement and becomes `int16_t`, even in an array that's meant as text. The findings say so, and suggest `unsigned char`.
-- **Should the rest of a record be repaired when it holds a raw address?** No layout makes an address mean anything on another machine, so the record is reported and left as it is, along with every record that contains it.
-- **Do machines agree on a record if they differ only in byte order?** Here they do: its fields and offsets stay as they are, and it only gains comments that mark the swaps.
 - **Should an `#include` be copied into the header?** It isn't, and it isn't followed, since the file may declare the same structs again or change how they're packed. So a header with a `FILE *` in an unportable record compiles only if you include `<stdio.h>` first. And after `#include <pshpack1.h>`, the old offsets and the word "unchanged" ignore the packing, with no warning. The alternatives are to copy those in `<...>`, or to refuse all but the standard headers.
 - **Should a machine have rules for `float` and `double`?** They're taken to have 4 and 8 bytes, and to be aligned like integers of those sizes. For a compiler whose `double` has 4 bytes, as on many small machines, the offsets are wrong with no warning.
-- **Should `_pad0` be taken for padding when a header is read again?** It's an ordinary field, since no field may be dropped. So if you add a field to the command's own header and run it again, the old padding stays and more is added, and the samples give it values.
 
 ## Rules that must always hold
 1. A repaired record has the same size and field offsets on all of my machines.
@@ -18,15 +14,21 @@
 
 ## Other rules
 - At each field, the offset is compared first, then the inside of an inner record, the width and the sign. The record's size comes last. Byte order is named only if nothing else differs.
+- Machines that differ only in byte order agree. The record's fields and offsets stay as they are, and it only gains comments that mark the swaps.
 - A disagreement inside an inner record is reported as that field. The inner record's own findings say where.
 - If repairing its inner records is enough, a record's own declaration stays as it is.
 - In a rewritten record, every ordinary integer gets the narrowest fixed width that will do, even one that the machines agree on. Plain `char` stays if they agree on its sign.
+- Plain `char` that's signed on one machine and unsigned on another is a disagreement, and becomes `int16_t`, even in an array that's meant as text. The findings say so, and suggest `unsigned char`.
 - Padding is an array of `uint8_t` named `_pad0`, `_pad1` and so on, skipping names that are taken.
+- `_pad0` in the input is an ordinary field, since dropping it would move offsets that are in use. The samples give it values.
 - A number of an odd size is aligned to the largest power of two that divides that size, up to the machine's `align`.
 - Every pointer, `intptr_t` and `uintptr_t` is a raw address, even if its size agrees. Its byte order isn't compared.
+- A record with a raw address is left unrepaired, along with every record that contains it.
 - A record is also unportable if its common size wouldn't fit in one machine's pointer. One of over 2^56 bytes is an error in the input.
 - An unportable record has no swap marks and no sample. Its tables show it with its inner records repaired.
+- `samples` has no size limit.
 - Comments that begin `/* onelayout: ` are the command's own, and are written afresh on each run, so running it on its own header changes nothing.
 - Comments above, in and beside a struct are kept, in whatever encoding they have, and others are dropped.
 - A backslash at the end of a line, or `??/`, is refused where it would make a `//` comment run on, or would join the two halves of a `*/`.
+- Include guards are refused.
 - Comments on an `#include`'s line are dropped with it, and anything else after its name is refused.

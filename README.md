@@ -17,6 +17,8 @@ It reads the named files, or else standard input, and prints four sections. [exa
 
 `--only SECTION` prints just one, which helps with huge arrays, since `samples` has a line for each number. Records travel in the byte order that most of the machines have, or else the first machine's, and `--wire little` or `--wire big` overrides that.
 
+To change a record, edit your original declarations and run the command again. Don't edit the command's header: `_pad0` is read back as an ordinary field, so the old padding would stay and more would be added.
+
 The exit code is 0 if every record is portable, 1 if one isn't (the example's `Queue` holds a pointer), 2 for a mistake in the input, and 3 if the output couldn't all be written.
 
 ## The input
