@@ -43,3 +43,11 @@ test "a mistake is reported with its place" {
   expect problem("int 2") == "in:3:1: expected ';', but found '}'"
   expect problem("int 2; /* and") == "in:2:8: this comment never ends"
 }
+
+test "a double has 4 or 8 bytes, and 8 by default" {
+  expect parse("double 8; {heron_rules}") == heron()
+  expect parse("double 4; {heron_rules}") != heron()
+  expect problem("double 4; double 4;") == "in:2:11: 'double' is given twice"
+  size = each("0", "1", "2", "3", "5", "6", "7", "16", "float")
+  expect problem("double {size};") == "in:2:8: expected a size of 4 or 8 bytes, but found '{size}'"
+}
