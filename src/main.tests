@@ -2,7 +2,8 @@
 import tasks
 import server/scenarios { CommandResult, run_command, start_command }
 import ./model {
-  Bytes, Computer, Member, Placed, first_dispute, has_address, read_structs, repair, struct_text,
+  Bytes, Computer, FloatBytes, Member, Placed, first_dispute, has_address, read_structs, repair,
+  struct_text,
 }
 import ./wire_model { cells, follow_marks, read_marks, read_sample, stored }
 
@@ -221,7 +222,17 @@ test "the same, on machines that are nearly alike" (
   expect_report([first, second], structs_from(picks), wire)
 }
 
-type Rule = char | short | int | long | long_long | pointer | align | align_for | record_align
+type Rule =
+  | char
+  | short
+  | int
+  | long
+  | long_long
+  | double
+  | pointer
+  | align
+  | align_for
+  | record_align
 
 fn with_rule(computer: Computer, rule: Rule?, from: Computer) -> Computer {
   match rule else return computer {
@@ -230,6 +241,7 @@ fn with_rule(computer: Computer, rule: Rule?, from: Computer) -> Computer {
     :int => Computer { ..computer, int: from.int }
     :long => Computer { ..computer, long: from.long }
     :long_long => Computer { ..computer, long_long: from.long_long }
+    :double => Computer { ..computer, double: from.double }
     :pointer => Computer { ..computer, pointer: from.pointer }
     :align => Computer { ..computer, align: from.align }
     :align_for => Computer { ..computer, align_for: from.align_for }
@@ -246,6 +258,7 @@ fn uniform(width: Bytes, is_big: Bool) -> Computer {
     int: width,
     long: width,
     long_long: width,
+    double: FloatBytes.of(width),
     pointer: width,
     align: 4,
     align_for: [none; 8],
@@ -254,7 +267,7 @@ fn uniform(width: Bytes, is_big: Bool) -> Computer {
 }
 
 test "the same, for each type whose size a machine chooses, at each pair of sizes" {
-  choice: Choice = each(:short, :unsigned_int, :long, :unsigned_widest, :pointer)
+  choice: Choice = each(:short, :unsigned_int, :long, :unsigned_widest, :double, :pointer)
   structs = structs_from([[(:plain(choice), :single)], [(:inner(0), :row(2))]])
   for little in 1..=8 {
     for big in 1..=8 {
@@ -282,6 +295,8 @@ fn expect_report(computers: [Computer], before: [List<Member>], wire: ByteOrder?
     dispute = first_dispute(computers, before, index)
     expect lines[1] == "  first disagreement: {dispute_text(computers, before, index)}"
     expect lines[0].contains("UNPORTABLE") == not is_portable
+    expect lines[2..].filter(line => line.contains(" is a ")).map(line => "{line.trim()}")
+      == before[index].filter_map(member => expected.obstacle(computers, member))
     if has_address(before, index) { expect not is_portable }
     if dispute is none or not is_portable { expect after[index] == before[index] }
     if is_portable {
@@ -428,6 +443,10 @@ fn expect_nothing_lost(computers: [Computer], before: [Member], after: [Member])
   for at, member in before {
     if member.inner() is not none or member.is_float() {
       expect kept[at] == member
+      if member.is_float() {
+        expect Set.of(computers.map(computer => computer.width(member.spelling))).size == 1
+      }
+
       continue
     }
 

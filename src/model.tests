@@ -2,6 +2,7 @@
 // program's code, and deals only in the text that the program reads and prints.
 
 pub type Bytes = Int where 1 <= it <= 8
+pub type FloatBytes = Int where it == 4 or it == 8
 pub type Power = Int where 0 <= it <= 4
 
 // The alignments are given as powers of two. A rule that's none is left out of the text.
@@ -12,6 +13,7 @@ pub data Computer {
   int: Bytes,
   long: Bytes,
   long_long: Bytes?,
+  double: FloatBytes?,
   pointer: Bytes,
   align: Power,
   align_for: [Power?; 8],  // The exceptions, for numbers of 1 to 8 bytes.
@@ -25,6 +27,7 @@ pub fn Computer.text(self, name: Str) -> Text {
   rules.add(" align {1 << @align};")
   if @short is some(width) { rules.add(" short {width};") }
   if @long_long is some(width) { rules.add(" long long {width};") }
+  if @double is some(width) { rules.add(" double {width};") }
   if @record_align is some(power) { rules.add(" record align {1 << power};") }
   for at, exception in @align_for {
     if exception is not none { rules.add(" align {@alignment(at + 1)} for {at + 1};") }
@@ -80,11 +83,12 @@ pub fn Computer.width(self, spelling: Str) -> Int {
     "char" | "signed char" | "uint8_t" | "int8_t" => 1
     "int16_t" | "uint16_t" => 2
     "int32_t" | "uint32_t" | "float" => 4
-    "int64_t" | "uint64_t" | "double" => 8
+    "int64_t" | "uint64_t" => 8
     "short" => @short else 2
     "int" => @int
     "long" => @long
     "long long" => @long_long else 8
+    "double" => @double else 8
     "uintptr_t" | "char *" => @pointer
     else => panic("the model doesn't know {spelling}")
   }
@@ -134,10 +138,7 @@ pub fn repair(computers: [Computer], structs: [List<Member>]) -> Repair {
   var done = Repair {}
   for index, members in structs {
     var trial = done.structs + [members]
-    is_blocked = members.any(member => {
-      member.is_address() or (member.inner() is some(inner) and not done.is_portable[inner])
-    })
-
+    is_blocked = members.any(member => done.obstacle(computers, member) is not none)
     if not is_blocked and first_dispute(computers, trial, index) is not none {
       trial[index] = rewritten(computers, done.structs, members)
     }
@@ -151,6 +152,23 @@ pub fn repair(computers: [Computer], structs: [List<Member>]) -> Repair {
   }
 
   done
+}
+
+// Returns what the findings say of a member that makes its struct unportable.
+pub fn Repair.obstacle(self, computers: [Computer], member: Member) -> Text? {
+  if member.is_address() {
+    return "{member.name} is a raw address: send an index or an offset instead"
+  }
+
+  if member.inner() is some(inner) and not @is_portable[inner] {
+    return "{member.name} is a {member.spelling}, which is unportable"
+  }
+
+  if member.spelling != "double" { return none }
+  short = List.filled_by(computers.size, at => at).filter(at => computers[at].width("double") == 4)
+  if short.is_empty() or short.size == computers.size { return none }
+  names = short.map(at => "m{at}").join(", ")
+  "{member.name} is a double, which is only 4 bytes on {names}: declare it float if that's precise enough"
 }
 
 // Adds a byte of padding at a time, for as long as any computer would leave a gap.

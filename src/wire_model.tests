@@ -51,8 +51,11 @@ pub fn stored(computer: Computer, size: Int, cells: [Cell], values: [Text]) -> L
 }
 
 fn bits_of(computer: Computer, spelling: Str, value: Str) -> u64 {
-  if spelling == "float" { return (value.to_f32() else panic("not a float")).bits() }
-  if spelling == "double" { return (value.to_float() else panic("not a double")).bits() }
+  if spelling is "float" | "double" {
+    if computer.width(spelling) == 4 { return (value.to_f32() else panic("not a float")).bits() }
+    return (value.to_float() else panic("not a double")).bits()
+  }
+
   magnitude = i128(value.trim_prefix("-").to_u64() else panic("not an integer"))
   number = if value.starts_with("-") { -magnitude } else { magnitude }
   (low, high) = computer.range(spelling)
