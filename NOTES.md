@@ -2,13 +2,12 @@
 
 ## Open questions
 - **Should an `#include` be copied into the header?** It isn't, and it isn't followed, since the file may declare the same structs again or change how they're packed. So a header with a `FILE *` in an unportable record compiles only if you include `<stdio.h>` first. And after `#include <pshpack1.h>`, the old offsets and the word "unchanged" ignore the packing, with no warning. The alternatives are to copy those in `<...>`, or to refuse all but the standard headers.
-- **Should a machine have rules for `float` and `double`?** They're taken to have 4 and 8 bytes, and to be aligned like integers of those sizes. For a compiler whose `double` has 4 bytes, as on many small machines, the offsets are wrong with no warning.
 
 ## Rules that must always hold
 1. A repaired record has the same size and field offsets on all of my machines.
 2. No field loses a value that it could hold on one of my machines, and no field is dropped, renamed or moved past another.
 3. A record that my machines already agree on stays unchanged.
-4. A record with a raw address in it, however deep, is reported as unportable.
+4. A record with a raw address in it, however deep, is reported as unportable. So is one with a `double`, if my machines' `double` sizes differ.
 5. The disagreement that I'm shown is the first one in the record.
 6. If I swap just the marked fields, every machine reads the same values, and the sample bytes are what each machine really holds.
 
@@ -23,7 +22,9 @@
 - `_pad0` in the input is an ordinary field, since dropping it would move offsets that are in use. The samples give it values.
 - A number of an odd size is aligned to the largest power of two that divides that size, up to the machine's `align`.
 - Every pointer, `intptr_t` and `uintptr_t` is a raw address, even if its size agrees. Its byte order isn't compared.
-- A record with a raw address is left unrepaired, along with every record that contains it.
+- A record with a raw address, or with a `double` whose size differs, is left unrepaired, along with every record that contains it.
+- The findings give each such field a line, in field order. A `double`'s line names the machines on which it has 4 bytes, and it has no note in the tables.
+- A 4-byte `double` is aligned, swapped and sampled as a `float` is, and is still spelled `double`.
 - A record is also unportable if its common size wouldn't fit in one machine's pointer. One of over 2^56 bytes is an error in the input.
 - An unportable record has no swap marks and no sample. Its tables show it with its inner records repaired.
 - `samples` has no size limit.

@@ -35,6 +35,7 @@ Machines and structs can come in any order, in any of the files. Sizes are in by
       // These are optional.
       short 2;         // the default
       long long 8;     // the default
+      double 8;        // the default, or else 4
       align 4 for 8;   // an exception: 8-byte numbers are aligned to 4
       record align 2;  // no struct is aligned to less than this, which is 1 by default
     }
@@ -42,7 +43,7 @@ Machines and structs can come in any order, in any of the files. Sizes are in by
     struct Point { int x, y; };
     struct Path { unsigned char kind; struct Point corners[2][4]; };
 
-A field can be one of C's ordinary integers, `int8_t` to `uint64_t`, `float`, `double`, another struct, a pointer, or an array of those. Unions, enums, bit-fields, typedefs, other type names, forward declarations, array lengths that aren't plain numbers, and all directives but `#include` are refused. An `#include` is neither followed nor copied. Every machine is taken to have the fixed-width integers, two's complement, and IEEE floats of 4 and 8 bytes.
+A field can be one of C's ordinary integers, `int8_t` to `uint64_t`, `float`, `double`, another struct, a pointer, or an array of those. Unions, enums, bit-fields, typedefs, other type names, forward declarations, array lengths that aren't plain numbers, and all directives but `#include` are refused. An `#include` is neither followed nor copied. Every machine is taken to have the fixed-width integers, two's complement, and IEEE floats. A `float` has 4 bytes. If the machines' `double` sizes differ, no type holds every value on them all, so a record with one is unportable.
 
 ## What's proved
 These hold for any machines and records, from the input as it's been read to the results that are about to be printed. They're judged by C's layout rule and the declarations alone, down through every inner record. [src/rules.stet](src/rules.stet) states most of them.
@@ -53,7 +54,7 @@ These hold for any machines and records, from the input as it's been read to the
 - Its fields keep their names, order and lengths, and each can hold, on every machine, every value that it could hold on any of them.
 - A record that the machines agree on keeps its fields and its layouts. One is rewritten only if repairing its inner records isn't enough, and then no machine adds any padding of its own.
 - The machines agree on every field before the one that's reported, and disagree on that one, or else on the record's size. They're said to agree only if they do.
-- A record with a raw address in it, however deep, is unportable.
+- A record with a raw address in it, however deep, is unportable. So is one with a `double`, if the machines differ on its size.
 - Any other record is portable exactly when it and its inner records fit in every machine's pointers. A rewritten one has the size that the narrowest common widths and the strictest alignments give it, and no more.
 - The repair refuses a record as too large to count only if one would pass 2^56 bytes with 8 bytes for each number and 15 for each gap.
 - In a portable record, swapping just the fields that are chosen for a machine puts every number in the wire's byte order, at any depth. No field is chosen in vain.

@@ -16,6 +16,7 @@ pub fn wren() -> Machine {
     int: 2,
     long: 4,
     long_long: 8,
+    double: 8,
     pointer: 2,
     alignments: natural_alignments(1),
     record_alignment: 1,

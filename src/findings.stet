@@ -22,7 +22,8 @@ pub fn findings(plan: Plan, outcome: Outcome) -> Text {
   match outcome.revision.verdict {
     :kept => lines.append(swaps(plan, outcome))
     :repaired => lines.append(changes(outcome) + swaps(plan, outcome))
-    :unportable(obstacles) => lines.append(obstacles.map(at => obstacle(outcome.record.fields[at])))
+    :unportable(obstacles) =>
+      lines.append(obstacles.map(at => obstacle(plan.machines, outcome.record.fields[at])))
     :outgrows(machine) =>
       lines.push("its common layout would be too large for {machine} to address")
   }
@@ -110,11 +111,15 @@ fn swaps(plan: Plan, outcome: Outcome) -> List<Text> {
   ["swap on {plan.swappers()}: {fields.map(field => field.name).join(", ")}"]
 }
 
-fn obstacle(field: Field) -> Text {
-  if field.kind is :address {
-    "{field.name} is a raw address: send an index or an offset instead"
-  } else {
-    "{field.name} is a {field.spelling}, which is unportable"
+fn obstacle(machines: [Machine], field: Field) -> Text {
+  match field.kind {
+    :address => "{field.name} is a raw address: send an index or an offset instead"
+    :number(:double) => {
+      names = machines.filter(machine => machine.double == 4).map(machine => machine.name)
+      "{field.name} is a double, which is only 4 bytes on {names.join(", ")}: "
+        + "declare it float if that's precise enough"
+    }
+    else => "{field.name} is a {field.spelling}, which is unportable"
   }
 }
 

@@ -1,5 +1,5 @@
 // One machine's rules for storing numbers and records.
-import ./numbers { Format, Number, Rank, Sign, Width }
+import ./numbers { FloatWidth, Format, Number, Rank, Sign, Width }
 
 pub type Alignment = Int where it == 1 or it == 2 or it == 4 or it == 8 or it == 16
 
@@ -17,6 +17,7 @@ pub data Machine {
   int: Width,
   long: Width,
   long_long: Width,
+  double: FloatWidth,
   pointer: Width,
   alignments: [Alignment; 8],   // These are for numbers of 1 to 8 bytes.
   record_alignment: Alignment,  // No record is aligned to less than this.
@@ -39,7 +40,7 @@ pub fn Machine.format(self, number: Number) -> Format {
     :ordinary(sign, rank) => Format { encoding: :integer(sign), width: @width_of(rank) }
     :fixed(sign, fixed) => Format { encoding: :integer(sign), width: fixed.width }
     :float => Format { encoding: :ieee, width: 4 }
-    :double => Format { encoding: :ieee, width: 8 }
+    :double => Format { encoding: :ieee, width: @double }
   }
 }
 
@@ -82,7 +83,7 @@ pub spec fn Machine.stated_format(self, number: Number) -> Format {
     :fixed(sign, :bits32) => integer(sign, 4)
     :fixed(sign, :bits64) => integer(sign, 8)
     :float => Format { encoding: :ieee, width: 4 }
-    :double => Format { encoding: :ieee, width: 8 }
+    :double => Format { encoding: :ieee, width: @double }
   }
 }
 

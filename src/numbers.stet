@@ -3,6 +3,9 @@
 // A number's size in bytes. The widest fixed-width integer in C has 8.
 pub type Width = Int where 1 <= it <= 8
 
+// The sizes of IEEE 754's single and double precision.
+pub type FloatWidth = Int where it == 4 or it == 8
+
 pub type Sign = signed | unsigned
 
 // The ordinary integers, whose sizes each machine chooses.

@@ -2,13 +2,14 @@
 //
 //   machine heron { order big; char signed; int 2; long 4; pointer 4; align 2; }
 import ./machine { Alignment, ByteOrder, Machine, natural_alignments }
-import ./numbers { Sign, Width }
+import ./numbers { FloatWidth, Sign, Width }
 import ./tokens { Tokens }
 
 // The rules that have been given so far. Each is filed under the words that name it.
 type Rules {
   order: ByteOrder? = none,
   char_sign: Sign? = none,
+  double: FloatWidth? = none,
   widths: Map<Text, Width> = Map(),
   alignments: Map<Text, Alignment> = Map(),
 }
@@ -53,6 +54,10 @@ fn Rules.read(edit self, edit tokens: Tokens) -> Text {
     if rule == "long" and tokens.eat("long") { rule = "long long" }
     @widths[rule] = read_width(edit tokens)
     rule
+  } else if tokens.eat("double") {
+    @double = next_float_width(tokens) else fail tokens.expected("a size of 4 or 8 bytes")
+    tokens.advance()
+    "double"
   } else if tokens.eat("record") {
     tokens.demand("align")
     @alignments["record align"] = read_alignment(edit tokens)
@@ -76,7 +81,7 @@ fn Rules.read(edit self, edit tokens: Tokens) -> Text {
     @alignments[rule] = alignment
     rule
   } else {
-    fail tokens.expected("order, char, short, int, long, pointer, align, record or '}'")
+    fail tokens.expected("order, char, short, int, long, double, pointer, align, record or '}'")
   }
 }
 
@@ -93,6 +98,7 @@ fn read_alignment(edit tokens: Tokens) -> Alignment {
 }
 
 fn next_width(tokens: Tokens) -> Width? { Width.of(try tokens.number()) }
+fn next_float_width(tokens: Tokens) -> FloatWidth? { FloatWidth.of(try tokens.number()) }
 fn next_alignment(tokens: Tokens) -> Alignment? { Alignment.of(try tokens.number()) }
 
 data Missing { rule: Text }
@@ -112,6 +118,7 @@ fn Rules.finish(self, name: Str) -> Machine {
     int: @widths.get("int") else fail Missing { rule: "int" },
     long: @widths.get("long") else fail Missing { rule: "long" },
     long_long: @widths.get("long long") else 8,
+    double: @double else 8,
     pointer: @widths.get("pointer") else fail Missing { rule: "pointer" },
     alignments,
     record_alignment: @alignments.get("record align") else 1,

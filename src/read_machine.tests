@@ -46,7 +46,7 @@ test "a mistake is reported with its place" {
 
 test "a double has 4 or 8 bytes, and 8 by default" {
   expect parse("double 8; {heron_rules}") == heron()
-  expect parse("double 4; {heron_rules}") != heron()
+  expect parse("double 4; {heron_rules}") == Machine { ..heron(), double: 4 }
   expect problem("double 4; double 4;") == "in:2:11: 'double' is given twice"
   size = each("0", "1", "2", "3", "5", "6", "7", "16", "float")
   expect problem("double {size};") == "in:2:8: expected a size of 4 or 8 bytes, but found '{size}'"

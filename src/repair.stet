@@ -19,13 +19,14 @@ import ./rules {
 }
 import ./scope { Scope, is_inner_first, scope_after }
 import ./shelf { Shelf, comparison_follows_scope, layouts_follow_scope, rooms_follow_scope }
-import ./widths { common_type, holds_all }
+import ./widths { common_type, has_common_type, holds_all }
 
 pub type Verdict =
   | kept  // It needs no change, at least once its inner records are repaired.
   | repaired
-  | unportable(List<Size>)  // These fields are raw addresses, or unportable records.
-  | outgrows(Text)          // A common layout would be too large for this machine to address.
+  // These fields are raw addresses, doubles of mixed sizes or unportable records.
+  | unportable(List<Size>)
+  | outgrows(Text)  // A common layout would be too large for this machine to address.
 
 pub data Outcome {
   record: Record,               // As it was declared.
@@ -94,7 +95,7 @@ fn examine(record: Record, declared: Shelf, revised: Shelf) -> Outcome {
 
   claim if succeeds {
     result.revision.verdict.is_portable()
-      == (not declared.scope.has_address(record.fields)
+      == (not declared.scope.has_obstacle(record.fields, revised.machines)
         and fits(result.revision.fields, revised.scope, revised.machines))
   }
 
@@ -252,6 +253,8 @@ fn rewrite(fields: [Field], shelf: Shelf) -> Revision {
 }
 
 fn widen(field: Field, machines: [Machine]) -> Field {
+  proved require field.kind is not :number(number) or has_common_type(number, machines)
+
   :number(number) = field.kind else return field
   common = common_type(number, machines)
   Field { ..field, kind: :number(common), spelling: common.spelling() }

@@ -37,7 +37,8 @@ pub spec fn keeps_rules(
       or revised.agrees_on(outcome.revision.fields, machines))
     and is_portable_if_possible(outcome, declared, revised, machines)
     and is_rewritten_well(outcome, revised, machines)
-    and (not declared.has_address(record.fields) or outcome.revision.verdict is :unportable(_))
+    and (not declared.has_obstacle(record.fields, machines)
+      or outcome.revision.verdict is :unportable(_))
 }
 
 spec fn is_outcome_of(outcome: Outcome, record: Record, machines: [Machine]) -> Bool {
@@ -79,7 +80,7 @@ pub spec fn is_first_disagreement(
   }
 }
 
-// Only an address or its size makes a record unportable, and a repair makes it no larger than
+// Only an obstacle or its size makes a record unportable, and a repair makes it no larger than
 // needed.
 spec fn is_portable_if_possible(
   outcome: Outcome,
@@ -89,7 +90,7 @@ spec fn is_portable_if_possible(
 ) -> Bool {
   fields = outcome.record.fields
   if not outcome.revision.verdict.is_portable() {
-    return declared.has_address(fields) or not fits(fields, revised, machines)
+    return declared.has_obstacle(fields, machines) or not fits(fields, revised, machines)
   }
 
   fits(fields, revised, machines) and every layout in outcome.revision.layouts {

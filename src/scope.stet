@@ -4,6 +4,7 @@ import ./layout { Layout }
 import ./machine { Machine }
 import ./records { Field, Kind, Record }
 import ./rooms { Room, offset_in, room_for_all }
+import ./widths { has_one_double }
 
 // The latest record's name and fields, and the scope in which it was declared.
 pub spec type Scope = empty | after(Text, [Field], Scope)
@@ -135,6 +136,11 @@ pub spec fn Scope.holds(self, kind: Kind, leaf: Kind) -> Bool {
   any field in fields { earlier.holds(field.kind, leaf) }
 }
 
-pub spec fn Scope.has_address(self, fields: [Field]) -> Bool {
-  any field in fields { @holds(field.kind, :address) }
+// An obstacle is a raw address, or a double if the machines differ on its size.
+pub spec fn Scope.holds_obstacle(self, kind: Kind, machines: [Machine]) -> Bool {
+  @holds(kind, :address) or (@holds(kind, :number(:double)) and not has_one_double(machines))
+}
+
+pub spec fn Scope.has_obstacle(self, fields: [Field], machines: [Machine]) -> Bool {
+  any field in fields { @holds_obstacle(field.kind, machines) }
 }

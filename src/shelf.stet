@@ -6,6 +6,7 @@ import ./layout { Layout, Target, max_size }
 import ./machine { Machine }
 import ./records { Field, Kind }
 import ./scope { Scope, room_of_each }
+import ./widths { has_common_type }
 
 pub type Shelf {
   pub readonly machines: [Machine],
@@ -92,7 +93,7 @@ pub fn Shelf.obstacles(self, fields: [Field]) -> List<Size> {
 
 pub fn Shelf.is_settled(self, kind: Kind) -> Bool {
   match kind {
-    :number(_) => true
+    :number(number) => has_common_type(number, @machines)
     :address => false
     :record(name) => not @disputed.has(name)
   }

@@ -2,8 +2,16 @@
 import ./machine { Machine }
 import ./numbers { FixedWidth, Format, Number, Width }
 
+// A double whose size differs has none, since some machine has no float as wide as the widest.
+pub fn has_common_type(number: Number, machines: [Machine]) -> Bool {
+  claim result == (number is not :double or has_one_double(machines))
+
+  number is not :double or machines.all(machine => machine.double == machines[0].double)
+}
+
 // Plain char stays as it is if the machines agree on its sign, since it's usually text.
 pub fn common_type(number: Number, machines: [Machine]) -> Number {
+  proved require has_common_type(number, machines)
   claim result == narrowest_common(number, machines)
   claim every a in machines {
     every b in machines { a.stated_format(result) == b.stated_format(result) }
@@ -37,6 +45,12 @@ table narrowest_fixed(width: Width) -> FixedWidth {
   2     => :bits16
   3..=4 => :bits32
   else  => :bits64
+}
+
+pub spec fn has_one_double(machines: [Machine]) -> Bool {
+  every a in machines {
+    every b in machines { a.double == b.double }
+  }
 }
 
 pub spec fn narrowest_common(number: Number, machines: [Machine]) -> Number {

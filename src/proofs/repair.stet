@@ -8,7 +8,7 @@ spec fn are_in_step(declared: Shelf, revised: Shelf) -> Bool {
     declared.disputed.has(name)
         == not declared.scope.agrees_inside(:record(name), declared.machines)
       and revised.disputed.has(name)
-        == (declared.scope.holds(:record(name), :address)
+        == (declared.scope.holds_obstacle(:record(name), revised.machines)
           or not item_fits(:record(name), revised.scope, revised.machines))
       and (declared.scope.declares(name)
         or not (declared.disputed.has(name) or revised.disputed.has(name)))
