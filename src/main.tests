@@ -1,6 +1,6 @@
 // These tests run the real main on a simulated machine.
 import tasks
-import server/scenarios { CommandResult, run_command, start_command }
+import server/scenarios { CommandResult, run_command, start_command, write_file }
 import ./model {
   Bytes, Computer, FloatBytes, Member, Placed, first_dispute, has_address, read_structs, repair,
   struct_text,
@@ -466,6 +466,7 @@ const short_wren =
 const short_heron =
   `machine heron { order big; char signed; int 2; long 4; pointer 4; align 2; double 4; }`
 
+const wren = `machine wren { order little; char signed; int 2; long 4; pointer 2; align 1; }`
 const crane = `machine crane { order little; char signed; int 4; long 8; pointer 8; align 8; }`
 
 test "a double that's shorter on one machine is unportable, and so is all that contains it"
@@ -593,5 +594,31 @@ test "a double that's short on every machine is repaired, swapped and sampled as
   with_tool(() => {
     expect run_command("", input: short_wren + short_heron + record)
       == CommandResult { exit_code: 0, stdout: "{expected}\n" }
+  })
+}
+
+test "the header includes the standard headers that the input did" with scenarios {
+  log = `
+    #include <time.h>
+    #include <stdint.h>
+    #include "board.h"
+    #include <stdio.h>
+    #include <time.h>
+    struct Log { FILE *file; uint8_t level; };
+    `
+  expected = `
+    /* onelayout: Records travel little-endian, and no machine swaps. */
+    #include <stdint.h>
+    #include <time.h>
+    #include <stdio.h>
+
+    /* onelayout: UNPORTABLE, so it's left as it was */
+    struct Log { FILE *file; uint8_t level; };
+    `
+  with_tool(() => {
+    write_file("m.txt", wren + crane)
+    write_file("log.h", log)
+    result = run_command("--only declarations m.txt log.h")
+    expect result.exit_code == 1 and result.stdout == "{expected}\n"
   })
 }
