@@ -62,3 +62,12 @@ fn Dialect.join_lines(self, file: Str) -> Text {
 
   joined
 }
+
+// The list in section 7.1.2 of C11.
+pub const c11_headers: [Str; 29] = [
+  "<assert.h>", "<complex.h>", "<ctype.h>", "<errno.h>", "<fenv.h>", "<float.h>", "<inttypes.h>",
+  "<iso646.h>", "<limits.h>", "<locale.h>", "<math.h>", "<setjmp.h>", "<signal.h>", "<stdalign.h>",
+  "<stdarg.h>", "<stdatomic.h>", "<stdbool.h>", "<stddef.h>", "<stdint.h>", "<stdio.h>",
+  "<stdlib.h>", "<stdnoreturn.h>", "<string.h>", "<tgmath.h>", "<threads.h>", "<time.h>",
+  "<uchar.h>", "<wchar.h>", "<wctype.h>",
+]

@@ -1,6 +1,7 @@
 // These tests run the real main on a simulated machine.
 import tasks
 import server/scenarios { CommandResult, run_command, start_command, write_file }
+import ./c_model { c11_headers }
 import ./model {
   Bytes, Computer, FloatBytes, Member, Placed, first_dispute, has_address, read_structs, repair,
   struct_text,
@@ -621,4 +622,68 @@ test "the header includes the standard headers that the input did" with scenario
     result = run_command("--only declarations m.txt log.h")
     expect result.exit_code == 1 and result.stdout == "{expected}\n"
   })
+}
+
+// Names that a compiler accepts, and that aren't those of C11's headers in <...>.
+const other_names: [Str; 9] = [
+  `"stdio.h"`,
+  "<STDIO.H>",
+  "< stdio.h >",
+  "<sys/time.h>",
+  "<stdbit.h>",
+  "<stdio>",
+  "stdio",
+  `"boards\été.h"`,
+  "<a/*.h>",
+]
+
+type Included = standard(StandardAt) | other(OtherAt)
+type StandardAt = Int where 0 <= it < 29
+type OtherAt = Int where 0 <= it < 9
+
+fn Included.name(self) -> Text {
+  match self {
+    :standard(at) => c11_headers[at]
+    :other(at) => other_names[at]
+  }
+}
+
+table Directive | before: Str | start: Str           | after: Str {
+  plain         | ""          | "#include "          | "\n"
+  tight         | ""          | "#include/**/"       | "\r"
+  loose         | " \t"       | "#  include\t"       | " // a\r\n"
+  commented     | "/* é */ "  | "# /* b */ include " | " /* c */\n"
+}
+
+type IncludeLines = List<(Included, Directive)>
+
+// Each file has a line with a struct after its #includes.
+fn file_with(lines: IncludeLines, record: Str) -> Text {
+  includes =
+    lines.map(((included, form)) => "{form.before}{form.start}{included.name()}{form.after}")
+  includes.join("") + "struct {record} \{ FILE *file; };\n"
+}
+
+fn include_lines(header: [u8]) -> List<Text> {
+  text(header).lines().filter(line => line.starts_with("#")).map(line => "{line}")
+}
+
+test "each standard header is copied once, in order, and no other file is" (
+  first: IncludeLines,
+  second: IncludeLines,
+) {
+  var expected: List<Text> = ["#include <stdint.h>"]
+  for (included, _) in first + second {
+    if included is :standard(_) { expected.push_unique("#include {included.name()}") }
+  }
+
+  header = header_for(file_with(first, "A") + file_with(second, "B"))
+  expect include_lines(header) == expected
+  expect header_for(header) == header
+}
+
+test "all 29 standard headers are known" {
+  lines = c11_headers.map(name => "#include {name}")
+  header = header_for(lines.join("\n") + "\nstruct A \{ int a; };")
+  expect include_lines(header).sorted() == lines
 }

@@ -21,6 +21,10 @@ MACHINES = {
 TYPES = ["char", "signed char", "unsigned char", "short", "unsigned", "long", "unsigned long",
          "long long", "float", "double", "uint16_t", "int64_t"]
 RECORDS = 60
+LIBRARY_TYPES = {"fenv.h": "fenv_t", "inttypes.h": "imaxdiv_t", "math.h": "double_t",
+                 "setjmp.h": "jmp_buf", "signal.h": "sig_atomic_t", "stdarg.h": "va_list",
+                 "stdatomic.h": "atomic_int", "stdbool.h": "bool", "stddef.h": "size_t",
+                 "stdio.h": "FILE", "stdlib.h": "div_t", "time.h": "time_t", "wchar.h": "wint_t"}
 
 
 def declarations():
@@ -81,6 +85,17 @@ def check_samples(machine, samples):
         assert Path(f"{name}.bin").read_bytes() == contents, f"{name} differs on {machine}"
 
 
+def check_library_types():
+    """A header compiles by itself if its input did."""
+    for header, name in LIBRARY_TYPES.items():
+        Path("uses.h").write_text(f"#include <{header}>\nstruct A {{ {name} *a; }};\n"
+                                  "struct B { long b; };\n")
+        command = [os.environ["PROGRAM"], "--only", "declarations", "machines", "uses.h"]
+        result = subprocess.run(command, capture_output=True)
+        assert result.returncode == 1 and b"struct A" in result.stdout, result
+        subprocess.run(["gcc", "-std=c11", "-fsyntax-only", "-xc", "-"], input=result.stdout, check=True)
+
+
 if platform.machine() != "x86_64" or not (shutil.which("gcc") and shutil.which("objcopy")):
     Path(os.environ["SKIP_FILE"]).write_text("this needs gcc and objcopy for x86-64")
     sys.exit(0)
@@ -92,3 +107,4 @@ Path("new.h").write_text(section("declarations"))
 for each in MACHINES:
     check_tables(each, section("tables"))
     check_samples(each, section("samples"))
+check_library_types()
