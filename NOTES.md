@@ -1,7 +1,7 @@
 # Notes
 
 ## Open questions
-- **Should an `#include` be copied into the header?** It isn't, and it isn't followed, since the file may declare the same structs again or change how they're packed. So a header with a `FILE *` in an unportable record compiles only if you include `<stdio.h>` first. And after `#include <pshpack1.h>`, the old offsets and the word "unchanged" ignore the packing, with no warning. The alternatives are to copy those in `<...>`, or to refuse all but the standard headers.
+- **Should a dropped `#include` be warned of?** After `#include <pshpack1.h>`, the old offsets and the word "unchanged" ignore the packing, with no warning.
 
 ## Rules that must always hold
 1. A repaired record has the same size and field offsets on all of my machines.
@@ -10,6 +10,7 @@
 4. A record with a raw address in it, however deep, is reported as unportable. So is one with a `double`, if my machines' `double` sizes differ.
 5. The disagreement that I'm shown is the first one in the record.
 6. If I swap just the marked fields, every machine reads the same values, and the sample bytes are what each machine really holds.
+7. Running the command on its own header changes nothing.
 
 ## Other rules
 - At each field, the offset is compared first, then the inside of an inner record, the width and the sign. The record's size comes last. Byte order is named only if nothing else differs.
@@ -28,8 +29,8 @@
 - A record is also unportable if its common size wouldn't fit in one machine's pointer. One of over 2^56 bytes is an error in the input.
 - An unportable record has no swap marks and no sample. Its tables show it with its inner records repaired.
 - `samples` has no size limit.
-- Comments that begin `/* onelayout: ` are the command's own, and are written afresh on each run, so running it on its own header changes nothing.
+- Comments that begin `/* onelayout: ` are the command's own, and are written afresh on each run.
 - Comments above, in and beside a struct are kept, in whatever encoding they have, and others are dropped.
 - A backslash at the end of a line, or `??/`, is refused where it would make a `//` comment run on, or would join the two halves of a `*/`.
 - Include guards are refused.
-- Comments on an `#include`'s line are dropped with it, and anything else after its name is refused.
+- Comments on an `#include`'s line are dropped, and anything else after its name is refused.

@@ -43,7 +43,9 @@ Machines and structs can come in any order, in any of the files. Sizes are in by
     struct Point { int x, y; };
     struct Path { unsigned char kind; struct Point corners[2][4]; };
 
-A field can be one of C's ordinary integers, `int8_t` to `uint64_t`, `float`, `double`, another struct, a pointer, or an array of those. Unions, enums, bit-fields, typedefs, other type names, forward declarations, array lengths that aren't plain numbers, and all directives but `#include` are refused. An `#include` is neither followed nor copied. Every machine is taken to have the fixed-width integers, two's complement, and IEEE floats. A `float` has 4 bytes. If the machines' `double` sizes differ, no type holds every value on them all, so a record with one is unportable.
+A field can be one of C's ordinary integers, `int8_t` to `uint64_t`, `float`, `double`, another struct, a pointer, or an array of those. Unions, enums, bit-fields, typedefs, other type names, forward declarations, array lengths that aren't plain numbers, and all directives but `#include` are refused. Every machine is taken to have the fixed-width integers, two's complement, and IEEE floats. A `float` has 4 bytes. If the machines' `double` sizes differ, no type holds every value on them all, so a record with one is unportable.
+
+No `#include` is followed. Those that name one of C11's 29 standard headers in `<...>` are copied into the declarations, after `<stdint.h>`, once each and in the order that they first appear. The others are dropped.
 
 ## What's proved
 These hold for any machines and records, from the input as it's been read to the results that are about to be printed. They're judged by C's layout rule and the declarations alone, down through every inner record. [src/rules.stet](src/rules.stet) states most of them.

@@ -6,7 +6,10 @@ import ./repair { Outcome }
 import ./source { original_bytes }
 import ./tokens { mark_start }
 
-pub fn preamble(plan: Plan) -> Text { "{mark(wire_summary(plan))}\n#include <stdint.h>\n" }
+pub fn preamble(plan: Plan) -> Text {
+  includes = plan.includes.headers.map(name => "#include {name}\n")
+  "{mark(wire_summary(plan))}\n{includes.join("")}"
+}
 
 // Returns bytes, since the comments keep whatever encoding they had.
 pub fn declaration(plan: Plan, outcome: Outcome) -> List<u8> {

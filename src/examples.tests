@@ -67,5 +67,5 @@ pub fn long_field(name: Str) -> Field { number_field(name, :ordinary(:signed, :l
 pub fn plan_for(declarations: Str, machines: [Machine] = birds(), wire: ByteOrder? = none) -> Plan {
   stand_in = `machine m { order big; char signed; int 2; long 4; pointer 4; align 2; }`
   sources = [Source("machine", stand_in), Source("in", declarations)]
-  Plan.new(Input { machines, records: read_input(sources).records }, wire)
+  Plan.new(Input { ..read_input(sources), machines }, wire)
 }

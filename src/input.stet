@@ -1,6 +1,7 @@
 // Reads the input files, and puts each record after those that it contains.
 part proofs/input
 
+import ./includes { Includes }
 import ./machine { Machine }
 import ./read_machine { read_machine }
 import ./read_record { read_record }
@@ -9,7 +10,7 @@ import ./scope { is_inner_first, scope_after }
 import ./source { Problem, Source }
 import ./tokens { Tokens }
 
-pub data Input { machines: List<Machine>, records: List<Record> }
+pub data Input { machines: List<Machine>, records: List<Record>, includes: Includes }
 
 // A record, with the index of its source and its offset there.
 data Declared { record: Record, source: Size, offset: Size }
@@ -17,7 +18,7 @@ data Declared { record: Record, source: Size, offset: Size }
 pub fn read_input(sources: [Source]) -> Input {
   claim if succeeds { is_inner_first(result.records) }
 
-  var machines = Map<Text, Machine>(), records = Map<Text, Declared>()
+  var machines = Map<Text, Machine>(), records = Map<Text, Declared>(), includes = Includes.new()
   for index, source in sources {
     var tokens = Tokens.new(source)
     while not tokens.next.is_empty() {
@@ -37,7 +38,7 @@ pub fn read_input(sources: [Source]) -> Input {
 
         records[record.name] = Declared { record, source: index, offset }
       } else if tokens.next == "#" {
-        tokens.skip_include()
+        includes.add(tokens.read_include())
       } else {
         fail tokens.expected("'machine' or 'struct'")
       }
@@ -46,7 +47,7 @@ pub fn read_input(sources: [Source]) -> Input {
 
   if machines.is_empty() { fail Problem { message: "no machine is described" } }
   if records.is_empty() { fail Problem { message: "no struct is declared" } }
-  Input { machines: machines.values(), records: inner_first(records, sources) }
+  Input { machines: machines.values(), records: inner_first(records, sources), includes }
 }
 
 data Visit { name: Text, next_field: Size = 0 }

@@ -118,9 +118,9 @@ pub fn Tokens.end_with(edit self, token: Str) -> Wording {
   Wording { text: replace(edit @written, ""), above, beside }
 }
 
-// Skips the line that begins with the `#` in hand, along with its comments. Any other directive,
-// such as #pragma pack or #if, could change a layout.
-pub fn Tokens.skip_include(edit self) {
+// Passes the line that begins with the `#` in hand, along with its comments, and returns the file's
+// name as it's written. Any other directive, such as #pragma pack or #if, could change a layout.
+pub fn Tokens.read_include(edit self) -> Text {
   @skip_gap_in_line()
   if @scanner.eat_while(word_bytes) != "include" {
     fail @problem_at(@offset, "only #include is supported")
@@ -129,12 +129,14 @@ pub fn Tokens.skip_include(edit self) {
   @skip_gap_in_line()
   start = @scanner.offset()
   if not @eat_file_name() { fail @problem_at(start, "expected the name of a file") }
+  name: Text = @scanner.text_since(start)
   @skip_gap_in_line()
   if @scanner.peek_byte() is some(byte) and not line_breaks.has(byte) {
     fail @problem_at(@scanner.offset(), "expected the end of the #include's line")
   }
 
   @advance()
+  name
 }
 
 // A line break inside a comment doesn't end a directive.

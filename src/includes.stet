@@ -1,0 +1,22 @@
+// What becomes of the input's #includes, none of which is followed.
+
+// These are C11's. They're safe to copy, since none of them changes how a struct is packed.
+const standard_headers: [Str; 29] = [
+  "<assert.h>", "<complex.h>", "<ctype.h>", "<errno.h>", "<fenv.h>", "<float.h>", "<inttypes.h>",
+  "<iso646.h>", "<limits.h>", "<locale.h>", "<math.h>", "<setjmp.h>", "<signal.h>", "<stdalign.h>",
+  "<stdarg.h>", "<stdatomic.h>", "<stdbool.h>", "<stddef.h>", "<stdint.h>", "<stdio.h>",
+  "<stdlib.h>", "<stdnoreturn.h>", "<string.h>", "<tgmath.h>", "<threads.h>", "<time.h>",
+  "<uchar.h>", "<wchar.h>", "<wctype.h>",
+]
+
+pub type Includes {
+  pub readonly headers: List<Text>,  // Those that the revised declarations include, in order.
+}
+
+// Any repair may need the fixed-width integers.
+pub fn Includes.new() -> Includes { Includes { headers: ["<stdint.h>"] } }
+
+// The name is as it was written, with its brackets or quotes.
+pub fn Includes.add(edit self, name: Str) {
+  if standard_headers.has(name) { @headers.push_unique(name) }
+}
