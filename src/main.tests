@@ -619,8 +619,37 @@ test "the header includes the standard headers that the input did" with scenario
   with_tool(() => {
     write_file("m.txt", wren + crane)
     write_file("log.h", log)
-    result = run_command("--only declarations m.txt log.h")
-    expect result.exit_code == 1 and result.stdout == "{expected}\n"
+    expect run_command("--only declarations m.txt log.h") == CommandResult {
+      exit_code: 1,
+      stdout: "{expected}\n",
+      stderr: warning("log.h:3:1", `"board.h"`) + unportable_line,
+    }
+  })
+}
+
+fn warning(place: Str, name: Str) -> Text {
+  "onelayout: {place}: warning: {name} isn't read, so any packing that it sets is ignored\n"
+}
+
+test "an #include that may set the packing is warned of" with scenarios {
+  expected = `
+    Records travel little-endian, and no machine swaps.
+
+    struct P: repaired, 8 bytes
+      first disagreement: b is at offset 1 on wren; at offset 4 on crane
+      3 bytes of padding before b
+    `
+  with_tool(() => {
+    write_file("m.txt", wren + crane)
+    write_file(
+      "p.h",
+      "#include <pshpack1.h>\nstruct P \{ uint8_t a; uint32_t b; };\n#include <poppack.h>\n",
+    )
+    expect run_command("--only findings m.txt p.h") == CommandResult {
+      exit_code: 0,
+      stdout: "{expected}\n",
+      stderr: warning("p.h:1:1", "<pshpack1.h>") + warning("p.h:3:1", "<poppack.h>"),
+    }
   })
 }
 
