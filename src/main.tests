@@ -716,3 +716,33 @@ test "all 29 standard headers are known" {
   header = header_for(lines.join("\n") + "\nstruct A \{ int a; };")
   expect include_lines(header).sorted() == lines
 }
+
+fn warnings_for(file: Str, lines: IncludeLines) -> Text {
+  var warnings = ""
+  for at, (included, form) in lines {
+    place = "{file}:{at + 1}:{form.before.char_count() + 1}"
+    if included is :other(_) { warnings.add(warning(place, included.name())) }
+  }
+
+  warnings
+}
+
+test "each #include that isn't copied gives one warning, and changes nothing else" (
+  first: IncludeLines,
+  second: IncludeLines,
+  only: Section?,
+) with scenarios {
+  option = if only is some(section) { "--only {section.name} " } else { "" }
+  with_tool(() => {
+    write_file("a.h", file_with(first.filter(line => line.0 is :standard(_)), "A"))
+    write_file("b.h", file_with(second.filter(line => line.0 is :standard(_)), "B"))
+    without = run_command("{option}a.h machines b.h")
+    expect without.exit_code == 1 and without.stderr == unportable_line
+
+    write_file("a.h", file_with(first, "A"))
+    write_file("b.h", file_with(second, "B"))
+    warnings = warnings_for("a.h", first) + warnings_for("b.h", second)
+    expect run_command("{option}a.h machines b.h")
+      == CommandResult { ..without, stderr: warnings + unportable_line }
+  })
+}

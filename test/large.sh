@@ -32,6 +32,11 @@ expect_count 100000 'through its inner records, 4 bytes' --only findings deep.h
 tail -n 2000 deep.h > shallower.h
 expect_count 2000 'a = -2122153084$' --only samples shallower.h
 
+{ seq 100000 | sed 's/.*/#include "part&.h"/'; echo 'struct A { int a; };'; } > includes.h
+expect_count 1 '^#include' includes.h 2> err
+seq 100000 | sed 's/.*/onelayout: includes.h:&:1: warning: "part&.h"/' > expected
+cut -d ' ' -f 1-4 err | cmp - expected
+
 echo 'struct Big { int a[1000][1000]; };' > big.h
 expect_count 1000000 ' = -' big.h
 
