@@ -1,7 +1,7 @@
 # Notes
 
 ## Open questions
-- **Should a dropped `#include` be warned of?** After `#include <pshpack1.h>`, the old offsets and the word "unchanged" ignore the packing, with no warning.
+None.
 
 ## Rules that must always hold
 1. A repaired record has the same size and field offsets on all of my machines.
@@ -33,4 +33,6 @@
 - Comments above, in and beside a struct are kept, in whatever encoding they have, and others are dropped.
 - A backslash at the end of a line, or `??/`, is refused where it would make a `//` comment run on, or would join the two halves of a `*/`.
 - Include guards are refused.
-- Comments on an `#include`'s line are dropped, and anything else after its name is refused.
+- Comments after the `#` on an `#include`'s line are dropped, and anything else after its name is refused.
+- The warnings about `#include`s come before the report, in the input's order, even for a name that's repeated. `"stdio.h"` in quotes gets one, and so does a macro that stands for a name.
+- An input with a mistake gets just that one line, and no warnings.

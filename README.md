@@ -45,7 +45,9 @@ Machines and structs can come in any order, in any of the files. Sizes are in by
 
 A field can be one of C's ordinary integers, `int8_t` to `uint64_t`, `float`, `double`, another struct, a pointer, or an array of those. Unions, enums, bit-fields, typedefs, other type names, forward declarations, array lengths that aren't plain numbers, and all directives but `#include` are refused. Every machine is taken to have the fixed-width integers, two's complement, and IEEE floats. A `float` has 4 bytes. If the machines' `double` sizes differ, no type holds every value on them all, so a record with one is unportable.
 
-No `#include` is followed. Those that name one of C11's 29 standard headers in `<...>` are copied into the declarations, after `<stdint.h>`, once each and in the order that they first appear. The others are dropped.
+No `#include` is followed. Those that name one of C11's 29 standard headers in `<...>` are copied into the declarations, after `<stdint.h>`, once each and in the order that they first appear. Any other is dropped, and **the command can't know what it does.** If it changes how structs are packed, as `<pshpack1.h>` does, the old offsets and the word "unchanged" may be wrong. So each gives a warning on standard error, which doesn't affect the exit code:
+
+    onelayout: p.h:1:1: warning: <pshpack1.h> isn't read, so any packing that it sets is ignored
 
 ## What's proved
 These hold for any machines and records, from the input as it's been read to the results that are about to be printed. They're judged by C's layout rule and the declarations alone, down through every inner record. [src/rules.stet](src/rules.stet) states most of them.
@@ -63,9 +65,10 @@ These hold for any machines and records, from the input as it's been read to the
 
 ## What's only tested
 - Reading the input, including a machine's defaults and exceptions, and working out an array's count from its lengths.
+- Which `#include`s are copied, and which are warned of.
 - Which inputs are refused as mistakes, such as a struct that contains itself.
 - All of the printing. That includes the header's type names and comments, the padding's names and written lengths, turning the chosen swaps into marks, and the samples' values and bytes.
 - Which way a field is said to differ (its offset, inside, width or sign), which fields or machine are blamed for an unportable record, the wire's default order, and the exit codes.
 - That the command ends, and doesn't panic. Indexes, sums and the lookup of an inner record are checked at run time wherever they aren't proved.
 
-The tests compare the printed report with a plain model, on generated machines that vary every rule. The model repairs the structs itself, stores each sample's values on each machine, and follows the header's marks to the wire's bytes. Another model says where C compilers end a comment or an `#include`. A script has gcc confirm the tables and sample bytes as four different machines. The whole report on 20,000 records, or on an array of a million numbers, takes under a second.
+The tests compare the printed report with a plain model, on generated machines that vary every rule. The model repairs the structs itself, stores each sample's values on each machine, and follows the header's marks to the wire's bytes. Another model says where C compilers end a comment or an `#include`. A script has gcc confirm the tables and sample bytes as four different machines, and compile headers that use the standard library's types. None of those four has a 4-byte `double`, so only the model and the examples check that. The whole report on 20,000 records, or on an array of a million numbers, takes under a second.

@@ -7,7 +7,7 @@ import ./read_machine { read_machine }
 import ./read_record { read_record }
 import ./records { Record }
 import ./scope { is_inner_first, scope_after }
-import ./source { Problem, Source }
+import ./source { Places, Problem, Source }
 import ./tokens { Tokens }
 
 pub data Input { machines: List<Machine>, records: List<Record>, includes: Includes }
@@ -20,7 +20,7 @@ pub fn read_input(sources: [Source]) -> Input {
 
   var machines = Map<Text, Machine>(), records = Map<Text, Declared>(), includes = Includes.new()
   for index, source in sources {
-    var tokens = Tokens.new(source)
+    var tokens = Tokens.new(source), places = Places.new(source)
     while not tokens.next.is_empty() {
       offset = tokens.offset
       if tokens.next == "machine" {
@@ -38,7 +38,7 @@ pub fn read_input(sources: [Source]) -> Input {
 
         records[record.name] = Declared { record, source: index, offset }
       } else if tokens.next == "#" {
-        includes.add(tokens.read_include())
+        includes.add(tokens.read_include(), places.at(offset))
       } else {
         fail tokens.expected("'machine' or 'struct'")
       }

@@ -69,6 +69,8 @@ fn main() -> u8 {
     return io.report(2, "onelayout: {system.unquoted_line(message)}")
   }
 
+  for warning in plan.includes.warnings { Log.line("onelayout: {system.unquoted_line(warning)}") }
+
   io.with_stdout(add => print_report(plan, options.only, add)) catch e {
     return io.report(3, "onelayout: the output is incomplete: {e}")
   }

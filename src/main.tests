@@ -717,6 +717,12 @@ test "all 29 standard headers are known" {
   expect include_lines(header).sorted() == lines
 }
 
+// Puts <stdint.h>, which adds nothing to the header, in place of each other name.
+fn all_standard(lines: IncludeLines) -> IncludeLines {
+  stdint = Included.standard(c11_headers.find("<stdint.h>") else panic("it's in C11"))
+  lines.map(((included, form)) => (if included is :other(_) { stdint } else { included }, form))
+}
+
 fn warnings_for(file: Str, lines: IncludeLines) -> Text {
   var warnings = ""
   for at, (included, form) in lines {
@@ -734,8 +740,8 @@ test "each #include that isn't copied gives one warning, and changes nothing els
 ) with scenarios {
   option = if only is some(section) { "--only {section.name} " } else { "" }
   with_tool(() => {
-    write_file("a.h", file_with(first.filter(line => line.0 is :standard(_)), "A"))
-    write_file("b.h", file_with(second.filter(line => line.0 is :standard(_)), "B"))
+    write_file("a.h", file_with(all_standard(first), "A"))
+    write_file("b.h", file_with(all_standard(second), "B"))
     without = run_command("{option}a.h machines b.h")
     expect without.exit_code == 1 and without.stderr == unportable_line
 
@@ -744,5 +750,22 @@ test "each #include that isn't copied gives one warning, and changes nothing els
     warnings = warnings_for("a.h", first) + warnings_for("b.h", second)
     expect run_command("{option}a.h machines b.h")
       == CommandResult { ..without, stderr: warnings + unportable_line }
+  })
+}
+
+test "a warning is one line of UTF-8, whatever is in the file's name" with scenarios {
+  degree: [u8; 1] = [0xb0]
+  long = "a".repeat(2000)
+  with_tool(() => {
+    write_file("a.h", concat(["#include <\u{1b}", degree, long, ">\n"]))
+    expect run_command("machines a.h point.h").stderr == warning("a.h:1:1", "<\\x1b\u{fffd}{long}>")
+  })
+}
+
+test "a mistake is reported without the warnings" with scenarios {
+  with_tool(() => {
+    write_file("a.h", "#include \"board.h\"\nstruct A \{ pin_t a; };")
+    expect run_command("machines a.h")
+      == CommandResult { exit_code: 2, stderr: "onelayout: a.h:2:12: unknown type 'pin_t'\n" }
   })
 }

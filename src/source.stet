@@ -20,7 +20,7 @@ pub fn original_bytes(text: Str) -> List<u8> {
 pub fn with_line_feeds(text: Str) -> Text { text.replace("\r\n", "\n").replace("\r", "\n") }
 
 // Messages are in UTF-8, and take the file to be so too.
-fn readable(text: Str) -> Text { original_bytes(text).utf8_lossy() }
+pub fn readable(text: Str) -> Text { original_bytes(text).utf8_lossy() }
 
 // Returns the character that begins at `offset`, for a message.
 pub fn Source.character_at(self, offset: Size) -> Char? { readable(@text[offset..]).chars.first() }
@@ -29,7 +29,24 @@ pub fn Source.character_at(self, offset: Size) -> Char? { readable(@text[offset.
 pub data Problem { message: Text }
 
 pub fn Source.problem(self, offset: Size, message: Str) -> Problem {
-  before = with_line_feeds(readable(@text[..offset]))
-  position = scan.position(before, before.size)
-  Problem { message: "{@name}:{position.line}:{position.column}: {message}" }
+  var places = Places.new(self)
+  Problem { message: "{places.at(offset)}: {message}" }
+}
+
+// Finds places in a source, from first to last. It counts on from the previous one, since a file
+// may have a warning on every line.
+pub type Places { source: read Source, offset: Size = 0, line: Int = 1, column: Int = 1 }
+
+pub fn Places.new(source: Source) -> Places { Places { source } }
+
+// Returns the place of the token that begins at `offset`, such as "wire.h:3:1".
+pub fn Places.at(edit self, offset: Size) -> Text {
+  require offset >= @offset
+
+  passed = with_line_feeds(readable(@source.text[@offset..offset]))
+  end = scan.position(passed, passed.size)
+  @column = if end.line == 1 { @column + end.column - 1 } else { end.column }
+  @line += end.line - 1
+  @offset = offset
+  "{@source.name}:{@line}:{@column}"
 }
