@@ -1,7 +1,9 @@
 # Notes
 
 ## Open questions
-None.
+1. Is a name a mistake if it only becomes a macro further on, as in `struct A { int n; };` and then `#define n 5`? C allows it. For now it's a mistake, since the macro may have to move above the struct.
+2. Should `#define X 1` count as a guard's? For now it's refused, since `#ifndef N`, `#define N 10`, `#endif` looks the same, and N would be lost.
+3. Should `typedef unsigned char uint8_t;` be accepted? For now none of `int8_t` to `uint64_t`, `intptr_t` and `uintptr_t` can be a typedef or a member, since the new header includes `<stdint.h>`.
 
 ## Rules that must always hold
 1. A repaired record has the same size and field offsets on all of my machines.
@@ -11,15 +13,18 @@ None.
 5. The disagreement that I'm shown is the first one in the record.
 6. If I swap just the marked fields, every machine reads the same values, and the sample bytes are what each machine really holds.
 7. Running the command on its own header changes nothing.
+8. Each record is judged, repaired, swapped and sampled just as if its typedefs, enums and lengths were written out plainly for each machine.
+9. Every macro, member and type name that I declared is in the new header, and means what it did, apart from the guards and the structs' repairs.
 
 ## Other rules
 - At each field, the offset is compared first, then the inside of an inner record, the width and the sign. The record's size comes last. Byte order is named only if nothing else differs.
 - Machines that differ only in byte order agree. The record's fields and offsets stay as they are, and it only gains comments that mark the swaps.
 - A disagreement inside an inner record is reported as that field. The inner record's own findings say where.
 - If repairing its inner records is enough, a record's own declaration stays as it is.
-- In a rewritten record, every ordinary integer gets the narrowest fixed width that will do, even one that the machines agree on. Plain `char` stays if they agree on its sign.
+- In a rewritten record, every ordinary integer gets the narrowest fixed width that will do, even one that the machines agree on. Plain `char` stays if they agree on its sign. A typedef's or an enum's name stays if that width and sign are what it has on every machine.
+- A field that loses its typedef's name gets the typedef's `const` and `volatile`, and its lengths.
 - Plain `char` that's signed on one machine and unsigned on another is a disagreement, and becomes `int16_t`, even in an array that's meant as text. The findings say so, and suggest `unsigned char`.
-- Padding is an array of `uint8_t` named `_pad0`, `_pad1` and so on, skipping names that are taken.
+- Padding is an array of `uint8_t` named `_pad0`, `_pad1` and so on, skipping names that a field or a macro has.
 - `_pad0` in the input is an ordinary field, since dropping it would move offsets that are in use. The samples give it values.
 - A number of an odd size is aligned to the largest power of two that divides that size, up to the machine's `align`.
 - Every pointer, `intptr_t` and `uintptr_t` is a raw address, even if its size agrees. Its byte order isn't compared.
@@ -30,9 +35,19 @@ None.
 - An unportable record has no swap marks and no sample. Its tables show it with its inner records repaired.
 - `samples` has no size limit.
 - Comments that begin `/* onelayout: ` are the command's own, and are written afresh on each run.
-- Comments above, in and beside a struct are kept, in whatever encoding they have, and others are dropped.
+- Comments above, in and beside a declaration are kept, in whatever encoding they have, and others are dropped. One above a guard or an `#include` goes with the next declaration.
 - A backslash at the end of a line, or `??/`, is refused where it would make a `//` comment run on, or would join the two halves of a `*/`.
-- Include guards are refused.
-- Comments after the `#` on an `#include`'s line are dropped, and anything else after its name is refused.
+- A `#define` goes on after a backslash that's the last thing on its line. It's refused if blanks follow that, or if it's spelled `??/`, since compilers differ, or if it splits a `/*` or `//`.
+- Only machines, comments and `#pragma once` can be outside a file's guard. A file is read even if an earlier one had the same guard.
+- A guard's name is a macro that no length can use, and so is the new header's.
+- Comments after the `#` on the line of an `#include` or a guard are dropped, and anything else after its name is refused.
+- A `#define` between a struct's fields or an enum's members stays there.
+- A macro such as `uint32_t` is a mistake if a repair has to write that name.
+- A minus sign can make a member's whole value negative, as in `-1`, `(-N)` or `-(1 << 3)`. `1 - 2` and `-1 + 2` are mistakes.
+- It's a mistake to negate a number that's unsigned on some machine, or to have one in a division with a negative member. So `-0x8000` is refused if an `int` has 2 bytes. So is a shift by as many bits as an `int` has.
+- A number with a suffix isn't a plain number, so it keeps its wording.
+- "Word for word" ignores spaces and comments, and covers a typedef that declares a struct or an enum. The repeat's comments are dropped. `struct Node;` is copied each time.
+- What a declaration needs is moved before it in the order that it's used. Two declarations that each need the other are a mistake.
+- A struct with no tag and several typedef names is called by the first that isn't a pointer or an array, or else by the first.
 - The warnings about `#include`s come before the report, in the input's order, even for a name that's repeated. `"stdio.h"` in quotes gets one, and so does a macro that stands for a name.
 - An input with a mistake gets just that one line, and no warnings.
