@@ -17,6 +17,7 @@ pub fn wren() -> Machine {
     long: 4,
     long_long: 8,
     double: 8,
+    enum_size: :int,
     pointer: 2,
     alignments: natural_alignments(1),
     record_alignment: 1,

@@ -9,6 +9,9 @@ pub fn ByteOrder.opposite(self) -> ByteOrder {
   if self is :big { :little } else { :big }
 }
 
+// An enum is as wide as an int, or else as narrow as its members allow.
+pub type EnumSize = int | smallest
+
 pub data Machine {
   name: Text,
   order: ByteOrder,
@@ -18,6 +21,7 @@ pub data Machine {
   long: Width,
   long_long: Width,
   double: FloatWidth,
+  enum_size: EnumSize,
   pointer: Width,
   alignments: [Alignment; 8],   // These are for numbers of 1 to 8 bytes.
   record_alignment: Alignment,  // No record is aligned to less than this.
@@ -39,6 +43,10 @@ pub fn Machine.format(self, number: Number) -> Format {
     :plain_char => Format { encoding: :integer(@char_sign), width: 1 }
     :ordinary(sign, rank) => Format { encoding: :integer(sign), width: @width_of(rank) }
     :fixed(sign, fixed) => Format { encoding: :integer(sign), width: fixed.width }
+    :enumerated(sign, smallest) => Format {
+      encoding: :integer(sign),
+      width: if @enum_size is :smallest { smallest.width } else { @int },
+    }
     :float => Format { encoding: :ieee, width: 4 }
     :double => Format { encoding: :ieee, width: @double }
   }
@@ -78,10 +86,11 @@ pub spec fn Machine.stated_format(self, number: Number) -> Format {
     :ordinary(sign, :int) => integer(sign, @int)
     :ordinary(sign, :long) => integer(sign, @long)
     :ordinary(sign, :long_long) => integer(sign, @long_long)
-    :fixed(sign, :bits8) => integer(sign, 1)
-    :fixed(sign, :bits16) => integer(sign, 2)
-    :fixed(sign, :bits32) => integer(sign, 4)
-    :fixed(sign, :bits64) => integer(sign, 8)
+    :enumerated(sign, _) if @enum_size is :int => integer(sign, @int)
+    :fixed(sign, :bits8) | :enumerated(sign, :bits8) => integer(sign, 1)
+    :fixed(sign, :bits16) | :enumerated(sign, :bits16) => integer(sign, 2)
+    :fixed(sign, :bits32) | :enumerated(sign, :bits32) => integer(sign, 4)
+    :fixed(sign, :bits64) | :enumerated(sign, :bits64) => integer(sign, 8)
     :float => Format { encoding: :ieee, width: 4 }
     :double => Format { encoding: :ieee, width: @double }
   }

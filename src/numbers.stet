@@ -24,7 +24,13 @@ pub table FixedWidth | width: Width {
 }
 
 // `signed char` and `unsigned char` are fixed at 8 bits. Only plain char's sign is up to a machine.
-pub type Number = plain_char | ordinary(Sign, Rank) | fixed(Sign, FixedWidth) | float | double
+pub type Number =
+  | plain_char
+  | ordinary(Sign, Rank)
+  | fixed(Sign, FixedWidth)
+  | enumerated(Sign, FixedWidth)  // An enum, and the smallest width that holds all its members.
+  | float
+  | double
 
 // Integers are two's complement, and floats are IEEE 754.
 pub type Encoding = integer(Sign) | ieee
@@ -39,6 +45,7 @@ pub fn Number.spelling(self) -> Text {
     :ordinary(:unsigned, rank) => "unsigned {rank.spelling}"
     :fixed(:signed, fixed) => "int{8 * fixed.width}_t"
     :fixed(:unsigned, fixed) => "uint{8 * fixed.width}_t"
+    :enumerated(_, _) => "enum"
     :float => "float"
     :double => "double"
   }

@@ -1,7 +1,7 @@
 // Reads a machine's rules, such as:
 //
 //   machine heron { order big; char signed; int 2; long 4; pointer 4; align 2; }
-import ./machine { Alignment, ByteOrder, Machine, natural_alignments }
+import ./machine { Alignment, ByteOrder, EnumSize, Machine, natural_alignments }
 import ./numbers { FloatWidth, Sign, Width }
 import ./tokens { Tokens }
 
@@ -10,6 +10,7 @@ type Rules {
   order: ByteOrder? = none,
   char_sign: Sign? = none,
   double: FloatWidth? = none,
+  enum_size: EnumSize? = none,
   widths: Map<Text, Width> = Map(),
   alignments: Map<Text, Alignment> = Map(),
 }
@@ -58,6 +59,10 @@ fn Rules.read(edit self, edit tokens: Tokens) -> Text {
     @double = next_float_width(tokens) else fail tokens.expected("a size of 4 or 8 bytes")
     tokens.advance()
     "double"
+  } else if tokens.eat("enum") {
+    @enum_size = EnumSize.from_name(tokens.next) else fail tokens.expected("'int' or 'smallest'")
+    tokens.advance()
+    "enum"
   } else if tokens.eat("record") {
     tokens.demand("align")
     @alignments["record align"] = read_alignment(edit tokens)
@@ -81,7 +86,9 @@ fn Rules.read(edit self, edit tokens: Tokens) -> Text {
     @alignments[rule] = alignment
     rule
   } else {
-    fail tokens.expected("order, char, short, int, long, double, pointer, align, record or '}'")
+    fail tokens.expected(
+      "order, char, short, int, long, double, enum, pointer, align, record or '}'"
+    )
   }
 }
 
@@ -119,6 +126,7 @@ fn Rules.finish(self, name: Str) -> Machine {
     long: @widths.get("long") else fail Missing { rule: "long" },
     long_long: @widths.get("long long") else 8,
     double: @double else 8,
+    enum_size: @enum_size else :int,
     pointer: @widths.get("pointer") else fail Missing { rule: "pointer" },
     alignments,
     record_alignment: @alignments.get("record align") else 1,

@@ -51,3 +51,10 @@ test "a double has 4 or 8 bytes, and 8 by default" {
   size = each("0", "1", "2", "3", "5", "6", "7", "16", "float")
   expect problem("double {size};") == "in:2:8: expected a size of 4 or 8 bytes, but found '{size}'"
 }
+
+test "an enum is as wide as an int, unless it's the smallest that will do" {
+  expect parse("enum int; {heron_rules}") == heron()
+  expect parse("enum smallest; {heron_rules}") == Machine { ..heron(), enum_size: :smallest }
+  expect problem("enum int; enum int;") == "in:2:11: 'enum' is given twice"
+  expect problem("enum 2;") == "in:2:6: expected 'int' or 'smallest', but found '2'"
+}

@@ -26,9 +26,9 @@ pub fn common_type(number: Number, machines: [Machine]) -> Number {
 
   match number {
     :plain_char => if has_mixed_char_signs(machines) { :fixed(:signed, :bits16) } else { number }
-    :ordinary(sign, rank) => {
+    :ordinary(sign, _) | :enumerated(sign, _) => {
       var widest: Width = 1
-      for machine in machines { widest = max(widest, machine.width_of(rank)) }
+      for machine in machines { widest = max(widest, machine.format(number).width) }
       :fixed(sign, narrowest_fixed(widest))
     }
     :fixed(_, _) | :float | :double => number
@@ -59,7 +59,11 @@ pub spec fn narrowest_common(number: Number, machines: [Machine]) -> Number {
     return if has_one_sign { number } else { :fixed(:signed, :bits16) }
   }
 
-  :ordinary(sign, _) = number else return number
+  sign = match number {
+    :ordinary(its_sign, _) | :enumerated(its_sign, _) => its_sign
+    else => return number
+  }
+
   if is_within(number, 1, machines) { return :fixed(sign, :bits8) }
   if is_within(number, 2, machines) { return :fixed(sign, :bits16) }
   if is_within(number, 4, machines) { return :fixed(sign, :bits32) }

@@ -23,3 +23,10 @@ test "floats and fixed-width integers stay as they are" {
   number: Number = each(:float, :double, :fixed(:unsigned, :bits8), :fixed(:signed, :bits64))
   expect common_type(number, birds()) == number
 }
+
+test "an enum gets the widest size that any machine gives it, and keeps its sign" {
+  small = Machine { ..crane(), enum_size: :smallest }
+  expect common_type(:enumerated(:unsigned, :bits8), [small]).spelling() == "uint8_t"
+  expect common_type(:enumerated(:signed, :bits8), [small, wren()]).spelling() == "int16_t"
+  expect common_type(:enumerated(:unsigned, :bits16), [small, crane()]).spelling() == "uint32_t"
+}
