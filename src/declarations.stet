@@ -35,7 +35,7 @@ fn as_written(record: Record, suffix: fn(Field) -> Text) -> Text {
 }
 
 fn rewritten(plan: Plan, record: Record, fields: [Field]) -> Text {
-  var text = "struct {record.name} \{\n"
+  var text = "{record.name} \{\n"
   for field in fields {
     text.add(lines(field.wording.above, indent: "  "))
     text.add("  {field.qualifiers}{field.spelling} {field.declarator()};")

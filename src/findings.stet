@@ -17,7 +17,7 @@ pub fn wire_summary(plan: Plan) -> Text {
 }
 
 pub fn findings(plan: Plan, outcome: Outcome) -> Text {
-  var lines: List<Text> = ["struct {outcome.record.name}: {verdict(outcome)}"]
+  var lines: List<Text> = ["{outcome.record.name}: {verdict(outcome)}"]
   lines.push("first disagreement: {first_disagreement(plan, outcome)}")
   match outcome.revision.verdict {
     :kept => lines.append(swaps(plan, outcome))

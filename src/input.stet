@@ -33,7 +33,7 @@ pub fn read_input(sources: [Source]) -> Input {
       } else if tokens.next == "struct" {
         record = read_record(edit tokens)
         if records.has(record.name) {
-          fail source.problem(offset, "struct {record.name} is declared twice")
+          fail source.problem(offset, "{record.name} is declared twice")
         }
 
         records[record.name] = Declared { record, source: index, offset }
@@ -94,7 +94,7 @@ fn inner_first(records: Map<Text, Declared>, sources: [Source]) -> List<Record> 
       if finished.has(inner) { continue }
       if started.has(inner) or not records.has(inner) {
         fault = if started.has(inner) { "contains itself" } else { "isn't declared" }
-        message = "in {visit.name}.{field.name}, struct {inner} {fault}"
+        message = "in {visit.name.trim_prefix("struct ")}.{field.name}, {inner} {fault}"
         fail sources[outer.source].problem(outer.offset, message)
       }
 

@@ -6,7 +6,7 @@ const one_machine = "machine m \{ order big; char signed; int 2; long 4; pointer
 fn order(text: Str) -> Text {
   sources = [Source("machines", one_machine), Source("in", text)]
   input = read_input(sources) catch Problem { message } { return message }
-  input.records.map(record => record.name).join(" ")
+  input.records.map(record => "{record.name.trim_prefix("struct ")}").join(" ")
 }
 
 test "inner records come first, and the rest keep their order" {

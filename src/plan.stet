@@ -41,7 +41,7 @@ pub fn Plan.new(input: Input, wire: ByteOrder? = none) -> Plan {
   }
 
   outcomes = repair_all(input.records, input.machines) catch Uncountable { record } {
-    fail Problem { message: "struct {record} is too large: it has over 2^56 bytes" }
+    fail Problem { message: "{record} is too large: it has over 2^56 bytes" }
   }
 
   var plan = Plan {

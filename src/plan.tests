@@ -1,7 +1,8 @@
 import ./examples { birds, crane, heron, plan_for, wren }
 
 fn swapped(plan: Plan, machine: Machine, record: Str) -> Text {
-  fields = plan.outcome_of(record).revision.fields.filter(field => plan.swaps(machine, field))
+  fields =
+    plan.outcome_of("struct {record}").revision.fields.filter(field => plan.swaps(machine, field))
   fields.map(field => field.name).join(" ")
 }
 

@@ -7,7 +7,7 @@ pub fn read_record(edit tokens: Tokens) -> Record {
   heading = tokens.take_heading()
   tokens.demand("struct")
   start = tokens.offset
-  name = read_name(edit tokens, "the struct's name")
+  name = "struct {read_name(edit tokens, "the struct's name")}"
   tokens.demand("\{")
   var fields = List<Field>(), names = Set<Text>()
   while not tokens.eat("}") {
@@ -16,7 +16,7 @@ pub fn read_record(edit tokens: Tokens) -> Record {
       field_start = tokens.offset
       field = read_field(edit tokens, base)
       if names.has(field.name) {
-        fail tokens.problem_at(field_start, "struct {name} has two fields named {field.name}")
+        fail tokens.problem_at(field_start, "{name} has two fields named {field.name}")
       }
 
       names.add(field.name)
@@ -30,7 +30,7 @@ pub fn read_record(edit tokens: Tokens) -> Record {
     }
   }
 
-  if fields.is_empty() { fail tokens.problem_at(start, "struct {name} has no fields") }
+  if fields.is_empty() { fail tokens.problem_at(start, "{name} has no fields") }
   Record { name, fields, heading, ending: tokens.end_with(";") }
 }
 
@@ -46,9 +46,8 @@ fn read_base(edit tokens: Tokens) -> Base {
 
   var kind: Kind? = none
   if tokens.eat("struct") {
-    name = read_name(edit tokens, "the struct's name")
-    words = ["struct", name]
-    kind = :record(name)
+    words = ["struct", read_name(edit tokens, "the struct's name")]
+    kind = :record(words.join(" "))
   } else if is_number_word(tokens.next) {
     while is_number_word(tokens.next) {
       words.push(tokens.word("a type"))

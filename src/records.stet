@@ -24,7 +24,7 @@ pub data Field {
 }
 
 pub data Record {
-  name: Text,
+  name: Text,  // Its type as C spells it, such as "struct Point".
   fields: List<Field>,
   heading: List<Text> = [],  // The comments above it.
   ending: Wording = Wording {},

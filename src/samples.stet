@@ -9,10 +9,10 @@ import ./repair { Outcome }
 pub fn write_sample<E>(plan: Plan, outcome: Outcome, add: fn([u8]) fails E) {
   name = outcome.record.name
   if not outcome.revision.verdict.is_portable() {
-    return add("struct {name}: UNPORTABLE, so it has no sample\n")
+    return add("{name}: UNPORTABLE, so it has no sample\n")
   }
 
-  add("struct {name}: {bytes(outcome.revision.layouts[0].size)}\n")
+  add("{name}: {bytes(outcome.revision.layouts[0].size)}\n")
   each_leaf(plan, outcome, leaf => add("  {leaf.path} = {value_text(leaf)}\n"))
 
   swaps = outcome.revision.fields.any(field => plan.is_swapped_anywhere(field))

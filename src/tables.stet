@@ -33,7 +33,7 @@ pub fn offset_table(plan: Plan, outcome: Outcome, machine_index: Size) -> Text {
   if layout.size > end { rows.push(gap(end, layout.size)) }
 
   flag = if outcome.revision.verdict.is_portable() { "" } else { ", UNPORTABLE" }
-  var text = "struct {outcome.record.name} on {machine.name}: {bytes(layout.size)}"
+  var text = "{outcome.record.name} on {machine.name}: {bytes(layout.size)}"
   text.add(" (was {declared.size}), aligned to {layout.alignment}{flag}\n")
   for line in unicode.format_table(rows, alignments).lines() { text.add("  {line.trim_end()}\n") }
   text
