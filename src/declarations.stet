@@ -1,18 +1,34 @@
 // Writes the revised declarations, as a C header that this command can read again.
 import ./findings { wire_summary }
+import ./header { Passage }
 import ./plan { Plan }
 import ./records { Field, Record }
 import ./repair { Outcome }
 import ./source { original_bytes }
 import ./tokens { mark_start }
 
-pub fn preamble(plan: Plan) -> Text {
-  includes = plan.includes.headers.map(name => "#include {name}\n")
+pub fn write_header<E>(plan: Plan, add: fn([u8]) fails E) {
+  add(preamble(plan))
+  for id in plan.header.order {
+    add("\n")
+    match id {
+      :record(name) => add(declaration(plan, plan.outcome_of(name)))
+      :passage(index) => add(copied(plan.header.passages[index]))
+    }
+  }
+}
+
+fn preamble(plan: Plan) -> Text {
+  includes = plan.header.includes.headers.map(name => "#include {name}\n")
   "{mark(wire_summary(plan))}\n{includes.join("")}"
 }
 
-// Returns bytes, since the comments keep whatever encoding they had.
-pub fn declaration(plan: Plan, outcome: Outcome) -> List<u8> {
+// This and `declaration` return bytes, since the comments keep whatever encoding they had.
+fn copied(passage: Passage) -> List<u8> {
+  original_bytes("{lines(passage.heading, indent: "")}{passage.text}{trailing(passage.beside)}\n")
+}
+
+fn declaration(plan: Plan, outcome: Outcome) -> List<u8> {
   record = outcome.record
   var text = lines(record.heading, indent: "")
   match outcome.revision.verdict {

@@ -1,10 +1,11 @@
 // Machines and fields that the tests share.
+import ./declarations { write_header }
 import ./input { Input, read_input }
 import ./machine { ByteOrder, Machine, natural_alignments }
 import ./numbers { Number }
 import ./plan { Plan }
 import ./records { Count, Field }
-import ./source { Source }
+import ./source { Problem, Source }
 
 // An 8-bit machine that aligns nothing.
 pub fn wren() -> Machine {
@@ -69,4 +70,35 @@ pub fn plan_for(declarations: Str, machines: [Machine] = birds(), wire: ByteOrde
   stand_in = `machine m { order big; char signed; int 2; long 4; pointer 4; align 2; }`
   sources = [Source("machine", stand_in), Source("in", declarations)]
   Plan.new(Input { ..read_input(sources), machines }, wire)
+}
+
+// Two machines that disagree on an int, an enum, a char's sign and the alignments, but never swap.
+pub const two_machines = `
+  machine wren { order little; char unsigned; int 2; long 4; pointer 2; align 1; enum smallest; }
+  machine crane { order little; char signed; int 4; long 8; pointer 8; align 8; }
+  `
+
+// The files are called a.h, b.h and so on.
+pub fn plan_of(files: [Str], machines: Str = two_machines) -> Plan {
+  headers = List.filled_by(files.size, at => Source("{Char(u8(0x61 + at))}.h", files[at]))
+  Plan.new(read_input([Source("machines", machines)] + headers))
+}
+
+fn header_text(plan: Plan) -> Text {
+  var output = List<u8>()
+  write_header(plan, piece => output.extend(piece))
+  output.utf8_lossy()
+}
+
+// Returns the new header from its second line on, or else the problem. It also checks rule 7.
+pub fn header_of(files: [Str], machines: Str = two_machines) -> Text {
+  header = header_text(plan_of(files, machines) catch Problem { message } { return message })
+  again = header_text(plan_of([header], machines))
+  if again != header { panic("a second run changed\n{header}\ninto\n{again}") }
+  header[header.find_or_end('\n') + 1..]
+}
+
+// The same for one file, without the #include or the last line break.
+pub fn body_of(file: Str, machines: Str = two_machines) -> Text {
+  header_of([file], machines).trim_prefix("#include <stdint.h>\n\n").trim_suffix("\n")
 }

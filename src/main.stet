@@ -2,7 +2,7 @@
 import cli
 import io
 import system
-import ./declarations { declaration, preamble }
+import ./declarations { write_header }
 import ./findings { findings, wire_summary }
 import ./input { read_input }
 import ./machine { ByteOrder }
@@ -43,10 +43,7 @@ fn print_section(plan: Plan, section: Section, add: fn([u8]) fails io.Error) {
       add("{wire_summary(plan)}\n")
       for outcome in plan.outcomes { add("\n{findings(plan, outcome)}") }
     }
-    :declarations => {
-      add(preamble(plan))
-      for outcome in plan.outcomes { add(concat(["\n", declaration(plan, outcome)])) }
-    }
+    :declarations => write_header(plan, add)
     :tables => for index, machine in plan.machines {
       if index > 0 { add("\n") }
       add("-- {machine.name}, {machine.order.name}-endian --\n")
@@ -69,7 +66,9 @@ fn main() -> u8 {
     return io.report(2, "onelayout: {system.unquoted_line(message)}")
   }
 
-  for warning in plan.includes.warnings { Log.line("onelayout: {system.unquoted_line(warning)}") }
+  for warning in plan.header.includes.warnings {
+    Log.line("onelayout: {system.unquoted_line(warning)}")
+  }
 
   io.with_stdout(add => print_report(plan, options.only, add)) catch e {
     return io.report(3, "onelayout: the output is incomplete: {e}")

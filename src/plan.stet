@@ -1,7 +1,7 @@
 // All that the reports are made from: each record's outcome, and who has to swap which bytes.
 part proofs/plan
 
-import ./includes { Includes }
+import ./header { Header }
 import ./input { Input }
 import ./machine { ByteOrder, Machine }
 import ./numbers { Width }
@@ -15,7 +15,7 @@ pub type Plan {
   pub readonly machines: List<Machine>,
   pub readonly outcomes: List<Outcome>,  // Inner records come first.
   pub readonly wire: ByteOrder,          // The order in which numbers travel between the machines.
-  pub readonly includes: Includes,
+  pub readonly header: Header,
   positions: Map<Text, Size>,
   order_sensitive: Set<Text>,  // The records that hold a number of several bytes, however deep.
 }
@@ -48,7 +48,7 @@ pub fn Plan.new(input: Input, wire: ByteOrder? = none) -> Plan {
     machines: input.machines,
     outcomes: [],
     wire: wire else commonest_order(input.machines),
-    includes: input.includes,
+    header: input.header,
     positions: Map(),
     order_sensitive: Set(),
   }

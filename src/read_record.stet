@@ -1,13 +1,30 @@
 // Reads a C struct whose fields are numbers, other structs, pointers, or arrays of those.
+import ./header { Passage }
 import ./numbers { FixedWidth, Number, Rank, Sign }
 import ./records { Count, Field, Kind, Record }
 import ./tokens { Tokens }
 
-pub fn read_record(edit tokens: Tokens) -> Record {
+pub type Declaration = record(Record) | passage(Passage)
+
+// Reads a struct, or a forward declaration such as `struct Node;`.
+pub fn read_struct(edit tokens: Tokens) -> Declaration {
   heading = tokens.take_heading()
   tokens.demand("struct")
   start = tokens.offset
   name = "struct {read_name(edit tokens, "the struct's name")}"
+  if tokens.next == ";" { return :passage(end_passage(edit tokens, heading)) }
+  fields = read_fields(edit tokens, name, start)
+  :record(Record { name, fields, heading, ending: tokens.end_with(";") })
+}
+
+// Passes the ';' that ends a declaration.
+pub fn end_passage(edit tokens: Tokens, take heading: List<Text>) -> Passage {
+  wording = tokens.end_with(";")
+  Passage { heading, text: wording.text, beside: wording.beside }
+}
+
+// Reads the braces and all that's in them. The struct's name is at `start`.
+pub fn read_fields(edit tokens: Tokens, name: Str, start: Size) -> List<Field> {
   tokens.demand("\{")
   var fields = List<Field>(), names = Set<Text>()
   while not tokens.eat("}") {
@@ -31,7 +48,7 @@ pub fn read_record(edit tokens: Tokens) -> Record {
   }
 
   if fields.is_empty() { fail tokens.problem_at(start, "{name} has no fields") }
-  Record { name, fields, heading, ending: tokens.end_with(";") }
+  fields
 }
 
 // The type that begins a declaration. One with no kind, such as void, can only be pointed to.

@@ -3,7 +3,8 @@ import ./source { Problem, Source }
 fn parse(body: Str) -> List<Field> {
   source = Source("in", "struct A \{\n{body}\n};")
   var tokens = Tokens.new(source)
-  read_record(edit tokens).fields
+  :record(record) = read_struct(edit tokens) else panic("it has a body")
+  record.fields
 }
 
 fn problem(body: Str) -> Text {

@@ -33,6 +33,13 @@ pub fn Source.problem(self, offset: Size, message: Str) -> Problem {
   Problem { message: "{places.at(offset)}: {message}" }
 }
 
+// A place in the input: the index of a source, and an offset there.
+pub data Origin { source: Size, offset: Size }
+
+pub fn Origin.problem(self, sources: [Source], message: Str) -> Problem {
+  sources[@source].problem(@offset, message)
+}
+
 // Finds places in a source, from first to last. It counts on from the previous one, since a file
 // may have a warning on every line.
 pub type Places { source: read Source, offset: Size = 0, line: Int = 1, column: Int = 1 }

@@ -1,0 +1,18 @@
+// All that goes into the new header, apart from the records themselves.
+import ./includes { Includes }
+
+// Stands for one declaration: a record by its name, or any other by its place among the passages.
+pub type Id = record(Text) | passage(Size)
+
+// A declaration that's copied as it was written. These are pieces of a Source's text.
+pub data Passage {
+  heading: List<Text>,  // The comments above it.
+  text: Text,
+  beside: List<Text> = [],  // The comments after it, on the same line.
+}
+
+pub data Header {
+  includes: Includes,
+  passages: List<Passage> = [],
+  order: List<Id> = [],  // Each declaration comes after those that it needs.
+}
