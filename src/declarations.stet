@@ -9,8 +9,11 @@ import ./tokens { mark_start }
 
 pub fn write_header<E>(plan: Plan, add: fn([u8]) fails E) {
   add(preamble(plan))
+  var follows_macro = false
   for id in plan.header.order {
-    add("\n")
+    is_macro = plan.header.is_macro(id)
+    if not (follows_macro and is_macro) { add("\n") }
+    follows_macro = is_macro
     match id {
       :record(name) => add(declaration(plan, plan.outcome_of(name)))
       :passage(index) => add(copied(plan.header.passages[index]))

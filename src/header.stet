@@ -9,6 +9,7 @@ pub data Passage {
   heading: List<Text>,  // The comments above it.
   text: Text,
   beside: List<Text> = [],  // The comments after it, on the same line.
+  is_macro: Bool = false,
 }
 
 pub data Header {
@@ -16,3 +17,5 @@ pub data Header {
   passages: List<Passage> = [],
   order: List<Id> = [],  // Each declaration comes after those that it needs.
 }
+
+pub fn Header.is_macro(self, id: Id) -> Bool { id is :passage(index) and @passages[index].is_macro }

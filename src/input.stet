@@ -2,42 +2,37 @@
 import ./header { Header, Passage }
 import ./includes { Includes }
 import ./machine { Machine }
+import ./names { Names }
 import ./order { Declarations }
 import ./read_machine { read_machine }
 import ./read_record { Declaration, read_struct }
 import ./records { Record }
 import ./scope { is_inner_first }
-import ./source { Origin, Places, Problem, Source }
-import ./tokens { Tokens }
+import ./source { Mistake, Origin, Places, Problem, Source }
+import ./tokens { Tokens, Word }
 
 pub data Input { machines: List<Machine>, records: List<Record>, header: Header }
 
 pub fn read_input(sources: [Source]) -> Input {
   claim if succeeds { is_inner_first(result.records) }
 
-  reading = read_files(sources)
-  if reading.machines.is_empty() { fail Problem { message: "no machine is described" } }
-  if not reading.declarations.has_records() { fail Problem { message: "no struct is declared" } }
-  order = reading.declarations.in_order(sources)
-  Input {
-    machines: reading.machines.values(),
-    records: order.records,
-    header: Header { ..take reading.header, order: order.ids },
+  read_files(sources).finish() catch Mistake { origin, message } {
+    fail sources[origin.source].problem(origin.offset, message)
   }
 }
 
 // What has been read so far.
 type Reading {
-  sources: [Source],
   machines: Map<Text, Machine>,
+  names: Names,
   declarations: Declarations,
   header: Header,
 }
 
 fn read_files(sources: [Source]) -> Reading {
   var reading = Reading {
-    sources,
     machines: Map(),
+    names: Names.new(),
     declarations: Declarations.new(),
     header: Header { includes: Includes.new() },
   }
@@ -47,13 +42,19 @@ fn read_files(sources: [Source]) -> Reading {
 }
 
 fn Reading.read_file(edit self, source: Source, index: Size) {
+  @names.source = index
   var tokens = Tokens.new(source), places = Places.new(source)
   while not tokens.next.is_empty() {
     origin = Origin { source: index, offset: tokens.offset }
     match tokens.next {
       "machine" => @add_machine(read_machine(edit tokens), origin)
-      "struct" => @add(read_struct(edit tokens), origin)
-      "#" => @header.includes.add(tokens.read_include(), places.at(origin.offset))
+      "struct" => @add(read_struct(edit tokens), tokens.words, origin)
+      // Any other directive, such as #pragma pack or #if, could change a layout.
+      "#" => match tokens.read_directive() {
+        "include" => @header.includes.add(tokens.end_include(), places.at(origin.offset))
+        "define" => @read_macro(edit tokens, origin)
+        else => fail origin.mistake("only #include and #define are supported")
+      }
       else => fail tokens.expected("'machine' or 'struct'")
     }
   }
@@ -61,17 +62,26 @@ fn Reading.read_file(edit self, source: Source, index: Size) {
 
 fn Reading.add_machine(edit self, machine: Machine, origin: Origin) {
   if @machines.has(machine.name) {
-    fail origin.problem(@sources, "machine {machine.name} is described twice")
+    fail origin.mistake("machine {machine.name} is described twice")
   }
 
   @machines[machine.name] = machine
 }
 
-fn Reading.add(edit self, take declaration: Declaration, origin: Origin) {
+fn Reading.read_macro(edit self, edit tokens: Tokens, origin: Origin) {
+  heading = tokens.take_heading()
+  macro = tokens.end_define()
+  if @names.define(macro) {
+    @add(:passage(Passage { heading, text: macro.text, is_macro: true }), [], origin)
+  }
+}
+
+fn Reading.add(edit self, take declaration: Declaration, words: [Word], origin: Origin) {
+  @names.mention(words)
   match take declaration {
     :record(record) => {
       if @declarations.has(:record(record.name)) {
-        fail origin.problem(@sources, "{record.name} is declared twice")
+        fail origin.mistake("{record.name} is declared twice")
       }
 
       @declarations.add_record(record, Set(), origin)
@@ -80,5 +90,18 @@ fn Reading.add(edit self, take declaration: Declaration, origin: Origin) {
       @declarations.add_passage(@header.passages.size, Set(), origin)
       @header.passages.push(passage)
     }
+  }
+}
+
+fn Reading.finish(take self) -> Input {
+  claim if succeeds { is_inner_first(result.records) }
+
+  if @machines.is_empty() { fail Problem { message: "no machine is described" } }
+  if not @declarations.has_records() { fail Problem { message: "no struct is declared" } }
+  order = @declarations.in_order()
+  Input {
+    machines: @machines.values(),
+    records: order.records,
+    header: Header { ..take @header, order: order.ids },
   }
 }

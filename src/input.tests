@@ -26,7 +26,8 @@ test "an #include is skipped, and other directives are refused" {
   expect order("\u{feff}#include <stdint.h> /* a\r\nb */\r\nstruct A \{ int x; };\r\n") == "A"
   expect order("#include CONFIG_H\nstruct A \{ int x; };\n#include<a.h>") == "A"
   expect order("#include <a.h\n>") == "in:1:10: expected the name of a file"
-  expect order("#pragma pack(1)\nstruct A \{ int x; };") == "in:1:1: only #include is supported"
+  expect order("#pragma pack(1)\nstruct A \{ int x; };")
+    == "in:1:1: only #include and #define are supported"
 }
 
 test "names have to be declared, and just once" {

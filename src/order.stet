@@ -4,7 +4,7 @@ part proofs/order
 import ./header { Id }
 import ./records { Record }
 import ./scope { is_inner_first, scope_after }
-import ./source { Origin, Source }
+import ./source { Origin }
 
 type Declared { record: Record?, needs: List<Id>, origin: Origin }
 
@@ -43,7 +43,7 @@ data Visit { id: Id, next_need: Size = 0 }
 
 // A depth-first search, which keeps its own stack because the input chooses the depth. Declarations
 // that are already in a good order stay in it.
-pub fn Declarations.in_order(self, sources: [Source]) -> Order {
+pub fn Declarations.in_order(self) -> Order {
   claim if succeeds { is_inner_first(result.records) }
 
   // No record is lost, and none is made up.
@@ -88,7 +88,7 @@ pub fn Declarations.in_order(self, sources: [Source]) -> Order {
       stack.push(Visit { ..visit, next_need: visit.next_need + 1 })
       if finished.has(need) { continue }
       if started.has(need) or not @by_id.has(need) {
-        fail outer.origin.problem(sources, outer.fault(need, is_cycle: started.has(need)))
+        fail outer.origin.mistake(outer.fault(need, is_cycle: started.has(need)))
       }
 
       started.add(need)

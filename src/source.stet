@@ -36,9 +36,10 @@ pub fn Source.problem(self, offset: Size, message: Str) -> Problem {
 // A place in the input: the index of a source, and an offset there.
 pub data Origin { source: Size, offset: Size }
 
-pub fn Origin.problem(self, sources: [Source], message: Str) -> Problem {
-  sources[@source].problem(@offset, message)
-}
+// A Problem whose line and column haven't been worked out, for code that doesn't hold the sources.
+pub data Mistake { origin: Origin, message: Text }
+
+pub fn Origin.mistake(self, message: Str) -> Mistake { Mistake { origin: self, message } }
 
 // Finds places in a source, from first to last. It counts on from the previous one, since a file
 // may have a warning on every line.

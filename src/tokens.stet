@@ -1,4 +1,6 @@
 // Splits an input file into C's words, numbers and punctuation, and keeps its comments.
+part directives
+
 import scan
 import ./records { Wording }
 import ./source { Problem, Source, with_line_feeds }
@@ -14,6 +16,8 @@ pub const mark_start = "/* onelayout: "
 
 data Comment { text: Text, is_trailing: Bool }
 
+pub data Word { text: Str, offset: Size }
+
 // A cursor that always has one token in hand.
 pub type Tokens {
   source: read Source,
@@ -23,6 +27,8 @@ pub type Tokens {
   written: Text = "",         // What's been passed since the last wording was taken.
   gap: Text = "",             // The spaces and comments before `next`.
   comments: List<Comment> = [],
+  // Those that have been passed since the last heading was taken.
+  pub readonly words: List<Word> = [],
 }
 
 pub fn Tokens.new(source: Source) -> Tokens {
@@ -32,6 +38,7 @@ pub fn Tokens.new(source: Source) -> Tokens {
 }
 
 pub fn Tokens.advance(edit self) {
+  if @is_at_word() { @words.push(Word { text: @next, offset: @offset }) }
   @written.add(@gap)
   @written.add(@next)
   @read_gap()
@@ -45,6 +52,8 @@ pub fn Tokens.advance(edit self) {
 }
 
 fn is_word(token: Str) -> Bool { token.get(0) is some(first) and word_bytes.has(first) }
+
+fn is_name(token: Str) -> Bool { is_word(token) and not token[0].is_digit() }
 
 fn Tokens.read_gap(edit self) {
   @gap.clear()
@@ -106,6 +115,7 @@ fn has_line_break(text: Str) -> Bool { text.find_in(line_breaks) is not none }
 pub fn Tokens.take_heading(edit self) -> List<Text> {
   @written.clear()
   @gap.clear()
+  @words.clear()
   replace(edit @comments, []).map(comment => comment.text)
 }
 
@@ -118,46 +128,6 @@ pub fn Tokens.end_with(edit self, token: Str) -> Wording {
   Wording { text: replace(edit @written, ""), above, beside }
 }
 
-// Passes the line that begins with the `#` in hand, along with its comments, and returns the file's
-// name as it's written. Any other directive, such as #pragma pack or #if, could change a layout.
-pub fn Tokens.read_include(edit self) -> Text {
-  @skip_gap_in_line()
-  if @scanner.eat_while(word_bytes) != "include" {
-    fail @problem_at(@offset, "only #include is supported")
-  }
-
-  @skip_gap_in_line()
-  start = @scanner.offset()
-  if not @eat_file_name() { fail @problem_at(start, "expected the name of a file") }
-  name: Text = @scanner.text_since(start)
-  @skip_gap_in_line()
-  if @scanner.peek_byte() is some(byte) and not line_breaks.has(byte) {
-    fail @problem_at(@scanner.offset(), "expected the end of the #include's line")
-  }
-
-  @advance()
-  name
-}
-
-// A line break inside a comment doesn't end a directive.
-fn Tokens.skip_gap_in_line(edit self) {
-  @scanner.skip_while(blanks)
-  while @read_comment() is not none { @scanner.skip_while(blanks) }
-}
-
-// No comment begins inside a name. A bare word is a macro that stands for one.
-fn Tokens.eat_file_name(edit self) -> Bool {
-  for (opener, closer) in [('<', '>'), ('"', '"')] {
-    if @scanner.peek() == opener {
-      _ = @scanner.next()
-      _ = @scanner.eat_chars_while(c => c != closer and c is not '\r' | '\n')
-      return @scanner.next() == closer
-    }
-  }
-
-  not @scanner.eat_while(word_bytes).is_empty()
-}
-
 pub fn Tokens.eat(edit self, token: Str) -> Bool {
   if @next != token { return false }
   @advance()
@@ -168,7 +138,7 @@ pub fn Tokens.demand(edit self, token: Str) {
   if not @eat(token) { fail @expected("'{token}'") }
 }
 
-pub fn Tokens.is_at_word(self) -> Bool { is_word(@next) and not @next[0].is_digit() }
+pub fn Tokens.is_at_word(self) -> Bool { is_name(@next) }
 
 pub fn Tokens.word(edit self, what: Str) -> Text {
   if not @is_at_word() { fail @expected(what) }

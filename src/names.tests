@@ -1,0 +1,59 @@
+import ./examples { body_of, header_of }
+
+const record = `struct A { uint8_t a; };`
+
+test "macros are copied with their comments, and no blank line comes between two" {
+  expect body_of("#define A1 1 // a\n\n/* b */\n# define B(x) #x  /* c\n */\n{record}\n#define C")
+    == "#define A1 1 // a\n/* b */\n# define B(x) #x  /* c\n */\n\n{record}\n\n#define C"
+}
+
+test "a #define ends where a compiler ends it" {
+  macro = each(
+    `#define M "/*"`,
+    `#define M "\"/*" '"' /* " */`,
+    `#define M "\\" /* "` + "\n*/",
+    `#define M '\'' "//" "é"`,
+    `#define M don't /* a`,
+    `#define M(a, ...) do { f(a##1, __VA_ARGS__); } while (0)`,
+    "#define M 1 \\\n  struct B \{ int b; }; \\\r\n \\\r 2",
+    "#define M \"a\\\n/*\"",
+    "#define M /* a\n */ struct B \{ int b; };",
+    "#define \\\nM\\\nN",
+  )
+
+  expect body_of(macro + each("\n", "\r", " \r\n", " \\\r\r") + record) == "{macro}\n\n{record}"
+}
+
+test "a #define is refused if its end is in doubt" {
+  expect body_of("{record}\n#define M 1 " + each("\\ \n2", "??/\n2", "\\", "\\\\\n\n"))
+    == "a.h:2:1: a #define can only go on after a backslash that's last on its line"
+  expect body_of("#define M /\\\n" + each("*", "/", "/*") + " a\n{record} */")
+    == "a.h:1:1: a comment's /* or // can't be split over two lines"
+  expect body_of("#define M // a \\\n{record}")
+    == "a.h:1:11: a // comment can't end in a backslash, or in ??/"
+  expect body_of("#define " + each("", "1", "(a)") + "\n{record}")
+    == "a.h:1:1: expected a macro's name after #define"
+}
+
+test "a macro that's repeated word for word is copied once" {
+  expect header_of(["#define M (1+2) // a\n{record}", "// b\n#define  M ( 1 + /* c */ 2 )"])
+    == header_of(["#define M (1+2) // a\n{record}"])
+  again = each("", " (1+3)", "(1+2)", " 1+2", " (0x1+2)")
+  expect header_of(["#define M (1+2)\n{record}", "#define M{again}"])
+    == "b.h:1:1: M is declared twice"
+  expect body_of("#define M \"a b\"\n#define M \"a  b\"") == "a.h:2:1: M is declared twice"
+}
+
+test "a macro's name can't be in a declaration, wherever the macro is" {
+  struct = `struct A { const short n; FILE *file; void (*f)(int x); };`
+  name = each("struct", "A", "const", "short", "n", "FILE", "x")
+  macro = "#define {name}" + each("", " long", "(a) a")
+  column = struct.cut_text(if name == "n" { "n;" } else { name }).0.size + 1
+  message = "{name} is a macro, so it can only be in an array's length or a member's value"
+  expect header_of([macro, struct]) == "b.h:1:{column}: {message}"
+  expect header_of([struct, macro]) == "a.h:1:{column}: {message}"
+}
+
+test "a machine's rules and a comment aren't declarations" {
+  expect body_of("#define order 1\n#define wren 2\n// wren\n{record}").ends_with(record)
+}
