@@ -19,11 +19,19 @@ pub fn write_header<E>(plan: Plan, add: fn([u8]) fails E) {
       :passage(index) => add(copied(plan.header.passages[index]))
     }
   }
+
+  if plan.header.guard is some(:named(_)) { add("\n#endif\n") }
 }
 
 fn preamble(plan: Plan) -> Text {
   includes = plan.header.includes.headers.map(name => "#include {name}\n")
-  "{mark(wire_summary(plan))}\n{includes.join("")}"
+  guard: Text = match plan.header.guard {
+    some(:pragma_once) => "#pragma once\n"
+    some(:named(name)) => "#ifndef {name}\n#define {name}\n"
+    none => ""
+  }
+
+  "{mark(wire_summary(plan))}\n{guard}{includes.join("")}"
 }
 
 // This and `declaration` return bytes, since the comments keep whatever encoding they had.

@@ -2,7 +2,9 @@
 part of tokens
 
 // Returns the word after the `#`. One of the functions below then passes the rest of the line.
-pub fn Tokens.read_directive(edit self) -> Text {
+pub fn Tokens.read_directive(edit self) -> Text { @word_in_line() }
+
+fn Tokens.word_in_line(edit self) -> Text {
   @skip_gap_in_line()
   @scanner.eat_while(word_bytes)
 }
@@ -17,7 +19,31 @@ pub fn Tokens.end_include(edit self) -> Text {
   name
 }
 
-fn Tokens.end_line(edit self, directive: Str) {
+// Passes the rest of a `#pragma once`. Returns false, and goes no further, if it's another pragma.
+pub fn Tokens.end_pragma_once(edit self) -> Bool {
+  if @word_in_line() != "once" { return false }
+  @end_line("#pragma")
+  true
+}
+
+// Passes an #ifndef and its #define, along with their comments, and returns the guard's name.
+pub fn Tokens.end_guard(edit self) -> Text {
+  start = @offset
+  name = @word_in_line()
+  if not is_name(name) {
+    fail @problem_at(start, "expected a guard's name after #ifndef")
+  }
+
+  @end_line("#ifndef")
+  if @next == "#" and @read_directive() == "define" {
+    macro = @end_define()
+    if macro.name == name and macro.body.is_empty() { return name }
+  }
+
+  fail @problem_at(start, "#ifndef is only supported as a guard, with just '#define {name}' next")
+}
+
+pub fn Tokens.end_line(edit self, directive: Str) {
   @skip_gap_in_line()
   if @scanner.peek_byte() is some(byte) and not line_breaks.has(byte) {
     fail @problem_at(@scanner.offset(), "expected the end of the {directive}'s line")

@@ -12,7 +12,13 @@ pub data Passage {
   is_macro: Bool = false,
 }
 
+pub type Guard = pragma_once | named(Text)
+
+// The prefix keeps the old header from hiding the new one.
+pub fn new_guard_name(name: Str) -> Text { "ONELAYOUT_{name.trim_prefix("ONELAYOUT_")}" }
+
 pub data Header {
+  guard: Guard? = none,
   includes: Includes,
   passages: List<Passage> = [],
   order: List<Id> = [],  // Each declaration comes after those that it needs.

@@ -1,5 +1,5 @@
 // Reads the input files, and puts each declaration after those that it needs.
-import ./header { Header, Passage }
+import ./header { Header, Passage, new_guard_name }
 import ./includes { Includes }
 import ./machine { Machine }
 import ./names { Names }
@@ -41,22 +41,58 @@ fn read_files(sources: [Source]) -> Reading {
   reading
 }
 
+// How far a file has got, as to an #ifndef around all of it.
+type Enclosure = untouched | unguarded | open(Origin) | closed
+
 fn Reading.read_file(edit self, source: Source, index: Size) {
   @names.source = index
-  var tokens = Tokens.new(source), places = Places.new(source)
+  var tokens = Tokens.new(source), places = Places.new(source), enclosure = Enclosure.untouched
   while not tokens.next.is_empty() {
     origin = Origin { source: index, offset: tokens.offset }
-    match tokens.next {
+    keyword: Text = if tokens.next == "#" { "#{tokens.read_directive()}" } else { tokens.next }
+    enclosure = enclosure.after(keyword, origin)
+    match keyword {
       "machine" => @add_machine(read_machine(edit tokens), origin)
       "struct" => @add(read_struct(edit tokens), tokens.words, origin)
-      // Any other directive, such as #pragma pack or #if, could change a layout.
-      "#" => match tokens.read_directive() {
-        "include" => @header.includes.add(tokens.end_include(), places.at(origin.offset))
-        "define" => @read_macro(edit tokens, origin)
-        else => fail origin.mistake("only #include and #define are supported")
+      "#include" => @header.includes.add(tokens.end_include(), places.at(origin.offset))
+      "#define" => @read_macro(edit tokens, origin)
+      "#ifndef" => @add_guard(tokens.end_guard(), origin)
+      "#endif" => tokens.end_line("#endif")
+      else => {
+        if tokens.next != "#" { fail tokens.expected("'machine' or 'struct'") }
+
+        // Any other directive, such as #pragma pack or #if, could change a layout.
+        if keyword != "#pragma" or not tokens.end_pragma_once() {
+          fail origin.mistake("only #include, #define and guards are supported")
+        }
+
+        if @header.guard is none { @header.guard = :pragma_once }
       }
-      else => fail tokens.expected("'machine' or 'struct'")
     }
+  }
+
+  if enclosure is :open(start) { fail start.mistake("this #ifndef has no #endif") }
+}
+
+// A machine isn't C, so it can be outside the guard, as it is when files are piped in together.
+fn Enclosure.after(self, keyword: Str, origin: Origin) -> Enclosure {
+  match (self, keyword) {
+    (_, "machine" | "#pragma") => self
+    (:untouched, "#ifndef") => :open(origin)
+    (:open(_), "#endif") => :closed
+    (:untouched | :unguarded, "#endif") => fail origin.mistake("this #endif has no #ifndef")
+    (_, "#ifndef") | (:closed, _) => fail origin.mistake("a guard has to be around a whole file")
+    (:untouched, _) => :unguarded
+    else => self
+  }
+}
+
+fn Reading.add_guard(edit self, name: Str, origin: Origin) {
+  @names.define_guard(name, origin.offset)
+  if @header.guard is none {
+    new_name = new_guard_name(name)
+    @names.reserve_guard(new_name, origin.offset)
+    @header.guard = :named(new_name)
   }
 }
 

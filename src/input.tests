@@ -27,7 +27,7 @@ test "an #include is skipped, and other directives are refused" {
   expect order("#include CONFIG_H\nstruct A \{ int x; };\n#include<a.h>") == "A"
   expect order("#include <a.h\n>") == "in:1:10: expected the name of a file"
   expect order("#pragma pack(1)\nstruct A \{ int x; };")
-    == "in:1:1: only #include and #define are supported"
+    == "in:1:1: only #include, #define and guards are supported"
 }
 
 test "names have to be declared, and just once" {

@@ -7,6 +7,7 @@ pub type Meaning = macro(Macro)
 pub type Names {
   pub source: Size = 0,  // The one that's being read, which all the offsets below are in.
   meanings: Map<Text, Meaning> = Map(),
+  guards: Set<Text> = Set(),
   mentions: Map<Text, Origin> = Map(),  // Where each word first stands in a declaration.
 }
 
@@ -27,6 +28,22 @@ pub fn Names.define(edit self, macro: Macro) -> Bool {
   if @mentions.get(name) is some(origin) { fail origin.mistake(misplaced_macro(name)) }
   @meanings[name] = :macro(macro)
   true
+}
+
+// A guard is a macro with no body, which isn't copied.
+pub fn Names.define_guard(edit self, name: Str, offset: Size) {
+  if @define(Macro { name, has_parameters: false, body: [], text: "", offset }) {
+    @guards.add(name)
+  }
+}
+
+// The new header defines its own guard, so it mustn't have a copied macro of that name too.
+pub fn Names.reserve_guard(edit self, name: Str, offset: Size) {
+  if @meanings.has(name) and not @guards.has(name) {
+    fail @mistake(offset, "{name} is already declared, and the new header needs it for its guard")
+  }
+
+  @define_guard(name, offset)
 }
 
 // Takes the words of a declaration that has just been read. None of them can be a macro's name.
