@@ -2,6 +2,7 @@
 part directives
 
 import scan
+import ./constants { plain_number }
 import ./records { Wording }
 import ./source { Problem, Source, with_line_feeds }
 
@@ -148,13 +149,7 @@ pub fn Tokens.word(edit self, what: Str) -> Text {
 }
 
 // Returns the next token's value if it's a whole number, which is decimal, hex or octal as in C.
-pub fn Tokens.number(self) -> Int? {
-  if (@next.strip_prefix("0x") else @next.strip_prefix("0X")) is some(digits) {
-    return Int.of(try digits.parse_digits(16))
-  }
-
-  Int.of(try @next.parse_digits(if @next.starts_with("0") { 8 } else { 10 }))
-}
+pub fn Tokens.number(self) -> Int? { plain_number(@next) }
 
 pub fn Tokens.expected(self, what: Str) -> Problem {
   found: Text = match @source.character_at(@offset) {
