@@ -65,7 +65,7 @@ fn rewritten(plan: Plan, record: Record, fields: [Field]) -> Text {
   var text = "{record.name} \{\n"
   for field in fields {
     text.add(lines(field.wording.above, indent: "  "))
-    text.add("  {field.qualifiers}{field.spelling} {field.declarator()};")
+    text.add("  {field.qualifiers}{field.spelling} {field.worded_declarator()};")
     text.add("{swap_mark(plan, field)}{trailing(field.wording.beside)}\n")
   }
 

@@ -152,4 +152,6 @@ fn Line.push(edit self, character: Char) {
 
 fn Line.is_after_slash(self) -> Bool { @is_touching and @tokens[@tokens.size - 1] == "/" }
 
-fn are_one_token(start: Str, piece: Str) -> Bool { is_word(start) and is_word(piece) }
+fn are_one_token(start: Str, piece: Str) -> Bool {
+  (is_word(start) and is_word(piece)) or (start == piece and is_doubled(Char(piece[0])))
+}

@@ -4,7 +4,7 @@ import ./input { Input, read_input }
 import ./machine { ByteOrder, Machine, natural_alignments }
 import ./numbers { Number }
 import ./plan { Plan }
-import ./records { Count, Field }
+import ./records { Count, Field, Length }
 import ./source { Problem, Source }
 
 // An 8-bit machine that aligns nothing.
@@ -52,7 +52,7 @@ pub fn crane() -> Machine {
 pub fn birds() -> List<Machine> { [wren(), heron(), crane()] }
 
 pub fn number_field(name: Str, number: Number, count: Count = 1) -> Field {
-  dimensions: List<Count> = if count == 1 { [] } else { [count] }
+  dimensions: List<Length> = if count == 1 { [] } else { [Length { value: count }] }
   Field { name, kind: :number(number), spelling: number.spelling(), dimensions, count }
 }
 

@@ -29,10 +29,17 @@ type Reading {
   header: Header,
 }
 
+// A constant has to suit every machine. If one came too late for that, a second reading knows of
+// them all from the start.
 fn read_files(sources: [Source]) -> Reading {
+  first = read_once(sources, [])
+  if first.names.is_stale { read_once(sources, first.machines.values()) } else { first }
+}
+
+fn read_once(sources: [Source], take known: List<Machine>) -> Reading {
   var reading = Reading {
     machines: Map(),
-    names: Names.new(),
+    names: Names.new(known),
     declarations: Declarations.new(),
     header: Header { includes: Includes.new() },
   }
@@ -53,7 +60,7 @@ fn Reading.read_file(edit self, source: Source, index: Size) {
     enclosure = enclosure.after(keyword, origin)
     match keyword {
       "machine" => @add_machine(read_machine(edit tokens), origin)
-      "struct" => @add(read_struct(edit tokens), tokens.words, origin)
+      "struct" => @add(read_struct(edit tokens, edit @names), tokens.words, origin)
       "#include" => @header.includes.add(tokens.end_include(), places.at(origin.offset))
       "#define" => @read_macro(edit tokens, origin)
       "#ifndef" => @add_guard(tokens.end_guard(), origin)
@@ -102,6 +109,7 @@ fn Reading.add_machine(edit self, machine: Machine, origin: Origin) {
   }
 
   @machines[machine.name] = machine
+  @names.add_machine(machine)
 }
 
 fn Reading.read_macro(edit self, edit tokens: Tokens, origin: Origin) {
@@ -113,17 +121,18 @@ fn Reading.read_macro(edit self, edit tokens: Tokens, origin: Origin) {
 }
 
 fn Reading.add(edit self, take declaration: Declaration, words: [Word], origin: Origin) {
-  @names.mention(words)
   match take declaration {
     :record(record) => {
       if @declarations.has(:record(record.name)) {
         fail origin.mistake("{record.name} is declared twice")
       }
 
-      @declarations.add_record(record, Set(), origin)
+      needs = @names.finish(:record(record.name), words)
+      @declarations.add_record(record, needs, origin)
     }
     :passage(passage) => {
-      @declarations.add_passage(@header.passages.size, Set(), origin)
+      index = @header.passages.size
+      @declarations.add_passage(index, @names.finish(:passage(index), words), origin)
       @header.passages.push(passage)
     }
   }

@@ -44,8 +44,8 @@ pub fn each_leaf<E>(plan: Plan, outcome: Outcome, visit: fn(Leaf) fails E) {
 fn subscripts(field: Field, item: Size) -> Text {
   var text = "", stride: Int = field.count
   for length in field.dimensions {
-    stride /= length
-    text.add("[{item / stride % length}]")
+    stride /= length.value
+    text.add("[{item / stride % length.value}]")
   }
 
   text

@@ -1,4 +1,8 @@
-// What the names that have been declared so far mean, in all the files.
+// What the names that have been declared so far mean, in all the files, and which of them the
+// declaration that's being read needs.
+import ./constants { Flaw }
+import ./header { Id }
+import ./machine { Machine }
 import ./source { Mistake, Origin }
 import ./tokens { Macro, Word }
 
@@ -6,15 +10,38 @@ pub type Meaning = macro(Macro)
 
 pub type Names {
   pub source: Size = 0,  // The one that's being read, which all the offsets below are in.
+  pub readonly machines: List<Machine>,
+  pub readonly is_stale: Bool = false,  // A machine came too late to judge some constant.
+  has_judged: Bool = false,
   meanings: Map<Text, Meaning> = Map(),
   guards: Set<Text> = Set(),
   mentions: Map<Text, Origin> = Map(),  // Where each word first stands in a declaration.
+  owners: Map<Text, Id> = Map(),        // The declaration that each name comes from.
+  new_names: List<Text> = [],           // Those of the declaration that's being read.
+  needs: Set<Id> = Set(),               // What that one needs, in the order of use.
 }
 
-pub fn Names.new() -> Names { Names {} }
+pub fn Names.new(take machines: List<Machine>) -> Names { Names { machines } }
+
+pub fn Names.add_machine(edit self, take machine: Machine) {
+  @machines.push(machine)
+  @is_stale = @has_judged
+}
+
+// Does some arithmetic that the machines may rule out.
+pub fn Names.judge<T: Owned>(edit self, work: fn([Machine]) -> T fails Flaw) -> T {
+  @has_judged = true
+  work(@machines)
+}
 
 // Returns false if the macro only repeats an earlier one.
 pub fn Names.define(edit self, macro: Macro) -> Bool {
+  is_new = @add_macro(macro)
+  if is_new { @new_names.push(macro.name) }
+  is_new
+}
+
+fn Names.add_macro(edit self, macro: Macro) -> Bool {
   name = macro.name
   if @meanings.get(name) is some(:macro(earlier)) {
     if earlier.has_parameters == macro.has_parameters and earlier.body == macro.body {
@@ -32,7 +59,7 @@ pub fn Names.define(edit self, macro: Macro) -> Bool {
 
 // A guard is a macro with no body, which isn't copied.
 pub fn Names.define_guard(edit self, name: Str, offset: Size) {
-  if @define(Macro { name, has_parameters: false, body: [], text: "", offset }) {
+  if @add_macro(Macro { name, has_parameters: false, body: [], text: "", offset }) {
     @guards.add(name)
   }
 }
@@ -46,17 +73,40 @@ pub fn Names.reserve_guard(edit self, name: Str, offset: Size) {
   @define_guard(name, offset)
 }
 
-// Takes the words of a declaration that has just been read. None of them can be a macro's name.
-pub fn Names.mention(edit self, words: [Word]) {
+pub fn Names.is_macro(self, word: Str) -> Bool { @meanings.get(word) is some(:macro(_)) }
+
+// Returns what replaces a macro in a constant.
+pub fn Names.body_of(self, name: Str) -> [Text] {
+  some(:macro(macro)) = @meanings.get(name) else panic("only a macro is replaced")
+  if macro.has_parameters or @guards.has(name) {
+    fail Flaw { message: "{name} can't be used, since it's a guard or it has parameters" }
+  }
+
+  macro.body
+}
+
+// A name has no owner yet if the declaration that's being read is its own.
+pub fn Names.need(edit self, name: Str) {
+  if @owners.get(name) is some(owner) { @needs.add(owner) }
+}
+
+pub fn Names.need_record(edit self, name: Str) { @needs.add(:record(name)) }
+
+// Ends the declaration that's being read, and returns what it needs. None of its words can be a
+// macro's name.
+pub fn Names.finish(edit self, id: Id, words: [Word]) -> Set<Id> {
   for word in words {
     if @mentions.has(word.text) { continue }
     @refuse_macro(word.text, word.offset)
     @mentions[word.text] = Origin { source: @source, offset: word.offset }
   }
+
+  for name in replace(edit @new_names, []) { @owners[name] = id }
+  replace(edit @needs, Set())
 }
 
 pub fn Names.refuse_macro(self, word: Str, offset: Size) {
-  if @meanings.get(word) is some(:macro(_)) { fail @mistake(offset, misplaced_macro(word)) }
+  if @is_macro(word) { fail @mistake(offset, misplaced_macro(word)) }
 }
 
 fn misplaced_macro(name: Str) -> Text {

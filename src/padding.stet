@@ -1,7 +1,7 @@
 // Inserts bytes of padding wherever any machine would, so that no machine has to.
 import ./layout { Layout, Slot, Target, max_size, to_size }
 import ./machine { Alignment }
-import ./records { Count, Field, Kind }
+import ./records { Count, Field, Kind, Length }
 import ./rooms { Room, aligned, alignment_of, end_of, end_only_grows, room_for_all, strictest }
 
 const byte: Kind = :number(:fixed(:unsigned, :bits8))
@@ -121,7 +121,14 @@ fn strictest_alignment(kind: Kind, targets: [Target]) -> Alignment {
 }
 
 fn padding(take name: Text, count: Count) -> Field {
-  Field { name, kind: byte, spelling: "uint8_t", dimensions: [count], count, is_padding: true }
+  Field {
+    name,
+    kind: byte,
+    spelling: "uint8_t",
+    dimensions: [Length { value: count }],
+    count,
+    is_padding: true,
+  }
 }
 
 // Hands out _pad0, _pad1 and so on, apart from those that the record already uses.

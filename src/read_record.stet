@@ -1,19 +1,22 @@
 // Reads a C struct whose fields are numbers, other structs, pointers, or arrays of those.
+import ./constants { plain_number }
 import ./header { Passage }
+import ./names { Names }
 import ./numbers { FixedWidth, Number, Rank, Sign }
-import ./records { Count, Field, Kind, Record }
+import ./read_constant { read_constant }
+import ./records { Count, Field, Kind, Length, Record }
 import ./tokens { Tokens }
 
 pub type Declaration = record(Record) | passage(Passage)
 
 // Reads a struct, or a forward declaration such as `struct Node;`.
-pub fn read_struct(edit tokens: Tokens) -> Declaration {
+pub fn read_struct(edit tokens: Tokens, edit names: Names) -> Declaration {
   heading = tokens.take_heading()
   tokens.demand("struct")
   start = tokens.offset
   name = "struct {read_name(edit tokens, "the struct's name")}"
   if tokens.next == ";" { return :passage(end_passage(edit tokens, heading)) }
-  fields = read_fields(edit tokens, name, start)
+  fields = read_fields(edit tokens, edit names, name, start)
   :record(Record { name, fields, heading, ending: tokens.end_with(";") })
 }
 
@@ -24,19 +27,19 @@ pub fn end_passage(edit tokens: Tokens, take heading: List<Text>) -> Passage {
 }
 
 // Reads the braces and all that's in them. The struct's name is at `start`.
-pub fn read_fields(edit tokens: Tokens, name: Str, start: Size) -> List<Field> {
+pub fn read_fields(edit tokens: Tokens, edit names: Names, name: Str, start: Size) -> List<Field> {
   tokens.demand("\{")
-  var fields = List<Field>(), names = Set<Text>()
+  var fields = List<Field>(), taken = Set<Text>()
   while not tokens.eat("}") {
-    base = read_base(edit tokens)
+    base = read_base(edit tokens, edit names)
     loop {
       field_start = tokens.offset
-      field = read_field(edit tokens, base)
-      if names.has(field.name) {
+      field = read_field(edit tokens, edit names, base)
+      if taken.has(field.name) {
         fail tokens.problem_at(field_start, "{name} has two fields named {field.name}")
       }
 
-      names.add(field.name)
+      taken.add(field.name)
       if tokens.next == ":" {
         fail tokens.problem_at(tokens.offset, "bit-fields aren't supported")
       }
@@ -54,9 +57,10 @@ pub fn read_fields(edit tokens: Tokens, name: Str, start: Size) -> List<Field> {
 // The type that begins a declaration. One with no kind, such as void, can only be pointed to.
 data Base { kind: Kind?, spelling: Text, qualifiers: Text, offset: Size }
 
-fn read_base(edit tokens: Tokens) -> Base {
+fn read_base(edit tokens: Tokens, edit names: Names) -> Base {
   var qualifiers = read_qualifiers(edit tokens), words = List<Text>()
   offset = tokens.offset
+  names.refuse_macro(tokens.next, offset)
   if tokens.next is "union" | "enum" {
     fail tokens.problem_at(offset, "{tokens.next}s aren't supported")
   }
@@ -125,7 +129,7 @@ fn kind_named(word: Str) -> Kind? {
   none
 }
 
-fn read_field(edit tokens: Tokens, base: Base) -> Field {
+fn read_field(edit tokens: Tokens, edit names: Names, base: Base) -> Field {
   var stars = read_stars(edit tokens)
 
   // Parentheses make a pointer to a function or to an array, as in `int (*f)(void)`.
@@ -135,11 +139,17 @@ fn read_field(edit tokens: Tokens, base: Base) -> Field {
     stars.add("({read_stars(edit tokens)})")
   }
 
+  // A struct is needed before any macro in the lengths is, since it's named first.
+  if stars.is_empty() and base.kind is some(:record(inner)) { names.need_record(inner) }
   name = read_name(edit tokens, "a field's name")
-  (dimensions, count) = read_dimensions(edit tokens)
+  (dimensions, count) = read_dimensions(edit tokens, edit names)
   if is_wrapped {
     tokens.demand(")")
-    if tokens.eat("(") { skip_parameters(edit tokens) } else { _ = read_dimensions(edit tokens) }
+    if tokens.eat("(") {
+      skip_parameters(edit tokens)
+    } else {
+      _ = read_dimensions(edit tokens, edit names)
+    }
   }
 
   field = Field {
@@ -167,16 +177,24 @@ fn read_stars(edit tokens: Tokens) -> Text {
 }
 
 // Returns the lengths, and their product.
-fn read_dimensions(edit tokens: Tokens) -> (List<Count>, Count) {
-  var dimensions = List<Count>(), count: Count = 1
+fn read_dimensions(edit tokens: Tokens, edit names: Names) -> (List<Length>, Count) {
+  var dimensions = List<Length>(), count: Count = 1
   while tokens.eat("[") {
-    length = tokens.number() else fail tokens.expected("an array length of 1 or more")
-    if length < 1 { fail tokens.expected("an array length of 1 or more") }
-    count = Count.of(i128(count) * length)
-      else fail tokens.problem_at(tokens.offset, "this array is too large")
+    if tokens.next == "]" { fail tokens.expected("an array length of 1 or more") }
+    start = tokens.offset
+    value = read_constant(edit tokens, edit names)
+    wording = tokens.phrase_since(start)
+    if value < 1 {
+      fail tokens.problem_at(start, "expected an array length of 1 or more, but found '{wording}'")
+    }
 
-    dimensions.push(length)
-    tokens.advance()
+    count =
+      Count.of(i128(count) * value) else fail tokens.problem_at(start, "this array is too large")
+    dimensions.push(Length {
+      value,
+      wording: if plain_number(wording) is none { wording } else { none },
+    })
+
     tokens.demand("]")
   }
 

@@ -2,8 +2,8 @@ import ./source { Problem, Source }
 
 fn parse(body: Str) -> List<Field> {
   source = Source("in", "struct A \{\n{body}\n};")
-  var tokens = Tokens.new(source)
-  :record(record) = read_struct(edit tokens) else panic("it has a body")
+  var tokens = Tokens.new(source), names = Names.new([])
+  :record(record) = read_struct(edit tokens, edit names) else panic("it has a body")
   record.fields
 }
 

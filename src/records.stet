@@ -3,6 +3,9 @@ import ./numbers { Number }
 
 pub type Count = Size where it >= 1
 
+// An array's length. It has a wording only if it wasn't written as a plain number.
+pub data Length { value: Count, wording: Text? = none }
+
 pub type Kind = number(Number) | address | record(Text)
 
 // How a field, or the end of a record, was written. These are pieces of a Source's text.
@@ -17,7 +20,7 @@ pub data Field {
   kind: Kind,
   spelling: Text,         // The type as it's written, without its qualifiers.
   qualifiers: Text = "",  // Such as "const ".
-  dimensions: List<Count> = [],
+  dimensions: List<Length> = [],
   count: Count = 1,          // The product of the dimensions.
   is_padding: Bool = false,  // True only for padding that a repair has just inserted.
   wording: Wording = Wording {},
@@ -30,9 +33,16 @@ pub data Record {
   ending: Wording = Wording {},
 }
 
-// Returns the name with its dimensions, such as "grid[2][3]".
+// Returns the name with its dimensions' values, such as "grid[2][3]".
 pub fn Field.declarator(self) -> Text {
   var text = copy @name
-  for length in @dimensions { text.add("[{length}]") }
+  for length in @dimensions { text.add("[{length.value}]") }
+  text
+}
+
+// The same as the header has it, such as "grid[ROWS][3]".
+pub fn Field.worded_declarator(self) -> Text {
+  var text = copy @name
+  for length in @dimensions { text.add("[{length.wording else "{length.value}"}]") }
   text
 }

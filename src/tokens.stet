@@ -23,7 +23,7 @@ pub data Word { text: Str, offset: Size }
 pub type Tokens {
   source: read Source,
   scanner: scan.Scanner,
-  pub readonly next: Str,     // A word, a number or one other character. It's empty at the end.
+  pub readonly next: Str,     // A word, a number or punctuation. It's empty at the end.
   pub readonly offset: Size,  // Where `next` begins.
   written: Text = "",         // What's been passed since the last wording was taken.
   gap: Text = "",             // The spaces and comments before `next`.
@@ -40,11 +40,19 @@ pub fn Tokens.new(source: Source) -> Tokens {
 
 pub fn Tokens.advance(edit self) {
   if @is_at_word() { @words.push(Word { text: @next, offset: @offset }) }
+  @pass_constant()
+}
+
+// Advances without listing a word, since a constant is where a macro's name is allowed.
+pub fn Tokens.pass_constant(edit self) {
   @written.add(@gap)
   @written.add(@next)
   @read_gap()
   @offset = @scanner.offset()
-  if @scanner.eat_while(word_bytes).is_empty() { _ = @scanner.next() }
+  if @scanner.eat_while(word_bytes).is_empty() and @scanner.next() is some(first) {
+    if is_doubled(first) and @scanner.peek() == first { _ = @scanner.next() }
+  }
+
   follows_word = is_word(@next)
   @next = @scanner.text_since(@offset)
 
@@ -54,7 +62,10 @@ pub fn Tokens.advance(edit self) {
 
 fn is_word(token: Str) -> Bool { token.get(0) is some(first) and word_bytes.has(first) }
 
-fn is_name(token: Str) -> Bool { is_word(token) and not token[0].is_digit() }
+// `<<` is an operator, and `1--1` isn't `1 - -1`.
+fn is_doubled(character: Char) -> Bool { character is '<' | '+' | '-' }
+
+pub fn is_name(token: Str) -> Bool { is_word(token) and not token[0].is_digit() }
 
 fn Tokens.read_gap(edit self) {
   @gap.clear()
@@ -129,6 +140,26 @@ pub fn Tokens.end_with(edit self, token: Str) -> Wording {
   Wording { text: replace(edit @written, ""), above, beside }
 }
 
+// Returns the code that has been passed since `start`, on one line and without its comments.
+pub fn Tokens.phrase_since(self, start: Size) -> Text {
+  var again = Tokens {
+    source: @source,
+    scanner: scan.new(@source.text[start..@offset]),
+    next: "",
+    offset: 0,
+  }
+
+  var phrase = ""
+  again.advance()
+  while not again.next.is_empty() {
+    phrase.add(if again.gap.trim_chars(blanks).is_empty() { again.gap } else { " " })
+    phrase.add(again.next)
+    again.advance()
+  }
+
+  phrase
+}
+
 pub fn Tokens.eat(edit self, token: Str) -> Bool {
   if @next != token { return false }
   @advance()
@@ -153,7 +184,7 @@ pub fn Tokens.number(self) -> Int? { plain_number(@next) }
 
 pub fn Tokens.expected(self, what: Str) -> Problem {
   found: Text = match @source.character_at(@offset) {
-    some(_) if is_word(@next) => "'{@next}'"
+    some(character) if Int(character) < 128 => "'{@next}'"
     some(character) => "'{character}'"
     none => "the end of the file"
   }

@@ -1,0 +1,92 @@
+import ./examples { body_of, header_of, plan_of, two_machines }
+import ./source { Problem }
+import ./tables { offset_table }
+
+// Returns the length's value, or else the problem.
+fn value(length: Str, before: Str = "") -> Text {
+  plan = plan_of([before, "struct A \{ uint8_t a[{length}]; };"]) catch Problem { message } {
+    return message.trim_prefix("b.h:1:22: ")
+  }
+
+  "{plan.outcomes[0].record.fields[0].count}"
+}
+
+test "operators bind as they do in C" {
+  expect value("2 + 3 * 4") == "14" and value("(2 + 3) * 4") == "20"
+  expect value("9 - 3 - 2") == "4" and value("64 / 4 / 3 * 2") == "10"
+  expect value("1 << 2 + 1") == "8" and value("1 | 1 << 2 | 2") == "7"
+  expect value("1 << 1 << 2") == "8" and value("+2 + +3 - -0") == "5"
+  expect value("0x10u + 010L") == "24"
+}
+
+test "a macro is replaced as text, where it's used" {
+  expect value("N*2", "#define N 2+3") == "8" and value("N*2", "#define N (2+3)") == "10"
+  expect value("N * N", "#define N M + 1\n#define M 3") == "7"
+  expect value("OPEN 1 NONE PLUS 2) * 2 NONE", "#define OPEN (\n#define PLUS +\n#define NONE")
+    == "6"
+  expect value("N", "#define N 1\\\n2 <\\\n</* a */1 // b") == "24"
+}
+
+test "only an operator's result has to fit in an int" {
+  expect value(each("40000", "40000u", "(N)", "N"), "#define N 40000") == "40000"
+  expect value("N / 2", "#define N 40000") == "20000"
+  expect value("200 * 200 / 2") == "200 * 200 doesn't fit in wren's int"
+  expect value("1 - 2 + 3") == "1 - 2 is below 0"
+  expect value("-1 + 3") == "-1 is below 0, which only a member's whole value can be"
+}
+
+test "a machine that's described later still has a say" {
+  (wren, some(crane)) = two_machines.cut('\n') else panic("there are two")
+  expect header_of([`struct A { uint8_t a[200 * 200]; };`, wren], each(crane, ""))
+    == "a.h:1:22: 200 * 200 doesn't fit in wren's int"
+}
+
+test "anything else in a length is a mistake" {
+  operand = "expected a number, a macro or an enum's member, but found"
+  expect value("N - 1", "#define N 1") == "expected an array length of 1 or more, but found 'N - 1'"
+  expect value("-1") == "expected an array length of 1 or more, but found '-1'"
+  expect value("N") == "N isn't a macro or a member that's been declared"
+  expect value("N", "#define N M\n#define M N + 1") == "N is defined in terms of itself"
+  expect value("F(1)", "#define F(x) x")
+    == "F can't be used, since it's a guard or it has parameters"
+  expect value("G 1", "#ifndef G\n#define G\n#endif").starts_with("G can't be used")
+  expect value("N", `#define N "é"`) == "{operand} '\"é\"' in N"
+  expect value("N", "#define N 1][2") == "expected +, -, *, /, << or |, but found ']' in N"
+  expect value("N", "#define N 1 < < 2") == "expected +, -, *, /, << or |, but found '<' in N"
+  expect value("~1") == "{operand} '~'" and value("1 +") == "b.h:1:25: {operand} ']'"
+  expect value("(1") == "b.h:1:24: expected +, -, *, /, <<, | or ')', but found ']'"
+  for token in ["--", "++", ">", "%", "&", ")", "."] {
+    expect value("2{token}0") == "b.h:1:23: expected ']', but found '{token}'"
+  }
+
+  expect body_of("struct A \{ uint8_t a[N]; };\n#define N 1")
+    .starts_with("a.h:1:22: N isn't a macro")
+}
+
+test "a length keeps its wording in the header, and the tables show its value" {
+  header = "#define N 2\nstruct A \{ int a[ N*2  + 1 ][0x2][1u], b[N /* c */ +\n1]; };"
+  expect body_of(header).lines()[2..]
+    == ["struct A \{", "  int32_t a[N*2  + 1][2][1u];", "  /* c */", "  int32_t b[N + 1];", "};"]
+  plan = plan_of([header])
+  expect offset_table(plan, plan.outcomes[0], 0).contains(" int32_t  a[5][2][1] ")
+}
+
+test "the macros that a moved struct needs move with it, and no others do" {
+  header = `
+    struct A { struct B b; };
+    #define M 2
+    #define OTHER 1
+    #define N (M + 1)
+    struct B { uint8_t b[N]; };
+    `
+  expect body_of(header) == `
+    #define M 2
+    #define N (M + 1)
+
+    struct B { uint8_t b[N]; };
+
+    struct A { struct B b; };
+
+    #define OTHER 1
+    `
+}
