@@ -4,8 +4,9 @@ import ./includes { Includes }
 import ./machine { Machine }
 import ./names { Names }
 import ./order { Declarations }
+import ./read_enum { read_enum }
 import ./read_machine { read_machine }
-import ./read_record { Declaration, read_struct }
+import ./read_record { Declaration, end_passage, read_struct }
 import ./records { Record }
 import ./scope { is_inner_first }
 import ./source { Mistake, Origin, Places, Problem, Source }
@@ -61,12 +62,17 @@ fn Reading.read_file(edit self, source: Source, index: Size) {
     match keyword {
       "machine" => @add_machine(read_machine(edit tokens), origin)
       "struct" => @add(read_struct(edit tokens, edit @names), tokens.words, origin)
+      "enum" => {
+        heading = tokens.take_heading()
+        _ = read_enum(edit tokens, edit @names)
+        @add(:passage(end_passage(edit tokens, heading)), tokens.words, origin)
+      }
       "#include" => @header.includes.add(tokens.end_include(), places.at(origin.offset))
       "#define" => @read_macro(edit tokens, origin)
       "#ifndef" => @add_guard(tokens.end_guard(), origin)
       "#endif" => tokens.end_line("#endif")
       else => {
-        if tokens.next != "#" { fail tokens.expected("'machine' or 'struct'") }
+        if tokens.next != "#" { fail tokens.expected("'machine', 'struct' or 'enum'") }
 
         // Any other directive, such as #pragma pack or #if, could change a layout.
         if keyword != "#pragma" or not tokens.end_pragma_once() {

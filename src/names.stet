@@ -3,10 +3,15 @@
 import ./constants { Flaw }
 import ./header { Id }
 import ./machine { Machine }
+import ./numbers { FixedWidth, Number, Sign }
+import ./records { Kind }
 import ./source { Mistake, Origin }
 import ./tokens { Macro, Word }
 
-pub type Meaning = macro(Macro)
+// An enum's type is filed under its name as C spells it, such as "enum Mode".
+pub type Meaning = macro(Macro) | member(Int) | type(Type)
+
+pub data Type { kind: Kind }
 
 pub type Names {
   pub source: Size = 0,  // The one that's being read, which all the offsets below are in.
@@ -15,6 +20,7 @@ pub type Names {
   has_judged: Bool = false,
   meanings: Map<Text, Meaning> = Map(),
   guards: Set<Text> = Set(),
+  tags: Map<Text, Text> = Map(),        // Whether each is a struct's or an enum's.
   mentions: Map<Text, Origin> = Map(),  // Where each word first stands in a declaration.
   owners: Map<Text, Id> = Map(),        // The declaration that each name comes from.
   new_names: List<Text> = [],           // Those of the declaration that's being read.
@@ -73,6 +79,32 @@ pub fn Names.reserve_guard(edit self, name: Str, offset: Size) {
   @define_guard(name, offset)
 }
 
+// Declares a member or a type.
+pub fn Names.declare(edit self, name: Str, take meaning: Meaning, offset: Size) {
+  @refuse_macro(name, offset)
+  if @meanings.has(name) { fail @mistake(offset, "{name} is declared twice") }
+  if standard_kind(name) is not none {
+    fail @mistake(offset, "{name} is already declared in <stdint.h>, which the new header includes")
+  }
+
+  @meanings[name] = meaning
+  @new_names.push(name)
+}
+
+// In C, a struct and an enum can't have the same tag.
+pub fn Names.take_tag(edit self, keyword: Str, tag: Str, offset: Size) {
+  holder: Text = @tags.get_or_insert(tag, keyword)
+  if holder != keyword {
+    fail @mistake(offset, "{tag} is already the tag of {holder} {tag}")
+  }
+}
+
+// Returns what a name means, and notes that the declaration that's being read needs it.
+pub fn Names.use(edit self, name: Str) -> Meaning? {
+  @need(name)
+  @meanings.get(name)
+}
+
 pub fn Names.is_macro(self, word: Str) -> Bool { @meanings.get(word) is some(:macro(_)) }
 
 // Returns what replaces a macro in a constant.
@@ -115,4 +147,17 @@ fn misplaced_macro(name: Str) -> Text {
 
 fn Names.mistake(self, offset: Size, message: Str) -> Mistake {
   Origin { source: @source, offset }.mistake(message)
+}
+
+// These are the names from <stdint.h>. An intptr_t exists only to hold an address.
+pub fn standard_kind(word: Str) -> Kind? {
+  if word is "intptr_t" | "uintptr_t" { return :address }
+  for sign in Sign.all {
+    for width in FixedWidth.all {
+      number = Number.fixed(sign, width)
+      if number.spelling() == word { return :number(number) }
+    }
+  }
+
+  none
 }

@@ -50,3 +50,35 @@ pub fn Number.spelling(self) -> Text {
     :double => "double"
   }
 }
+
+// Returns the type of an enum whose members have these values.
+pub fn enum_holding(values: [Int]) -> Number {
+  claim result is :enumerated(sign, smallest)
+    and (sign is :signed) == (any value in values { value < 0 })
+    and every fixed: FixedWidth {
+      (smallest.width <= fixed.width) == every value in values { is_in_range(value, sign, fixed) }
+    }
+
+  sign: Sign = if values.any(value => value < 0) { :signed } else { :unsigned }
+  smallest: FixedWidth = if all_fit(values, sign, 8) {
+    :bits8
+  } else if all_fit(values, sign, 16) {
+    :bits16
+  } else if all_fit(values, sign, 32) {
+    :bits32
+  } else {
+    :bits64
+  }
+
+  :enumerated(sign, smallest)
+}
+
+fn all_fit(values: [Int], sign: Sign, bits: Int) -> Bool {
+  limit = if sign is :signed { 1 << (bits - 1) } else { 1 << bits }
+  values.all(value => -limit <= value < limit)
+}
+
+spec fn is_in_range(value: Int, sign: Sign, fixed: FixedWidth) -> Bool {
+  count = 1 << (8 * fixed.width)
+  if sign is :signed { -count <= 2 * value < count } else { 0 <= value < count }
+}

@@ -107,7 +107,10 @@ fn Calculation.push_operand(edit self, token: Str, edit names: Names) -> Bool {
   } else if token is "+" | "-" {
     @pending.push(:sign(token == "-"))
   } else if is_name(token) {
-    fail Flaw { message: "{token} isn't a macro or a member that's been declared" }
+    some(:member(value)) = names.use(token)
+      else fail Flaw { message: "{token} isn't a macro or a member that's been declared" }
+    @operands.push(Constant { value })
+    @wants_operand = false
   } else {
     @operands.push(literal(token, names.machines) else return false)
     @wants_operand = false

@@ -1,10 +1,10 @@
 // Reads a C struct whose fields are numbers, other structs, pointers, or arrays of those.
 import ./constants { plain_number }
 import ./header { Passage }
-import ./names { Names }
-import ./numbers { FixedWidth, Number, Rank, Sign }
+import ./names { Names, Type, standard_kind }
+import ./numbers { Number, Rank, Sign }
 import ./read_constant { read_constant }
-import ./records { Count, Field, Kind, Length, Record }
+import ./records { Alias, Count, Field, Kind, Length, Record }
 import ./tokens { Tokens }
 
 pub type Declaration = record(Record) | passage(Passage)
@@ -14,10 +14,18 @@ pub fn read_struct(edit tokens: Tokens, edit names: Names) -> Declaration {
   heading = tokens.take_heading()
   tokens.demand("struct")
   start = tokens.offset
-  name = "struct {read_name(edit tokens, "the struct's name")}"
+  name = read_tagged("struct", edit tokens, edit names)
   if tokens.next == ";" { return :passage(end_passage(edit tokens, heading)) }
   fields = read_fields(edit tokens, edit names, name, start)
   :record(Record { name, fields, heading, ending: tokens.end_with(";") })
+}
+
+// Reads the tag after `struct` or `enum`, and returns the two words.
+pub fn read_tagged(keyword: Str, edit tokens: Tokens, edit names: Names) -> Text {
+  start = tokens.offset
+  tag = read_name(edit tokens, "the {keyword}'s name")
+  names.take_tag(keyword, tag, start)
+  "{keyword} {tag}"
 }
 
 // Passes the ';' that ends a declaration.
@@ -55,20 +63,23 @@ pub fn read_fields(edit tokens: Tokens, edit names: Names, name: Str, start: Siz
 }
 
 // The type that begins a declaration. One with no kind, such as void, can only be pointed to.
-data Base { kind: Kind?, spelling: Text, qualifiers: Text, offset: Size }
+data Base { kind: Kind?, spelling: Text, qualifiers: Text, offset: Size, named: Type? = none }
 
 fn read_base(edit tokens: Tokens, edit names: Names) -> Base {
   var qualifiers = read_qualifiers(edit tokens), words = List<Text>()
   offset = tokens.offset
   names.refuse_macro(tokens.next, offset)
-  if tokens.next is "union" | "enum" {
-    fail tokens.problem_at(offset, "{tokens.next}s aren't supported")
-  }
+  if tokens.next == "union" { fail tokens.problem_at(offset, "unions aren't supported") }
 
-  var kind: Kind? = none
+  var kind: Kind? = none, named: Type? = none
   if tokens.eat("struct") {
-    words = ["struct", read_name(edit tokens, "the struct's name")]
-    kind = :record(words.join(" "))
+    words.push(read_reference("struct", edit tokens, edit names))
+    kind = :record(words[0])
+  } else if tokens.eat("enum") {
+    words.push(read_reference("enum", edit tokens, edit names))
+    some(:type(declared)) =
+      names.use(words[0]) else fail tokens.problem_at(offset, "{words[0]} isn't declared")
+    named = declared
   } else if is_number_word(tokens.next) {
     while is_number_word(tokens.next) {
       words.push(tokens.word("a type"))
@@ -78,11 +89,21 @@ fn read_base(edit tokens: Tokens, edit names: Names) -> Base {
     kind = number_spelled(words).map(number => Kind.number(number))
   } else {
     words.push(tokens.word("a type or '}'"))
-    kind = kind_named(words[0])
+    kind = standard_kind(words[0])
   }
 
   qualifiers.add(read_qualifiers(edit tokens))
-  Base { kind, spelling: words.join(" "), qualifiers, offset }
+  Base { kind: kind else named?.kind, spelling: words.join(" "), qualifiers, offset, named }
+}
+
+// Reads the tag in a field's type, where no body may follow.
+fn read_reference(keyword: Str, edit tokens: Tokens, edit names: Names) -> Text {
+  if tokens.next != "\{" {
+    name = read_tagged(keyword, edit tokens, edit names)
+    if tokens.next != "\{" { return name }
+  }
+
+  fail tokens.problem_at(tokens.offset, "a struct or an enum can't be declared inside a struct")
 }
 
 fn read_qualifiers(edit tokens: Tokens) -> Text {
@@ -114,19 +135,6 @@ fn number_spelled(words: [Text]) -> Number? {
     "double" if signs.is_empty() => :double
     else => none
   }
-}
-
-// These are the names from <stdint.h>. An intptr_t exists only to hold an address.
-fn kind_named(word: Str) -> Kind? {
-  if word is "intptr_t" | "uintptr_t" { return :address }
-  for sign in Sign.all {
-    for width in FixedWidth.all {
-      number = Number.fixed(sign, width)
-      if number.spelling() == word { return :number(number) }
-    }
-  }
-
-  none
 }
 
 fn read_field(edit tokens: Tokens, edit names: Names, base: Base) -> Field {
@@ -163,7 +171,7 @@ fn read_field(edit tokens: Tokens, edit names: Names, base: Base) -> Field {
 
   if not stars.is_empty() { return field }
   kind = base.kind else fail tokens.problem_at(base.offset, "unknown type '{base.spelling}'")
-  Field { ..field, kind, spelling: base.spelling }
+  Field { ..field, kind, spelling: base.spelling, alias: base.named.map(_ => Alias {}) }
 }
 
 fn read_stars(edit tokens: Tokens) -> Text {
@@ -216,7 +224,7 @@ fn skip_parameters(edit tokens: Tokens) {
 }
 
 // Without this check, `int32_t long;` would declare a field named long.
-fn read_name(edit tokens: Tokens, what: Str) -> Text {
+pub fn read_name(edit tokens: Tokens, what: Str) -> Text {
   is_keyword = tokens.next is "struct" | "union" | "enum" | "void" | "const" | "volatile"
   if is_keyword or is_number_word(tokens.next) { fail tokens.expected(what) }
   tokens.word(what)

@@ -15,13 +15,17 @@ pub data Wording {
   beside: List<Text> = [],  // The comments after it, on the same line.
 }
 
+// Marks a field whose type is spelled by a typedef's or an enum's name.
+pub data Alias {}
+
 pub data Field {
   name: Text,
   kind: Kind,
   spelling: Text,         // The type as it's written, without its qualifiers.
   qualifiers: Text = "",  // Such as "const ".
   dimensions: List<Length> = [],
-  count: Count = 1,          // The product of the dimensions.
+  count: Count = 1,  // The product of the dimensions.
+  alias: Alias? = none,
   is_padding: Bool = false,  // True only for padding that a repair has just inserted.
   wording: Wording = Wording {},
 }

@@ -257,5 +257,7 @@ fn widen(field: Field, machines: [Machine]) -> Field {
 
   :number(number) = field.kind else return field
   common = common_type(number, machines)
-  Field { ..field, kind: :number(common), spelling: common.spelling() }
+  is_same = machines.all(machine => machine.format(common) == machine.format(number))
+  if field.alias is not none and is_same { return Field { ..field, kind: :number(common) } }
+  Field { ..field, kind: :number(common), spelling: common.spelling(), alias: none }
 }

@@ -1,0 +1,51 @@
+// Reads the members of a C enum.
+import ./constants { Flaw, to_int }
+import ./names { Names, Type }
+import ./numbers { enum_holding }
+import ./read_constant { read_constant }
+import ./read_record { read_name, read_tagged }
+import ./records { Kind }
+import ./tokens { Tokens }
+
+// Reads from the word `enum` through the closing brace, and declares the tag and the members.
+pub fn read_enum(edit tokens: Tokens, edit names: Names) -> Kind {
+  start = tokens.offset
+  tokens.demand("enum")
+  name: Text? = if tokens.next == "\{" {
+    none
+  } else {
+    read_tagged("enum", edit tokens, edit names)
+  }
+
+  tokens.demand("\{")
+  var values = List<Int>()
+  loop {
+    values.push(read_member(edit tokens, edit names, values.last()))
+    if not tokens.eat(",") or tokens.next == "}" { break }
+  }
+
+  tokens.demand("}")
+  kind = Kind.number(enum_holding(values))
+  if name is some(tagged) { names.declare(tagged, :type(Type { kind }), start) }
+  kind
+}
+
+// Returns the member's value.
+fn read_member(edit tokens: Tokens, edit names: Names, previous: Int?) -> Int {
+  start = tokens.offset
+  name = read_name(edit tokens, "a member's name")
+  exact: i128 = if tokens.eat("=") {
+    read_constant(edit tokens, edit names)
+  } else {
+    i128(previous else -1) + 1
+  }
+
+  value = names.judge(
+    machines => to_int(exact, "{name}'s value of {exact}", machines)
+  ) catch Flaw { message } {
+    fail tokens.problem_at(start, message)
+  }
+
+  names.declare(name, :member(value), start)
+  value
+}
