@@ -7,6 +7,7 @@ import ./order { Declarations }
 import ./read_enum { read_enum }
 import ./read_machine { read_machine }
 import ./read_record { Declaration, end_passage, read_struct }
+import ./read_typedef { read_typedef }
 import ./records { Record }
 import ./scope { is_inner_first }
 import ./source { Mistake, Origin, Places, Problem, Source }
@@ -67,12 +68,17 @@ fn Reading.read_file(edit self, source: Source, index: Size) {
         _ = read_enum(edit tokens, edit @names)
         @add(:passage(end_passage(edit tokens, heading)), tokens.words, origin)
       }
+      "typedef" => if read_typedef(edit tokens, edit @names) is some(declaration) {
+        @add(declaration, tokens.words, origin)
+      }
       "#include" => @header.includes.add(tokens.end_include(), places.at(origin.offset))
       "#define" => @read_macro(edit tokens, origin)
       "#ifndef" => @add_guard(tokens.end_guard(), origin)
       "#endif" => tokens.end_line("#endif")
       else => {
-        if tokens.next != "#" { fail tokens.expected("'machine', 'struct' or 'enum'") }
+        if tokens.next != "#" {
+          fail tokens.expected("'machine', 'struct', 'enum' or 'typedef'")
+        }
 
         // Any other directive, such as #pragma pack or #if, could change a layout.
         if keyword != "#pragma" or not tokens.end_pragma_once() {

@@ -48,8 +48,8 @@ test "there has to be a machine and a record" {
 }
 
 test "anything else at the top level is refused" {
-  expect order("typedef int A;")
-    == "in:1:1: expected 'machine', 'struct' or 'enum', but found 'typedef'"
+  expect order("union A;")
+    == "in:1:1: expected 'machine', 'struct', 'enum' or 'typedef', but found 'union'"
   expect order(`struct A { int x; }`) == "in:1:20: expected ';', but found the end of the file"
 }
 
@@ -151,5 +151,5 @@ test "a mistake's place is the line and column that an editor shows" (
   start = if has_byte_order_mark { "\u{feff}" } else { "" }
   lines = line_breaks.map(line_break => "// é{line_break.text}").join("")
   expect order("{start}{lines}/* é */ ü")
-    == "in:{line_breaks.size + 1}:9: expected 'machine', 'struct' or 'enum', but found 'ü'"
+    == "in:{line_breaks.size + 1}:9: expected 'machine', 'struct', 'enum' or 'typedef', but found 'ü'"
 }

@@ -4,14 +4,23 @@ import ./constants { Flaw }
 import ./header { Id }
 import ./machine { Machine }
 import ./numbers { FixedWidth, Number, Sign }
-import ./records { Kind }
+import ./records { Count, Field, Kind, Length }
 import ./source { Mistake, Origin }
 import ./tokens { Macro, Word }
 
 // An enum's type is filed under its name as C spells it, such as "enum Mode".
 pub type Meaning = macro(Macro) | member(Int) | type(Type)
 
-pub data Type { kind: Kind }
+pub data Type { kind: Kind, qualifiers: Text = "", dimensions: List<Length> = [], count: Count = 1 }
+
+pub fn Type.of(field: Field) -> Type {
+  Type {
+    kind: field.kind,
+    qualifiers: field.all_qualifiers(),
+    dimensions: field.dimensions,
+    count: field.count,
+  }
+}
 
 pub type Names {
   pub source: Size = 0,  // The one that's being read, which all the offsets below are in.
@@ -20,6 +29,8 @@ pub type Names {
   has_judged: Bool = false,
   meanings: Map<Text, Meaning> = Map(),
   guards: Set<Text> = Set(),
+  typedefs: Set<List<Text>> = Set(),    // The tokens of each.
+  unknowns: Map<Text, Origin> = Map(),  // Where each undeclared name was first used.
   tags: Map<Text, Text> = Map(),        // Whether each is a struct's or an enum's.
   mentions: Map<Text, Origin> = Map(),  // Where each word first stands in a declaration.
   owners: Map<Text, Id> = Map(),        // The declaration that each name comes from.
@@ -83,6 +94,10 @@ pub fn Names.reserve_guard(edit self, name: Str, offset: Size) {
 pub fn Names.declare(edit self, name: Str, take meaning: Meaning, offset: Size) {
   @refuse_macro(name, offset)
   if @meanings.has(name) { fail @mistake(offset, "{name} is declared twice") }
+  if @unknowns.get(name) is some(origin) {
+    fail origin.mistake("{name} is used before it's declared")
+  }
+
   if standard_kind(name) is not none {
     fail @mistake(offset, "{name} is already declared in <stdint.h>, which the new header includes")
   }
@@ -90,6 +105,9 @@ pub fn Names.declare(edit self, name: Str, take meaning: Meaning, offset: Size) 
   @meanings[name] = meaning
   @new_names.push(name)
 }
+
+// Returns false if the typedef only repeats an earlier one.
+pub fn Names.add_typedef(edit self, take words: List<Text>) -> Bool { @typedefs.put(words) }
 
 // In C, a struct and an enum can't have the same tag.
 pub fn Names.take_tag(edit self, keyword: Str, tag: Str, offset: Size) {
@@ -103,6 +121,16 @@ pub fn Names.take_tag(edit self, keyword: Str, tag: Str, offset: Size) {
 pub fn Names.use(edit self, name: Str) -> Meaning? {
   @need(name)
   @meanings.get(name)
+}
+
+// The same for a name that may come from an #include, as FILE does. It can't be declared later.
+pub fn Names.use_or_assume(edit self, name: Str, offset: Size) -> Meaning? {
+  meaning = @use(name)
+  if meaning is none and not @unknowns.has(name) {
+    @unknowns[name] = Origin { source: @source, offset }
+  }
+
+  meaning
 }
 
 pub fn Names.is_macro(self, word: Str) -> Bool { @meanings.get(word) is some(:macro(_)) }

@@ -42,7 +42,10 @@ pub fn read_fields(edit tokens: Tokens, edit names: Names, name: Str, start: Siz
     base = read_base(edit tokens, edit names)
     loop {
       field_start = tokens.offset
-      field = read_field(edit tokens, edit names, base)
+
+      // An inner struct is needed before any macro in the lengths is, since it's named first.
+      if tokens.is_at_word() and base.kind is some(:record(inner)) { names.need_record(inner) }
+      field = read_field(edit tokens, edit names, base, "a field's name")
       if taken.has(field.name) {
         fail tokens.problem_at(field_start, "{name} has two fields named {field.name}")
       }
@@ -63,9 +66,9 @@ pub fn read_fields(edit tokens: Tokens, edit names: Names, name: Str, start: Siz
 }
 
 // The type that begins a declaration. One with no kind, such as void, can only be pointed to.
-data Base { kind: Kind?, spelling: Text, qualifiers: Text, offset: Size, named: Type? = none }
+pub data Base { kind: Kind?, spelling: Text, qualifiers: Text, offset: Size, named: Type? = none }
 
-fn read_base(edit tokens: Tokens, edit names: Names) -> Base {
+pub fn read_base(edit tokens: Tokens, edit names: Names) -> Base {
   var qualifiers = read_qualifiers(edit tokens), words = List<Text>()
   offset = tokens.offset
   names.refuse_macro(tokens.next, offset)
@@ -90,6 +93,10 @@ fn read_base(edit tokens: Tokens, edit names: Names) -> Base {
   } else {
     words.push(tokens.word("a type or '}'"))
     kind = standard_kind(words[0])
+    if kind is none and names.use_or_assume(words[0], offset) is some(meaning) {
+      :type(declared) = meaning else fail tokens.problem_at(offset, "{words[0]} isn't a type")
+      named = declared
+    }
   }
 
   qualifiers.add(read_qualifiers(edit tokens))
@@ -137,7 +144,7 @@ fn number_spelled(words: [Text]) -> Number? {
   }
 }
 
-fn read_field(edit tokens: Tokens, edit names: Names, base: Base) -> Field {
+pub fn read_field(edit tokens: Tokens, edit names: Names, base: Base, what: Str) -> Field {
   var stars = read_stars(edit tokens)
 
   // Parentheses make a pointer to a function or to an array, as in `int (*f)(void)`.
@@ -147,9 +154,8 @@ fn read_field(edit tokens: Tokens, edit names: Names, base: Base) -> Field {
     stars.add("({read_stars(edit tokens)})")
   }
 
-  // A struct is needed before any macro in the lengths is, since it's named first.
-  if stars.is_empty() and base.kind is some(:record(inner)) { names.need_record(inner) }
-  name = read_name(edit tokens, "a field's name")
+  start = tokens.offset
+  name = read_name(edit tokens, what)
   (dimensions, count) = read_dimensions(edit tokens, edit names)
   if is_wrapped {
     tokens.demand(")")
@@ -171,8 +177,20 @@ fn read_field(edit tokens: Tokens, edit names: Names, base: Base) -> Field {
 
   if not stars.is_empty() { return field }
   kind = base.kind else fail tokens.problem_at(base.offset, "unknown type '{base.spelling}'")
-  Field { ..field, kind, spelling: base.spelling, alias: base.named.map(_ => Alias {}) }
+  named = base.named else return Field { ..field, kind, spelling: base.spelling }
+  Field {
+    ..field,
+    kind,
+    spelling: base.spelling,
+    dimensions: field.dimensions + named.dimensions,
+    count: times(count, named.count) else fail tokens.problem_at(start, too_large),
+    alias: Alias { dimension_count: named.dimensions.size, qualifiers: named.qualifiers },
+  }
 }
+
+const too_large = "this array is too large"
+
+fn times(count: Count, length: Int) -> Count? { Count.of(i128(count) * length) }
 
 fn read_stars(edit tokens: Tokens) -> Text {
   var stars = ""
@@ -196,8 +214,7 @@ fn read_dimensions(edit tokens: Tokens, edit names: Names) -> (List<Length>, Cou
       fail tokens.problem_at(start, "expected an array length of 1 or more, but found '{wording}'")
     }
 
-    count =
-      Count.of(i128(count) * value) else fail tokens.problem_at(start, "this array is too large")
+    count = times(count, value) else fail tokens.problem_at(start, too_large)
     dimensions.push(Length {
       value,
       wording: if plain_number(wording) is none { wording } else { none },

@@ -16,15 +16,18 @@ pub data Wording {
 }
 
 // Marks a field whose type is spelled by a typedef's or an enum's name.
-pub data Alias {}
+pub data Alias {
+  dimension_count: Size = 0,  // How many of the field's last dimensions come from the typedef.
+  qualifiers: Text = "",      // The typedef's own.
+}
 
 pub data Field {
   name: Text,
   kind: Kind,
-  spelling: Text,         // The type as it's written, without its qualifiers.
-  qualifiers: Text = "",  // Such as "const ".
-  dimensions: List<Length> = [],
-  count: Count = 1,  // The product of the dimensions.
+  spelling: Text,                 // The type as it's written, without its qualifiers.
+  qualifiers: Text = "",          // Such as "const ".
+  dimensions: List<Length> = [],  // Its own, and then any from its typedef.
+  count: Count = 1,               // The product of the dimensions.
   alias: Alias? = none,
   is_padding: Bool = false,  // True only for padding that a repair has just inserted.
   wording: Wording = Wording {},
@@ -40,13 +43,28 @@ pub data Record {
 // Returns the name with its dimensions' values, such as "grid[2][3]".
 pub fn Field.declarator(self) -> Text {
   var text = copy @name
-  for length in @dimensions { text.add("[{length.value}]") }
+  for length in @own_dimensions() { text.add("[{length.value}]") }
   text
 }
 
 // The same as the header has it, such as "grid[ROWS][3]".
 pub fn Field.worded_declarator(self) -> Text {
   var text = copy @name
-  for length in @dimensions { text.add("[{length.wording else "{length.value}"}]") }
+  for length in @own_dimensions() { text.add("[{length.wording else "{length.value}"}]") }
   text
+}
+
+fn Field.own_dimensions(self) -> [Length] {
+  @dimensions[..@dimensions.size - (@alias?.dimension_count else 0)]
+}
+
+// Returns all its qualifiers, including its typedef's.
+pub fn Field.all_qualifiers(self) -> Text {
+  var qualifiers = copy @qualifiers
+  alias = @alias else return qualifiers
+  for word in alias.qualifiers.words() {
+    if not qualifiers.contains(word) { qualifiers.add("{word} ") }
+  }
+
+  qualifiers
 }

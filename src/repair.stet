@@ -259,5 +259,11 @@ fn widen(field: Field, machines: [Machine]) -> Field {
   common = common_type(number, machines)
   is_same = machines.all(machine => machine.format(common) == machine.format(number))
   if field.alias is not none and is_same { return Field { ..field, kind: :number(common) } }
-  Field { ..field, kind: :number(common), spelling: common.spelling(), alias: none }
+  Field {
+    ..field,
+    kind: :number(common),
+    spelling: common.spelling(),
+    qualifiers: field.all_qualifiers(),
+    alias: none,
+  }
 }

@@ -1,0 +1,92 @@
+import ./examples { body_of, header_of, plan_of }
+import ./findings { findings }
+import ./tables { offset_table }
+
+// Returns the fields of a struct that has to be rewritten.
+fn rewritten(typedefs: Str, fields: Str) -> Text {
+  header = body_of("{typedefs}\nstruct A \{ {fields} long z; };")
+  lines = header.lines().filter(line => line.starts_with("  ") and not line.contains("_pad"))
+  lines[..lines.size - 1].map(line => "{line.trim()}").join(" ")
+}
+
+test "a rewritten field keeps its typedef's name if its width and sign stay" {
+  kind = each("unsigned char", "short", "long long", "uint32_t", "float", "double", "struct B")
+  typedefs = "struct B \{ uint8_t b; }; typedef {kind} T, Row[3]; typedef Row Grid[2];"
+  expect rewritten(typedefs, "T t; const Row r[4]; Grid g;") == "T t; const Row r[4]; Grid g;"
+}
+
+test "otherwise it gets the fixed-width type, with the typedef's lengths and qualifiers" {
+  typedefs = "#define N 3\ntypedef const unsigned Row[N + 1]; typedef volatile Row Grid[0x2];"
+  expect rewritten(typedefs, "Row a; const Grid b[5u];")
+    == "const uint32_t a[N + 1]; const volatile uint32_t b[5u][2][N + 1];"
+  expect rewritten("typedef char Name[4];", "Name name;") == "int16_t name[4];"
+}
+
+test "findings and tables spell types as the declarations do" {
+  plan =
+    plan_of([`typedef short Kept[2]; typedef int Lost[2]; struct A { Kept k[3]; Lost l[1]; };`])
+  expect findings(plan, plan.outcomes[0]).lines()[2..] == ["  l: Lost becomes int32_t"]
+  rows = offset_table(plan, plan.outcomes[0], 0).lines()[2..]
+  expect rows.map(row => row.words().list().join(" "))
+    == ["0 12 Kept k[3] 0 12", "12 8 int32_t l[1][2] 12 4"]
+}
+
+test "a pointer is a raw address, whatever it's called" {
+  typedef = each("void *T", "uintptr_t T", "int (*T)(void)", "FILE *T[2]", "struct Hidden U, *T")
+  plan = plan_of(["typedef {typedef}; typedef int Row[3]; struct A \{ T t; Row *row; };"])
+  expect plan.outcomes[0].revision.verdict == :unportable([0, 1])
+  expect plan.outcomes[0].record.fields[1].count == 1
+}
+
+test "a typedef names only what a field can be" {
+  expect body_of("typedef void T;") == "a.h:1:9: unknown type 'void'"
+  expect body_of("typedef FILE T;") == "a.h:1:9: unknown type 'FILE'"
+  expect body_of("typedef union U T;") == "a.h:1:9: unions aren't supported"
+  expect body_of("typedef int T(void);") == "a.h:1:14: expected ';', but found '('"
+  expect body_of("typedef int;") == "a.h:1:12: expected the typedef's name, but found ';'"
+  expect body_of(`enum { P }; typedef P *T;`) == "a.h:1:21: P isn't a type"
+  expect body_of("typedef char T[0x100000000]; typedef T U[0x100000000];")
+    == "a.h:1:40: this array is too large"
+}
+
+test "a typedef is declared before it's used, even behind a pointer" {
+  expect header_of([`struct A { T t; };`, "typedef int T;"]) == "a.h:1:12: unknown type 'T'"
+  expect header_of([`struct A { T *t; };`, "typedef int T;"])
+    == "a.h:1:12: T is used before it's declared"
+}
+
+test "a typedef is declared once, unless it's repeated word for word" {
+  (first, record) = ("typedef unsigned T;", `struct A { T t; };`)
+  expect header_of([first, "// a\ntypedef  unsigned /* b */ T ; // c\n{record}"])
+    == header_of([first, record])
+  expect header_of([first, "typedef unsigned int T;"]) == "b.h:1:22: T is declared twice"
+  expect header_of([first, `enum { T };`]) == "b.h:1:8: T is declared twice"
+  expect header_of([first, "typedef unsigned T"])
+    == "b.h:1:19: expected ';', but found the end of the file"
+  expect body_of("typedef unsigned long uint32_t;").starts_with("a.h:1:23: uint32_t is already")
+}
+
+// Puts each declaration on a line of its own.
+fn order(declarations: [Str]) -> List<Text> {
+  lines = body_of(declarations.join("\n")).lines().map(line => "{line}")
+  lines.filter(line => not line.is_empty() and not line.starts_with("/*"))
+}
+
+test "a name for a struct can come before it, but an array of one can't" {
+  (name, pair, b) = ("typedef struct B B;", "typedef B Pair[2];", `struct B { uint8_t b; };`)
+  a = `struct A { B b; };`
+  expect order([name, pair, a, b]) == [name, b, pair, a]
+  expect order([name, a, b, pair]) == [name, b, a, pair]
+  expect order([name, a]) == ["a.h:2:1: in A.b, struct B isn't declared"]
+  expect order([name, pair, `struct C { int c; };`]) == ["a.h:2:1: struct B isn't declared"]
+  expect order([name, `struct B { B b; };`]) == ["a.h:2:1: in B.b, struct B contains itself"]
+  expect order([name, pair, `struct B { Pair *p; };`])
+    == ["a.h:3:1: this needs another declaration to come first, and that one needs this"]
+}
+
+test "the typedefs that a moved struct needs move with it, even those behind a pointer" {
+  (a, t, u, other) =
+    (`struct A { struct B b; };`, "typedef int T;", "typedef T U;", "typedef int V;")
+  b = `struct B { U *u; };`
+  expect order([a, t, other, u, b]) == [t, u, b, a, other]
+}
