@@ -62,14 +62,15 @@ fn as_written(record: Record, suffix: fn(Field) -> Text) -> Text {
 }
 
 fn rewritten(plan: Plan, record: Record, fields: [Field]) -> Text {
-  var text = "{record.name} \{\n"
+  var text = "{record.typedef?.opening else record.name} \{\n"
   for field in fields {
     text.add(lines(field.wording.above, indent: "  "))
     text.add("  {field.qualifiers}{field.spelling} {field.worded_declarator()};")
     text.add("{swap_mark(plan, field)}{trailing(field.wording.beside)}\n")
   }
 
-  text + lines(record.ending.above, indent: "  ") + "};"
+  text.add(lines(record.ending.above, indent: "  "))
+  text + if record.typedef is some(typedef) { "} {typedef.closing};" } else { "};" }
 }
 
 fn swap_mark(plan: Plan, field: Field) -> Text {

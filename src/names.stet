@@ -106,6 +106,11 @@ pub fn Names.declare(edit self, name: Str, take meaning: Meaning, offset: Size) 
   @new_names.push(name)
 }
 
+pub fn Names.set_kind(edit self, typedef: Str, take kind: Kind) {
+  some(:type(declared)) = edit @meanings.get(typedef) else panic("it has just been declared")
+  declared.kind = kind
+}
+
 // Returns false if the typedef only repeats an earlier one.
 pub fn Names.add_typedef(edit self, take words: List<Text>) -> Bool { @typedefs.put(words) }
 

@@ -113,7 +113,7 @@ fn read_reference(keyword: Str, edit tokens: Tokens, edit names: Names) -> Text 
   fail tokens.problem_at(tokens.offset, "a struct or an enum can't be declared inside a struct")
 }
 
-fn read_qualifiers(edit tokens: Tokens) -> Text {
+pub fn read_qualifiers(edit tokens: Tokens) -> Text {
   var qualifiers = ""
   while tokens.next is "const" | "volatile" {
     qualifiers.add("{tokens.next} ")

@@ -1,7 +1,10 @@
-// Reads a C typedef.
+// Reads a C typedef, which may declare a struct or an enum in place.
 import ./names { Names, Type }
-import ./read_record { Base, Declaration, end_passage, read_base, read_field }
-import ./records { Field }
+import ./read_enum { read_enum }
+import ./read_record {
+  Base, Declaration, end_passage, read_base, read_field, read_fields, read_qualifiers, read_tagged,
+}
+import ./records { Field, Kind, Record, Typedef }
 import ./tokens { Tokens }
 
 // Returns none if it only repeats an earlier typedef.
@@ -16,7 +19,20 @@ pub fn read_typedef(edit tokens: Tokens, edit names: Names) -> Declaration? {
   }
 
   tokens.demand("typedef")
-  base = read_base(edit tokens, edit names)
+  qualifiers = read_qualifiers(edit tokens)
+  has_body = words.has("\{")
+  if has_body and tokens.next == "struct" {
+    return :record(read_in_place(edit tokens, edit names, heading, qualifiers))
+  }
+
+  base = if has_body and tokens.next == "enum" {
+    kind = read_enum(edit tokens, edit names)
+    base_after_body(edit tokens, kind, qualifiers)
+  } else {
+    rest = read_base(edit tokens, edit names)
+    Base { ..rest, qualifiers: qualifiers + rest.qualifiers }
+  }
+
   for declared in read_declarators(edit tokens, edit names, base) {
     // C allows a name for a struct that's still to come, but not an array of one.
     if declared.kind is :record(inner) and not declared.dimensions.is_empty() {
@@ -27,10 +43,52 @@ pub fn read_typedef(edit tokens: Tokens, edit names: Names) -> Declaration? {
   :passage(end_passage(edit tokens, heading))
 }
 
+// Reads from the word `struct` to the typedef's end.
+fn read_in_place(
+  edit tokens: Tokens,
+  edit names: Names,
+  take heading: List<Text>,
+  qualifiers: Str,
+) -> Record {
+  tokens.demand("struct")
+  start = tokens.offset
+  has_tag = tokens.next != "\{"
+  spelling: Text = if has_tag { read_tagged("struct", edit tokens, edit names) } else { "struct" }
+  fields =
+    read_fields(edit tokens, edit names, if has_tag { spelling } else { "this struct" }, start)
+  after_body = tokens.offset
+  base = base_after_body(edit tokens, :record(spelling), qualifiers)
+  declared = read_declarators(edit tokens, edit names, base)
+  typedef = Typedef {
+    opening: "typedef {qualifiers}{spelling}",
+    closing: tokens.phrase_since(after_body),
+  }
+
+  name = if has_tag { spelling } else { name_by_typedef(declared, edit names) }
+  Record { name, fields, heading, typedef, ending: tokens.end_with(";") }
+}
+
+// Chooses the name of a struct with no tag, and points the typedef's names at it.
+fn name_by_typedef(declared: [Field], edit names: Names) -> Text {
+  plain = declared.first_where(field => field.kind is :record(_) and field.dimensions.is_empty())
+  name = plain?.name else declared[0].name
+  for field in declared {
+    if field.kind is :record(_) { names.set_kind(field.name, :record(name)) }
+  }
+
+  name
+}
+
+fn base_after_body(edit tokens: Tokens, take kind: Kind, qualifiers: Str) -> Base {
+  offset = tokens.offset
+  Base { kind, spelling: "", qualifiers: qualifiers + read_qualifiers(edit tokens), offset }
+}
+
 // Passes all the tokens up to the ';' that ends a declaration, and returns them.
 fn pass_declaration(edit tokens: Tokens) -> List<Text> {
-  var words = List<Text>()
-  while tokens.next is not "" | ";" {
+  var words = List<Text>(), depth = 0
+  while not tokens.next.is_empty() and (tokens.next != ";" or depth > 0) {
+    if tokens.next == "\{" { depth += 1 } else if tokens.next == "}" { depth -= 1 }
     words.push(tokens.next)
     tokens.advance()
   }

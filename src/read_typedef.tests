@@ -90,3 +90,66 @@ test "the typedefs that a moved struct needs move with it, even those behind a p
   b = `struct B { U *u; };`
   expect order([a, t, other, u, b]) == [t, u, b, a, other]
 }
+
+test "a struct in a typedef stays in it" {
+  header = `
+    // a
+    typedef /* b */ const  struct Tag { int a; // c
+    } /* d */ volatile *Pointer,
+      Name, Pair[1+1]; // e
+    `
+  expect body_of(header) == `
+    // a
+    typedef const struct Tag {
+      /* b */
+      int32_t a;  // c
+      /* d */
+    } volatile *Pointer, Name, Pair[1+1];  // e
+    `
+  agreed = header.replace("int a", "uint8_t a").replace("; // e", ";  // e")
+  expect body_of(agreed) == agreed
+}
+
+test "a struct with no tag is called by its typedef's name" {
+  plan = plan_of([
+    `
+      typedef struct { int a; } *Pointer, Pair[2], A, Other;
+      typedef struct { Other other; Pair pair; } Three[3];
+      typedef struct { Pointer p; } *Handle;
+      typedef struct A { Three three; } Tagged;
+      `,
+  ])
+  expect plan.outcomes.map(outcome => findings(plan, outcome).lines()[0] + "") == [
+    "A: repaired, 4 bytes",
+    "Three: repaired through its inner records, 12 bytes",
+    "Handle: UNPORTABLE",
+    "struct A: repaired through its inner records, 36 bytes",
+  ]
+}
+
+test "an enum in a typedef has both its names, and stays as it's written" {
+  typedef = `typedef const enum E { P = -1 } volatile T, Pair[2];`
+  expect rewritten(typedef, "enum E e; T t; Pair p;")
+    == "int32_t e; const volatile int32_t t; const volatile int32_t p[2];"
+  expect body_of("{typedef} struct A \{ T t; };").starts_with("{typedef}\n")
+}
+
+test "a typedef with a body can be repeated word for word too" {
+  header = `typedef enum E { P } T; typedef struct B { T t; } B; typedef struct { B b; } A;`
+  expect header_of([header, header]) == header_of([header])
+  expect header_of([header, `typedef struct { B c; } A;`]) == "b.h:1:25: A is declared twice"
+  expect header_of([header, `typedef struct B { T t; } C;`])
+    == "b.h:1:1: struct B is declared twice"
+}
+
+test "a typedef's name isn't known inside its own struct" {
+  expect body_of(`typedef struct { Node *next; } Node;`)
+    == "a.h:1:18: Node is used before it's declared"
+  expect body_of(`typedef struct { } A;`) == "a.h:1:16: this struct has no fields"
+}
+
+test "a struct in a typedef is moved before one that uses its name" {
+  (a, c, b) =
+    (`struct A { struct B b; };`, `typedef struct { uint8_t c; } C;`, `struct B { C *c; };`)
+  expect order([a, c, b]) == [c, b, a]
+}

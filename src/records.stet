@@ -33,10 +33,14 @@ pub data Field {
   wording: Wording = Wording {},
 }
 
+// What stands on each side of a struct's braces in a typedef, such as "typedef struct" and "Point".
+pub data Typedef { opening: Text, closing: Text }
+
 pub data Record {
-  name: Text,  // Its type as C spells it, such as "struct Point".
+  name: Text,  // Its type as C spells it, such as "struct Point", or "Point" if it has no tag.
   fields: List<Field>,
   heading: List<Text> = [],  // The comments above it.
+  typedef: Typedef? = none,
   ending: Wording = Wording {},
 }
 
