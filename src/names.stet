@@ -70,6 +70,7 @@ fn Names.add_macro(edit self, macro: Macro) -> Bool {
 
   // A macro may be moved above a declaration that came before it, so the order makes no difference.
   if @mentions.get(name) is some(origin) { fail origin.mistake(misplaced_macro(name)) }
+  @refuse_if_used(name)
   @meanings[name] = :macro(macro)
   true
 }
@@ -94,16 +95,19 @@ pub fn Names.reserve_guard(edit self, name: Str, offset: Size) {
 pub fn Names.declare(edit self, name: Str, take meaning: Meaning, offset: Size) {
   @refuse_macro(name, offset)
   if @meanings.has(name) { fail @mistake(offset, "{name} is declared twice") }
-  if @unknowns.get(name) is some(origin) {
-    fail origin.mistake("{name} is used before it's declared")
-  }
-
+  @refuse_if_used(name)
   if standard_kind(name) is not none {
     fail @mistake(offset, "{name} is already declared in <stdint.h>, which the new header includes")
   }
 
   @meanings[name] = meaning
   @new_names.push(name)
+}
+
+// Notes that a declaration makes a struct's tag known. Without that, the tag would mean some other
+// struct among a function's parameters.
+pub fn Names.announce(edit self, name: Str) {
+  if not @owners.has(name) { @new_names.push(name) }
 }
 
 pub fn Names.set_kind(edit self, typedef: Str, take kind: Kind) {
@@ -168,6 +172,12 @@ pub fn Names.finish(edit self, id: Id, words: [Word]) -> Set<Id> {
 
   for name in replace(edit @new_names, []) { @owners[name] = id }
   replace(edit @needs, Set())
+}
+
+fn Names.refuse_if_used(self, name: Str) {
+  if @unknowns.get(name) is some(origin) {
+    fail origin.mistake("{name} is used before it's declared")
+  }
 }
 
 pub fn Names.refuse_macro(self, word: Str, offset: Size) {

@@ -12,6 +12,20 @@ pub fn read_constant(edit tokens: Tokens, edit names: Names) -> Int {
   }
 }
 
+// Passes one token of a length that isn't worked out, and notes the names that it uses.
+pub fn skip_in_length(edit tokens: Tokens, edit names: Names) {
+  start = tokens.offset
+  var expansion = Expansion.new(tokens.next)
+  loop {
+    next = expansion.next(edit names) catch Flaw { message } {
+      fail tokens.problem_at(start, message)
+    }
+
+    token = next else return tokens.pass_constant()
+    if is_name(token) { _ = names.use_or_assume(token, start) }
+  }
+}
+
 fn calculate(edit tokens: Tokens, edit names: Names) -> Int {
   var calculation = Calculation {}
   while not calculation.is_whole()
@@ -39,13 +53,13 @@ fn operator_for(token: Str) -> Operator? {
 
 // The tokens that one token stands for. The declaration that's being read comes to need each macro
 // that's met on the way.
-pub type Expansion { pending: List<Piece>, open: Set<Text> = Set() }
+type Expansion { pending: List<Piece>, open: Set<Text> = Set() }
 
 type Piece = token(Text) | end_of(Text)
 
-pub fn Expansion.new(token: Str) -> Expansion { Expansion { pending: [:token(token)] } }
+fn Expansion.new(token: Str) -> Expansion { Expansion { pending: [:token(token)] } }
 
-pub fn Expansion.next(edit self, edit names: Names) -> Text? {
+fn Expansion.next(edit self, edit names: Names) -> Text? {
   loop {
     match try @pending.pop() {
       :end_of(name) => {

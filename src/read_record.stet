@@ -3,7 +3,7 @@ import ./constants { plain_number }
 import ./header { Passage }
 import ./names { Names, Type, standard_kind }
 import ./numbers { Number, Rank, Sign }
-import ./read_constant { read_constant }
+import ./read_constant { read_constant, skip_in_length }
 import ./records { Alias, Count, Field, Kind, Length, Record }
 import ./tokens { Tokens }
 
@@ -15,7 +15,11 @@ pub fn read_struct(edit tokens: Tokens, edit names: Names) -> Declaration {
   tokens.demand("struct")
   start = tokens.offset
   name = read_tagged("struct", edit tokens, edit names)
-  if tokens.next == ";" { return :passage(end_passage(edit tokens, heading)) }
+  if tokens.next == ";" {
+    names.announce(name)
+    return :passage(end_passage(edit tokens, heading))
+  }
+
   fields = read_fields(edit tokens, edit names, name, start)
   :record(Record { name, fields, heading, ending: tokens.end_with(";") })
 }
@@ -160,7 +164,7 @@ pub fn read_field(edit tokens: Tokens, edit names: Names, base: Base, what: Str)
   if is_wrapped {
     tokens.demand(")")
     if tokens.eat("(") {
-      skip_parameters(edit tokens)
+      skip_parameters(edit tokens, edit names)
     } else {
       _ = read_dimensions(edit tokens, edit names)
     }
@@ -226,16 +230,35 @@ fn read_dimensions(edit tokens: Tokens, edit names: Names) -> (List<Length>, Cou
   (dimensions, count)
 }
 
-fn skip_parameters(edit tokens: Tokens) {
-  var depth = 1
+// The parameters make no difference to a layout, but the names in them have to be declared first.
+fn skip_parameters(edit tokens: Tokens, edit names: Names) {
+  var depth = 1, brackets = 0, previous: Text = "("
   while depth > 0 {
-    match tokens.next {
+    token: Text = tokens.next
+    match token {
       "(" => depth += 1
       ")" => depth -= 1
+      "[" => brackets += 1
+      "]" => brackets -= 1
       "" | ";" => fail tokens.expected("')'")
       else => {}
     }
 
+    if brackets > 0 {
+      skip_in_length(edit tokens, edit names)
+      continue
+    }
+
+    if tokens.is_at_word() {
+      match previous {
+        "struct" => names.need("struct {token}")
+        "enum" => _ = names.use_or_assume("enum {token}", tokens.offset)
+        "(" | "," => _ = names.use_or_assume(token, tokens.offset)
+        else => {}
+      }
+    }
+
+    if token is not "const" | "volatile" | "register" { previous = token }
     tokens.advance()
   }
 }

@@ -30,6 +30,7 @@ pub fn read_typedef(edit tokens: Tokens, edit names: Names) -> Declaration? {
     base_after_body(edit tokens, kind, qualifiers)
   } else {
     rest = read_base(edit tokens, edit names)
+    if rest.named is none and rest.kind is some(:record(name)) { names.announce(name) }
     Base { ..rest, qualifiers: qualifiers + rest.qualifiers }
   }
 

@@ -153,3 +153,23 @@ test "a struct in a typedef is moved before one that uses its name" {
     (`struct A { struct B b; };`, `typedef struct { uint8_t c; } C;`, `struct B { C *c; };`)
   expect order([a, c, b]) == [c, b, a]
 }
+
+test "what a function pointer's parameters name is needed too" {
+  (needed, parameter) = each(
+    ("typedef int T;", "const T *t"),
+    (`enum E { P };`, "enum E"),
+    (`enum { P = 1 };`, "char text[P + 1]"),
+    ("#define N 1", "void (*g)(char text[(N)])"),
+  )
+
+  (a, b) = (`struct A { struct B b; };`, "struct B \{ void (*f)(int x, {parameter}); };")
+  expect order([a, "typedef int x;", needed, b]) == [needed, b, a, "typedef int x;"]
+  expect body_of("{b}\n{needed}").ends_with("is used before it's declared")
+}
+
+test "a struct's tag stays known in a function pointer's parameters" {
+  needed = each("struct C;", "typedef struct C *Link;")
+  (a, b) = (`struct A { struct B b; };`, `struct B { void (*f)(struct C *); };`)
+  expect order([a, needed, b]) == [needed, b, a]
+  expect order([a, b, needed]) == [b, a, needed]
+}
