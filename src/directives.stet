@@ -79,8 +79,37 @@ pub data Macro {
   offset: Size,
 }
 
+// Two macros are the same, word for word, if this is.
+pub fn Macro.words(self) -> Text {
+  "#{@name}{if @has_parameters { "" } else { " " }}{@body.join(" ")}"
+}
+
+// Passes a #define that's between two fields or members. If it's kept, it stays there, as a comment
+// would.
+pub fn Tokens.pass_inner_define<E>(edit self, keeps: fn(Macro) -> Bool fails E) {
+  if @read_directive() != "define" {
+    fail @problem_at(@offset, "only #define is supported inside a declaration")
+  }
+
+  macro = @read_define()
+  if keeps(macro) {
+    @next = @source.text[@offset..][..macro.text.size]
+    @comments.push(Comment { text: macro.text, is_trailing: false })
+  } else {
+    @next = ""
+  }
+
+  @advance()
+}
+
 // Passes a #define.
 pub fn Tokens.end_define(edit self) -> Macro {
+  macro = @read_define()
+  @advance()
+  macro
+}
+
+fn Tokens.read_define(edit self) -> Macro {
   var line = Line {}, end = @scanner.offset()
   loop {
     if @scanner.eat("\\\r\n") or @scanner.eat("\\\n") or @scanner.eat("\\\r") { continue }
@@ -110,16 +139,7 @@ pub fn Tokens.end_define(edit self) -> Macro {
   }
 
   name = line.tokens.remove(0)
-  macro = Macro {
-    name,
-    has_parameters: line.has_parameters,
-    body: line.tokens,
-    text,
-    offset: @offset,
-  }
-
-  @advance()
-  macro
+  Macro { name, has_parameters: line.has_parameters, body: line.tokens, text, offset: @offset }
 }
 
 // Splits what follows a #define into tokens. It takes a character at a time, since a line can be

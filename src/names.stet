@@ -61,10 +61,7 @@ pub fn Names.define(edit self, macro: Macro) -> Bool {
 fn Names.add_macro(edit self, macro: Macro) -> Bool {
   name = macro.name
   if @meanings.get(name) is some(:macro(earlier)) {
-    if earlier.has_parameters == macro.has_parameters and earlier.body == macro.body {
-      return false
-    }
-
+    if earlier.words() == macro.words() { return false }
     fail @mistake(macro.offset, "{name} is declared twice")
   }
 

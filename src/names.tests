@@ -57,3 +57,42 @@ test "a macro's name can't be in a declaration, wherever the macro is" {
 test "a machine's rules and a comment aren't declarations" {
   expect body_of("#define order 1\n#define wren 2\n// wren\n{record}").ends_with(record)
 }
+
+test "a #define between fields or members stays there" {
+  header = `
+    typedef struct {
+      uint8_t flags;  // a
+    #define OPEN "};/*"  // b
+    #define N 2
+      uint8_t a[N];
+    } A;
+
+    enum {
+    #define FIRST 1
+      P = FIRST,
+    #define SECOND 2
+      Q = SECOND
+    #define LAST Q
+    };
+    `
+  expect body_of(header) == header
+  expect body_of(header.replace("uint8_t a", "int a")).lines()[..7] == [
+    `typedef struct {`,
+    "  uint8_t flags;  // a",
+    "  uint8_t _pad0[3];",
+    `  #define OPEN "};/*"  // b`,
+    "  #define N 2",
+    "  int32_t a[N];",
+    "} A;",
+  ]
+}
+
+test "such a macro is like any other" {
+  owner = "struct C \{ uint8_t c;\n#define N 2\n};"
+  (a, b) = (`struct A { struct B b; };`, `struct B { uint8_t b[N]; };`)
+  expect body_of("{a}\n{owner}\n{b}\n#define N 2") == "{owner}\n\n{b}\n\n{a}"
+  expect body_of("#define N 2\n{owner}") == "#define N 2\n\nstruct C \{ uint8_t c;\n\n};"
+  expect body_of(owner.replace("N", "c")).starts_with("a.h:1:20: c is a macro")
+  expect body_of(owner.replace("define N 2", "pragma pack(1)"))
+    == "a.h:2:1: only #define is supported inside a declaration"
+}

@@ -3,7 +3,7 @@ import ./constants { Flaw, to_int }
 import ./names { Names, Type }
 import ./numbers { enum_holding }
 import ./read_constant { read_constant }
-import ./read_record { read_name, read_tagged }
+import ./read_record { read_inner_macros, read_name, read_tagged }
 import ./records { Kind }
 import ./tokens { Tokens }
 
@@ -19,9 +19,13 @@ pub fn read_enum(edit tokens: Tokens, edit names: Names) -> Kind {
 
   tokens.demand("\{")
   var values = List<Int>()
+  read_inner_macros(edit tokens, edit names)
   loop {
     values.push(read_member(edit tokens, edit names, values.last()))
-    if not tokens.eat(",") or tokens.next == "}" { break }
+    read_inner_macros(edit tokens, edit names)
+    if not tokens.eat(",") { break }
+    read_inner_macros(edit tokens, edit names)
+    if tokens.next == "}" { break }
   }
 
   tokens.demand("}")

@@ -42,7 +42,9 @@ pub fn end_passage(edit tokens: Tokens, take heading: List<Text>) -> Passage {
 pub fn read_fields(edit tokens: Tokens, edit names: Names, name: Str, start: Size) -> List<Field> {
   tokens.demand("\{")
   var fields = List<Field>(), taken = Set<Text>()
-  while not tokens.eat("}") {
+  loop {
+    read_inner_macros(edit tokens, edit names)
+    if tokens.eat("}") { break }
     base = read_base(edit tokens, edit names)
     loop {
       field_start = tokens.offset
@@ -67,6 +69,10 @@ pub fn read_fields(edit tokens: Tokens, edit names: Names, name: Str, start: Siz
 
   if fields.is_empty() { fail tokens.problem_at(start, "{name} has no fields") }
   fields
+}
+
+pub fn read_inner_macros(edit tokens: Tokens, edit names: Names) {
+  while tokens.next == "#" { tokens.pass_inner_define(macro => names.define(macro)) }
 }
 
 // The type that begins a declaration. One with no kind, such as void, can only be pointed to.

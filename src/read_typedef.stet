@@ -89,6 +89,15 @@ fn base_after_body(edit tokens: Tokens, take kind: Kind, qualifiers: Str) -> Bas
 fn pass_declaration(edit tokens: Tokens) -> List<Text> {
   var words = List<Text>(), depth = 0
   while not tokens.next.is_empty() and (tokens.next != ";" or depth > 0) {
+    if tokens.next == "#" and depth > 0 {
+      tokens.pass_inner_define(macro => {
+        words.push(macro.words())
+        false
+      })
+
+      continue
+    }
+
     if tokens.next == "\{" { depth += 1 } else if tokens.next == "}" { depth -= 1 }
     words.push(tokens.next)
     tokens.advance()
