@@ -66,5 +66,5 @@ test "nothing else can have the name of the old guard or the new one" {
     .starts_with("a.h:3:16: {name} is a macro")
   expect body_of(guarded("A_H", "#define {name} 1")) == "a.h:3:1: {name} is declared twice"
   expect header_of(["#define ONELAYOUT_A_H", guarded(name, record)])
-    == "b.h:1:1: ONELAYOUT_A_H is already declared, and the new header needs it for its guard"
+    == "b.h:1:1: ONELAYOUT_A_H is already a macro, and the new header needs it for its guard"
 }

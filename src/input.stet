@@ -2,7 +2,7 @@
 import ./header { Header, Passage, new_guard_name }
 import ./includes { Includes }
 import ./machine { Machine }
-import ./names { Names }
+import ./names { Names, standard_kind }
 import ./order { Declarations }
 import ./read_enum { read_enum }
 import ./read_machine { read_machine }
@@ -18,7 +18,7 @@ pub data Input { machines: List<Machine>, records: List<Record>, header: Header 
 pub fn read_input(sources: [Source]) -> Input {
   claim if succeeds { is_inner_first(result.records) }
 
-  read_files(sources).finish() catch Mistake { origin, message } {
+  read_files(sources).finish(sources) catch Mistake { origin, message } {
     fail sources[origin.source].problem(origin.offset, message)
   }
 }
@@ -150,15 +150,27 @@ fn Reading.add(edit self, take declaration: Declaration, words: [Word], origin: 
   }
 }
 
-fn Reading.finish(take self) -> Input {
+fn Reading.finish(take self, sources: [Source]) -> Input {
   claim if succeeds { is_inner_first(result.records) }
 
   if @machines.is_empty() { fail Problem { message: "no machine is described" } }
   if not @declarations.has_records() { fail Problem { message: "no struct is declared" } }
   order = @declarations.in_order()
+  var clashes = Map<Text, Problem>()
+  for name, origin in @names.macros {
+    if standard_kind(name) is none { continue }
+    message = "{name} can't be a macro, since a repair needs that type"
+    clashes[name] = sources[origin.source].problem(origin.offset, message)
+  }
+
   Input {
     machines: @machines.values(),
     records: order.records,
-    header: Header { ..take @header, order: order.ids },
+    header: Header {
+      ..take @header,
+      macros: Set.of(@names.macros.keys()),
+      clashes,
+      order: order.ids,
+    },
   }
 }

@@ -28,14 +28,14 @@ pub type Names {
   pub readonly is_stale: Bool = false,  // A machine came too late to judge some constant.
   has_judged: Bool = false,
   meanings: Map<Text, Meaning> = Map(),
-  guards: Set<Text> = Set(),
-  typedefs: Set<List<Text>> = Set(),    // The tokens of each.
-  unknowns: Map<Text, Origin> = Map(),  // Where each undeclared name was first used.
-  tags: Map<Text, Text> = Map(),        // Whether each is a struct's or an enum's.
-  mentions: Map<Text, Origin> = Map(),  // Where each word first stands in a declaration.
-  owners: Map<Text, Id> = Map(),        // The declaration that each name comes from.
-  new_names: List<Text> = [],           // Those of the declaration that's being read.
-  needs: Set<Id> = Set(),               // What that one needs, in the order of use.
+  pub readonly macros: Map<Text, Origin> = Map(),  // All but the guards.
+  typedefs: Set<List<Text>> = Set(),               // The tokens of each.
+  unknowns: Map<Text, Origin> = Map(),             // Where each undeclared name was first used.
+  tags: Map<Text, Text> = Map(),                   // Whether each is a struct's or an enum's.
+  mentions: Map<Text, Origin> = Map(),             // Where each word first stands in a declaration.
+  owners: Map<Text, Id> = Map(),                   // The declaration that each name comes from.
+  new_names: List<Text> = [],                      // Those of the declaration that's being read.
+  needs: Set<Id> = Set(),                          // What that one needs, in the order of use.
 }
 
 pub fn Names.new(take machines: List<Machine>) -> Names { Names { machines } }
@@ -53,9 +53,10 @@ pub fn Names.judge<T: Owned>(edit self, work: fn([Machine]) -> T fails Flaw) -> 
 
 // Returns false if the macro only repeats an earlier one.
 pub fn Names.define(edit self, macro: Macro) -> Bool {
-  is_new = @add_macro(macro)
-  if is_new { @new_names.push(macro.name) }
-  is_new
+  if not @add_macro(macro) { return false }
+  @new_names.push(macro.name)
+  @macros[macro.name] = Origin { source: @source, offset: macro.offset }
+  true
 }
 
 fn Names.add_macro(edit self, macro: Macro) -> Bool {
@@ -74,15 +75,13 @@ fn Names.add_macro(edit self, macro: Macro) -> Bool {
 
 // A guard is a macro with no body, which isn't copied.
 pub fn Names.define_guard(edit self, name: Str, offset: Size) {
-  if @add_macro(Macro { name, has_parameters: false, body: [], text: "", offset }) {
-    @guards.add(name)
-  }
+  _ = @add_macro(Macro { name, has_parameters: false, body: [], text: "", offset })
 }
 
 // The new header defines its own guard, so it mustn't have a copied macro of that name too.
 pub fn Names.reserve_guard(edit self, name: Str, offset: Size) {
-  if @meanings.has(name) and not @guards.has(name) {
-    fail @mistake(offset, "{name} is already declared, and the new header needs it for its guard")
+  if @macros.has(name) {
+    fail @mistake(offset, "{name} is already a macro, and the new header needs it for its guard")
   }
 
   @define_guard(name, offset)
@@ -144,7 +143,7 @@ pub fn Names.is_macro(self, word: Str) -> Bool { @meanings.get(word) is some(:ma
 // Returns what replaces a macro in a constant.
 pub fn Names.body_of(self, name: Str) -> [Text] {
   some(:macro(macro)) = @meanings.get(name) else panic("only a macro is replaced")
-  if macro.has_parameters or @guards.has(name) {
+  if macro.has_parameters or not @macros.has(name) {
     fail Flaw { message: "{name} can't be used, since it's a guard or it has parameters" }
   }
 

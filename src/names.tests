@@ -96,3 +96,15 @@ test "such a macro is like any other" {
   expect body_of(owner.replace("define N 2", "pragma pack(1)"))
     == "a.h:2:1: only #define is supported inside a declaration"
 }
+
+test "padding never takes a macro's name" {
+  expect body_of("struct A \{ uint8_t a; int b; };\n#define _pad0 1").contains(" uint8_t _pad1[3];")
+}
+
+test "a macro can have a fixed-width type's name, unless a repair needs that type" {
+  struct = `struct A { short a; long b; };`
+  needed = each("int16_t", "uint8_t", "int64_t")
+  expect header_of([struct, "\n#define {needed} char"])
+    == "b.h:2:1: {needed} can't be a macro, since a repair needs that type"
+  expect body_of("#define int32_t long\n{struct}").starts_with("#define int32_t long\n\nstruct A")
+}

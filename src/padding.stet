@@ -8,7 +8,7 @@ const byte: Kind = :number(:fixed(:unsigned, :bits8))
 
 // Lays the fields out as a machine with everyone's strictest alignments would. Alignments are
 // powers of two, so an offset that suits the strictest machine suits the others too.
-pub fn pad(fields: [Field], targets: [Target]) -> List<Field> {
+pub fn pad(fields: [Field], targets: [Target], reserved: Set<Text> = Set()) -> List<Field> {
   require targets.size > 0
   proved require have_common_sizes(fields, targets)
 
@@ -28,7 +28,7 @@ pub fn pad(fields: [Field], targets: [Target]) -> List<Field> {
     every field in result { fields.has(field) or field.kind == byte }
   }
 
-  var names = PaddingNames { taken: Set.of(fields.map(field => field.name)) }
+  var names = PaddingNames { taken: Set.of(fields.map(field => field.name)), reserved }
   var packer = Packer {
     targets,
     fields: [],
@@ -131,14 +131,15 @@ fn padding(take name: Text, count: Count) -> Field {
   }
 }
 
-// Hands out _pad0, _pad1 and so on, apart from those that the record already uses.
-type PaddingNames { taken: Set<Text>, number: Int = 0 }
+// Hands out _pad0, _pad1 and so on, apart from those that the record already uses or
+// that are reserved.
+type PaddingNames { taken: Set<Text>, reserved: read Set<Text>, number: Int = 0 }
 
 fn PaddingNames.next(edit self) -> Text {
   loop {
     name = "_pad{@number}"
     @number += 1
-    if not @taken.has(name) { return name }
+    if not @taken.has(name) and not @reserved.has(name) { return name }
   }
 }
 

@@ -40,10 +40,13 @@ pub fn Plan.new(input: Input, wire: ByteOrder? = none) -> Plan {
     }
   }
 
-  outcomes = repair_all(input.records, input.machines) catch Uncountable { record } {
+  outcomes = repair_all(
+    input.records, input.machines, input.header.macros,
+  ) catch Uncountable { record } {
     fail Problem { message: "{record} is too large: it has over 2^56 bytes" }
   }
 
+  refuse_clashes(outcomes, input.header)
   var plan = Plan {
     machines: input.machines,
     outcomes: [],
@@ -83,6 +86,15 @@ pub fn Plan.new(input: Input, wire: ByteOrder? = none) -> Plan {
   }
 
   plan
+}
+
+// Reading has refused a macro's name in a declaration, but a repair may have put one there.
+fn refuse_clashes(outcomes: [Outcome], header: Header) {
+  for outcome in outcomes {
+    for field in outcome.revision.fields {
+      if header.clashes.get(field.spelling) is some(problem) { fail problem }
+    }
+  }
 }
 
 // As few machines as possible have to swap. The first machine settles a tie.

@@ -42,7 +42,12 @@ pub fn Verdict.is_portable(self) -> Bool { self is :kept | :repaired }
 
 pub data Uncountable { record: Text }
 
-pub fn repair_all(records: [Record], machines: [Machine]) -> List<Outcome> {
+// No padding is given one of the `reserved` names.
+pub fn repair_all(
+  records: [Record],
+  machines: [Machine],
+  reserved: Set<Text> = Set(),
+) -> List<Outcome> {
   require machines.size > 0
   proved require is_inner_first(records)
 
@@ -61,7 +66,7 @@ pub fn repair_all(records: [Record], machines: [Machine]) -> List<Outcome> {
     invariant are_outcomes_of(outcomes, records[..at], machines)
     invariant are_in_step(declared, revised) and are_under_ceilings(declared, revised)
 
-    outcome = examine(record, declared, revised) catch TooLarge {} {
+    outcome = examine(record, declared, revised, reserved) catch TooLarge {} {
       fail Uncountable { record: record.name }
     }
 
@@ -74,7 +79,7 @@ pub fn repair_all(records: [Record], machines: [Machine]) -> List<Outcome> {
   outcomes
 }
 
-fn examine(record: Record, declared: Shelf, revised: Shelf) -> Outcome {
+fn examine(record: Record, declared: Shelf, revised: Shelf, reserved: Set<Text>) -> Outcome {
   proved require are_in_step(declared, revised) and are_under_ceilings(declared, revised)
   spec most = ceiling(record.fields, declared.scope)
   claim if fails { most > max_size }
@@ -126,14 +131,14 @@ fn examine(record: Record, declared: Shelf, revised: Shelf) -> Outcome {
     )
   }
 
-  revision = revise(record.fields, current, revised)
+  revision = revise(record.fields, current, revised, reserved)
   proof layouts_follow_scope(declared, before, record.fields)
   proof layouts_follow_scope(revised, revision.layouts, revision.fields)
   Outcome { record, declared: before, disagreement, revision }
 }
 
 // `layouts` are those of the fields as they stand, now that their inner records are repaired.
-fn revise(fields: [Field], layouts: [Layout], shelf: Shelf) -> Revision {
+fn revise(fields: [Field], layouts: [Layout], shelf: Shelf, reserved: Set<Text>) -> Revision {
   require fields.all(field => not field.is_padding)
   proved require shelf.are_layouts_of(layouts, fields) and is_agreed_if_settled(shelf)
 
@@ -177,7 +182,7 @@ fn revise(fields: [Field], layouts: [Layout], shelf: Shelf) -> Revision {
   proof comparison_follows_scope(shelf, layouts, fields)
   proof layouts_follow_scope(shelf, layouts, fields)
   agrees = shelf.compare(fields, layouts).first_disagreement() is none
-  revision = if agrees { unchanged } else { rewrite(fields, shelf) }
+  revision = if agrees { unchanged } else { rewrite(fields, shelf, reserved) }
   size = revision.layouts[0].size
   if shelf.machines.first_where(machine => not machine.can_address(size)) is some(machine) {
     return Revision { ..unchanged, verdict: :outgrows(machine.name) }
@@ -186,7 +191,7 @@ fn revise(fields: [Field], layouts: [Layout], shelf: Shelf) -> Revision {
   revision
 }
 
-fn rewrite(fields: [Field], shelf: Shelf) -> Revision {
+fn rewrite(fields: [Field], shelf: Shelf, reserved: Set<Text>) -> Revision {
   proved require every field in fields { shelf.is_settled(field.kind) and not field.is_padding }
   proved require is_agreed_if_settled(shelf)
 
@@ -220,7 +225,7 @@ fn rewrite(fields: [Field], shelf: Shelf) -> Revision {
 
   wider = fields.map(field => widen(field, shelf.machines))
   proof padding_follows_scope(shelf, fields, wider)
-  padded = pad(wider, shelf.targets)
+  padded = pad(wider, shelf.targets, reserved)
   proof rooms_follow_scope(shelf, padded)
   prove every i in 0..shelf.targets.size {
     shelf.scope.size_on(shelf.machines[i], padded) == shelf.targets[0].end(padded)
