@@ -769,3 +769,279 @@ test "a mistake is reported without the warnings" with scenarios {
       == CommandResult { exit_code: 2, stderr: "onelayout: a.h:2:12: unknown type 'pin_t'\n" }
   })
 }
+
+const small_wren =
+  `machine wren { order little; char signed; int 2; long 4; pointer 2; align 1; enum smallest; }`
+
+const heron = `machine heron { order big; char signed; int 2; long 4; pointer 4; align 2; }`
+
+// Runs the command on m.txt, and on a header with this name.
+fn run_on(options: Str, rules: Str, name: Str, header: Str) -> CommandResult {
+  write_file("m.txt", rules)
+  write_file(name, "{header}\n")
+  run_command("{options}m.txt {name}")
+}
+
+test "an everyday header is read as it is, and the new one takes its place" with scenarios {
+  rules = small_wren + heron + crane.replace("}", "enum int; }")
+  game = `
+    #ifndef GAME_H
+    #define GAME_H
+    #include <stdint.h>
+
+    #define NAME_LEN 6  /* letters */
+    #define PLAYERS 2u
+    #define TITLE "Hi-score"
+
+    typedef unsigned char byte;
+    typedef unsigned int word;
+    typedef int Spot[2];
+
+    // What the player is doing.
+    typedef enum { IDLE, RUNNING, DEAD = 1 << 3 } State;
+
+    typedef struct {
+      byte name[NAME_LEN + 1];
+      word score;
+      State state;
+      Spot at;
+    } Player;
+
+    typedef struct Game {
+      Player players[PLAYERS];
+    } Game;
+
+    #endif /* GAME_H */
+    `
+  wire = `
+    /* onelayout: Records travel little-endian, and marked fields are swapped on heron. */
+    #ifndef ONELAYOUT_GAME_H
+    #define ONELAYOUT_GAME_H
+    #include <stdint.h>
+
+    #define NAME_LEN 6  /* letters */
+    #define PLAYERS 2u
+    #define TITLE "Hi-score"
+
+    typedef unsigned char byte;
+
+    typedef unsigned int word;
+
+    typedef int Spot[2];
+
+    // What the player is doing.
+    typedef enum { IDLE, RUNNING, DEAD = 1 << 3 } State;
+
+    typedef struct {
+      byte name[NAME_LEN + 1];
+      uint8_t _pad0[1];
+      uint32_t score;  /* onelayout: swap on heron */
+      uint32_t state;  /* onelayout: swap on heron */
+      int32_t at[2];  /* onelayout: swap each on heron */
+    } Player;
+
+    typedef struct Game {
+      Player players[PLAYERS];  /* onelayout: swap its marked fields on heron */
+    } Game;
+
+    #endif
+    `
+  found = `
+    Records travel little-endian, and marked fields are swapped on heron.
+
+    Player: repaired, 24 bytes
+      first disagreement: score is at offset 7 on wren; at offset 8 on heron, crane
+      1 byte of padding before score
+      score: word becomes uint32_t
+      state: State becomes uint32_t
+      at: Spot becomes int32_t
+      swap on heron: score, state, at
+
+    struct Game: repaired through its inner records, 48 bytes
+      first disagreement: inside players, which is a Player at offset 0
+      swap on heron: players
+    `
+  with_tool(() => {
+    header = CommandResult { exit_code: 0, stdout: "{wire}\n" }
+    expect run_on("--only declarations ", rules, "game.h", game) == header
+    expect run_on("--only declarations ", rules, "wire.h", wire) == header
+    expect run_on("--only findings ", rules, "game.h", game)
+      == CommandResult { exit_code: 0, stdout: "{found}\n" }
+  })
+}
+
+test "a signed enum is widened, and a typedef that needs no change keeps its name" with scenarios {
+  rules = small_wren + heron
+  header = `
+    enum Trend { DOWN = -1, FLAT, UP };
+    enum { SENSORS = UP + 2 };
+    typedef int Row[SENSORS];
+    typedef struct { enum Trend trend; Row tenths; } Log;
+    `
+  expected = `
+    ==== findings ====
+    Records travel little-endian, and marked fields are swapped on heron.
+
+    Log: repaired, 8 bytes
+      first disagreement: trend is 1 byte on wren; 2 bytes on heron
+      trend: enum Trend becomes int16_t
+      swap on heron: trend, tenths
+
+    ==== declarations ====
+    /* onelayout: Records travel little-endian, and marked fields are swapped on heron. */
+    #include <stdint.h>
+
+    enum Trend { DOWN = -1, FLAT, UP };
+
+    enum { SENSORS = UP + 2 };
+
+    typedef int Row[SENSORS];
+
+    typedef struct {
+      int16_t trend;  /* onelayout: swap on heron */
+      Row tenths;  /* onelayout: swap each on heron */
+    } Log;
+
+    ==== tables ====
+    -- wren, little-endian --
+
+    Log on wren: 8 bytes (was 7), aligned to 1
+      offset  size  type     field   old offset  old size  note
+           0     2  int16_t  trend            0         1
+           2     6  Row      tenths           1         6
+
+    -- heron, big-endian --
+
+    Log on heron: 8 bytes (was 8), aligned to 2
+      offset  size  type     field   old offset  old size  note
+           0     2  int16_t  trend            0         2  swap
+           2     6  Row      tenths           2         6  swap each
+
+    ==== samples ====
+    Offsets are decimal, bytes are hex, and padding is shown as 00.
+
+    Log: 8 bytes
+      trend = -32382
+      tenths[0] = -31868
+      tenths[1] = -31354
+      tenths[2] = -30840
+      on the wire, and on wren:
+           0  82 81 84 83 86 85 88 87
+      on heron:
+           0  81 82 83 84 85 86 87 88
+    `
+  with_tool(() => {
+    expect run_on("", rules, "log.h", header)
+      == CommandResult { exit_code: 0, stdout: "{expected}\n" }
+  })
+}
+
+test "obstacles are found through typedefs" with scenarios {
+  rules = short_wren + crane
+  header = `
+    struct Node;
+    typedef struct Node Node;
+    typedef Node *Link;
+    typedef double real;
+    struct Node { real weight; Link next; };
+    typedef struct { Node head; } List;
+    `
+  expected = `
+    Records travel little-endian, and no machine swaps.
+
+    struct Node: UNPORTABLE
+      first disagreement: weight is 4 bytes on wren; 8 bytes on crane
+      weight is a double, which is only 4 bytes on wren: declare it float if that's precise enough
+      next is a raw address: send an index or an offset instead
+
+    List: UNPORTABLE
+      first disagreement: inside head, which is a Node at offset 0
+      head is a Node, which is unportable
+    `
+  with_tool(() => {
+    expect run_on("--only findings ", rules, "list.h", header)
+      == CommandResult { exit_code: 1, stdout: "{expected}\n", stderr: unportable_line }
+  })
+}
+
+test "a record that agrees keeps its enum and its lengths" with scenarios {
+  rules = small_wren + crane.replace("}", "enum smallest; }")
+  header = `
+    #pragma once
+    #define N 2+3
+    enum Mode { OFF, ON = 200 };
+    struct Frame { enum Mode mode; uint8_t data[N*2]; };
+    `
+  expected = `
+    ==== findings ====
+    Records travel little-endian, and no machine swaps.
+
+    struct Frame: unchanged, 9 bytes
+      first disagreement: none
+
+    ==== declarations ====
+    /* onelayout: Records travel little-endian, and no machine swaps. */
+    #pragma once
+    #include <stdint.h>
+
+    #define N 2+3
+
+    enum Mode { OFF, ON = 200 };
+
+    struct Frame { enum Mode mode; uint8_t data[N*2]; };
+
+    ==== tables ====
+    -- wren, little-endian --
+
+    struct Frame on wren: 9 bytes (was 9), aligned to 1
+      offset  size  type       field    old offset  old size  note
+           0     1  enum Mode  mode              0         1
+           1     8  uint8_t    data[8]           1         8
+
+    -- crane, little-endian --
+
+    struct Frame on crane: 9 bytes (was 9), aligned to 1
+      offset  size  type       field    old offset  old size  note
+           0     1  enum Mode  mode              0         1
+           1     8  uint8_t    data[8]           1         8
+
+    ==== samples ====
+    Offsets are decimal, bytes are hex, and padding is shown as 00.
+
+    struct Frame: 9 bytes
+      mode = 129
+      data[0] = 130
+      data[1] = 131
+      data[2] = 132
+      data[3] = 133
+      data[4] = 134
+      data[5] = 135
+      data[6] = 136
+      data[7] = 137
+      on the wire, and on every machine:
+           0  81 82 83 84 85 86 87 88 89
+    `
+  with_tool(() => {
+    expect run_on("", rules, "frame.h", header)
+      == CommandResult { exit_code: 0, stdout: "{expected}\n" }
+  })
+}
+
+test "a length that overflows one machine's int is a mistake" with scenarios {
+  screen = "#define SIDE 200\nstruct Screen \{ uint8_t dots[SIDE * SIDE]; };"
+  with_tool(() => {
+    expect run_on("", wren + crane, "screen.h", screen) == CommandResult {
+      exit_code: 2,
+      stderr: "onelayout: screen.h:2:30: 200 * 200 doesn't fit in wren's int\n",
+    }
+  })
+}
+
+test "a macro that would change a field's type is a mistake" with scenarios {
+  count = "#define short long\nstruct Count \{ short n; };"
+  message = "short is a macro, so it can only be in an array's length or a member's value"
+  with_tool(() => {
+    expect run_on("", wren + crane, "count.h", count)
+      == CommandResult { exit_code: 2, stderr: "onelayout: count.h:2:16: {message}\n" }
+  })
+}
