@@ -27,7 +27,11 @@ pub fn Declarations.add_record(
   take needs: Set<Id>,
   origin: Origin,
 ) {
-  for field in record.fields {
+  for at, field in record.fields {
+    invariant every done in record.fields[..at] {
+      done.kind is not :record(name) or needs.has(:record(name))
+    }
+
     if field.kind is :record(inner) { needs.add(:record(inner)) }
   }
 

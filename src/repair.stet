@@ -15,7 +15,8 @@ import ./padding {
 }
 import ./records { Field, Kind, Record }
 import ./rules {
-  all_agree, are_full, are_outcomes_of, is_revision_of, keeps_rules, loses_nothing, revised_scope,
+  all_agree, are_full, are_outcomes_of, is_outcome_of, is_portable_if_possible, is_revision_of,
+  keeps_rules, loses_nothing, revised_scope,
 }
 import ./scope { Scope, is_inner_first, scope_after }
 import ./shelf { Shelf, comparison_follows_scope, layouts_follow_scope, rooms_follow_scope }
@@ -134,7 +135,12 @@ fn examine(record: Record, declared: Shelf, revised: Shelf, reserved: Set<Text>)
   revision = revise(record.fields, current, revised, reserved)
   proof layouts_follow_scope(declared, before, record.fields)
   proof layouts_follow_scope(revised, revision.layouts, revision.fields)
-  Outcome { record, declared: before, disagreement, revision }
+  prove if disagreement is none { revision.verdict is not :repaired and all_agree(before) }
+  prove if disagreement is none { revision.layouts == before }
+  outcome = Outcome { record, declared: before, disagreement, revision }
+  prove is_outcome_of(outcome, record, revised.machines)
+  prove is_portable_if_possible(outcome, declared.scope, revised.scope, revised.machines)
+  outcome
 }
 
 // `layouts` are those of the fields as they stand, now that their inner records are repaired.
@@ -259,6 +265,17 @@ fn rewrite(fields: [Field], shelf: Shelf, reserved: Set<Text>) -> Revision {
 
 fn widen(field: Field, machines: [Machine]) -> Field {
   proved require field.kind is not :number(number) or has_common_type(number, machines)
+
+  // A typedef's or an enum's name stays just if it still means the field's type on every machine.
+  claim if field.kind is :number(before) and result.kind is :number(after) {
+    if field.alias is not none and every machine in machines {
+      machine.stated_format(after) == machine.stated_format(before)
+    } {
+      result.spelling == field.spelling and result.alias == field.alias
+    } else {
+      result.spelling == after.spelling() and result.alias is none
+    }
+  }
 
   :number(number) = field.kind else return field
   common = common_type(number, machines)

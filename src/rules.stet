@@ -41,7 +41,7 @@ pub spec fn keeps_rules(
       or outcome.revision.verdict is :unportable(_))
 }
 
-spec fn is_outcome_of(outcome: Outcome, record: Record, machines: [Machine]) -> Bool {
+pub spec fn is_outcome_of(outcome: Outcome, record: Record, machines: [Machine]) -> Bool {
   outcome.record == record
     and is_revision_of(outcome.revision, record.fields, machines)
     and (outcome.disagreement is not none or is_unchanged(outcome))
@@ -82,7 +82,7 @@ pub spec fn is_first_disagreement(
 
 // Only an obstacle or its size makes a record unportable, and a repair makes it no larger than
 // needed.
-spec fn is_portable_if_possible(
+pub spec fn is_portable_if_possible(
   outcome: Outcome,
   declared: Scope,
   revised: Scope,
