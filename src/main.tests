@@ -3,8 +3,8 @@ import tasks
 import server/scenarios { CommandResult, run_command, start_command, write_file }
 import ./c_model { c11_headers }
 import ./model {
-  Bytes, Computer, FloatBytes, Member, Placed, first_dispute, has_address, read_structs, repair,
-  struct_text,
+  Bytes, Computer, FloatBytes, Member, Placed, enums_text, first_dispute, has_address, is_alike,
+  read_structs, repair, struct_text,
 }
 import ./wire_model { cells, follow_marks, read_marks, read_sample, stored }
 
@@ -164,18 +164,23 @@ table Choice      | spelling: Str {
 }
 
 // `inner` is one of the structs before this one.
-type Pick = plain(Choice) | inner(Earlier)
+type Pick = plain(Choice) | inner(Earlier) | enumerated(Bool, Bytes)
 type Earlier = Int where 0 <= it <= 2
 type Length = Int where 1 <= it <= 3
 type Extent = single | row(Length) | grid
 type Picks = List<(Pick, Extent)> where 1 <= it.size <= 5
 type Computers = List<Computer> where 1 <= it.size <= 4
 
-fn structs_from(picks: [Picks]) -> List<List<Member>> {
+// No enum has a member that's too large for one of the computers, since that's a mistake.
+fn structs_from(picks: [Picks], computers: [Computer] = []) -> List<List<Member>> {
   List.filled_by(picks.size, index => List.filled_by(picks[index].size, at => {
     (pick, extent) = picks[index][at]
     spelling: Text = match pick {
       :plain(choice) => choice.spelling
+      :enumerated(is_signed, bytes) => {
+        fitting = min(bytes, computers.map(computer => computer.int).min() else bytes)
+        "enum {if is_signed { "I" } else { "U" }}{fitting}"
+      }
       :inner(which) if index > 0 => "struct S{which % index}"
       :inner(which) => if which == 2 { "uintptr_t" } else { "uint8_t" }
     }
@@ -208,7 +213,7 @@ test "the printed report keeps every rule, as a plain model sees it" (
   picks: [Picks; 4],
   wire: ByteOrder?,
 ) {
-  expect_report(computers, structs_from(picks), wire)
+  expect_report(computers, structs_from(picks, computers), wire)
 }
 
 // Machines that are generated apart seldom agree on anything, so these differ in one rule at most.
@@ -220,7 +225,7 @@ test "the same, on machines that are nearly alike" (
   wire: ByteOrder?,
 ) {
   second = Computer { ..with_rule(first, rule, other), is_big: other.is_big }
-  expect_report([first, second], structs_from(picks), wire)
+  expect_report([first, second], structs_from(picks, [first, second]), wire)
 }
 
 type Rule =
@@ -230,6 +235,7 @@ type Rule =
   | long
   | long_long
   | double
+  | enum
   | pointer
   | align
   | align_for
@@ -243,6 +249,7 @@ fn with_rule(computer: Computer, rule: Rule?, from: Computer) -> Computer {
     :long => Computer { ..computer, long: from.long }
     :long_long => Computer { ..computer, long_long: from.long_long }
     :double => Computer { ..computer, double: from.double }
+    :enum => Computer { ..computer, has_smallest_enums: from.has_smallest_enums }
     :pointer => Computer { ..computer, pointer: from.pointer }
     :align => Computer { ..computer, align: from.align }
     :align_for => Computer { ..computer, align_for: from.align_for }
@@ -260,6 +267,7 @@ fn uniform(width: Bytes, is_big: Bool) -> Computer {
     long: width,
     long_long: width,
     double: FloatBytes.of(width),
+    has_smallest_enums: none,
     pointer: width,
     align: 4,
     align_for: [none; 8],
@@ -277,8 +285,13 @@ test "the same, for each type whose size a machine chooses, at each pair of size
   }
 }
 
+fn plain_text(structs: [List<Member>]) -> Text {
+  enums_text(structs)
+    + List.filled_by(structs.size, index => struct_text(structs[index], index)).join("")
+}
+
 fn expect_report(computers: [Computer], before: [List<Member>], wire: ByteOrder? = none) {
-  input = List.filled_by(before.size, index => struct_text(before[index], index)).join("")
+  input = plain_text(before)
   header = section_for(computers, input, :declarations, wire)
   findings = paragraphs(section_for(computers, input, :findings, wire))
   tables = section_for(computers, input, :tables, wire)
@@ -319,6 +332,66 @@ fn expect_report(computers: [Computer], before: [List<Member>], wire: ByteOrder?
       }
     }
   }
+}
+
+// How many typedefs stand between a field and its type, and how many of its lengths are in them.
+data Disguise { depth: Earlier, hidden: Earlier }
+
+fn Disguise.of(self, member: Member, name: Str) -> Member {
+  if @depth == 0 { return member }
+  own = member.lengths.size - min(@hidden, member.lengths.size)
+  Member { spelling: name, name: member.name, lengths: member.lengths[..own] }
+}
+
+// Rule 8.
+test "typedefs and macros change nothing but the spelling" (
+  computers: Computers,
+  picks: [Picks; 3],
+  disguises: [[Disguise; 5]; 3],
+) {
+  before = structs_from(picks, computers)
+  var expected = repair(computers, before).structs, meanings = List<(Text, Text)>()
+  var input = enums_text(before) + "#define N1 1\n#define N2 N1 << N1\n#define N3 (N2 | 1u)\n"
+  for index, members in before {
+    var disguised = List<Member>()
+    for at, member in members {
+      (name, disguise) = ("T{index}_{at}", disguises[index][at])
+      shown = disguise.of(member, name)
+      inner = if disguise.depth == 1 { name } else { "Inner{name}" }
+      typedef = Member { ..member, name: inner, lengths: member.lengths[shown.lengths.size..] }
+      input.add("typedef {member.spelling} {typedef.declarator().replace("[", "[N")};\n")
+      if disguise.depth == 2 { input.add("typedef {inner} {name};\n") }
+      disguised.push(shown)
+      meanings.push((name, member.spelling))
+
+      edit after =
+        expected[index].first_where(other => other.name == member.name) else panic("lost")
+      if disguise.depth > 0 and is_alike(computers, member, after) { after = shown }
+    }
+
+    input.add(struct_text(disguised, index).replace("[", "[N"))
+  }
+
+  header = section_for(computers, input, :declarations)
+  expect read_structs(header.replace("[N", "[")) == expected
+  expect section_for(computers, header, :declarations) == header
+
+  plain = plain_text(before)
+  expect section_for(computers, input, :samples) == section_for(computers, plain, :samples)
+  expect figures(section_for(computers, input, :tables))
+    == figures(section_for(computers, plain, :tables))
+  var found = section_for(computers, input, :findings)
+  for (name, spelling) in meanings { found = found.replace(name, spelling) }
+  expect without_types(found) == without_types(section_for(computers, plain, :findings))
+}
+
+// Returns the numbers and the swaps in some tables.
+fn figures(tables: Str) -> Text {
+  tables.words().filter(word => word.to_int() is not none or word is "swap" | "each").join(" ")
+}
+
+fn without_types(findings: Str) -> Text {
+  findings.lines().filter(line => not line.contains(" becomes ")).join("\n")
 }
 
 fn paragraphs(text: Str) -> List<Text> { text.split_text("\n\n").map(part => "{part}") }

@@ -14,6 +14,7 @@ pub data Computer {
   long: Bytes,
   long_long: Bytes?,
   double: FloatBytes?,
+  has_smallest_enums: Bool?,
   pointer: Bytes,
   align: Power,
   align_for: [Power?; 8],  // The exceptions, for numbers of 1 to 8 bytes.
@@ -28,6 +29,10 @@ pub fn Computer.text(self, name: Str) -> Text {
   if @short is some(width) { rules.add(" short {width};") }
   if @long_long is some(width) { rules.add(" long long {width};") }
   if @double is some(width) { rules.add(" double {width};") }
+  if @has_smallest_enums is some(has) {
+    rules.add(if has { " enum smallest;" } else { " enum int;" })
+  }
+
   if @record_align is some(power) { rules.add(" record align {1 << power};") }
   for at, exception in @align_for {
     if exception is not none { rules.add(" align {@alignment(at + 1)} for {at + 1};") }
@@ -52,6 +57,22 @@ pub fn Member.is_padding(self) -> Bool { @name.starts_with("_pad") }
 pub fn Member.is_address(self) -> Bool { @spelling is "uintptr_t" | "char *" }
 
 pub fn Member.is_float(self) -> Bool { @spelling is "float" | "double" }
+
+// An enum is spelled as "enum U3" or "enum I3". Its one member is the largest int of that many
+// bytes, and is negated in an I.
+fn enum_bytes(spelling: Str) -> Int? { (try spelling.strip_prefix("enum "))[1..].to_int() }
+
+pub fn enums_text(structs: [List<Member>]) -> Text {
+  var lines = Set<Text>()
+  for member in structs.flat_map(members => members) {
+    bytes = enum_bytes(member.spelling) else continue
+    tag = member.spelling.trim_prefix("enum ")
+    sign = if tag.starts_with("I") { "-" } else { "" }
+    lines.add("enum {tag} \{ IN_{tag} = {sign}{(i128(1) << (8 * bytes - 1)) - 1} };\n")
+  }
+
+  lines.keys().join("")
+}
 
 pub fn Member.inner(self) -> Int? { (try @spelling.strip_prefix("struct S")).to_int() }
 
@@ -79,6 +100,11 @@ pub fn Computer.place(self, structs: [List<Member>], index: Int) -> Placed {
 }
 
 pub fn Computer.width(self, spelling: Str) -> Int {
+  if enum_bytes(spelling) is some(bytes) {
+    if @has_smallest_enums != true { return @int }
+    return [1, 2, 4, 8].first_where(width => width >= bytes) else panic("no int is wider")
+  }
+
   match spelling.trim_prefix("unsigned ") {
     "char" | "signed char" | "uint8_t" | "int8_t" => 1
     "int16_t" | "uint16_t" => 2
@@ -104,7 +130,12 @@ fn Computer.alignment(self, width: Int) -> Int {
 pub fn Computer.range(self, spelling: Str) -> (i128, i128) {
   var values: i128 = 1
   for _ in 0..@width(spelling) { values *= 256 }
-  is_signed = if spelling == "char" { @has_signed_char } else { not spelling.starts_with("u") }
+  is_signed = if spelling == "char" {
+    @has_signed_char
+  } else {
+    not (spelling.starts_with("u") or spelling.starts_with("enum U"))
+  }
+
   if is_signed { (-values / 2, values / 2 - 1) } else { (0, values - 1) }
 }
 
@@ -175,7 +206,11 @@ pub fn Repair.obstacle(self, computers: [Computer], member: Member) -> Text? {
 fn rewritten(computers: [Computer], earlier: [List<Member>], members: [Member]) -> List<Member> {
   var done = List<Member>()
   for member in members {
-    widened = Member { ..member, spelling: narrowest(computers, member) }
+    var widened = Member { ..member, spelling: narrowest(computers, member) }
+    if member.spelling.starts_with("enum") and is_alike(computers, member, widened) {
+      widened = member
+    }
+
     while computers.any(computer => computer.gaps(earlier, done + [widened]).0 > 0) {
       add_padding(edit done)
     }
@@ -185,6 +220,12 @@ fn rewritten(computers: [Computer], earlier: [List<Member>], members: [Member]) 
 
   while computers.any(computer => computer.gaps(earlier, done).1 > 0) { add_padding(edit done) }
   done
+}
+
+// Whether two members' types have the same width and sign on each computer.
+pub fn is_alike(computers: [Computer], a: Member, b: Member) -> Bool {
+  a.spelling == b.spelling
+    or computers.all(computer => computer.range(a.spelling) == computer.range(b.spelling))
 }
 
 // Returns the number of unused bytes before the last member, and after it.

@@ -90,3 +90,60 @@ test "the macros that a moved struct needs move with it, and no others do" {
     #define OTHER 1
     `
 }
+
+// An expression as a tree. A part that's `named` is put in a macro.
+type Tree = number(u16) | node(Tree, Symbol, Tree) | named(Tree)
+
+table Symbol | text: Str | level: Int {
+  either     | "|"       | 0
+  shift      | "<<"      | 1
+  plus       | "+"       | 2
+  minus      | "-"       | 2
+  times      | "*"       | 3
+  over       | "/"       | 3
+}
+
+// Returns none if some result is below 0, or too large for wren's int.
+fn Tree.worth(self) -> Int? {
+  match self {
+    :number(number) => Int(number)
+    :named(tree) => tree.worth()
+    :node(left, symbol, right) => {
+      (a, b) = (try left.worth(), try right.worth())
+      worth = match symbol {
+        :either => a | b
+        :shift => if b < 16 { a << b } else { return none }
+        :plus => a + b
+        :minus => a - b
+        :times => a * b
+        :over => if b > 0 { a / b } else { return none }
+      }
+
+      if 0 <= worth <= 32767 { worth } else { none }
+    }
+  }
+}
+
+// Writes only the parentheses that C needs.
+fn Tree.written(self, level: Int, edit macros: List<Text>) -> Text {
+  match self {
+    :number(number) => "{number}"
+    :named(tree) => {
+      body = tree.written(level, edit macros)
+      macros.push("#define M{macros.size} {body}")
+      "M{macros.size - 1}"
+    }
+    :node(left, symbol, right) => {
+      first = left.written(symbol.level, edit macros)
+      text = "{first}{symbol.text}{right.written(symbol.level + 1, edit macros)}"
+      if symbol.level < level { "({text})" } else { text }
+    }
+  }
+}
+
+test "any expression has the value of its tree, or else is a mistake" (tree: Tree) {
+  var macros = List<Text>()
+  length = tree.written(0, edit macros)
+  found = value(length, macros.join("\n")).to_int()
+  expect found == if tree.worth() is some(worth) and worth > 0 { worth } else { none }
+}

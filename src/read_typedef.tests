@@ -173,3 +173,34 @@ test "a struct's tag stays known in a function pointer's parameters" {
   expect order([a, needed, b]) == [needed, b, a]
   expect order([a, b, needed]) == [b, a, needed]
 }
+
+const everyday = `
+  #ifndef A_H
+  #define A_H
+  #define N (2 + M) /* a */
+  #define M \
+    1u
+  #define TITLE(x) "a\"/*" #x
+  struct Node;
+  typedef enum E { P = -1, Q = 1 << N, } E; // b
+  typedef const int Row[Q][N], (*Hook)(struct Node *, E e[N]);
+  typedef struct { E e; Row row; struct Node node;
+  #define R 2
+  } A, *Link;
+  struct Node { char c[M]; };
+  #endif
+  `
+
+// header_of panics if a second run changes the header, and that includes refusing it.
+test "a damaged header is refused, or else gives one that stays as it is" {
+  for at in 0..everyday.size {
+    (start, rest) = (everyday[..at], everyday[at + 1..])
+    for piece in [
+      "", " ", "\n", "\\\n", "/**/", "//", "\"", "-", "*", ",", ";", "(", "}", "#", "N",
+    ] {
+      _ = header_of(["{start}{piece}{rest}"])
+    }
+  }
+
+  expect header_of([everyday]).ends_with("} A, *Link;\n\n#endif\n")
+}
