@@ -11,8 +11,8 @@ from pathlib import Path
 
 MACHINES = {
     "wide": ("order little; char signed; int 4; long 8; pointer 8; align 8;", "-m64"),
-    "narrow": ("order little; char unsigned; int 4; long 4; pointer 4; align 4;",
-               "-m32 -funsigned-char"),
+    "narrow": ("order little; char unsigned; int 4; long 4; pointer 4; align 4; enum smallest;",
+               "-m32 -funsigned-char -fshort-enums"),
     "even": ("order big; char signed; int 4; long 4; pointer 4; align 2;",
              "-m32 -fpack-struct=2 -fsso-struct=big-endian"),
     "packed": ("order little; char signed; int 4; long 8; pointer 8; align 1;",
@@ -20,7 +20,22 @@ MACHINES = {
 }
 TYPES = ["char", "signed char", "unsigned char", "short", "unsigned", "long", "unsigned long",
          "long long", "float", "double", "uint16_t", "int64_t"]
-RECORDS = 60
+NAMED_TYPES = ["Byte", "Pair", "Grid", "Mode", "enum Trend", "enum Large"]
+PRELUDE = r'''#ifndef OLD_H
+#define OLD_H
+#include <stdint.h>
+#define SUM 1+1  /* so SUM*2 is 3 */
+#define TITLE "a /* b" // c
+#define LARGER(a, b) \
+  ((a) > (b) ? (a) : (b))
+enum Trend { DOWN = -129, FLAT, UP = 2 };
+enum Large { LARGE = 1 << 16 };
+typedef enum { OFF, ON = 0x7Fu << 1 | 1 } Mode;
+typedef unsigned char Byte;
+typedef const long Pair[UP];
+typedef Pair Grid[SUM*2];
+'''
+RECORDS = 90
 LIBRARY_TYPES = {"fenv.h": "fenv_t", "inttypes.h": "imaxdiv_t", "math.h": "double_t",
                  "setjmp.h": "jmp_buf", "signal.h": "sig_atomic_t", "stdarg.h": "va_list",
                  "stdatomic.h": "atomic_int", "stdbool.h": "bool", "stddef.h": "size_t",
@@ -29,13 +44,15 @@ LIBRARY_TYPES = {"fenv.h": "fenv_t", "inttypes.h": "imaxdiv_t", "math.h": "doubl
 
 def declarations():
     rng = random.Random(1)
-    text = "#include <stdint.h>\n"
+    text, records = PRELUDE, []
     for index in range(RECORDS):
-        types = TYPES + [f"struct S{rng.randrange(index)}" for _ in range(min(index, 2))]
-        fields = [f"{rng.choice(types)} f{at}{rng.choice(['', '', '', '[3]', '[2][2]'])};"
+        types = TYPES + NAMED_TYPES + [rng.choice(records) for _ in range(min(index, 2))]
+        fields = [f"{rng.choice(types)} f{at}{rng.choice(['', '', '', '[3]', '[2][2]', '[SUM*2]'])};"
                   for at in range(rng.randint(1, 4))]
-        text += f"struct S{index} {{ {' '.join(fields)} }};\n"
-    return text
+        body = f"{{ {' '.join(fields)} }}"
+        text += f"struct S{index} {body};\n" if index % 3 else f"typedef struct {body} S{index};\n"
+        records.append(f"struct S{index}" if index % 3 else f"S{index}")
+    return text + "#endif\n"
 
 
 def section(name):
@@ -51,7 +68,7 @@ def compile_c(machine, header, lines):
 
 def check_tables(machine, tables):
     old, new = [], []
-    found = re.findall(rf"(struct \w+) on {machine}: (\d+) bytes? \(was (\d+)\), aligned to (\d+)\n"
+    found = re.findall(rf"((?:struct )?\w+) on {machine}: (\d+) bytes? \(was (\d+)\), aligned to (\d+)\n"
                        r".*\n((?:  .*\n)+)", tables)
     assert len(found) == RECORDS
     for record, size, old_size, alignment, rows in found:
@@ -72,9 +89,9 @@ def check_tables(machine, tables):
 def check_samples(machine, samples):
     lines, expected = [], {}
     for block in samples.split("\n\n")[1:]:
-        name = re.match(r"struct (\w+)", block)[1]
+        record, name = re.match(r"((?:struct )?(\w+))", block).groups()
         values = ", ".join(f".{path} = {value}" for path, value in re.findall(r"  (\S+) = (\S+)", block))
-        lines.append(f'struct {name} v{name} __attribute__((section("{name}"))) = {{ {values} }};')
+        lines.append(f'{record} v{name} __attribute__((section("{name}"))) = {{ {values} }};')
         dump = re.search(rf"on .*(?:\b{machine}\b|every machine).*:\n((?: +\d+  .*\n?)+)", block)[1]
         expected[name] = bytes.fromhex(re.sub(r"(?m)^ +\d+  ", "", dump))
     assert len(expected) == RECORDS
@@ -83,6 +100,40 @@ def check_samples(machine, samples):
     subprocess.check_call(["objcopy", *dumps, "check.o"])
     for name, contents in expected.items():
         assert Path(f"{name}.bin").read_bytes() == contents, f"{name} differs on {machine}"
+
+
+def check_macros():
+    """The new header has the same macros, apart from its guard."""
+    old, new = (set(subprocess.check_output(["gcc", "-E", "-dM", header], text=True).splitlines())
+                for header in ["old.h", "new.h"])
+    assert old ^ new == {"#define OLD_H ", "#define ONELAYOUT_OLD_H "}, old ^ new
+
+
+def expression(rng, depth):
+    if depth == 0:
+        small = ["0", "1", "2", "3u", "7L", "010", "SUM", "UP"]
+        odd = ["31", "0x80000000", "0x80000000LL", "2147483648", "DOWN", "FLAT", "LARGE", "ON"]
+        return rng.choice(3 * small + odd)
+    left, right = expression(rng, rng.randrange(depth)), expression(rng, rng.randrange(depth))
+    form = rng.choice(6 * ["{} {} {}", "({} {} {})"] + ["- {0}", "- ({} {} {})"])
+    return form.format(left, rng.choice(["+", "-", "*", "/", "<<", "|"]), right)
+
+
+def check_constants():
+    """A member's value that's accepted is the one that each compiler gives it."""
+    rng, facts = random.Random(2), []
+    for _ in range(1500):
+        value = expression(rng, 3)
+        text = PRELUDE + f"enum {{ V = {value} }}; struct A {{ char a[V + 0x40000000]; }};\n#endif"
+        result = subprocess.run([os.environ["PROGRAM"], "--only", "tables"], capture_output=True,
+                                text=True, input=Path("machines").read_text() + text)
+        assert result.returncode in (0, 2), result
+        if result.returncode == 0:
+            found = int(re.search(r" a\[(\d+)\]", result.stdout)[1]) - 0x40000000
+            facts.append(f'_Static_assert((long long)({value}) == {found}, "{value}");')
+    assert len(facts) > 500
+    for machine in MACHINES:
+        compile_c(machine, "new.h", facts)
 
 
 def check_library_types():
@@ -107,4 +158,6 @@ Path("new.h").write_text(section("declarations"))
 for each in MACHINES:
     check_tables(each, section("tables"))
     check_samples(each, section("samples"))
+check_macros()
+check_constants()
 check_library_types()

@@ -42,3 +42,28 @@ expect_count 1000000 ' = -' big.h
 
 echo 'struct Huge { char a; long b[1000000][1000000]; };' > huge.h
 expect_count 3 '^struct Huge on .: 8000000000008 bytes' --only tables huge.h
+
+# Each macro, member and typedef builds on the one before, and they all have to move up.
+awk 'BEGIN {
+  print "struct Outer { struct Inner inner; };"
+  print "#define M0 1\nenum { E0 = 1 };\ntypedef int T0;"
+  for (i = 1; i <= 100000; i++) {
+    printf "#define M%d (M%d | 1)\nenum { E%d = E%d * 1 };\n", i, i - 1, i, i - 1
+    printf "typedef T%d T%d;\n", i - 1, i
+  }
+  print "struct Inner { T100000 a[M100000 + E100000]; };"
+}' > chains.h
+expect_count 1 '^  int32_t a\[M100000 + E100000\];' --only declarations chains.h
+[ "$(tail -n 1 out | cut -c 1-12)" = 'struct Outer' ]
+
+awk 'BEGIN {
+  printf "struct Nested { int a["
+  for (i = 0; i < 1000000; i++) printf "("
+  printf "2"
+  for (i = 0; i < 1000000; i++) printf "*1)"
+  print "]; };"
+}' > nested.h
+expect_count 3 ' a\[2\] ' --only tables nested.h
+
+seq 20000 | sed 's/.*/typedef struct { char a; long b[1 + 1]; } S&;/' > typedefs.h
+expect_count 20000 ': repaired, 24 bytes' typedefs.h typedefs.h
