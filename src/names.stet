@@ -31,7 +31,7 @@ pub type Names {
   pub readonly macros: Map<Text, Origin> = Map(),  // All but the guards.
   typedefs: Set<List<Text>> = Set(),               // The tokens of each.
   unknowns: Map<Text, Origin> = Map(),             // Where each undeclared name was first used.
-  tags: Map<Text, Text> = Map(),                   // Whether each is a struct's or an enum's.
+  tags: Map<Text, Bool> = Map(),                   // Whether each is an enum's, and not a struct's.
   mentions: Map<Text, Origin> = Map(),             // Where each word first stands in a declaration.
   owners: Map<Text, Id> = Map(),                   // The declaration that each name comes from.
   new_names: List<Text> = [],                      // Those of the declaration that's being read.
@@ -116,9 +116,12 @@ pub fn Names.add_typedef(edit self, take words: List<Text>) -> Bool { @typedefs.
 
 // In C, a struct and an enum can't have the same tag.
 pub fn Names.take_tag(edit self, keyword: Str, tag: Str, offset: Size) {
-  holder: Text = @tags.get_or_insert(tag, keyword)
-  if holder != keyword {
-    fail @mistake(offset, "{tag} is already the tag of {holder} {tag}")
+  is_enum = keyword == "enum"
+  if @tags.get_or_insert(tag, is_enum) != is_enum {
+    fail @mistake(
+      offset,
+      "{tag} is already the tag of {if is_enum { "struct" } else { "enum" }} {tag}",
+    )
   }
 }
 

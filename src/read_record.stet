@@ -194,7 +194,10 @@ pub fn read_field(edit tokens: Tokens, edit names: Names, base: Base, what: Str)
     spelling: base.spelling,
     dimensions: field.dimensions + named.dimensions,
     count: times(count, named.count) else fail tokens.problem_at(start, too_large),
-    alias: Alias { dimension_count: named.dimensions.size, qualifiers: named.qualifiers },
+    alias: Frozen.of(Alias {
+      dimension_count: named.dimensions.size,
+      qualifiers: named.qualifiers,
+    }),
   }
 }
 
@@ -216,24 +219,34 @@ fn read_stars(edit tokens: Tokens) -> Text {
 fn read_dimensions(edit tokens: Tokens, edit names: Names) -> (List<Length>, Count) {
   var dimensions = List<Length>(), count: Count = 1
   while tokens.eat("[") {
-    if tokens.next == "]" { fail tokens.expected("an array length of 1 or more") }
     start = tokens.offset
-    value = read_constant(edit tokens, edit names)
-    wording = tokens.phrase_since(start)
-    if value < 1 {
-      fail tokens.problem_at(start, "expected an array length of 1 or more, but found '{wording}'")
-    }
-
+    (value, wording) = read_length(edit tokens, edit names)
     count = times(count, value) else fail tokens.problem_at(start, too_large)
-    dimensions.push(Length {
-      value,
-      wording: if plain_number(wording) is none { wording } else { none },
-    })
-
+    dimensions.push(Length { value, wording })
     tokens.demand("]")
   }
 
   (dimensions, count)
+}
+
+// Returns the length's value, and its wording unless it's a plain number.
+fn read_length(edit tokens: Tokens, edit names: Names) -> (Int, Frozen<Text>?) {
+  if tokens.next == "]" { fail tokens.expected("an array length of 1 or more") }
+
+  // Most lengths are this simple, and so are quicker to read.
+  if tokens.number() is some(number) and number >= 1 and tokens.is_just_before(']') {
+    tokens.advance()
+    return (number, none)
+  }
+
+  start = tokens.offset
+  value = read_constant(edit tokens, edit names)
+  wording = tokens.phrase_since(start)
+  if value < 1 {
+    fail tokens.problem_at(start, "expected an array length of 1 or more, but found '{wording}'")
+  }
+
+  (value, if plain_number(wording) is none { Frozen.of(wording) } else { none })
 }
 
 // The parameters make no difference to a layout, but the names in them have to be declared first.

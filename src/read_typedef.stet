@@ -66,7 +66,7 @@ fn read_in_place(
   }
 
   name = if has_tag { spelling } else { name_by_typedef(declared, edit names) }
-  Record { name, fields, heading, typedef, ending: tokens.end_with(";") }
+  Record { name, fields, heading, typedef: Frozen.of(typedef), ending: tokens.end_with(";") }
 }
 
 // Chooses the name of a struct with no tag, and points the typedef's names at it.

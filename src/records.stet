@@ -1,10 +1,11 @@
-// Record declarations, which mean nothing in bytes until a machine lays them out.
+// Record declarations, which mean nothing in bytes until a machine lays them out. What most
+// of them lack is Frozen, so that it takes up only a pointer's room.
 import ./numbers { Number }
 
 pub type Count = Size where it >= 1
 
 // An array's length. It has a wording only if it wasn't written as a plain number.
-pub data Length { value: Count, wording: Text? = none }
+pub data Length { value: Count, wording: Frozen<Text>? = none }
 
 pub type Kind = number(Number) | address | record(Text)
 
@@ -28,7 +29,7 @@ pub data Field {
   qualifiers: Text = "",          // Such as "const ".
   dimensions: List<Length> = [],  // Its own, and then any from its typedef.
   count: Count = 1,               // The product of the dimensions.
-  alias: Alias? = none,
+  alias: Frozen<Alias>? = none,
   is_padding: Bool = false,  // True only for padding that a repair has just inserted.
   wording: Wording = Wording {},
 }
@@ -40,7 +41,7 @@ pub data Record {
   name: Text,  // Its type as C spells it, such as "struct Point", or "Point" if it has no tag.
   fields: List<Field>,
   heading: List<Text> = [],  // The comments above it.
-  typedef: Typedef? = none,
+  typedef: Frozen<Typedef>? = none,
   ending: Wording = Wording {},
 }
 
@@ -54,7 +55,10 @@ pub fn Field.declarator(self) -> Text {
 // The same as the header has it, such as "grid[ROWS][3]".
 pub fn Field.worded_declarator(self) -> Text {
   var text = copy @name
-  for length in @own_dimensions() { text.add("[{length.wording else "{length.value}"}]") }
+  for length in @own_dimensions() {
+    text.add(if length.wording is some(wording) { "[{wording[..]}]" } else { "[{length.value}]" })
+  }
+
   text
 }
 

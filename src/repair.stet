@@ -279,8 +279,9 @@ fn widen(field: Field, machines: [Machine]) -> Field {
 
   :number(number) = field.kind else return field
   common = common_type(number, machines)
-  is_same = machines.all(machine => machine.format(common) == machine.format(number))
-  if field.alias is not none and is_same { return Field { ..field, kind: :number(common) } }
+  keeps_name = field.alias is not none
+    and machines.all(machine => machine.format(common) == machine.format(number))
+  if keeps_name { return Field { ..field, kind: :number(common) } }
   Field {
     ..field,
     kind: :number(common),

@@ -172,6 +172,8 @@ pub fn Tokens.demand(edit self, token: Str) {
 
 pub fn Tokens.is_at_word(self) -> Bool { is_name(@next) }
 
+pub fn Tokens.is_just_before(self, byte: u8) -> Bool { @scanner.peek_byte() == byte }
+
 pub fn Tokens.word(edit self, what: Str) -> Text {
   if not @is_at_word() { fail @expected(what) }
   word: Text = @next
