@@ -15,15 +15,23 @@ pub fn read_constant(edit tokens: Tokens, edit names: Names) -> Int {
 // Passes one token of a length that isn't worked out, and notes the names that it uses.
 pub fn skip_in_length(edit tokens: Tokens, edit names: Names) {
   start = tokens.offset
-  var expansion = Expansion.new(tokens.next)
-  loop {
-    next = expansion.next(edit names) catch Flaw { message } {
-      fail tokens.problem_at(start, message)
+  var expansion = Expansion.new(tokens.next), done = Set<Text>()
+  while expansion.next(edit names) is some(piece) {
+    match piece {
+      :end_of(macro, _) => done.add(macro)
+      :token(token) if not is_name(token) or done.has(token) => {}
+      :token(token) if names.is_macro(token) => expansion.replace(
+        token,
+        0,
+        names,
+      ) catch Flaw { message } {
+        fail tokens.problem_at(start, message)
+      }
+      :token(token) => _ = names.use_or_assume(token, start)
     }
-
-    token = next else return tokens.pass_constant()
-    if is_name(token) { _ = names.use_or_assume(token, start) }
   }
+
+  tokens.pass_constant()
 }
 
 fn calculate(edit tokens: Tokens, edit names: Names) -> Int {
@@ -32,11 +40,16 @@ fn calculate(edit tokens: Tokens, edit names: Names) -> Int {
       or operator_for(tokens.next) is not none
       or names.is_macro(tokens.next) {
     var expansion = Expansion.new(tokens.next)
-    while expansion.next(edit names) is some(token) {
-      if calculation.push(token, edit names) { continue }
-      if token == tokens.next { fail tokens.expected(calculation.wanted()) }
-      fail Flaw {
-        message: "expected {calculation.wanted()}, but found '{readable(token)}' in {tokens.next}",
+    while expansion.next(edit names) is some(piece) {
+      match piece {
+        :end_of(macro, start) => calculation.remember(macro, start)
+        :token(token) if names.is_macro(token) and not calculation.known.has(token) =>
+          expansion.replace(token, calculation.count, names)
+        :token(token) => if not calculation.push(token, edit names) {
+          wanted = calculation.wanted()
+          if token == tokens.next { fail tokens.expected(wanted) }
+          fail Flaw { message: "expected {wanted}, but found '{readable(token)}' in {tokens.next}" }
+        }
       }
     }
 
@@ -52,35 +65,35 @@ fn operator_for(token: Str) -> Operator? {
 }
 
 // The tokens that one token stands for. The declaration that's being read comes to need each macro
-// that's met on the way.
+// that's replaced.
 type Expansion { pending: List<Piece>, open: Set<Text> = Set() }
 
-type Piece = token(Text) | end_of(Text)
+// The end of a macro comes with the number of tokens before its start.
+type Piece = token(Text) | end_of(Text, Int)
 
 fn Expansion.new(token: Str) -> Expansion { Expansion { pending: [:token(token)] } }
 
-fn Expansion.next(edit self, edit names: Names) -> Text? {
-  loop {
-    match try @pending.pop() {
-      :end_of(name) => {
-        @open.swap_remove(name)
-        names.need(name)
-      }
-      :token(token) => {
-        if not names.is_macro(token) { return token }
-        if not @open.add(token) {
-          fail Flaw { message: "{token} is defined in terms of itself" }
-        }
-
-        @pending.push(:end_of(token))
-        for inner in reverse names.body_of(token) { @pending.push(:token(inner)) }
-      }
-    }
+fn Expansion.next(edit self, edit names: Names) -> Piece? {
+  piece = try @pending.pop()
+  if piece is :end_of(macro, _) {
+    @open.swap_remove(macro)
+    names.need(macro)
   }
+
+  piece
 }
 
-// What's waiting for the operand on its right.
-type Pending = parenthesis | sign(Bool) | operator(Operator)
+fn Expansion.replace(edit self, macro: Str, start: Int, names: Names) {
+  if not @open.add(macro) {
+    fail Flaw { message: "{macro} is defined in terms of itself" }
+  }
+
+  @pending.push(:end_of(macro, start))
+  for token in reverse names.body_of(macro) { @pending.push(:token(token)) }
+}
+
+// What's waiting for the operand on its right. A parenthesis has the number of tokens before it.
+type Pending = parenthesis(Int) | sign(Bool) | operator(Operator)
 
 // An expression that's worked out as its tokens arrive.
 type Calculation {
@@ -88,6 +101,17 @@ type Calculation {
   pending: List<Pending> = [],
   depth: Size = 0,  // How many parentheses are open.
   wants_operand: Bool = true,
+  count: Int = 0,          // How many tokens have arrived.
+  operand_start: Int = 0,  // How many came before the latest operand, or before its parenthesis.
+  known: Map<Text, Constant> = Map(),
+}
+
+// A macro that has stood for just one operand, as `(A + A)` does, always will. Replacing it afresh
+// would double the work for each such macro in a chain.
+fn Calculation.remember(edit self, macro: Str, start: Int) {
+  if not @wants_operand and @operand_start == start {
+    @known[macro] = @operands[@operands.size - 1]
+  }
 }
 
 fn Calculation.is_whole(self) -> Bool { not @wants_operand and @depth == 0 }
@@ -99,10 +123,12 @@ fn Calculation.wanted(self) -> Str {
 
 // Returns false if the token can't come next.
 fn Calculation.push(edit self, token: Str, edit names: Names) -> Bool {
+  @count += 1
   if @wants_operand { return @push_operand(token, edit names) }
   if token == ")" and @depth > 0 {
     @reduce(0, edit names)
-    _ = @pending.pop()
+    some(:parenthesis(start)) = @pending.pop() else panic("one is open")
+    @operand_start = start
     @depth -= 1
     return true
   }
@@ -115,11 +141,15 @@ fn Calculation.push(edit self, token: Str, edit names: Names) -> Bool {
 }
 
 fn Calculation.push_operand(edit self, token: Str, edit names: Names) -> Bool {
+  @operand_start = @count - 1
   if token == "(" {
-    @pending.push(:parenthesis)
+    @pending.push(:parenthesis(@operand_start))
     @depth += 1
   } else if token is "+" | "-" {
     @pending.push(:sign(token == "-"))
+  } else if @known.get(token) is some(constant) {
+    @operands.push(constant)
+    @wants_operand = false
   } else if is_name(token) {
     some(:member(value)) = names.use(token)
       else fail Flaw { message: "{token} isn't a macro or a member that's been declared" }

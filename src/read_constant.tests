@@ -147,3 +147,27 @@ test "any expression has the value of its tree, or else is a mistake" (tree: Tre
   found = value(length, macros.join("\n")).to_int()
   expect found == if tree.worth() is some(worth) and worth > 0 { worth } else { none }
 }
+
+test "a macro means the same the second time only if it's one operand" {
+  body = each(
+    "2",
+    "(2)",
+    "(1+1)",
+    "(1)+(1)",
+    "1+1",
+    "+2",
+    "1+(1)",
+    "(1 CLOSE + OPEN 1)",
+    "(2) NONE",
+    "OPEN 2)",
+  )
+  macros = "#define CLOSE )\n#define OPEN (\n#define NONE\n#define N {body}"
+  expect value("N*3*N*N NONE * N NONE", macros) == value("{body}*3*{body}*{body} * {body}", macros)
+}
+
+test "macros that each use the one before twice don't take for ever" {
+  macros = List.filled_by(100, at => "#define M{at + 1} (M{at} * M{at})\n").join("")
+  expect value("M100 + 1", "#define M0 1\n{macros}") == "2"
+  expect body_of("#define M0 1\n{macros}struct A \{ void (*f)(int a[M100]); };")
+    .ends_with("[M100]); };")
+}
