@@ -11,7 +11,7 @@ It reads the named files, or else standard input, and prints four sections. [exa
 | Section | What it has |
 |-|-|
 | `findings` | Each record's first point of disagreement, and what was changed |
-| `declarations` | A C header, inner records first, with your comments and a mark on each field to swap |
+| `declarations` | A C header that takes the place of yours, with your comments and a mark on each field to swap |
 | `tables` | For each machine, every field's offset and size, new and old |
 | `samples` | A value for every number in a record, and the bytes on the wire and on each machine |
 
@@ -22,7 +22,7 @@ To change a record, edit your original declarations and run the command again. D
 The exit code is 0 if every record is portable, 1 if one isn't (the example's `Queue` holds a pointer), 2 for a mistake in the input, and 3 if the output couldn't all be written.
 
 ## The input
-Machines and structs can come in any order, in any of the files. Sizes are in bytes.
+Machines and structs can come in any order, in any of the files, but a macro, enum, member or typedef has to be declared before it's used. Sizes are in bytes.
 
     machine heron {
       order big;       // or little
@@ -36,26 +36,42 @@ Machines and structs can come in any order, in any of the files. Sizes are in by
       short 2;         // the default
       long long 8;     // the default
       double 8;        // the default, or else 4
+      enum int;        // the default, or else smallest: the fewest of 1, 2, 4 or 8 bytes that will do
       align 4 for 8;   // an exception: 8-byte numbers are aligned to 4
       record align 2;  // no struct is aligned to less than this, which is 1 by default
     }
 
-    struct Point { int x, y; };
-    struct Path { unsigned char kind; struct Point corners[2][4]; };
+    #define SIDES 4
+    typedef enum { OPEN, CLOSED } Kind;
+    typedef struct { int x, y; } Point;
+    struct Path { Kind kind; Point corners[2][SIDES + 1]; };
 
-A field can be one of C's ordinary integers, `int8_t` to `uint64_t`, `float`, `double`, another struct, a pointer, or an array of those. Unions, enums, bit-fields, typedefs, other type names, forward declarations, array lengths that aren't plain numbers, and all directives but `#include` are refused. Every machine is taken to have the fixed-width integers, two's complement, and IEEE floats. A `float` has 4 bytes. If the machines' `double` sizes differ, no type holds every value on them all, so a record with one is unportable.
+A field can be one of C's ordinary integers, `int8_t` to `uint64_t`, `float`, `double`, an enum, another struct, a pointer, an array of those, or a typedef for any of them. Every machine is taken to have the fixed-width integers, two's complement, and IEEE floats. A `float` has 4 bytes. If the machines' `double` sizes differ, no type holds every value on them all, so a record with one is unportable.
 
-No `#include` is followed. Those that name one of C11's 29 standard headers in `<...>` are copied into the declarations, after `<stdint.h>`, once each and in the order that they first appear. Any other is dropped, and **the command can't know what it does.** If it changes how structs are packed, as `<pshpack1.h>` does, the old offsets and the word "unchanged" may be wrong. So each gives a warning on standard error, which doesn't affect the exit code:
+- **Guards.** A file may have `#pragma once`, or `#ifndef X`, `#define X` and `#endif` around all of it. The new header gets the first guard, with `ONELAYOUT_` before its name.
+- **Macros.** Any `#define` is copied. A macro's name can't be anywhere in a declaration but an array's length or a member's value, even in one that comes before the macro.
+- **Lengths and values** may use numbers with C's suffixes, macros without parameters, members, parentheses and `+ - * / << |`. A macro is replaced as text. Each operator's result must be at least 0 and fit every machine's `int`, but a member may be set to a negative number.
+- **Enums.** Every member must fit every machine's `int`. An enum is unsigned unless a member is negative, and a field can hold any integer of its width and sign.
+- **Typedefs** may declare a struct or an enum in place. In a rewritten struct, a field keeps its typedef's or enum's name unless its width or sign changes on some machine.
+
+The new header has every macro, enum, typedef and forward declaration as you wrote it, in your order, except that what a declaration needs is moved before it. A macro or typedef that's repeated word for word is copied once, and declaring any other name twice is a mistake.
+
+**These are refused:** unions, bit-fields, functions, variables, a struct or an enum that's declared inside a struct, a type that you haven't declared (unless it's only pointed to), and every directive but `#include`, `#define` and the guards. [NOTES.md](NOTES.md) has the finer rules.
+
+No `#include` is followed. Those that name one of C11's 29 standard headers in `<...>` are copied into the declarations, after `<stdint.h>`, once each and in the order that they first appear, above all your macros. Any other is dropped, and **the command can't know what it does.** If it changes how structs are packed, as `<pshpack1.h>` does, the old offsets and the word "unchanged" may be wrong. So each gives a warning on standard error, which doesn't affect the exit code:
 
     onelayout: p.h:1:1: warning: <pshpack1.h> isn't read, so any packing that it sets is ignored
 
 ## What's proved
 These hold for any machines and records, from the input as it's been read to the results that are about to be printed. They're judged by C's layout rule and the declarations alone, down through every inner record. [src/rules.stet](src/rules.stet) states most of them.
 - Every record that was read is handled once, after those that it contains.
-- Each number has the size, sign and alignment that its machine's rules give it.
+- The search that orders the header gives each declaration one place, after all that it was found to need. Finding those needs, and printing in that order, are only tested.
+- Each number has the size, sign and alignment that its machine's rules give it. An enum's sign and smallest width are the right ones for its members' values.
+- Each operator in a length or a value that's accepted gives the exact result, which fits every machine's `int`, and is at least 0 unless it comes from a sign.
 - A record's old layouts follow from the old declarations, and its new ones from the inner records as they're finally declared.
 - A record that's reported as repaired or unchanged has the same size and offsets on every machine, and so has each record inside it. Each of its numbers has the same width and sign on all of them.
 - Its fields keep their names, order and lengths, and each can hold, on every machine, every value that it could hold on any of them.
+- The step that widens a field keeps its typedef's or enum's name just if its width and sign change on no machine. That the name reaches the header is only tested.
 - A record that the machines agree on keeps its fields and its layouts. One is rewritten only if repairing its inner records isn't enough, and then no machine adds any padding of its own.
 - The machines agree on every field before the one that's reported, and disagree on that one, or else on the record's size. They're said to agree only if they do.
 - A record with a raw address in it, however deep, is unportable. So is one with a `double`, if the machines differ on its size.
@@ -64,11 +80,13 @@ These hold for any machines and records, from the input as it's been read to the
 - In a portable record, swapping just the fields that are chosen for a machine puts every number in the wire's byte order, at any depth. No field is chosen in vain.
 
 ## What's only tested
-- Reading the input, including a machine's defaults and exceptions, and working out an array's count from its lengths.
+- Reading the input, including a machine's defaults and exceptions, what each typedef stands for, and working out an array's count from its lengths.
+- Replacing macros, the operators' precedence, which numbers are unsigned, and that every machine has a say in each length and member.
+- Guards, and that each macro, enum and typedef is copied and keeps its meaning.
 - Which `#include`s are copied, and which are warned of.
 - Which inputs are refused as mistakes, such as a struct that contains itself.
 - All of the printing. That includes the header's type names and comments, the padding's names and written lengths, turning the chosen swaps into marks, and the samples' values and bytes.
 - Which way a field is said to differ (its offset, inside, width or sign), which fields or machine are blamed for an unportable record, the wire's default order, and the exit codes.
 - That the command ends, and doesn't panic. Indexes, sums and the lookup of an inner record are checked at run time wherever they aren't proved.
 
-The tests compare the printed report with a plain model, on generated machines that vary every rule. The model repairs the structs itself, stores each sample's values on each machine, and follows the header's marks to the wire's bytes. Another model says where C compilers end a comment or an `#include`. A script has gcc confirm the tables and sample bytes as four different machines, and compile headers that use the standard library's types. None of those four has a 4-byte `double`, so only the model and the examples check that. The whole report on 20,000 records, or on an array of a million numbers, takes under a second.
+The tests compare the printed report with a plain model, on generated machines that vary every rule. The model repairs the structs itself, stores each sample's values on each machine, and follows the header's marks to the wire's bytes. The same structs are then disguised by typedefs and macros, and must give the same report. Another model says where C compilers end a comment or an `#include`. A script has gcc confirm the tables and sample bytes as four different machines, one of them with the smallest enums, confirm the macros and the members' values, and compile headers that use the standard library's types. None of those four has a 4-byte `double`, so only the model and the examples check that. The whole report on 20,000 records, or on an array of a million numbers, takes under a second. As in a compiler, macros are replaced afresh in each length, so 5,000 that each build on the last, and are each used, take about 8 seconds.

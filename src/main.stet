@@ -14,7 +14,7 @@ import ./tables { offset_table }
 // Rewrites C structs with explicit padding and fixed-width types, until several machines agree on
 // every offset. Exits with 1 if a record is unportable, and with 2 if the input is wrong.
 data Options {
-  files: List<cli.File>,  // the machines and the structs (default: standard input)
+  files: List<cli.File>,  // the machines and the headers (default: standard input)
   wire: ByteOrder?,       // the byte order that records travel in (default: the commonest)
   only: Section?,         // print just this part of the report
 }
