@@ -1,9 +1,7 @@
 # Notes
 
 ## Open questions
-1. Is a name a mistake if it only becomes a macro further on, as in `struct A { int n; };` and then `#define n 5`? C allows it. For now it's a mistake, since the macro may have to move above the struct.
-2. Should `#define X 1` count as a guard's? For now it's refused, since `#ifndef N`, `#define N 10`, `#endif` looks the same, and N would be lost.
-3. Should `typedef unsigned char uint8_t;` be accepted? For now none of `int8_t` to `uint64_t`, `intptr_t` and `uintptr_t` can be a typedef or a member, since the new header includes `<stdint.h>`.
+1. What should `--assert` do if `sizeof` is one of my macros? The macro could make an assertion false, and the exit code and warnings can't change. For now each assertion gives way to a comment that says why.
 
 ## Rules that must always hold
 1. A repaired record has the same size and field offsets on all of my machines.
@@ -12,9 +10,11 @@
 4. A record with a raw address in it, however deep, is reported as unportable. So is one with a `double`, if my machines' `double` sizes differ.
 5. The disagreement that I'm shown is the first one in the record.
 6. If I swap just the marked fields, every machine reads the same values, and the sample bytes are what each machine really holds.
-7. Running the command on its own header changes nothing.
+7. Running the command on its own header, with the same options, changes nothing.
 8. Each record is judged, repaired, swapped and sampled just as if its typedefs, enums and lengths were written out plainly for each machine.
 9. Every macro, member and type name that I declared is in the new header, and means what it did, apart from the guards and the structs' repairs.
+10. Every assertion that `--assert` writes is true on each machine, as I described it.
+11. `--assert` only adds lines to the declarations. The findings, tables, samples, warnings and exit code are the same without it.
 
 ## Other rules
 - At each field, the offset is compared first, then the inside of an inner record, the width and the sign. The record's size comes last. Byte order is named only if nothing else differs.
@@ -35,14 +35,19 @@
 - An unportable record has no swap marks and no sample. Its tables show it with its inner records repaired.
 - `samples` has no size limit.
 - Comments that begin `/* onelayout: ` are the command's own, and are written afresh on each run.
-- Comments above, in and beside a declaration are kept, in whatever encoding they have, and others are dropped. One above a guard or an `#include` goes with the next declaration.
+- The command's own assertions are dropped when they're read back, even if they're out of date, and are written afresh only with `--assert`.
+- An assertion is the command's own if it has just the words that `--assert` would write for some size, and names a record that's declared before it. Spaces and comments outside its message make no difference. Any other is mine, and is a mistake.
+- A macro named `_Static_assert` doesn't stop the assertions, since it may stand in for one that a compiler lacks.
+- Comments above, in and beside a declaration are kept, in whatever encoding they have, and others are dropped. One above a guard, an `#include` or one of the command's assertions goes with the next declaration. One in or beside such an assertion is dropped.
 - A backslash at the end of a line, or `??/`, is refused where it would make a `//` comment run on, or would join the two halves of a `*/`.
 - A `#define` goes on after a backslash that's the last thing on its line. It's refused if blanks follow that, or if it's spelled `??/`, since compilers differ, or if it splits a `/*` or `//`.
 - Only machines, comments and `#pragma once` can be outside a file's guard. A file is read even if an earlier one had the same guard.
+- A guard's `#define` can't have a value, since `#ifndef N`, `#define N 10`, `#endif` looks the same, and N would be lost.
 - A guard's name is a macro that no length can use, and so is the new header's.
 - Comments after the `#` on the line of an `#include` or a guard are dropped, and anything else after its name is refused.
 - A `#define` between a struct's fields or an enum's members stays there.
 - A macro such as `uint32_t` is a mistake if a repair has to write that name.
+- None of `int8_t` to `uint64_t`, `intptr_t` and `uintptr_t` can be a typedef or a member, since the new header includes `<stdint.h>`.
 - A minus sign can make a member's whole value negative, as in `-1`, `(-N)` or `-(1 << 3)`. `1 - 2` and `-1 + 2` are mistakes.
 - It's a mistake to negate a number that's unsigned on some machine, or to have one in a division with a negative member. So `-0x8000` is refused if an `int` has 2 bytes. So is a shift by as many bits as an `int` has.
 - A number with a suffix isn't a plain number, so it keeps its wording.
