@@ -1,4 +1,5 @@
 // Writes the revised declarations, as a C header that this command can read again.
+import ./assertions { asserted_size, assertion }
 import ./findings { wire_summary }
 import ./header { Passage }
 import ./plan { Plan }
@@ -7,7 +8,7 @@ import ./repair { Outcome }
 import ./source { original_bytes }
 import ./tokens { mark_start }
 
-pub fn write_header<E>(plan: Plan, add: fn([u8]) fails E) {
+pub fn write_header<E>(plan: Plan, asserts: Bool, add: fn([u8]) fails E) {
   add(preamble(plan))
   var follows_macro = false
   for id in plan.header.order {
@@ -15,7 +16,11 @@ pub fn write_header<E>(plan: Plan, add: fn([u8]) fails E) {
     if not (follows_macro and is_macro) { add("\n") }
     follows_macro = is_macro
     match id {
-      :record(name) => add(declaration(plan, plan.outcome_of(name)))
+      :record(name) => {
+        outcome = plan.outcome_of(name)
+        add(declaration(plan, outcome))
+        if asserts and asserted_size(outcome) is some(size) { add("{assertion(name, size)}\n") }
+      }
       :passage(index) => add(copied(plan.header.passages[index]))
     }
   }

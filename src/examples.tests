@@ -84,16 +84,17 @@ pub fn plan_of(files: [Str], machines: Str = two_machines) -> Plan {
   Plan.new(read_input([Source("machines", machines)] + headers))
 }
 
-fn header_text(plan: Plan) -> Text {
+fn header_text(plan: Plan, asserts: Bool) -> Text {
   var output = List<u8>()
-  write_header(plan, piece => output.extend(piece))
+  write_header(plan, asserts, piece => output.extend(piece))
   output.utf8_lossy()
 }
 
 // Returns the new header from its second line on, or else the problem. It also checks rule 7.
 pub fn header_of(files: [Str], machines: Str = two_machines) -> Text {
-  header = header_text(plan_of(files, machines) catch Problem { message } { return message })
-  again = header_text(plan_of([header], machines))
+  plan = plan_of(files, machines) catch Problem { message } { return message }
+  header = header_text(plan, asserts: false)
+  again = header_text(plan_of([header], machines), asserts: false)
   if again != header { panic("a second run changed\n{header}\ninto\n{again}") }
   header[header.find_or_end('\n') + 1..]
 }

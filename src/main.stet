@@ -17,33 +17,36 @@ data Options {
   files: List<cli.File>,  // the machines and the headers (default: standard input)
   wire: ByteOrder?,       // the byte order that records travel in (default: the commonest)
   only: Section?,         // print just this part of the report
+  asserts: Bool,          // have the compiler check each portable record's size, by _Static_assert
 }
 
 type Section = findings | declarations | tables | samples
 
-Options is cli.Cli { files as "FILE", only as "--only", wire as "--wire" }
+Options is cli.Cli {
+  files as "FILE", asserts as "--assert", only as "--only", wire as "--wire"
+}
 
 fn read_sources(files: [cli.File]) -> List<Source> {
   if files.is_empty() { return [Source("<stdin>", io.read_stdin())] }
   files.map(file => Source("{file.path()}", io.reader(file.path()).read_all()))
 }
 
-fn print_report(plan: Plan, only: Section?, add: fn([u8]) fails io.Error) {
-  if only is some(section) { return print_section(plan, section, add) }
+fn print_report(plan: Plan, only: Section?, asserts: Bool, add: fn([u8]) fails io.Error) {
+  if only is some(section) { return print_section(plan, section, asserts, add) }
   for index, section in Section.all {
     if index > 0 { add("\n") }
     add("==== {section.name} ====\n")
-    print_section(plan, section, add)
+    print_section(plan, section, asserts, add)
   }
 }
 
-fn print_section(plan: Plan, section: Section, add: fn([u8]) fails io.Error) {
+fn print_section(plan: Plan, section: Section, asserts: Bool, add: fn([u8]) fails io.Error) {
   match section {
     :findings => {
       add("{wire_summary(plan)}\n")
       for outcome in plan.outcomes { add("\n{findings(plan, outcome)}") }
     }
-    :declarations => write_header(plan, add)
+    :declarations => write_header(plan, asserts, add)
     :tables => for index, machine in plan.machines {
       if index > 0 { add("\n") }
       add("-- {machine.name}, {machine.order.name}-endian --\n")
@@ -70,7 +73,7 @@ fn main() -> u8 {
     Log.line("onelayout: {system.unquoted_line(warning)}")
   }
 
-  io.with_stdout(add => print_report(plan, options.only, add)) catch e {
+  io.with_stdout(add => print_report(plan, options.only, options.asserts, add)) catch e {
     return io.report(3, "onelayout: the output is incomplete: {e}")
   }
 

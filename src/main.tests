@@ -94,7 +94,7 @@ test "damaged input never causes a panic or a hang" (position: u16, new_byte: u8
   _ = tasks.isolated(limits: tasks.Limits { cpu: :total(5s), memory: 1 << 28 }, () => {
     plan = Plan.new(read_input([Source("in", input)])) catch Problem { .. } { return 0 }
     var size = 0
-    print_report(plan, none, piece => size += piece.size)
+    print_report(plan, none, asserts: true, piece => size += piece.size)
     size
   })
 }
@@ -102,7 +102,7 @@ test "damaged input never causes a panic or a hang" (position: u16, new_byte: u8
 fn header_for(declarations: [u8]) -> List<u8> {
   plan = Plan.new(read_input([Source("machines", machines), Source("in", declarations)]))
   var output = List<u8>()
-  print_report(plan, :declarations, piece => output.extend(piece))
+  print_report(plan, :declarations, asserts: false, piece => output.extend(piece))
   output
 }
 
@@ -204,7 +204,7 @@ fn section_for(
   rules = List.filled_by(computers.size, at => computers[at].text("m{at}")).join("")
   plan = Plan.new(read_input([Source("rules", rules), Source("in", declarations)]), wire)
   var output = List<u8>()
-  print_report(plan, section, piece => output.extend(piece))
+  print_report(plan, section, asserts: false, piece => output.extend(piece))
   text(output)
 }
 
@@ -1116,5 +1116,177 @@ test "a macro that would change a field's type is a mistake" with scenarios {
   with_tool(() => {
     expect run_on("", wren + crane, "count.h", count)
       == CommandResult { exit_code: 2, stderr: "onelayout: count.h:2:16: {message}\n" }
+  })
+}
+
+test "--assert puts a line under each record, whether or not it was repaired" with scenarios {
+  header = `
+    struct Stamp { unsigned short day; unsigned long millis; };
+    struct Span { struct Stamp ends[2]; };
+    struct Color { uint8_t red, green, blue; };
+    `
+  expected = `
+    /* onelayout: Records travel little-endian, and marked fields are swapped on heron. */
+    #include <stdint.h>
+
+    struct Stamp {
+      uint16_t day;  /* onelayout: swap on heron */
+      uint8_t _pad0[6];
+      uint64_t millis;  /* onelayout: swap on heron */
+    };
+    _Static_assert(sizeof(struct Stamp) == 16, "onelayout: struct Stamp should be 16 bytes");
+
+    struct Span { struct Stamp ends[2];  /* onelayout: swap its marked fields on heron */ };
+    _Static_assert(sizeof(struct Span) == 32, "onelayout: struct Span should be 32 bytes");
+
+    struct Color { uint8_t red, green, blue; };
+    _Static_assert(sizeof(struct Color) == 3, "onelayout: struct Color should be 3 bytes");
+    `
+  with_tool(() => {
+    expect run_on("--assert --only declarations ", small_wren + heron + crane, "p.h", header)
+      == CommandResult { exit_code: 0, stdout: "{expected}\n" }
+  })
+}
+
+test "an assertion has the findings' name, and comes after the comment beside its record"
+    with scenarios {
+  header = `
+    #ifndef GAME_H
+    #define GAME_H
+    #define NAME_LEN 5
+    typedef enum { IDLE, RUNNING } State;
+
+    // One seat.
+    typedef struct {
+      char name[NAME_LEN];
+      State state;
+    } Player;  // sent each turn
+    typedef struct Ack { uint8_t code; } Reply;
+    #endif
+    `
+  expected = `
+    /* onelayout: Records travel little-endian, and no machine swaps. */
+    #ifndef ONELAYOUT_GAME_H
+    #define ONELAYOUT_GAME_H
+    #include <stdint.h>
+
+    #define NAME_LEN 5
+
+    typedef enum { IDLE, RUNNING } State;
+
+    // One seat.
+    typedef struct {
+      char name[NAME_LEN];
+      uint8_t _pad0[3];
+      uint32_t state;
+    } Player;  // sent each turn
+    _Static_assert(sizeof(Player) == 12, "onelayout: Player should be 12 bytes");
+
+    typedef struct Ack { uint8_t code; } Reply;
+    _Static_assert(sizeof(struct Ack) == 1, "onelayout: struct Ack should be 1 byte");
+
+    #endif
+    `
+  with_tool(() => {
+    expect run_on("--assert --only declarations ", small_wren + crane, "p.h", header)
+      == CommandResult { exit_code: 0, stdout: "{expected}\n" }
+  })
+}
+
+test "an unportable record gets no assertion" with scenarios {
+  header = `
+    struct Item { int weight; };
+    struct Bag { struct Item *first; };
+    struct Room { struct Bag bag; };
+    `
+  expected = `
+    /* onelayout: Records travel little-endian, and no machine swaps. */
+    #include <stdint.h>
+
+    struct Item {
+      int32_t weight;
+    };
+    _Static_assert(sizeof(struct Item) == 4, "onelayout: struct Item should be 4 bytes");
+
+    /* onelayout: UNPORTABLE, so it's left as it was */
+    struct Bag { struct Item *first; };
+
+    /* onelayout: UNPORTABLE, so it's left as it was */
+    struct Room { struct Bag bag; };
+    `
+  with_tool(() => {
+    expect run_on("--assert --only declarations ", small_wren + crane, "p.h", header)
+      == CommandResult { exit_code: 1, stdout: "{expected}\n", stderr: unportable_line }
+  })
+}
+
+test "nor does a struct that no name stands for" with scenarios {
+  header = `
+    typedef struct { uint8_t x, y; } Line[2];
+    typedef struct { uint8_t glyph, ink; } *CellRef, Cell;
+    struct Sign { Line edge; Cell cell; };
+    `
+  expected = `
+    /* onelayout: Records travel little-endian, and no machine swaps. */
+    #include <stdint.h>
+
+    typedef struct { uint8_t x, y; } Line[2];
+
+    typedef struct { uint8_t glyph, ink; } *CellRef, Cell;
+    _Static_assert(sizeof(Cell) == 2, "onelayout: Cell should be 2 bytes");
+
+    struct Sign { Line edge; Cell cell; };
+    _Static_assert(sizeof(struct Sign) == 6, "onelayout: struct Sign should be 6 bytes");
+    `
+  with_tool(() => {
+    expect run_on("--assert --only declarations ", small_wren + crane, "p.h", header)
+      == CommandResult { exit_code: 0, stdout: "{expected}\n" }
+  })
+}
+
+test "the whole report has the assertions in its declarations" with scenarios {
+  expected = `
+    ==== findings ====
+    Records travel little-endian, and no machine swaps.
+
+    struct Ping: repaired, 4 bytes
+      first disagreement: n is 2 bytes on wren; 4 bytes on crane
+      n: int becomes int32_t
+
+    ==== declarations ====
+    /* onelayout: Records travel little-endian, and no machine swaps. */
+    #include <stdint.h>
+
+    struct Ping {
+      int32_t n;
+    };
+    _Static_assert(sizeof(struct Ping) == 4, "onelayout: struct Ping should be 4 bytes");
+
+    ==== tables ====
+    -- wren, little-endian --
+
+    struct Ping on wren: 4 bytes (was 2), aligned to 1
+      offset  size  type     field  old offset  old size  note
+           0     4  int32_t  n               0         2
+
+    -- crane, little-endian --
+
+    struct Ping on crane: 4 bytes (was 4), aligned to 4
+      offset  size  type     field  old offset  old size  note
+           0     4  int32_t  n               0         4
+
+    ==== samples ====
+    Offsets are decimal, bytes are hex, and padding is shown as 00.
+
+    struct Ping: 4 bytes
+      n = -2122153084
+      on the wire, and on every machine:
+           0  84 83 82 81
+    `
+  with_tool(() => {
+    write_file("m.txt", small_wren + crane)
+    write_file("p.h", `struct Ping { int n; };`)
+    expect run_command("m.txt p.h --assert")
+      == CommandResult { exit_code: 0, stdout: "{expected}\n" }
   })
 }

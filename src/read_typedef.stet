@@ -66,12 +66,24 @@ fn read_in_place(
   }
 
   name = if has_tag { spelling } else { name_by_typedef(declared, edit names) }
-  Record { name, fields, heading, typedef: Frozen.of(typedef), ending: tokens.end_with(";") }
+  Record {
+    name,
+    is_named: has_tag or declared.any(field => is_struct_itself(field)),
+    fields,
+    heading,
+    typedef: Frozen.of(typedef),
+    ending: tokens.end_with(";"),
+  }
+}
+
+// Whether one of a typedef's names is neither a pointer nor an array.
+fn is_struct_itself(declared: Field) -> Bool {
+  declared.kind is :record(_) and declared.dimensions.is_empty()
 }
 
 // Chooses the name of a struct with no tag, and points the typedef's names at it.
 fn name_by_typedef(declared: [Field], edit names: Names) -> Text {
-  plain = declared.first_where(field => field.kind is :record(_) and field.dimensions.is_empty())
+  plain = declared.first_where(field => is_struct_itself(field))
   name = plain?.name else declared[0].name
   for field in declared {
     if field.kind is :record(_) { names.set_kind(field.name, :record(name)) }

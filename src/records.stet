@@ -39,6 +39,7 @@ pub data Typedef { opening: Text, closing: Text }
 
 pub data Record {
   name: Text,  // Its type as C spells it, such as "struct Point", or "Point" if it has no tag.
+  is_named: Bool = true,  // False if `name` only stands for a pointer to it, or an array of it.
   fields: List<Field>,
   heading: List<Text> = [],  // The comments above it.
   typedef: Frozen<Typedef>? = none,
