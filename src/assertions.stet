@@ -1,6 +1,7 @@
-// The lines that have a compiler check each record's size.
+// The lines that have a compiler check each record's size, and how to know one that's read back.
 import ./findings { bytes }
 import ./repair { Outcome }
+import ./tokens { Tokens }
 
 // Returns the size that the record's assertion gives, or none if it gets no assertion.
 pub fn asserted_size(outcome: Outcome) -> Size? {
@@ -10,6 +11,22 @@ pub fn asserted_size(outcome: Outcome) -> Size? {
 
 pub fn assertion(name: Str, size: Int) -> Text {
   "_Static_assert(sizeof({name}) == {size}, {message(name, size)});"
+}
+
+// Reads up to the ';' of what `assertion` wrote, and returns the name in it. Returns none at the
+// first token that it couldn't have written.
+pub fn read_assertion(edit tokens: Tokens) -> Text? {
+  if not tokens.eat_each(["_Static_assert", "(", "sizeof", "("]) { return none }
+  keyword = if tokens.eat("struct") { "struct " } else { "" }
+  name = "{keyword}{tokens.next}"
+  tokens.advance()
+  if not tokens.eat_each([")", "=="]) { return none }
+  size = try tokens.number()
+  if tokens.eat_each(["{size}", ",", message(name, size), ")"]) and tokens.next == ";" {
+    name
+  } else {
+    none
+  }
 }
 
 fn message(name: Str, size: Int) -> Text { "\"onelayout: {name} should be {bytes(size)}\"" }

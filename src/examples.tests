@@ -91,15 +91,15 @@ fn header_text(plan: Plan, asserts: Bool) -> Text {
 }
 
 // Returns the new header from its second line on, or else the problem. It also checks rule 7.
-pub fn header_of(files: [Str], machines: Str = two_machines) -> Text {
+pub fn header_of(files: [Str], machines: Str = two_machines, asserts: Bool = false) -> Text {
   plan = plan_of(files, machines) catch Problem { message } { return message }
-  header = header_text(plan, asserts: false)
-  again = header_text(plan_of([header], machines), asserts: false)
+  header = header_text(plan, asserts)
+  again = header_text(plan_of([header], machines), asserts)
   if again != header { panic("a second run changed\n{header}\ninto\n{again}") }
   header[header.find_or_end('\n') + 1..]
 }
 
 // The same for one file, without the #include or the last line break.
-pub fn body_of(file: Str, machines: Str = two_machines) -> Text {
-  header_of([file], machines).trim_prefix("#include <stdint.h>\n\n").trim_suffix("\n")
+pub fn body_of(file: Str, machines: Str = two_machines, asserts: Bool = false) -> Text {
+  header_of([file], machines, asserts).trim_prefix("#include <stdint.h>\n\n").trim_suffix("\n")
 }

@@ -1,4 +1,5 @@
 // Reads the input files, and puts each declaration after those that it needs.
+import ./assertions { read_assertion }
 import ./header { Header, Passage, new_guard_name }
 import ./includes { Includes }
 import ./machine { Machine }
@@ -71,6 +72,7 @@ fn Reading.read_file(edit self, source: Source, index: Size) {
       "typedef" => if read_typedef(edit tokens, edit @names) is some(declaration) {
         @add(declaration, tokens.words, origin)
       }
+      "_Static_assert" => @drop_assertion(edit tokens, origin)
       "#include" => @header.includes.add(tokens.end_include(), places.at(origin.offset))
       "#define" => @read_macro(edit tokens, origin)
       "#ifndef" => @add_guard(tokens.end_guard(), origin)
@@ -130,6 +132,15 @@ fn Reading.read_macro(edit self, edit tokens: Tokens, origin: Origin) {
   if @names.define(macro) {
     @add(:passage(Passage { heading, text: macro.text, is_macro: true }), [], origin)
   }
+}
+
+// The command's own assertions may be out of date, so they're written afresh.
+fn Reading.drop_assertion(self, edit tokens: Tokens, origin: Origin) {
+  tokens.drop_declaration((edit inside) => {
+    if not (read_assertion(edit inside) is some(name) and @declarations.has_named(name)) {
+      fail origin.mistake("your own _Static_assert is refused, since a repair could make it false")
+    }
+  })
 }
 
 fn Reading.add(edit self, take declaration: Declaration, words: [Word], origin: Origin) {

@@ -1290,3 +1290,15 @@ test "the whole report has the assertions in its declarations" with scenarios {
       == CommandResult { exit_code: 0, stdout: "{expected}\n" }
   })
 }
+
+test "an assertion of my own is a mistake" with scenarios {
+  header = `
+    struct Ping { int n; };
+    _Static_assert(sizeof(struct Ping) == 2, "my link needs 2");
+    `
+  message = "your own _Static_assert is refused, since a repair could make it false"
+  with_tool(() => {
+    expect run_on("--assert --only declarations ", small_wren + crane, "p.h", header)
+      == CommandResult { exit_code: 2, stderr: "onelayout: p.h:2:1: {message}\n" }
+  })
+}

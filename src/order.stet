@@ -18,6 +18,11 @@ pub fn Declarations.new() -> Declarations { Declarations { by_id: Map() } }
 
 pub fn Declarations.has(self, id: Id) -> Bool { @by_id.has(id) }
 
+// Whether `name` stands for one of the records themselves.
+pub fn Declarations.has_named(self, name: Str) -> Bool {
+  @by_id.get(:record(name))?.record is some(record) and record.is_named
+}
+
 pub fn Declarations.has_records(self) -> Bool { @by_id.any((id, _) => id is :record(_)) }
 
 // A record needs its inner records, whether or not `needs` has put them in some order.

@@ -193,12 +193,13 @@ const everyday = `
 
 // header_of panics if a second run changes the header, and that includes refusing it.
 test "a damaged header is refused, or else gives one that stays as it is" {
+  asserts = each(false, true)
   for at in 0..everyday.size {
     (start, rest) = (everyday[..at], everyday[at + 1..])
     for piece in [
       "", " ", "\n", "\\\n", "/**/", "//", "\"", "-", "*", ",", ";", "(", "}", "#", "N",
     ] {
-      _ = header_of(["{start}{piece}{rest}"])
+      _ = header_of(["{start}{piece}{rest}"], asserts: asserts)
     }
   }
 

@@ -140,6 +140,16 @@ pub fn Tokens.end_with(edit self, token: Str) -> Wording {
   Wording { text: replace(edit @written, ""), above, beside }
 }
 
+// Passes a declaration that isn't copied. The comments above it go with the next declaration, and
+// those in and beside it are dropped. `pass` has to stop at its ';'.
+pub fn Tokens.drop_declaration<E>(edit self, pass: fn(edit Tokens) fails E) {
+  var above = replace(edit @comments, [])
+  pass(edit self)
+  _ = @end_with(";")
+  above.append(replace(edit @comments, []))
+  @comments = above
+}
+
 // Returns the code that has been passed since `start`, on one line and without its comments.
 pub fn Tokens.phrase_since(self, start: Size) -> Text {
   var again = Tokens {
@@ -163,6 +173,18 @@ pub fn Tokens.phrase_since(self, start: Size) -> Text {
 pub fn Tokens.eat(edit self, token: Str) -> Bool {
   if @next != token { return false }
   @advance()
+  true
+}
+
+// Passes the pieces for as long as they come next. One may be several tokens, as a string is, and
+// then has to be there letter for letter.
+pub fn Tokens.eat_each(edit self, pieces: [Str]) -> Bool {
+  for piece in pieces {
+    if @next.size > piece.size or not @source.text[@offset..].starts_with(piece) { return false }
+    end = @offset + piece.size
+    while @offset < end { @advance() }
+  }
+
   true
 }
 
