@@ -41,6 +41,18 @@ test "the words of its message can be macros" {
   expect asserted("{record}\n{macro}") == "{record}\n{own}\n\n{macro}"
 }
 
+test "a comment takes its place if a macro could change what sizeof means" {
+  macro = "#define sizeof(x) 1"
+  expect asserted("{macro}\n{record}")
+    == "{macro}\n\n{record}\n/* onelayout: no assertion, since sizeof is a macro */"
+  expect body_of("{macro}\n{record}") == "{macro}\n\n{record}"
+}
+
+test "a macro may stand in for a compiler's _Static_assert" {
+  macro = "#define _Static_assert(fact, message) extern char check[(fact) ? 1 : -1]"
+  expect asserted("{macro}\n{record}") == "{macro}\n\n{record}\n{own}"
+}
+
 test "a header that's read twice may have its assertions twice" {
   header = asserted(`typedef struct { int a; } A;`)
   expect header_of([header, header], asserts: true) == header_of([header], asserts: true)

@@ -19,7 +19,7 @@ pub fn write_header<E>(plan: Plan, asserts: Bool, add: fn([u8]) fails E) {
       :record(name) => {
         outcome = plan.outcome_of(name)
         add(declaration(plan, outcome))
-        if asserts and asserted_size(outcome) is some(size) { add("{assertion(name, size)}\n") }
+        if asserts { add(size_check(plan, outcome)) }
       }
       :passage(index) => add(copied(plan.header.passages[index]))
     }
@@ -57,6 +57,15 @@ fn declaration(plan: Plan, outcome: Outcome) -> List<u8> {
   }
 
   original_bytes(text + trailing(record.ending.beside) + "\n")
+}
+
+// Returns the line that --assert puts under a record, if there is one.
+fn size_check(plan: Plan, outcome: Outcome) -> Text {
+  size = asserted_size(outcome) else return ""
+
+  // Such a macro could make the assertion false.
+  if plan.header.macros.has("sizeof") { return "{mark("no assertion, since sizeof is a macro")}\n" }
+  "{assertion(outcome.record.name, size)}\n"
 }
 
 // Returns the record's own text, with whatever `suffix` adds after each field.
