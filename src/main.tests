@@ -200,11 +200,12 @@ fn section_for(
   declarations: Str,
   section: Section,
   wire: ByteOrder? = none,
+  asserts: Bool = false,
 ) -> Text {
   rules = List.filled_by(computers.size, at => computers[at].text("m{at}")).join("")
   plan = Plan.new(read_input([Source("rules", rules), Source("in", declarations)]), wire)
   var output = List<u8>()
-  print_report(plan, section, asserts: false, piece => output.extend(piece))
+  print_report(plan, section, asserts, piece => output.extend(piece))
   text(output)
 }
 
@@ -300,6 +301,15 @@ fn expect_report(computers: [Computer], before: [List<Member>], wire: ByteOrder?
   expected = repair(computers, before)
   expect after == expected.structs
   expect section_for(computers, header, :declarations, wire) == header
+
+  // Rules 7 and 10, with --assert.
+  asserted = section_for(computers, input, :declarations, wire, asserts: true)
+  for computer in computers {
+    expect asserted == computer.with_assertions(header, expected)
+  }
+
+  expect section_for(computers, asserted, :declarations, wire, asserts: true) == asserted
+  expect section_for(computers, asserted, :declarations, wire) == header
 
   order = wire else commonest_order(computers)
   expect findings[0].starts_with("Records travel {order.name}-endian")
@@ -1300,5 +1310,17 @@ test "an assertion of my own is a mistake" with scenarios {
   with_tool(() => {
     expect run_on("--assert --only declarations ", small_wren + crane, "p.h", header)
       == CommandResult { exit_code: 2, stderr: "onelayout: p.h:2:1: {message}\n" }
+  })
+}
+
+// Rule 11.
+test "--assert only adds its lines to the declarations" with scenarios {
+  only = each("", "--only findings ", "--only declarations ", "--only tables ", "--only samples ")
+  with_tool(() => {
+    write_file("more.h", each("#include <pshpack1.h>", "#define _Static_assert", "union U;"))
+    command = "{only}machines {each("weather.h", "point.h")} more.h"
+    asserted = run_command("--assert {command}")
+    lines = asserted.stdout.split('\n').filter(line => not line.starts_with("_Static_assert("))
+    expect CommandResult { ..asserted, stdout: lines.join("\n") } == run_command(command)
   })
 }

@@ -280,3 +280,21 @@ pub fn read_structs(text: Str) -> List<List<Member>> {
 
   structs
 }
+
+// Puts a line under each portable struct in a header, with the size that it has on this computer.
+pub fn Computer.with_assertions(self, header: Str, done: Repair) -> Text {
+  var text = "", index = 0
+  for line in header.lines() {
+    text.add("{line}\n")
+    if line != "};" { continue }
+    if done.is_portable[index] {
+      size = @place(done.structs, index).size
+      message = "onelayout: struct S{index} should be {size} byte{if size == 1 { "" } else { "s" }}"
+      text.add("_Static_assert(sizeof(struct S{index}) == {size}, \"{message}\");\n")
+    }
+
+    index += 1
+  }
+
+  text
+}

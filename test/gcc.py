@@ -1,5 +1,5 @@
 #!/usr/bin/env python3
-"""Checks the tables and samples against gcc, whose flags let it act as several machines."""
+"""Checks the tables, samples and assertions against gcc, whose flags let it act as several machines."""
 import os
 import platform
 import random
@@ -55,8 +55,8 @@ def declarations():
     return text + "#endif\n"
 
 
-def section(name):
-    command = [os.environ["PROGRAM"], "--only", name, "machines", "old.h"]
+def section(name, *options):
+    command = [os.environ["PROGRAM"], *options, "--only", name, "machines", "old.h"]
     return subprocess.check_output(command, text=True)
 
 
@@ -100,6 +100,23 @@ def check_samples(machine, samples):
     subprocess.check_call(["objcopy", *dumps, "check.o"])
     for name, contents in expected.items():
         assert Path(f"{name}.bin").read_bytes() == contents, f"{name} differs on {machine}"
+
+
+def check_assertions():
+    """They hold on each machine, and stop a compiler that wasn't described."""
+    header = section("declarations", "--assert")
+    assert header.count("\n_Static_assert(") == RECORDS
+    Path("asserted.h").write_text(header)
+    for machine in MACHINES:
+        compile_c(machine, "asserted.h", [])
+
+    wrong = f"machine wrong {{ {MACHINES['wide'][0]} }} struct A {{ char a; int b; }};"
+    header = subprocess.check_output([os.environ["PROGRAM"], "--assert", "--only", "declarations"],
+                                     input=wrong, text=True)
+    command = ["gcc", "-std=c11", "-pedantic-errors", "-fsyntax-only", "-xc", "-"]
+    subprocess.run(command, input=header, text=True, check=True)
+    packed = subprocess.run([*command, "-fpack-struct=1"], input=header, text=True, capture_output=True)
+    assert packed.returncode == 1 and "onelayout: struct A should be 8 bytes" in packed.stderr, packed
 
 
 def check_macros():
@@ -158,6 +175,7 @@ Path("new.h").write_text(section("declarations"))
 for each in MACHINES:
     check_tables(each, section("tables"))
     check_samples(each, section("samples"))
+check_assertions()
 check_macros()
 check_constants()
 check_library_types()

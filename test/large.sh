@@ -19,6 +19,9 @@ expect_count() {
 
 seq 20000 | sed 's/.*/struct S& { char a; long b; int c[2]; };/' > long.h
 expect_count 20000 ': repaired, 24 bytes' long.h
+expect_count 20000 '^_Static_assert(sizeof(struct S[0-9]*) == 24,' --assert --only declarations long.h
+mv out asserted.h
+"$PROGRAM" --assert --only declarations machines asserted.h | cmp - asserted.h
 
 { echo 'struct Wide {'; seq 50000 | sed 's/.*/char a&; long b&;/'; echo '};'; } > wide.h
 expect_count 3 '^struct Wide on .: 800000 bytes' wide.h
@@ -42,6 +45,7 @@ expect_count 1000000 ' = -' big.h
 
 echo 'struct Huge { char a; long b[1000000][1000000]; };' > huge.h
 expect_count 3 '^struct Huge on .: 8000000000008 bytes' --only tables huge.h
+expect_count 1 '(struct Huge) == 8000000000008,' --assert --only declarations huge.h
 
 # Each macro, member and typedef builds on the one before, and they all have to move up.
 awk 'BEGIN {
