@@ -1,10 +1,22 @@
 // The lines that have a compiler check each record's size, and how to know one that's read back.
 import ./findings { bytes }
+import ./machine { Machine }
 import ./repair { Outcome }
+import ./rules { keeps_rules }
+import ./scope { Scope }
 import ./tokens { Tokens }
 
 // Returns the size that the record's assertion gives, or none if it gets no assertion.
 pub fn asserted_size(outcome: Outcome) -> Size? {
+  claim (result is not none) == (outcome.revision.verdict.is_portable() and outcome.record.is_named)
+
+  // Rule 10 of NOTES.md. Plan.new claims that each of its outcomes keeps the rules.
+  claim every declared: Scope, revised: Scope, machines: [Machine] {
+    if result is some(size) and keeps_rules(outcome, outcome.record, declared, revised, machines) {
+      every machine in machines { revised.size_on(machine, outcome.revision.fields) == size }
+    }
+  }
+
   if not (outcome.revision.verdict.is_portable() and outcome.record.is_named) { return none }
   outcome.revision.layouts[0].size
 }
