@@ -17,6 +17,16 @@ It reads the named files, or else standard input, and prints four sections. [exa
 
 `--only SECTION` prints just one, which helps with huge arrays, since `samples` has a line for each number. Records travel in the byte order that most of the machines have, or else the first machine's, and `--wire little` or `--wire big` overrides that.
 
+`--assert` has your compiler check the sizes, so that a machine that's described wrongly, or a packing option, stops the build if it changes one. It needs a compiler that has `_Static_assert`, which came with C11.
+
+    tmp/onelayout --assert --only declarations example/machines.txt example/weather.h > tmp/wire.h
+
+Each portable record then has a line like this under it, unless it has no tag and its typedef names are all pointers or arrays:
+
+    _Static_assert(sizeof(struct Stamp) == 16, "onelayout: struct Stamp should be 16 bytes");
+
+Only sizes are checked, and not offsets or byte order. If the command reads its own header, it drops these lines, and `--assert` writes them afresh. If `sizeof` is one of your macros, you get a comment in place of each.
+
 To change a record, edit your original declarations and run the command again. Don't edit the command's header: `_pad0` is read back as an ordinary field, so the old padding would stay and more would be added.
 
 The exit code is 0 if every record is portable, 1 if one isn't (the example's `Queue` holds a pointer), 2 for a mistake in the input, and 3 if the output couldn't all be written.
@@ -56,7 +66,7 @@ A field can be one of C's ordinary integers, `int8_t` to `uint64_t`, `float`, `d
 
 The new header has every macro, enum, typedef and forward declaration as you wrote it, in your order, except that what a declaration needs is moved before it. A macro or typedef that's repeated word for word is copied once, and declaring any other name twice is a mistake.
 
-**These are refused:** unions, bit-fields, functions, variables, a struct or an enum that's declared inside a struct, a type that you haven't declared (unless it's only pointed to), and every directive but `#include`, `#define` and the guards. [NOTES.md](NOTES.md) has the finer rules.
+**These are refused:** unions, bit-fields, functions, variables, assertions of your own (a repair could make them false), a struct or an enum that's declared inside a struct, a type that you haven't declared (unless it's only pointed to), and every directive but `#include`, `#define` and the guards. [NOTES.md](NOTES.md) has the finer rules.
 
 No `#include` is followed. Those that name one of C11's 29 standard headers in `<...>` are copied into the declarations, after `<stdint.h>`, once each and in the order that they first appear, above all your macros. Any other is dropped, and **the command can't know what it does.** If it changes how structs are packed, as `<pshpack1.h>` does, the old offsets and the word "unchanged" may be wrong. So each gives a warning on standard error, which doesn't affect the exit code:
 
@@ -78,15 +88,17 @@ These hold for any machines and records, from the input as it's been read to the
 - Any other record is portable exactly when it and its inner records fit in every machine's pointers. A rewritten one has the size that the narrowest common widths and the strictest alignments give it, and no more.
 - The repair refuses a record as too large to count only if one would pass 2^56 bytes with 8 bytes for each number and 15 for each gap.
 - In a portable record, swapping just the fields that are chosen for a machine puts every number in the wire's byte order, at any depth. No field is chosen in vain.
+- A size is chosen for an assertion just if the record is portable and was read as having a name, and it's the size that the record has on every machine. Finding whether a name stands for it, and printing the line, are only tested.
 
 ## What's only tested
 - Reading the input, including a machine's defaults and exceptions, what each typedef stands for, and working out an array's count from its lengths.
 - Replacing macros, the operators' precedence, which numbers are unsigned, and that every machine has a say in each length and member.
 - Guards, and that each macro, enum and typedef is copied and keeps its meaning.
+- That `--assert` changes nothing else, and telling the command's own assertions from yours.
 - Which `#include`s are copied, and which are warned of.
 - Which inputs are refused as mistakes, such as a struct that contains itself.
 - All of the printing. That includes the header's type names and comments, the padding's names and written lengths, turning the chosen swaps into marks, and the samples' values and bytes.
 - Which way a field is said to differ (its offset, inside, width or sign), which fields or machine are blamed for an unportable record, the wire's default order, and the exit codes.
 - That the command ends, and doesn't panic. Indexes, sums and the lookup of an inner record are checked at run time wherever they aren't proved.
 
-The tests compare the printed report with a plain model, on generated machines that vary every rule. The model repairs the structs itself, stores each sample's values on each machine, and follows the header's marks to the wire's bytes. The same structs are then disguised by typedefs and macros, and must give the same report. Another model says where C compilers end a comment or an `#include`. A script has gcc confirm the tables and sample bytes as four different machines, one of them with the smallest enums, confirm the macros and the members' values, and compile headers that use the standard library's types. None of those four has a 4-byte `double`, so only the model and the examples check that. The whole report on 20,000 records, or on an array of a million numbers, takes under a second. As in a compiler, macros are replaced afresh in each length, so 5,000 that each build on the last, and are each used, take about 8 seconds.
+The tests compare the printed report with a plain model, on generated machines that vary every rule. The model repairs the structs itself, stores each sample's values on each machine, and follows the header's marks to the wire's bytes. The same structs are then disguised by typedefs and macros, and must give the same report. Another model says where C compilers end a comment or an `#include`. A script has gcc confirm the tables, sample bytes and assertions as four different machines, one of them with the smallest enums, confirm the macros and the members' values, and compile headers that use the standard library's types. None of those four has a 4-byte `double`, so only the model and the examples check that. The whole report on 20,000 records, or on an array of a million numbers, takes under a second. As in a compiler, macros are replaced afresh in each length, so 5,000 that each build on the last, and are each used, take about 8 seconds.
