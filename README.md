@@ -73,22 +73,26 @@ No `#include` is followed. Those that name one of C11's 29 standard headers in `
     onelayout: p.h:1:1: warning: <pshpack1.h> isn't read, so any packing that it sets is ignored
 
 ## What's proved
-These hold for any machines and records, from the input as it's been read to the results that are about to be printed. They're judged by C's layout rule and the declarations alone, down through every inner record. [src/rules.stet](src/rules.stet) states most of them.
+These hold for any records, down through every inner one, on any machines that follow C's layout rule and are as you described them. They're about what the command works out, and **reading your text and printing the results are only tested.** [src/rules.stet](src/rules.stet) states most of the rules.
+
+Machines *agree* on a record if it has the same size and offsets on all of them, and each of its numbers has the same width and sign. Their byte orders may still differ.
 - Every record that was read is handled once, after those that it contains.
-- The search that orders the header gives each declaration one place, after all that it was found to need. Finding those needs, and printing in that order, are only tested.
+- Each declaration gets one place in the header, after all that it was found to need. Finding what it needs is only tested.
 - Each number has the size, sign and alignment that its machine's rules give it. An enum's sign and smallest width are the right ones for its members' values.
-- Each operator in a length or a value that's accepted gives the exact result, which fits every machine's `int`, and is at least 0 unless it comes from a sign.
+- If a length or a member's value is accepted, each operator in it gives the exact result. That result fits every machine's `int`, and is at least 0 unless the operator is a leading `+` or `-`.
 - A record's old layouts follow from the old declarations, and its new ones from the inner records as they're finally declared.
-- A record that's reported as repaired or unchanged has the same size and offsets on every machine, and so has each record inside it. Each of its numbers has the same width and sign on all of them.
-- Its fields keep their names, order and lengths, and each can hold, on every machine, every value that it could hold on any of them.
-- The step that widens a field keeps its typedef's or enum's name just if its width and sign change on no machine. That the name reaches the header is only tested.
-- A record that the machines agree on keeps its fields and its layouts. One is rewritten only if repairing its inner records isn't enough, and then no machine adds any padding of its own.
+- The machines agree on every record that's reported as repaired or unchanged, and on each record inside it.
+- Such a record's fields keep their names, order and lengths. On every machine, each field can hold every value that it could hold on any of them.
+- A number in a rewritten record keeps its typedef's or enum's name, unless its width or sign changes on some machine. Choosing the name is proved, and that it reaches the header is only tested.
+- A record that the machines already agree on keeps its fields and its layouts. Any other is rewritten only if repairing its inner records isn't enough.
+- No machine adds padding of its own between or after a rewritten record's fields. An inner record that wasn't rewritten may still have gaps.
 - The machines agree on every field before the one that's reported, and disagree on that one, or else on the record's size. They're said to agree only if they do.
 - A record with a raw address in it, however deep, is unportable. So is one with a `double`, if the machines differ on its size.
-- Any other record is portable exactly when it and its inner records fit in every machine's pointers. A rewritten one has the size that the narrowest common widths and the strictest alignments give it, and no more.
-- The repair refuses a record as too large to count only if one would pass 2^56 bytes with 8 bytes for each number and 15 for each gap.
+- Any other record is portable, unless its common size, or an inner record's, is too large for some machine's pointer.
+- A rewritten record has just the size that the narrowest common widths and the strictest alignments give it.
+- The repair stops with the error "over 2^56 bytes" only if some record would pass 2^56 bytes, counting 8 bytes for each number and 15 for each possible gap.
 - In a portable record, swapping just the fields that are chosen for a machine puts every number in the wire's byte order, at any depth. No field is chosen in vain.
-- A size is chosen for an assertion just if the record is portable and was read as having a name, and it's the size that the record has on every machine. Finding whether a name stands for it, and printing the line, are only tested.
+- `--assert` chooses a size for each portable record that has a name, and for no other. It's the record's size on every machine. Finding whether a record has a name is only tested.
 
 ## What's only tested
 - Reading the input, including a machine's defaults and exceptions, what each typedef stands for, and working out an array's count from its lengths.
