@@ -1386,3 +1386,16 @@ test "headers with different orders are a mistake, unless --wire chooses" with s
       == CommandResult { exit_code: 0, stdout: "{expected}\n" }
   })
 }
+
+test "reading a header back keeps its order unless --wire is given, even on other machines" (
+  computers: Computers,
+  later_computers: Computers,
+  wire: ByteOrder?,
+  later_wire: ByteOrder?,
+  section: Section,
+) {
+  header = section_for(computers, `struct A { int a; };`, :declarations, wire)
+  order = later_wire else wire else commonest_order(computers)
+  expect section_for(later_computers, header, section, later_wire)
+    == section_for(later_computers, header[header.find_or_end('\n')..], section, order)
+}

@@ -1,4 +1,6 @@
-import ./examples { birds, crane, heron, plan_for, wren }
+import ./examples { birds, crane, heron, plan_for, plan_of, two_machines, wren }
+import ./input { read_input }
+import ./source { Source }
 
 fn swapped(plan: Plan, machine: Machine, record: Str) -> Text {
   fields =
@@ -39,4 +41,50 @@ test "the wire's order can be chosen" {
   plan = plan_for(`struct A { short a; };`, birds(), :big)
   expect swapped(plan, heron(), "A") == "" and swapped(plan, wren(), "A") == "a"
   expect plan.swappers() == "wren, crane"
+}
+
+test "the command's comment sets the order from wherever a comment can be" {
+  file = `
+    machine m { order little ; char signed; int 2; long 4; pointer 2; align 1; }
+    # ifndef A_H
+    # define A_H
+    # include <stdio.h>
+    # define N 1 + 1
+    typedef int T ; typedef int T ;
+    struct A { T a [ N + 1 ] ; } ;
+    # endif
+    `.replace("\n", " \n")
+    + " "
+  for at in 0..file.size {
+    if file[at] != ' ' { continue }
+    expect plan_of(["{file[..at]} /* onelayout: Records travel big-endian */{file[at..]}"]).wire
+      == :big
+  }
+}
+
+test "nothing else sets it" {
+  text = each(
+    "// onelayout: Records travel big-endian",
+    "// /* onelayout: Records travel big-endian */",
+    "/* /* onelayout: Records travel big-endian */",
+    "/* Records travel big-endian */",
+    "/* onelayout: Records travel big */",
+    `#define M "/* onelayout: Records travel big-endian */"`,
+  )
+
+  expect plan_of(["{text}\nstruct A \{ int a; };"]).wire == :little
+}
+
+test "the comments have to agree, within a file and between files" (files: List<List<ByteOrder>>) {
+  texts = files.map(
+    orders => orders.map(order => "/* onelayout: Records travel {order.name}-endian */\n").join("")
+  )
+  sources = texts.map(text => Source("in", text))
+  input = read_input(sources + [Source("rest", two_machines + `struct A { int a; };`)])
+  orders = files.flat_map(stated => stated)
+  if orders.has(:big) and orders.has(:little) {
+    expect Plan.new(input) fails Problem { .. }
+  } else {
+    expect Plan.new(input).wire == (orders.first() else :little)
+  }
 }
