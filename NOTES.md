@@ -15,6 +15,7 @@
 9. Every macro, member and type name that I declared is in the new header, and means what it did, apart from the guards and the structs' repairs.
 10. Every assertion that `--assert` writes is true on each machine, as I described it.
 11. `--assert` only adds lines to the declarations. The findings, tables, samples, warnings and exit code are the same without it.
+12. Reading a header back never changes the wire's order unless I ask.
 
 ## Other rules
 - At each field, the offset is compared first, then the inside of an inner record, the width and the sign. The record's size comes last. Byte order is named only if nothing else differs.
@@ -35,6 +36,7 @@
 - An unportable record has no swap marks and no sample. Its tables show it with its inner records repaired.
 - `samples` has no size limit.
 - Comments that begin `/* onelayout: ` are the command's own, and are written afresh on each run.
+- One that gives the wire's order counts wherever it is, even among a machine's rules. In the middle of a `#define`, it's also copied with the macro.
 - The command's own assertions are dropped when they're read back, even if they're out of date, and are written afresh only with `--assert`.
 - An assertion is the command's own if it has just the words that `--assert` would write for some size, and names a record that's declared before it. Spaces and comments outside its message make no difference. Any other is mine, and is a mistake.
 - A macro named `_Static_assert` doesn't stop the assertions, since it may stand in for one that a compiler lacks.

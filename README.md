@@ -15,7 +15,9 @@ It reads the named files, or else standard input, and prints four sections. [exa
 | `tables` | For each machine, every field's offset and size, new and old |
 | `samples` | A value for every number in a record, and the bytes on the wire and on each machine |
 
-`--only SECTION` prints just one, which helps with huge arrays, since `samples` has a line for each number. Records travel in the byte order that most of the machines have, or else the first machine's, and `--wire little` or `--wire big` overrides that.
+`--only SECTION` prints just one, which helps with huge arrays, since `samples` has a line for each number.
+
+`--wire little` or `--wire big` chooses the byte order that records travel in. Without it, a header that's read back keeps its order: a comment that begins `/* onelayout: Records travel big-endian`, or `little-endian`, sets it, and two that differ are a mistake. The default is the order that most of the machines have, or else the first machine's.
 
 `--assert` has your compiler check the sizes, so that a machine that's described wrongly, or a packing option, stops the build if it changes one. It needs a compiler that has `_Static_assert`, which came with C11.
 
@@ -91,6 +93,7 @@ Machines *agree* on a record if it has the same size and offsets on all of them,
 - Any other record is portable, unless its common size, or an inner record's, is too large for some machine's pointer.
 - A rewritten record has just the size that the narrowest common widths and the strictest alignments give it.
 - The repair stops with the error "over 2^56 bytes" only if some record would pass 2^56 bytes, counting 8 bytes for each number and 15 for each possible gap.
+- The wire has the order that `--wire` gives. Without that, it has the order of every comment that was found to give one. Finding those comments is only tested.
 - In a portable record, swapping just the fields that are chosen for a machine puts every number in the wire's byte order, at any depth. No field is chosen in vain.
 - `--assert` chooses a size for each portable record that has a name, and for no other. It's the record's size on every machine. Finding whether a record has a name is only tested.
 

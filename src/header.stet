@@ -1,5 +1,6 @@
 // All that goes into the new header, apart from the records themselves.
 import ./includes { Includes }
+import ./machine { ByteOrder }
 import ./source { Problem }
 
 // Stands for one declaration: a record by its name, or any other by its place among the passages.
@@ -18,7 +19,11 @@ pub type Guard = pragma_once | named(Text)
 // The prefix keeps the old header from hiding the new one.
 pub fn new_guard_name(name: Str) -> Text { "ONELAYOUT_{name.trim_prefix("ONELAYOUT_")}" }
 
+// What a header that's read back says of the wire, and where.
+pub data StatedWire { order: ByteOrder, place: Text }
+
 pub data Header {
+  stated_wires: List<StatedWire> = [],
   guard: Guard? = none,
   includes: Includes,
   passages: List<Passage> = [],

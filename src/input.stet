@@ -1,8 +1,8 @@
 // Reads the input files, and puts each declaration after those that it needs.
 import ./assertions { read_assertion }
-import ./header { Header, Passage, new_guard_name }
+import ./header { Header, Passage, StatedWire, new_guard_name }
 import ./includes { Includes }
-import ./machine { Machine }
+import ./machine { ByteOrder, Machine }
 import ./names { Names, standard_kind }
 import ./order { Declarations }
 import ./read_enum { read_enum }
@@ -93,6 +93,14 @@ fn Reading.read_file(edit self, source: Source, index: Size) {
   }
 
   if enclosure is :open(start) { fail start.mistake("this #ifndef has no #endif") }
+  @add_wires(tokens.wires, source)
+}
+
+fn Reading.add_wires(edit self, wires: Map<ByteOrder, Size>, source: Source) {
+  var places = Places.new(source)
+  for order, offset in wires {
+    @header.stated_wires.push(StatedWire { order, place: places.at(offset) })
+  }
 }
 
 // A machine isn't C, so it can be outside the guard, as it is when files are piped in together.

@@ -1,7 +1,7 @@
 // All that the reports are made from: each record's outcome, and who has to swap which bytes.
 part proofs/plan
 
-import ./header { Header }
+import ./header { Header, StatedWire }
 import ./input { Input }
 import ./machine { ByteOrder, Machine }
 import ./numbers { Width }
@@ -31,6 +31,11 @@ pub fn Plan.new(input: Input, wire: ByteOrder? = none) -> Plan {
 
   claim if succeeds and wire is some(chosen) { result.wire == chosen }
 
+  // Rule 12 of NOTES.md.
+  claim if succeeds and wire is none {
+    every stated in input.header.stated_wires { result.wire == stated.order }
+  }
+
   // Rule 6 of NOTES.md.
   claim if succeeds {
     every outcome in result.outcomes {
@@ -50,7 +55,7 @@ pub fn Plan.new(input: Input, wire: ByteOrder? = none) -> Plan {
   var plan = Plan {
     machines: input.machines,
     outcomes: [],
-    wire: wire else commonest_order(input.machines),
+    wire: wire else stated_order(input.header.stated_wires) else commonest_order(input.machines),
     header: input.header,
     positions: Map(),
     order_sensitive: Set(),
@@ -94,6 +99,15 @@ fn refuse_clashes(outcomes: [Outcome], header: Header) {
     for field in outcome.revision.fields {
       if header.clashes.get(field.spelling) is some(problem) { fail problem }
     }
+  }
+}
+
+fn stated_order(wires: [StatedWire]) -> ByteOrder? {
+  first = try wires.first()
+  other = wires.first_where(wire => wire.order != first.order) else return first.order
+  fail Problem {
+    message: "{other.place}: this says {other.order.name}-endian, "
+      + "but an earlier comment says {first.order.name}-endian: choose with --wire",
   }
 }
 

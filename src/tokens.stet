@@ -3,6 +3,7 @@ part directives
 
 import scan
 import ./constants { plain_number }
+import ./machine { ByteOrder }
 import ./records { Wording }
 import ./source { Problem, Source, with_line_feeds }
 
@@ -30,6 +31,8 @@ pub type Tokens {
   comments: List<Comment> = [],
   // Those that have been passed since the last heading was taken.
   pub readonly words: List<Word> = [],
+  // Where the command's comments first say that records travel in each order.
+  pub readonly wires: Map<ByteOrder, Size> = Map(),
 }
 
 pub fn Tokens.new(source: Source) -> Tokens {
@@ -104,7 +107,16 @@ fn Tokens.read_comment(edit self) -> Text? {
     return none
   }
 
-  @scanner.text_since(start)
+  comment: Text = @scanner.text_since(start)
+  if wire_in(comment) is some(order) and not @wires.has(order) { @wires[order] = start }
+  comment
+}
+
+// Returns the byte order that a header's first line gives, if this comment is such a line.
+fn wire_in(comment: Str) -> ByteOrder? {
+  message = try comment.strip_prefix(mark_start)
+  rest = try message.strip_prefix("Records travel ")
+  ByteOrder.all.first_where(order => rest.starts_with("{order.name}-endian"))
 }
 
 // Returns the rest of a line that some compiler would join to the next. They differ on whether
