@@ -1399,3 +1399,48 @@ test "reading a header back keeps its order unless --wire is given, even on othe
   expect section_for(later_computers, header, section, later_wire)
     == section_for(later_computers, header[header.find_or_end('\n')..], section, order)
 }
+
+test "a macro stays above the standard header that it sets up" with scenarios {
+  log = `
+    #ifndef LOG_H
+    #define LOG_H
+    // For off64_t.
+    #define _GNU_SOURCE
+    #include <stdio.h>
+
+    typedef unsigned char byte;
+    #define NDEBUG  /* no checks */
+    #include <assert.h>
+    #define LEN 4
+    #include <stdint.h>
+    #include <stdio.h>
+    struct Log { int level; byte text[LEN]; };
+    #endif
+    `
+  expected = `
+    /* onelayout: Records travel little-endian, and no machine swaps. */
+    #ifndef ONELAYOUT_LOG_H
+    #define ONELAYOUT_LOG_H
+    // For off64_t.
+    #define _GNU_SOURCE
+    #include <stdint.h>
+    #include <stdio.h>
+    #define NDEBUG  /* no checks */
+    #include <assert.h>
+
+    typedef unsigned char byte;
+
+    #define LEN 4
+
+    struct Log {
+      int32_t level;
+      byte text[LEN];
+    };
+
+    #endif
+    `
+  with_tool(() => {
+    expect run_on("--only declarations ", wren + crane, "p.h", log)
+      == CommandResult { exit_code: 0, stdout: "{expected}\n" }
+  })
+}
