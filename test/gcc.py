@@ -1,5 +1,6 @@
 #!/usr/bin/env python3
 """Checks the tables, samples and assertions against gcc, whose flags let it act as several machines."""
+import itertools
 import os
 import platform
 import random
@@ -58,6 +59,11 @@ def declarations():
 def section(name, *options):
     command = [os.environ["PROGRAM"], *options, "--only", name, "machines", "old.h"]
     return subprocess.check_output(command, text=True)
+
+
+def revise(text):
+    return subprocess.run([os.environ["PROGRAM"], "--only", "declarations"], capture_output=True,
+                          text=True, input=Path("machines").read_text() + text)
 
 
 def compile_c(machine, header, lines):
@@ -126,6 +132,19 @@ def check_macros():
     assert old ^ new == {"#define OLD_H ", "#define ONELAYOUT_OLD_H "}, old ^ new
 
 
+def check_setup_macros():
+    """The standard headers define just what they did, in any order among the macros that they read."""
+    def macros_after(text):
+        command = ["gcc", "-std=c11", "-E", "-dM", "-xc", "-"]
+        return set(subprocess.check_output(command, input=text, text=True).splitlines())
+
+    for lines in itertools.permutations(["#define NDEBUG", "#define _GNU_SOURCE",
+                                         "#include <assert.h>", "#include <inttypes.h>"]):
+        old = "\n".join(lines) + "\nstruct A { int a; };\n"
+        changed = macros_after(old) ^ macros_after(revise(old).stdout)
+        assert not changed, f"{len(changed)} macros differ after {lines}"
+
+
 def expression(rng, depth):
     if depth == 0:
         small = ["0", "1", "2", "3u", "7L", "010", "SUM", "UP"]
@@ -177,5 +196,6 @@ for each in MACHINES:
     check_samples(each, section("samples"))
 check_assertions()
 check_macros()
+check_setup_macros()
 check_constants()
 check_library_types()
