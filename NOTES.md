@@ -48,6 +48,8 @@
 - A guard's name is a macro that no length can use, and so is the new header's.
 - Comments after the `#` on the line of an `#include` or a guard are dropped, and anything else after its name is refused.
 - A `#define` between a struct's fields or an enum's members stays there.
+- A repeated `#include` doesn't bring the macros above it to the top. `<stdint.h>` is a repeat unless it's my first standard include, and comes before every macro if I have none.
+- The macros among the `#include`s keep their comments, and have no blank lines around them.
 - A macro such as `uint32_t` is a mistake if a repair has to write that name.
 - None of `int8_t` to `uint64_t`, `intptr_t` and `uintptr_t` can be a typedef or a member, since the new header includes `<stdint.h>`.
 - A minus sign can make a member's whole value negative, as in `-1`, `(-N)` or `-(1 << 3)`. `1 - 2` and `-1 + 2` are mistakes.

@@ -70,7 +70,7 @@ The new header has every macro, enum, typedef and forward declaration as you wro
 
 **These are refused:** unions, bit-fields, functions, variables, assertions of your own (a repair could make them false), a struct or an enum that's declared inside a struct, a type that you haven't declared (unless it's only pointed to), and every directive but `#include`, `#define` and the guards. [NOTES.md](NOTES.md) has the finer rules.
 
-No `#include` is followed. Those that name one of C11's 29 standard headers in `<...>` are copied into the declarations, after `<stdint.h>`, once each and in the order that they first appear, above all your macros. Any other is dropped, and **the command can't know what it does.** If it changes how structs are packed, as `<pshpack1.h>` does, the old offsets and the word "unchanged" may be wrong. So each gives a warning on standard error, which doesn't affect the exit code:
+No `#include` is followed. Those that name one of C11's 29 standard headers in `<...>` are copied to the top of the declarations, once each and in the order that they first appear, with `<stdint.h>` just before the first. A macro that comes before one of them, as `NDEBUG` may, keeps its place among them, unless it's inside a declaration. Any other `#include` is dropped, and **the command can't know what it does.** If it changes how structs are packed, as `<pshpack1.h>` does, the old offsets and the word "unchanged" may be wrong. So each gives a warning on standard error, which doesn't affect the exit code:
 
     onelayout: p.h:1:1: warning: <pshpack1.h> isn't read, so any packing that it sets is ignored
 
@@ -102,7 +102,7 @@ Machines *agree* on a record if it has the same size and offsets on all of them,
 - Replacing macros, the operators' precedence, which numbers are unsigned, and that every machine has a say in each length and member.
 - Guards, and that each macro, enum and typedef is copied and keeps its meaning.
 - That `--assert` changes nothing else, and telling the command's own assertions from yours.
-- Which `#include`s are copied, and which are warned of.
+- Which `#include`s are copied, which are warned of, and which macros are printed among them.
 - Which inputs are refused as mistakes, such as a struct that contains itself.
 - All of the printing. That includes the header's type names and comments, the padding's names and written lengths, turning the chosen swaps into marks, and the samples' values and bytes.
 - Which way a field is said to differ (its offset, inside, width or sign), which fields or machine are blamed for an unportable record, the wire's default order, and the exit codes.

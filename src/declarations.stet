@@ -10,9 +10,11 @@ import ./tokens { mark_start }
 
 pub fn write_header<E>(plan: Plan, asserts: Bool, add: fn([u8]) fails E) {
   add(preamble(plan))
+  last_include = plan.header.includes.copied().values().last() else panic("one is <stdint.h>")
   var follows_macro = false
   for id in plan.header.order {
     is_macro = plan.header.is_macro(id)
+    if is_macro and id is :passage(at) and at < last_include { continue }  // The preamble has it.
     if not (follows_macro and is_macro) { add("\n") }
     follows_macro = is_macro
     match id {
@@ -28,18 +30,28 @@ pub fn write_header<E>(plan: Plan, asserts: Bool, add: fn([u8]) fails E) {
   if plan.header.guard is some(:named(_)) { add("\n#endif\n") }
 }
 
-fn preamble(plan: Plan) -> Text {
-  includes = plan.header.includes.headers.map(name => "#include {name}\n")
+// This, `copied` and `declaration` return bytes, since comments keep whatever encoding they had.
+fn preamble(plan: Plan) -> List<u8> {
   guard: Text = match plan.header.guard {
     some(:pragma_once) => "#pragma once\n"
     some(:named(name)) => "#ifndef {name}\n#define {name}\n"
     none => ""
   }
 
-  "{mark(wire_summary(plan))}\n{guard}{includes.join("")}"
+  var bytes = original_bytes("{mark(wire_summary(plan))}\n{guard}"), start = 0
+  for name, end in plan.header.includes.copied() {
+    // A macro may set a header up, as NDEBUG does.
+    for passage in plan.header.passages[start..end] {
+      if passage.is_macro { bytes.append(copied(passage)) }
+    }
+
+    bytes.extend("#include {name}\n")
+    start = end
+  }
+
+  bytes
 }
 
-// This and `declaration` return bytes, since the comments keep whatever encoding they had.
 fn copied(passage: Passage) -> List<u8> {
   original_bytes("{lines(passage.heading, indent: "")}{passage.text}{trailing(passage.beside)}\n")
 }

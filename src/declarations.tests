@@ -53,7 +53,7 @@ test "an unportable record is flagged and copied" {
 
 test "a second run changes nothing" {
   once = revised(commented + "\nstruct B \{ void *a; };")
-  expect revised(preamble(plan_for(commented)) + once) == once
+  expect revised(preamble(plan_for(commented)).utf8_lossy() + once) == once
 }
 
 test "a mark that's out of date is removed" {

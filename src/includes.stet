@@ -11,17 +11,29 @@ const standard_headers: [Str; 29] = [
 ]
 
 pub type Includes {
-  pub readonly headers: List<Text>,   // Those that the revised declarations include, in order.
-  pub readonly warnings: List<Text>,  // One for each #include that's dropped.
+  // The standard headers, each with the number of passages before its first #include.
+  headers: Map<Text, Size> = Map(),
+  pub readonly warnings: List<Text> = [],  // One for each #include that's dropped.
 }
 
-// Any repair may need the fixed-width integers.
-pub fn Includes.new() -> Includes { Includes { headers: ["<stdint.h>"], warnings: [] } }
+pub fn Includes.new() -> Includes { Includes {} }
+
+// Returns the headers that the new one includes, each with the number of passages before it. Any
+// repair may need <stdint.h>, which goes just before the first of the others.
+pub fn Includes.copied(self) -> Map<Text, Size> {
+  var copied = Map<Text, Size>()
+  copied["<stdint.h>"] = @headers.values().first() else 0
+  for name, position in @headers {
+    if not copied.has(name) { copied[name] = position }
+  }
+
+  copied
+}
 
 // The name is as it was written, with its brackets or quotes.
-pub fn Includes.add(edit self, name: Str, place: Str) {
+pub fn Includes.add(edit self, name: Str, passage_count: Size, place: Str) {
   if standard_headers.has(name) {
-    @headers.push_unique(name)
+    if not @headers.has(name) { @headers[name] = passage_count }
   } else {
     @warnings.push(
       "{place}: warning: {readable(name)} isn't read, so any packing that it sets is ignored"

@@ -73,7 +73,8 @@ fn Reading.read_file(edit self, source: Source, index: Size) {
         @add(declaration, tokens.words, origin)
       }
       "_Static_assert" => @drop_assertion(edit tokens, origin)
-      "#include" => @header.includes.add(tokens.end_include(), places.at(origin.offset))
+      "#include" =>
+        @header.includes.add(tokens.end_include(), @header.passages.size, places.at(origin.offset))
       "#define" => @read_macro(edit tokens, origin)
       "#ifndef" => @add_guard(tokens.end_guard(), origin)
       "#endif" => tokens.end_line("#endif")
