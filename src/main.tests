@@ -1444,3 +1444,23 @@ test "a macro stays above the standard header that it sets up" with scenarios {
       == CommandResult { exit_code: 0, stdout: "{expected}\n" }
   })
 }
+
+test "a name that would break the new header is a mistake" with scenarios {
+  from_stdint = "is already declared in <stdint.h>, which the new header includes"
+  (header, message) = each(
+    (
+      "enum Size \{ SIZE_MIN, SIZE_MAX };\nstruct Shirt \{ enum Size size; };",
+      "1:23: SIZE_MAX {from_stdint}",
+    ),
+    (`typedef long long intmax_t; struct A { intmax_t a; };`, "1:19: intmax_t {from_stdint}"),
+    (
+      `struct Panel { uint8_t lamp; uint8_t switch; };`,
+      "1:38: expected a field's name, but found 'switch'",
+    ),
+  )
+
+  with_tool(() => {
+    expect run_on("--only declarations ", wren + crane, "p.h", header)
+      == CommandResult { exit_code: 2, stderr: "onelayout: p.h:{message}\n" }
+  })
+}
