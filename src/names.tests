@@ -1,3 +1,4 @@
+import ./c_model { c11_keywords, stdint_macros, stdint_types }
 import ./examples { body_of, header_of }
 
 const record = `struct A { uint8_t a; };`
@@ -107,4 +108,72 @@ test "a macro can have a fixed-width type's name, unless a repair needs that typ
   expect header_of([struct, "\n#define {needed} char"])
     == "b.h:2:1: {needed} can't be a macro, since a repair needs that type"
   expect body_of("#define int32_t long\n{struct}").starts_with("#define int32_t long\n\nstruct A")
+}
+
+// Each place that a name can be declared in, with an @ for the name.
+const macro_places: [Str; 3] = ["#define @ 1", "#define @(x)", "enum \{\n#define @\nP };"]
+
+const typedef_and_member_places: [Str; 5] = [
+  "typedef uint8_t @;",
+  "typedef char T, (*@)(void);",
+  `typedef struct { char c; } @;`,
+  `enum { P, @ };`,
+  `typedef enum { @ = 1 } T;`,
+]
+
+const field_and_tag_places: [Str; 9] = [
+  `struct B { char @; };`,
+  `struct B { uint8_t b, @[2]; };`,
+  `struct B { char *@; };`,
+  `typedef struct { void (*@)(void); } B;`,
+  `struct @ { char c; };`,
+  "struct @;",
+  `enum @ { P };`,
+  "typedef struct @ *T;",
+  `struct B { void (*f)(struct @ *); };`,
+]
+
+fn expect_refused(names: Str, places: [Str]) {
+  for name in names.words() {
+    for place in places {
+      file = "{place.replace("@", name)}\nstruct A \{ float a; };"
+      answer = body_of(file)
+      expect (file, answer.starts_with("a.h:") and answer.contains(name)) == (file, true)
+    }
+  }
+}
+
+fn expect_accepted(names: Str, places: [Str]) {
+  for name in names.words() {
+    for place in places {
+      file = "{place}\nstruct A \{ float a; };"
+      expect body_of(file.replace("@", name))
+        == body_of(file.replace("@", "Mine")).replace("Mine", name)
+    }
+  }
+}
+
+test "nothing can have the name of one of <stdint.h>'s macros" {
+  expect_refused(stdint_macros, macro_places)
+  expect_refused(stdint_macros, typedef_and_member_places)
+  expect_refused(stdint_macros, field_and_tag_places)
+}
+
+test "only a field or a tag can have the name of one of its types" {
+  expect_refused(stdint_types, macro_places)
+  expect_refused(stdint_types, typedef_and_member_places)
+  expect_accepted(stdint_types, field_and_tag_places)
+}
+
+test "only a macro can have a keyword's name" {
+  expect_refused(c11_keywords, typedef_and_member_places)
+  expect_refused(c11_keywords, field_and_tag_places)
+  expect_accepted("if inline restrict _Bool", macro_places)
+}
+
+test "a name that's only like one of those is free" {
+  names = "SIZE_MIN UINT8_MIN INT24_MAX INT8_WIDTH INT_MAX INTPTR_C int128_t size_t bool asm If"
+  expect_accepted(names, macro_places)
+  expect_accepted(names, typedef_and_member_places)
+  expect_accepted(names, field_and_tag_places)
 }
