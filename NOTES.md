@@ -50,8 +50,7 @@
 - A `#define` between a struct's fields or an enum's members stays there.
 - A repeated `#include` doesn't bring the macros above it to the top. `<stdint.h>` is a repeat unless it's my first standard include, and comes before every macro if I have none.
 - The macros among the `#include`s keep their comments, and have no blank lines around them.
-- A macro such as `uint32_t` is a mistake if a repair has to write that name.
-- None of `int8_t` to `uint64_t`, `intptr_t` and `uintptr_t` can be a typedef or a member, since the new header includes `<stdint.h>`.
+- A guard may have one of `<stdint.h>`'s names, since it isn't copied. `RSIZE_MAX`, from C11's optional Annex K, isn't counted among them.
 - A minus sign can make a member's whole value negative, as in `-1`, `(-N)` or `-(1 << 3)`. `1 - 2` and `-1 + 2` are mistakes.
 - It's a mistake to negate a number that's unsigned on some machine, or to have one in a division with a negative member. So `-0x8000` is refused if an `int` has 2 bytes. So is a shift by as many bits as an `int` has.
 - A number with a suffix isn't a plain number, so it keeps its wording.

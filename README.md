@@ -68,7 +68,12 @@ A field can be one of C's ordinary integers, `int8_t` to `uint64_t`, `float`, `d
 
 The new header has every macro, enum, typedef and forward declaration as you wrote it, in your order, except that what a declaration needs is moved before it. A macro or typedef that's repeated word for word is copied once, and declaring any other name twice is a mistake.
 
-**These are refused:** unions, bit-fields, functions, variables, assertions of your own (a repair could make them false), a struct or an enum that's declared inside a struct, a type that you haven't declared (unless it's only pointed to), and every directive but `#include`, `#define` and the guards. [NOTES.md](NOTES.md) has the finer rules.
+**These are refused:** unions, bit-fields, functions, variables, assertions of your own (a repair could make them false), a struct or an enum that's declared inside a struct, a type that you haven't declared (unless it's only pointed to), and every directive but `#include`, `#define` and the guards. So are these names, which would break the new header:
+- a macro, typedef or member with any name that C11's `<stdint.h>` defines, for the widths 8, 16, 32 and 64
+- a field or tag with the name of one of its macros, such as `SIZE_MAX`
+- a field, tag, typedef or member whose name is a C11 keyword
+
+[NOTES.md](NOTES.md) has the finer rules.
 
 No `#include` is followed. Those that name one of C11's 29 standard headers in `<...>` are copied to the top of the declarations, once each and in the order that they first appear, with `<stdint.h>` just before the first. A macro that comes before one of them, as `NDEBUG` may, keeps its place among them, unless it's inside a declaration. Any other `#include` is dropped, and **the command can't know what it does.** If it changes how structs are packed, as `<pshpack1.h>` does, the old offsets and the word "unchanged" may be wrong. So each gives a warning on standard error, which doesn't affect the exit code:
 

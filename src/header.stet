@@ -1,7 +1,6 @@
 // All that goes into the new header, apart from the records themselves.
 import ./includes { Includes }
 import ./machine { ByteOrder }
-import ./source { Problem }
 
 // Stands for one declaration: a record by its name, or any other by its place among the passages.
 pub type Id = record(Text) | passage(Size)
@@ -28,8 +27,7 @@ pub data Header {
   includes: Includes,
   passages: List<Passage> = [],
   macros: Set<Text> = Set(),
-  clashes: Map<Text, Problem> = Map(),  // What to say if a repair needs a type that a macro hides.
-  order: List<Id> = [],                 // Each declaration comes after those that it needs.
+  order: List<Id> = [],  // Each declaration comes after those that it needs.
 }
 
 pub fn Header.is_macro(self, id: Id) -> Bool { id is :passage(index) and @passages[index].is_macro }

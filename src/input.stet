@@ -3,7 +3,7 @@ import ./assertions { read_assertion }
 import ./header { Header, Passage, StatedWire, new_guard_name }
 import ./includes { Includes }
 import ./machine { ByteOrder, Machine }
-import ./names { Names, standard_kind }
+import ./names { Names }
 import ./order { Declarations }
 import ./read_enum { read_enum }
 import ./read_machine { read_machine }
@@ -19,7 +19,7 @@ pub data Input { machines: List<Machine>, records: List<Record>, header: Header 
 pub fn read_input(sources: [Source]) -> Input {
   claim if succeeds { is_inner_first(result.records) }
 
-  read_files(sources).finish(sources) catch Mistake { origin, message } {
+  read_files(sources).finish() catch Mistake { origin, message } {
     fail sources[origin.source].problem(origin.offset, message)
   }
 }
@@ -170,27 +170,15 @@ fn Reading.add(edit self, take declaration: Declaration, words: [Word], origin: 
   }
 }
 
-fn Reading.finish(take self, sources: [Source]) -> Input {
+fn Reading.finish(take self) -> Input {
   claim if succeeds { is_inner_first(result.records) }
 
   if @machines.is_empty() { fail Problem { message: "no machine is described" } }
   if not @declarations.has_records() { fail Problem { message: "no struct is declared" } }
   order = @declarations.in_order()
-  var clashes = Map<Text, Problem>()
-  for name, origin in @names.macros {
-    if standard_kind(name) is none { continue }
-    message = "{name} can't be a macro, since a repair needs that type"
-    clashes[name] = sources[origin.source].problem(origin.offset, message)
-  }
-
   Input {
     machines: @machines.values(),
     records: order.records,
-    header: Header {
-      ..take @header,
-      macros: Set.of(@names.macros.keys()),
-      clashes,
-      order: order.ids,
-    },
+    header: Header { ..take @header, macros: Set.of(@names.macros.keys()), order: order.ids },
   }
 }

@@ -5,6 +5,7 @@ import ./header { Id }
 import ./machine { Machine }
 import ./numbers { FixedWidth, Number, Sign }
 import ./records { Count, Field, Kind, Length }
+import ./reserved { is_stdint_macro, is_stdint_type }
 import ./source { Mistake, Origin }
 import ./tokens { Macro, Word }
 
@@ -28,14 +29,14 @@ pub type Names {
   pub readonly is_stale: Bool = false,  // A machine came too late to judge some constant.
   has_judged: Bool = false,
   meanings: Map<Text, Meaning> = Map(),
-  pub readonly macros: Map<Text, Origin> = Map(),  // All but the guards.
-  typedefs: Set<List<Text>> = Set(),               // The tokens of each.
-  unknowns: Map<Text, Origin> = Map(),             // Where each undeclared name was first used.
-  tags: Map<Text, Bool> = Map(),                   // Whether each is an enum's, and not a struct's.
-  mentions: Map<Text, Origin> = Map(),             // Where each word first stands in a declaration.
-  owners: Map<Text, Id> = Map(),                   // The declaration that each name comes from.
-  new_names: List<Text> = [],                      // Those of the declaration that's being read.
-  needs: Set<Id> = Set(),                          // What that one needs, in the order of use.
+  pub readonly macros: Set<Text> = Set(),  // All but the guards.
+  typedefs: Set<List<Text>> = Set(),       // The tokens of each.
+  unknowns: Map<Text, Origin> = Map(),     // Where each undeclared name was first used.
+  tags: Map<Text, Bool> = Map(),           // Whether each is an enum's, and not a struct's.
+  mentions: Map<Text, Origin> = Map(),     // Where each word first stands in a declaration.
+  owners: Map<Text, Id> = Map(),           // The declaration that each name comes from.
+  new_names: List<Text> = [],              // Those of the declaration that's being read.
+  needs: Set<Id> = Set(),                  // What that one needs, in the order of use.
 }
 
 pub fn Names.new(take machines: List<Machine>) -> Names { Names { machines } }
@@ -53,9 +54,10 @@ pub fn Names.judge<T: Owned>(edit self, work: fn([Machine]) -> T fails Flaw) -> 
 
 // Returns false if the macro only repeats an earlier one.
 pub fn Names.define(edit self, macro: Macro) -> Bool {
+  @refuse_stdint_name(macro.name, macro.offset)
   if not @add_macro(macro) { return false }
   @new_names.push(macro.name)
-  @macros[macro.name] = Origin { source: @source, offset: macro.offset }
+  @macros.add(macro.name)
   true
 }
 
@@ -92,10 +94,7 @@ pub fn Names.declare(edit self, name: Str, take meaning: Meaning, offset: Size) 
   @refuse_macro(name, offset)
   if @meanings.has(name) { fail @mistake(offset, "{name} is declared twice") }
   @refuse_if_used(name)
-  if standard_kind(name) is not none {
-    fail @mistake(offset, "{name} is already declared in <stdint.h>, which the new header includes")
-  }
-
+  @refuse_stdint_name(name, offset)
   @meanings[name] = meaning
   @new_names.push(name)
 }
@@ -185,6 +184,19 @@ pub fn Names.refuse_macro(self, word: Str, offset: Size) {
 
 fn misplaced_macro(name: Str) -> Text {
   "{name} is a macro, so it can only be in an array's length or a member's value"
+}
+
+// A field or a tag can have a type's name, but a macro would replace it.
+pub fn Names.refuse_stdint_macro(self, name: Str, offset: Size) {
+  if is_stdint_macro(name) { fail @mistake(offset, taken_by_stdint(name)) }
+}
+
+fn Names.refuse_stdint_name(self, name: Str, offset: Size) {
+  if is_stdint_macro(name) or is_stdint_type(name) { fail @mistake(offset, taken_by_stdint(name)) }
+}
+
+fn taken_by_stdint(name: Str) -> Text {
+  "{name} is already declared in <stdint.h>, which the new header includes"
 }
 
 fn Names.mistake(self, offset: Size, message: Str) -> Mistake {

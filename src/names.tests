@@ -102,12 +102,10 @@ test "padding never takes a macro's name" {
   expect body_of("struct A \{ uint8_t a; int b; };\n#define _pad0 1").contains(" uint8_t _pad1[3];")
 }
 
-test "a macro can have a fixed-width type's name, unless a repair needs that type" {
-  struct = `struct A { short a; long b; };`
-  needed = each("int16_t", "uint8_t", "int64_t")
-  expect header_of([struct, "\n#define {needed} char"])
-    == "b.h:2:1: {needed} can't be a macro, since a repair needs that type"
-  expect body_of("#define int32_t long\n{struct}").starts_with("#define int32_t long\n\nstruct A")
+test "a macro can't have a fixed-width type's name, even if no repair needs that type" {
+  name = each("int16_t", "uint8_t", "int64_t", "int32_t")
+  expect header_of([`struct A { short a; long b; };`, "\n#define {name} char"])
+    == "b.h:2:1: {name} is already declared in <stdint.h>, which the new header includes"
 }
 
 // Each place that a name can be declared in, with an @ for the name.

@@ -51,7 +51,6 @@ pub fn Plan.new(input: Input, wire: ByteOrder? = none) -> Plan {
     fail Problem { message: "{record} is too large: it has over 2^56 bytes" }
   }
 
-  refuse_clashes(outcomes, input.header)
   var plan = Plan {
     machines: input.machines,
     outcomes: [],
@@ -91,15 +90,6 @@ pub fn Plan.new(input: Input, wire: ByteOrder? = none) -> Plan {
   }
 
   plan
-}
-
-// Reading has refused a macro's name in a declaration, but a repair may have put one there.
-fn refuse_clashes(outcomes: [Outcome], header: Header) {
-  for outcome in outcomes {
-    for field in outcome.revision.fields {
-      if header.clashes.get(field.spelling) is some(problem) { fail problem }
-    }
-  }
 }
 
 fn stated_order(wires: [StatedWire]) -> ByteOrder? {

@@ -37,7 +37,7 @@ pub fn read_enum(edit tokens: Tokens, edit names: Names) -> Kind {
 // Returns the member's value.
 fn read_member(edit tokens: Tokens, edit names: Names, previous: Int?) -> Int {
   start = tokens.offset
-  name = read_name(edit tokens, "a member's name")
+  name = read_name(edit tokens, names, "a member's name")
   exact: i128 = if tokens.eat("=") {
     read_constant(edit tokens, edit names)
   } else {

@@ -5,6 +5,8 @@ import ./names { Names, Type, standard_kind }
 import ./numbers { Number, Rank, Sign }
 import ./read_constant { read_constant, skip_in_length }
 import ./records { Alias, Count, Field, Kind, Length, Record }
+import ./reserved { is_keyword }
+import ./source { Problem }
 import ./tokens { Tokens }
 
 pub type Declaration = record(Record) | passage(Passage)
@@ -27,7 +29,7 @@ pub fn read_struct(edit tokens: Tokens, edit names: Names) -> Declaration {
 // Reads the tag after `struct` or `enum`, and returns the two words.
 pub fn read_tagged(keyword: Str, edit tokens: Tokens, edit names: Names) -> Text {
   start = tokens.offset
-  tag = read_name(edit tokens, "the {keyword}'s name")
+  tag = read_name(edit tokens, names, "the {keyword}'s name")
   names.take_tag(keyword, tag, start)
   "{keyword} {tag}"
 }
@@ -165,7 +167,8 @@ pub fn read_field(edit tokens: Tokens, edit names: Names, base: Base, what: Str)
   }
 
   start = tokens.offset
-  name = read_name(edit tokens, what)
+  refuse_keyword_as_name(tokens, base, what)
+  name = read_name(edit tokens, names, what)
   (dimensions, count) = read_dimensions(edit tokens, edit names)
   if is_wrapped {
     tokens.demand(")")
@@ -269,6 +272,10 @@ fn skip_parameters(edit tokens: Tokens, edit names: Names) {
     }
 
     if tokens.is_at_word() {
+      if previous is "struct" | "enum" | "union" {
+        check_name(tokens, names, "the {previous}'s name")
+      }
+
       match previous {
         "struct" => names.need("struct {token}")
         "enum" => _ = names.use_or_assume("enum {token}", tokens.offset)
@@ -282,9 +289,21 @@ fn skip_parameters(edit tokens: Tokens, edit names: Names) {
   }
 }
 
-// Without this check, `int32_t long;` would declare a field named long.
-pub fn read_name(edit tokens: Tokens, what: Str) -> Text {
-  is_keyword = tokens.next is "struct" | "union" | "enum" | "void" | "const" | "volatile"
-  if is_keyword or is_number_word(tokens.next) { fail tokens.expected(what) }
+// In `uint8_t const;`, what was meant as a name has been read as part of the type.
+fn refuse_keyword_as_name(tokens: Tokens, base: Base, what: Str) {
+  if not tokens.is_at_word() and is_keyword(tokens.previous) and tokens.previous != base.spelling {
+    fail Problem {
+      message: "{tokens.expected(what).message} after the keyword '{tokens.previous}'",
+    }
+  }
+}
+
+pub fn read_name(edit tokens: Tokens, names: Names, what: Str) -> Text {
+  check_name(tokens, names, what)
   tokens.word(what)
+}
+
+fn check_name(tokens: Tokens, names: Names, what: Str) {
+  if is_keyword(tokens.next) { fail tokens.expected(what) }
+  names.refuse_stdint_macro(tokens.next, tokens.offset)
 }

@@ -26,8 +26,9 @@ pub type Tokens {
   scanner: scan.Scanner,
   pub readonly next: Str,     // A word, a number or punctuation. It's empty at the end.
   pub readonly offset: Size,  // Where `next` begins.
-  written: Text = "",         // What's been passed since the last wording was taken.
-  gap: Text = "",             // The spaces and comments before `next`.
+  pub readonly previous: Str = "",
+  written: Text = "",  // What's been passed since the last wording was taken.
+  gap: Text = "",      // The spaces and comments before `next`.
   comments: List<Comment> = [],
   // Those that have been passed since the last heading was taken.
   pub readonly words: List<Word> = [],
@@ -56,11 +57,11 @@ pub fn Tokens.pass_constant(edit self) {
     if is_doubled(first) and @scanner.peek() == first { _ = @scanner.next() }
   }
 
-  follows_word = is_word(@next)
+  @previous = @next
   @next = @scanner.text_since(@offset)
 
   // A mark that was dropped may have been all that kept two words apart.
-  if follows_word and is_word(@next) and @gap.is_empty() { @gap.add(" ") }
+  if is_word(@previous) and is_word(@next) and @gap.is_empty() { @gap.add(" ") }
 }
 
 fn is_word(token: Str) -> Bool { token.get(0) is some(first) and word_bytes.has(first) }
