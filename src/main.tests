@@ -1464,3 +1464,42 @@ test "a name that would break the new header is a mistake" with scenarios {
       == CommandResult { exit_code: 2, stderr: "onelayout: p.h:{message}\n" }
   })
 }
+
+test "no pointer keeps the other records from being repaired" with scenarios {
+  pointers = `
+    struct Buf { char *restrict p; };
+    struct Door { Handle *p; };
+    struct Log { Stream *p; };
+    struct Jump { void (*(*table)[4])(void); };
+    struct Row { int (*p)[]; };
+    `
+  start = `
+    #include <stdio.h>
+    typedef void Handle;
+    typedef FILE Stream;
+    struct Good { int x; };
+    `
+  expected = `
+    /* onelayout: Records travel little-endian, and no machine swaps. */
+    #include <stdint.h>
+    #include <stdio.h>
+
+    typedef void Handle;
+
+    typedef FILE Stream;
+
+    struct Good {
+      int32_t x;
+    };
+    `
+  left =
+    pointers.lines().map(line => "\n/* onelayout: UNPORTABLE, so it's left as it was */\n{line}\n")
+  with_tool(() => {
+    expect run_on("--only declarations ", wren + crane, "p.h", "{start}\n{pointers}")
+      == CommandResult {
+        exit_code: 1,
+        stdout: "{expected}\n{left.join("")}",
+        stderr: unportable_line,
+      }
+  })
+}
