@@ -1,3 +1,4 @@
+import ./examples { body_of, plan_of }
 import ./source { Problem, Source }
 
 fn parse(body: Str) -> List<Field> {
@@ -75,4 +76,118 @@ test "what can't be laid out is refused" {
   expect problem("int a[4294967296][4294967296];") == "in:2:19: this array is too large"
   expect problem("int (a);") == "in:2:6: expected '*', but found 'a'"
   expect problem("int (*a)(int;") == "in:2:13: expected ')', but found ';'"
+}
+
+table Bottom  | spelling: Str   | has_size: Bool {
+  int         | "int"           | true
+  long_double | "long double"   | true
+  library     | "FILE"          | true
+  void        | "const void"    | false
+  hidden      | "struct Hidden" | false
+}
+
+type Step = pointer | restricted | array | open_array | function | parentheses | typedef
+type Shape = sized | unsized | pointer | function_pointer | array | open_array | function
+
+// A C type that's built up a step at a time. A name goes between `before` and `after`.
+data Built {
+  typedefs: Text = "",
+  before: Text,
+  after: Text = "",
+  shape: Shape,
+  addresses: Int = 0,  // How many a field of this type holds.
+}
+
+// Does nothing if C doesn't allow the step, or if the command has no such typedef.
+fn Built.apply(edit self, step: Step) {
+  match (step, @shape) {
+    (:pointer, _) => {
+      if @after.starts_with("[") or @after.starts_with("(") { @apply(:parentheses) }
+      @before.add("*")
+      @shape = if @shape is :function { :function_pointer } else { :pointer }
+      @addresses = 1
+    }
+    (:restricted, :pointer) if not @before.ends_with("(") => @before.add("restrict const ")
+    (:array, :sized | :pointer | :function_pointer | :array) =>
+      @add_suffix("[2]", :array, 2 * @addresses)
+    (:open_array, :sized | :pointer | :function_pointer | :array) =>
+      @add_suffix("[]", :open_array, 0)
+    (:function, :sized | :unsized | :pointer | :function_pointer) =>
+      @add_suffix("(int, char *restrict)", :function, 0)
+    (:parentheses, _) => {
+      @before.add("(")
+      @after = "){@after}"
+    }
+    (:typedef, :sized | :unsized | :pointer | :function_pointer | :array)
+        if @before.has('*') or not @before.has('(') => {
+      name = "T{@typedefs.size}"
+      @typedefs.add("typedef {@before}{name}{@after};\n")
+      @before = "{name} "
+      @after = ""
+    }
+    else => {}
+  }
+}
+
+fn Built.add_suffix(edit self, suffix: Str, shape: Shape, addresses: Int) {
+  @after = suffix + @after
+  @shape = shape
+  @addresses = addresses
+}
+
+test "a pointer to any type is a raw address, and an array of them is counted" (
+  bottom: Bottom,
+  inside: [Step; 8],
+  outside: [Step; 4],
+) {
+  var built = Built {
+    before: "{bottom.spelling} ",
+    shape: if bottom.has_size { :sized } else { :unsized },
+  }
+
+  for step in inside { built.apply(step) }
+  built.apply(:pointer)
+  for step in outside {
+    if step is :restricted | :array | :typedef or (step is :parentheses and built.before.has('*')) {
+      built.apply(step)
+    }
+  }
+
+  file = "{built.typedefs}struct A \{ {built.before}a{built.after}; };\nstruct B \{ int b; };"
+  expect body_of(file).ends_with("struct B \{\n  int32_t b;\n};")
+  outcome = plan_of([file]).outcomes[0]
+  expect outcome.revision.verdict == :unportable([0])
+  expect outcome.record.fields[0].count == built.addresses
+}
+
+test "a typedef of an unknown type can only be pointed to" {
+  (unknown, field) = (each("void", "FILE", "long double"), each("U u", "const U u[2]", "U *p, u"))
+  expect body_of("typedef {unknown} T; typedef T U; struct A \{ {field}; };")
+    .ends_with(": U stands for the unknown type '{unknown}', so it can only be pointed to")
+}
+
+test "what only looks like a pointer is still a mistake" {
+  declaration = each(
+    `struct B { int restrict b; };`,
+    `struct B { char restrict *b; };`,
+    `struct B { restrict uintptr_t b; };`,
+    `struct B { int *b[]; };`,
+    `struct B { int (*b[])[2]; };`,
+    `struct B { int (*b)[2][]; };`,
+    `struct B { int ((*b)[2])[]; };`,
+    `struct B { int (*b)[2](void); };`,
+    `struct B { int ((*b)(void))[2]; };`,
+    `struct B { int *(b)(void); };`,
+    `struct B { int (*b(void))[2]; };`,
+    `struct B { int (*(*b)[2]; };`,
+    `typedef restrict struct { int b; } B;`,
+    "typedef restrict int T;",
+    "typedef void T[2];",
+    "typedef void T; typedef T U[2];",
+    "typedef short char T;",
+    "typedef static T;",
+    "typedef T T;",
+  )
+
+  expect body_of("{declaration} struct A \{ int a; };").starts_with("a.h:1:")
 }
