@@ -80,7 +80,7 @@ pub const two_machines = `
 
 // The files are called a.h, b.h and so on.
 pub fn plan_of(files: [Str], machines: Str = two_machines) -> Plan {
-  headers = List.filled_by(files.size, at => Source("{Char(u8(0x61 + at))}.h", files[at]))
+  headers = List.filled_by(files.size, at => Source("{Char(u8(0x61 + at % 26))}.h", files[at]))
   Plan.new(read_input([Source("machines", machines)] + headers))
 }
 
