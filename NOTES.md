@@ -29,6 +29,7 @@
 - `_pad0` in the input is an ordinary field, since dropping it would move offsets that are in use. The samples give it values.
 - A number of an odd size is aligned to the largest power of two that divides that size, up to the machine's `align`.
 - Every pointer, `intptr_t` and `uintptr_t` is a raw address, even if its size agrees. Its byte order isn't compared.
+- `restrict` can follow a `*`, or qualify a typedef of a pointer, and is a mistake anywhere else. A pointer is refused if it's `_Atomic`, or points to a union, and so is a typedef of a function or of an array with no length.
 - A record with a raw address, or with a `double` whose size differs, is left unrepaired, along with every record that contains it.
 - The findings give each such field a line, in field order. A `double`'s line names the machines on which it has 4 bytes, and it has no note in the tables.
 - A 4-byte `double` is aligned, swapped and sampled as a `float` is, and is still spelled `double`.

@@ -58,7 +58,7 @@ Machines and structs can come in any order, in any of the files, but a macro, en
     typedef struct { int x, y; } Point;
     struct Path { Kind kind; Point corners[2][SIDES + 1]; };
 
-A field can be one of C's ordinary integers, `int8_t` to `uint64_t`, `float`, `double`, an enum, another struct, a pointer, an array of those, or a typedef for any of them. Every machine is taken to have the fixed-width integers, two's complement, and IEEE floats. A `float` has 4 bytes. If the machines' `double` sizes differ, no type holds every value on them all, so a record with one is unportable.
+A field can be one of C's ordinary integers, `int8_t` to `uint64_t`, `float`, `double`, an enum, another struct, a pointer, an array of those, or a typedef for any of them. A typedef may also name `void`, or a type such as `FILE` that you haven't declared, but a field can only point to that. Every machine is taken to have the fixed-width integers, two's complement, and IEEE floats. A `float` has 4 bytes. If the machines' `double` sizes differ, no type holds every value on them all, so a record with one is unportable.
 
 - **Guards.** A file may have `#pragma once`, or `#ifndef X`, `#define X` and `#endif` around all of it. The new header gets the first guard, with `ONELAYOUT_` before its name.
 - **Macros.** Any `#define` is copied. A macro's name can't be anywhere in a declaration but an array's length or a member's value, even in one that comes before the macro.

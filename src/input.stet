@@ -179,6 +179,6 @@ fn Reading.finish(take self) -> Input {
   Input {
     machines: @machines.values(),
     records: order.records,
-    header: Header { ..take @header, macros: Set.of(@names.macros.keys()), order: order.ids },
+    header: Header { ..take @header, macros: @names.macros, order: order.ids },
   }
 }

@@ -9,8 +9,9 @@ import ./reserved { is_stdint_macro, is_stdint_type }
 import ./source { Mistake, Origin }
 import ./tokens { Macro, Word }
 
-// An enum's type is filed under its name as C spells it, such as "enum Mode".
-pub type Meaning = macro(Macro) | member(Int) | type(Type)
+// An enum's type is filed under its name as C spells it, such as "enum Mode". A typedef of an
+// unknown type, such as void or FILE, has that type's spelling.
+pub type Meaning = macro(Macro) | member(Int) | type(Type) | unknown_type(Text)
 
 pub data Type { kind: Kind, qualifiers: Text = "", dimensions: List<Length> = [], count: Count = 1 }
 

@@ -3,7 +3,8 @@ import ./constants { Flaw, to_int }
 import ./names { Names, Type }
 import ./numbers { enum_holding }
 import ./read_constant { read_constant }
-import ./read_record { read_inner_macros, read_name, read_tagged }
+import ./read_declarator { read_name }
+import ./read_record { read_inner_macros, read_tagged }
 import ./records { Kind }
 import ./tokens { Tokens }
 

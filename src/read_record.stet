@@ -1,12 +1,9 @@
 // Reads a C struct whose fields are numbers, other structs, pointers, or arrays of those.
-import ./constants { plain_number }
 import ./header { Passage }
 import ./names { Names, Type, standard_kind }
 import ./numbers { Number, Rank, Sign }
-import ./read_constant { read_constant, skip_in_length }
-import ./records { Alias, Count, Field, Kind, Length, Record }
-import ./reserved { is_keyword }
-import ./source { Problem }
+import ./read_declarator { Declarator, read_declarator, read_name, times, too_large }
+import ./records { Alias, Field, Kind, Record }
 import ./tokens { Tokens }
 
 pub type Declaration = record(Record) | passage(Passage)
@@ -53,7 +50,8 @@ pub fn read_fields(edit tokens: Tokens, edit names: Names, name: Str, start: Siz
 
       // An inner struct is needed before any macro in the lengths is, since it's named first.
       if tokens.is_at_word() and base.kind is some(:record(inner)) { names.need_record(inner) }
-      field = read_field(edit tokens, edit names, base, "a field's name")
+      declarator = read_declarator(edit tokens, edit names, base, "a field's name")
+      field = field_of(base, declarator, tokens)
       if taken.has(field.name) {
         fail tokens.problem_at(field_start, "{name} has two fields named {field.name}")
       }
@@ -78,7 +76,14 @@ pub fn read_inner_macros(edit tokens: Tokens, edit names: Names) {
 }
 
 // The type that begins a declaration. One with no kind, such as void, can only be pointed to.
-pub data Base { kind: Kind?, spelling: Text, qualifiers: Text, offset: Size, named: Type? = none }
+pub data Base {
+  kind: Kind?,
+  spelling: Text,
+  qualifiers: Text,
+  offset: Size,
+  named: Type? = none,
+  stands_for: Text? = none,  // The unknown type, if this is a typedef of one.
+}
 
 pub fn read_base(edit tokens: Tokens, edit names: Names) -> Base {
   var qualifiers = read_qualifiers(edit tokens), words = List<Text>()
@@ -86,7 +91,7 @@ pub fn read_base(edit tokens: Tokens, edit names: Names) -> Base {
   names.refuse_macro(tokens.next, offset)
   if tokens.next == "union" { fail tokens.problem_at(offset, "unions aren't supported") }
 
-  var kind: Kind? = none, named: Type? = none
+  var kind: Kind? = none, named: Type? = none, stands_for: Text? = none
   if tokens.eat("struct") {
     words.push(read_reference("struct", edit tokens, edit names))
     kind = :record(words[0])
@@ -106,13 +111,23 @@ pub fn read_base(edit tokens: Tokens, edit names: Names) -> Base {
     words.push(tokens.word("a type or '}'"))
     kind = standard_kind(words[0])
     if kind is none and names.use_or_assume(words[0], offset) is some(meaning) {
-      :type(declared) = meaning else fail tokens.problem_at(offset, "{words[0]} isn't a type")
-      named = declared
+      match take meaning {
+        :type(declared) => named = declared
+        :unknown_type(unknown) => stands_for = unknown
+        :macro(_) | :member(_) => fail tokens.problem_at(offset, "{words[0]} isn't a type")
+      }
     }
   }
 
   qualifiers.add(read_qualifiers(edit tokens))
-  Base { kind: kind else named?.kind, spelling: words.join(" "), qualifiers, offset, named }
+  Base {
+    kind: kind else named?.kind,
+    spelling: words.join(" "),
+    qualifiers,
+    offset,
+    named,
+    stands_for,
+  }
 }
 
 // Reads the tag in a field's type, where no body may follow.
@@ -127,7 +142,7 @@ fn read_reference(keyword: Str, edit tokens: Tokens, edit names: Names) -> Text 
 
 pub fn read_qualifiers(edit tokens: Tokens) -> Text {
   var qualifiers = ""
-  while tokens.next is "const" | "volatile" {
+  while tokens.next is "const" | "volatile" | "restrict" {
     qualifiers.add("{tokens.next} ")
     tokens.advance()
   }
@@ -156,29 +171,8 @@ fn number_spelled(words: [Text]) -> Number? {
   }
 }
 
-pub fn read_field(edit tokens: Tokens, edit names: Names, base: Base, what: Str) -> Field {
-  var stars = read_stars(edit tokens)
-
-  // Parentheses make a pointer to a function or to an array, as in `int (*f)(void)`.
-  is_wrapped = tokens.eat("(")
-  if is_wrapped {
-    if tokens.next != "*" { fail tokens.expected("'*'") }
-    stars.add("({read_stars(edit tokens)})")
-  }
-
-  start = tokens.offset
-  refuse_keyword_as_name(tokens, base, what)
-  name = read_name(edit tokens, names, what)
-  (dimensions, count) = read_dimensions(edit tokens, edit names)
-  if is_wrapped {
-    tokens.demand(")")
-    if tokens.eat("(") {
-      skip_parameters(edit tokens, edit names)
-    } else {
-      _ = read_dimensions(edit tokens, edit names)
-    }
-  }
-
+pub fn field_of(base: Base, take declarator: Declarator, tokens: Tokens) -> Field {
+  Declarator { name, offset, stars, dimensions, count } = take declarator
   field = Field {
     name,
     kind: :address,
@@ -189,14 +183,14 @@ pub fn read_field(edit tokens: Tokens, edit names: Names, base: Base, what: Str)
   }
 
   if not stars.is_empty() { return field }
-  kind = base.kind else fail tokens.problem_at(base.offset, "unknown type '{base.spelling}'")
+  kind = base.kind else fail tokens.problem_at(base.offset, base.why_unknown())
   named = base.named else return Field { ..field, kind, spelling: base.spelling }
   Field {
     ..field,
     kind,
     spelling: base.spelling,
     dimensions: field.dimensions + named.dimensions,
-    count: times(count, named.count) else fail tokens.problem_at(start, too_large),
+    count: times(count, named.count) else fail tokens.problem_at(offset, too_large),
     alias: Frozen.of(Alias {
       dimension_count: named.dimensions.size,
       qualifiers: named.qualifiers,
@@ -204,106 +198,7 @@ pub fn read_field(edit tokens: Tokens, edit names: Names, base: Base, what: Str)
   }
 }
 
-const too_large = "this array is too large"
-
-fn times(count: Count, length: Int) -> Count? { Count.of(i128(count) * length) }
-
-fn read_stars(edit tokens: Tokens) -> Text {
-  var stars = ""
-  while tokens.eat("*") {
-    stars.add("*")
-    _ = read_qualifiers(edit tokens)
-  }
-
-  stars
-}
-
-// Returns the lengths, and their product.
-fn read_dimensions(edit tokens: Tokens, edit names: Names) -> (List<Length>, Count) {
-  var dimensions = List<Length>(), count: Count = 1
-  while tokens.eat("[") {
-    start = tokens.offset
-    (value, wording) = read_length(edit tokens, edit names)
-    count = times(count, value) else fail tokens.problem_at(start, too_large)
-    dimensions.push(Length { value, wording })
-    tokens.demand("]")
-  }
-
-  (dimensions, count)
-}
-
-// Returns the length's value, and its wording unless it's a plain number.
-fn read_length(edit tokens: Tokens, edit names: Names) -> (Int, Frozen<Text>?) {
-  if tokens.next == "]" { fail tokens.expected("an array length of 1 or more") }
-
-  // Most lengths are this simple, and so are quicker to read.
-  if tokens.number() is some(number) and number >= 1 and tokens.is_just_before(']') {
-    tokens.advance()
-    return (number, none)
-  }
-
-  start = tokens.offset
-  value = read_constant(edit tokens, edit names)
-  wording = tokens.phrase_since(start)
-  if value < 1 {
-    fail tokens.problem_at(start, "expected an array length of 1 or more, but found '{wording}'")
-  }
-
-  (value, if plain_number(wording) is none { Frozen.of(wording) } else { none })
-}
-
-// The parameters make no difference to a layout, but the names in them have to be declared first.
-fn skip_parameters(edit tokens: Tokens, edit names: Names) {
-  var depth = 1, brackets = 0, previous: Text = "("
-  while depth > 0 {
-    token: Text = tokens.next
-    match token {
-      "(" => depth += 1
-      ")" => depth -= 1
-      "[" => brackets += 1
-      "]" => brackets -= 1
-      "" | ";" => fail tokens.expected("')'")
-      else => {}
-    }
-
-    if brackets > 0 {
-      skip_in_length(edit tokens, edit names)
-      continue
-    }
-
-    if tokens.is_at_word() {
-      if previous is "struct" | "enum" | "union" {
-        check_name(tokens, names, "the {previous}'s name")
-      }
-
-      match previous {
-        "struct" => names.need("struct {token}")
-        "enum" => _ = names.use_or_assume("enum {token}", tokens.offset)
-        "(" | "," => _ = names.use_or_assume(token, tokens.offset)
-        else => {}
-      }
-    }
-
-    if token is not "const" | "volatile" | "register" { previous = token }
-    tokens.advance()
-  }
-}
-
-// In `uint8_t const;`, what was meant as a name has been read as part of the type.
-fn refuse_keyword_as_name(tokens: Tokens, base: Base, what: Str) {
-  if not tokens.is_at_word() and is_keyword(tokens.previous) and tokens.previous != base.spelling {
-    fail Problem {
-      message: "{tokens.expected(what).message} after the keyword '{tokens.previous}'",
-    }
-  }
-}
-
-pub fn read_name(edit tokens: Tokens, names: Names, what: Str) -> Text {
-  check_name(tokens, names, what)
-  tokens.word(what)
-}
-
-fn check_name(tokens: Tokens, names: Names, what: Str) {
-  if is_keyword(tokens.next) { fail tokens.expected(what) }
-  names.refuse_stdint_macro(tokens.next, tokens.offset)
+fn Base.why_unknown(self) -> Text {
+  unknown = @stands_for else return "unknown type '{@spelling}'"
+  "{@spelling} stands for the unknown type '{unknown}', so it can only be pointed to"
 }

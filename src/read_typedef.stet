@@ -1,10 +1,12 @@
 // Reads a C typedef, which may declare a struct or an enum in place.
 import ./names { Names, Type }
+import ./read_declarator { Declarator, read_declarator }
 import ./read_enum { read_enum }
 import ./read_record {
-  Base, Declaration, end_passage, read_base, read_field, read_fields, read_qualifiers, read_tagged,
+  Base, Declaration, end_passage, field_of, read_base, read_fields, read_qualifiers, read_tagged,
 }
 import ./records { Field, Kind, Record, Typedef }
+import ./reserved { is_keyword }
 import ./tokens { Tokens }
 
 // Returns none if it only repeats an earlier typedef.
@@ -118,14 +120,33 @@ fn pass_declaration(edit tokens: Tokens) -> List<Text> {
   words
 }
 
-// Declares each name, and returns the field that the same words would declare in a struct.
+// Declares each name, and returns any field that the same words would declare in a struct.
 fn read_declarators(edit tokens: Tokens, edit names: Names, base: Base) -> List<Field> {
   var fields = List<Field>()
   loop {
     start = tokens.offset
-    field = read_field(edit tokens, edit names, base, "the typedef's name")
-    names.declare(field.name, :type(Type.of(field)), start)
-    fields.push(field)
+    declarator = read_declarator(edit tokens, edit names, base, "the typedef's name")
+    if unknown_type(base, declarator) is some(unknown) {
+      names.declare(declarator.name, :unknown_type(unknown), start)
+    } else {
+      field = field_of(base, declarator, tokens)
+      names.declare(field.name, :type(Type.of(field)), start)
+      fields.push(field)
+    }
+
     if not tokens.eat(",") { return fields }
   }
+}
+
+// Returns the type that a typedef names, if C may have it but a field can only point to it.
+fn unknown_type(base: Base, declarator: Declarator) -> Text? {
+  if base.kind is not none or not declarator.stars.is_empty() { return none }
+  unknown = base.stands_for else base.spelling
+  is_type = match unknown {
+    "void" => declarator.dimensions.is_empty()
+    "long double" | "double long" | "_Bool" => true
+    else => not is_keyword(unknown.cut(' ').0)
+  }
+
+  if is_type { unknown } else { none }
 }

@@ -38,9 +38,8 @@ test "a pointer is a raw address, whatever it's called" {
   expect plan.outcomes[0].record.fields[1].count == 1
 }
 
-test "a typedef names only what a field can be" {
-  expect body_of("typedef void T;") == "a.h:1:9: unknown type 'void'"
-  expect body_of("typedef FILE T;") == "a.h:1:9: unknown type 'FILE'"
+test "a typedef names only what a field can be or point to" {
+  expect body_of("typedef void T[2];") == "a.h:1:9: unknown type 'void'"
   expect body_of("typedef union U T;") == "a.h:1:9: unions aren't supported"
   expect body_of("typedef int T(void);") == "a.h:1:14: expected ';', but found '('"
   expect body_of("typedef int;") == "a.h:1:12: expected the typedef's name, but found ';'"

@@ -1,0 +1,174 @@
+// Reads a field's or a typedef's name, with the stars, lengths and parameters around it.
+import ./constants { plain_number }
+import ./names { Names }
+import ./read_constant { read_constant, skip_in_length }
+import ./read_record { Base, read_qualifiers }
+import ./records { Count, Length }
+import ./reserved { is_keyword }
+import ./source { Problem }
+import ./tokens { Tokens }
+
+pub data Declarator {
+  name: Text,
+  offset: Size,
+  stars: Text,                    // Such as "*" or "(*)". It's empty unless this declares pointers.
+  dimensions: List<Length> = [],  // Its own, and not those of what it points to.
+  count: Count = 1,
+}
+
+// What the part of a declarator that has been read ends in, going outward from the name.
+type Layer = name | pointer | array | function
+
+// This keeps its own stack, because the input chooses how deep the parentheses go.
+pub fn read_declarator(
+  edit tokens: Tokens,
+  edit names: Names,
+  base: Base,
+  what: Str,
+) -> Declarator {
+  var levels: List<Text> = [read_stars(edit tokens)]
+  while tokens.eat("(") { levels.push(read_stars(edit tokens)) }
+  if levels.size > 1 and levels.all(stars => stars.is_empty()) { fail tokens.expected("'*'") }
+  refuse_keyword_as_name(tokens, base, what)
+  if base.qualifiers.contains("restrict") and base.named?.kind is not some(:address) {
+    fail tokens.problem_at(base.offset, "restrict can only qualify a pointer")
+  }
+
+  offset = tokens.offset
+  name = read_name(edit tokens, names, what)
+  var declarator = Declarator {
+    name,
+    offset,
+    stars: levels.join("(") + ")".repeat(levels.size - 1),
+  }
+
+  var layer = Layer.name
+  while levels.pop() is some(stars) {
+    layer = declarator.read_suffixes(edit tokens, edit names, layer)
+    if not stars.is_empty() { layer = :pointer }
+    if not levels.is_empty() { tokens.demand(")") }
+  }
+
+  declarator
+}
+
+fn Declarator.read_suffixes(
+  edit self,
+  edit tokens: Tokens,
+  edit names: Names,
+  inner: Layer,
+) -> Layer {
+  if inner is :pointer and tokens.eat("(") {
+    skip_parameters(edit tokens, edit names)
+    return :function
+  }
+
+  var layer = inner, count: Count = if inner is :name { @count } else { 1 }
+  while layer is not :function and tokens.eat("[") {
+    // An array that's pointed to needs no length.
+    if layer is not :pointer or tokens.next != "]" {
+      start = tokens.offset
+      (value, wording) = read_length(edit tokens, edit names)
+      count = times(count, value) else fail tokens.problem_at(start, too_large)
+      if layer is :name {
+        @dimensions.push(Length { value, wording })
+        @count = count
+      }
+    }
+
+    tokens.demand("]")
+    if layer is :pointer { layer = :array }
+  }
+
+  layer
+}
+
+pub const too_large = "this array is too large"
+
+pub fn times(count: Count, length: Int) -> Count? { Count.of(i128(count) * length) }
+
+fn read_stars(edit tokens: Tokens) -> Text {
+  var stars = ""
+  while tokens.eat("*") {
+    stars.add("*")
+    _ = read_qualifiers(edit tokens)
+  }
+
+  stars
+}
+
+// Returns the length's value, and its wording unless it's a plain number.
+fn read_length(edit tokens: Tokens, edit names: Names) -> (Int, Frozen<Text>?) {
+  if tokens.next == "]" { fail tokens.expected("an array length of 1 or more") }
+
+  // Most lengths are this simple, and so are quicker to read.
+  if tokens.number() is some(number) and number >= 1 and tokens.is_just_before(']') {
+    tokens.advance()
+    return (number, none)
+  }
+
+  start = tokens.offset
+  value = read_constant(edit tokens, edit names)
+  wording = tokens.phrase_since(start)
+  if value < 1 {
+    fail tokens.problem_at(start, "expected an array length of 1 or more, but found '{wording}'")
+  }
+
+  (value, if plain_number(wording) is none { Frozen.of(wording) } else { none })
+}
+
+// The parameters make no difference to a layout, but the names in them have to be declared first.
+fn skip_parameters(edit tokens: Tokens, edit names: Names) {
+  var depth = 1, brackets = 0, previous: Text = "("
+  while depth > 0 {
+    token: Text = tokens.next
+    match token {
+      "(" => depth += 1
+      ")" => depth -= 1
+      "[" => brackets += 1
+      "]" => brackets -= 1
+      "" | ";" => fail tokens.expected("')'")
+      else => {}
+    }
+
+    if brackets > 0 {
+      skip_in_length(edit tokens, edit names)
+      continue
+    }
+
+    if tokens.is_at_word() {
+      if previous is "struct" | "enum" | "union" {
+        check_name(tokens, names, "the {previous}'s name")
+      }
+
+      match previous {
+        "struct" => names.need("struct {token}")
+        "enum" => _ = names.use_or_assume("enum {token}", tokens.offset)
+        "(" | "," => _ = names.use_or_assume(token, tokens.offset)
+        else => {}
+      }
+    }
+
+    if token is not "const" | "volatile" | "register" { previous = token }
+    tokens.advance()
+  }
+}
+
+// In `uint8_t const;`, what was meant as a name has been read as part of the type.
+fn refuse_keyword_as_name(tokens: Tokens, base: Base, what: Str) {
+  if not tokens.is_at_word() and is_keyword(tokens.previous) and tokens.previous != base.spelling {
+    fail Problem {
+      message: "{tokens.expected(what).message} after the keyword '{tokens.previous}'",
+    }
+  }
+}
+
+pub fn read_name(edit tokens: Tokens, names: Names, what: Str) -> Text {
+  check_name(tokens, names, what)
+  tokens.word(what)
+}
+
+fn check_name(tokens: Tokens, names: Names, what: Str) {
+  if is_keyword(tokens.next) { fail tokens.expected(what) }
+  names.refuse_stdint_macro(tokens.next, tokens.offset)
+}
