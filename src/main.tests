@@ -1503,3 +1503,48 @@ test "no pointer keeps the other records from being repaired" with scenarios {
       }
   })
 }
+
+test "what a pointer relies on moves up with it" with scenarios {
+  header = `
+    struct Outer { struct Inner i; };
+    struct Event { uint8_t code; };
+    enum Mode { OFF, ON };
+    typedef void (*Handler)(struct Event *);
+    struct Inner { struct Cell (*rows)[8]; Handler h; void (*f)(char b[sizeof(enum Mode)]); };
+    struct Cell { int x; };
+    struct Node;
+    typedef void (*Visit)(struct Node *);
+    struct Node { Visit visit; };
+    `
+  expected = `
+    /* onelayout: Records travel little-endian, and no machine swaps. */
+    #include <stdint.h>
+
+    struct Cell {
+      int32_t x;
+    };
+
+    struct Event { uint8_t code; };
+
+    typedef void (*Handler)(struct Event *);
+
+    enum Mode { OFF, ON };
+
+    /* onelayout: UNPORTABLE, so it's left as it was */
+    struct Inner { struct Cell (*rows)[8]; Handler h; void (*f)(char b[sizeof(enum Mode)]); };
+
+    /* onelayout: UNPORTABLE, so it's left as it was */
+    struct Outer { struct Inner i; };
+
+    struct Node;
+
+    typedef void (*Visit)(struct Node *);
+
+    /* onelayout: UNPORTABLE, so it's left as it was */
+    struct Node { Visit visit; };
+    `
+  with_tool(() => {
+    expect run_on("--only declarations ", wren + crane, "p.h", header)
+      == CommandResult { exit_code: 1, stdout: "{expected}\n", stderr: unportable_line }
+  })
+}
