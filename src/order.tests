@@ -21,3 +21,142 @@ test "a forward declaration doesn't say what's in a struct" {
   expect body_of(`struct B; struct A { struct B b; }; struct B { uint8_t b; };`).lines()
     == ["struct B;", "", `struct B { uint8_t b; };`, "", `struct A { struct B b; };`]
 }
+
+// Ways to use a struct, with an @ for it and a $ for the name that's declared. A use may need the
+// struct's body. Among parameters, it can only refer to a tag that's known, and doesn't make it so.
+table Use          | text: Str                          | needs_body: Bool | is_parameter: Bool {
+  held             | "@ $[1]"                           | true             | false
+  pointer          | "@ *$"                             | false            | false
+  rows             | "@ (*$)[2]"                        | true             | false
+  open_rows        | "@ ((*(*$)(void)))[]"              | true             | false
+  pointer_rows     | "@ *(*$)[2]"                       | false            | false
+  returned         | "@ (*(*$)[2])(void)"               | false            | false
+  passed           | "void (*$)(@, int a[2])"           | false            | true
+  passed_pointers  | "void (*$)(const @ *a[2])"         | false            | true
+  passed_function  | "void (*$)(@ g(int a[2]))"         | false            | true
+  passed_array     | "void (*$)(int, @ a[])"            | true             | true
+  passed_rows      | "void (*$)(void (*)(@ (*)[2]))"    | true             | true
+  measured         | "void (*$)(char a[sizeof(@) * 2])" | true             | true
+  measured_pointer | "void (*$)(char a[sizeof(@ *)])"   | false            | true
+}
+
+type Tag = a | b | c | d
+data Mention { use: Use, tag: Tag }
+type Mentions = List<Mention> where it.size <= 2
+type Line = struct(Tag, Mentions) | typedef(Mention) | forward(Tag)
+
+fn Mention.text(self, name: Str) -> Text {
+  @use.text.replace("@", "struct {@tag.name}").replace("$", name)
+}
+
+fn Line.text(self, at: Int) -> Text {
+  match self {
+    :struct(tag, mentions) => {
+      fields = List.filled_by(mentions.size, index => mentions[index].text("f{index}") + "; ")
+      "struct {tag.name} \{ {fields.join("")}uint8_t z; };"
+    }
+    :typedef(mention) => "typedef {mention.text("T{at}")};"
+    :forward(tag) => "struct {tag.name} /* {at} */;"
+  }
+}
+
+fn Line.mentions(self) -> List<Mention> {
+  match self {
+    :struct(_, fields) => fields
+    :typedef(mention) => [mention]
+    :forward(_) => []
+  }
+}
+
+// What a compiler knows so far.
+data Compiler { tags: Set<Tag> = Set(), bodies: Set<Tag> = Set() }
+
+// What it makes of a line. `strangers` are the mentions that declare a new type among parameters.
+data Verdict { compiles: Bool = true, strangers: Set<Int> = Set() }
+
+fn Compiler.read(edit self, line: Line) -> Verdict {
+  var verdict = Verdict {}
+  if line is :struct(tag, _) | :forward(tag) { @tags.add(tag) }
+  for at, mention in line.mentions() {
+    if mention.use.needs_body and not @bodies.has(mention.tag) { verdict.compiles = false }
+    if not mention.use.is_parameter { @tags.add(mention.tag) }
+    if not @tags.has(mention.tag) { verdict.strangers.add(at) }
+  }
+
+  if line is :struct(tag, _) { @bodies.add(tag) }
+  verdict
+}
+
+// Reads the line, if it compiles here and its parameters still name what they did.
+fn Compiler.accept(edit self, line: Line, before: Verdict) -> Bool {
+  var next = copy self
+  verdict = next.read(line)
+  if not (verdict.compiles and before.strangers.has_all(verdict.strangers)) { return false }
+  self = next
+  true
+}
+
+// Each struct is declared once, and none needs its own body.
+fn lines_from(drawn: [Line]) -> List<Line> {
+  var lines = List<Line>(), declared = Set<Tag>()
+  for line in drawn + Tag.all.map(tag => Line.struct(tag, [])) {
+    if line is not :struct(tag, mentions) {
+      lines.push(line)
+    } else if declared.add(tag) {
+      lines.push(
+        :struct(tag, mentions.filter(field => field.tag != tag or not field.use.needs_body))
+      )
+    }
+  }
+
+  lines
+}
+
+test "the header compiles and keeps its meaning, if any order does" (drawn: [Line; 6]) {
+  lines = lines_from(drawn)
+  texts = List.filled_by(lines.size, at => lines[at].text(at))
+  var compiler = Compiler {}
+  before = lines.map(line => compiler.read(line))
+
+  // Reading one line never stops another from being accepted.
+  compiler = Compiler {}
+  var left = List.filled_by(lines.size, at => at)
+  for _ in lines {
+    left.retain(at => not compiler.accept(lines[at], before[at]))
+  }
+
+  header = body_of(texts.join("\n"))
+  is_cycle = header.contains("that one needs this") or header.ends_with("contains itself")
+  if not left.is_empty() { expect is_cycle }
+  if is_cycle {
+    expect not left.is_empty() or relies_on_array_typedef(lines)
+    return
+  }
+
+  printed = declarations_in(header)
+  expect printed.sorted() == texts.sorted()
+  if before.all(verdict => verdict.compiles) { expect printed == texts }
+  compiler = Compiler {}
+  for text in printed {
+    at = texts.find(text) else panic("they have the same lines")
+    expect compiler.accept(lines[at], before[at])
+  }
+}
+
+// A parameter needs an earlier typedef that makes its tag known, even one that needs the body.
+fn relies_on_array_typedef(lines: [Line]) -> Bool {
+  var tags = Set<Tag>()
+  for line in lines {
+    if line is :typedef(Mention { use: :held, tag }) { tags.add(tag) }
+    if line.mentions().any(mention => mention.use.is_parameter and tags.has(mention.tag)) {
+      return true
+    }
+  }
+
+  false
+}
+
+fn declarations_in(header: Str) -> List<Text> {
+  lines = header.lines().filter(line => not line.is_empty() and not line.starts_with("/*"))
+  lines.map(line => "{line}")
+}

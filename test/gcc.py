@@ -41,6 +41,24 @@ LIBRARY_TYPES = {"fenv.h": "fenv_t", "inttypes.h": "imaxdiv_t", "math.h": "doubl
                  "setjmp.h": "jmp_buf", "signal.h": "sig_atomic_t", "stdarg.h": "va_list",
                  "stdatomic.h": "atomic_int", "stdbool.h": "bool", "stddef.h": "size_t",
                  "stdio.h": "FILE", "stdlib.h": "div_t", "time.h": "time_t", "wchar.h": "wint_t"}
+RELIED_ON = """#include <stddef.h>
+struct Holder { struct Hidden *hidden; };
+struct Cell { int x; };
+typedef struct Tagged { int x; } Named;
+enum Mode { OFF, ON };
+typedef struct Late Late, *Link;
+struct Late { int x; };
+#define CELL_SIZE sizeof(struct Cell)
+#define MODE enum Mode
+"""
+MOVED_FIELDS = ["struct Cell (*a)[2]", "Late (*a)[]", "Late (*(*a)(void))[2]"] + [
+    f"void (*f)({parameters})" for parameters in [
+        "struct Hidden *", "struct Cell", "struct Tagged *", "enum Mode", "restrict Link",
+        "_Atomic Link", "Late a[2]", "Late const (a[2])", "Late ((*)[2])", "int (*)(struct Cell *)",
+        "char a[sizeof(enum Mode)]", "char a[sizeof(MODE)]", "char a[CELL_SIZE]",
+        "char a[_Alignof(const Late)]", "char a[sizeof(struct Hidden *)]",
+        "char a[offsetof(struct Cell, x) + 1]", "char a[sizeof(((Late *)0)->x)]",
+        "char a[sizeof *(Link)0]", "Link late, char a[late->x]", "Late *p, char a[sizeof *p]"]]
 
 
 def declarations():
@@ -183,6 +201,16 @@ def check_library_types():
         subprocess.run(["gcc", "-std=c11", "-fsyntax-only", "-xc", "-"], input=result.stdout, check=True)
 
 
+def check_moves():
+    """Whatever a moved struct's field relies on, gcc has nothing to say of the new header."""
+    for field in MOVED_FIELDS:
+        result = revise(f"struct Outer {{ struct Inner i; }};\n{RELIED_ON}struct Inner {{ {field}; }};\n")
+        assert result.returncode == 1, result
+        command = ["gcc", "-std=c11", "-Werror", "-fsyntax-only", "-xc", "-"]
+        compiled = subprocess.run(command, input=result.stdout, text=True)
+        assert compiled.returncode == 0, f"gcc objects once {field} is moved"
+
+
 if platform.machine() != "x86_64" or not (shutil.which("gcc") and shutil.which("objcopy")):
     Path(os.environ["SKIP_FILE"]).write_text("this needs gcc and objcopy for x86-64")
     sys.exit(0)
@@ -199,3 +227,4 @@ check_macros()
 check_setup_macros()
 check_constants()
 check_library_types()
+check_moves()
