@@ -1,7 +1,8 @@
 # Notes
 
 ## Open questions
-1. What should `--assert` do if `sizeof` is one of my macros? The macro could make an assertion false, and the exit code and warnings can't change. For now each assertion gives way to a comment that says why.
+1. Should the command add a forward declaration of its own? In `struct Outer { struct Inner i; }; struct Inner { void (*f)(struct Outer *); };`, no order compiles and keeps `f`'s type. For now it's a mistake, whose message suggests adding one.
+2. What does a parameter's `struct Event` mean, if nothing before it has named that tag? To C it's a new type that no caller can use. For now it needs nothing, so it comes to mean my `struct Event` if that happens to be moved above it.
 
 ## Rules that must always hold
 1. A repaired record has the same size and field offsets on all of my machines.
@@ -16,6 +17,7 @@
 10. Every assertion that `--assert` writes is true on each machine, as I described it.
 11. `--assert` only adds lines to the declarations. The findings, tables, samples, warnings and exit code are the same without it.
 12. Reading a header back never changes the wire's order unless I ask.
+13. Moving a declaration never changes what it means, or stops it compiling.
 
 ## Other rules
 - At each field, the offset is compared first, then the inside of an inner record, the width and the sign. The record's size comes last. Byte order is named only if nothing else differs.
@@ -40,6 +42,7 @@
 - One that gives the wire's order counts wherever it is, even among a machine's rules. In the middle of a `#define`, it's also copied with the macro.
 - The command's own assertions are dropped when they're read back, even if they're out of date, and are written afresh only with `--assert`.
 - An assertion is the command's own if it has just the words that `--assert` would write for some size, and names a record that's declared before it. Spaces and comments outside its message make no difference. Any other is mine, and is a mistake.
+- If `sizeof` is a macro, a comment takes each assertion's place, since the macro could make it false.
 - A macro named `_Static_assert` doesn't stop the assertions, since it may stand in for one that a compiler lacks.
 - Comments above, in and beside a declaration are kept, in whatever encoding they have, and others are dropped. One above a guard, an `#include` or one of the command's assertions goes with the next declaration. One in or beside such an assertion is dropped.
 - A backslash at the end of a line, or `??/`, is refused where it would make a `//` comment run on, or would join the two halves of a `*/`.
@@ -57,6 +60,10 @@
 - A number with a suffix isn't a plain number, so it keeps its wording.
 - "Word for word" ignores spaces and comments, and covers a typedef that declares a struct or an enum. The repeat's comments are dropped. `struct Node;` is copied each time.
 - What a declaration needs is moved before it in the order that it's used. Two declarations that each need the other are a mistake.
+- A pointer to an array of a struct needs that struct, unless it's undeclared or is the one that holds the pointer. So does a parameter that's such an array, or has the struct's `sizeof` in a length.
+- A parameter's length also needs an earlier struct that it may look inside, through a cast or another parameter. It isn't followed on through that struct's pointers, as in `a->b->size`.
+- A parameter gets its tag from the first earlier forward declaration or typedef of it, or else from the struct if that's earlier, or else from the first field that names it. If that can't come first, any declaration that names the tag will do. `tm`, `timespec` and `lconv` can come from their standard headers.
+- Apart from such a forward declaration or typedef, nothing is moved for those three rules unless the header would break one of them.
 - A struct with no tag and several typedef names is called by the first that isn't a pointer or an array, or else by the first.
 - The warnings about `#include`s come before the report, in the input's order, even for a name that's repeated. `"stdio.h"` in quotes gets one, and so does a macro that stands for a name.
 - An input with a mistake gets just that one line, and no warnings.

@@ -66,7 +66,7 @@ A field can be one of C's ordinary integers, `int8_t` to `uint64_t`, `float`, `d
 - **Enums.** Every member must fit every machine's `int`. An enum is unsigned unless a member is negative, and a field can hold any integer of its width and sign.
 - **Typedefs** may declare a struct or an enum in place. In a rewritten struct, a field keeps its typedef's or enum's name unless its width or sign changes on some machine.
 
-The new header has every macro, enum, typedef and forward declaration as you wrote it, in your order, except that what a declaration needs is moved before it. A macro or typedef that's repeated word for word is copied once, and declaring any other name twice is a mistake.
+The new header has every macro, enum, typedef and forward declaration as you wrote it, in your order, except that what a declaration needs is moved before it. That includes a struct that it points to an array of, and what a function pointer's parameters rely on. Declarations that compile in your order keep it. A macro or typedef that's repeated word for word is copied once, and declaring any other name twice is a mistake.
 
 **These are refused:** unions, bit-fields, functions, variables, assertions of your own (a repair could make them false), a struct or an enum that's declared inside a struct, a type that you haven't declared (unless it's only pointed to), and every directive but `#include`, `#define` and the guards. So are these names, which would break the new header:
 - a macro, typedef or member with any name that C11's `<stdint.h>` defines, for the widths 8, 16, 32 and 64
@@ -84,7 +84,7 @@ These hold for any records, down through every inner one, on any machines that f
 
 Machines *agree* on a record if it has the same size and offsets on all of them, and each of its numbers has the same width and sign. Their byte orders may still differ.
 - Every record that was read is handled once, after those that it contains.
-- Each declaration gets one place in the header, after all that it was found to need. Finding what it needs is only tested.
+- Each declaration gets one place in the order, after all that it was found to need. Finding what it needs, choosing which declaration gives a parameter its tag, and moving macros up among the `#include`s are only tested.
 - Each number has the size, sign and alignment that its machine's rules give it. An enum's sign and smallest width are the right ones for its members' values.
 - If a length or a member's value is accepted, each operator in it gives the exact result. That result fits every machine's `int`, and is at least 0 unless the operator is a leading `+` or `-`.
 - A record's old layouts follow from the old declarations, and its new ones from the inner records as they're finally declared.
@@ -113,4 +113,4 @@ Machines *agree* on a record if it has the same size and offsets on all of them,
 - Which way a field is said to differ (its offset, inside, width or sign), which fields or machine are blamed for an unportable record, the wire's default order, and the exit codes.
 - That the command ends, and doesn't panic. Indexes, sums and the lookup of an inner record are checked at run time wherever they aren't proved.
 
-The tests compare the printed report with a plain model, on generated machines that vary every rule. The model repairs the structs itself, stores each sample's values on each machine, and follows the header's marks to the wire's bytes. The same structs are then disguised by typedefs and macros, and must give the same report. Another model says where C compilers end a comment or an `#include`. A script has gcc confirm the tables, sample bytes and assertions as four different machines, one of them with the smallest enums, confirm the macros and the members' values, and compile headers that use the standard library's types. None of those four has a 4-byte `double`, so only the model and the examples check that. The whole report on 20,000 records, or on an array of a million numbers, takes under a second. As in a compiler, macros are replaced afresh in each length, so 5,000 that each build on the last, and are each used, take about 8 seconds.
+The tests compare the printed report with a plain model, on generated machines that vary every rule. The model repairs the structs itself, stores each sample's values on each machine, and follows the header's marks to the wire's bytes. The same structs are then disguised by typedefs and macros, and must give the same report. Other models say where C compilers end a comment or an `#include`, which pointers C allows, and whether an order of declarations compiles and keeps its meaning. A script has gcc confirm the tables, sample bytes and assertions as four different machines, one of them with the smallest enums, confirm the macros and the members' values, and compile headers that use the standard library's types, or whose structs have moved. None of those four has a 4-byte `double`, so only the model and the examples check that. The whole report on 20,000 records, or on an array of a million numbers, takes under a second. As in a compiler, macros are replaced afresh in each length, so 5,000 that each build on the last, and are each used, take about 8 seconds.

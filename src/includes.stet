@@ -40,3 +40,17 @@ pub fn Includes.add(edit self, name: Str, passage_count: Size, place: Str) {
     )
   }
 }
+
+// Returns the structs that C11 has the copied headers declare.
+pub fn Includes.known_tags(self) -> List<Text> {
+  @headers.keys().flat_map(header => tags_in(header))
+}
+
+fn tags_in(header: Str) -> List<Text> {
+  match header {
+    "<locale.h>" => ["struct lconv"]
+    "<threads.h>" | "<time.h>" => ["struct timespec", "struct tm"]
+    "<wchar.h>" => ["struct tm"]
+    else => []
+  }
+}

@@ -1,9 +1,10 @@
 // Reads the input files, and puts each declaration after those that it needs.
 import ./assertions { read_assertion }
-import ./header { Header, Passage, StatedWire, new_guard_name }
+import ./header { Header, Id, Passage, StatedWire, new_guard_name }
 import ./includes { Includes }
 import ./machine { ByteOrder, Machine }
 import ./names { Names }
+import ./needs { Ties, arrange }
 import ./order { Declarations }
 import ./read_enum { read_enum }
 import ./read_machine { read_machine }
@@ -29,6 +30,7 @@ type Reading {
   machines: Map<Text, Machine>,
   names: Names,
   declarations: Declarations,
+  ties: List<Ties> = [],
   header: Header,
 }
 
@@ -159,15 +161,24 @@ fn Reading.add(edit self, take declaration: Declaration, words: [Word], origin: 
         fail origin.mistake("{record.name} is declared twice")
       }
 
-      needs = @names.finish(:record(record.name), words)
+      needs = @tie(:record(record.name), words)
       @declarations.add_record(record, needs, origin)
     }
     :passage(passage) => {
       index = @header.passages.size
-      @declarations.add_passage(index, @names.finish(:passage(index), words), origin)
+      needs = @tie(:passage(index), words)
+      @declarations.add_passage(index, needs, origin)
       @header.passages.push(passage)
     }
   }
+}
+
+// Keeps the ties of the declaration that has just been read, and returns its plain needs.
+fn Reading.tie(edit self, id: Id, words: [Word]) -> Set<Id> {
+  ties = @names.finish(id, words)
+  needs = ties.plain_needs()
+  @ties.push(ties)
+  needs
 }
 
 fn Reading.finish(take self) -> Input {
@@ -175,7 +186,7 @@ fn Reading.finish(take self) -> Input {
 
   if @machines.is_empty() { fail Problem { message: "no machine is described" } }
   if not @declarations.has_records() { fail Problem { message: "no struct is declared" } }
-  order = @declarations.in_order()
+  order = arrange(take @declarations, @ties, @header.includes.known_tags())
   Input {
     machines: @machines.values(),
     records: order.records,

@@ -3,6 +3,7 @@
 import ./constants { Flaw }
 import ./header { Id }
 import ./machine { Machine }
+import ./needs { Need, Ties }
 import ./numbers { FixedWidth, Number, Sign }
 import ./records { Count, Field, Kind, Length }
 import ./reserved { is_stdint_macro, is_stdint_type }
@@ -13,14 +14,21 @@ import ./tokens { Macro, Word }
 // unknown type, such as void or FILE, has that type's spelling.
 pub type Meaning = macro(Macro) | member(Int) | type(Type) | unknown_type(Text)
 
-pub data Type { kind: Kind, qualifiers: Text = "", dimensions: List<Length> = [], count: Count = 1 }
+pub data Type {
+  kind: Kind,
+  qualifiers: Text = "",
+  dimensions: List<Length> = [],
+  count: Count = 1,
+  struct: Text? = none,  // The struct that it holds or points to.
+}
 
-pub fn Type.of(field: Field) -> Type {
+pub fn Type.of(field: Field, take struct: Text?) -> Type {
   Type {
     kind: field.kind,
     qualifiers: field.all_qualifiers(),
     dimensions: field.dimensions,
     count: field.count,
+    struct,
   }
 }
 
@@ -36,8 +44,10 @@ pub type Names {
   tags: Map<Text, Bool> = Map(),           // Whether each is an enum's, and not a struct's.
   mentions: Map<Text, Origin> = Map(),     // Where each word first stands in a declaration.
   owners: Map<Text, Id> = Map(),           // The declaration that each name comes from.
+  tag_sources: Map<Text, Id> = Map(),      // Each struct itself, or else what first named it.
   new_names: List<Text> = [],              // Those of the declaration that's being read.
-  needs: Set<Id> = Set(),                  // What that one needs, in the order of use.
+  own_tags: Set<Text> = Set(),             // The structs that it has named outside any parameters.
+  needs: Set<Need> = Set(),                // What it needs, in the order of use.
 }
 
 pub fn Names.new(take machines: List<Machine>) -> Names { Names { machines } }
@@ -123,6 +133,8 @@ pub fn Names.take_tag(edit self, keyword: Str, tag: Str, offset: Size) {
       "{tag} is already the tag of {if is_enum { "struct" } else { "enum" }} {tag}",
     )
   }
+
+  if not is_enum { @own_tags.put("struct {tag}") }
 }
 
 // Returns what a name means, and notes that the declaration that's being read needs it.
@@ -155,14 +167,39 @@ pub fn Names.body_of(self, name: Str) -> [Text] {
 
 // A name has no owner yet if the declaration that's being read is its own.
 pub fn Names.need(edit self, name: Str) {
-  if @owners.get(name) is some(owner) { @needs.add(owner) }
+  if @owners.get(name) is some(owner) { @needs.add(:declaration(owner)) }
 }
 
-pub fn Names.need_record(edit self, name: Str) { @needs.add(:record(name)) }
+pub fn Names.need_record(edit self, name: Str) { @needs.add(:declaration(:record(name))) }
+
+pub fn Names.need_body(edit self, name: Str) { @needs.add(:body(name)) }
+
+// This is for a use that may not need the body, and so mustn't move a later struct up.
+pub fn Names.need_earlier_body(edit self, name: Str) {
+  if @tag_sources.get(name) == Id.record(name) { @need_body(name) }
+}
+
+pub fn Names.need_announcer(edit self, name: Str) {
+  if @owners.get(name) is some(owner) { @needs.add(:announcer(owner)) }
+}
+
+// A parameter's tag has to stay known, if an earlier declaration has made it so.
+pub fn Names.need_tag(edit self, name: Str) {
+  if @own_tags.has(name) { return }
+  source = @owners.get(name) else @tag_sources.get(name) else return
+  @needs.add(:tag(name, source))
+}
+
+pub fn Names.take_needs(edit self) -> Set<Need> { replace(edit @needs, Set()) }
+
+pub fn Names.put_needs_first(edit self, take needs: Set<Need>) {
+  later = replace(edit @needs, needs)
+  @needs.add_all(later)
+}
 
 // Ends the declaration that's being read, and returns what it needs. None of its words can be a
 // macro's name.
-pub fn Names.finish(edit self, id: Id, words: [Word]) -> Set<Id> {
+pub fn Names.finish(edit self, id: Id, words: [Word]) -> Ties {
   for word in words {
     if @mentions.has(word.text) { continue }
     @refuse_macro(word.text, word.offset)
@@ -170,7 +207,13 @@ pub fn Names.finish(edit self, id: Id, words: [Word]) -> Set<Id> {
   }
 
   for name in replace(edit @new_names, []) { @owners[name] = id }
-  replace(edit @needs, Set())
+  tags = @own_tags.keys()
+  @own_tags = Set()
+  for tag in tags {
+    if id == :record(tag) or not @tag_sources.has(tag) { @tag_sources[tag] = id }
+  }
+
+  Ties { id, needs: @take_needs().keys(), tags }
 }
 
 fn Names.refuse_if_used(self, name: Str) {

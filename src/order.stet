@@ -48,6 +48,14 @@ pub fn Declarations.add_passage(edit self, index: Size, needs: Set<Id>, origin: 
   @by_id[:passage(index)] = Declared { record: none, needs: needs.keys(), origin }
 }
 
+pub fn Declarations.replace_needs(edit self, id: Id, take needs: Set<Id>) {
+  declared = @by_id.get(id) else panic("it has been added")
+  match id {
+    :record(_) => @add_record(declared.record else panic("it's a record"), needs, declared.origin)
+    :passage(index) => @add_passage(index, needs, declared.origin)
+  }
+}
+
 data Visit { id: Id, next_need: Size = 0 }
 
 // A depth-first search, which keeps its own stack because the input chooses the depth. Declarations
@@ -108,6 +116,8 @@ pub fn Declarations.in_order(self) -> Order {
   Order { ids, records }
 }
 
+pub const mutual_need = "this needs another declaration to come first, and that one needs this"
+
 // Says why a need can't be met.
 fn Declared.fault(self, need: Id, is_cycle: Bool) -> Text {
   if need is :record(inner) {
@@ -120,7 +130,7 @@ fn Declared.fault(self, need: Id, is_cycle: Bool) -> Text {
     if not is_cycle { return fault }
   }
 
-  "this needs another declaration to come first, and that one needs this"
+  mutual_need
 }
 
 spec fn is_filed_rightly(id: Id, declared: Declared) -> Bool {

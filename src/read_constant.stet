@@ -12,14 +12,15 @@ pub fn read_constant(edit tokens: Tokens, edit names: Names) -> Int {
   }
 }
 
-// Passes one token of a length that isn't worked out, and notes the names that it uses.
-pub fn skip_in_length(edit tokens: Tokens, edit names: Names) {
+// Passes one token of a length that isn't worked out, and shows `see` the tokens that it stands
+// for.
+pub fn skip_in_length<E>(edit tokens: Tokens, edit names: Names, see: fn(Str, edit Names) fails E) {
   start = tokens.offset
   var expansion = Expansion.new(tokens.next), done = Set<Text>()
   while expansion.next(edit names) is some(piece) {
     match piece {
       :end_of(macro, _) => done.add(macro)
-      :token(token) if not is_name(token) or done.has(token) => {}
+      :token(token) if done.has(token) => {}
       :token(token) if names.is_macro(token) => expansion.replace(
         token,
         0,
@@ -27,7 +28,7 @@ pub fn skip_in_length(edit tokens: Tokens, edit names: Names) {
       ) catch Flaw { message } {
         fail tokens.problem_at(start, message)
       }
-      :token(token) => _ = names.use_or_assume(token, start)
+      :token(token) => see(token, edit names)
     }
   }
 

@@ -1,7 +1,8 @@
 // Reads a field's or a typedef's name, with the stars, lengths and parameters around it.
 import ./constants { plain_number }
 import ./names { Names }
-import ./read_constant { read_constant, skip_in_length }
+import ./read_constant { read_constant }
+import ./read_parameters { skip_parameters }
 import ./read_record { Base, read_qualifiers }
 import ./records { Count, Length }
 import ./reserved { is_keyword }
@@ -42,13 +43,17 @@ pub fn read_declarator(
     stars: levels.join("(") + ")".repeat(levels.size - 1),
   }
 
-  var layer = Layer.name
+  var layer = Layer.name, earlier_needs = names.take_needs()
   while levels.pop() is some(stars) {
     layer = declarator.read_suffixes(edit tokens, edit names, layer)
     if not stars.is_empty() { layer = :pointer }
     if not levels.is_empty() { tokens.demand(")") }
   }
 
+  // Even an array that's only pointed to needs its items' size. The struct is needed before what's
+  // in the lengths, since it's named first.
+  if layer is :array and base.kind is some(:record(item)) { earlier_needs.add(:body(item)) }
+  names.put_needs_first(earlier_needs)
   declarator
 }
 
@@ -117,43 +122,6 @@ fn read_length(edit tokens: Tokens, edit names: Names) -> (Int, Frozen<Text>?) {
   (value, if plain_number(wording) is none { Frozen.of(wording) } else { none })
 }
 
-// The parameters make no difference to a layout, but the names in them have to be declared first.
-fn skip_parameters(edit tokens: Tokens, edit names: Names) {
-  var depth = 1, brackets = 0, previous: Text = "("
-  while depth > 0 {
-    token: Text = tokens.next
-    match token {
-      "(" => depth += 1
-      ")" => depth -= 1
-      "[" => brackets += 1
-      "]" => brackets -= 1
-      "" | ";" => fail tokens.expected("')'")
-      else => {}
-    }
-
-    if brackets > 0 {
-      skip_in_length(edit tokens, edit names)
-      continue
-    }
-
-    if tokens.is_at_word() {
-      if previous is "struct" | "enum" | "union" {
-        check_name(tokens, names, "the {previous}'s name")
-      }
-
-      match previous {
-        "struct" => names.need("struct {token}")
-        "enum" => _ = names.use_or_assume("enum {token}", tokens.offset)
-        "(" | "," => _ = names.use_or_assume(token, tokens.offset)
-        else => {}
-      }
-    }
-
-    if token is not "const" | "volatile" | "register" { previous = token }
-    tokens.advance()
-  }
-}
-
 // In `uint8_t const;`, what was meant as a name has been read as part of the type.
 fn refuse_keyword_as_name(tokens: Tokens, base: Base, what: Str) {
   if not tokens.is_at_word() and is_keyword(tokens.previous) and tokens.previous != base.spelling {
@@ -168,7 +136,7 @@ pub fn read_name(edit tokens: Tokens, names: Names, what: Str) -> Text {
   tokens.word(what)
 }
 
-fn check_name(tokens: Tokens, names: Names, what: Str) {
+pub fn check_name(tokens: Tokens, names: Names, what: Str) {
   if is_keyword(tokens.next) { fail tokens.expected(what) }
   names.refuse_stdint_macro(tokens.next, tokens.offset)
 }

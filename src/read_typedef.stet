@@ -122,6 +122,7 @@ fn pass_declaration(edit tokens: Tokens) -> List<Text> {
 
 // Declares each name, and returns any field that the same words would declare in a struct.
 fn read_declarators(edit tokens: Tokens, edit names: Names, base: Base) -> List<Field> {
+  struct: Text? = if base.kind is some(:record(name)) { name } else { base.named?.struct }
   var fields = List<Field>()
   loop {
     start = tokens.offset
@@ -130,7 +131,7 @@ fn read_declarators(edit tokens: Tokens, edit names: Names, base: Base) -> List<
       names.declare(declarator.name, :unknown_type(unknown), start)
     } else {
       field = field_of(base, declarator, tokens)
-      names.declare(field.name, :type(Type.of(field)), start)
+      names.declare(field.name, :type(Type.of(field, struct)), start)
       fields.push(field)
     }
 

@@ -71,3 +71,20 @@ expect_count 3 ' a\[2\] ' --only tables nested.h
 
 seq 20000 | sed 's/.*/typedef struct { char a; long b[1 + 1]; } S&;/' > typedefs.h
 expect_count 20000 ': repaired, 24 bytes' typedefs.h typedefs.h
+
+# Each struct takes its own container's tag from a later typedef, and points to an array of a later struct.
+awk 'BEGIN {
+  for (i = 0; i < 20000; i++) {
+    printf "struct O%d { struct I%d i; };\n", i, i
+    printf "struct I%d { void (*f)(struct O%d *); struct O%d (*next)[2]; };\n", i, i, i + 1
+    printf "typedef struct O%d T%d;\n", i, i
+  }
+  printf "struct Deep { int "
+  for (i = 0; i < 300000; i++) printf "(*"
+  printf "p"
+  for (i = 0; i < 300000; i++) printf ")[1]"
+  print "; };"
+}' > pointers.h
+"$PROGRAM" --only declarations machines pointers.h > out 2> err || [ $? = 1 ]
+[ "$(grep -c UNPORTABLE out)" = 40001 ]
+[ "$(grep -m 1 '^struct' out | cut -d ' ' -f 2)" = I19999 ]
