@@ -3,6 +3,7 @@ import ./header { Id }
 import ./order { Declarations, Order, mutual_need }
 import ./scope { is_inner_first }
 import ./source { Mistake }
+import ./records { Record }
 
 // A struct is called as C spells it, such as "struct Cell".
 pub type Need =
@@ -32,12 +33,23 @@ pub fn Ties.plain_needs(self) -> Set<Id> {
 pub fn arrange(take declarations: Declarations, ties: [Ties], known_tags: [Text]) -> Order {
   claim if succeeds { is_inner_first(result.records) }
 
+  // No record is lost, and none is made up.
+  claim if succeeds {
+    every record: Record {
+      result.records.has(record) == ((old declarations).record_of(:record(record.name)) == record)
+    }
+  }
+
   plain = declarations.in_order()
   if not ties.any(tie => tie.needs.any(need => need is :body(_) | :tag(_, _))) { return plain }
   var graph = Graph.new(ties, known_tags)
   if graph.is_met_by(plain.ids) { return plain }
   graph.avoid_cycles()
   for at, links in graph.links {
+    invariant every id: Id {
+      declarations.record_of(id) == (old declarations).record_of(id)
+    }
+
     declarations.replace_needs(ties[at].id, Set.of(links.map(link => ties[link.to].id)))
   }
 

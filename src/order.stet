@@ -48,7 +48,11 @@ pub fn Declarations.add_passage(edit self, index: Size, needs: Set<Id>, origin: 
   @by_id[:passage(index)] = Declared { record: none, needs: needs.keys(), origin }
 }
 
+pub spec fn Declarations.record_of(self, id: Id) -> Record? { @by_id.get(id)?.record }
+
 pub fn Declarations.replace_needs(edit self, id: Id, take needs: Set<Id>) {
+  claim every other: Id { @record_of(other) == (old self).record_of(other) }
+
   declared = @by_id.get(id) else panic("it has been added")
   match id {
     :record(_) => @add_record(declared.record else panic("it's a record"), needs, declared.origin)
