@@ -79,6 +79,15 @@ No `#include` is followed. Those that name one of C11's 29 standard headers in `
 
     onelayout: p.h:1:1: warning: <pshpack1.h> isn't read, so any packing that it sets is ignored
 
+## Limits
+The command warns of none of these.
+- Padding takes an initializer's values unless you name the fields. Write `{ .id = 1, .baud = 110 }`, and not `{ 1, 110 }`.
+- A macro that holds a record's size isn't updated.
+- Adding a machine can change the default byte order. `--wire` keeps it fixed.
+- A packing word, as in `struct __packed {`, is taken for a tag.
+- A guard's name is lost, even if it's meant as a flag, or a later file defines it again.
+- A compiler may refuse a record that fills half of its address space.
+
 ## What's proved
 These hold for any records, down through every inner one, on any machines that follow C's layout rule and are as you described them. They're about what the command works out, and **reading your text and printing the results are only tested.** [src/rules.stet](src/rules.stet) states most of the rules.
 
