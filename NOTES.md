@@ -1,9 +1,5 @@
 # Notes
 
-## Open questions
-1. Should the command add a forward declaration of its own? In `struct Outer { struct Inner i; }; struct Inner { void (*f)(struct Outer *); };`, no order compiles and keeps `f`'s type. For now it's a mistake, whose message suggests adding one.
-2. What does a parameter's `struct Event` mean, if nothing before it has named that tag? To C it's a new type that no caller can use. For now it needs nothing, so it comes to mean my `struct Event` if that happens to be moved above it.
-
 ## Rules that must always hold
 1. A repaired record has the same size and field offsets on all of my machines.
 2. No field loses a value that it could hold on one of my machines, and no field is dropped, renamed or moved past another.
@@ -16,54 +12,70 @@
 9. Every macro, member and type name that I declared is in the new header, and means what it did, apart from the guards and the structs' repairs.
 10. Every assertion that `--assert` writes is true on each machine, as I described it.
 11. `--assert` only adds lines to the declarations. The findings, tables, samples, warnings and exit code are the same without it.
-12. Reading a header back never changes the wire's order unless I ask.
-13. Moving a declaration never changes what it means, or stops it compiling.
+12. Reading a header back never changes the wire's order unless I ask. This has one limit:
+    - A byte-order comment in the middle of a `#define` is copied with the macro, so a header on which `--wire` overrode it needs `--wire` again.
+13. Moving a declaration never changes what it means, or stops it compiling. This has two limits:
+    - A parameter's tag that nothing earlier names needs nothing. So it comes to mean my struct, if that's moved above it for another reason.
+    - A parameter's length isn't followed on through a struct's pointers, as in `a->b->size`, so a move can stop it compiling.
 
 ## Other rules
-- At each field, the offset is compared first, then the inside of an inner record, the width and the sign. The record's size comes last. Byte order is named only if nothing else differs.
-- Machines that differ only in byte order agree. The record's fields and offsets stay as they are, and it only gains comments that mark the swaps.
+
+### Disagreements
+- At each field, the offset is compared first, then the inside of an inner record, the width and the sign. The record's size comes last.
 - A disagreement inside an inner record is reported as that field. The inner record's own findings say where.
-- If repairing its inner records is enough, a record's own declaration stays as it is.
-- In a rewritten record, every ordinary integer gets the narrowest fixed width that will do, even one that the machines agree on. Plain `char` stays if they agree on its sign. A typedef's or an enum's name stays if that width and sign are what it has on every machine.
-- A field that loses its typedef's name gets the typedef's `const` and `volatile`, and its lengths.
-- Plain `char` that's signed on one machine and unsigned on another is a disagreement, and becomes `int16_t`, even in an array that's meant as text. The findings say so, and suggest `unsigned char`.
-- Padding is an array of `uint8_t` named `_pad0`, `_pad1` and so on, skipping names that a field or a macro has.
-- `_pad0` in the input is an ordinary field, since dropping it would move offsets that are in use. The samples give it values.
+- Byte order is named only if nothing else differs, and the record then gains only the comments that mark its swaps.
 - A number of an odd size is aligned to the largest power of two that divides that size, up to the machine's `align`.
-- Every pointer, `intptr_t` and `uintptr_t` is a raw address, even if its size agrees. Its byte order isn't compared.
-- `restrict` can follow a `*`, or qualify a typedef of a pointer, and is a mistake anywhere else. A pointer is refused if it's `_Atomic`, or points to a union, and so is a typedef of a function or of an array with no length.
-- A record with a raw address, or with a `double` whose size differs, is left unrepaired, along with every record that contains it.
-- The findings give each such field a line, in field order. A `double`'s line names the machines on which it has 4 bytes, and it has no note in the tables.
+
+### Repairs
+- In a rewritten record, every ordinary integer gets the narrowest fixed width that will do, even one that the machines agree on.
+- Plain `char` stays if the machines agree on its sign. Otherwise it becomes `int16_t`, even in an array that's meant as text. The findings say so, and suggest `unsigned char`.
+- A field that loses its typedef's name gets the typedef's `const` and `volatile`, and its lengths.
 - A 4-byte `double` is aligned, swapped and sampled as a `float` is, and is still spelled `double`.
-- A record is also unportable if its common size wouldn't fit in one machine's pointer. One of over 2^56 bytes is an error in the input.
-- An unportable record has no swap marks and no sample. Its tables show it with its inner records repaired.
-- `samples` has no size limit.
-- Comments that begin `/* onelayout: ` are the command's own, and are written afresh on each run.
-- One that gives the wire's order counts wherever it is, even among a machine's rules. In the middle of a `#define`, it's also copied with the macro.
-- The command's own assertions are dropped when they're read back, even if they're out of date, and are written afresh only with `--assert`.
-- An assertion is the command's own if it has just the words that `--assert` would write for some size, and names a record that's declared before it. Spaces and comments outside its message make no difference. Any other is mine, and is a mistake.
-- If `sizeof` is a macro, a comment takes each assertion's place, since the macro could make it false.
-- A macro named `_Static_assert` doesn't stop the assertions, since it may stand in for one that a compiler lacks.
-- Comments above, in and beside a declaration are kept, in whatever encoding they have, and others are dropped. One above a guard, an `#include` or one of the command's assertions goes with the next declaration. One in or beside such an assertion is dropped.
+- Padding is an array of `uint8_t` named `_pad0`, `_pad1` and so on, skipping names that a field or a macro has.
+- `samples` has no size limit, and gives values to padding that was read from the input.
+
+### Unportable records
+- Every pointer, `intptr_t` and `uintptr_t` is a raw address, even if its size agrees. Its byte order isn't compared.
+- An unportable record is left unrepaired, along with every record that contains it. It has no swap marks and no sample, and its tables show it with its inner records repaired.
+- The findings give a line to each field that's to blame, in field order. A `double`'s line names the machines on which it has 4 bytes, and it has no note in the tables.
+
+### Types and names
+- `restrict` can follow a `*`, or qualify a typedef of a pointer, and is a mistake anywhere else.
+- A pointer is refused if it's `_Atomic`, or points to a union, and so is a typedef of a function or of an array with no length.
+- A struct with no tag and several typedef names is called by the first that isn't a pointer or an array, or else by the first.
+- "Word for word" ignores spaces and comments, and covers a typedef that declares a struct or an enum. The repeat's comments are dropped. `struct Node;` is copied each time.
+- A parameter named `SIZE_MAX` isn't refused. Nor is a guard with one of `<stdint.h>`'s names, since it isn't copied. `RSIZE_MAX`, from C11's optional Annex K, isn't counted among those names.
+
+### Lengths and values
+- A minus sign can make a member's whole value negative, as in `-1`, `(-N)` or `-(1 << 3)`. `1 - 2` and `-1 + 2` are mistakes.
+- It's a mistake to negate a number that's unsigned on some machine, or to have one in a division with a negative member. So `-0x8000` is refused if an `int` has 2 bytes. So is a shift by as many bits as an `int` has.
+- A length keeps its wording unless it's a plain number, and a number with a suffix isn't plain.
+
+### The order of declarations
+- What a declaration needs is moved before it in the order that it's used.
+- Two declarations that each need the other are a mistake, since the command adds no forward declaration of its own. For `struct Outer { struct Inner i; }; struct Inner { void (*f)(struct Outer *); };`, the message suggests that I add one.
+- A pointer can need three things. The forward declaration or typedef that gives a parameter its tag moves up with it. Nothing else is moved for these, unless the header would otherwise break one of them.
+  - A pointer to an array of a struct needs that struct, unless it's undeclared or is the one that holds the pointer. So does a parameter that's such an array, or has the struct's `sizeof` in a length.
+  - A parameter's length needs an earlier struct that it may look inside, through a cast or another parameter.
+  - A parameter gets its tag from the first earlier forward declaration or typedef of it, or else from the struct if that's earlier, or else from the first field that names it. If that can't come first, any declaration that names the tag will do. `tm`, `timespec` and `lconv` can come from their standard headers.
+
+### Comments
+- Comments above, in and beside a declaration are kept, in whatever encoding they have, and others are dropped.
+- A comment above a guard, an `#include` or one of the command's assertions goes with the next declaration. One in or beside any of those is dropped.
+- Comments that begin `/* onelayout: ` are the command's own, and are written afresh on each run. One that gives the wire's order counts wherever it is, even among a machine's rules.
 - A backslash at the end of a line, or `??/`, is refused where it would make a `//` comment run on, or would join the two halves of a `*/`.
+
+### Directives
 - A `#define` goes on after a backslash that's the last thing on its line. It's refused if blanks follow that, or if it's spelled `??/`, since compilers differ, or if it splits a `/*` or `//`.
+- A `#define` between a struct's fields or an enum's members stays there.
+- Only comments can follow the name on the line of an `#include` or a guard.
 - Only machines, comments and `#pragma once` can be outside a file's guard. A file is read even if an earlier one had the same guard.
 - A guard's `#define` can't have a value, since `#ifndef N`, `#define N 10`, `#endif` looks the same, and N would be lost.
 - A guard's name is a macro that no length can use, and so is the new header's.
-- Comments after the `#` on the line of an `#include` or a guard are dropped, and anything else after its name is refused.
-- A `#define` between a struct's fields or an enum's members stays there.
 - A repeated `#include` doesn't bring the macros above it to the top. `<stdint.h>` is a repeat unless it's my first standard include, and comes before every macro if I have none.
 - The macros among the `#include`s keep their comments, and have no blank lines around them.
-- A guard may have one of `<stdint.h>`'s names, since it isn't copied. `RSIZE_MAX`, from C11's optional Annex K, isn't counted among them.
-- A minus sign can make a member's whole value negative, as in `-1`, `(-N)` or `-(1 << 3)`. `1 - 2` and `-1 + 2` are mistakes.
-- It's a mistake to negate a number that's unsigned on some machine, or to have one in a division with a negative member. So `-0x8000` is refused if an `int` has 2 bytes. So is a shift by as many bits as an `int` has.
-- A number with a suffix isn't a plain number, so it keeps its wording.
-- "Word for word" ignores spaces and comments, and covers a typedef that declares a struct or an enum. The repeat's comments are dropped. `struct Node;` is copied each time.
-- What a declaration needs is moved before it in the order that it's used. Two declarations that each need the other are a mistake.
-- A pointer to an array of a struct needs that struct, unless it's undeclared or is the one that holds the pointer. So does a parameter that's such an array, or has the struct's `sizeof` in a length.
-- A parameter's length also needs an earlier struct that it may look inside, through a cast or another parameter. It isn't followed on through that struct's pointers, as in `a->b->size`.
-- A parameter gets its tag from the first earlier forward declaration or typedef of it, or else from the struct if that's earlier, or else from the first field that names it. If that can't come first, any declaration that names the tag will do. `tm`, `timespec` and `lconv` can come from their standard headers.
-- Apart from such a forward declaration or typedef, nothing is moved for those three rules unless the header would break one of them.
-- A struct with no tag and several typedef names is called by the first that isn't a pointer or an array, or else by the first.
-- The warnings about `#include`s come before the report, in the input's order, even for a name that's repeated. `"stdio.h"` in quotes gets one, and so does a macro that stands for a name.
-- An input with a mistake gets just that one line, and no warnings.
+- The warnings about `#include`s come before the report, in the input's order, even for a name that's repeated. `"stdio.h"` in quotes gets one, and so does a macro that stands for a name. An input with a mistake gets just that one line, and no warnings.
+
+### Assertions
+- An assertion is the command's own if it has just the words that `--assert` would write for some size, even one that's out of date, and names a record that's declared before it. Spaces and comments outside its message make no difference. Any other is mine.
+- A macro named `_Static_assert` doesn't stop the assertions, since it may stand in for one that a compiler lacks.
