@@ -2,14 +2,11 @@
 import cli
 import io
 import system
-import ./declarations { write_header }
-import ./findings { findings, wire_summary }
 import ./input { read_input }
 import ./machine { ByteOrder }
 import ./plan { Plan }
-import ./samples { write_sample }
+import ./report { Section, print_report }
 import ./source { Problem, Source }
-import ./tables { offset_table }
 
 // Rewrites C structs with explicit padding and fixed-width types, until several machines agree on
 // every offset. Exits with 1 if a record is unportable, and with 2 if the input is wrong.
@@ -20,8 +17,6 @@ data Options {
   asserts: Bool,          // have the compiler check each portable record's size, by _Static_assert
 }
 
-type Section = findings | declarations | tables | samples
-
 Options is cli.Cli {
   files as "FILE", asserts as "--assert", only as "--only", wire as "--wire"
 }
@@ -29,37 +24,6 @@ Options is cli.Cli {
 fn read_sources(files: [cli.File]) -> List<Source> {
   if files.is_empty() { return [Source("<stdin>", io.read_stdin())] }
   files.map(file => Source("{file.path()}", io.reader(file.path()).read_all()))
-}
-
-fn print_report(plan: Plan, only: Section?, asserts: Bool, add: fn([u8]) fails io.Error) {
-  if only is some(section) { return print_section(plan, section, asserts, add) }
-  for index, section in Section.all {
-    if index > 0 { add("\n") }
-    add("==== {section.name} ====\n")
-    print_section(plan, section, asserts, add)
-  }
-}
-
-fn print_section(plan: Plan, section: Section, asserts: Bool, add: fn([u8]) fails io.Error) {
-  match section {
-    :findings => {
-      add("{wire_summary(plan)}\n")
-      for outcome in plan.outcomes { add("\n{findings(plan, outcome)}") }
-    }
-    :declarations => write_header(plan, asserts, add)
-    :tables => for index, machine in plan.machines {
-      if index > 0 { add("\n") }
-      add("-- {machine.name}, {machine.order.name}-endian --\n")
-      for outcome in plan.outcomes { add("\n{offset_table(plan, outcome, index)}") }
-    }
-    :samples => {
-      add("Offsets are decimal, bytes are hex, and padding is shown as 00.\n")
-      for outcome in plan.outcomes {
-        add("\n")
-        write_sample(plan, outcome, add)
-      }
-    }
-  }
 }
 
 fn main() -> u8 {
