@@ -1,4 +1,5 @@
-// Machines and fields that the tests share.
+// What the tests share. wren, heron and crane are always the machines of example/machines.txt, and
+// a test that needs one of their rules changed says so where it names the machine.
 import ./declarations { write_header }
 import ./input { Input, read_input }
 import ./machine { ByteOrder, Machine, natural_alignments }
@@ -51,6 +52,33 @@ pub fn crane() -> Machine {
 
 pub fn birds() -> List<Machine> { [wren(), heron(), crane()] }
 
+pub fn with_short_double(machine: Machine) -> Machine { Machine { ..machine, double: 4 } }
+pub fn with_signed_char(machine: Machine) -> Machine { Machine { ..machine, char_sign: :signed } }
+pub fn with_small_enums(machine: Machine) -> Machine { Machine { ..machine, enum_size: :smallest } }
+
+// These two disagree on an int, an enum, a char's sign and the alignments, but never swap.
+pub fn lark() -> Machine { Machine { ..with_small_enums(wren()), name: "lark" } }
+pub fn stork() -> Machine { Machine { ..with_signed_char(crane()), name: "stork" } }
+pub const two_machines: Text = rules_of([lark(), stork()])
+
+// Describes the machines as an input file would, each on a line.
+pub fn rules_of(machines: [Machine]) -> Text {
+  var text = ""
+  for machine in machines {
+    text.add("machine {machine.name} \{ order {machine.order.name}; char {machine.char_sign.name};")
+    text.add(" short {machine.short}; int {machine.int}; long {machine.long};")
+    text.add(" long long {machine.long_long}; double {machine.double}; pointer {machine.pointer};")
+    text.add(" enum {machine.enum_size.name}; record align {machine.record_alignment}; align 1;")
+    for at, alignment in machine.alignments {
+      if alignment > 1 { text.add(" align {alignment} for {at + 1};") }
+    }
+
+    text.add(" }\n")
+  }
+
+  text
+}
+
 pub fn number_field(name: Str, number: Number, count: Count = 1) -> Field {
   dimensions: List<Length> = if count == 1 { [] } else { [Length { value: count }] }
   Field { name, kind: :number(number), spelling: number.spelling(), dimensions, count }
@@ -71,12 +99,6 @@ pub fn plan_for(declarations: Str, machines: [Machine] = birds(), wire: ByteOrde
   sources = [Source("machine", stand_in), Source("in", declarations)]
   Plan.new(Input { ..read_input(sources), machines }, wire)
 }
-
-// Two machines that disagree on an int, an enum, a char's sign and the alignments, but never swap.
-pub const two_machines = `
-  machine wren { order little; char unsigned; int 2; long 4; pointer 2; align 1; enum smallest; }
-  machine crane { order little; char signed; int 4; long 8; pointer 8; align 8; }
-  `
 
 // The files are called a.h, b.h and so on.
 pub fn plan_of(files: [Str], machines: Str = two_machines) -> Plan {

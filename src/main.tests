@@ -2,6 +2,9 @@
 import tasks
 import server/scenarios { CommandResult, run_command, start_command, write_file }
 import ./c_model { c11_headers }
+import ./examples {
+  birds, crane, heron, rules_of, with_short_double, with_signed_char, with_small_enums, wren,
+}
 
 const machines: [u8] = embed "../example/machines.txt"
 const weather: [u8] = embed "../example/weather.h"
@@ -25,6 +28,10 @@ test "the example, which has an unportable record" with scenarios {
     expect run_command("machines weather.h")
       == CommandResult { exit_code: 1, stdout: text(weather_report), stderr: unportable_line }
   })
+}
+
+test "the tests' wren, heron and crane are the example's" {
+  expect read_input([Source("machines", machines), Source("in", weather)]).machines == birds()
 }
 
 test "standard input is read if no file is named" with scenarios {
@@ -137,15 +144,6 @@ test "every comment above, in or beside a struct is kept, byte for byte" (commen
   expect header_for(header) == header
 }
 
-const short_wren =
-  `machine wren { order little; char signed; int 2; long 4; pointer 2; align 1; double 4; }`
-
-const short_heron =
-  `machine heron { order big; char signed; int 2; long 4; pointer 4; align 2; double 4; }`
-
-const wren = `machine wren { order little; char signed; int 2; long 4; pointer 2; align 1; }`
-const crane = `machine crane { order little; char signed; int 4; long 8; pointer 8; align 8; }`
-
 test "a double that's shorter on one machine is unportable, and so is all that contains it"
     with scenarios {
   records = `
@@ -168,15 +166,16 @@ test "a double that's shorter on one machine is unportable, and so is all that c
     struct Temp: unchanged, 4 bytes
       first disagreement: none
     `
+  rules = rules_of([with_short_double(wren()), crane()])
   with_tool(() => {
-    expect run_command("--only findings", input: short_wren + crane + records)
+    expect run_command("--only findings", input: rules + records)
       == CommandResult { exit_code: 1, stdout: "{expected}\n", stderr: unportable_line }
   })
 }
 
 test "short doubles are listed among the other obstacles, with each machine that has them"
     with scenarios {
-  rules = short_wren + crane.replace("}", "double 8; }") + short_heron
+  rules = rules_of([with_short_double(wren()), crane(), with_short_double(heron())])
   record = `struct Mix { double gain[3]; double *next; double bias; };`
   expected = `
     Records travel little-endian, and marked fields are swapped on heron.
@@ -211,8 +210,9 @@ test "the tables give a double's real place on each machine" with scenarios {
            1     7           (gap)
            8     8  double   lat             8         8
     `
+  rules = rules_of([with_short_double(wren()), crane()])
   with_tool(() => {
-    expect run_command("--only tables", input: short_wren + crane + record)
+    expect run_command("--only tables", input: rules + record)
       == CommandResult { exit_code: 1, stdout: "{expected}\n", stderr: unportable_line }
   })
 }
@@ -268,8 +268,9 @@ test "a double that's short on every machine is repaired, swapped and sampled as
       on heron:
            0  81 00 c0 84 85 86 c0 88 89 8a
     `
+  rules = rules_of([with_short_double(wren()), with_short_double(heron())])
   with_tool(() => {
-    expect run_command("", input: short_wren + short_heron + record)
+    expect run_command("", input: rules + record)
       == CommandResult { exit_code: 0, stdout: "{expected}\n" }
   })
 }
@@ -293,7 +294,7 @@ test "the header includes the standard headers that the input did" with scenario
     struct Log { FILE *file; uint8_t level; };
     `
   with_tool(() => {
-    write_file("m.txt", wren + crane)
+    write_file("m.txt", rules_of([wren(), crane()]))
     write_file("log.h", log)
     expect run_command("--only declarations m.txt log.h") == CommandResult {
       exit_code: 1,
@@ -316,7 +317,7 @@ test "an #include that may set the packing is warned of" with scenarios {
       3 bytes of padding before b
     `
   with_tool(() => {
-    write_file("m.txt", wren + crane)
+    write_file("m.txt", rules_of([wren(), crane()]))
     write_file(
       "p.h",
       "#include <pshpack1.h>\nstruct P \{ uint8_t a; uint32_t b; };\n#include <poppack.h>\n",
@@ -446,11 +447,6 @@ test "a mistake is reported without the warnings" with scenarios {
   })
 }
 
-const small_wren =
-  `machine wren { order little; char signed; int 2; long 4; pointer 2; align 1; enum smallest; }`
-
-const heron = `machine heron { order big; char signed; int 2; long 4; pointer 4; align 2; }`
-
 // Runs the command on m.txt, and on a header with this name.
 fn run_on(options: Str, rules: Str, name: Str, header: Str) -> CommandResult {
   write_file("m.txt", rules)
@@ -459,7 +455,7 @@ fn run_on(options: Str, rules: Str, name: Str, header: Str) -> CommandResult {
 }
 
 test "an everyday header is read as it is, and the new one takes its place" with scenarios {
-  rules = small_wren + heron + crane.replace("}", "enum int; }")
+  rules = rules_of([with_small_enums(wren()), heron(), crane()])
   game = `
     #ifndef GAME_H
     #define GAME_H
@@ -547,7 +543,7 @@ test "an everyday header is read as it is, and the new one takes its place" with
 }
 
 test "a signed enum is widened, and a typedef that needs no change keeps its name" with scenarios {
-  rules = small_wren + heron
+  rules = rules_of([with_small_enums(wren()), heron()])
   header = `
     enum Trend { DOWN = -1, FLAT, UP };
     enum { SENSORS = UP + 2 };
@@ -613,7 +609,7 @@ test "a signed enum is widened, and a typedef that needs no change keeps its nam
 }
 
 test "obstacles are found through typedefs" with scenarios {
-  rules = short_wren + crane
+  rules = rules_of([with_short_double(wren()), crane()])
   header = `
     struct Node;
     typedef struct Node Node;
@@ -641,7 +637,7 @@ test "obstacles are found through typedefs" with scenarios {
 }
 
 test "a record that agrees keeps its enum and its lengths" with scenarios {
-  rules = small_wren + crane.replace("}", "enum smallest; }")
+  rules = rules_of([with_small_enums(wren()), with_small_enums(crane())])
   header = `
     #pragma once
     #define N 2+3
@@ -705,8 +701,9 @@ test "a record that agrees keeps its enum and its lengths" with scenarios {
 
 test "a length that overflows one machine's int is a mistake" with scenarios {
   screen = "#define SIDE 200\nstruct Screen \{ uint8_t dots[SIDE * SIDE]; };"
+  rules = rules_of([wren(), crane()])
   with_tool(() => {
-    expect run_on("", wren + crane, "screen.h", screen) == CommandResult {
+    expect run_on("", rules, "screen.h", screen) == CommandResult {
       exit_code: 2,
       stderr: "onelayout: screen.h:2:30: 200 * 200 doesn't fit in wren's int\n",
     }
@@ -716,8 +713,9 @@ test "a length that overflows one machine's int is a mistake" with scenarios {
 test "a macro that would change a field's type is a mistake" with scenarios {
   count = "#define short long\nstruct Count \{ short n; };"
   message = "short is a macro, so it can only be in an array's length or a member's value"
+  rules = rules_of([wren(), crane()])
   with_tool(() => {
-    expect run_on("", wren + crane, "count.h", count)
+    expect run_on("", rules, "count.h", count)
       == CommandResult { exit_code: 2, stderr: "onelayout: count.h:2:16: {message}\n" }
   })
 }
@@ -745,8 +743,9 @@ test "--assert puts a line under each record, whether or not it was repaired" wi
     struct Color { uint8_t red, green, blue; };
     _Static_assert(sizeof(struct Color) == 3, "onelayout: struct Color should be 3 bytes");
     `
+  rules = rules_of([with_small_enums(wren()), heron(), crane()])
   with_tool(() => {
-    expect run_on("--assert --only declarations ", small_wren + heron + crane, "p.h", header)
+    expect run_on("--assert --only declarations ", rules, "p.h", header)
       == CommandResult { exit_code: 0, stdout: "{expected}\n" }
   })
 }
@@ -790,8 +789,9 @@ test "an assertion has the findings' name, and comes after the comment beside it
 
     #endif
     `
+  rules = rules_of([with_small_enums(wren()), crane()].map(with_signed_char))
   with_tool(() => {
-    expect run_on("--assert --only declarations ", small_wren + crane, "p.h", header)
+    expect run_on("--assert --only declarations ", rules, "p.h", header)
       == CommandResult { exit_code: 0, stdout: "{expected}\n" }
   })
 }
@@ -817,8 +817,9 @@ test "an unportable record gets no assertion" with scenarios {
     /* onelayout: UNPORTABLE, so it's left as it was */
     struct Room { struct Bag bag; };
     `
+  rules = rules_of([with_small_enums(wren()), crane()])
   with_tool(() => {
-    expect run_on("--assert --only declarations ", small_wren + crane, "p.h", header)
+    expect run_on("--assert --only declarations ", rules, "p.h", header)
       == CommandResult { exit_code: 1, stdout: "{expected}\n", stderr: unportable_line }
   })
 }
@@ -841,8 +842,9 @@ test "nor does a struct that no name stands for" with scenarios {
     struct Sign { Line edge; Cell cell; };
     _Static_assert(sizeof(struct Sign) == 6, "onelayout: struct Sign should be 6 bytes");
     `
+  rules = rules_of([with_small_enums(wren()), crane()])
   with_tool(() => {
-    expect run_on("--assert --only declarations ", small_wren + crane, "p.h", header)
+    expect run_on("--assert --only declarations ", rules, "p.h", header)
       == CommandResult { exit_code: 0, stdout: "{expected}\n" }
   })
 }
@@ -887,7 +889,7 @@ test "the whole report has the assertions in its declarations" with scenarios {
            0  84 83 82 81
     `
   with_tool(() => {
-    write_file("m.txt", small_wren + crane)
+    write_file("m.txt", rules_of([with_small_enums(wren()), crane()]))
     write_file("p.h", `struct Ping { int n; };`)
     expect run_command("m.txt p.h --assert")
       == CommandResult { exit_code: 0, stdout: "{expected}\n" }
@@ -900,8 +902,9 @@ test "an assertion of my own is a mistake" with scenarios {
     _Static_assert(sizeof(struct Ping) == 2, "my link needs 2");
     `
   message = "your own _Static_assert is refused, since a repair could make it false"
+  rules = rules_of([with_small_enums(wren()), crane()])
   with_tool(() => {
-    expect run_on("--assert --only declarations ", small_wren + crane, "p.h", header)
+    expect run_on("--assert --only declarations ", rules, "p.h", header)
       == CommandResult { exit_code: 2, stderr: "onelayout: p.h:2:1: {message}\n" }
   })
 }
@@ -929,8 +932,9 @@ const big_ping = `
 
 test "a big-endian header stays so when it's read back without --wire" with scenarios {
   line = `_Static_assert(sizeof(struct Ping) == 4, "onelayout: struct Ping should be 4 bytes");`
+  rules = rules_of([wren(), heron(), crane()])
   with_tool(() => {
-    expect run_on("--assert --only declarations ", wren + heron + crane, "p.h", big_ping)
+    expect run_on("--assert --only declarations ", rules, "p.h", big_ping)
       == CommandResult { exit_code: 0, stdout: "{big_ping}\n{line}\n" }
   })
 }
@@ -969,7 +973,7 @@ test "headers with different orders are a mistake, unless --wire chooses" with s
     `
   message = "this says little-endian, but an earlier comment says big-endian: choose with --wire"
   with_tool(() => {
-    write_file("m.txt", wren + heron + crane)
+    write_file("m.txt", rules_of([wren(), heron(), crane()]))
     write_file("p.h", big_ping)
     write_file("q.h", little_pong)
     write_file("r.h", near)
@@ -1019,8 +1023,9 @@ test "a macro stays above the standard header that it sets up" with scenarios {
 
     #endif
     `
+  rules = rules_of([wren(), crane()])
   with_tool(() => {
-    expect run_on("--only declarations ", wren + crane, "p.h", log)
+    expect run_on("--only declarations ", rules, "p.h", log)
       == CommandResult { exit_code: 0, stdout: "{expected}\n" }
   })
 }
@@ -1039,8 +1044,9 @@ test "a name that would break the new header is a mistake" with scenarios {
     ),
   )
 
+  rules = rules_of([wren(), crane()])
   with_tool(() => {
-    expect run_on("--only declarations ", wren + crane, "p.h", header)
+    expect run_on("--only declarations ", rules, "p.h", header)
       == CommandResult { exit_code: 2, stderr: "onelayout: p.h:{message}\n" }
   })
 }
@@ -1074,13 +1080,13 @@ test "no pointer keeps the other records from being repaired" with scenarios {
     `
   left =
     pointers.lines().map(line => "\n/* onelayout: UNPORTABLE, so it's left as it was */\n{line}\n")
+  rules = rules_of([wren(), crane()])
   with_tool(() => {
-    expect run_on("--only declarations ", wren + crane, "p.h", "{start}\n{pointers}")
-      == CommandResult {
-        exit_code: 1,
-        stdout: "{expected}\n{left.join("")}",
-        stderr: unportable_line,
-      }
+    expect run_on("--only declarations ", rules, "p.h", "{start}\n{pointers}") == CommandResult {
+      exit_code: 1,
+      stdout: "{expected}\n{left.join("")}",
+      stderr: unportable_line,
+    }
   })
 }
 
@@ -1123,8 +1129,9 @@ test "what a pointer relies on moves up with it" with scenarios {
     /* onelayout: UNPORTABLE, so it's left as it was */
     struct Node { Visit visit; };
     `
+  rules = rules_of([wren(), crane()])
   with_tool(() => {
-    expect run_on("--only declarations ", wren + crane, "p.h", header)
+    expect run_on("--only declarations ", rules, "p.h", header)
       == CommandResult { exit_code: 1, stdout: "{expected}\n", stderr: unportable_line }
   })
 }

@@ -56,7 +56,7 @@ test "a macro's name can't be in a declaration, wherever the macro is" {
 }
 
 test "a machine's rules and a comment aren't declarations" {
-  expect body_of("#define order 1\n#define wren 2\n// wren\n{record}").ends_with(record)
+  expect body_of("#define order 1\n#define lark 2\n// lark\n{record}").ends_with(record)
 }
 
 test "a #define between fields or members stays there" {

@@ -1,4 +1,4 @@
-import ./examples { body_of, header_of, plan_of, two_machines }
+import ./examples { body_of, header_of, lark, plan_of, rules_of, stork }
 import ./source { Problem }
 import ./tables { offset_table }
 
@@ -30,15 +30,15 @@ test "a macro is replaced as text, where it's used" {
 test "only an operator's result has to fit in an int" {
   expect value(each("40000", "40000u", "(N)", "N"), "#define N 40000") == "40000"
   expect value("N / 2", "#define N 40000") == "20000"
-  expect value("200 * 200 / 2") == "200 * 200 doesn't fit in wren's int"
+  expect value("200 * 200 / 2") == "200 * 200 doesn't fit in lark's int"
   expect value("1 - 2 + 3") == "1 - 2 is below 0"
   expect value("-1 + 3") == "-1 is below 0, which only a member's whole value can be"
 }
 
 test "a machine that's described later still has a say" {
-  (wren, some(crane)) = two_machines.cut('\n') else panic("there are two")
-  expect header_of([`struct A { uint8_t a[200 * 200]; };`, wren], each(crane, ""))
-    == "a.h:1:22: 200 * 200 doesn't fit in wren's int"
+  earlier = each(rules_of([stork()]), "")
+  expect header_of([`struct A { uint8_t a[200 * 200]; };`, rules_of([lark()])], earlier)
+    == "a.h:1:22: 200 * 200 doesn't fit in lark's int"
 }
 
 test "anything else in a length is a mistake" {
@@ -103,7 +103,7 @@ table Symbol | text: Str | level: Int {
   over       | "/"       | 3
 }
 
-// Returns none if some result is below 0, or too large for wren's int.
+// Returns none if some result is below 0, or too large for lark's int.
 fn Tree.worth(self) -> Int? {
   match self {
     :number(number) => Int(number)

@@ -1,4 +1,6 @@
-import ./examples { body_of, header_of, plan_of, two_machines }
+import ./examples {
+  body_of, header_of, lark, plan_of, rules_of, stork, two_machines, with_small_enums,
+}
 import ./findings { findings }
 import ./numbers { Format }
 import ./source { Problem }
@@ -38,12 +40,12 @@ test "by default an enum is as wide as an int, and it's still unsigned unless a 
 
 test "every member has to fit in every machine's int" {
   expect stored("P = 32767, Q = -32768") == "signed 2"
-  expect stored("P = 32768") == "a.h:1:10: P's value of 32768 doesn't fit in wren's int"
-  expect stored("P = 32767, Q") == "a.h:1:21: Q's value of 32768 doesn't fit in wren's int"
-  expect stored("P = -32769") == "a.h:1:14: -32769 doesn't fit in wren's int"
+  expect stored("P = 32768") == "a.h:1:10: P's value of 32768 doesn't fit in lark's int"
+  expect stored("P = 32767, Q") == "a.h:1:21: Q's value of 32768 doesn't fit in lark's int"
+  expect stored("P = -32769") == "a.h:1:14: -32769 doesn't fit in lark's int"
   expect stored("P = 0x7fffffffffffffff, Q", wide).ends_with("doesn't fit in wide's int")
   expect header_of([`enum E { P = 32768 };`, record, two_machines], wide)
-    == "a.h:1:10: P's value of 32768 doesn't fit in wren's int"
+    == "a.h:1:10: P's value of 32768 doesn't fit in lark's int"
 }
 
 test "a member can be set to a negative number, but can't get one by arithmetic" {
@@ -70,7 +72,7 @@ test "an enum is copied as it's written, and moved before a struct that needs it
 test "a rewritten field keeps its enum's name only if no machine's width changes" {
   header =
     `enum E { P }; enum F { Q = -1, R = 300 }; struct A { const enum E e[2]; enum F f; long z; };`
-  plan = plan_of([header], two_machines.replace("align 8;", "align 8; enum smallest;"))
+  plan = plan_of([header], rules_of([lark(), with_small_enums(stork())]))
   expect findings(plan, plan.outcomes[0]).lines()[2..]
     == ["  4 bytes of padding before z", "  z: long becomes int64_t"]
   expect plan.outcomes[0].revision.fields[..2].map(field => field.spelling) == ["enum E", "enum F"]
