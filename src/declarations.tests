@@ -1,8 +1,8 @@
-import ./examples { birds, crane, plan_for, wren }
+import ./examples { birds, crane, plan_of, rules_of, three_machines, wren }
 import ./machine { Machine }
 
 fn revised(declarations: Str, machines: [Machine] = birds()) -> Text {
-  plan = plan_for(declarations, machines)
+  plan = plan_of([declarations], rules_of(machines))
   plan.outcomes.map(outcome => declaration(plan, outcome).utf8_lossy()).join("")
 }
 
@@ -53,7 +53,7 @@ test "an unportable record is flagged and copied" {
 
 test "a second run changes nothing" {
   once = revised(commented + "\nstruct B \{ void *a; };")
-  expect revised(preamble(plan_for(commented)).utf8_lossy() + once) == once
+  expect revised(preamble(plan_of([commented], three_machines)).utf8_lossy() + once) == once
 }
 
 test "a mark that's out of date is removed" {

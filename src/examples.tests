@@ -1,11 +1,11 @@
 // What the tests share. wren, heron and crane are always the machines of example/machines.txt, and
 // a test that needs one of their rules changed says so where it names the machine.
-import ./declarations { write_header }
-import ./input { Input, read_input }
+import ./input { read_input }
 import ./machine { ByteOrder, Machine, natural_alignments }
 import ./numbers { Number }
 import ./plan { Plan }
 import ./records { Count, Field, Length }
+import ./report { Section, print_report }
 import ./source { Problem, Source }
 
 // An 8-bit machine that aligns nothing.
@@ -51,6 +51,7 @@ pub fn crane() -> Machine {
 }
 
 pub fn birds() -> List<Machine> { [wren(), heron(), crane()] }
+pub const three_machines: Text = rules_of(birds())
 
 pub fn with_short_double(machine: Machine) -> Machine { Machine { ..machine, double: 4 } }
 pub fn with_signed_char(machine: Machine) -> Machine { Machine { ..machine, char_sign: :signed } }
@@ -94,34 +95,38 @@ pub fn byte_field(name: Str, count: Count = 1) -> Field {
 
 pub fn long_field(name: Str) -> Field { number_field(name, :ordinary(:signed, :long)) }
 
-pub fn plan_for(declarations: Str, machines: [Machine] = birds(), wire: ByteOrder? = none) -> Plan {
-  stand_in = `machine m { order big; char signed; int 2; long 4; pointer 4; align 2; }`
-  sources = [Source("machine", stand_in), Source("in", declarations)]
-  Plan.new(Input { ..read_input(sources), machines }, wire)
-}
-
 // The files are called a.h, b.h and so on.
-pub fn plan_of(files: [Str], machines: Str = two_machines) -> Plan {
+pub fn plan_of(files: [[u8]], machines: Str = two_machines, wire: ByteOrder? = none) -> Plan {
   headers = List.filled_by(files.size, at => Source("{Char(u8(0x61 + at % 26))}.h", files[at]))
-  Plan.new(read_input([Source("machines", machines)] + headers))
+  Plan.new(read_input([Source("machines", machines)] + headers), wire)
 }
 
-fn header_text(plan: Plan, asserts: Bool) -> Text {
+// This returns bytes, since comments keep whatever encoding they had.
+pub fn printed(plan: Plan, only: Section?, asserts: Bool = false) -> List<u8> {
   var output = List<u8>()
-  write_header(plan, asserts, piece => output.extend(piece))
-  output.utf8_lossy()
+  print_report(plan, only, asserts, piece => output.extend(piece))
+  output
 }
 
 // Returns the new header from its second line on, or else the problem. It also checks rule 7.
-pub fn header_of(files: [Str], machines: Str = two_machines, asserts: Bool = false) -> Text {
+pub fn header_of(files: [[u8]], machines: Str = two_machines, asserts: Bool = false) -> Text {
   plan = plan_of(files, machines) catch Problem { message } { return message }
-  header = header_text(plan, asserts)
-  again = header_text(plan_of([header], machines), asserts)
-  if again != header { panic("a second run changed\n{header}\ninto\n{again}") }
-  header[header.find_or_end('\n') + 1..]
+  header = printed(plan, :declarations, asserts)
+  again = printed(plan_of([header], machines), :declarations, asserts)
+  if again != header {
+    panic("a second run changed\n{header.utf8_lossy()}\ninto\n{again.utf8_lossy()}")
+  }
+
+  header[header.find_or_end('\n') + 1..].utf8_lossy()
 }
 
 // The same for one file, without the #include or the last line break.
 pub fn body_of(file: Str, machines: Str = two_machines, asserts: Bool = false) -> Text {
   header_of([file], machines, asserts).trim_prefix("#include <stdint.h>\n\n").trim_suffix("\n")
+}
+
+// Puts each declaration on a line of its own, and returns the new header's, or else the problem.
+pub fn reordered(declarations: [Str]) -> List<Text> {
+  lines = body_of(declarations.join("\n")).lines().map(line => "{line}")
+  lines.filter(line => not line.is_empty() and not line.starts_with("/*"))
 }

@@ -1,9 +1,9 @@
-import ./examples { birds, crane, heron, plan_for, wren }
+import ./examples { birds, crane, heron, plan_of, rules_of, wren }
 import ./machine { Machine }
 
 // Returns the findings on the last record.
 fn last(declarations: Str, machines: [Machine] = birds()) -> List<Text> {
-  plan = plan_for(declarations, machines)
+  plan = plan_of([declarations], rules_of(machines))
   findings(plan, plan.outcomes[plan.outcomes.size - 1]).lines().map(line => "{line.trim()}")
 }
 

@@ -42,7 +42,7 @@ test "each copied #include comes after just the macros that it came after" (step
     files[files.size - 1].add("{line}\n")
   }
 
-  header = header_of(files.map(file => file[..]) + [record])
+  header = header_of(files.map(file => file.bytes) + [record.bytes])
   (found_top, some(found_rest)) = header.cut_text("\n\n") else panic("there's a record")
   expect "{found_top}\n" == if top.is_empty() { "#include <stdint.h>\n" } else { top[..] }
   expect found_rest.replace("\n\n", "\n") == "{rest.join("")}{record}\n"

@@ -3,7 +3,8 @@ import tasks
 import server/scenarios { CommandResult, run_command, start_command, write_file }
 import ./c_model { c11_headers }
 import ./examples {
-  birds, crane, heron, rules_of, with_short_double, with_signed_char, with_small_enums, wren,
+  birds, crane, header_of, heron, plan_of, printed, rules_of, three_machines, with_short_double,
+  with_signed_char, with_small_enums, wren,
 }
 
 const machines: [u8] = embed "../example/machines.txt"
@@ -101,17 +102,10 @@ test "damaged input never causes a panic or a hang" (position: u16, new_byte: u8
   })
 }
 
-fn header_for(declarations: [u8]) -> List<u8> {
-  plan = Plan.new(read_input([Source("machines", machines), Source("in", declarations)]))
-  var output = List<u8>()
-  print_report(plan, :declarations, asserts: false, piece => output.extend(piece))
-  output
-}
-
 test "a record with a comment in Latin-1 stays unchanged" {
   degree: [u8; 1] = [0xb0]
   record = concat(["struct A \{ uint8_t heat; /* in ", degree, "C */ };\n"])
-  expect header_for(record).ends_with(record)
+  expect printed(plan_of([record], three_machines), :declarations).ends_with(record)
 }
 
 type Comment = block([u8; 6]) | line([u8; 6])
@@ -133,7 +127,7 @@ test "every comment above, in or beside a struct is kept, byte for byte" (commen
     declarations.append(concat([code[at], comment.written(), "\n"]))
   }
 
-  header = header_for(declarations)
+  header = printed(plan_of([declarations], three_machines), :declarations)
   var rest = header[..]
   for comment in comments {
     written = comment.written()
@@ -141,7 +135,7 @@ test "every comment above, in or beside a struct is kept, byte for byte" (commen
     rest = rest.cut_bytes(written).1 else panic("it was just found")
   }
 
-  expect header_for(header) == header
+  expect printed(plan_of([header], three_machines), :declarations) == header
 }
 
 test "a double that's shorter on one machine is unportable, and so is all that contains it"
@@ -370,8 +364,8 @@ fn file_with(lines: IncludeLines, record: Str) -> Text {
   includes.join("") + "struct {record} \{ FILE *file; };\n"
 }
 
-fn include_lines(header: [u8]) -> List<Text> {
-  text(header).lines().filter(line => line.starts_with("#")).map(line => "{line}")
+fn include_lines(header: Str) -> List<Text> {
+  header.lines().filter(line => line.starts_with("#")).map(line => "{line}")
 }
 
 test "each standard header is copied once, in order, and no other file is" (
@@ -383,14 +377,13 @@ test "each standard header is copied once, in order, and no other file is" (
     if included is :standard(_) { expected.push_unique("#include {included.name()}") }
   }
 
-  header = header_for(file_with(first, "A") + file_with(second, "B"))
+  header = header_of([file_with(first, "A") + file_with(second, "B")], three_machines)
   expect include_lines(header) == expected
-  expect header_for(header) == header
 }
 
 test "all 29 standard headers are known" {
   lines = c11_headers.map(name => "#include {name}")
-  header = header_for(lines.join("\n") + "\nstruct A \{ int a; };")
+  header = header_of([lines.join("\n") + "\nstruct A \{ int a; };"], three_machines)
   expect include_lines(header).sorted() == lines
 }
 

@@ -1,4 +1,4 @@
-import ./examples { body_of }
+import ./examples { body_of, reordered }
 
 test "a forward declaration is copied where it stands, with its comments" {
   header = `
@@ -133,7 +133,7 @@ test "the header compiles and keeps its meaning, if any order does" (drawn: [Lin
     return
   }
 
-  printed = declarations_in(header)
+  printed = reordered(texts.map(text => text[..]))
   expect printed.sorted() == texts.sorted()
   if before.all(verdict => verdict.compiles) { expect printed == texts }
   compiler = Compiler {}
@@ -156,49 +156,42 @@ fn relies_on_array_typedef(lines: [Line]) -> Bool {
   false
 }
 
-fn declarations_in(header: Str) -> List<Text> {
-  lines = header.lines().filter(line => not line.is_empty() and not line.starts_with("/*"))
-  lines.map(line => "{line}")
-}
-
 const outer = `struct Outer { struct Inner i; };`
 const event = `struct Event { uint8_t code; };`
 const listener = `struct Inner { void (*f)(struct Event *); };`
 
-fn order(declarations: [Str]) -> List<Text> { declarations_in(body_of(declarations.join("\n"))) }
-
 test "a struct comes before a pointer to an array of it, and before that array's macros" {
   (length, inner) = ("#define N 8", `struct Inner { struct Event (*rows)[N]; };`)
-  expect order([outer, length, event, inner]) == [event, length, inner, outer]
-  expect order([outer, length, inner, event]) == [event, length, inner, outer]
-  expect order([outer, length, inner]) == [length, inner, outer]
+  expect reordered([outer, length, event, inner]) == [event, length, inner, outer]
+  expect reordered([outer, length, inner, event]) == [event, length, inner, outer]
+  expect reordered([outer, length, inner]) == [length, inner, outer]
 }
 
 test "a struct that points to an array of itself is only unportable, since no move would help" {
   node = `struct Node { struct Node (*children)[2]; };`
-  expect order([node]) == [node]
+  expect reordered([node]) == [node]
 }
 
 test "a parameter takes its tag from a forward declaration, the struct, or a field, in that order" {
   (forward, holder) = ("struct Event;", `struct Holder { struct Event *e; };`)
-  expect order([outer, holder, event, forward, listener])
+  expect reordered([outer, holder, event, forward, listener])
     == [forward, listener, outer, holder, event]
-  expect order([outer, holder, event, listener]) == [event, listener, outer, holder]
-  expect order([outer, holder, listener, event]) == [holder, listener, outer, event]
+  expect reordered([outer, holder, event, listener]) == [event, listener, outer, holder]
+  expect reordered([outer, holder, listener, event]) == [holder, listener, outer, event]
 }
 
 test "nothing more is moved if the tag is known anyway" {
   name = "typedef int T;"
   inner = `struct Inner { struct Event *e; void (*f)(struct Event *); T t; };`
-  expect order([outer, event, name, inner]) == [name, inner, outer, event]
+  expect reordered([outer, event, name, inner]) == [name, inner, outer, event]
   both = `struct Inner { void (*f)(struct Event *); T t; struct Event e; };`
-  expect order([outer, event, name, both]) == [name, event, both, outer]
+  expect reordered([outer, event, name, both]) == [name, event, both, outer]
 }
 
 test "it's a mistake if only a struct that has to come later makes the tag known" {
   inner = `struct Inner { void (*f)(struct Outer *); };`
-  expect order([outer, inner])[0].starts_with("a.h:2:1: {mutual_need}. If a parameter")
-  expect order(["struct Outer;", outer, inner]) == ["struct Outer;", inner, outer]
+  expect reordered([outer, inner])[0].starts_with("a.h:2:1: {mutual_need}. If a parameter")
+  expect reordered(["struct Outer;", outer, inner]) == ["struct Outer;", inner, outer]
 }
 
 test "a standard header can make it known" {
@@ -206,12 +199,12 @@ test "a standard header can make it known" {
     each(("time", "tm"), ("threads", "timespec"), ("wchar", "tm"), ("locale", "lconv"))
   user = "struct Outer \{ struct {tag} *p; struct Inner i; };"
   inner = listener.replace("Event", tag)
-  expect order(["#include <{header}.h>", user, inner])[2..] == [inner, user]
+  expect reordered(["#include <{header}.h>", user, inner])[2..] == [inner, user]
 }
 
 test "a length that may look inside a struct doesn't move a later one up" {
   inner =
     `struct Inner { void (*f)(struct Event *e, char a[sizeof e + sizeof((struct Event *)0)]); };`
   name = "typedef struct Event Event;"
-  expect order(["struct Event;", inner, event, name]) == ["struct Event;", inner, event, name]
+  expect reordered(["struct Event;", inner, event, name]) == ["struct Event;", inner, event, name]
 }

@@ -1,4 +1,4 @@
-import ./examples { birds, crane, heron, plan_for, plan_of, two_machines, wren }
+import ./examples { crane, heron, plan_of, rules_of, three_machines, two_machines, wren }
 import ./input { read_input }
 import ./source { Source }
 
@@ -16,29 +16,29 @@ test "the wire has the commonest order, or else the first machine's" {
 }
 
 test "numbers of several bytes are swapped, and single bytes and padding aren't" {
-  plan = plan_for(`struct A { uint8_t a[2]; short b[2]; float c; char widened; };`)
+  plan = plan_of([`struct A { uint8_t a[2]; short b[2]; float c; char widened; };`], three_machines)
   expect swapped(plan, heron(), "A") == "b c widened"
   expect swapped(plan, wren(), "A") == "" and plan.swappers() == "heron"
 }
 
 test "a number of an odd size is swapped too" {
   machines = [Machine { ..wren(), int: 3 }, Machine { ..heron(), int: 3 }]
-  expect swapped(plan_for(`struct A { int x; };`, machines), machines[1], "A") == "x"
+  expect swapped(plan_of([`struct A { int x; };`], rules_of(machines)), machines[1], "A") == "x"
 }
 
 test "an inner record is swapped only if it holds such a number, however deep" {
-  plan = plan_for(`
+  header = `
     struct Bytes { uint8_t a, b; };
     struct Word { short a; };
     struct Middle { struct Word word; };
     struct Outer { struct Bytes bytes; struct Middle middle; };
-    `)
-
+    `
+  plan = plan_of([header], three_machines)
   expect swapped(plan, heron(), "Outer") == "middle"
 }
 
 test "the wire's order can be chosen" {
-  plan = plan_for(`struct A { short a; };`, birds(), :big)
+  plan = plan_of([`struct A { short a; };`], three_machines, :big)
   expect swapped(plan, heron(), "A") == "" and swapped(plan, wren(), "A") == "a"
   expect plan.swappers() == "wren, crane"
 }

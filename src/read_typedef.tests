@@ -1,4 +1,4 @@
-import ./examples { body_of, header_of, plan_of }
+import ./examples { body_of, header_of, plan_of, reordered }
 import ./findings { findings }
 import ./tables { offset_table }
 
@@ -65,21 +65,15 @@ test "a typedef is declared once, unless it's repeated word for word" {
   expect body_of("typedef unsigned long uint32_t;").starts_with("a.h:1:23: uint32_t is already")
 }
 
-// Puts each declaration on a line of its own.
-fn order(declarations: [Str]) -> List<Text> {
-  lines = body_of(declarations.join("\n")).lines().map(line => "{line}")
-  lines.filter(line => not line.is_empty() and not line.starts_with("/*"))
-}
-
 test "a name for a struct can come before it, but an array of one can't" {
   (name, pair, b) = ("typedef struct B B;", "typedef B Pair[2];", `struct B { uint8_t b; };`)
   a = `struct A { B b; };`
-  expect order([name, pair, a, b]) == [name, b, pair, a]
-  expect order([name, a, b, pair]) == [name, b, a, pair]
-  expect order([name, a]) == ["a.h:2:1: in A.b, struct B isn't declared"]
-  expect order([name, pair, `struct C { int c; };`]) == ["a.h:2:1: struct B isn't declared"]
-  expect order([name, `struct B { B b; };`]) == ["a.h:2:1: in B.b, struct B contains itself"]
-  expect order([name, pair, `struct B { Pair *p; };`])
+  expect reordered([name, pair, a, b]) == [name, b, pair, a]
+  expect reordered([name, a, b, pair]) == [name, b, a, pair]
+  expect reordered([name, a]) == ["a.h:2:1: in A.b, struct B isn't declared"]
+  expect reordered([name, pair, `struct C { int c; };`]) == ["a.h:2:1: struct B isn't declared"]
+  expect reordered([name, `struct B { B b; };`]) == ["a.h:2:1: in B.b, struct B contains itself"]
+  expect reordered([name, pair, `struct B { Pair *p; };`])
     == ["a.h:3:1: this needs another declaration to come first, and that one needs this"]
 }
 
@@ -87,7 +81,7 @@ test "the typedefs that a moved struct needs move with it, even those behind a p
   (a, t, u, other) =
     (`struct A { struct B b; };`, "typedef int T;", "typedef T U;", "typedef int V;")
   b = `struct B { U *u; };`
-  expect order([a, t, other, u, b]) == [t, u, b, a, other]
+  expect reordered([a, t, other, u, b]) == [t, u, b, a, other]
 }
 
 test "a struct in a typedef stays in it" {
@@ -150,7 +144,7 @@ test "a typedef's name isn't known inside its own struct" {
 test "a struct in a typedef is moved before one that uses its name" {
   (a, c, b) =
     (`struct A { struct B b; };`, `typedef struct { uint8_t c; } C;`, `struct B { C *c; };`)
-  expect order([a, c, b]) == [c, b, a]
+  expect reordered([a, c, b]) == [c, b, a]
 }
 
 test "what a function pointer's parameters name is needed too" {
@@ -162,15 +156,15 @@ test "what a function pointer's parameters name is needed too" {
   )
 
   (a, b) = (`struct A { struct B b; };`, "struct B \{ void (*f)(int x, {parameter}); };")
-  expect order([a, "typedef int x;", needed, b]) == [needed, b, a, "typedef int x;"]
+  expect reordered([a, "typedef int x;", needed, b]) == [needed, b, a, "typedef int x;"]
   expect body_of("{b}\n{needed}").ends_with("is used before it's declared")
 }
 
 test "a struct's tag stays known in a function pointer's parameters" {
   needed = each("struct C;", "typedef struct C *Link;")
   (a, b) = (`struct A { struct B b; };`, `struct B { void (*f)(struct C *); };`)
-  expect order([a, needed, b]) == [needed, b, a]
-  expect order([a, b, needed]) == [b, a, needed]
+  expect reordered([a, needed, b]) == [needed, b, a]
+  expect reordered([a, b, needed]) == [b, a, needed]
 }
 
 const everyday = `

@@ -1,11 +1,10 @@
 // Compares the printed report with the plain models, on generated machines and structs.
-import ./input { read_input }
+import ./examples { plan_of, printed }
 import ./machine { ByteOrder }
 import ./model {
   Bytes, Computer, FloatBytes, Member, Placed, enums_text, first_dispute, has_address, is_alike,
   read_structs, repair, struct_text,
 }
-import ./source { Source }
 import ./wire_model { cells, follow_marks, read_marks, read_sample, stored }
 
 table Choice      | spelling: Str {
@@ -61,18 +60,13 @@ fn structs_from(picks: [Picks], computers: [Computer] = []) -> List<List<Member>
   }))
 }
 
-fn section_for(
-  computers: [Computer],
-  declarations: Str,
-  section: Section,
-  wire: ByteOrder? = none,
-  asserts: Bool = false,
-) -> Text {
-  rules = List.filled_by(computers.size, at => computers[at].text("m{at}")).join("")
-  plan = Plan.new(read_input([Source("rules", rules), Source("in", declarations)]), wire)
-  var output = List<u8>()
-  print_report(plan, section, asserts, piece => output.extend(piece))
-  output.utf8_lossy()
+// The computers are called m0, m1 and so on.
+fn described(computers: [Computer]) -> Text {
+  List.filled_by(computers.size, at => computers[at].text("m{at}")).join("")
+}
+
+fn Plan.section(self, section: Section, asserts: Bool = false) -> Text {
+  printed(self, section, asserts).utf8_lossy()
 }
 
 test "the printed report keeps every rule, as a plain model sees it" (
@@ -158,24 +152,26 @@ fn plain_text(structs: [List<Member>]) -> Text {
 }
 
 fn expect_report(computers: [Computer], before: [List<Member>], wire: ByteOrder? = none) {
-  input = plain_text(before)
-  header = section_for(computers, input, :declarations, wire)
-  findings = paragraphs(section_for(computers, input, :findings, wire))
-  tables = section_for(computers, input, :tables, wire)
-  samples = paragraphs(section_for(computers, input, :samples, wire))
+  rules = described(computers)
+  plan = plan_of([plain_text(before)], rules, wire)
+  header = plan.section(:declarations)
+  findings = paragraphs(plan.section(:findings))
+  tables = plan.section(:tables)
+  samples = paragraphs(plan.section(:samples))
   after = read_structs(header)
   expected = repair(computers, before)
   expect after == expected.structs
-  expect section_for(computers, header, :declarations, wire) == header
+  expect plan_of([header], rules, wire).section(:declarations) == header
 
   // Rules 7 and 10, with --assert.
-  asserted = section_for(computers, input, :declarations, wire, asserts: true)
+  asserted = plan.section(:declarations, asserts: true)
   for computer in computers {
     expect asserted == computer.with_assertions(header, expected)
   }
 
-  expect section_for(computers, asserted, :declarations, wire, asserts: true) == asserted
-  expect section_for(computers, asserted, :declarations, wire) == header
+  read_back = plan_of([asserted], rules, wire)
+  expect read_back.section(:declarations, asserts: true) == asserted
+  expect read_back.section(:declarations) == header
 
   order = wire else commonest_order(computers)
   expect findings[0].starts_with("Records travel {order.name}-endian")
@@ -248,17 +244,18 @@ test "typedefs and macros change nothing but the spelling" (
     input.add(struct_text(disguised, index).replace("[", "[N"))
   }
 
-  header = section_for(computers, input, :declarations)
+  rules = described(computers)
+  plan = plan_of([input], rules)
+  header = plan.section(:declarations)
   expect read_structs(header.replace("[N", "[")) == expected
-  expect section_for(computers, header, :declarations) == header
+  expect plan_of([header], rules).section(:declarations) == header
 
-  plain = plain_text(before)
-  expect section_for(computers, input, :samples) == section_for(computers, plain, :samples)
-  expect figures(section_for(computers, input, :tables))
-    == figures(section_for(computers, plain, :tables))
-  var found = section_for(computers, input, :findings)
+  plain = plan_of([plain_text(before)], rules)
+  expect plan.section(:samples) == plain.section(:samples)
+  expect figures(plan.section(:tables)) == figures(plain.section(:tables))
+  var found = plan.section(:findings)
   for (name, spelling) in meanings { found = found.replace(name, spelling) }
-  expect without_types(found) == without_types(section_for(computers, plain, :findings))
+  expect without_types(found) == without_types(plain.section(:findings))
 }
 
 // Returns the numbers and the swaps in some tables.
@@ -418,8 +415,9 @@ test "reading a header back keeps its order unless --wire is given, even on othe
   later_wire: ByteOrder?,
   section: Section,
 ) {
-  header = section_for(computers, `struct A { int a; };`, :declarations, wire)
+  header = plan_of([`struct A { int a; };`], described(computers), wire).section(:declarations)
   order = later_wire else wire else commonest_order(computers)
-  expect section_for(later_computers, header, section, later_wire)
-    == section_for(later_computers, header[header.find_or_end('\n')..], section, order)
+  later_rules = described(later_computers)
+  expect plan_of([header], later_rules, later_wire).section(section)
+    == plan_of([header[header.find_or_end('\n')..]], later_rules, order).section(section)
 }

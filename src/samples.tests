@@ -1,10 +1,10 @@
-import ./examples { birds, crane, heron, plan_for, wren }
+import ./examples { birds, crane, heron, plan_of, rules_of, wren }
 import ./machine { Machine }
 import ./numbers { Encoding, Format }
 
 // Returns the last record's sample.
 fn sample(declarations: Str, machines: [Machine] = birds(), wire: ByteOrder? = none) -> List<Text> {
-  plan = plan_for(declarations, machines, wire)
+  plan = plan_of([declarations], rules_of(machines), wire)
   var output = List<u8>()
   write_sample(plan, plan.outcomes[plan.outcomes.size - 1], piece => output.extend(piece))
   output.utf8_lossy().lines().map(line => "{line.trim()}")

@@ -1,7 +1,7 @@
-import ./examples { birds, crane, heron, plan_for }
+import ./examples { birds, crane, heron, plan_of, rules_of }
 
 fn table_on(machine_index: Size, declaration: Str, machines: [Machine] = birds()) -> List<Text> {
-  plan = plan_for(declaration, machines)
+  plan = plan_of([declaration], rules_of(machines))
   offset_table(plan, plan.outcomes[0], machine_index).lines().map(line => "{line}")
 }
 
