@@ -1,20 +1,21 @@
-// These tests run the real main on a simulated machine.
+// The command's own tests: its options, streams and exit codes. They run the real main on a
+// simulated machine, by helpers that each feature's tests use too.
 import tasks
 import server/scenarios { CommandResult, run_command, start_command, write_file }
-import ./c_model { c11_headers }
 import ./examples {
-  birds, crane, header_of, heron, plan_of, printed, rules_of, three_machines, with_short_double,
-  with_signed_char, with_small_enums, wren,
+  birds, crane, heron, printed, rules_of, with_short_double, with_signed_char, with_small_enums,
+  wren,
 }
 
 const machines: [u8] = embed "../example/machines.txt"
 const weather: [u8] = embed "../example/weather.h"
 const weather_report: [u8] = embed "../example/report.txt"
-const unportable_line = "onelayout: some records are unportable, and the findings say why\n"
+
+pub const unportable_line = "onelayout: some records are unportable, and the findings say why\n"
 
 fn text(contents: [u8]) -> Text { contents.utf8_lossy() }
 
-fn with_tool(scene: fn()) {
+pub fn with_tool(scene: fn()) {
   files: [(Str, [u8])] = [
     ("machines", machines),
     ("weather.h", weather),
@@ -22,6 +23,13 @@ fn with_tool(scene: fn()) {
   ]
 
   scenarios.run(main, autostart: false, files: files, scene)
+}
+
+// Runs the command on m.txt, and on a header with this name.
+pub fn run_on(options: Str, rules: Str, name: Str, header: Str) -> CommandResult {
+  write_file("m.txt", rules)
+  write_file(name, "{header}\n")
+  run_command("{options}m.txt {name}")
 }
 
 test "the example, which has an unportable record" with scenarios {
@@ -100,351 +108,6 @@ test "damaged input never causes a panic or a hang" (position: u16, new_byte: u8
     print_report(plan, none, asserts: true, piece => size += piece.size)
     size
   })
-}
-
-test "a record with a comment in Latin-1 stays unchanged" {
-  degree: [u8; 1] = [0xb0]
-  record = concat(["struct A \{ uint8_t heat; /* in ", degree, "C */ };\n"])
-  expect printed(plan_of([record], three_machines), :declarations).ends_with(record)
-}
-
-type Comment = block([u8; 6]) | line([u8; 6])
-
-// Leaves out only the bytes that could end the comment early.
-fn Comment.written(self) -> List<u8> {
-  match self {
-    :block(inside) => concat(["/* <", inside.filter(byte => byte != '/'), "> */"])
-    :line(inside) => concat(["// <", inside.filter(byte => byte is not '\r' | '\n'), ">"])
-  }
-}
-
-test "every comment above, in or beside a struct is kept, byte for byte" (comments: [Comment; 7]) {
-  // These make a record that's unchanged, marked, repaired and unportable.
-  kind = each("uint8_t", "uint16_t", "long", "uintptr_t")
-  code: [Str] = ["", "struct A", "\{ {kind}", "a,", "b;", "}", ";"]
-  var declarations = List<u8>()
-  for at, comment in comments {
-    declarations.append(concat([code[at], comment.written(), "\n"]))
-  }
-
-  header = printed(plan_of([declarations], three_machines), :declarations)
-  var rest = header[..]
-  for comment in comments {
-    written = comment.written()
-    expect rest.contains(written)
-    rest = rest.cut_bytes(written).1 else panic("it was just found")
-  }
-
-  expect printed(plan_of([header], three_machines), :declarations) == header
-}
-
-test "a double that's shorter on one machine is unportable, and so is all that contains it"
-    with scenarios {
-  records = `
-    struct Fix { double lat; double lon; };
-    struct Track { uint8_t count; struct Fix last; };
-    struct Temp { float degrees; };
-    `
-  expected = `
-    Records travel little-endian, and no machine swaps.
-
-    struct Fix: UNPORTABLE
-      first disagreement: lat is 4 bytes on wren; 8 bytes on crane
-      lat is a double, which is only 4 bytes on wren: declare it float if that's precise enough
-      lon is a double, which is only 4 bytes on wren: declare it float if that's precise enough
-
-    struct Track: UNPORTABLE
-      first disagreement: last is at offset 1 on wren; at offset 8 on crane
-      last is a struct Fix, which is unportable
-
-    struct Temp: unchanged, 4 bytes
-      first disagreement: none
-    `
-  rules = rules_of([with_short_double(wren()), crane()])
-  with_tool(() => {
-    expect run_command("--only findings", input: rules + records)
-      == CommandResult { exit_code: 1, stdout: "{expected}\n", stderr: unportable_line }
-  })
-}
-
-test "short doubles are listed among the other obstacles, with each machine that has them"
-    with scenarios {
-  rules = rules_of([with_short_double(wren()), crane(), with_short_double(heron())])
-  record = `struct Mix { double gain[3]; double *next; double bias; };`
-  expected = `
-    Records travel little-endian, and marked fields are swapped on heron.
-
-    struct Mix: UNPORTABLE
-      first disagreement: gain is 12 bytes on wren, heron; 24 bytes on crane
-      gain is a double, which is only 4 bytes on wren, heron: declare it float if that's precise enough
-      next is a raw address: send an index or an offset instead
-      bias is a double, which is only 4 bytes on wren, heron: declare it float if that's precise enough
-    `
-  with_tool(() => {
-    expect run_command("--only findings", input: rules + record)
-      == CommandResult { exit_code: 1, stdout: "{expected}\n", stderr: unportable_line }
-  })
-}
-
-test "the tables give a double's real place on each machine" with scenarios {
-  record = `struct Fix { uint8_t id; double lat; };`
-  expected = `
-    -- wren, little-endian --
-
-    struct Fix on wren: 5 bytes (was 5), aligned to 1, UNPORTABLE
-      offset  size  type     field  old offset  old size  note
-           0     1  uint8_t  id              0         1
-           1     4  double   lat             1         4
-
-    -- crane, little-endian --
-
-    struct Fix on crane: 16 bytes (was 16), aligned to 8, UNPORTABLE
-      offset  size  type     field  old offset  old size  note
-           0     1  uint8_t  id              0         1
-           1     7           (gap)
-           8     8  double   lat             8         8
-    `
-  rules = rules_of([with_short_double(wren()), crane()])
-  with_tool(() => {
-    expect run_command("--only tables", input: rules + record)
-      == CommandResult { exit_code: 1, stdout: "{expected}\n", stderr: unportable_line }
-  })
-}
-
-test "a double that's short on every machine is repaired, swapped and sampled as a float is"
-    with scenarios {
-  record = `struct Fix { uint8_t id; double lat[2]; };`
-  expected = `
-    ==== findings ====
-    Records travel little-endian, and marked fields are swapped on heron.
-
-    struct Fix: repaired, 10 bytes
-      first disagreement: lat is at offset 1 on wren; at offset 2 on heron
-      1 byte of padding before lat
-      swap on heron: lat
-
-    ==== declarations ====
-    /* onelayout: Records travel little-endian, and marked fields are swapped on heron. */
-    #include <stdint.h>
-
-    struct Fix {
-      uint8_t id;
-      uint8_t _pad0[1];
-      double lat[2];  /* onelayout: swap each on heron */
-    };
-
-    ==== tables ====
-    -- wren, little-endian --
-
-    struct Fix on wren: 10 bytes (was 9), aligned to 1
-      offset  size  type     field     old offset  old size  note
-           0     1  uint8_t  id                 0         1
-           1     1  uint8_t  _pad0[1]
-           2     8  double   lat[2]             1         8
-
-    -- heron, big-endian --
-
-    struct Fix on heron: 10 bytes (was 10), aligned to 2
-      offset  size  type     field     old offset  old size  note
-           0     1  uint8_t  id                 0         1
-           1     1  uint8_t  _pad0[1]
-           2     8  double   lat[2]             2         8  swap each
-
-    ==== samples ====
-    Offsets are decimal, bytes are hex, and padding is shown as 00.
-
-    struct Fix: 10 bytes
-      id = 129
-      lat[0] = -4.1412992
-      lat[1] = -4.2667894
-      on the wire, and on wren:
-           0  81 00 86 85 84 c0 8a 89 88 c0
-      on heron:
-           0  81 00 c0 84 85 86 c0 88 89 8a
-    `
-  rules = rules_of([with_short_double(wren()), with_short_double(heron())])
-  with_tool(() => {
-    expect run_command("", input: rules + record)
-      == CommandResult { exit_code: 0, stdout: "{expected}\n" }
-  })
-}
-
-test "the header includes the standard headers that the input did" with scenarios {
-  log = `
-    #include <time.h>
-    #include <stdint.h>
-    #include "board.h"
-    #include <stdio.h>
-    #include <time.h>
-    struct Log { FILE *file; uint8_t level; };
-    `
-  expected = `
-    /* onelayout: Records travel little-endian, and no machine swaps. */
-    #include <stdint.h>
-    #include <time.h>
-    #include <stdio.h>
-
-    /* onelayout: UNPORTABLE, so it's left as it was */
-    struct Log { FILE *file; uint8_t level; };
-    `
-  with_tool(() => {
-    write_file("m.txt", rules_of([wren(), crane()]))
-    write_file("log.h", log)
-    expect run_command("--only declarations m.txt log.h") == CommandResult {
-      exit_code: 1,
-      stdout: "{expected}\n",
-      stderr: warning("log.h:3:1", `"board.h"`) + unportable_line,
-    }
-  })
-}
-
-fn warning(place: Str, name: Str) -> Text {
-  "onelayout: {place}: warning: {name} isn't read, so any packing that it sets is ignored\n"
-}
-
-test "an #include that may set the packing is warned of" with scenarios {
-  expected = `
-    Records travel little-endian, and no machine swaps.
-
-    struct P: repaired, 8 bytes
-      first disagreement: b is at offset 1 on wren; at offset 4 on crane
-      3 bytes of padding before b
-    `
-  with_tool(() => {
-    write_file("m.txt", rules_of([wren(), crane()]))
-    write_file(
-      "p.h",
-      "#include <pshpack1.h>\nstruct P \{ uint8_t a; uint32_t b; };\n#include <poppack.h>\n",
-    )
-    expect run_command("--only findings m.txt p.h") == CommandResult {
-      exit_code: 0,
-      stdout: "{expected}\n",
-      stderr: warning("p.h:1:1", "<pshpack1.h>") + warning("p.h:3:1", "<poppack.h>"),
-    }
-  })
-}
-
-// Names that a compiler accepts, and that aren't those of C11's headers in <...>.
-const other_names: [Str; 9] = [
-  `"stdio.h"`,
-  "<STDIO.H>",
-  "< stdio.h >",
-  "<sys/time.h>",
-  "<stdbit.h>",
-  "<stdio>",
-  "stdio",
-  `"boards\été.h"`,
-  "<a/*.h>",
-]
-
-type Included = standard(StandardAt) | other(OtherAt)
-type StandardAt = Int where 0 <= it < 29
-type OtherAt = Int where 0 <= it < 9
-
-fn Included.name(self) -> Text {
-  match self {
-    :standard(at) => c11_headers[at]
-    :other(at) => other_names[at]
-  }
-}
-
-table Directive | before: Str | start: Str           | after: Str {
-  plain         | ""          | "#include "          | "\n"
-  tight         | ""          | "#include/**/"       | "\r"
-  loose         | " \t"       | "#  include\t"       | " // a\r\n"
-  commented     | "/* é */ "  | "# /* b */ include " | " /* c */\n"
-}
-
-type IncludeLines = List<(Included, Directive)>
-
-// Each file has a line with a struct after its #includes.
-fn file_with(lines: IncludeLines, record: Str) -> Text {
-  includes =
-    lines.map(((included, form)) => "{form.before}{form.start}{included.name()}{form.after}")
-  includes.join("") + "struct {record} \{ FILE *file; };\n"
-}
-
-fn include_lines(header: Str) -> List<Text> {
-  header.lines().filter(line => line.starts_with("#")).map(line => "{line}")
-}
-
-test "each standard header is copied once, in order, and no other file is" (
-  first: IncludeLines,
-  second: IncludeLines,
-) {
-  var expected: List<Text> = ["#include <stdint.h>"]
-  for (included, _) in first + second {
-    if included is :standard(_) { expected.push_unique("#include {included.name()}") }
-  }
-
-  header = header_of([file_with(first, "A") + file_with(second, "B")], three_machines)
-  expect include_lines(header) == expected
-}
-
-test "all 29 standard headers are known" {
-  lines = c11_headers.map(name => "#include {name}")
-  header = header_of([lines.join("\n") + "\nstruct A \{ int a; };"], three_machines)
-  expect include_lines(header).sorted() == lines
-}
-
-// Puts <stdint.h>, which adds nothing to the header, in place of each other name.
-fn all_standard(lines: IncludeLines) -> IncludeLines {
-  stdint = Included.standard(c11_headers.find("<stdint.h>") else panic("it's in C11"))
-  lines.map(((included, form)) => (if included is :other(_) { stdint } else { included }, form))
-}
-
-fn warnings_for(file: Str, lines: IncludeLines) -> Text {
-  var warnings = ""
-  for at, (included, form) in lines {
-    place = "{file}:{at + 1}:{form.before.char_count() + 1}"
-    if included is :other(_) { warnings.add(warning(place, included.name())) }
-  }
-
-  warnings
-}
-
-test "each #include that isn't copied gives one warning, and changes nothing else" (
-  first: IncludeLines,
-  second: IncludeLines,
-  only: Section?,
-) with scenarios {
-  option = if only is some(section) { "--only {section.name} " } else { "" }
-  with_tool(() => {
-    write_file("a.h", file_with(all_standard(first), "A"))
-    write_file("b.h", file_with(all_standard(second), "B"))
-    without = run_command("{option}a.h machines b.h")
-    expect without.exit_code == 1 and without.stderr == unportable_line
-
-    write_file("a.h", file_with(first, "A"))
-    write_file("b.h", file_with(second, "B"))
-    warnings = warnings_for("a.h", first) + warnings_for("b.h", second)
-    expect run_command("{option}a.h machines b.h")
-      == CommandResult { ..without, stderr: warnings + unportable_line }
-  })
-}
-
-test "a warning is one line of UTF-8, whatever is in the file's name" with scenarios {
-  degree: [u8; 1] = [0xb0]
-  long = "a".repeat(2000)
-  with_tool(() => {
-    write_file("a.h", concat(["#include <\u{1b}", degree, long, ">\n"]))
-    expect run_command("machines a.h point.h").stderr == warning("a.h:1:1", "<\\x1b\u{fffd}{long}>")
-  })
-}
-
-test "a mistake is reported without the warnings" with scenarios {
-  with_tool(() => {
-    write_file("a.h", "#include \"board.h\"\nstruct A \{ pin_t a; };")
-    expect run_command("machines a.h")
-      == CommandResult { exit_code: 2, stderr: "onelayout: a.h:2:12: unknown type 'pin_t'\n" }
-  })
-}
-
-// Runs the command on m.txt, and on a header with this name.
-fn run_on(options: Str, rules: Str, name: Str, header: Str) -> CommandResult {
-  write_file("m.txt", rules)
-  write_file(name, "{header}\n")
-  run_command("{options}m.txt {name}")
 }
 
 test "an everyday header is read as it is, and the new one takes its place" with scenarios {
@@ -973,52 +636,6 @@ test "headers with different orders are a mistake, unless --wire chooses" with s
     expect run_command("--only declarations m.txt p.h q.h")
       == CommandResult { exit_code: 2, stderr: "onelayout: q.h:1:1: {message}\n" }
     expect run_command("--wire little --only declarations m.txt p.h q.h r.h")
-      == CommandResult { exit_code: 0, stdout: "{expected}\n" }
-  })
-}
-
-test "a macro stays above the standard header that it sets up" with scenarios {
-  log = `
-    #ifndef LOG_H
-    #define LOG_H
-    // For off64_t.
-    #define _GNU_SOURCE
-    #include <stdio.h>
-
-    typedef unsigned char byte;
-    #define NDEBUG  /* no checks */
-    #include <assert.h>
-    #define LEN 4
-    #include <stdint.h>
-    #include <stdio.h>
-    struct Log { int level; byte text[LEN]; };
-    #endif
-    `
-  expected = `
-    /* onelayout: Records travel little-endian, and no machine swaps. */
-    #ifndef ONELAYOUT_LOG_H
-    #define ONELAYOUT_LOG_H
-    // For off64_t.
-    #define _GNU_SOURCE
-    #include <stdint.h>
-    #include <stdio.h>
-    #define NDEBUG  /* no checks */
-    #include <assert.h>
-
-    typedef unsigned char byte;
-
-    #define LEN 4
-
-    struct Log {
-      int32_t level;
-      byte text[LEN];
-    };
-
-    #endif
-    `
-  rules = rules_of([wren(), crane()])
-  with_tool(() => {
-    expect run_on("--only declarations ", rules, "p.h", log)
       == CommandResult { exit_code: 0, stdout: "{expected}\n" }
   })
 }
