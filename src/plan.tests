@@ -1,5 +1,7 @@
+import server/scenarios { CommandResult, run_command, write_file }
 import ./examples { crane, heron, plan_of, rules_of, three_machines, two_machines, wren }
 import ./input { read_input }
+import ./main { run_on, with_tool }
 import ./source { Source }
 
 fn swapped(plan: Plan, machine: Machine, record: Str) -> Text {
@@ -87,4 +89,67 @@ test "the comments have to agree, within a file and between files" (files: List<
   } else {
     expect Plan.new(input).wire == (orders.first() else :little)
   }
+}
+
+const big_ping = `
+  /* onelayout: Records travel big-endian, and marked fields are swapped on wren, crane. */
+  #include <stdint.h>
+
+  struct Ping {
+    int32_t n;  /* onelayout: swap on wren, crane */
+  };
+  `
+
+test "a big-endian header stays so when it's read back without --wire" with scenarios {
+  line = `_Static_assert(sizeof(struct Ping) == 4, "onelayout: struct Ping should be 4 bytes");`
+  rules = rules_of([wren(), heron(), crane()])
+  with_tool(() => {
+    expect run_on("--assert --only declarations ", rules, "p.h", big_ping)
+      == CommandResult { exit_code: 0, stdout: "{big_ping}\n{line}\n" }
+  })
+}
+
+test "headers with different orders are a mistake, unless --wire chooses" with scenarios {
+  little_pong = `
+    /* onelayout: Records travel little-endian, and marked fields are swapped on heron. */
+    #include <stdint.h>
+
+    struct Pong {
+      uint16_t n;  /* onelayout: swap on heron */
+    };
+    `
+  near = `
+    typedef uint8_t uint24_t[3];
+    enum Fit { SIZE_MIN, SIZE_MAXI };
+    struct Near { uint24_t intmax_t; uint8_t iffy; };
+    `
+  expected = `
+    /* onelayout: Records travel little-endian, and marked fields are swapped on heron. */
+    #include <stdint.h>
+
+    struct Ping {
+      int32_t n;  /* onelayout: swap on heron */
+    };
+
+    struct Pong {
+      uint16_t n;  /* onelayout: swap on heron */
+    };
+
+    typedef uint8_t uint24_t[3];
+
+    enum Fit { SIZE_MIN, SIZE_MAXI };
+
+    struct Near { uint24_t intmax_t; uint8_t iffy; };
+    `
+  message = "this says little-endian, but an earlier comment says big-endian: choose with --wire"
+  with_tool(() => {
+    write_file("m.txt", rules_of([wren(), heron(), crane()]))
+    write_file("p.h", big_ping)
+    write_file("q.h", little_pong)
+    write_file("r.h", near)
+    expect run_command("--only declarations m.txt p.h q.h")
+      == CommandResult { exit_code: 2, stderr: "onelayout: q.h:1:1: {message}\n" }
+    expect run_command("--wire little --only declarations m.txt p.h q.h r.h")
+      == CommandResult { exit_code: 0, stdout: "{expected}\n" }
+  })
 }
