@@ -1,5 +1,7 @@
-import ./examples { birds, crane, plan_of, rules_of, three_machines, wren }
+import server/scenarios { CommandResult }
+import ./examples { birds, crane, heron, plan_of, rules_of, three_machines, with_small_enums, wren }
 import ./machine { Machine }
+import ./main { run_on, with_tool }
 
 fn revised(declarations: Str, machines: [Machine] = birds()) -> Text {
   plan = plan_of([declarations], rules_of(machines))
@@ -69,4 +71,92 @@ test "removing a mark never joins two words" {
 test "a comment on an #include's line isn't given to the next struct" {
   record = "// a\nstruct A \{ uint8_t a; };\n"
   expect revised("# /* b */ include /* c */ <pins.h> /* d\n */ // e\n{record}") == record
+}
+
+test "an everyday header is read as it is, and the new one takes its place" with scenarios {
+  rules = rules_of([with_small_enums(wren()), heron(), crane()])
+  game = `
+    #ifndef GAME_H
+    #define GAME_H
+    #include <stdint.h>
+
+    #define NAME_LEN 6  /* letters */
+    #define PLAYERS 2u
+    #define TITLE "Hi-score"
+
+    typedef unsigned char byte;
+    typedef unsigned int word;
+    typedef int Spot[2];
+
+    // What the player is doing.
+    typedef enum { IDLE, RUNNING, DEAD = 1 << 3 } State;
+
+    typedef struct {
+      byte name[NAME_LEN + 1];
+      word score;
+      State state;
+      Spot at;
+    } Player;
+
+    typedef struct Game {
+      Player players[PLAYERS];
+    } Game;
+
+    #endif /* GAME_H */
+    `
+  wire = `
+    /* onelayout: Records travel little-endian, and marked fields are swapped on heron. */
+    #ifndef ONELAYOUT_GAME_H
+    #define ONELAYOUT_GAME_H
+    #include <stdint.h>
+
+    #define NAME_LEN 6  /* letters */
+    #define PLAYERS 2u
+    #define TITLE "Hi-score"
+
+    typedef unsigned char byte;
+
+    typedef unsigned int word;
+
+    typedef int Spot[2];
+
+    // What the player is doing.
+    typedef enum { IDLE, RUNNING, DEAD = 1 << 3 } State;
+
+    typedef struct {
+      byte name[NAME_LEN + 1];
+      uint8_t _pad0[1];
+      uint32_t score;  /* onelayout: swap on heron */
+      uint32_t state;  /* onelayout: swap on heron */
+      int32_t at[2];  /* onelayout: swap each on heron */
+    } Player;
+
+    typedef struct Game {
+      Player players[PLAYERS];  /* onelayout: swap its marked fields on heron */
+    } Game;
+
+    #endif
+    `
+  found = `
+    Records travel little-endian, and marked fields are swapped on heron.
+
+    Player: repaired, 24 bytes
+      first disagreement: score is at offset 7 on wren; at offset 8 on heron, crane
+      1 byte of padding before score
+      score: word becomes uint32_t
+      state: State becomes uint32_t
+      at: Spot becomes int32_t
+      swap on heron: score, state, at
+
+    struct Game: repaired through its inner records, 48 bytes
+      first disagreement: inside players, which is a Player at offset 0
+      swap on heron: players
+    `
+  with_tool(() => {
+    header = CommandResult { exit_code: 0, stdout: "{wire}\n" }
+    expect run_on("--only declarations ", rules, "game.h", game) == header
+    expect run_on("--only declarations ", rules, "wire.h", wire) == header
+    expect run_on("--only findings ", rules, "game.h", game)
+      == CommandResult { exit_code: 0, stdout: "{found}\n" }
+  })
 }

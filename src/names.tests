@@ -1,5 +1,7 @@
+import server/scenarios { CommandResult }
 import ./c_model { c11_keywords, stdint_macros, stdint_types }
-import ./examples { body_of, header_of }
+import ./examples { body_of, crane, header_of, rules_of, wren }
+import ./main { run_on, with_tool }
 
 const record = `struct A { uint8_t a; };`
 
@@ -174,4 +176,35 @@ test "a name that's only like one of those is free" {
   expect_accepted(names, macro_places)
   expect_accepted(names, typedef_and_member_places)
   expect_accepted(names, field_and_tag_places)
+}
+
+test "a macro that would change a field's type is a mistake" with scenarios {
+  count = "#define short long\nstruct Count \{ short n; };"
+  message = "short is a macro, so it can only be in an array's length or a member's value"
+  rules = rules_of([wren(), crane()])
+  with_tool(() => {
+    expect run_on("", rules, "count.h", count)
+      == CommandResult { exit_code: 2, stderr: "onelayout: count.h:2:16: {message}\n" }
+  })
+}
+
+test "a name that would break the new header is a mistake" with scenarios {
+  from_stdint = "is already declared in <stdint.h>, which the new header includes"
+  (header, message) = each(
+    (
+      "enum Size \{ SIZE_MIN, SIZE_MAX };\nstruct Shirt \{ enum Size size; };",
+      "1:23: SIZE_MAX {from_stdint}",
+    ),
+    (`typedef long long intmax_t; struct A { intmax_t a; };`, "1:19: intmax_t {from_stdint}"),
+    (
+      `struct Panel { uint8_t lamp; uint8_t switch; };`,
+      "1:38: expected a field's name, but found 'switch'",
+    ),
+  )
+
+  rules = rules_of([wren(), crane()])
+  with_tool(() => {
+    expect run_on("--only declarations ", rules, "p.h", header)
+      == CommandResult { exit_code: 2, stderr: "onelayout: p.h:{message}\n" }
+  })
 }

@@ -1,4 +1,6 @@
-import ./examples { body_of, reordered }
+import server/scenarios { CommandResult }
+import ./examples { body_of, crane, reordered, rules_of, wren }
+import ./main { run_on, unportable_line, with_tool }
 
 test "a forward declaration is copied where it stands, with its comments" {
   header = `
@@ -207,4 +209,50 @@ test "a length that may look inside a struct doesn't move a later one up" {
     `struct Inner { void (*f)(struct Event *e, char a[sizeof e + sizeof((struct Event *)0)]); };`
   name = "typedef struct Event Event;"
   expect reordered(["struct Event;", inner, event, name]) == ["struct Event;", inner, event, name]
+}
+
+test "what a pointer relies on moves up with it" with scenarios {
+  header = `
+    struct Outer { struct Inner i; };
+    struct Event { uint8_t code; };
+    enum Mode { OFF, ON };
+    typedef void (*Handler)(struct Event *);
+    struct Inner { struct Cell (*rows)[8]; Handler h; void (*f)(char b[sizeof(enum Mode)]); };
+    struct Cell { int x; };
+    struct Node;
+    typedef void (*Visit)(struct Node *);
+    struct Node { Visit visit; };
+    `
+  expected = `
+    /* onelayout: Records travel little-endian, and no machine swaps. */
+    #include <stdint.h>
+
+    struct Cell {
+      int32_t x;
+    };
+
+    struct Event { uint8_t code; };
+
+    typedef void (*Handler)(struct Event *);
+
+    enum Mode { OFF, ON };
+
+    /* onelayout: UNPORTABLE, so it's left as it was */
+    struct Inner { struct Cell (*rows)[8]; Handler h; void (*f)(char b[sizeof(enum Mode)]); };
+
+    /* onelayout: UNPORTABLE, so it's left as it was */
+    struct Outer { struct Inner i; };
+
+    struct Node;
+
+    typedef void (*Visit)(struct Node *);
+
+    /* onelayout: UNPORTABLE, so it's left as it was */
+    struct Node { Visit visit; };
+    `
+  rules = rules_of([wren(), crane()])
+  with_tool(() => {
+    expect run_on("--only declarations ", rules, "p.h", header)
+      == CommandResult { exit_code: 1, stdout: "{expected}\n", stderr: unportable_line }
+  })
 }

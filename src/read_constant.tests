@@ -1,4 +1,6 @@
-import ./examples { body_of, header_of, lark, plan_of, rules_of, stork }
+import server/scenarios { CommandResult }
+import ./examples { body_of, crane, header_of, lark, plan_of, rules_of, stork, wren }
+import ./main { run_on, with_tool }
 import ./source { Problem }
 import ./tables { offset_table }
 
@@ -170,4 +172,15 @@ test "macros that each use the one before twice don't take for ever" {
   expect value("M100 + 1", "#define M0 1\n{macros}") == "2"
   expect body_of("#define M0 1\n{macros}struct A \{ void (*f)(int a[M100]); };")
     .ends_with("[M100]); };")
+}
+
+test "a length that overflows one machine's int is a mistake" with scenarios {
+  screen = "#define SIDE 200\nstruct Screen \{ uint8_t dots[SIDE * SIDE]; };"
+  rules = rules_of([wren(), crane()])
+  with_tool(() => {
+    expect run_on("", rules, "screen.h", screen) == CommandResult {
+      exit_code: 2,
+      stderr: "onelayout: screen.h:2:30: 200 * 200 doesn't fit in wren's int\n",
+    }
+  })
 }

@@ -1,7 +1,10 @@
+import server/scenarios { CommandResult }
 import ./examples {
-  body_of, header_of, lark, plan_of, rules_of, stork, two_machines, with_small_enums,
+  body_of, crane, header_of, heron, lark, plan_of, rules_of, stork, two_machines, with_small_enums,
+  wren,
 }
 import ./findings { findings }
+import ./main { run_on, with_tool }
 import ./numbers { Format }
 import ./source { Problem }
 
@@ -97,4 +100,133 @@ test "an enum is declared by itself, and has a member" {
   inner = each(`enum { P }`, `enum E { P }`, `struct { int b; }`, `struct B { int b; }`)
   expect body_of("struct A \{ {inner} a; };")
     == "a.h:1:{12 + inner.find_or_end('{')}: a struct or an enum can't be declared inside a struct"
+}
+
+test "a signed enum is widened, and a typedef that needs no change keeps its name" with scenarios {
+  rules = rules_of([with_small_enums(wren()), heron()])
+  header = `
+    enum Trend { DOWN = -1, FLAT, UP };
+    enum { SENSORS = UP + 2 };
+    typedef int Row[SENSORS];
+    typedef struct { enum Trend trend; Row tenths; } Log;
+    `
+  expected = `
+    ==== findings ====
+    Records travel little-endian, and marked fields are swapped on heron.
+
+    Log: repaired, 8 bytes
+      first disagreement: trend is 1 byte on wren; 2 bytes on heron
+      trend: enum Trend becomes int16_t
+      swap on heron: trend, tenths
+
+    ==== declarations ====
+    /* onelayout: Records travel little-endian, and marked fields are swapped on heron. */
+    #include <stdint.h>
+
+    enum Trend { DOWN = -1, FLAT, UP };
+
+    enum { SENSORS = UP + 2 };
+
+    typedef int Row[SENSORS];
+
+    typedef struct {
+      int16_t trend;  /* onelayout: swap on heron */
+      Row tenths;  /* onelayout: swap each on heron */
+    } Log;
+
+    ==== tables ====
+    -- wren, little-endian --
+
+    Log on wren: 8 bytes (was 7), aligned to 1
+      offset  size  type     field   old offset  old size  note
+           0     2  int16_t  trend            0         1
+           2     6  Row      tenths           1         6
+
+    -- heron, big-endian --
+
+    Log on heron: 8 bytes (was 8), aligned to 2
+      offset  size  type     field   old offset  old size  note
+           0     2  int16_t  trend            0         2  swap
+           2     6  Row      tenths           2         6  swap each
+
+    ==== samples ====
+    Offsets are decimal, bytes are hex, and padding is shown as 00.
+
+    Log: 8 bytes
+      trend = -32382
+      tenths[0] = -31868
+      tenths[1] = -31354
+      tenths[2] = -30840
+      on the wire, and on wren:
+           0  82 81 84 83 86 85 88 87
+      on heron:
+           0  81 82 83 84 85 86 87 88
+    `
+  with_tool(() => {
+    expect run_on("", rules, "log.h", header)
+      == CommandResult { exit_code: 0, stdout: "{expected}\n" }
+  })
+}
+
+test "a record that agrees keeps its enum and its lengths" with scenarios {
+  rules = rules_of([with_small_enums(wren()), with_small_enums(crane())])
+  header = `
+    #pragma once
+    #define N 2+3
+    enum Mode { OFF, ON = 200 };
+    struct Frame { enum Mode mode; uint8_t data[N*2]; };
+    `
+  expected = `
+    ==== findings ====
+    Records travel little-endian, and no machine swaps.
+
+    struct Frame: unchanged, 9 bytes
+      first disagreement: none
+
+    ==== declarations ====
+    /* onelayout: Records travel little-endian, and no machine swaps. */
+    #pragma once
+    #include <stdint.h>
+
+    #define N 2+3
+
+    enum Mode { OFF, ON = 200 };
+
+    struct Frame { enum Mode mode; uint8_t data[N*2]; };
+
+    ==== tables ====
+    -- wren, little-endian --
+
+    struct Frame on wren: 9 bytes (was 9), aligned to 1
+      offset  size  type       field    old offset  old size  note
+           0     1  enum Mode  mode              0         1
+           1     8  uint8_t    data[8]           1         8
+
+    -- crane, little-endian --
+
+    struct Frame on crane: 9 bytes (was 9), aligned to 1
+      offset  size  type       field    old offset  old size  note
+           0     1  enum Mode  mode              0         1
+           1     8  uint8_t    data[8]           1         8
+
+    ==== samples ====
+    Offsets are decimal, bytes are hex, and padding is shown as 00.
+
+    struct Frame: 9 bytes
+      mode = 129
+      data[0] = 130
+      data[1] = 131
+      data[2] = 132
+      data[3] = 133
+      data[4] = 134
+      data[5] = 135
+      data[6] = 136
+      data[7] = 137
+      on the wire, and on every machine:
+           0  81 82 83 84 85 86 87 88 89
+    `
+  with_tool(() => {
+    expect run_on("", rules, "frame.h", header)
+      == CommandResult { exit_code: 0, stdout: "{expected}\n" }
+  })
 }

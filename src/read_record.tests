@@ -1,4 +1,6 @@
-import ./examples { body_of, plan_of }
+import server/scenarios { CommandResult }
+import ./examples { body_of, crane, plan_of, rules_of, wren }
+import ./main { run_on, unportable_line, with_tool }
 import ./source { Problem, Source }
 
 fn parse(body: Str) -> List<Field> {
@@ -190,4 +192,43 @@ test "what only looks like a pointer is still a mistake" {
   )
 
   expect body_of("{declaration} struct A \{ int a; };").starts_with("a.h:1:")
+}
+
+test "no pointer keeps the other records from being repaired" with scenarios {
+  pointers = `
+    struct Buf { char *restrict p; };
+    struct Door { Handle *p; };
+    struct Log { Stream *p; };
+    struct Jump { void (*(*table)[4])(void); };
+    struct Row { int (*p)[]; };
+    `
+  start = `
+    #include <stdio.h>
+    typedef void Handle;
+    typedef FILE Stream;
+    struct Good { int x; };
+    `
+  expected = `
+    /* onelayout: Records travel little-endian, and no machine swaps. */
+    #include <stdint.h>
+    #include <stdio.h>
+
+    typedef void Handle;
+
+    typedef FILE Stream;
+
+    struct Good {
+      int32_t x;
+    };
+    `
+  left =
+    pointers.lines().map(line => "\n/* onelayout: UNPORTABLE, so it's left as it was */\n{line}\n")
+  rules = rules_of([wren(), crane()])
+  with_tool(() => {
+    expect run_on("--only declarations ", rules, "p.h", "{start}\n{pointers}") == CommandResult {
+      exit_code: 1,
+      stdout: "{expected}\n{left.join("")}",
+      stderr: unportable_line,
+    }
+  })
 }

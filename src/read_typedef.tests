@@ -1,5 +1,9 @@
-import ./examples { body_of, header_of, plan_of, reordered }
+import server/scenarios { CommandResult }
+import ./examples {
+  body_of, crane, header_of, plan_of, reordered, rules_of, with_short_double, wren,
+}
 import ./findings { findings }
+import ./main { run_on, unportable_line, with_tool }
 import ./tables { offset_table }
 
 // Returns the fields of a struct that has to be rewritten.
@@ -197,4 +201,32 @@ test "a damaged header is refused, or else gives one that stays as it is" {
   }
 
   expect header_of([everyday]).ends_with("} A, *Link;\n\n#endif\n")
+}
+
+test "obstacles are found through typedefs" with scenarios {
+  rules = rules_of([with_short_double(wren()), crane()])
+  header = `
+    struct Node;
+    typedef struct Node Node;
+    typedef Node *Link;
+    typedef double real;
+    struct Node { real weight; Link next; };
+    typedef struct { Node head; } List;
+    `
+  expected = `
+    Records travel little-endian, and no machine swaps.
+
+    struct Node: UNPORTABLE
+      first disagreement: weight is 4 bytes on wren; 8 bytes on crane
+      weight is a double, which is only 4 bytes on wren: declare it float if that's precise enough
+      next is a raw address: send an index or an offset instead
+
+    List: UNPORTABLE
+      first disagreement: inside head, which is a Node at offset 0
+      head is a Node, which is unportable
+    `
+  with_tool(() => {
+    expect run_on("--only findings ", rules, "list.h", header)
+      == CommandResult { exit_code: 1, stdout: "{expected}\n", stderr: unportable_line }
+  })
 }
