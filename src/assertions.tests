@@ -299,3 +299,41 @@ test "--assert only adds its lines to the declarations" with scenarios {
     expect CommandResult { ..asserted, stdout: lines.join("\n") } == run_command(command)
   })
 }
+
+test "a stale assertion is replaced under a record that's rewritten around its macros"
+    with scenarios {
+  rules = rules_of([wren(), crane()])
+  header = `
+    #define _pad1 0
+    typedef const int Pair[2];
+    struct Port {
+      uint8_t _pad0;
+    #define LINES 3
+      volatile Pair levels[LINES];
+      uint8_t end;
+    };
+    _Static_assert(sizeof(struct Port) == 8, "onelayout: struct Port should be 8 bytes");
+    `
+  expected = `
+    /* onelayout: Records travel little-endian, and no machine swaps. */
+    #include <stdint.h>
+
+    #define _pad1 0
+
+    typedef const int Pair[2];
+
+    struct Port {
+      uint8_t _pad0;
+      uint8_t _pad2[3];
+      #define LINES 3
+      volatile const int32_t levels[LINES][2];
+      uint8_t end;
+      uint8_t _pad3[3];
+    };
+    _Static_assert(sizeof(struct Port) == 32, "onelayout: struct Port should be 32 bytes");
+    `
+  with_tool(() => {
+    expect run_on("--assert --only declarations ", rules, "p.h", header)
+      == CommandResult { exit_code: 0, stdout: "{expected}\n" }
+  })
+}

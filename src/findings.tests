@@ -1,5 +1,7 @@
+import server/scenarios { CommandResult, run_command }
 import ./examples { birds, crane, heron, plan_of, rules_of, wren }
 import ./machine { Machine }
+import ./main { run_on, unportable_line, with_tool }
 
 // Returns the findings on the last record.
 fn last(declarations: Str, machines: [Machine] = birds()) -> List<Text> {
@@ -65,4 +67,64 @@ test "each reason that a record is unportable is listed" {
   ]
   expect last(`struct A { int a[20000]; };`)[2]
     == "its common layout would be too large for wren to address"
+}
+
+test "the command reports a sign, a size and a byte order, each in its own record" with scenarios {
+  rules = rules_of([heron(), wren()])
+  header = `
+    struct Key { char code; };
+    struct Tail { short n; uint8_t end; };
+    struct Word { uint8_t a[2]; short b; };
+    `
+  expected = `
+    Records travel big-endian, and marked fields are swapped on wren.
+
+    struct Key: repaired, 2 bytes
+      first disagreement: code is signed on heron; unsigned on wren
+      code: char becomes int16_t, to hold -128 to 255 (if it's text, declare it unsigned char)
+      swap on wren: code
+
+    struct Tail: repaired, 4 bytes
+      first disagreement: the record is 4 bytes on heron; 3 bytes on wren
+      n: short becomes int16_t
+      1 byte of padding at the end
+      swap on wren: n
+
+    struct Word: unchanged, 4 bytes
+      first disagreement: only the byte order, starting with b
+      swap on wren: b
+    `
+  with_tool(() => {
+    expect run_command("--only findings", input: rules + header)
+      == CommandResult { exit_code: 0, stdout: "{expected}\n" }
+  })
+}
+
+test "the command repairs a record up to the last size that every machine can address"
+    with scenarios {
+  rules = rules_of([wren(), crane()])
+  header = `
+    struct Fits { int a[16383]; };
+    struct Over { int a[16384]; };
+    struct Box { struct Over over; };
+    `
+  expected = `
+    Records travel little-endian, and no machine swaps.
+
+    struct Fits: repaired, 65532 bytes
+      first disagreement: a is 32766 bytes on wren; 65532 bytes on crane
+      a: int becomes int32_t
+
+    struct Over: UNPORTABLE
+      first disagreement: a is 32768 bytes on wren; 65536 bytes on crane
+      its common layout would be too large for wren to address
+
+    struct Box: UNPORTABLE
+      first disagreement: inside over, which is a struct Over at offset 0
+      over is a struct Over, which is unportable
+    `
+  with_tool(() => {
+    expect run_on("--only findings ", rules, "p.h", header)
+      == CommandResult { exit_code: 1, stdout: "{expected}\n", stderr: unportable_line }
+  })
 }

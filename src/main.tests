@@ -2,7 +2,7 @@
 // simulated machine, by helpers that each feature's tests use too.
 import tasks
 import server/scenarios { CommandResult, run_command, start_command, write_file }
-import ./examples { birds, crane, heron, printed, wren }
+import ./examples { birds }
 
 const machines: [u8] = embed "../example/machines.txt"
 const weather: [u8] = embed "../example/weather.h"

@@ -171,6 +171,10 @@ test "only a macro can have a keyword's name" {
   expect_accepted("if inline restrict _Bool", macro_places)
 }
 
+test "a parameter may be named SIZE_MAX" {
+  expect_accepted("SIZE_MAX", [`struct B { void (*f)(int @); };`])
+}
+
 test "a name that's only like one of those is free" {
   names = "SIZE_MIN UINT8_MIN INT24_MAX INT8_WIDTH INT_MAX INTPTR_C int128_t size_t bool asm If"
   expect_accepted(names, macro_places)

@@ -169,6 +169,12 @@ test "a struct comes before a pointer to an array of it, and before that array's
   expect reordered([outer, length, inner]) == [length, inner, outer]
 }
 
+test "a struct that's held comes before its own length's macros, and after an earlier field's" {
+  (first, second) = ("#define M 2", "#define N 8")
+  inner = `struct Inner { struct Event *p[M], events[N]; };`
+  expect reordered([outer, second, event, first, inner]) == [first, event, second, inner, outer]
+}
+
 test "a struct that points to an array of itself is only unportable, since no move would help" {
   node = `struct Node { struct Node (*children)[2]; };`
   expect reordered([node]) == [node]
@@ -188,6 +194,20 @@ test "nothing more is moved if the tag is known anyway" {
   expect reordered([outer, event, name, inner]) == [name, inner, outer, event]
   both = `struct Inner { void (*f)(struct Event *); T t; struct Event e; };`
   expect reordered([outer, event, name, both]) == [name, event, both, outer]
+}
+
+test "a forward declaration that isn't needed stays put only if a pointer moves something else" {
+  (forward, cell) = ("struct Event;", `struct Cell { uint8_t x; };`)
+  inner = `struct Inner { struct Event *e; void (*f)(struct Event *); struct Cell (*rows)[2]; };`
+  expect reordered([cell, outer, forward, inner]) == [cell, forward, inner, outer]
+  expect reordered([outer, forward, inner, cell]) == [cell, inner, outer, forward]
+}
+
+// A limit of rule 13.
+test "a parameter's tag that nothing earlier names can come to mean a struct that's moved" {
+  holder = `struct Holder { struct Event e; };`
+  both = `struct Both { struct Holder h; struct Inner i; };`
+  expect reordered([both, listener, holder, event]) == [event, holder, listener, both]
 }
 
 test "it's a mistake if only a struct that has to come later makes the tag known" {
@@ -251,6 +271,52 @@ test "what a pointer relies on moves up with it" with scenarios {
     struct Node { Visit visit; };
     `
   rules = rules_of([wren(), crane()])
+  with_tool(() => {
+    expect run_on("--only declarations ", rules, "p.h", header)
+      == CommandResult { exit_code: 1, stdout: "{expected}\n", stderr: unportable_line }
+  })
+}
+
+test "the command adds no forward declaration of its own" with scenarios {
+  rules = rules_of([wren(), crane()])
+  header = `
+    struct Outer { struct Inner i; };
+    struct Inner { void (*f)(struct Outer *); };
+    `
+  message = "p.h:2:1: this needs another declaration to come first, and that one needs this. "
+    + "If a parameter needs just a tag, begin with a line like 'struct Node;'"
+  with_tool(() => {
+    expect run_on("--only declarations ", rules, "p.h", header)
+      == CommandResult { exit_code: 2, stderr: "onelayout: {message}\n" }
+  })
+}
+
+test "a forward declaration moves up with a parameter, and a tag that's new moves nothing"
+    with scenarios {
+  rules = rules_of([wren(), crane()])
+  header = `
+    struct Outer { struct Inner i; };
+    struct Event { uint8_t code; };
+    struct Event;
+    struct Inner { void (*f)(struct Event *, struct Late *); };
+    struct Late { uint8_t n; };
+    `
+  expected = `
+    /* onelayout: Records travel little-endian, and no machine swaps. */
+    #include <stdint.h>
+
+    struct Event;
+
+    /* onelayout: UNPORTABLE, so it's left as it was */
+    struct Inner { void (*f)(struct Event *, struct Late *); };
+
+    /* onelayout: UNPORTABLE, so it's left as it was */
+    struct Outer { struct Inner i; };
+
+    struct Event { uint8_t code; };
+
+    struct Late { uint8_t n; };
+    `
   with_tool(() => {
     expect run_on("--only declarations ", rules, "p.h", header)
       == CommandResult { exit_code: 1, stdout: "{expected}\n", stderr: unportable_line }

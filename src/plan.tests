@@ -1,5 +1,5 @@
 import server/scenarios { CommandResult, run_command, write_file }
-import ./examples { crane, heron, plan_of, rules_of, three_machines, two_machines, wren }
+import ./examples { crane, heron, plan_of, printed, rules_of, three_machines, two_machines, wren }
 import ./input { read_input }
 import ./main { run_on, with_tool }
 import ./source { Source }
@@ -152,4 +152,15 @@ test "headers with different orders are a mistake, unless --wire chooses" with s
     expect run_command("--wire little --only declarations m.txt p.h q.h r.h")
       == CommandResult { exit_code: 0, stdout: "{expected}\n" }
   })
+}
+
+// The limit of rule 12.
+test "a comment in the middle of a #define is copied, so it needs --wire each time" {
+  file = "#define N 1 /* onelayout: Records travel big-endian */ + 1\nstruct A \{ int a; };"
+  header = printed(plan_of([file], wire: :little), :declarations)
+  expect plan_of([header]) fails Problem {
+    message: "a.h:4:13: this says big-endian, but an earlier comment says little-endian: choose with --wire",
+  }
+
+  expect printed(plan_of([header], wire: :little), :declarations) == header
 }

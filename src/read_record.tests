@@ -232,3 +232,16 @@ test "no pointer keeps the other records from being repaired" with scenarios {
     }
   })
 }
+
+test "the command names the typedef of an unknown type that a field holds" with scenarios {
+  rules = rules_of([wren(), crane()])
+  header = `
+    typedef void Handle;
+    struct Door { Handle *p, h; };
+    `
+  message = "p.h:2:15: Handle stands for the unknown type 'void', so it can only be pointed to"
+  with_tool(() => {
+    expect run_on("--only declarations ", rules, "p.h", header)
+      == CommandResult { exit_code: 2, stderr: "onelayout: {message}\n" }
+  })
+}

@@ -26,6 +26,12 @@ test "otherwise it gets the fixed-width type, with the typedef's lengths and qua
   expect rewritten("typedef char Name[4];", "Name name;") == "int16_t name[4];"
 }
 
+test "a field's own qualifiers stay as they're written, and each of its typedef's is added once" {
+  typedefs = "typedef volatile const int volatile Lost; typedef volatile short Kept;"
+  expect rewritten(typedefs, "const Lost const a; const Kept const b;")
+    == "const const volatile int32_t a; const const Kept b;"
+}
+
 test "findings and tables spell types as the declarations do" {
   plan =
     plan_of([`typedef short Kept[2]; typedef int Lost[2]; struct A { Kept k[3]; Lost l[1]; };`])

@@ -1,5 +1,7 @@
+import server/scenarios { CommandResult }
 import ./examples { birds, crane, heron, plan_of, rules_of, wren }
 import ./machine { Machine }
+import ./main { run_on, unportable_line, with_tool }
 import ./numbers { Encoding, Format }
 
 // Returns the last record's sample.
@@ -68,4 +70,38 @@ test "no two bytes of a number are the same, wherever it lies" {
       expect Set.of(List.filled_by(8, place => sample_byte(leaf, place))).size == 8
     }
   }
+}
+
+test "the command samples inner records first, in the order that --wire gives" with scenarios {
+  rules = rules_of([wren(), crane()])
+  header = `
+    struct Path { uint8_t id; struct Step steps[2]; };
+    struct Step { uint16_t n; };
+    struct Link { struct Path *path; };
+    `
+  expected = `
+    Offsets are decimal, bytes are hex, and padding is shown as 00.
+
+    struct Step: 2 bytes
+      n = 33154
+      on the wire:
+           0  81 82
+      on wren, crane:
+           0  82 81
+
+    struct Path: 6 bytes
+      id = 129
+      steps[0].n = 33668
+      steps[1].n = 34182
+      on the wire:
+           0  81 00 83 84 85 86
+      on wren, crane:
+           0  81 00 84 83 86 85
+
+    struct Link: UNPORTABLE, so it has no sample
+    `
+  with_tool(() => {
+    expect run_on("--wire big --only samples ", rules, "p.h", header)
+      == CommandResult { exit_code: 1, stdout: "{expected}\n", stderr: unportable_line }
+  })
 }
