@@ -13,7 +13,10 @@ fn Tokens.word_in_line(edit self) -> Text {
 pub fn Tokens.end_include(edit self) -> Text {
   @skip_gap_in_line()
   start = @scanner.offset()
-  if not @eat_file_name() { fail @problem_at(start, "expected the name of a file") }
+  if not @eat_file_name() {
+    fail @origin_at(start).mistake("expected the name of a file")
+  }
+
   name: Text = @scanner.text_since(start)
   @end_line("#include")
   name
@@ -28,11 +31,9 @@ pub fn Tokens.end_pragma_once(edit self) -> Bool {
 
 // Passes an #ifndef and its #define, along with their comments, and returns the guard's name.
 pub fn Tokens.end_guard(edit self) -> Text {
-  start = @offset
+  start = @origin()
   name = @word_in_line()
-  if not is_name(name) {
-    fail @problem_at(start, "expected a guard's name after #ifndef")
-  }
+  if not is_name(name) { fail start.mistake("expected a guard's name after #ifndef") }
 
   @end_line("#ifndef")
   if @next == "#" and @read_directive() == "define" {
@@ -40,13 +41,13 @@ pub fn Tokens.end_guard(edit self) -> Text {
     if macro.name == name and macro.body.is_empty() { return name }
   }
 
-  fail @problem_at(start, "#ifndef is only supported as a guard, with just '#define {name}' next")
+  fail start.mistake("#ifndef is only supported as a guard, with just '#define {name}' next")
 }
 
 pub fn Tokens.end_line(edit self, directive: Str) {
   @skip_gap_in_line()
   if @scanner.peek_byte() is some(byte) and not line_breaks.has(byte) {
-    fail @problem_at(@scanner.offset(), "expected the end of the {directive}'s line")
+    fail @origin_at(@scanner.offset()).mistake("expected the end of the {directive}'s line")
   }
 
   @advance()
@@ -76,7 +77,7 @@ pub data Macro {
   has_parameters: Bool,
   body: List<Text>,  // The tokens after its name.
   text: Text,        // The whole #define as it's written, with the comments on its line.
-  offset: Size,
+  origin: Origin,
 }
 
 // Two macros are the same, word for word, if this is.
@@ -88,7 +89,7 @@ pub fn Macro.words(self) -> Text {
 // would.
 pub fn Tokens.pass_inner_define<E>(edit self, keeps: fn(Macro) -> Bool fails E) {
   if @read_directive() != "define" {
-    fail @problem_at(@offset, "only #define is supported inside a declaration")
+    fail @origin().mistake("only #define is supported inside a declaration")
   }
 
   macro = @read_define()
@@ -116,7 +117,7 @@ fn Tokens.read_define(edit self) -> Macro {
     character = @scanner.peek() else break
     if character is '\r' | '\n' { break }
     if line.is_after_slash() and character is '/' | '*' {
-      fail @problem_at(@offset, "a comment's /* or // can't be split over two lines")
+      fail @origin().mistake("a comment's /* or // can't be split over two lines")
     }
 
     if line.quote is none and @read_comment() is some(comment) {
@@ -131,15 +132,15 @@ fn Tokens.read_define(edit self) -> Macro {
 
   text: Text = @source.text[@offset..end].trim_end_chars(spaces)
   if before_joiner(text) is not none {
-    fail @problem_at(@offset, "a #define can only go on after a backslash that's last on its line")
+    fail @origin().mistake("a #define can only go on after a backslash that's last on its line")
   }
 
   if not (line.tokens.first() is some(first) and is_name(first)) {
-    fail @problem_at(@offset, "expected a macro's name after #define")
+    fail @origin().mistake("expected a macro's name after #define")
   }
 
   name = line.tokens.remove(0)
-  Macro { name, has_parameters: line.has_parameters, body: line.tokens, text, offset: @offset }
+  Macro { name, has_parameters: line.has_parameters, body: line.tokens, text, origin: @origin() }
 }
 
 // Splits what follows a #define into tokens. It takes a character at a time, since a line can be

@@ -6,7 +6,7 @@ import ./numbers { Number }
 import ./plan { Plan }
 import ./records { Count, Field, Length }
 import ./report { Section, print_report }
-import ./source { Problem, Source }
+import ./source { Source }
 
 // An 8-bit machine that aligns nothing.
 pub fn wren() -> Machine {
@@ -95,10 +95,16 @@ pub fn byte_field(name: Str, count: Count = 1) -> Field {
 
 pub fn long_field(name: Str) -> Field { number_field(name, :ordinary(:signed, :long)) }
 
+// A mistake as the command words it, with its place.
+pub data Problem { message: Text }
+
 // The files are called a.h, b.h and so on.
 pub fn plan_of(files: [[u8]], machines: Str = two_machines, wire: ByteOrder? = none) -> Plan {
   headers = List.filled_by(files.size, at => Source("{Char(u8(0x61 + at % 26))}.h", files[at]))
-  Plan.new(read_input([Source("machines", machines)] + headers), wire)
+  sources = [Source("machines", machines)] + headers
+  Plan.new(read_input(sources), wire) catch mistake {
+    fail Problem { message: mistake.with_place(sources) }
+  }
 }
 
 // This returns bytes, since comments keep whatever encoding they had.

@@ -1,6 +1,7 @@
 // All that goes into the new header, apart from the records themselves.
 import ./includes { Includes }
 import ./machine { ByteOrder }
+import ./source { Origin }
 
 // Stands for one declaration: a record by its name, or any other by its place among the passages.
 pub type Id = record(Text) | passage(Size)
@@ -19,7 +20,7 @@ pub type Guard = pragma_once | named(Text)
 pub fn new_guard_name(name: Str) -> Text { "ONELAYOUT_{name.trim_prefix("ONELAYOUT_")}" }
 
 // What a header that's read back says of the wire, and where.
-pub data StatedWire { order: ByteOrder, place: Text }
+pub data StatedWire { order: ByteOrder, origin: Origin }
 
 pub data Header {
   stated_wires: List<StatedWire> = [],

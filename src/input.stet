@@ -2,7 +2,7 @@
 import ./assertions { read_assertion }
 import ./header { Header, Id, Passage, StatedWire, new_guard_name }
 import ./includes { Includes }
-import ./machine { ByteOrder, Machine }
+import ./machine { Machine }
 import ./names { Names }
 import ./needs { Ties, arrange }
 import ./order { Declarations }
@@ -12,7 +12,7 @@ import ./read_record { Declaration, end_passage, read_struct }
 import ./read_typedef { read_typedef }
 import ./records { Record }
 import ./scope { is_inner_first }
-import ./source { Mistake, Origin, Places, Problem, Source }
+import ./source { Mistake, Origin, Places, Source }
 import ./tokens { Tokens, Word }
 
 pub data Input { machines: List<Machine>, records: List<Record>, header: Header }
@@ -20,9 +20,7 @@ pub data Input { machines: List<Machine>, records: List<Record>, header: Header 
 pub fn read_input(sources: [Source]) -> Input {
   claim if succeeds { is_inner_first(result.records) }
 
-  read_files(sources).finish() catch Mistake { origin, message } {
-    fail sources[origin.source].problem(origin.offset, message)
-  }
+  read_files(sources).finish()
 }
 
 // What has been read so far.
@@ -57,10 +55,11 @@ fn read_once(sources: [Source], take known: List<Machine>) -> Reading {
 type Enclosure = untouched | unguarded | open(Origin) | closed
 
 fn Reading.read_file(edit self, source: Source, index: Size) {
-  @names.source = index
-  var tokens = Tokens.new(source), places = Places.new(source), enclosure = Enclosure.untouched
+  var tokens = Tokens.new(source, index)
+  var places = Places.new(source)
+  var enclosure = Enclosure.untouched
   while not tokens.next.is_empty() {
-    origin = Origin { source: index, offset: tokens.offset }
+    origin = tokens.origin()
     keyword: Text = if tokens.next == "#" { "#{tokens.read_directive()}" } else { tokens.next }
     enclosure = enclosure.after(keyword, origin)
     match keyword {
@@ -96,14 +95,7 @@ fn Reading.read_file(edit self, source: Source, index: Size) {
   }
 
   if enclosure is :open(start) { fail start.mistake("this #ifndef has no #endif") }
-  @add_wires(tokens.wires, source)
-}
-
-fn Reading.add_wires(edit self, wires: Map<ByteOrder, Size>, source: Source) {
-  var places = Places.new(source)
-  for order, offset in wires {
-    @header.stated_wires.push(StatedWire { order, place: places.at(offset) })
-  }
+  for order, origin in tokens.wires { @header.stated_wires.push(StatedWire { order, origin }) }
 }
 
 // A machine isn't C, so it can be outside the guard, as it is when files are piped in together.
@@ -120,10 +112,10 @@ fn Enclosure.after(self, keyword: Str, origin: Origin) -> Enclosure {
 }
 
 fn Reading.add_guard(edit self, name: Str, origin: Origin) {
-  @names.define_guard(name, origin.offset)
+  @names.define_guard(name, origin)
   if @header.guard is none {
     new_name = new_guard_name(name)
-    @names.reserve_guard(new_name, origin.offset)
+    @names.reserve_guard(new_name, origin)
     @header.guard = :named(new_name)
   }
 }
@@ -184,8 +176,8 @@ fn Reading.tie(edit self, id: Id, words: [Word]) -> Set<Id> {
 fn Reading.finish(take self) -> Input {
   claim if succeeds { is_inner_first(result.records) }
 
-  if @machines.is_empty() { fail Problem { message: "no machine is described" } }
-  if not @declarations.has_records() { fail Problem { message: "no struct is declared" } }
+  if @machines.is_empty() { fail Mistake { message: "no machine is described" } }
+  if not @declarations.has_records() { fail Mistake { message: "no struct is declared" } }
   order = arrange(take @declarations, @ties, @header.includes.known_tags())
   Input {
     machines: @machines.values(),

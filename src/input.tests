@@ -5,7 +5,7 @@ const one_machine = "machine m \{ order big; char signed; int 2; long 4; pointer
 // Returns the records' names in order, or else the problem.
 fn records_in(text: Str) -> Text {
   sources = [Source("machines", one_machine), Source("in", text)]
-  input = read_input(sources) catch Problem { message } { return message }
+  input = read_input(sources) catch mistake { return mistake.with_place(sources) }
   input.records.map(record => "{record.name.trim_prefix("struct ")}").join(" ")
 }
 
@@ -43,7 +43,8 @@ test "a machine may end in a semicolon, as a struct does" {
 
 test "there has to be a machine and a record" {
   expect records_in("") == "no struct is declared"
-  expect read_input([Source("in", `struct A { int x; };`)]) fails Problem {
+  expect read_input([Source("in", `struct A { int x; };`)]) fails Mistake {
+    origin: none,
     message: "no machine is described",
   }
 }
@@ -71,7 +72,7 @@ test "a comment is refused if joining two lines would move its end" {
 
 // Returns the records' names, or none if the text is refused.
 fn names(text: [u8]) -> List<Text>? {
-  input = read_input([Source("machines", one_machine), Source("in", text)]) catch Problem { .. } {
+  input = read_input([Source("machines", one_machine), Source("in", text)]) catch Mistake { .. } {
     return none
   }
 

@@ -6,7 +6,7 @@ import ./input { read_input }
 import ./machine { ByteOrder }
 import ./plan { Plan }
 import ./report { Section, print_report }
-import ./source { Problem, Source }
+import ./source { Source }
 
 // Rewrites C structs with explicit padding and fixed-width types, until several machines agree on
 // every offset. Exits with 1 if a record is unportable, and with 2 if the input is wrong.
@@ -29,8 +29,8 @@ fn read_sources(files: [cli.File]) -> List<Source> {
 fn main() -> u8 {
   options = cli.read<Options>("onelayout") catch e { return cli.report(e) }
   sources = read_sources(options.files) catch e { return io.report(2, "onelayout: {e}") }
-  plan = Plan.new(read_input(sources), options.wire) catch Problem { message } {
-    return io.report(2, "onelayout: {system.unquoted_line(message)}")
+  plan = Plan.new(read_input(sources), options.wire) catch mistake {
+    return io.report(2, "onelayout: {system.unquoted_line(mistake.with_place(sources))}")
   }
 
   for warning in plan.header.includes.warnings {

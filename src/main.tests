@@ -3,6 +3,7 @@
 import tasks
 import server/scenarios { CommandResult, run_command, start_command, write_file }
 import ./examples { birds }
+import ./source { Mistake }
 
 const machines: [u8] = embed "../example/machines.txt"
 const weather: [u8] = embed "../example/weather.h"
@@ -100,7 +101,7 @@ test "damaged input never causes a panic or a hang" (position: u16, new_byte: u8
   index = Int(position) % input.size
   if new_byte is some(byte) { input[index] = byte } else { input.truncate(index) }
   _ = tasks.isolated(limits: tasks.Limits { cpu: :total(5s), memory: 1 << 28 }, () => {
-    plan = Plan.new(read_input([Source("in", input)])) catch Problem { .. } { return 0 }
+    plan = Plan.new(read_input([Source("in", input)])) catch Mistake { .. } { return 0 }
     var size = 0
     print_report(plan, none, asserts: true, piece => size += piece.size)
     size

@@ -7,7 +7,7 @@ import ./needs { Need, Ties }
 import ./numbers { FixedWidth, Number, Sign }
 import ./records { Count, Field, Kind, Length }
 import ./reserved { is_stdint_macro, is_stdint_type }
-import ./source { Mistake, Origin }
+import ./source { Origin }
 import ./tokens { Macro, Word }
 
 // An enum's type is filed under its name as C spells it, such as "enum Mode". A typedef of an
@@ -33,7 +33,6 @@ pub fn Type.of(field: Field, take struct: Text?) -> Type {
 }
 
 pub type Names {
-  pub source: Size = 0,  // The one that's being read, which all the offsets below are in.
   pub readonly machines: List<Machine>,
   pub readonly is_stale: Bool = false,  // A machine came too late to judge some constant.
   has_judged: Bool = false,
@@ -65,7 +64,7 @@ pub fn Names.judge<T: Owned>(edit self, work: fn([Machine]) -> T fails Flaw) -> 
 
 // Returns false if the macro only repeats an earlier one.
 pub fn Names.define(edit self, macro: Macro) -> Bool {
-  @refuse_stdint_name(macro.name, macro.offset)
+  @refuse_stdint_name(macro.name, macro.origin)
   if not @add_macro(macro) { return false }
   @new_names.push(macro.name)
   @macros.add(macro.name)
@@ -76,7 +75,7 @@ fn Names.add_macro(edit self, macro: Macro) -> Bool {
   name = macro.name
   if @meanings.get(name) is some(:macro(earlier)) {
     if earlier.words() == macro.words() { return false }
-    fail @mistake(macro.offset, "{name} is declared twice")
+    fail macro.origin.mistake("{name} is declared twice")
   }
 
   // A macro may be moved above a declaration that came before it, so the order makes no difference.
@@ -87,25 +86,25 @@ fn Names.add_macro(edit self, macro: Macro) -> Bool {
 }
 
 // A guard is a macro with no body, which isn't copied.
-pub fn Names.define_guard(edit self, name: Str, offset: Size) {
-  _ = @add_macro(Macro { name, has_parameters: false, body: [], text: "", offset })
+pub fn Names.define_guard(edit self, name: Str, origin: Origin) {
+  _ = @add_macro(Macro { name, has_parameters: false, body: [], text: "", origin })
 }
 
 // The new header defines its own guard, so it mustn't have a copied macro of that name too.
-pub fn Names.reserve_guard(edit self, name: Str, offset: Size) {
+pub fn Names.reserve_guard(edit self, name: Str, origin: Origin) {
   if @macros.has(name) {
-    fail @mistake(offset, "{name} is already a macro, and the new header needs it for its guard")
+    fail origin.mistake("{name} is already a macro, and the new header needs it for its guard")
   }
 
-  @define_guard(name, offset)
+  @define_guard(name, origin)
 }
 
 // Declares a member or a type.
-pub fn Names.declare(edit self, name: Str, take meaning: Meaning, offset: Size) {
-  @refuse_macro(name, offset)
-  if @meanings.has(name) { fail @mistake(offset, "{name} is declared twice") }
+pub fn Names.declare(edit self, name: Str, take meaning: Meaning, origin: Origin) {
+  @refuse_macro(name, origin)
+  if @meanings.has(name) { fail origin.mistake("{name} is declared twice") }
   @refuse_if_used(name)
-  @refuse_stdint_name(name, offset)
+  @refuse_stdint_name(name, origin)
   @meanings[name] = meaning
   @new_names.push(name)
 }
@@ -125,12 +124,11 @@ pub fn Names.set_kind(edit self, typedef: Str, take kind: Kind) {
 pub fn Names.add_typedef(edit self, take words: List<Text>) -> Bool { @typedefs.put(words) }
 
 // In C, a struct and an enum can't have the same tag.
-pub fn Names.take_tag(edit self, keyword: Str, tag: Str, offset: Size) {
+pub fn Names.take_tag(edit self, keyword: Str, tag: Str, origin: Origin) {
   is_enum = keyword == "enum"
   if @tags.get_or_insert(tag, is_enum) != is_enum {
-    fail @mistake(
-      offset,
-      "{tag} is already the tag of {if is_enum { "struct" } else { "enum" }} {tag}",
+    fail origin.mistake(
+      "{tag} is already the tag of {if is_enum { "struct" } else { "enum" }} {tag}"
     )
   }
 
@@ -144,11 +142,9 @@ pub fn Names.use(edit self, name: Str) -> Meaning? {
 }
 
 // The same for a name that may come from an #include, as FILE does. It can't be declared later.
-pub fn Names.use_or_assume(edit self, name: Str, offset: Size) -> Meaning? {
+pub fn Names.use_or_assume(edit self, name: Str, origin: Origin) -> Meaning? {
   meaning = @use(name)
-  if meaning is none and not @unknowns.has(name) {
-    @unknowns[name] = Origin { source: @source, offset }
-  }
+  if meaning is none and not @unknowns.has(name) { @unknowns[name] = origin }
 
   meaning
 }
@@ -202,8 +198,8 @@ pub fn Names.put_needs_first(edit self, take needs: Set<Need>) {
 pub fn Names.finish(edit self, id: Id, words: [Word]) -> Ties {
   for word in words {
     if @mentions.has(word.text) { continue }
-    @refuse_macro(word.text, word.offset)
-    @mentions[word.text] = Origin { source: @source, offset: word.offset }
+    @refuse_macro(word.text, word.origin)
+    @mentions[word.text] = word.origin
   }
 
   for name in replace(edit @new_names, []) { @owners[name] = id }
@@ -222,8 +218,8 @@ fn Names.refuse_if_used(self, name: Str) {
   }
 }
 
-pub fn Names.refuse_macro(self, word: Str, offset: Size) {
-  if @is_macro(word) { fail @mistake(offset, misplaced_macro(word)) }
+pub fn Names.refuse_macro(self, word: Str, origin: Origin) {
+  if @is_macro(word) { fail origin.mistake(misplaced_macro(word)) }
 }
 
 fn misplaced_macro(name: Str) -> Text {
@@ -231,20 +227,16 @@ fn misplaced_macro(name: Str) -> Text {
 }
 
 // A field or a tag can have a type's name, but a macro would replace it.
-pub fn Names.refuse_stdint_macro(self, name: Str, offset: Size) {
-  if is_stdint_macro(name) { fail @mistake(offset, taken_by_stdint(name)) }
+pub fn Names.refuse_stdint_macro(self, name: Str, origin: Origin) {
+  if is_stdint_macro(name) { fail origin.mistake(taken_by_stdint(name)) }
 }
 
-fn Names.refuse_stdint_name(self, name: Str, offset: Size) {
-  if is_stdint_macro(name) or is_stdint_type(name) { fail @mistake(offset, taken_by_stdint(name)) }
+fn Names.refuse_stdint_name(self, name: Str, origin: Origin) {
+  if is_stdint_macro(name) or is_stdint_type(name) { fail origin.mistake(taken_by_stdint(name)) }
 }
 
 fn taken_by_stdint(name: Str) -> Text {
   "{name} is already declared in <stdint.h>, which the new header includes"
-}
-
-fn Names.mistake(self, offset: Size, message: Str) -> Mistake {
-  Origin { source: @source, offset }.mistake(message)
 }
 
 // These are the names from <stdint.h>. An intptr_t exists only to hold an address.

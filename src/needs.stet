@@ -54,9 +54,8 @@ pub fn arrange(take declarations: Declarations, ties: [Ties], known_tags: [Text]
   }
 
   declarations.in_order() catch Mistake { origin, .. } {
-    fail origin.mistake(
-      "{mutual_need}. If a parameter needs just a tag, begin with a line like 'struct Node;'"
-    )
+    advice = "If a parameter needs just a tag, begin with a line like 'struct Node;'"
+    fail Mistake { origin, message: "{mutual_need}. {advice}" }
   }
 }
 

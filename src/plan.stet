@@ -9,7 +9,7 @@ import ./records { Field, Kind, Record }
 import ./repair { Outcome, Uncountable, repair_all }
 import ./rules { are_outcomes_of, revised_scope }
 import ./scope { is_inner_first, scope_after }
-import ./source { Problem }
+import ./source { Mistake }
 
 pub type Plan {
   pub readonly machines: List<Machine>,
@@ -48,7 +48,7 @@ pub fn Plan.new(input: Input, wire: ByteOrder? = none) -> Plan {
   outcomes = repair_all(
     input.records, input.machines, input.header.macros,
   ) catch Uncountable { record } {
-    fail Problem { message: "{record} is too large: it has over 2^56 bytes" }
+    fail Mistake { message: "{record} is too large: it has over 2^56 bytes" }
   }
 
   var plan = Plan {
@@ -95,10 +95,10 @@ pub fn Plan.new(input: Input, wire: ByteOrder? = none) -> Plan {
 fn stated_order(wires: [StatedWire]) -> ByteOrder? {
   first = try wires.first()
   other = wires.first_where(wire => wire.order != first.order) else return first.order
-  fail Problem {
-    message: "{other.place}: this says {other.order.name}-endian, "
-      + "but an earlier comment says {first.order.name}-endian: choose with --wire",
-  }
+  fail other.origin.mistake(
+    "this says {other.order.name}-endian, "
+      + "but an earlier comment says {first.order.name}-endian: choose with --wire"
+  )
 }
 
 // As few machines as possible have to swap. The first machine settles a tie.

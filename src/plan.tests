@@ -1,5 +1,7 @@
 import server/scenarios { CommandResult, run_command, write_file }
-import ./examples { crane, heron, plan_of, printed, rules_of, three_machines, two_machines, wren }
+import ./examples {
+  Problem, crane, heron, plan_of, printed, rules_of, three_machines, two_machines, wren,
+}
 import ./input { read_input }
 import ./main { run_on, with_tool }
 import ./source { Source }
@@ -85,7 +87,7 @@ test "the comments have to agree, within a file and between files" (files: List<
   input = read_input(sources + [Source("rest", two_machines + `struct A { int a; };`)])
   orders = files.flat_map(stated => stated)
   if orders.has(:big) and orders.has(:little) {
-    expect Plan.new(input) fails Problem { .. }
+    expect Plan.new(input) fails Mistake { .. }
   } else {
     expect Plan.new(input).wire == (orders.first() else :little)
   }

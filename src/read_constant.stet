@@ -6,16 +6,14 @@ import ./source { readable }
 import ./tokens { Tokens, is_name }
 
 pub fn read_constant(edit tokens: Tokens, edit names: Names) -> Int {
-  start = tokens.offset
-  calculate(edit tokens, edit names) catch Flaw { message } {
-    fail tokens.problem_at(start, message)
-  }
+  start = tokens.origin()
+  calculate(edit tokens, edit names) catch Flaw { message } { fail start.mistake(message) }
 }
 
 // Passes one token of a length that isn't worked out, and shows `see` the tokens that it stands
 // for.
 pub fn skip_in_length<E>(edit tokens: Tokens, edit names: Names, see: fn(Str, edit Names) fails E) {
-  start = tokens.offset
+  start = tokens.origin()
   var expansion = Expansion.new(tokens.next), done = Set<Text>()
   while expansion.next(edit names) is some(piece) {
     match piece {
@@ -26,7 +24,7 @@ pub fn skip_in_length<E>(edit tokens: Tokens, edit names: Names, see: fn(Str, ed
         0,
         names,
       ) catch Flaw { message } {
-        fail tokens.problem_at(start, message)
+        fail start.mistake(message)
       }
       :token(token) => see(token, edit names)
     }

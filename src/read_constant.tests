@@ -1,7 +1,6 @@
 import server/scenarios { CommandResult }
-import ./examples { body_of, crane, header_of, lark, plan_of, rules_of, stork, wren }
+import ./examples { Problem, body_of, crane, header_of, lark, plan_of, rules_of, stork, wren }
 import ./main { run_on, with_tool }
-import ./source { Problem }
 import ./tables { offset_table }
 
 // Returns the length's value, or else the problem.

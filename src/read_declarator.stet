@@ -6,12 +6,12 @@ import ./read_parameters { skip_parameters }
 import ./read_record { Base, read_qualifiers }
 import ./records { Count, Length }
 import ./reserved { is_keyword }
-import ./source { Problem }
+import ./source { Origin }
 import ./tokens { Tokens }
 
 pub data Declarator {
   name: Text,
-  offset: Size,
+  origin: Origin,
   stars: Text,                    // Such as "*" or "(*)". It's empty unless this declares pointers.
   dimensions: List<Length> = [],  // Its own, and not those of what it points to.
   count: Count = 1,
@@ -32,14 +32,14 @@ pub fn read_declarator(
   if levels.size > 1 and levels.all(stars => stars.is_empty()) { fail tokens.expected("'*'") }
   refuse_keyword_as_name(tokens, base, what)
   if base.qualifiers.contains("restrict") and base.named?.kind is not some(:address) {
-    fail tokens.problem_at(base.offset, "restrict can only qualify a pointer")
+    fail base.origin.mistake("restrict can only qualify a pointer")
   }
 
-  offset = tokens.offset
+  origin = tokens.origin()
   name = read_name(edit tokens, names, what)
   var declarator = Declarator {
     name,
-    offset,
+    origin,
     stars: levels.join("(") + ")".repeat(levels.size - 1),
   }
 
@@ -72,9 +72,9 @@ fn Declarator.read_suffixes(
   while layer is not :function and tokens.eat("[") {
     // An array that's pointed to needs no length.
     if layer is not :pointer or tokens.next != "]" {
-      start = tokens.offset
+      start = tokens.origin()
       (value, wording) = read_length(edit tokens, edit names)
-      count = times(count, value) else fail tokens.problem_at(start, too_large)
+      count = times(count, value) else fail start.mistake(too_large)
       if layer is :name {
         @dimensions.push(Length { value, wording })
         @count = count
@@ -112,11 +112,11 @@ fn read_length(edit tokens: Tokens, edit names: Names) -> (Int, Frozen<Text>?) {
     return (number, none)
   }
 
-  start = tokens.offset
+  start = tokens.origin()
   value = read_constant(edit tokens, edit names)
   wording = tokens.phrase_since(start)
   if value < 1 {
-    fail tokens.problem_at(start, "expected an array length of 1 or more, but found '{wording}'")
+    fail start.mistake("expected an array length of 1 or more, but found '{wording}'")
   }
 
   (value, if plain_number(wording) is none { Frozen.of(wording) } else { none })
@@ -125,9 +125,8 @@ fn read_length(edit tokens: Tokens, edit names: Names) -> (Int, Frozen<Text>?) {
 // In `uint8_t const;`, what was meant as a name has been read as part of the type.
 fn refuse_keyword_as_name(tokens: Tokens, base: Base, what: Str) {
   if not tokens.is_at_word() and is_keyword(tokens.previous) and tokens.previous != base.spelling {
-    fail Problem {
-      message: "{tokens.expected(what).message} after the keyword '{tokens.previous}'",
-    }
+    expected = tokens.expected(what).message
+    fail tokens.origin().mistake("{expected} after the keyword '{tokens.previous}'")
   }
 }
 
@@ -138,5 +137,5 @@ pub fn read_name(edit tokens: Tokens, names: Names, what: Str) -> Text {
 
 pub fn check_name(tokens: Tokens, names: Names, what: Str) {
   if is_keyword(tokens.next) { fail tokens.expected(what) }
-  names.refuse_stdint_macro(tokens.next, tokens.offset)
+  names.refuse_stdint_macro(tokens.next, tokens.origin())
 }

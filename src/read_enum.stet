@@ -10,7 +10,7 @@ import ./tokens { Tokens }
 
 // Reads from the word `enum` through the closing brace, and declares the tag and the members.
 pub fn read_enum(edit tokens: Tokens, edit names: Names) -> Kind {
-  start = tokens.offset
+  start = tokens.origin()
   tokens.demand("enum")
   name: Text? = if tokens.next == "\{" {
     none
@@ -37,7 +37,7 @@ pub fn read_enum(edit tokens: Tokens, edit names: Names) -> Kind {
 
 // Returns the member's value.
 fn read_member(edit tokens: Tokens, edit names: Names, previous: Int?) -> Int {
-  start = tokens.offset
+  start = tokens.origin()
   name = read_name(edit tokens, names, "a member's name")
   exact: i128 = if tokens.eat("=") {
     read_constant(edit tokens, edit names)
@@ -48,7 +48,7 @@ fn read_member(edit tokens: Tokens, edit names: Names, previous: Int?) -> Int {
   value = names.judge(
     machines => to_int(exact, "{name}'s value of {exact}", machines)
   ) catch Flaw { message } {
-    fail tokens.problem_at(start, message)
+    fail start.mistake(message)
   }
 
   names.declare(name, :member(value), start)

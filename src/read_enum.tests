@@ -1,12 +1,11 @@
 import server/scenarios { CommandResult }
 import ./examples {
-  body_of, crane, header_of, heron, lark, plan_of, rules_of, stork, two_machines, with_small_enums,
-  wren,
+  Problem, body_of, crane, header_of, heron, lark, plan_of, rules_of, stork, two_machines,
+  with_small_enums, wren,
 }
 import ./findings { findings }
 import ./main { run_on, with_tool }
 import ./numbers { Format }
-import ./source { Problem }
 
 const record = `struct A { enum E e; };`
 

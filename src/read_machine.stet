@@ -17,16 +17,14 @@ type Rules {
 
 pub fn read_machine(edit tokens: Tokens) -> Machine {
   tokens.demand("machine")
-  start = tokens.offset
+  start = tokens.origin()
   name = tokens.word("the machine's name")
   tokens.demand("\{")
   var rules = Rules {}, given = Set<Text>()
   while tokens.next != "}" {
-    rule_start = tokens.offset
+    rule_start = tokens.origin()
     rule = rules.read(edit tokens)
-    if given.has(rule) {
-      fail tokens.problem_at(rule_start, "'{rule}' is given twice")
-    }
+    if given.has(rule) { fail rule_start.mistake("'{rule}' is given twice") }
 
     given.add(rule)
     tokens.demand(";")
@@ -36,7 +34,7 @@ pub fn read_machine(edit tokens: Tokens) -> Machine {
   _ = tokens.end_with("}")
   if tokens.next == ";" { _ = tokens.end_with(";") }
   rules.finish(name) catch Missing { rule } {
-    fail tokens.problem_at(start, "machine {name} needs a rule for '{rule}'")
+    fail start.mistake("machine {name} needs a rule for '{rule}'")
   }
 }
 
@@ -68,16 +66,13 @@ fn Rules.read(edit self, edit tokens: Tokens) -> Text {
     @alignments["record align"] = read_alignment(edit tokens)
     "record align"
   } else if tokens.eat("align") {
-    start = tokens.offset
+    start = tokens.origin()
     alignment = read_alignment(edit tokens)
     var rule: Text = "align"
     if tokens.eat("for") {
       width = read_width(edit tokens)
       if width % alignment != 0 {
-        fail tokens.problem_at(
-          start,
-          "an array of {width}-byte numbers can't align each to {alignment}",
-        )
+        fail start.mistake("an array of {width}-byte numbers can't align each to {alignment}")
       }
 
       rule = "align for {width}"

@@ -1,12 +1,16 @@
-import ./examples { heron }
-import ./source { Problem, Source }
+import ./examples { Problem, heron }
+import ./source { Source }
 
 const heron_rules = "order big; char signed; int 2; long 4; pointer 4; align 2;"
 
 fn parse(rules: Str) -> Machine {
   source = Source("in", "machine heron \{\n{rules}\n}")
-  var tokens = Tokens.new(source)
-  read_machine(edit tokens)
+  {
+    var tokens = Tokens.new(source, 0)
+    read_machine(edit tokens)
+  } catch mistake {
+    fail Problem { message: mistake.with_place([source]) }
+  }
 }
 
 fn problem(rules: Str) -> Text {

@@ -4,6 +4,7 @@ import ./names { Names }
 import ./read_constant { skip_in_length }
 import ./read_declarator { check_name }
 import ./reserved { is_keyword }
+import ./source { Origin }
 import ./tokens { Tokens, is_name }
 
 // This begins after the opening parenthesis.
@@ -20,7 +21,7 @@ pub fn skip_parameters(edit tokens: Tokens, edit names: Names) {
     }
 
     if scan.is_at_tag() { check_name(tokens, names, "the {scan.previous}'s name") }
-    offset = tokens.offset
+    origin = tokens.origin()
     scan.is_in_length = brackets > 0
 
     // A tag is listed among the declaration's words, so that it can't become a macro later.
@@ -28,10 +29,10 @@ pub fn skip_parameters(edit tokens: Tokens, edit names: Names) {
       skip_in_length(
         edit tokens,
         edit names,
-        (token, edit known) => scan.see(token, offset, edit known),
+        (token, edit known) => scan.see(token, origin, edit known),
       )
     } else {
-      scan.see(tokens.next, offset, edit names)
+      scan.see(tokens.next, origin, edit names)
       tokens.advance()
     }
   }
@@ -55,9 +56,9 @@ type Scan {
 
 fn Scan.is_at_tag(self) -> Bool { @previous is "struct" | "enum" | "union" }
 
-fn Scan.see(edit self, token: Str, offset: Size, edit names: Names) {
+fn Scan.see(edit self, token: Str, origin: Origin, edit names: Names) {
   if @is_in_length and is_name(token) {
-    if @is_at_tag() { names.need(token) } else { _ = names.use_or_assume(token, offset) }
+    if @is_at_tag() { names.need(token) } else { _ = names.use_or_assume(token, origin) }
   }
 
   match token {
@@ -79,7 +80,7 @@ fn Scan.see(edit self, token: Str, offset: Size, edit names: Names) {
         @level = Level { ..outer, is_named: true }
       }
     }
-    else => if is_name(token) { @see_word(token, offset, edit names) }
+    else => if is_name(token) { @see_word(token, origin, edit names) }
   }
 
   @previous = token
@@ -91,7 +92,7 @@ fn Scan.need_body_if_held(self, edit names: Names) {
   if @level.is_held and @level.struct is some(struct) { names.need_body(struct) }
 }
 
-fn Scan.see_word(edit self, word: Str, offset: Size, edit names: Names) {
+fn Scan.see_word(edit self, word: Str, origin: Origin, edit names: Names) {
   match @previous {
     "struct" => {
       struct = "struct {word}"
@@ -99,8 +100,8 @@ fn Scan.see_word(edit self, word: Str, offset: Size, edit names: Names) {
       names.need_tag(struct)
       @see_type(struct, is_held: true, edit names)
     }
-    "enum" => _ = names.use_or_assume("enum {word}", offset)
-    "(" | "," => if names.use_or_assume(word, offset) is some(:type(declared)) {
+    "enum" => _ = names.use_or_assume("enum {word}", origin)
+    "(" | "," => if names.use_or_assume(word, origin) is some(:type(declared)) {
       @see_type(declared.struct, is_held: declared.kind is :record(_), edit names)
     } else if is_keyword(word) {
       @level.struct = none

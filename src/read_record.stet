@@ -1,9 +1,10 @@
 // Reads a C struct whose fields are numbers, other structs, pointers, or arrays of those.
 import ./header { Passage }
 import ./names { Names, Type, standard_kind }
-import ./numbers { Number, Rank, Sign }
+import ./numbers { Number, Sign }
 import ./read_declarator { Declarator, read_declarator, read_name, times, too_large }
 import ./records { Alias, Field, Kind, Record }
+import ./source { Origin }
 import ./tokens { Tokens }
 
 pub type Declaration = record(Record) | passage(Passage)
@@ -12,7 +13,7 @@ pub type Declaration = record(Record) | passage(Passage)
 pub fn read_struct(edit tokens: Tokens, edit names: Names) -> Declaration {
   heading = tokens.take_heading()
   tokens.demand("struct")
-  start = tokens.offset
+  start = tokens.origin()
   name = read_tagged("struct", edit tokens, edit names)
   if tokens.next == ";" {
     names.announce(name)
@@ -25,7 +26,7 @@ pub fn read_struct(edit tokens: Tokens, edit names: Names) -> Declaration {
 
 // Reads the tag after `struct` or `enum`, and returns the two words.
 pub fn read_tagged(keyword: Str, edit tokens: Tokens, edit names: Names) -> Text {
-  start = tokens.offset
+  start = tokens.origin()
   tag = read_name(edit tokens, names, "the {keyword}'s name")
   names.take_tag(keyword, tag, start)
   "{keyword} {tag}"
@@ -38,7 +39,12 @@ pub fn end_passage(edit tokens: Tokens, take heading: List<Text>) -> Passage {
 }
 
 // Reads the braces and all that's in them. The struct's name is at `start`.
-pub fn read_fields(edit tokens: Tokens, edit names: Names, name: Str, start: Size) -> List<Field> {
+pub fn read_fields(
+  edit tokens: Tokens,
+  edit names: Names,
+  name: Str,
+  start: Origin,
+) -> List<Field> {
   tokens.demand("\{")
   var fields = List<Field>(), taken = Set<Text>()
   loop {
@@ -46,20 +52,18 @@ pub fn read_fields(edit tokens: Tokens, edit names: Names, name: Str, start: Siz
     if tokens.eat("}") { break }
     base = read_base(edit tokens, edit names)
     loop {
-      field_start = tokens.offset
+      field_start = tokens.origin()
 
       // An inner struct is needed before any macro in the lengths is, since it's named first.
       if tokens.is_at_word() and base.kind is some(:record(inner)) { names.need_record(inner) }
       declarator = read_declarator(edit tokens, edit names, base, "a field's name")
       field = field_of(base, declarator, tokens)
       if taken.has(field.name) {
-        fail tokens.problem_at(field_start, "{name} has two fields named {field.name}")
+        fail field_start.mistake("{name} has two fields named {field.name}")
       }
 
       taken.add(field.name)
-      if tokens.next == ":" {
-        fail tokens.problem_at(tokens.offset, "bit-fields aren't supported")
-      }
+      if tokens.next == ":" { fail tokens.origin().mistake("bit-fields aren't supported") }
 
       is_last = tokens.next != ","
       fields.push(Field { ..field, wording: tokens.end_with(if is_last { ";" } else { "," }) })
@@ -67,7 +71,7 @@ pub fn read_fields(edit tokens: Tokens, edit names: Names, name: Str, start: Siz
     }
   }
 
-  if fields.is_empty() { fail tokens.problem_at(start, "{name} has no fields") }
+  if fields.is_empty() { fail start.mistake("{name} has no fields") }
   fields
 }
 
@@ -80,16 +84,16 @@ pub data Base {
   kind: Kind?,
   spelling: Text,
   qualifiers: Text,
-  offset: Size,
+  origin: Origin,
   named: Type? = none,
   stands_for: Text? = none,  // The unknown type, if this is a typedef of one.
 }
 
 pub fn read_base(edit tokens: Tokens, edit names: Names) -> Base {
   var qualifiers = read_qualifiers(edit tokens), words = List<Text>()
-  offset = tokens.offset
-  names.refuse_macro(tokens.next, offset)
-  if tokens.next == "union" { fail tokens.problem_at(offset, "unions aren't supported") }
+  origin = tokens.origin()
+  names.refuse_macro(tokens.next, origin)
+  if tokens.next == "union" { fail origin.mistake("unions aren't supported") }
 
   var kind: Kind? = none, named: Type? = none, stands_for: Text? = none
   if tokens.eat("struct") {
@@ -98,7 +102,7 @@ pub fn read_base(edit tokens: Tokens, edit names: Names) -> Base {
   } else if tokens.eat("enum") {
     words.push(read_reference("enum", edit tokens, edit names))
     some(:type(declared)) =
-      names.use(words[0]) else fail tokens.problem_at(offset, "{words[0]} isn't declared")
+      names.use(words[0]) else fail origin.mistake("{words[0]} isn't declared")
     named = declared
   } else if is_number_word(tokens.next) {
     while is_number_word(tokens.next) {
@@ -110,11 +114,11 @@ pub fn read_base(edit tokens: Tokens, edit names: Names) -> Base {
   } else {
     words.push(tokens.word("a type or '}'"))
     kind = standard_kind(words[0])
-    if kind is none and names.use_or_assume(words[0], offset) is some(meaning) {
+    if kind is none and names.use_or_assume(words[0], origin) is some(meaning) {
       match take meaning {
         :type(declared) => named = declared
         :unknown_type(unknown) => stands_for = unknown
-        :macro(_) | :member(_) => fail tokens.problem_at(offset, "{words[0]} isn't a type")
+        :macro(_) | :member(_) => fail origin.mistake("{words[0]} isn't a type")
       }
     }
   }
@@ -124,7 +128,7 @@ pub fn read_base(edit tokens: Tokens, edit names: Names) -> Base {
     kind: kind else named?.kind,
     spelling: words.join(" "),
     qualifiers,
-    offset,
+    origin,
     named,
     stands_for,
   }
@@ -137,7 +141,7 @@ fn read_reference(keyword: Str, edit tokens: Tokens, edit names: Names) -> Text 
     if tokens.next != "\{" { return name }
   }
 
-  fail tokens.problem_at(tokens.offset, "a struct or an enum can't be declared inside a struct")
+  fail tokens.origin().mistake("a struct or an enum can't be declared inside a struct")
 }
 
 pub fn read_qualifiers(edit tokens: Tokens) -> Text {
@@ -172,7 +176,7 @@ fn number_spelled(words: [Text]) -> Number? {
 }
 
 pub fn field_of(base: Base, take declarator: Declarator, tokens: Tokens) -> Field {
-  Declarator { name, offset, stars, dimensions, count } = take declarator
+  Declarator { name, origin, stars, dimensions, count } = take declarator
   field = Field {
     name,
     kind: :address,
@@ -183,14 +187,14 @@ pub fn field_of(base: Base, take declarator: Declarator, tokens: Tokens) -> Fiel
   }
 
   if not stars.is_empty() { return field }
-  kind = base.kind else fail tokens.problem_at(base.offset, base.why_unknown())
+  kind = base.kind else fail base.origin.mistake(base.why_unknown())
   named = base.named else return Field { ..field, kind, spelling: base.spelling }
   Field {
     ..field,
     kind,
     spelling: base.spelling,
     dimensions: field.dimensions + named.dimensions,
-    count: times(count, named.count) else fail tokens.problem_at(offset, too_large),
+    count: times(count, named.count) else fail origin.mistake(too_large),
     alias: Frozen.of(Alias {
       dimension_count: named.dimensions.size,
       qualifiers: named.qualifiers,

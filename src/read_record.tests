@@ -1,12 +1,18 @@
 import server/scenarios { CommandResult }
-import ./examples { body_of, crane, plan_of, rules_of, wren }
+import ./examples { Problem, body_of, crane, plan_of, rules_of, wren }
 import ./main { run_on, unportable_line, with_tool }
-import ./source { Problem, Source }
+import ./source { Source }
 
 fn parse(body: Str) -> List<Field> {
   source = Source("in", "struct A \{\n{body}\n};")
-  var tokens = Tokens.new(source), names = Names.new([])
-  :record(record) = read_struct(edit tokens, edit names) else panic("it has a body")
+  declaration = {
+    var tokens = Tokens.new(source, 0), names = Names.new([])
+    read_struct(edit tokens, edit names)
+  } catch mistake {
+    fail Problem { message: mistake.with_place([source]) }
+  }
+
+  :record(record) = declaration else panic("it has a body")
   record.fields
 }
 

@@ -54,12 +54,12 @@ fn read_in_place(
   qualifiers: Str,
 ) -> Record {
   tokens.demand("struct")
-  start = tokens.offset
+  start = tokens.origin()
   has_tag = tokens.next != "\{"
   spelling: Text = if has_tag { read_tagged("struct", edit tokens, edit names) } else { "struct" }
   fields =
     read_fields(edit tokens, edit names, if has_tag { spelling } else { "this struct" }, start)
-  after_body = tokens.offset
+  after_body = tokens.origin()
   base = base_after_body(edit tokens, :record(spelling), qualifiers)
   declared = read_declarators(edit tokens, edit names, base)
   typedef = Typedef {
@@ -95,8 +95,8 @@ fn name_by_typedef(declared: [Field], edit names: Names) -> Text {
 }
 
 fn base_after_body(edit tokens: Tokens, take kind: Kind, qualifiers: Str) -> Base {
-  offset = tokens.offset
-  Base { kind, spelling: "", qualifiers: qualifiers + read_qualifiers(edit tokens), offset }
+  origin = tokens.origin()
+  Base { kind, spelling: "", qualifiers: qualifiers + read_qualifiers(edit tokens), origin }
 }
 
 // Passes all the tokens up to the ';' that ends a declaration, and returns them.
@@ -125,7 +125,7 @@ fn read_declarators(edit tokens: Tokens, edit names: Names, base: Base) -> List<
   struct: Text? = if base.kind is some(:record(name)) { name } else { base.named?.struct }
   var fields = List<Field>()
   loop {
-    start = tokens.offset
+    start = tokens.origin()
     declarator = read_declarator(edit tokens, edit names, base, "the typedef's name")
     if unknown_type(base, declarator) is some(unknown) {
       names.declare(declarator.name, :unknown_type(unknown), start)

@@ -25,21 +25,20 @@ pub fn readable(text: Str) -> Text { original_bytes(text).utf8_lossy() }
 // Returns the character that begins at `offset`, for a message.
 pub fn Source.character_at(self, offset: Size) -> Char? { readable(@text[offset..]).chars.first() }
 
-// A mistake in the input. The message begins with its place, if it has one.
-pub data Problem { message: Text }
-
-pub fn Source.problem(self, offset: Size, message: Str) -> Problem {
-  var places = Places.new(self)
-  Problem { message: "{places.at(offset)}: {message}" }
-}
-
 // A place in the input: the index of a source, and an offset there.
 pub data Origin { source: Size, offset: Size }
 
-// A Problem whose line and column haven't been worked out, for code that doesn't hold the sources.
-pub data Mistake { origin: Origin, message: Text }
+// A mistake in the input. It has no origin if no one place is to blame.
+pub data Mistake { origin: Origin? = none, message: Text }
 
 pub fn Origin.mistake(self, message: Str) -> Mistake { Mistake { origin: self, message } }
+
+// Returns the message, after its file, line and column.
+pub fn Mistake.with_place(self, sources: [Source]) -> Text {
+  origin = @origin else return @message
+  var places = Places.new(sources[origin.source])
+  "{places.at(origin.offset)}: {@message}"
+}
 
 // Finds places in a source, from first to last. It counts on from the previous one, since a file
 // may have a warning on every line.

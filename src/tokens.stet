@@ -5,7 +5,7 @@ import scan
 import ./constants { plain_number }
 import ./machine { ByteOrder }
 import ./records { Wording }
-import ./source { Problem, Source, with_line_feeds }
+import ./source { Mistake, Origin, Source, with_line_feeds }
 
 const word_bytes = ascii_set_where(c => c is 'a'..='z' | 'A'..='Z' | '0'..='9' | '_')
 const line_breaks = ascii_set("\r\n")
@@ -18,14 +18,15 @@ pub const mark_start = "/* onelayout: "
 
 data Comment { text: Text, is_trailing: Bool }
 
-pub data Word { text: Str, offset: Size }
+pub data Word { text: Str, origin: Origin }
 
 // A cursor that always has one token in hand.
 pub type Tokens {
   source: read Source,
+  source_index: Size,
   scanner: scan.Scanner,
-  pub readonly next: Str,     // A word, a number or punctuation. It's empty at the end.
-  pub readonly offset: Size,  // Where `next` begins.
+  pub readonly next: Str,  // A word, a number or punctuation. It's empty at the end.
+  offset: Size,            // Where `next` begins.
   pub readonly previous: Str = "",
   written: Text = "",  // What's been passed since the last wording was taken.
   gap: Text = "",      // The spaces and comments before `next`.
@@ -33,17 +34,22 @@ pub type Tokens {
   // Those that have been passed since the last heading was taken.
   pub readonly words: List<Word> = [],
   // Where the command's comments first say that records travel in each order.
-  pub readonly wires: Map<ByteOrder, Size> = Map(),
+  pub readonly wires: Map<ByteOrder, Origin> = Map(),
 }
 
-pub fn Tokens.new(source: Source) -> Tokens {
-  var tokens = Tokens { source, scanner: scan.new(source.text), next: "", offset: 0 }
+pub fn Tokens.new(source: Source, source_index: Size) -> Tokens {
+  var tokens = Tokens { source, source_index, scanner: scan.new(source.text), next: "", offset: 0 }
   tokens.advance()
   tokens
 }
 
+// Returns the place of the next token.
+pub fn Tokens.origin(self) -> Origin { @origin_at(@offset) }
+
+fn Tokens.origin_at(self, offset: Size) -> Origin { Origin { source: @source_index, offset } }
+
 pub fn Tokens.advance(edit self) {
-  if @is_at_word() { @words.push(Word { text: @next, offset: @offset }) }
+  if @is_at_word() { @words.push(Word { text: @next, origin: @origin() }) }
   @pass_constant()
 }
 
@@ -96,20 +102,20 @@ fn Tokens.read_comment(edit self) -> Text? {
   if @scanner.eat("//") {
     // A compiler would take the next line as part of the comment, along with any field on it.
     if before_joiner(@scanner.eat_until_one_of(line_breaks)) is not none {
-      fail @problem_at(start, "a // comment can't end in a backslash, or in ??/")
+      fail @origin_at(start).mistake("a // comment can't end in a backslash, or in ??/")
     }
   } else if @scanner.eat("/*") {
     if join_lines(@scanner.eat_until_text("*/")).contains("*/") {
-      fail @problem_at(start, "a comment's */ can't be split over two lines")
+      fail @origin_at(start).mistake("a comment's */ can't be split over two lines")
     }
 
-    if not @scanner.eat("*/") { fail @problem_at(start, "this comment never ends") }
+    if not @scanner.eat("*/") { fail @origin_at(start).mistake("this comment never ends") }
   } else {
     return none
   }
 
   comment: Text = @scanner.text_since(start)
-  if wire_in(comment) is some(order) and not @wires.has(order) { @wires[order] = start }
+  if wire_in(comment) is some(order) and not @wires.has(order) { @wires[order] = @origin_at(start) }
   comment
 }
 
@@ -164,10 +170,11 @@ pub fn Tokens.drop_declaration<E>(edit self, pass: fn(edit Tokens) fails E) {
 }
 
 // Returns the code that has been passed since `start`, on one line and without its comments.
-pub fn Tokens.phrase_since(self, start: Size) -> Text {
+pub fn Tokens.phrase_since(self, start: Origin) -> Text {
   var again = Tokens {
     source: @source,
-    scanner: scan.new(@source.text[start..@offset]),
+    source_index: @source_index,
+    scanner: scan.new(@source.text[start.offset..@offset]),
     next: "",
     offset: 0,
   }
@@ -219,16 +226,12 @@ pub fn Tokens.word(edit self, what: Str) -> Text {
 // Returns the next token's value if it's a whole number, which is decimal, hex or octal as in C.
 pub fn Tokens.number(self) -> Int? { plain_number(@next) }
 
-pub fn Tokens.expected(self, what: Str) -> Problem {
+pub fn Tokens.expected(self, what: Str) -> Mistake {
   found: Text = match @source.character_at(@offset) {
     some(character) if Int(character) < 128 => "'{@next}'"
     some(character) => "'{character}'"
     none => "the end of the file"
   }
 
-  @problem_at(@offset, "expected {what}, but found {found}")
-}
-
-pub fn Tokens.problem_at(self, offset: Size, message: Str) -> Problem {
-  @source.problem(offset, message)
+  @origin().mistake("expected {what}, but found {found}")
 }
