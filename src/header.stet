@@ -2,6 +2,7 @@
 import ./includes { Includes }
 import ./machine { ByteOrder }
 import ./source { Origin }
+import ./guards
 
 // Stands for one declaration: a record by its name, or any other by its place among the passages.
 pub type Id = record(Text) | passage(Size)
@@ -14,17 +15,12 @@ pub data Passage {
   is_macro: Bool = false,
 }
 
-pub type Guard = pragma_once | named(Text)
-
-// The prefix keeps the old header from hiding the new one.
-pub fn new_guard_name(name: Str) -> Text { "ONELAYOUT_{name.trim_prefix("ONELAYOUT_")}" }
-
 // What a header that's read back says of the wire, and where.
 pub data StatedWire { order: ByteOrder, origin: Origin }
 
 pub data Header {
   stated_wires: List<StatedWire> = [],
-  guard: Guard? = none,
+  guard: guards.Guard? = none,
   includes: Includes,
   passages: List<Passage> = [],
   macros: Set<Text> = Set(),

@@ -1,6 +1,7 @@
 // Reads the input files, and puts each declaration after those that it needs.
 import ./assertions { read_assertion }
-import ./header { Header, Id, Passage, StatedWire, new_guard_name }
+import ./guards { Enclosure, new_guard_name }
+import ./header { Header, Id, Passage, StatedWire }
 import ./includes { Includes }
 import ./machine { Machine }
 import ./names { Names }
@@ -8,7 +9,7 @@ import ./needs { Ties, arrange }
 import ./order { Declarations }
 import ./read_enum { read_enum }
 import ./read_machine { read_machine }
-import ./read_record { Declaration, end_passage, read_struct }
+import ./read_record { Declaration, read_struct }
 import ./read_typedef { read_typedef }
 import ./records { Record }
 import ./scope { is_inner_first }
@@ -51,64 +52,58 @@ fn read_once(sources: [Source], take known: List<Machine>) -> Reading {
   reading
 }
 
-// How far a file has got, as to an #ifndef around all of it.
-type Enclosure = untouched | unguarded | open(Origin) | closed
-
 fn Reading.read_file(edit self, source: Source, index: Size) {
-  var tokens = Tokens.new(source, index)
-  var places = Places.new(source)
+  var tokens = Tokens.new(source, index), places = Places.new(source)
   var enclosure = Enclosure.untouched
   while not tokens.next.is_empty() {
-    origin = tokens.origin()
-    keyword: Text = if tokens.next == "#" { "#{tokens.read_directive()}" } else { tokens.next }
-    enclosure = enclosure.after(keyword, origin)
-    match keyword {
-      "machine" => @add_machine(read_machine(edit tokens), origin)
-      "struct" => @add(read_struct(edit tokens, edit @names), tokens.words, origin)
-      "enum" => {
-        heading = tokens.take_heading()
-        _ = read_enum(edit tokens, edit @names)
-        @add(:passage(end_passage(edit tokens, heading)), tokens.words, origin)
-      }
-      "typedef" => if read_typedef(edit tokens, edit @names) is some(declaration) {
-        @add(declaration, tokens.words, origin)
-      }
-      "_Static_assert" => @drop_assertion(edit tokens, origin)
-      "#include" =>
-        @header.includes.add(tokens.end_include(), @header.passages.size, places.at(origin.offset))
-      "#define" => @read_macro(edit tokens, origin)
-      "#ifndef" => @add_guard(tokens.end_guard(), origin)
-      "#endif" => tokens.end_line("#endif")
-      else => {
-        if tokens.next != "#" {
-          fail tokens.expected("'machine', 'struct', 'enum' or 'typedef'")
-        }
-
-        // Any other directive, such as #pragma pack or #if, could change a layout.
-        if keyword != "#pragma" or not tokens.end_pragma_once() {
-          fail origin.mistake("only #include, #define and guards are supported")
-        }
-
-        if @header.guard is none { @header.guard = :pragma_once }
-      }
+    if tokens.next == "#" {
+      directive = "#{tokens.read_directive()}"
+      enclosure = enclosure.after(directive, tokens.origin())
+      @end_directive(directive, edit tokens, edit places)
+    } else {
+      enclosure = enclosure.after(tokens.next, tokens.origin())
+      @read_declaration(edit tokens)
     }
   }
 
-  if enclosure is :open(start) { fail start.mistake("this #ifndef has no #endif") }
+  enclosure.check_end()
   for order, origin in tokens.wires { @header.stated_wires.push(StatedWire { order, origin }) }
 }
 
-// A machine isn't C, so it can be outside the guard, as it is when files are piped in together.
-fn Enclosure.after(self, keyword: Str, origin: Origin) -> Enclosure {
-  match (self, keyword) {
-    (_, "machine" | "#pragma") => self
-    (:untouched, "#ifndef") => :open(origin)
-    (:open(_), "#endif") => :closed
-    (:untouched | :unguarded, "#endif") => fail origin.mistake("this #endif has no #ifndef")
-    (_, "#ifndef") | (:closed, _) => fail origin.mistake("a guard has to be around a whole file")
-    (:untouched, _) => :unguarded
-    else => self
+fn Reading.read_declaration(edit self, edit tokens: Tokens) {
+  origin = tokens.origin()
+  match tokens.next {
+    "machine" => @add_machine(read_machine(edit tokens), origin)
+    "struct" => @add(read_struct(edit tokens, edit @names), tokens.words, origin)
+    "enum" => @add(read_enum(edit tokens, edit @names), tokens.words, origin)
+    "typedef" => if read_typedef(edit tokens, edit @names) is some(declaration) {
+      @add(declaration, tokens.words, origin)
+    }
+    "_Static_assert" => @drop_assertion(edit tokens, origin)
+    else => fail tokens.expected("'machine', 'struct', 'enum' or 'typedef'")
   }
+}
+
+// Any other directive, such as #pragma pack or #if, could change a layout.
+const unsupported_directive = "only #include, #define and guards are supported"
+
+// Reads what follows the directive's name.
+fn Reading.end_directive(edit self, directive: Str, edit tokens: Tokens, edit places: Places) {
+  origin = tokens.origin()
+  match directive {
+    "#include" =>
+      @header.includes.add(tokens.end_include(), @header.passages.size, places.at(origin.offset))
+    "#define" => @read_macro(edit tokens, origin)
+    "#ifndef" => @add_guard(tokens.end_guard(), origin)
+    "#endif" => tokens.end_line("#endif")
+    "#pragma" => @read_pragma(edit tokens, origin)
+    else => fail origin.mistake(unsupported_directive)
+  }
+}
+
+fn Reading.read_pragma(edit self, edit tokens: Tokens, origin: Origin) {
+  if not tokens.end_pragma_once() { fail origin.mistake(unsupported_directive) }
+  if @header.guard is none { @header.guard = :pragma_once }
 }
 
 fn Reading.add_guard(edit self, name: Str, origin: Origin) {

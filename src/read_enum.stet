@@ -1,15 +1,22 @@
-// Reads the members of a C enum.
+// Reads a C enum.
 import ./constants { Flaw, to_int }
 import ./names { Names, Type }
 import ./numbers { enum_holding }
 import ./read_constant { read_constant }
 import ./read_declarator { read_name }
-import ./read_record { read_inner_macros, read_tagged }
+import ./read_record { Declaration, end_passage, read_inner_macros, read_tagged }
 import ./records { Kind }
 import ./tokens { Tokens }
 
+// Reads an enum that's a declaration by itself.
+pub fn read_enum(edit tokens: Tokens, edit names: Names) -> Declaration {
+  heading = tokens.take_heading()
+  _ = read_enum_type(edit tokens, edit names)
+  :passage(end_passage(edit tokens, heading))
+}
+
 // Reads from the word `enum` through the closing brace, and declares the tag and the members.
-pub fn read_enum(edit tokens: Tokens, edit names: Names) -> Kind {
+pub fn read_enum_type(edit tokens: Tokens, edit names: Names) -> Kind {
   start = tokens.origin()
   tokens.demand("enum")
   name: Text? = if tokens.next == "\{" {

@@ -1,7 +1,7 @@
 // Reads a C typedef, which may declare a struct or an enum in place.
 import ./names { Names, Type }
 import ./read_declarator { Declarator, read_declarator }
-import ./read_enum { read_enum }
+import ./read_enum { read_enum_type }
 import ./read_record {
   Base, Declaration, end_passage, field_of, read_base, read_fields, read_qualifiers, read_tagged,
 }
@@ -28,7 +28,7 @@ pub fn read_typedef(edit tokens: Tokens, edit names: Names) -> Declaration? {
   }
 
   base = if has_body and tokens.next == "enum" {
-    kind = read_enum(edit tokens, edit names)
+    kind = read_enum_type(edit tokens, edit names)
     base_after_body(edit tokens, kind, qualifiers)
   } else {
     rest = read_base(edit tokens, edit names)
