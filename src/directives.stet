@@ -122,7 +122,7 @@ fn Tokens.read_define(edit self) -> Macro {
 
     if line.quote is none and @read_comment() is some(comment) {
       line.push(' ')
-      if not comment.starts_with(mark_start) { end = @scanner.offset() }
+      if not is_mark(comment) { end = @scanner.offset() }
     } else {
       line.push(character)
       _ = @scanner.next()

@@ -1,6 +1,7 @@
 // Says in words where the machines first disagree on each record, and what was done about it.
 import ./agreement { Difference }
 import ./machine { Machine }
+import ./marks { wire_statement }
 import ./plan { Plan }
 import ./records { Field }
 import ./repair { Outcome }
@@ -13,7 +14,7 @@ pub fn wire_summary(plan: Plan) -> Text {
     "marked fields are swapped on {swappers}"
   }
 
-  "Records travel {plan.wire.name}-endian, and {duty}."
+  "{wire_statement(plan.wire)}, and {duty}."
 }
 
 pub fn findings(plan: Plan, outcome: Outcome) -> Text {

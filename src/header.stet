@@ -1,7 +1,5 @@
 // All that goes into the new header, apart from the records themselves.
 import ./includes { Includes }
-import ./machine { ByteOrder }
-import ./source { Origin }
 import ./guards
 
 // Stands for one declaration: a record by its name, or any other by its place among the passages.
@@ -15,11 +13,7 @@ pub data Passage {
   is_macro: Bool = false,
 }
 
-// What a header that's read back says of the wire, and where.
-pub data StatedWire { order: ByteOrder, origin: Origin }
-
 pub data Header {
-  stated_wires: List<StatedWire> = [],
   guard: guards.Guard? = none,
   includes: Includes,
   passages: List<Passage> = [],

@@ -1,9 +1,10 @@
 // Reads the input files, and puts each declaration after those that it needs.
 import ./assertions { read_assertion }
 import ./guards { Enclosure, new_guard_name }
-import ./header { Header, Id, Passage, StatedWire }
+import ./header { Header, Id, Passage }
 import ./includes { Includes }
 import ./machine { Machine }
+import ./marks { StatedWire }
 import ./names { Names }
 import ./needs { Ties, arrange }
 import ./order { Declarations }
@@ -16,7 +17,12 @@ import ./scope { is_inner_first }
 import ./source { Mistake, Origin, Places, Source }
 import ./tokens { Tokens, Word }
 
-pub data Input { machines: List<Machine>, records: List<Record>, header: Header }
+pub data Input {
+  machines: List<Machine>,
+  records: List<Record>,
+  header: Header,
+  stated_wires: List<StatedWire>,
+}
 
 pub fn read_input(sources: [Source]) -> Input {
   claim if succeeds { is_inner_first(result.records) }
@@ -31,6 +37,7 @@ type Reading {
   declarations: Declarations,
   ties: List<Ties> = [],
   header: Header,
+  stated_wires: List<StatedWire> = [],
 }
 
 // A constant has to suit every machine. If one came too late for that, a second reading knows of
@@ -67,7 +74,7 @@ fn Reading.read_file(edit self, source: Source, index: Size) {
   }
 
   enclosure.check_end()
-  for order, origin in tokens.wires { @header.stated_wires.push(StatedWire { order, origin }) }
+  for order, origin in tokens.wires { @stated_wires.push(StatedWire { order, origin }) }
 }
 
 fn Reading.read_declaration(edit self, edit tokens: Tokens) {
@@ -178,5 +185,6 @@ fn Reading.finish(take self) -> Input {
     machines: @machines.values(),
     records: order.records,
     header: Header { ..take @header, macros: @names.macros, order: order.ids },
+    stated_wires: @stated_wires,
   }
 }

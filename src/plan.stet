@@ -1,9 +1,10 @@
 // All that the reports are made from: each record's outcome, and who has to swap which bytes.
 part proofs/plan
 
-import ./header { Header, StatedWire }
+import ./header { Header }
 import ./input { Input }
 import ./machine { ByteOrder, Machine }
+import ./marks { StatedWire }
 import ./numbers { Width }
 import ./records { Field, Kind, Record }
 import ./repair { Outcome, Uncountable, repair_all }
@@ -33,7 +34,7 @@ pub fn Plan.new(input: Input, wire: ByteOrder? = none) -> Plan {
 
   // Rule 12 of NOTES.md.
   claim if succeeds and wire is none {
-    every stated in input.header.stated_wires { result.wire == stated.order }
+    every stated in input.stated_wires { result.wire == stated.order }
   }
 
   // Rule 6 of NOTES.md.
@@ -54,7 +55,7 @@ pub fn Plan.new(input: Input, wire: ByteOrder? = none) -> Plan {
   var plan = Plan {
     machines: input.machines,
     outcomes: [],
-    wire: wire else stated_order(input.header.stated_wires) else commonest_order(input.machines),
+    wire: wire else stated_order(input.stated_wires) else commonest_order(input.machines),
     header: input.header,
     positions: Map(),
     order_sensitive: Set(),

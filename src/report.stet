@@ -1,6 +1,6 @@
 // Puts the report's four sections together.
 import io
-import ./declarations { write_header }
+import ./write_header { write_header }
 import ./findings { findings, wire_summary }
 import ./plan { Plan }
 import ./samples { write_sample }

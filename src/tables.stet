@@ -1,6 +1,6 @@
 // Shows where each of a record's fields lies on one machine, now and as it was declared.
 import unicode
-import ./declarations { swap_action }
+import ./write_header { swap_action }
 import ./findings { bytes }
 import ./machine { Machine }
 import ./plan { Plan }

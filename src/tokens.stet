@@ -4,6 +4,7 @@ part directives
 import scan
 import ./constants { plain_number }
 import ./machine { ByteOrder }
+import ./marks { is_mark, wire_in }
 import ./records { Wording }
 import ./source { Mistake, Origin, Source, with_line_feeds }
 
@@ -11,10 +12,6 @@ const word_bytes = ascii_set_where(c => c is 'a'..='z' | 'A'..='Z' | '0'..='9' |
 const line_breaks = ascii_set("\r\n")
 const blanks = ascii_set(" \t\u{b}\u{c}")
 const spaces = ascii_set(" \t\u{b}\u{c}\r\n")
-
-// The comments that this command writes begin so. They're dropped when they're read back, since
-// they may be out of date.
-pub const mark_start = "/* onelayout: "
 
 data Comment { text: Text, is_trailing: Bool }
 
@@ -88,7 +85,7 @@ fn Tokens.read_gap(edit self) {
       return
     }
 
-    if comment.starts_with(mark_start) {
+    if is_mark(comment) {
       @gap.add(space.trim_suffix("  "))
     } else {
       @gap.add("{space}{comment}")
@@ -117,13 +114,6 @@ fn Tokens.read_comment(edit self) -> Text? {
   comment: Text = @scanner.text_since(start)
   if wire_in(comment) is some(order) and not @wires.has(order) { @wires[order] = @origin_at(start) }
   comment
-}
-
-// Returns the byte order that a header's first line gives, if this comment is such a line.
-fn wire_in(comment: Str) -> ByteOrder? {
-  message = try comment.strip_prefix(mark_start)
-  rest = try message.strip_prefix("Records travel ")
-  ByteOrder.all.first_where(order => rest.starts_with("{order.name}-endian"))
 }
 
 // Returns the rest of a line that some compiler would join to the next. They differ on whether

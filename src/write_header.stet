@@ -2,11 +2,11 @@
 import ./assertions { asserted_size, assertion }
 import ./findings { wire_summary }
 import ./header { Passage }
+import ./marks { mark }
 import ./plan { Plan }
 import ./records { Field, Record }
 import ./repair { Outcome }
 import ./source { original_bytes }
-import ./tokens { mark_start }
 
 pub fn write_header<E>(plan: Plan, asserts: Bool, add: fn([u8]) fails E) {
   add(preamble(plan))
@@ -108,8 +108,6 @@ pub fn swap_action(field: Field) -> Text {
   if field.kind is :record(_) { return "swap its marked fields" }
   if field.count > 1 { "swap each" } else { "swap" }
 }
-
-fn mark(message: Str) -> Text { "{mark_start}{message} */" }
 
 fn lines(comments: [Text], indent: Str) -> Text {
   comments.map(comment => "{indent}{comment}\n").join("")
