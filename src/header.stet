@@ -1,6 +1,5 @@
 // All that goes into the new header, apart from the records themselves.
-import ./includes { Includes }
-import ./guards
+import ./guards { Guard }
 
 // Stands for one declaration: a record by its name, or any other by its place among the passages.
 pub type Id = record(Text) | passage(Size)
@@ -13,12 +12,13 @@ pub data Passage {
   is_macro: Bool = false,
 }
 
-pub data Header {
-  guard: guards.Guard? = none,
-  includes: Includes,
-  passages: List<Passage> = [],
-  macros: Set<Text> = Set(),
-  order: List<Id> = [],  // Each declaration comes after those that it needs.
-}
+// A line among the #includes. A macro is given by its place among the passages.
+pub type TopLine = include(Text) | macro(Size)
 
-pub fn Header.is_macro(self, id: Id) -> Bool { id is :passage(index) and @passages[index].is_macro }
+pub data Header {
+  guard: Guard?,
+  top: List<TopLine>,
+  body: List<Id>,  // The other declarations, each after those that it needs.
+  passages: List<Passage>,
+  macros: Set<Text>,  // The names of those that it copies.
+}

@@ -1,5 +1,6 @@
 // What becomes of the input's #includes, none of which is followed.
-import ./source { readable }
+import ./header { Id, TopLine }
+import ./source { Origin, Places, Source, readable }
 
 // These are C11's. They're safe to copy, since none of them changes how a struct is packed.
 const standard_headers: [Str; 29] = [
@@ -10,40 +11,58 @@ const standard_headers: [Str; 29] = [
   "<uchar.h>", "<wchar.h>", "<wctype.h>",
 ]
 
+// Any repair may need this one.
+const stdint = "<stdint.h>"
+
+// The name is as it was written, with its brackets or quotes.
+data Dropped { name: Text, origin: Origin }
+
 pub type Includes {
-  // The standard headers, each with the number of passages before its first #include.
-  headers: Map<Text, Size> = Map(),
-  pub readonly warnings: List<Text> = [],  // One for each #include that's dropped.
+  top: Set<TopLine> = Set(),        // All up to the last #include that's been copied.
+  waiting_macros: List<Size> = [],  // Those since then, which the next one would bring to the top.
+  dropped: List<Dropped> = [],
 }
 
 pub fn Includes.new() -> Includes { Includes {} }
 
-// Returns the headers that the new one includes, each with the number of passages before it. Any
-// repair may need <stdint.h>, which goes just before the first of the others.
-pub fn Includes.copied(self) -> Map<Text, Size> {
-  var copied = Map<Text, Size>()
-  copied["<stdint.h>"] = @headers.values().first() else 0
-  for name, position in @headers {
-    if not copied.has(name) { copied[name] = position }
+pub fn Includes.add(edit self, take name: Text, origin: Origin) {
+  if not standard_headers.has(name) {
+    @dropped.push(Dropped { name, origin })
+  } else if not @top.has(:include(name)) {
+    for index in replace(edit @waiting_macros, []) { @top.put(:macro(index)) }
+    @top.put(:include(stdint))
+    @top.put(:include(name))
   }
-
-  copied
 }
 
-// The name is as it was written, with its brackets or quotes.
-pub fn Includes.add(edit self, name: Str, passage_count: Size, place: Str) {
-  if standard_headers.has(name) {
-    if not @headers.has(name) { @headers[name] = passage_count }
-  } else {
-    @warnings.push(
-      "{place}: warning: {readable(name)} isn't read, so any packing that it sets is ignored"
-    )
+// A macro may set a later header up, as NDEBUG does, and so keeps its place above it.
+pub fn Includes.add_macro(edit self, index: Size) { @waiting_macros.push(index) }
+
+pub fn Includes.top_lines(self) -> List<TopLine> {
+  if @top.is_empty() { [:include(stdint)] } else { @top.keys() }
+}
+
+pub fn Includes.is_at_top(self, id: Id) -> Bool {
+  id is :passage(index) and @top.has(:macro(index))
+}
+
+// Returns a warning for each #include that's dropped.
+pub fn Includes.warnings(self, sources: [Source]) -> List<Text> {
+  var warnings = List<Text>()
+  for in_one_file in @dropped.chunks_by(include => include.origin.source) {
+    var places = Places.new(sources[in_one_file[0].origin.source])
+    for include in in_one_file {
+      (place, name) = (places.at(include.origin.offset), readable(include.name))
+      warnings.push("{place}: warning: {name} isn't read, so any packing that it sets is ignored")
+    }
   }
+
+  warnings
 }
 
 // Returns the structs that C11 has the copied headers declare.
 pub fn Includes.known_tags(self) -> List<Text> {
-  @headers.keys().flat_map(header => tags_in(header))
+  standard_headers.filter(name => @top.has(:include(name))).flat_map(name => tags_in(name))
 }
 
 fn tags_in(header: Str) -> List<Text> {

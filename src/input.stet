@@ -1,6 +1,6 @@
 // Reads the input files, and puts each declaration after those that it needs.
 import ./assertions { read_assertion }
-import ./guards { Enclosure, new_guard_name }
+import ./guards { Enclosure, Guard, new_guard_name }
 import ./header { Header, Id, Passage }
 import ./includes { Includes }
 import ./machine { Machine }
@@ -14,7 +14,7 @@ import ./read_record { Declaration, read_struct }
 import ./read_typedef { read_typedef }
 import ./records { Record }
 import ./scope { is_inner_first }
-import ./source { Mistake, Origin, Places, Source }
+import ./source { Mistake, Origin, Source }
 import ./tokens { Tokens, Word }
 
 pub data Input {
@@ -22,12 +22,13 @@ pub data Input {
   records: List<Record>,
   header: Header,
   stated_wires: List<StatedWire>,
+  warnings: List<Text>,
 }
 
 pub fn read_input(sources: [Source]) -> Input {
   claim if succeeds { is_inner_first(result.records) }
 
-  read_files(sources).finish()
+  read_files(sources).finish(sources)
 }
 
 // What has been read so far.
@@ -36,7 +37,9 @@ type Reading {
   names: Names,
   declarations: Declarations,
   ties: List<Ties> = [],
-  header: Header,
+  passages: List<Passage> = [],
+  includes: Includes,
+  guard: Guard? = none,
   stated_wires: List<StatedWire> = [],
 }
 
@@ -52,7 +55,7 @@ fn read_once(sources: [Source], take known: List<Machine>) -> Reading {
     machines: Map(),
     names: Names.new(known),
     declarations: Declarations.new(),
-    header: Header { includes: Includes.new() },
+    includes: Includes.new(),
   }
 
   for index, source in sources { reading.read_file(source, index) }
@@ -60,13 +63,12 @@ fn read_once(sources: [Source], take known: List<Machine>) -> Reading {
 }
 
 fn Reading.read_file(edit self, source: Source, index: Size) {
-  var tokens = Tokens.new(source, index), places = Places.new(source)
-  var enclosure = Enclosure.untouched
+  var tokens = Tokens.new(source, index), enclosure = Enclosure.untouched
   while not tokens.next.is_empty() {
     if tokens.next == "#" {
       directive = "#{tokens.read_directive()}"
       enclosure = enclosure.after(directive, tokens.origin())
-      @end_directive(directive, edit tokens, edit places)
+      @end_directive(directive, edit tokens)
     } else {
       enclosure = enclosure.after(tokens.next, tokens.origin())
       @read_declaration(edit tokens)
@@ -95,11 +97,10 @@ fn Reading.read_declaration(edit self, edit tokens: Tokens) {
 const unsupported_directive = "only #include, #define and guards are supported"
 
 // Reads what follows the directive's name.
-fn Reading.end_directive(edit self, directive: Str, edit tokens: Tokens, edit places: Places) {
+fn Reading.end_directive(edit self, directive: Str, edit tokens: Tokens) {
   origin = tokens.origin()
   match directive {
-    "#include" =>
-      @header.includes.add(tokens.end_include(), @header.passages.size, places.at(origin.offset))
+    "#include" => @includes.add(tokens.end_include(), origin)
     "#define" => @read_macro(edit tokens, origin)
     "#ifndef" => @add_guard(tokens.end_guard(), origin)
     "#endif" => tokens.end_line("#endif")
@@ -110,15 +111,15 @@ fn Reading.end_directive(edit self, directive: Str, edit tokens: Tokens, edit pl
 
 fn Reading.read_pragma(edit self, edit tokens: Tokens, origin: Origin) {
   if not tokens.end_pragma_once() { fail origin.mistake(unsupported_directive) }
-  if @header.guard is none { @header.guard = :pragma_once }
+  if @guard is none { @guard = :pragma_once }
 }
 
 fn Reading.add_guard(edit self, name: Str, origin: Origin) {
   @names.define_guard(name, origin)
-  if @header.guard is none {
+  if @guard is none {
     new_name = new_guard_name(name)
     @names.reserve_guard(new_name, origin)
-    @header.guard = :named(new_name)
+    @guard = :named(new_name)
   }
 }
 
@@ -159,10 +160,11 @@ fn Reading.add(edit self, take declaration: Declaration, words: [Word], origin: 
       @declarations.add_record(record, needs, origin)
     }
     :passage(passage) => {
-      index = @header.passages.size
+      index = @passages.size
       needs = @tie(:passage(index), words)
       @declarations.add_passage(index, needs, origin)
-      @header.passages.push(passage)
+      if passage.is_macro { @includes.add_macro(index) }
+      @passages.push(passage)
     }
   }
 }
@@ -175,16 +177,23 @@ fn Reading.tie(edit self, id: Id, words: [Word]) -> Set<Id> {
   needs
 }
 
-fn Reading.finish(take self) -> Input {
+fn Reading.finish(take self, sources: [Source]) -> Input {
   claim if succeeds { is_inner_first(result.records) }
 
   if @machines.is_empty() { fail Mistake { message: "no machine is described" } }
   if not @declarations.has_records() { fail Mistake { message: "no struct is declared" } }
-  order = arrange(take @declarations, @ties, @header.includes.known_tags())
+  order = arrange(take @declarations, @ties, @includes.known_tags())
   Input {
     machines: @machines.values(),
     records: order.records,
-    header: Header { ..take @header, macros: @names.macros, order: order.ids },
+    header: Header {
+      guard: @guard,
+      top: @includes.top_lines(),
+      body: order.ids.filter(id => not @includes.is_at_top(id)),
+      passages: take @passages,
+      macros: @names.macros,
+    },
     stated_wires: @stated_wires,
+    warnings: @includes.warnings(sources),
   }
 }

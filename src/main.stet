@@ -26,15 +26,19 @@ fn read_sources(files: [cli.File]) -> List<Source> {
   files.map(file => Source("{file.path()}", io.reader(file.path()).read_all()))
 }
 
+// The warnings wait for the plan, since an input with a mistake gets none.
+fn make_plan(sources: [Source], wire: ByteOrder?) -> Plan {
+  input = read_input(sources)
+  plan = Plan.new(input, wire)
+  for warning in input.warnings { Log.line("onelayout: {system.unquoted_line(warning)}") }
+  plan
+}
+
 fn main() -> u8 {
   options = cli.read<Options>("onelayout") catch e { return cli.report(e) }
   sources = read_sources(options.files) catch e { return io.report(2, "onelayout: {e}") }
-  plan = Plan.new(read_input(sources), options.wire) catch mistake {
+  plan = make_plan(sources, options.wire) catch mistake {
     return io.report(2, "onelayout: {system.unquoted_line(mistake.with_place(sources))}")
-  }
-
-  for warning in plan.header.includes.warnings {
-    Log.line("onelayout: {system.unquoted_line(warning)}")
   }
 
   io.with_stdout(add => print_report(plan, options.only, options.asserts, add)) catch e {

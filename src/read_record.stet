@@ -57,7 +57,7 @@ pub fn read_fields(
       // An inner struct is needed before any macro in the lengths is, since it's named first.
       if tokens.is_at_word() and base.kind is some(:record(inner)) { names.need_record(inner) }
       declarator = read_declarator(edit tokens, edit names, base, "a field's name")
-      field = field_of(base, declarator, tokens)
+      field = field_of(base, declarator)
       if taken.has(field.name) {
         fail field_start.mistake("{name} has two fields named {field.name}")
       }
@@ -175,7 +175,7 @@ fn number_spelled(words: [Text]) -> Number? {
   }
 }
 
-pub fn field_of(base: Base, take declarator: Declarator, tokens: Tokens) -> Field {
+pub fn field_of(base: Base, take declarator: Declarator) -> Field {
   Declarator { name, origin, stars, dimensions, count } = take declarator
   field = Field {
     name,

@@ -130,7 +130,7 @@ fn read_declarators(edit tokens: Tokens, edit names: Names, base: Base) -> List<
     if unknown_type(base, declarator) is some(unknown) {
       names.declare(declarator.name, :unknown_type(unknown), start)
     } else {
-      field = field_of(base, declarator, tokens)
+      field = field_of(base, declarator)
       names.declare(field.name, :type(Type.of(field, struct)), start)
       fields.push(field)
     }

@@ -10,11 +10,9 @@ import ./source { original_bytes }
 
 pub fn write_header<E>(plan: Plan, asserts: Bool, add: fn([u8]) fails E) {
   add(preamble(plan))
-  last_include = plan.header.includes.copied().values().last() else panic("one is <stdint.h>")
   var follows_macro = false
-  for id in plan.header.order {
-    is_macro = plan.header.is_macro(id)
-    if is_macro and id is :passage(at) and at < last_include { continue }  // The preamble has it.
+  for id in plan.header.body {
+    is_macro = id is :passage(at) and plan.header.passages[at].is_macro
     if not (follows_macro and is_macro) { add("\n") }
     follows_macro = is_macro
     match id {
@@ -38,15 +36,12 @@ fn preamble(plan: Plan) -> List<u8> {
     none => ""
   }
 
-  var bytes = original_bytes("{mark(wire_summary(plan))}\n{guard}"), start = 0
-  for name, end in plan.header.includes.copied() {
-    // A macro may set a header up, as NDEBUG does.
-    for passage in plan.header.passages[start..end] {
-      if passage.is_macro { bytes.append(copied(passage)) }
+  var bytes = original_bytes("{mark(wire_summary(plan))}\n{guard}")
+  for line in plan.header.top {
+    match line {
+      :include(name) => bytes.extend("#include {name}\n")
+      :macro(index) => bytes.append(copied(plan.header.passages[index]))
     }
-
-    bytes.extend("#include {name}\n")
-    start = end
   }
 
   bytes
