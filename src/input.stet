@@ -1,13 +1,13 @@
 // Reads the input files, and puts each declaration after those that it needs.
 import ./assertions { read_assertion }
+import ./declarations { Declarations }
 import ./guards { Enclosure, Guard, new_guard_name }
-import ./header { Header, Id, Passage }
+import ./header { Header, Passage }
 import ./includes { Includes }
 import ./machine { Machine }
 import ./marks { StatedWire }
 import ./names { Names }
-import ./needs { Ties, arrange }
-import ./order { Declarations }
+import ./order { arrange }
 import ./read_enum { read_enum }
 import ./read_machine { read_machine }
 import ./read_record { Declaration, read_struct }
@@ -36,7 +36,6 @@ type Reading {
   machines: Map<Text, Machine>,
   names: Names,
   declarations: Declarations,
-  ties: List<Ties> = [],
   passages: List<Passage> = [],
   includes: Includes,
   guard: Guard? = none,
@@ -156,25 +155,17 @@ fn Reading.add(edit self, take declaration: Declaration, words: [Word], origin: 
         fail origin.mistake("{record.name} is declared twice")
       }
 
-      needs = @tie(:record(record.name), words)
-      @declarations.add_record(record, needs, origin)
+      (needs, tags) = @names.finish(:record(record.name), words)
+      @declarations.add_record(record, needs, tags, origin)
     }
     :passage(passage) => {
       index = @passages.size
-      needs = @tie(:passage(index), words)
-      @declarations.add_passage(index, needs, origin)
+      (needs, tags) = @names.finish(:passage(index), words)
+      @declarations.add_passage(index, needs, tags, origin)
       if passage.is_macro { @includes.add_macro(index) }
       @passages.push(passage)
     }
   }
-}
-
-// Keeps the ties of the declaration that has just been read, and returns its plain needs.
-fn Reading.tie(edit self, id: Id, words: [Word]) -> Set<Id> {
-  ties = @names.finish(id, words)
-  needs = ties.plain_needs()
-  @ties.push(ties)
-  needs
 }
 
 fn Reading.finish(take self, sources: [Source]) -> Input {
@@ -182,7 +173,7 @@ fn Reading.finish(take self, sources: [Source]) -> Input {
 
   if @machines.is_empty() { fail Mistake { message: "no machine is described" } }
   if not @declarations.has_records() { fail Mistake { message: "no struct is declared" } }
-  order = arrange(take @declarations, @ties, @includes.known_tags())
+  order = arrange(@declarations, @includes.known_tags())
   Input {
     machines: @machines.values(),
     records: order.records,

@@ -3,7 +3,7 @@
 import ./constants { Flaw }
 import ./header { Id }
 import ./machine { Machine }
-import ./needs { Need, Ties }
+import ./needs { Need }
 import ./numbers { FixedWidth, Number, Sign }
 import ./records { Count, Field, Kind, Length }
 import ./reserved { is_stdint_macro, is_stdint_type }
@@ -193,9 +193,9 @@ pub fn Names.put_needs_first(edit self, take needs: Set<Need>) {
   @needs.add_all(later)
 }
 
-// Ends the declaration that's being read, and returns what it needs. None of its words can be a
-// macro's name.
-pub fn Names.finish(edit self, id: Id, words: [Word]) -> Ties {
+// Ends the declaration that's being read, and returns its needs and its tags. None of its words can
+// be a macro's name.
+pub fn Names.finish(edit self, id: Id, words: [Word]) -> (Set<Need>, List<Text>) {
   for word in words {
     if @mentions.has(word.text) { continue }
     @refuse_macro(word.text, word.origin)
@@ -209,7 +209,7 @@ pub fn Names.finish(edit self, id: Id, words: [Word]) -> Ties {
     if id == :record(tag) or not @tag_sources.has(tag) { @tag_sources[tag] = id }
   }
 
-  Ties { id, needs: @take_needs().keys(), tags }
+  (@take_needs(), tags)
 }
 
 fn Names.refuse_if_used(self, name: Str) {

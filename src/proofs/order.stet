@@ -1,4 +1,4 @@
-// What holds at each step of the search in `Declarations.in_order`.
+// What holds at each step of the search in `in_order`.
 part of order
 
 // The finished records are the ones that have been put in order.
@@ -13,17 +13,23 @@ spec fn is_progress(ordered: [Record], finished: Set<Id>, by_id: Map<Id, Declare
     }
 }
 
-// The stack holds different unfinished declarations. Each need that one of them has passed is
-// either finished or next on the stack.
-spec fn is_path(stack: [Visit], finished: Set<Id>, by_id: Map<Id, Declared>) -> Bool {
+// The stack holds different unfinished declarations. The provider of each need that one of them has
+// passed is either finished or next on the stack.
+spec fn is_path(
+  stack: [Visit],
+  finished: Set<Id>,
+  declarations: Declarations,
+  attempt: Attempt,
+) -> Bool {
   every i, visit in stack {
     not finished.has(visit.id)
       and (every j in 0..i { stack[j].id != visit.id })
-      and by_id.get(visit.id) is some(outer)
+      and declarations.by_id.get(visit.id) is some(outer)
       and every at, need in outer.needs {
         at >= visit.next_need
-          or finished.has(need)
-          or (i + 1 < stack.size and stack[i + 1].id == need)
+          or declarations.provider(visit.id, need, attempt) is not some(provider)
+          or finished.has(provider)
+          or (i + 1 < stack.size and stack[i + 1].id == provider)
       }
   }
 }
