@@ -1,12 +1,12 @@
 // Reads the input files, and puts each declaration after those that it needs.
 import ./assertions { read_assertion }
+import ./context { Context }
 import ./declarations { Declarations }
 import ./guards { Enclosure, Guard, new_guard_name }
 import ./header { Header, Passage }
 import ./includes { Includes }
 import ./machine { Machine }
 import ./marks { StatedWire }
-import ./names { Names }
 import ./order { arrange }
 import ./read_enum { read_enum }
 import ./read_machine { read_machine }
@@ -34,7 +34,7 @@ pub fn read_input(sources: [Source]) -> Input {
 // What has been read so far.
 type Reading {
   machines: Map<Text, Machine>,
-  names: Names,
+  context: Context,
   declarations: Declarations,
   passages: List<Passage> = [],
   includes: Includes,
@@ -46,13 +46,13 @@ type Reading {
 // them all from the start.
 fn read_files(sources: [Source]) -> Reading {
   first = read_once(sources, [])
-  if first.names.is_stale { read_once(sources, first.machines.values()) } else { first }
+  if first.context.judges.is_stale { read_once(sources, first.machines.values()) } else { first }
 }
 
 fn read_once(sources: [Source], take known: List<Machine>) -> Reading {
   var reading = Reading {
     machines: Map(),
-    names: Names.new(known),
+    context: Context.new(known),
     declarations: Declarations.new(),
     includes: Includes.new(),
   }
@@ -82,9 +82,9 @@ fn Reading.read_declaration(edit self, edit tokens: Tokens) {
   origin = tokens.origin()
   match tokens.next {
     "machine" => @add_machine(read_machine(edit tokens), origin)
-    "struct" => @add(read_struct(edit tokens, edit @names), tokens.words, origin)
-    "enum" => @add(read_enum(edit tokens, edit @names), tokens.words, origin)
-    "typedef" => if read_typedef(edit tokens, edit @names) is some(declaration) {
+    "struct" => @add(read_struct(edit tokens, edit @context), tokens.words, origin)
+    "enum" => @add(read_enum(edit tokens, edit @context), tokens.words, origin)
+    "typedef" => if read_typedef(edit tokens, edit @context) is some(declaration) {
       @add(declaration, tokens.words, origin)
     }
     "_Static_assert" => @drop_assertion(edit tokens, origin)
@@ -114,10 +114,10 @@ fn Reading.read_pragma(edit self, edit tokens: Tokens, origin: Origin) {
 }
 
 fn Reading.add_guard(edit self, name: Str, origin: Origin) {
-  @names.define_guard(name, origin)
+  @context.names.define_guard(name, origin)
   if @guard is none {
     new_name = new_guard_name(name)
-    @names.reserve_guard(new_name, origin)
+    @context.names.reserve_guard(new_name, origin)
     @guard = :named(new_name)
   }
 }
@@ -128,13 +128,13 @@ fn Reading.add_machine(edit self, machine: Machine, origin: Origin) {
   }
 
   @machines[machine.name] = machine
-  @names.add_machine(machine)
+  @context.judges.add_machine(machine)
 }
 
 fn Reading.read_macro(edit self, edit tokens: Tokens, origin: Origin) {
   heading = tokens.take_heading()
   macro = tokens.end_define()
-  if @names.define(macro) {
+  if @context.define(macro) {
     @add(:passage(Passage { heading, text: macro.text, is_macro: true }), [], origin)
   }
 }
@@ -155,12 +155,14 @@ fn Reading.add(edit self, take declaration: Declaration, words: [Word], origin: 
         fail origin.mistake("{record.name} is declared twice")
       }
 
-      (needs, tags) = @names.finish(:record(record.name), words)
+      @context.names.mention(words)
+      (needs, tags) = @context.needs.finish(:record(record.name))
       @declarations.add_record(record, needs, tags, origin)
     }
     :passage(passage) => {
       index = @passages.size
-      (needs, tags) = @names.finish(:passage(index), words)
+      @context.names.mention(words)
+      (needs, tags) = @context.needs.finish(:passage(index))
       @declarations.add_passage(index, needs, tags, origin)
       if passage.is_macro { @includes.add_macro(index) }
       @passages.push(passage)
@@ -182,7 +184,7 @@ fn Reading.finish(take self, sources: [Source]) -> Input {
       top: @includes.top_lines(),
       body: order.ids.filter(id => not @includes.is_at_top(id)),
       passages: take @passages,
-      macros: @names.macros,
+      macros: @context.names.macros,
     },
     stated_wires: @stated_wires,
     warnings: @includes.warnings(sources),

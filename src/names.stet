@@ -1,9 +1,6 @@
-// What the names that have been declared so far mean, in all the files, and which of them the
-// declaration that's being read needs.
+// What the names that have been declared so far mean, in all the files, and which can't be
+// declared.
 import ./constants { Flaw }
-import ./header { Id }
-import ./machine { Machine }
-import ./needs { Need }
 import ./numbers { FixedWidth, Number, Sign }
 import ./records { Count, Field, Kind, Length }
 import ./reserved { is_stdint_macro, is_stdint_type }
@@ -33,40 +30,24 @@ pub fn Type.of(field: Field, take struct: Text?) -> Type {
 }
 
 pub type Names {
-  pub readonly machines: List<Machine>,
-  pub readonly is_stale: Bool = false,  // A machine came too late to judge some constant.
-  has_judged: Bool = false,
   meanings: Map<Text, Meaning> = Map(),
   pub readonly macros: Set<Text> = Set(),  // All but the guards.
   typedefs: Set<List<Text>> = Set(),       // The tokens of each.
   unknowns: Map<Text, Origin> = Map(),     // Where each undeclared name was first used.
-  tags: Map<Text, Bool> = Map(),           // Whether each is an enum's, and not a struct's.
   mentions: Map<Text, Origin> = Map(),     // Where each word first stands in a declaration.
-  owners: Map<Text, Id> = Map(),           // The declaration that each name comes from.
-  tag_sources: Map<Text, Id> = Map(),      // Each struct itself, or else what first named it.
-  new_names: List<Text> = [],              // Those of the declaration that's being read.
-  own_tags: Set<Text> = Set(),             // The structs that it has named outside any parameters.
-  needs: Set<Need> = Set(),                // What it needs, in the order of use.
+  tag_keywords: Map<Text, TagKeyword> = Map(),
 }
 
-pub fn Names.new(take machines: List<Machine>) -> Names { Names { machines } }
+pub type TagKeyword = struct | enum
 
-pub fn Names.add_machine(edit self, take machine: Machine) {
-  @machines.push(machine)
-  @is_stale = @has_judged
-}
+pub fn Names.new() -> Names { Names {} }
 
-// Does some arithmetic that the machines may rule out.
-pub fn Names.judge<T: Owned>(edit self, work: fn([Machine]) -> T fails Flaw) -> T {
-  @has_judged = true
-  work(@machines)
-}
+pub fn Names.meaning_of(self, name: Str) -> Meaning? { @meanings.get(name) }
 
 // Returns false if the macro only repeats an earlier one.
 pub fn Names.define(edit self, macro: Macro) -> Bool {
   @refuse_stdint_name(macro.name, macro.origin)
   if not @add_macro(macro) { return false }
-  @new_names.push(macro.name)
   @macros.add(macro.name)
   true
 }
@@ -106,13 +87,6 @@ pub fn Names.declare(edit self, name: Str, take meaning: Meaning, origin: Origin
   @refuse_if_used(name)
   @refuse_stdint_name(name, origin)
   @meanings[name] = meaning
-  @new_names.push(name)
-}
-
-// Notes that a declaration makes a struct's tag known. Without that, the tag would mean some other
-// struct among a function's parameters.
-pub fn Names.announce(edit self, name: Str) {
-  if not @owners.has(name) { @new_names.push(name) }
 }
 
 pub fn Names.set_kind(edit self, typedef: Str, take kind: Kind) {
@@ -124,29 +98,16 @@ pub fn Names.set_kind(edit self, typedef: Str, take kind: Kind) {
 pub fn Names.add_typedef(edit self, take words: List<Text>) -> Bool { @typedefs.put(words) }
 
 // In C, a struct and an enum can't have the same tag.
-pub fn Names.take_tag(edit self, keyword: Str, tag: Str, origin: Origin) {
-  is_enum = keyword == "enum"
-  if @tags.get_or_insert(tag, is_enum) != is_enum {
-    fail origin.mistake(
-      "{tag} is already the tag of {if is_enum { "struct" } else { "enum" }} {tag}"
-    )
+pub fn Names.take_tag(edit self, keyword: TagKeyword, tag: Str, origin: Origin) {
+  earlier = @tag_keywords.get_or_insert(tag, keyword)
+  if earlier != keyword {
+    fail origin.mistake("{tag} is already the tag of {earlier.name} {tag}")
   }
-
-  if not is_enum { @own_tags.put("struct {tag}") }
 }
 
-// Returns what a name means, and notes that the declaration that's being read needs it.
-pub fn Names.use(edit self, name: Str) -> Meaning? {
-  @need(name)
-  @meanings.get(name)
-}
-
-// The same for a name that may come from an #include, as FILE does. It can't be declared later.
-pub fn Names.use_or_assume(edit self, name: Str, origin: Origin) -> Meaning? {
-  meaning = @use(name)
-  if meaning is none and not @unknowns.has(name) { @unknowns[name] = origin }
-
-  meaning
+// Takes an undeclared name to come from an #include, as FILE does. It can't be declared later.
+pub fn Names.assume(edit self, name: Str, origin: Origin) {
+  if not @unknowns.has(name) { @unknowns[name] = origin }
 }
 
 pub fn Names.is_macro(self, word: Str) -> Bool { @meanings.get(word) is some(:macro(_)) }
@@ -161,55 +122,13 @@ pub fn Names.body_of(self, name: Str) -> [Text] {
   macro.body
 }
 
-// A name has no owner yet if the declaration that's being read is its own.
-pub fn Names.need(edit self, name: Str) {
-  if @owners.get(name) is some(owner) { @needs.add(:declaration(owner)) }
-}
-
-pub fn Names.need_record(edit self, name: Str) { @needs.add(:declaration(:record(name))) }
-
-pub fn Names.need_body(edit self, name: Str) { @needs.add(:body(name)) }
-
-// This is for a use that may not need the body, and so mustn't move a later struct up.
-pub fn Names.need_earlier_body(edit self, name: Str) {
-  if @tag_sources.get(name) == Id.record(name) { @need_body(name) }
-}
-
-pub fn Names.need_announcer(edit self, name: Str) {
-  if @owners.get(name) is some(owner) { @needs.add(:announcer(owner)) }
-}
-
-// A parameter's tag has to stay known, if an earlier declaration has made it so.
-pub fn Names.need_tag(edit self, name: Str) {
-  if @own_tags.has(name) { return }
-  source = @owners.get(name) else @tag_sources.get(name) else return
-  @needs.add(:tag(name, source))
-}
-
-pub fn Names.take_needs(edit self) -> Set<Need> { replace(edit @needs, Set()) }
-
-pub fn Names.put_needs_first(edit self, take needs: Set<Need>) {
-  later = replace(edit @needs, needs)
-  @needs.add_all(later)
-}
-
-// Ends the declaration that's being read, and returns its needs and its tags. None of its words can
-// be a macro's name.
-pub fn Names.finish(edit self, id: Id, words: [Word]) -> (Set<Need>, List<Text>) {
+// Notes a declaration's words, none of which can be a macro's name.
+pub fn Names.mention(edit self, words: [Word]) {
   for word in words {
     if @mentions.has(word.text) { continue }
     @refuse_macro(word.text, word.origin)
     @mentions[word.text] = word.origin
   }
-
-  for name in replace(edit @new_names, []) { @owners[name] = id }
-  tags = @own_tags.keys()
-  @own_tags = Set()
-  for tag in tags {
-    if id == :record(tag) or not @tag_sources.has(tag) { @tag_sources[tag] = id }
-  }
-
-  (@take_needs(), tags)
 }
 
 fn Names.refuse_if_used(self, name: Str) {

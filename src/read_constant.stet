@@ -1,50 +1,56 @@
 // Reads an array's length or a member's value, replacing macros as text, as a compiler does. It
 // keeps its own stacks, because the input chooses the depth.
 import ./constants { Constant, Flaw, Operator, apply, apply_sign, literal }
+import ./context { Context }
+import ./judges { Judges }
 import ./names { Names }
 import ./source { readable }
 import ./tokens { Tokens, is_name }
 
-pub fn read_constant(edit tokens: Tokens, edit names: Names) -> Int {
+pub fn read_constant(edit tokens: Tokens, edit context: Context) -> Int {
   start = tokens.origin()
-  calculate(edit tokens, edit names) catch Flaw { message } { fail start.mistake(message) }
+  calculate(edit tokens, edit context) catch Flaw { message } { fail start.mistake(message) }
 }
 
 // Passes one token of a length that isn't worked out, and shows `see` the tokens that it stands
 // for.
-pub fn skip_in_length<E>(edit tokens: Tokens, edit names: Names, see: fn(Str, edit Names) fails E) {
+pub fn skip_in_length<E>(
+  edit tokens: Tokens,
+  edit context: Context,
+  see: fn(Str, edit Context) fails E,
+) {
   start = tokens.origin()
   var expansion = Expansion.new(tokens.next), done = Set<Text>()
-  while expansion.next(edit names) is some(piece) {
+  while expansion.next(edit context) is some(piece) {
     match piece {
       :end_of(macro, _) => done.add(macro)
       :token(token) if done.has(token) => {}
-      :token(token) if names.is_macro(token) => expansion.replace(
+      :token(token) if context.names.is_macro(token) => expansion.replace(
         token,
         0,
-        names,
+        context.names,
       ) catch Flaw { message } {
         fail start.mistake(message)
       }
-      :token(token) => see(token, edit names)
+      :token(token) => see(token, edit context)
     }
   }
 
   tokens.pass_constant()
 }
 
-fn calculate(edit tokens: Tokens, edit names: Names) -> Int {
+fn calculate(edit tokens: Tokens, edit context: Context) -> Int {
   var calculation = Calculation {}
   while not calculation.is_whole()
       or operator_for(tokens.next) is not none
-      or names.is_macro(tokens.next) {
+      or context.names.is_macro(tokens.next) {
     var expansion = Expansion.new(tokens.next)
-    while expansion.next(edit names) is some(piece) {
+    while expansion.next(edit context) is some(piece) {
       match piece {
         :end_of(macro, start) => calculation.remember(macro, start)
-        :token(token) if names.is_macro(token) and not calculation.known.has(token) =>
-          expansion.replace(token, calculation.count, names)
-        :token(token) => if not calculation.push(token, edit names) {
+        :token(token) if context.names.is_macro(token) and not calculation.known.has(token) =>
+          expansion.replace(token, calculation.count, context.names)
+        :token(token) => if not calculation.push(token, edit context) {
           wanted = calculation.wanted()
           if token == tokens.next { fail tokens.expected(wanted) }
           fail Flaw { message: "expected {wanted}, but found '{readable(token)}' in {tokens.next}" }
@@ -55,7 +61,7 @@ fn calculate(edit tokens: Tokens, edit names: Names) -> Int {
     tokens.pass_constant()
   }
 
-  calculation.reduce(0, edit names)
+  calculation.reduce(0, edit context.judges)
   calculation.operands[0].value
 }
 
@@ -72,11 +78,11 @@ type Piece = token(Text) | end_of(Text, Int)
 
 fn Expansion.new(token: Str) -> Expansion { Expansion { pending: [:token(token)] } }
 
-fn Expansion.next(edit self, edit names: Names) -> Piece? {
+fn Expansion.next(edit self, edit context: Context) -> Piece? {
   piece = try @pending.pop()
   if piece is :end_of(macro, _) {
     @open.swap_remove(macro)
-    names.need(macro)
+    context.needs.need_name(macro)
   }
 
   piece
@@ -121,11 +127,11 @@ fn Calculation.wanted(self) -> Str {
 }
 
 // Returns false if the token can't come next.
-fn Calculation.push(edit self, token: Str, edit names: Names) -> Bool {
+fn Calculation.push(edit self, token: Str, edit context: Context) -> Bool {
   @count += 1
-  if @wants_operand { return @push_operand(token, edit names) }
+  if @wants_operand { return @push_operand(token, edit context) }
   if token == ")" and @depth > 0 {
-    @reduce(0, edit names)
+    @reduce(0, edit context.judges)
     some(:parenthesis(start)) = @pending.pop() else panic("one is open")
     @operand_start = start
     @depth -= 1
@@ -133,13 +139,13 @@ fn Calculation.push(edit self, token: Str, edit names: Names) -> Bool {
   }
 
   operator = operator_for(token) else return false
-  @reduce(operator.precedence, edit names)
+  @reduce(operator.precedence, edit context.judges)
   @pending.push(:operator(operator))
   @wants_operand = true
   true
 }
 
-fn Calculation.push_operand(edit self, token: Str, edit names: Names) -> Bool {
+fn Calculation.push_operand(edit self, token: Str, edit context: Context) -> Bool {
   @operand_start = @count - 1
   if token == "(" {
     @pending.push(:parenthesis(@operand_start))
@@ -150,12 +156,12 @@ fn Calculation.push_operand(edit self, token: Str, edit names: Names) -> Bool {
     @operands.push(constant)
     @wants_operand = false
   } else if is_name(token) {
-    some(:member(value)) = names.use(token)
+    some(:member(value)) = context.use(token)
       else fail Flaw { message: "{token} isn't a macro or a member that's been declared" }
     @operands.push(Constant { value })
     @wants_operand = false
   } else {
-    @operands.push(literal(token, names.machines) else return false)
+    @operands.push(literal(token, context.judges.machines) else return false)
     @wants_operand = false
   }
 
@@ -163,13 +169,13 @@ fn Calculation.push_operand(edit self, token: Str, edit names: Names) -> Bool {
 }
 
 // Applies what binds at least this tightly, back to the parenthesis that's open.
-fn Calculation.reduce(edit self, precedence: Int, edit names: Names) {
+fn Calculation.reduce(edit self, precedence: Int, edit judges: Judges) {
   while @pending.last() is some(waiting) {
     result = match waiting {
-      :sign(is_minus) => names.judge(machines => apply_sign(is_minus, @pop(), machines))
+      :sign(is_minus) => judges.judge(machines => apply_sign(is_minus, @pop(), machines))
       :operator(operator) if operator.precedence >= precedence => {
         right = @pop()
-        names.judge(machines => apply(operator, @pop(), right, machines))
+        judges.judge(machines => apply(operator, @pop(), right, machines))
       }
       else => return
     }

@@ -1,5 +1,6 @@
 // Reads a field's or a typedef's name, with the stars, lengths and parameters around it.
 import ./constants { plain_number }
+import ./context { Context }
 import ./names { Names }
 import ./read_constant { read_constant }
 import ./read_parameters { skip_parameters }
@@ -23,7 +24,7 @@ type Layer = name | pointer | array | function
 // This keeps its own stack, because the input chooses how deep the parentheses go.
 pub fn read_declarator(
   edit tokens: Tokens,
-  edit names: Names,
+  edit context: Context,
   base: Base,
   what: Str,
 ) -> Declarator {
@@ -36,35 +37,37 @@ pub fn read_declarator(
   }
 
   origin = tokens.origin()
-  name = read_name(edit tokens, names, what)
+  name = read_name(edit tokens, context.names, what)
   var declarator = Declarator {
     name,
     origin,
     stars: levels.join("(") + ")".repeat(levels.size - 1),
   }
 
-  var layer = Layer.name, earlier_needs = names.take_needs()
+  turn = context.needs.turn()
+  var layer = Layer.name
   while levels.pop() is some(stars) {
-    layer = declarator.read_suffixes(edit tokens, edit names, layer)
+    layer = declarator.read_suffixes(edit tokens, edit context, layer)
     if not stars.is_empty() { layer = :pointer }
     if not levels.is_empty() { tokens.demand(")") }
   }
 
-  // Even an array that's only pointed to needs its items' size. The struct is needed before what's
-  // in the lengths, since it's named first.
-  if layer is :array and base.kind is some(:record(item)) { earlier_needs.add(:body(item)) }
-  names.put_needs_first(earlier_needs)
+  // Even an array that's only pointed to needs its items' size.
+  if layer is :array and base.kind is some(:record(item)) {
+    context.needs.need_body(item, :measured, turn)
+  }
+
   declarator
 }
 
 fn Declarator.read_suffixes(
   edit self,
   edit tokens: Tokens,
-  edit names: Names,
+  edit context: Context,
   inner: Layer,
 ) -> Layer {
   if inner is :pointer and tokens.eat("(") {
-    skip_parameters(edit tokens, edit names)
+    skip_parameters(edit tokens, edit context)
     return :function
   }
 
@@ -73,7 +76,7 @@ fn Declarator.read_suffixes(
     // An array that's pointed to needs no length.
     if layer is not :pointer or tokens.next != "]" {
       start = tokens.origin()
-      (value, wording) = read_length(edit tokens, edit names)
+      (value, wording) = read_length(edit tokens, edit context)
       count = times(count, value) else fail start.mistake(too_large)
       if layer is :name {
         @dimensions.push(Length { value, wording })
@@ -103,7 +106,7 @@ fn read_stars(edit tokens: Tokens) -> Text {
 }
 
 // Returns the length's value, and its wording unless it's a plain number.
-fn read_length(edit tokens: Tokens, edit names: Names) -> (Int, Frozen<Text>?) {
+fn read_length(edit tokens: Tokens, edit context: Context) -> (Int, Frozen<Text>?) {
   if tokens.next == "]" { fail tokens.expected("an array length of 1 or more") }
 
   // Most lengths are this simple, and so are quicker to read.
@@ -113,7 +116,7 @@ fn read_length(edit tokens: Tokens, edit names: Names) -> (Int, Frozen<Text>?) {
   }
 
   start = tokens.origin()
-  value = read_constant(edit tokens, edit names)
+  value = read_constant(edit tokens, edit context)
   wording = tokens.phrase_since(start)
   if value < 1 {
     fail start.mistake("expected an array length of 1 or more, but found '{wording}'")

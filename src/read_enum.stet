@@ -1,6 +1,7 @@
 // Reads a C enum.
 import ./constants { Flaw, to_int }
-import ./names { Names, Type }
+import ./context { Context }
+import ./names { Type }
 import ./numbers { enum_holding }
 import ./read_constant { read_constant }
 import ./read_declarator { read_name }
@@ -9,55 +10,55 @@ import ./records { Kind }
 import ./tokens { Tokens }
 
 // Reads an enum that's a declaration by itself.
-pub fn read_enum(edit tokens: Tokens, edit names: Names) -> Declaration {
+pub fn read_enum(edit tokens: Tokens, edit context: Context) -> Declaration {
   heading = tokens.take_heading()
-  _ = read_enum_type(edit tokens, edit names)
+  _ = read_enum_type(edit tokens, edit context)
   :passage(end_passage(edit tokens, heading))
 }
 
 // Reads from the word `enum` through the closing brace, and declares the tag and the members.
-pub fn read_enum_type(edit tokens: Tokens, edit names: Names) -> Kind {
+pub fn read_enum_type(edit tokens: Tokens, edit context: Context) -> Kind {
   start = tokens.origin()
   tokens.demand("enum")
   name: Text? = if tokens.next == "\{" {
     none
   } else {
-    read_tagged("enum", edit tokens, edit names)
+    read_tagged(:enum, edit tokens, edit context)
   }
 
   tokens.demand("\{")
   var values = List<Int>()
-  read_inner_macros(edit tokens, edit names)
+  read_inner_macros(edit tokens, edit context)
   loop {
-    values.push(read_member(edit tokens, edit names, values.last()))
-    read_inner_macros(edit tokens, edit names)
+    values.push(read_member(edit tokens, edit context, values.last()))
+    read_inner_macros(edit tokens, edit context)
     if not tokens.eat(",") { break }
-    read_inner_macros(edit tokens, edit names)
+    read_inner_macros(edit tokens, edit context)
     if tokens.next == "}" { break }
   }
 
   tokens.demand("}")
   kind = Kind.number(enum_holding(values))
-  if name is some(tagged) { names.declare(tagged, :type(Type { kind }), start) }
+  if name is some(tagged) { context.declare(tagged, :type(Type { kind }), start) }
   kind
 }
 
 // Returns the member's value.
-fn read_member(edit tokens: Tokens, edit names: Names, previous: Int?) -> Int {
+fn read_member(edit tokens: Tokens, edit context: Context, previous: Int?) -> Int {
   start = tokens.origin()
-  name = read_name(edit tokens, names, "a member's name")
+  name = read_name(edit tokens, context.names, "a member's name")
   exact: i128 = if tokens.eat("=") {
-    read_constant(edit tokens, edit names)
+    read_constant(edit tokens, edit context)
   } else {
     i128(previous else -1) + 1
   }
 
-  value = names.judge(
+  value = context.judges.judge(
     machines => to_int(exact, "{name}'s value of {exact}", machines)
   ) catch Flaw { message } {
     fail start.mistake(message)
   }
 
-  names.declare(name, :member(value), start)
+  context.declare(name, :member(value), start)
   value
 }

@@ -1,6 +1,6 @@
 // Passes a function pointer's parameters. They make no difference to a layout, so they're only
 // followed far enough to find what has to be declared first.
-import ./names { Names }
+import ./context { Context }
 import ./read_constant { skip_in_length }
 import ./read_declarator { check_name }
 import ./reserved { is_keyword }
@@ -8,7 +8,7 @@ import ./source { Origin }
 import ./tokens { Tokens, is_name }
 
 // This begins after the opening parenthesis.
-pub fn skip_parameters(edit tokens: Tokens, edit names: Names) {
+pub fn skip_parameters(edit tokens: Tokens, edit context: Context) {
   var scan = Scan {}, depth = 1, brackets = 0
   while depth > 0 {
     match tokens.next {
@@ -20,19 +20,22 @@ pub fn skip_parameters(edit tokens: Tokens, edit names: Names) {
       else => {}
     }
 
-    if scan.is_at_tag() { check_name(tokens, names, "the {scan.previous}'s name") }
+    if scan.is_at_tag() {
+      check_name(tokens, context.names, "the {scan.previous}'s name")
+    }
+
     origin = tokens.origin()
     scan.is_in_length = brackets > 0
 
     // A tag is listed among the declaration's words, so that it can't become a macro later.
-    if scan.is_in_length and (names.is_macro(tokens.next) or not scan.is_at_tag()) {
+    if scan.is_in_length and (context.names.is_macro(tokens.next) or not scan.is_at_tag()) {
       skip_in_length(
         edit tokens,
-        edit names,
-        (token, edit known) => scan.see(token, origin, edit known),
+        edit context,
+        (token, edit inner) => scan.see(token, origin, edit inner),
       )
     } else {
-      scan.see(tokens.next, origin, edit names)
+      scan.see(tokens.next, origin, edit context)
       tokens.advance()
     }
   }
@@ -56,9 +59,13 @@ type Scan {
 
 fn Scan.is_at_tag(self) -> Bool { @previous is "struct" | "enum" | "union" }
 
-fn Scan.see(edit self, token: Str, origin: Origin, edit names: Names) {
+fn Scan.see(edit self, token: Str, origin: Origin, edit context: Context) {
   if @is_in_length and is_name(token) {
-    if @is_at_tag() { names.need(token) } else { _ = names.use_or_assume(token, origin) }
+    if @is_at_tag() {
+      context.needs.need_name(token)
+    } else {
+      _ = context.use_or_assume(token, origin)
+    }
   }
 
   match token {
@@ -70,17 +77,17 @@ fn Scan.see(edit self, token: Str, origin: Origin, edit names: Names) {
       is_measured: @is_in_length and is_name(@previous),
     })
     "[" => {
-      @need_body_if_held(edit names)
+      @need_body_if_held(edit context)
       @enter(Level {})
     }
     "," | ")" | "]" => {
-      if @level.is_measured and not @level.is_named { @need_body_if_held(edit names) }
+      if @level.is_measured and not @level.is_named { @need_body_if_held(edit context) }
       @level = Level {}
       if token != "," and @outer_levels.pop() is some(outer) {
         @level = Level { ..outer, is_named: true }
       }
     }
-    else => if is_name(token) { @see_word(token, origin, edit names) }
+    else => if is_name(token) { @see_word(token, origin, edit context) }
   }
 
   @previous = token
@@ -88,34 +95,33 @@ fn Scan.see(edit self, token: Str, origin: Origin, edit names: Names) {
 
 fn Scan.enter(edit self, take level: Level) { @outer_levels.push(replace(edit @level, level)) }
 
-fn Scan.need_body_if_held(self, edit names: Names) {
-  if @level.is_held and @level.struct is some(struct) { names.need_body(struct) }
+fn Scan.need_body_if_held(self, edit context: Context) {
+  if @level.is_held and @level.struct is some(struct) { context.needs.need_body(struct, :measured) }
 }
 
-fn Scan.see_word(edit self, word: Str, origin: Origin, edit names: Names) {
+fn Scan.see_word(edit self, word: Str, origin: Origin, edit context: Context) {
   match @previous {
     "struct" => {
       struct = "struct {word}"
-      if not @is_in_length { names.need_announcer(struct) }
-      names.need_tag(struct)
-      @see_type(struct, is_held: true, edit names)
+      context.needs.need_tag(struct, @is_in_length)
+      @see_type(struct, is_held: true, edit context)
     }
-    "enum" => _ = names.use_or_assume("enum {word}", origin)
-    "(" | "," => if names.use_or_assume(word, origin) is some(:type(declared)) {
-      @see_type(declared.struct, is_held: declared.kind is :record(_), edit names)
+    "enum" => _ = context.use_or_assume("enum {word}", origin)
+    "(" | "," => if context.use_or_assume(word, origin) is some(:type(declared)) {
+      @see_type(declared.struct, is_held: declared.kind is :record(_), edit context)
     } else if is_keyword(word) {
       @level.struct = none
     } else {
-      @see_parameter(word, edit names)
+      @see_parameter(word, edit context)
     }
-    else => @see_parameter(word, edit names)
+    else => @see_parameter(word, edit context)
   }
 }
 
-fn Scan.see_type(edit self, take struct: Text?, is_held: Bool, edit names: Names) {
+fn Scan.see_type(edit self, take struct: Text?, is_held: Bool, edit context: Context) {
   // A length may look inside a struct through a cast.
   if @is_in_length and not @level.is_measured and struct is some(name) {
-    names.need_earlier_body(name)
+    context.needs.need_body(name, :entered)
   }
 
   @level.struct = struct
@@ -123,10 +129,10 @@ fn Scan.see_type(edit self, take struct: Text?, is_held: Bool, edit names: Names
 }
 
 // It may also do so through a parameter, as in `struct Line *line, char text[line->size]`.
-fn Scan.see_parameter(edit self, name: Str, edit names: Names) {
+fn Scan.see_parameter(edit self, name: Str, edit context: Context) {
   @level.is_named = true
   if @is_in_length {
-    if @structs.get(name) is some(struct) { names.need_earlier_body(struct) }
+    if @structs.get(name) is some(struct) { context.needs.need_body(struct, :entered) }
   } else if @level.struct is some(struct) {
     @structs[name] = struct
   }

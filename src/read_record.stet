@@ -1,6 +1,7 @@
 // Reads a C struct whose fields are numbers, other structs, pointers, or arrays of those.
+import ./context { Context }
 import ./header { Passage }
-import ./names { Names, Type, standard_kind }
+import ./names { TagKeyword, Type, standard_kind }
 import ./numbers { Number, Sign }
 import ./read_declarator { Declarator, read_declarator, read_name, times, too_large }
 import ./records { Alias, Field, Kind, Record }
@@ -10,26 +11,28 @@ import ./tokens { Tokens }
 pub type Declaration = record(Record) | passage(Passage)
 
 // Reads a struct, or a forward declaration such as `struct Node;`.
-pub fn read_struct(edit tokens: Tokens, edit names: Names) -> Declaration {
+pub fn read_struct(edit tokens: Tokens, edit context: Context) -> Declaration {
   heading = tokens.take_heading()
   tokens.demand("struct")
   start = tokens.origin()
-  name = read_tagged("struct", edit tokens, edit names)
+  name = read_tagged(:struct, edit tokens, edit context)
   if tokens.next == ";" {
-    names.announce(name)
+    context.needs.announce(name)
     return :passage(end_passage(edit tokens, heading))
   }
 
-  fields = read_fields(edit tokens, edit names, name, start)
+  fields = read_fields(edit tokens, edit context, name, start)
   :record(Record { name, fields, heading, ending: tokens.end_with(";") })
 }
 
 // Reads the tag after `struct` or `enum`, and returns the two words.
-pub fn read_tagged(keyword: Str, edit tokens: Tokens, edit names: Names) -> Text {
+pub fn read_tagged(keyword: TagKeyword, edit tokens: Tokens, edit context: Context) -> Text {
   start = tokens.origin()
-  tag = read_name(edit tokens, names, "the {keyword}'s name")
-  names.take_tag(keyword, tag, start)
-  "{keyword} {tag}"
+  tag = read_name(edit tokens, context.names, "the {keyword.name}'s name")
+  context.names.take_tag(keyword, tag, start)
+  name = "{keyword.name} {tag}"
+  if keyword is :struct { context.needs.provide_tag(name) }
+  name
 }
 
 // Passes the ';' that ends a declaration.
@@ -41,23 +44,22 @@ pub fn end_passage(edit tokens: Tokens, take heading: List<Text>) -> Passage {
 // Reads the braces and all that's in them. The struct's name is at `start`.
 pub fn read_fields(
   edit tokens: Tokens,
-  edit names: Names,
+  edit context: Context,
   name: Str,
   start: Origin,
 ) -> List<Field> {
   tokens.demand("\{")
   var fields = List<Field>(), taken = Set<Text>()
   loop {
-    read_inner_macros(edit tokens, edit names)
+    read_inner_macros(edit tokens, edit context)
     if tokens.eat("}") { break }
-    base = read_base(edit tokens, edit names)
+    base = read_base(edit tokens, edit context)
     loop {
       field_start = tokens.origin()
-
-      // An inner struct is needed before any macro in the lengths is, since it's named first.
-      if tokens.is_at_word() and base.kind is some(:record(inner)) { names.need_record(inner) }
-      declarator = read_declarator(edit tokens, edit names, base, "a field's name")
+      turn = context.needs.turn()
+      declarator = read_declarator(edit tokens, edit context, base, "a field's name")
       field = field_of(base, declarator)
+      if field.kind is :record(inner) { context.needs.need_body(inner, :held, turn) }
       if taken.has(field.name) {
         fail field_start.mistake("{name} has two fields named {field.name}")
       }
@@ -75,8 +77,8 @@ pub fn read_fields(
   fields
 }
 
-pub fn read_inner_macros(edit tokens: Tokens, edit names: Names) {
-  while tokens.next == "#" { tokens.pass_inner_define(macro => names.define(macro)) }
+pub fn read_inner_macros(edit tokens: Tokens, edit context: Context) {
+  while tokens.next == "#" { tokens.pass_inner_define(macro => context.define(macro)) }
 }
 
 // The type that begins a declaration. One with no kind, such as void, can only be pointed to.
@@ -89,20 +91,20 @@ pub data Base {
   stands_for: Text? = none,  // The unknown type, if this is a typedef of one.
 }
 
-pub fn read_base(edit tokens: Tokens, edit names: Names) -> Base {
+pub fn read_base(edit tokens: Tokens, edit context: Context) -> Base {
   var qualifiers = read_qualifiers(edit tokens), words = List<Text>()
   origin = tokens.origin()
-  names.refuse_macro(tokens.next, origin)
+  context.names.refuse_macro(tokens.next, origin)
   if tokens.next == "union" { fail origin.mistake("unions aren't supported") }
 
   var kind: Kind? = none, named: Type? = none, stands_for: Text? = none
   if tokens.eat("struct") {
-    words.push(read_reference("struct", edit tokens, edit names))
+    words.push(read_reference(:struct, edit tokens, edit context))
     kind = :record(words[0])
   } else if tokens.eat("enum") {
-    words.push(read_reference("enum", edit tokens, edit names))
+    words.push(read_reference(:enum, edit tokens, edit context))
     some(:type(declared)) =
-      names.use(words[0]) else fail origin.mistake("{words[0]} isn't declared")
+      context.use(words[0]) else fail origin.mistake("{words[0]} isn't declared")
     named = declared
   } else if is_number_word(tokens.next) {
     while is_number_word(tokens.next) {
@@ -114,7 +116,7 @@ pub fn read_base(edit tokens: Tokens, edit names: Names) -> Base {
   } else {
     words.push(tokens.word("a type or '}'"))
     kind = standard_kind(words[0])
-    if kind is none and names.use_or_assume(words[0], origin) is some(meaning) {
+    if kind is none and context.use_or_assume(words[0], origin) is some(meaning) {
       match take meaning {
         :type(declared) => named = declared
         :unknown_type(unknown) => stands_for = unknown
@@ -135,9 +137,9 @@ pub fn read_base(edit tokens: Tokens, edit names: Names) -> Base {
 }
 
 // Reads the tag in a field's type, where no body may follow.
-fn read_reference(keyword: Str, edit tokens: Tokens, edit names: Names) -> Text {
+fn read_reference(keyword: TagKeyword, edit tokens: Tokens, edit context: Context) -> Text {
   if tokens.next != "\{" {
-    name = read_tagged(keyword, edit tokens, edit names)
+    name = read_tagged(keyword, edit tokens, edit context)
     if tokens.next != "\{" { return name }
   }
 

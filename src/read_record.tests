@@ -6,8 +6,8 @@ import ./source { Source }
 fn parse(body: Str) -> List<Field> {
   source = Source("in", "struct A \{\n{body}\n};")
   declaration = {
-    var tokens = Tokens.new(source, 0), names = Names.new([])
-    read_struct(edit tokens, edit names)
+    var tokens = Tokens.new(source, 0), context = Context.new([])
+    read_struct(edit tokens, edit context)
   } catch mistake {
     fail Problem { message: mistake.with_place([source]) }
   }

@@ -1,5 +1,6 @@
 // Reads a C typedef, which may declare a struct or an enum in place.
-import ./names { Names, Type }
+import ./context { Context }
+import ./names { Type }
 import ./read_declarator { Declarator, read_declarator }
 import ./read_enum { read_enum_type }
 import ./read_record {
@@ -10,11 +11,11 @@ import ./reserved { is_keyword }
 import ./tokens { Tokens }
 
 // Returns none if it only repeats an earlier typedef.
-pub fn read_typedef(edit tokens: Tokens, edit names: Names) -> Declaration? {
+pub fn read_typedef(edit tokens: Tokens, edit context: Context) -> Declaration? {
   heading = tokens.take_heading()
   var ahead = copy tokens
   words = pass_declaration(edit ahead)
-  if not names.add_typedef(words) {
+  if not context.names.add_typedef(words) {
     _ = pass_declaration(edit tokens)
     _ = tokens.end_with(";")
     return none
@@ -24,22 +25,22 @@ pub fn read_typedef(edit tokens: Tokens, edit names: Names) -> Declaration? {
   qualifiers = read_qualifiers(edit tokens)
   has_body = words.has("\{")
   if has_body and tokens.next == "struct" {
-    return :record(read_in_place(edit tokens, edit names, heading, qualifiers))
+    return :record(read_in_place(edit tokens, edit context, heading, qualifiers))
   }
 
   base = if has_body and tokens.next == "enum" {
-    kind = read_enum_type(edit tokens, edit names)
+    kind = read_enum_type(edit tokens, edit context)
     base_after_body(edit tokens, kind, qualifiers)
   } else {
-    rest = read_base(edit tokens, edit names)
-    if rest.named is none and rest.kind is some(:record(name)) { names.announce(name) }
+    rest = read_base(edit tokens, edit context)
+    if rest.named is none and rest.kind is some(:record(name)) { context.needs.announce(name) }
     Base { ..rest, qualifiers: qualifiers + rest.qualifiers }
   }
 
-  for declared in read_declarators(edit tokens, edit names, base) {
+  for declared in read_declarators(edit tokens, edit context, base) {
     // C allows a name for a struct that's still to come, but not an array of one.
     if declared.kind is :record(inner) and not declared.dimensions.is_empty() {
-      names.need_record(inner)
+      context.needs.need_body(inner, :held)
     }
   }
 
@@ -49,25 +50,25 @@ pub fn read_typedef(edit tokens: Tokens, edit names: Names) -> Declaration? {
 // Reads from the word `struct` to the typedef's end.
 fn read_in_place(
   edit tokens: Tokens,
-  edit names: Names,
+  edit context: Context,
   take heading: List<Text>,
   qualifiers: Str,
 ) -> Record {
   tokens.demand("struct")
   start = tokens.origin()
   has_tag = tokens.next != "\{"
-  spelling: Text = if has_tag { read_tagged("struct", edit tokens, edit names) } else { "struct" }
+  spelling: Text = if has_tag { read_tagged(:struct, edit tokens, edit context) } else { "struct" }
   fields =
-    read_fields(edit tokens, edit names, if has_tag { spelling } else { "this struct" }, start)
+    read_fields(edit tokens, edit context, if has_tag { spelling } else { "this struct" }, start)
   after_body = tokens.origin()
   base = base_after_body(edit tokens, :record(spelling), qualifiers)
-  declared = read_declarators(edit tokens, edit names, base)
+  declared = read_declarators(edit tokens, edit context, base)
   typedef = Typedef {
     opening: "typedef {qualifiers}{spelling}",
     closing: tokens.phrase_since(after_body),
   }
 
-  name = if has_tag { spelling } else { name_by_typedef(declared, edit names) }
+  name = if has_tag { spelling } else { name_by_typedef(declared, edit context) }
   Record {
     name,
     is_named: has_tag or declared.any(field => is_struct_itself(field)),
@@ -84,11 +85,11 @@ fn is_struct_itself(declared: Field) -> Bool {
 }
 
 // Chooses the name of a struct with no tag, and points the typedef's names at it.
-fn name_by_typedef(declared: [Field], edit names: Names) -> Text {
+fn name_by_typedef(declared: [Field], edit context: Context) -> Text {
   plain = declared.first_where(field => is_struct_itself(field))
   name = plain?.name else declared[0].name
   for field in declared {
-    if field.kind is :record(_) { names.set_kind(field.name, :record(name)) }
+    if field.kind is :record(_) { context.names.set_kind(field.name, :record(name)) }
   }
 
   name
@@ -121,17 +122,17 @@ fn pass_declaration(edit tokens: Tokens) -> List<Text> {
 }
 
 // Declares each name, and returns any field that the same words would declare in a struct.
-fn read_declarators(edit tokens: Tokens, edit names: Names, base: Base) -> List<Field> {
+fn read_declarators(edit tokens: Tokens, edit context: Context, base: Base) -> List<Field> {
   struct: Text? = if base.kind is some(:record(name)) { name } else { base.named?.struct }
   var fields = List<Field>()
   loop {
     start = tokens.origin()
-    declarator = read_declarator(edit tokens, edit names, base, "the typedef's name")
+    declarator = read_declarator(edit tokens, edit context, base, "the typedef's name")
     if unknown_type(base, declarator) is some(unknown) {
-      names.declare(declarator.name, :unknown_type(unknown), start)
+      context.declare(declarator.name, :unknown_type(unknown), start)
     } else {
       field = field_of(base, declarator)
-      names.declare(field.name, :type(Type.of(field, struct)), start)
+      context.declare(field.name, :type(Type.of(field, struct)), start)
       fields.push(field)
     }
 
