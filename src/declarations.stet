@@ -1,8 +1,10 @@
 // The declarations that have been read, with what each needs, and which of them meets each need.
-import ./header { Id }
+import ./header { Id, Passage }
 import ./needs { Need }
 import ./records { Record }
 import ./source { Origin }
+
+pub type Declaration = record(Record) | passage(Passage)
 
 pub data Declared {
   record: Record?,

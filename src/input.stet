@@ -1,7 +1,7 @@
 // Reads the input files, and puts each declaration after those that it needs.
 import ./assertions { read_assertion }
 import ./context { Context }
-import ./declarations { Declarations }
+import ./declarations { Declaration, Declarations }
 import ./guards { Enclosure, Guard, new_guard_name }
 import ./header { Header, Passage }
 import ./includes { Includes }
@@ -10,7 +10,8 @@ import ./marks { StatedWire }
 import ./order { arrange }
 import ./read_enum { read_enum }
 import ./read_machine { read_machine }
-import ./read_record { Declaration, read_struct }
+import ./read_passage { read_macro }
+import ./read_record { read_struct }
 import ./read_typedef { read_typedef }
 import ./records { Record }
 import ./scope { is_inner_first }
@@ -100,7 +101,9 @@ fn Reading.end_directive(edit self, directive: Str, edit tokens: Tokens) {
   origin = tokens.origin()
   match directive {
     "#include" => @includes.add(tokens.end_include(), origin)
-    "#define" => @read_macro(edit tokens, origin)
+    "#define" => if read_macro(edit tokens, edit @context) is some(macro) {
+      @add(macro, [], origin)
+    }
     "#ifndef" => @add_guard(tokens.end_guard(), origin)
     "#endif" => tokens.end_line("#endif")
     "#pragma" => @read_pragma(edit tokens, origin)
@@ -129,14 +132,6 @@ fn Reading.add_machine(edit self, machine: Machine, origin: Origin) {
 
   @machines[machine.name] = machine
   @context.judges.add_machine(machine)
-}
-
-fn Reading.read_macro(edit self, edit tokens: Tokens, origin: Origin) {
-  heading = tokens.take_heading()
-  macro = tokens.end_define()
-  if @context.define(macro) {
-    @add(:passage(Passage { heading, text: macro.text, is_macro: true }), [], origin)
-  }
 }
 
 // The command's own assertions may be out of date, so they're written afresh.

@@ -1,7 +1,6 @@
 // What the names that have been declared so far mean, in all the files, and which can't be
 // declared.
 import ./constants { Flaw }
-import ./numbers { FixedWidth, Number, Sign }
 import ./records { Count, Field, Kind, Length }
 import ./reserved { is_stdint_macro, is_stdint_type }
 import ./source { Origin }
@@ -156,17 +155,4 @@ fn Names.refuse_stdint_name(self, name: Str, origin: Origin) {
 
 fn taken_by_stdint(name: Str) -> Text {
   "{name} is already declared in <stdint.h>, which the new header includes"
-}
-
-// These are the names from <stdint.h>. An intptr_t exists only to hold an address.
-pub fn standard_kind(word: Str) -> Kind? {
-  if word is "intptr_t" | "uintptr_t" { return :address }
-  for sign in Sign.all {
-    for width in FixedWidth.all {
-      number = Number.fixed(sign, width)
-      if number.spelling() == word { return :number(number) }
-    }
-  }
-
-  none
 }

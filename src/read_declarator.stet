@@ -1,11 +1,11 @@
 // Reads a field's or a typedef's name, with the stars, lengths and parameters around it.
 import ./constants { plain_number }
 import ./context { Context }
-import ./names { Names }
+import ./read_base { Base, read_qualifiers }
 import ./read_constant { read_constant }
+import ./read_name { read_name }
 import ./read_parameters { skip_parameters }
-import ./read_record { Base, read_qualifiers }
-import ./records { Count, Length }
+import ./records { Alias, Count, Field, Length }
 import ./reserved { is_keyword }
 import ./source { Origin }
 import ./tokens { Tokens }
@@ -91,9 +91,9 @@ fn Declarator.read_suffixes(
   layer
 }
 
-pub const too_large = "this array is too large"
+const too_large = "this array is too large"
 
-pub fn times(count: Count, length: Int) -> Count? { Count.of(i128(count) * length) }
+fn times(count: Count, length: Int) -> Count? { Count.of(i128(count) * length) }
 
 fn read_stars(edit tokens: Tokens) -> Text {
   var stars = ""
@@ -133,12 +133,29 @@ fn refuse_keyword_as_name(tokens: Tokens, base: Base, what: Str) {
   }
 }
 
-pub fn read_name(edit tokens: Tokens, names: Names, what: Str) -> Text {
-  check_name(tokens, names, what)
-  tokens.word(what)
-}
+pub fn field_of(base: Base, take declarator: Declarator) -> Field {
+  Declarator { name, origin, stars, dimensions, count } = take declarator
+  field = Field {
+    name,
+    kind: :address,
+    spelling: "{base.spelling} {stars}",
+    qualifiers: base.qualifiers,
+    dimensions,
+    count,
+  }
 
-pub fn check_name(tokens: Tokens, names: Names, what: Str) {
-  if is_keyword(tokens.next) { fail tokens.expected(what) }
-  names.refuse_stdint_macro(tokens.next, tokens.origin())
+  if not stars.is_empty() { return field }
+  kind = base.kind else fail base.origin.mistake(base.why_unknown())
+  named = base.named else return Field { ..field, kind, spelling: base.spelling }
+  Field {
+    ..field,
+    kind,
+    spelling: base.spelling,
+    dimensions: field.dimensions + named.dimensions,
+    count: times(count, named.count) else fail origin.mistake(too_large),
+    alias: Frozen.of(Alias {
+      dimension_count: named.dimensions.size,
+      qualifiers: named.qualifiers,
+    }),
+  }
 }

@@ -1,11 +1,12 @@
 // Reads a C enum.
 import ./constants { Flaw, to_int }
 import ./context { Context }
+import ./declarations { Declaration }
 import ./names { Type }
 import ./numbers { enum_holding }
 import ./read_constant { read_constant }
-import ./read_declarator { read_name }
-import ./read_record { Declaration, end_passage, read_inner_macros, read_tagged }
+import ./read_name { read_name, read_tagged }
+import ./read_passage { end_passage, read_inner_macros }
 import ./records { Kind }
 import ./tokens { Tokens }
 

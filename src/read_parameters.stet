@@ -2,7 +2,7 @@
 // followed far enough to find what has to be declared first.
 import ./context { Context }
 import ./read_constant { skip_in_length }
-import ./read_declarator { check_name }
+import ./read_name { check_name }
 import ./reserved { is_keyword }
 import ./source { Origin }
 import ./tokens { Tokens, is_name }

@@ -1,11 +1,13 @@
 // Reads a C typedef, which may declare a struct or an enum in place.
 import ./context { Context }
+import ./declarations { Declaration }
 import ./names { Type }
-import ./read_declarator { Declarator, read_declarator }
+import ./read_base { Base, read_base, read_qualifiers }
+import ./read_declarator { Declarator, field_of, read_declarator }
 import ./read_enum { read_enum_type }
-import ./read_record {
-  Base, Declaration, end_passage, field_of, read_base, read_fields, read_qualifiers, read_tagged,
-}
+import ./read_name { read_tagged }
+import ./read_passage { end_passage }
+import ./read_record { read_fields }
 import ./records { Field, Kind, Record, Typedef }
 import ./reserved { is_keyword }
 import ./tokens { Tokens }
