@@ -1,7 +1,7 @@
 // What the names that have been declared so far mean, in all the files, and which can't be
 // declared.
 import ./constants { Flaw }
-import ./records { Count, Field, Kind, Length }
+import ./records { Count, Field, Kind, Length, Qualifier }
 import ./reserved { is_stdint_macro, is_stdint_type }
 import ./source { Origin }
 import ./tokens { Macro, Word }
@@ -12,7 +12,7 @@ pub type Meaning = macro(Macro) | member(Int) | type(Type) | unknown_type(Text)
 
 pub data Type {
   kind: Kind,
-  qualifiers: Text = "",
+  qualifiers: List<Qualifier> = [],
   dimensions: List<Length> = [],
   count: Count = 1,
   struct: Text? = none,  // The struct that it holds or points to.

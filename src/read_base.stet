@@ -3,62 +3,77 @@ import ./context { Context }
 import ./names { TagKeyword, Type }
 import ./numbers { Number, Sign }
 import ./read_name { read_tagged }
-import ./records { Kind }
+import ./records { Kind, Qualifier }
 import ./source { Origin }
 import ./tokens { Tokens }
 
-// The type that begins a declaration. One with no kind, such as void, can only be pointed to.
+// The words before the first declarator, and what they mean.
 pub data Base {
-  kind: Kind?,
-  spelling: Text,
-  qualifiers: Text,
+  spelling: Text,  // All but the qualifiers.
+  qualifiers: List<Qualifier>,
   origin: Origin,
-  named: Type? = none,
-  stands_for: Text? = none,  // The unknown type, if this is a typedef of one.
+  meaning: BaseMeaning,
+}
+
+pub type BaseMeaning =
+  | direct(Kind)         // It's spelled out, as `unsigned long` and `struct Cell` are.
+  | named(Type)          // It's a typedef's or an enum's name.
+  | unknown              // It can only be pointed to, as void and FILE can.
+  | named_unknown(Text)  // It's a typedef of such a type.
+
+// Returns the struct that it is, or is an array of.
+pub fn Base.held_struct(self) -> Str? {
+  match @meaning {
+    :direct(:record(name)) | :named(Type { kind: :record(name), .. }) => name
+    else => none
+  }
 }
 
 pub fn read_base(edit tokens: Tokens, edit context: Context) -> Base {
-  var qualifiers = read_qualifiers(edit tokens), words = List<Text>()
+  var qualifiers = read_qualifiers(edit tokens)
   origin = tokens.origin()
   context.names.refuse_macro(tokens.next, origin)
   if tokens.next == "union" { fail origin.mistake("unions aren't supported") }
 
-  var kind: Kind? = none, named: Type? = none, stands_for: Text? = none
-  if tokens.eat("struct") {
-    words.push(read_reference(:struct, edit tokens, edit context))
-    kind = :record(words[0])
+  (spelling, meaning) = if tokens.eat("struct") {
+    name = read_reference(:struct, edit tokens, edit context)
+    (name, BaseMeaning.direct(:record(name)))
   } else if tokens.eat("enum") {
-    words.push(read_reference(:enum, edit tokens, edit context))
-    some(:type(declared)) =
-      context.use(words[0]) else fail origin.mistake("{words[0]} isn't declared")
-    named = declared
+    name = read_reference(:enum, edit tokens, edit context)
+    some(:type(declared)) = context.use(name) else fail origin.mistake("{name} isn't declared")
+    (name, BaseMeaning.named(declared))
   } else if is_number_word(tokens.next) {
-    while is_number_word(tokens.next) {
-      words.push(tokens.word("a type"))
-      qualifiers.add(read_qualifiers(edit tokens))
-    }
-
-    kind = number_spelled(words).map(number => Kind.number(number))
+    read_number(edit tokens, edit qualifiers)
   } else {
-    words.push(tokens.word("a type or '}'"))
-    kind = standard_kind(words[0])
-    if kind is none and context.use_or_assume(words[0], origin) is some(meaning) {
-      match take meaning {
-        :type(declared) => named = declared
-        :unknown_type(unknown) => stands_for = unknown
-        :macro(_) | :member(_) => fail origin.mistake("{words[0]} isn't a type")
-      }
-    }
+    word = tokens.word("a type or '}'")
+    found = look_up(word, origin, edit context)
+    (word, found)
   }
 
-  qualifiers.add(read_qualifiers(edit tokens))
-  Base {
-    kind: kind else named?.kind,
-    spelling: words.join(" "),
-    qualifiers,
-    origin,
-    named,
-    stands_for,
+  qualifiers.append(read_qualifiers(edit tokens))
+  Base { spelling, qualifiers, origin, meaning }
+}
+
+// Reads a number's words, which may have qualifiers among them.
+fn read_number(edit tokens: Tokens, edit qualifiers: List<Qualifier>) -> (Text, BaseMeaning) {
+  var words = List<Text>()
+  while is_number_word(tokens.next) {
+    words.push(tokens.word("a type"))
+    qualifiers.append(read_qualifiers(edit tokens))
+  }
+
+  spelling = words.join(" ")
+  number = number_spelled(words) else return (spelling, :unknown)
+  (spelling, :direct(:number(number)))
+}
+
+fn look_up(word: Str, origin: Origin, edit context: Context) -> BaseMeaning {
+  if standard_kind(word) is some(kind) { return :direct(kind) }
+  meaning = context.use_or_assume(word, origin) else return :unknown
+  match take meaning {
+    :type(declared) => :named(declared)
+    :unknown_type(unknown) => :named_unknown(unknown)
+    :macro(_) | :member(_) => fail origin.mistake("{word} isn't a type")
   }
 }
 
@@ -72,10 +87,10 @@ fn read_reference(keyword: TagKeyword, edit tokens: Tokens, edit context: Contex
   fail tokens.origin().mistake("a struct or an enum can't be declared inside a struct")
 }
 
-pub fn read_qualifiers(edit tokens: Tokens) -> Text {
-  var qualifiers = ""
-  while tokens.next is "const" | "volatile" | "restrict" {
-    qualifiers.add("{tokens.next} ")
+pub fn read_qualifiers(edit tokens: Tokens) -> List<Qualifier> {
+  var qualifiers = List<Qualifier>()
+  while Qualifier.from_name(tokens.next) is some(qualifier) {
+    qualifiers.push(qualifier)
     tokens.advance()
   }
 
@@ -115,9 +130,4 @@ fn number_spelled(words: [Text]) -> Number? {
     "double" if signs.is_empty() => :double
     else => none
   }
-}
-
-pub fn Base.why_unknown(self) -> Text {
-  unknown = @stands_for else return "unknown type '{@spelling}'"
-  "{@spelling} stands for the unknown type '{unknown}', so it can only be pointed to"
 }

@@ -1,6 +1,7 @@
 // Reads a field's or a typedef's name, with the stars, lengths and parameters around it.
 import ./constants { plain_number }
 import ./context { Context }
+import ./names { Type }
 import ./read_base { Base, read_qualifiers }
 import ./read_constant { read_constant }
 import ./read_name { read_name }
@@ -32,7 +33,7 @@ pub fn read_declarator(
   while tokens.eat("(") { levels.push(read_stars(edit tokens)) }
   if levels.size > 1 and levels.all(stars => stars.is_empty()) { fail tokens.expected("'*'") }
   refuse_keyword_as_name(tokens, base, what)
-  if base.qualifiers.contains("restrict") and base.named?.kind is not some(:address) {
+  if base.qualifiers.has(:restrict) and base.meaning is not :named(Type { kind: :address, .. }) {
     fail base.origin.mistake("restrict can only qualify a pointer")
   }
 
@@ -53,7 +54,7 @@ pub fn read_declarator(
   }
 
   // Even an array that's only pointed to needs its items' size.
-  if layer is :array and base.kind is some(:record(item)) {
+  if layer is :array and base.held_struct() is some(item) {
     context.needs.need_body(item, :measured, turn)
   }
 
@@ -145,11 +146,18 @@ pub fn field_of(base: Base, take declarator: Declarator) -> Field {
   }
 
   if not stars.is_empty() { return field }
-  kind = base.kind else fail base.origin.mistake(base.why_unknown())
-  named = base.named else return Field { ..field, kind, spelling: base.spelling }
+  named = match base.meaning {
+    :direct(kind) => return Field { ..field, kind, spelling: base.spelling }
+    :named(declared) => declared
+    :unknown => fail base.origin.mistake("unknown type '{base.spelling}'")
+    :named_unknown(unknown) => fail base.origin.mistake(
+      "{base.spelling} stands for the unknown type '{unknown}', so it can only be pointed to"
+    )
+  }
+
   Field {
     ..field,
-    kind,
+    kind: named.kind,
     spelling: base.spelling,
     dimensions: field.dimensions + named.dimensions,
     count: times(count, named.count) else fail origin.mistake(too_large),

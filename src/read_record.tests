@@ -52,7 +52,7 @@ test "one declaration can have several fields, and a star belongs to just one" {
   fields = parse("const struct B *a, b[2][0x10], c[010];")
   expect fields.map(field => field.kind) == [:address, :record("struct B"), :record("struct B")]
   expect fields.map(field => field.count) == [1, 32, 8]
-  expect fields[1].declarator() == "b[2][16]" and fields[1].qualifiers == "const "
+  expect fields[1].declarator() == "b[2][16]" and fields[1].qualifiers == [:const]
 }
 
 test "each way to spell an address" {

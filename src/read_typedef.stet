@@ -8,7 +8,7 @@ import ./read_enum { read_enum_type }
 import ./read_name { read_tagged }
 import ./read_passage { end_passage }
 import ./read_record { read_fields }
-import ./records { Field, Kind, Record, Typedef }
+import ./records { Field, Kind, Qualifier, Record, Typedef, qualifier_prefix }
 import ./reserved { is_keyword }
 import ./tokens { Tokens }
 
@@ -35,7 +35,7 @@ pub fn read_typedef(edit tokens: Tokens, edit context: Context) -> Declaration? 
     base_after_body(edit tokens, kind, qualifiers)
   } else {
     rest = read_base(edit tokens, edit context)
-    if rest.named is none and rest.kind is some(:record(name)) { context.needs.announce(name) }
+    if rest.meaning is :direct(:record(name)) { context.needs.announce(name) }
     Base { ..rest, qualifiers: qualifiers + rest.qualifiers }
   }
 
@@ -54,7 +54,7 @@ fn read_in_place(
   edit tokens: Tokens,
   edit context: Context,
   take heading: List<Text>,
-  qualifiers: Str,
+  qualifiers: [Qualifier],
 ) -> Record {
   tokens.demand("struct")
   start = tokens.origin()
@@ -66,7 +66,7 @@ fn read_in_place(
   base = base_after_body(edit tokens, :record(spelling), qualifiers)
   declared = read_declarators(edit tokens, edit context, base)
   typedef = Typedef {
-    opening: "typedef {qualifiers}{spelling}",
+    opening: "typedef {qualifier_prefix(qualifiers)}{spelling}",
     closing: tokens.phrase_since(after_body),
   }
 
@@ -97,9 +97,10 @@ fn name_by_typedef(declared: [Field], edit context: Context) -> Text {
   name
 }
 
-fn base_after_body(edit tokens: Tokens, take kind: Kind, qualifiers: Str) -> Base {
+fn base_after_body(edit tokens: Tokens, take kind: Kind, qualifiers: [Qualifier]) -> Base {
   origin = tokens.origin()
-  Base { kind, spelling: "", qualifiers: qualifiers + read_qualifiers(edit tokens), origin }
+  after = read_qualifiers(edit tokens)
+  Base { spelling: "", qualifiers: qualifiers + after, origin, meaning: :direct(kind) }
 }
 
 // Passes all the tokens up to the ';' that ends a declaration, and returns them.
@@ -125,7 +126,7 @@ fn pass_declaration(edit tokens: Tokens) -> List<Text> {
 
 // Declares each name, and returns any field that the same words would declare in a struct.
 fn read_declarators(edit tokens: Tokens, edit context: Context, base: Base) -> List<Field> {
-  struct: Text? = if base.kind is some(:record(name)) { name } else { base.named?.struct }
+  struct: Text? = if base.meaning is :named(named) { named.struct } else { base.held_struct() }
   var fields = List<Field>()
   loop {
     start = tokens.origin()
@@ -144,8 +145,13 @@ fn read_declarators(edit tokens: Tokens, edit context: Context, base: Base) -> L
 
 // Returns the type that a typedef names, if C may have it but a field can only point to it.
 fn unknown_type(base: Base, declarator: Declarator) -> Text? {
-  if base.kind is not none or not declarator.stars.is_empty() { return none }
-  unknown = base.stands_for else base.spelling
+  if not declarator.stars.is_empty() { return none }
+  unknown = match base.meaning {
+    :direct(_) | :named(_) => return none
+    :unknown => base.spelling
+    :named_unknown(spelling) => spelling
+  }
+
   is_type = match unknown {
     "void" => declarator.dimensions.is_empty()
     "long double" | "double long" | "_Bool" => true

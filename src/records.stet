@@ -9,6 +9,15 @@ pub data Length { value: Count, wording: Frozen<Text>? = none }
 
 pub type Kind = number(Number) | address | record(Text)
 
+pub type Qualifier = const | volatile | restrict
+
+// Returns them as they stand before a type, such as "const volatile ".
+pub fn qualifier_prefix(qualifiers: [Qualifier]) -> Text {
+  var prefix = ""
+  for qualifier in qualifiers { prefix.add("{qualifier.name} ") }
+  prefix
+}
+
 // How a field, or the end of a record, was written. These are pieces of a Source's text.
 pub data Wording {
   text: Text = "",  // All since the previous field or the record's start, through the ',' or ';'.
@@ -19,14 +28,14 @@ pub data Wording {
 // Marks a field whose type is spelled by a typedef's or an enum's name.
 pub data Alias {
   dimension_count: Size = 0,  // How many of the field's last dimensions come from the typedef.
-  qualifiers: Text = "",      // The typedef's own.
+  qualifiers: List<Qualifier> = [],  // The typedef's own.
 }
 
 pub data Field {
   name: Text,
   kind: Kind,
-  spelling: Text,                 // The type as it's written, without its qualifiers.
-  qualifiers: Text = "",          // Such as "const ".
+  spelling: Text,  // The type as it's written, without its qualifiers.
+  qualifiers: List<Qualifier> = [],
   dimensions: List<Length> = [],  // Its own, and then any from its typedef.
   count: Count = 1,               // The product of the dimensions.
   alias: Frozen<Alias>? = none,
@@ -68,12 +77,9 @@ fn Field.own_dimensions(self) -> [Length] {
 }
 
 // Returns all its qualifiers, including its typedef's.
-pub fn Field.all_qualifiers(self) -> Text {
+pub fn Field.all_qualifiers(self) -> List<Qualifier> {
   var qualifiers = copy @qualifiers
   alias = @alias else return qualifiers
-  for word in alias.qualifiers.words() {
-    if not qualifiers.contains(word) { qualifiers.add("{word} ") }
-  }
-
+  for qualifier in alias.qualifiers { qualifiers.push_unique(qualifier) }
   qualifiers
 }

@@ -4,7 +4,7 @@ import ./findings { wire_summary }
 import ./header { Passage }
 import ./marks { mark }
 import ./plan { Plan }
-import ./records { Field, Record }
+import ./records { Field, Record, qualifier_prefix }
 import ./repair { Outcome }
 import ./source { original_bytes }
 
@@ -86,7 +86,8 @@ fn rewritten(plan: Plan, record: Record, fields: [Field]) -> Text {
   var text = "{record.typedef?.opening else record.name} \{\n"
   for field in fields {
     text.add(lines(field.wording.above, indent: "  "))
-    text.add("  {field.qualifiers}{field.spelling} {field.worded_declarator()};")
+    qualifiers = qualifier_prefix(field.qualifiers)
+    text.add("  {qualifiers}{field.spelling} {field.worded_declarator()};")
     text.add("{swap_mark(plan, field)}{trailing(field.wording.beside)}\n")
   }
 
