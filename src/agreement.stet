@@ -36,7 +36,7 @@ pub fn Comparison.first_disagreement(self) -> Disagreement? {
 fn Comparison.difference(self, index: Size) -> Difference? {
   claim (result is none) == @agrees_on(index)
 
-  kind = @fields[index].kind
+  kind = @fields[index].type.kind
   slot = @layouts[0].slots[index]
   if @layouts.any(layout => layout.slots[index].offset != slot.offset) { return :offset }
   if kind is :record(name) and @disputed.has(name) { return :inside }
@@ -59,7 +59,7 @@ pub spec fn Comparison.agrees_on(self, index: Int) -> Bool {
   field = @fields.get(index) else return false
   (every a in @layouts {
     every b in @layouts { a.slots.get(index) == b.slots.get(index) }
-  }) and @agrees_on_values(field.kind)
+  }) and @agrees_on_values(field.type.kind)
 }
 
 pub spec fn Comparison.agrees_on_values(self, kind: Kind) -> Bool {

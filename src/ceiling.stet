@@ -10,7 +10,9 @@ pub spec fn ceiling(fields: [Field], scope: Scope) -> Int {
   decreases (scope.size(), fields.size + 1)
 
   last = fields.last() else return 15
-  ceiling(fields[..fields.size - 1], scope) + 15 + item_ceiling(last.kind, scope) * last.count
+  ceiling(fields[..fields.size - 1], scope)
+    + 15
+    + item_ceiling(last.type.kind, scope) * last.type.count
 }
 
 pub spec fn item_ceiling(kind: Kind, scope: Scope) -> Int {
@@ -55,7 +57,8 @@ pub proof fn rewritten_under_ceiling(
   claim rewritten_size(fields, scope, machines) <= ceiling(fields, declared)
 
   rooms = fields.map(
-    field => common_room(widened(field.kind, machines), scope, machines).times(field.count)
+    field => common_room(widened(field.type.kind, machines), scope, machines)
+      .times(field.type.count)
   )
 
   rooms_under_ceiling(rooms, least_alignment(machines), fields, declared)
@@ -63,7 +66,7 @@ pub proof fn rewritten_under_ceiling(
 
 proof fn rooms_under_ceiling(rooms: [Room], least: Alignment, fields: [Field], declared: Scope) {
   require rooms.size == fields.size and every i, field in fields {
-    0 <= rooms[i].size <= item_ceiling(field.kind, declared) * field.count
+    0 <= rooms[i].size <= item_ceiling(field.type.kind, declared) * field.type.count
   }
 
   claim 0 <= end_of(rooms) <= ceiling(fields, declared) - 15

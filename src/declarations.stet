@@ -43,10 +43,10 @@ pub fn Declarations.add_record(
 ) {
   for at, field in record.fields {
     invariant every done in record.fields[..at] {
-      done.kind is not :record(name) or needs.has(:declaration(:record(name)))
+      done.type.kind is not :record(name) or needs.has(:declaration(:record(name)))
     }
 
-    if field.kind is :record(inner) { needs.put(:declaration(:record(inner))) }
+    if field.type.kind is :record(inner) { needs.put(:declaration(:record(inner))) }
   }
 
   id = Id.record(record.name)
@@ -100,6 +100,6 @@ pub spec fn Declarations.record_of(self, id: Id) -> Record? { @by_id.get(id)?.re
 spec fn is_filed_rightly(id: Id, declared: Declared) -> Bool {
   record = declared.record else return id is :passage(_)
   id == :record(record.name) and every field in record.fields {
-    field.kind is not :record(inner) or declared.needs.has(:declaration(:record(inner)))
+    field.type.kind is not :record(inner) or declared.needs.has(:declaration(:record(inner)))
   }
 }

@@ -4,7 +4,7 @@ import ./input { read_input }
 import ./machine { ByteOrder, Machine, natural_alignments }
 import ./numbers { Number }
 import ./plan { Plan }
-import ./records { Count, Field, Length }
+import ./records { Count, Field, Length, Type }
 import ./report { Section, print_report }
 import ./source { Source }
 
@@ -82,11 +82,15 @@ pub fn rules_of(machines: [Machine]) -> Text {
 
 pub fn number_field(name: Str, number: Number, count: Count = 1) -> Field {
   dimensions: List<Length> = if count == 1 { [] } else { [Length { value: count }] }
-  Field { name, kind: :number(number), spelling: number.spelling(), dimensions, count }
+  Field {
+    name,
+    type: Type { kind: :number(number), dimensions, count },
+    spelling: number.spelling(),
+  }
 }
 
 pub fn record_field(name: Str, record: Str) -> Field {
-  Field { name, kind: :record(record), spelling: "struct {record}" }
+  Field { name, type: Type { kind: :record(record) }, spelling: "struct {record}" }
 }
 
 pub fn byte_field(name: Str, count: Count = 1) -> Field {

@@ -88,7 +88,7 @@ fn changes(outcome: Outcome) -> List<Text> {
     if field.is_padding {
       next = outcome.record.fields.get(declared_at)
       place = if next is some(following) { "before {following.name}" } else { "at the end" }
-      lines.push("{bytes(field.count)} of padding {place}")
+      lines.push("{bytes(field.type.count)} of padding {place}")
       continue
     }
 
@@ -96,7 +96,7 @@ fn changes(outcome: Outcome) -> List<Text> {
     declared_at += 1
     if before.spelling == field.spelling { continue }
     var line = "{field.name}: {before.spelling} becomes {field.spelling}"
-    if before.kind is :number(:plain_char) {
+    if before.type.kind is :number(:plain_char) {
       line.add(", to hold -128 to 255 (if it's text, declare it unsigned char)")
     }
 
@@ -113,7 +113,7 @@ fn swaps(plan: Plan, outcome: Outcome) -> List<Text> {
 }
 
 fn obstacle(machines: [Machine], field: Field) -> Text {
-  match field.kind {
+  match field.type.kind {
     :address => "{field.name} is a raw address: send an index or an offset instead"
     :number(:double) => {
       names = machines.filter(machine => machine.double == 4).map(machine => machine.name)

@@ -8,7 +8,7 @@ import ./widths { narrowest_common }
 // Whether every machine can address the record, and each record inside it.
 pub spec fn fits(fields: [Field], scope: Scope, machines: [Machine]) -> Bool {
   is_addressable(common_size(fields, scope, machines), machines)
-    and every field in fields { item_fits(field.kind, scope, machines) }
+    and every field in fields { item_fits(field.type.kind, scope, machines) }
 }
 
 pub spec fn item_fits(kind: Kind, scope: Scope, machines: [Machine]) -> Bool {
@@ -16,7 +16,7 @@ pub spec fn item_fits(kind: Kind, scope: Scope, machines: [Machine]) -> Bool {
   :after(latest, fields, earlier) = scope else return true
   if latest != name { return item_fits(kind, earlier, machines) }
   is_addressable(common_size(fields, earlier, machines), machines)
-    and every field in fields { item_fits(field.kind, earlier, machines) }
+    and every field in fields { item_fits(field.type.kind, earlier, machines) }
 }
 
 pub spec fn is_addressable(size: Int, machines: [Machine]) -> Bool {
@@ -32,7 +32,8 @@ pub spec fn common_size(fields: [Field], scope: Scope, machines: [Machine]) -> I
 // The size with the narrowest common widths, on a machine with everyone's strictest alignments.
 pub spec fn rewritten_size(fields: [Field], scope: Scope, machines: [Machine]) -> Int {
   rooms = fields.map(
-    field => common_room(widened(field.kind, machines), scope, machines).times(field.count)
+    field => common_room(widened(field.type.kind, machines), scope, machines)
+      .times(field.type.count)
   )
   room_for_all(rooms, least_alignment(machines)).size
 }

@@ -57,9 +57,9 @@ pub fn Target.lay_out(self, fields: [Field]) -> Layout {
     prove @rooms(fields[..at + 1]) == @rooms(fields)[..at + 1]
     proof end_only_grows(@rooms(fields), at)
     proof end_only_grows(@rooms(fields), at + 1)
-    shape = @shape(field.kind)
+    shape = @shape(field.type.kind)
     offset = to_size(end.round_up(shape.alignment))
-    size = to_size(i128(shape.size) * field.count)
+    size = to_size(i128(shape.size) * field.type.count)
     slots.push(Slot { offset, size })
     end = to_size(offset + size)
     alignment = max(alignment, shape.alignment)
@@ -93,10 +93,12 @@ pub spec fn Target.record_alignment(self, fields: [Field]) -> Alignment {
 pub spec fn Target.rooms(self, fields: [Field]) -> [Room] { fields.map(field => @room(field)) }
 
 pub spec fn Target.room(self, field: Field) -> Room {
-  Room { size: @field_size(field), alignment: @item_alignment(field.kind) }
+  Room { size: @field_size(field), alignment: @item_alignment(field.type.kind) }
 }
 
-pub spec fn Target.field_size(self, field: Field) -> Int { @item_size(field.kind) * field.count }
+pub spec fn Target.field_size(self, field: Field) -> Int {
+  @item_size(field.type.kind) * field.type.count
+}
 
 pub spec fn Target.item_size(self, kind: Kind) -> Size {
   match kind {
@@ -128,7 +130,7 @@ pub proof fn same_shapes_same_layout(
 
 pub spec fn have_same_shapes(fields: [Field], a: Target, b: Target) -> Bool {
   a.machine.record_alignment == b.machine.record_alignment and every field in fields {
-    a.item_size(field.kind) == b.item_size(field.kind)
-      and a.item_alignment(field.kind) == b.item_alignment(field.kind)
+    a.item_size(field.type.kind) == b.item_size(field.type.kind)
+      and a.item_alignment(field.type.kind) == b.item_alignment(field.type.kind)
   }
 }

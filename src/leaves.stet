@@ -19,17 +19,17 @@ pub fn each_leaf<E>(plan: Plan, outcome: Outcome, visit: fn(Leaf) fails E) {
   while stack.pop() is some(cursor) {
     revision = plan.outcome_of(cursor.record).revision
     field = revision.fields.get(cursor.field) else continue
-    if field.is_padding or cursor.item == field.count {
+    if field.is_padding or cursor.item == field.type.count {
       stack.push(Cursor { ..cursor, field: cursor.field + 1, item: 0 })
       continue
     }
 
     slot = revision.layouts[0].slots[cursor.field]
-    offset = cursor.start + slot.offset + cursor.item * (slot.size / field.count)
+    offset = cursor.start + slot.offset + cursor.item * (slot.size / field.type.count)
     path.truncate(cursor.path_size)
     path.add("{field.name}{subscripts(field, cursor.item)}")
     stack.push(Cursor { ..cursor, item: cursor.item + 1 })
-    match field.kind {
+    match field.type.kind {
       :number(number) => visit(Leaf { path, offset, format: plan.machines[0].format(number) })
       :record(inner) => {
         path.add(".")
@@ -42,8 +42,8 @@ pub fn each_leaf<E>(plan: Plan, outcome: Outcome, visit: fn(Leaf) fails E) {
 
 // The last subscript changes fastest.
 fn subscripts(field: Field, item: Size) -> Text {
-  var text = "", stride: Int = field.count
-  for length in field.dimensions {
+  var text = "", stride: Int = field.type.count
+  for length in field.type.dimensions {
     stride /= length.value
     text.add("[{item / stride % length.value}]")
   }

@@ -1,7 +1,7 @@
 // What the names that have been declared so far mean, in all the files, and which can't be
 // declared.
 import ./constants { Flaw }
-import ./records { Count, Field, Kind, Length, Qualifier }
+import ./records { Kind, Type }
 import ./reserved { is_stdint_macro, is_stdint_type }
 import ./source { Origin }
 import ./tokens { Macro, Word }
@@ -9,24 +9,6 @@ import ./tokens { Macro, Word }
 // An enum's type is filed under its name as C spells it, such as "enum Mode". A typedef of an
 // unknown type, such as void or FILE, has that type's spelling.
 pub type Meaning = macro(Macro) | member(Int) | type(Type) | unknown_type(Text)
-
-pub data Type {
-  kind: Kind,
-  qualifiers: List<Qualifier> = [],
-  dimensions: List<Length> = [],
-  count: Count = 1,
-  struct: Text? = none,  // The struct that it holds or points to.
-}
-
-pub fn Type.of(field: Field, take struct: Text?) -> Type {
-  Type {
-    kind: field.kind,
-    qualifiers: field.all_qualifiers(),
-    dimensions: field.dimensions,
-    count: field.count,
-    struct,
-  }
-}
 
 pub type Names {
   meanings: Map<Text, Meaning> = Map(),

@@ -129,7 +129,7 @@ fn why_unmet(declared: Declared, provider: Id, is_cycle: Bool) -> Text {
   if provider is :record(inner) {
     fault = "{inner} {if is_cycle { "contains itself" } else { "isn't declared" }}"
     if declared.record is some(outer)
-        and outer.fields.first_where(field => field.kind == :record(inner)) is some(field) {
+        and outer.fields.first_where(field => field.type.kind == :record(inner)) is some(field) {
       return "in {outer.name.trim_prefix("struct ")}.{field.name}, {fault}"
     }
 

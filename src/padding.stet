@@ -1,7 +1,7 @@
 // Inserts bytes of padding wherever any machine would, so that no machine has to.
 import ./layout { Layout, Slot, Target, max_size, to_size }
 import ./machine { Alignment }
-import ./records { Count, Field, Kind, Length }
+import ./records { Count, Field, Kind, Length, Type }
 import ./rooms { Room, aligned, alignment_of, end_of, end_only_grows, room_for_all, strictest }
 
 const byte: Kind = :number(:fixed(:unsigned, :bits8))
@@ -25,7 +25,7 @@ pub fn pad(fields: [Field], targets: [Target], reserved: Set<Text> = Set()) -> L
   // The padding is all that changes.
   claim if succeeds { without_padding(result) == without_padding(fields) }
   claim if succeeds {
-    every field in result { fields.has(field) or field.kind == byte }
+    every field in result { fields.has(field) or field.type.kind == byte }
   }
 
   var names = PaddingNames { taken: Set.of(fields.map(field => field.name)), reserved }
@@ -45,7 +45,7 @@ pub fn pad(fields: [Field], targets: [Target], reserved: Set<Text> = Set()) -> L
       == strict_rooms(fields[..at], targets) + [strict_room(field, targets)]
     prove strict_rooms(fields[..at + 1], targets) == strict_rooms(fields, targets)[..at + 1]
     proof end_only_grows(strict_rooms(fields, targets), at + 1)
-    packer.pad_to(strictest_alignment(field.kind, targets), edit names)
+    packer.pad_to(strictest_alignment(field.type.kind, targets), edit names)
     packer.push(field)
   }
 
@@ -73,7 +73,7 @@ fn Packer.pad_to(edit self, alignment: Alignment, edit names: PaddingNames) {
 
   claim if succeeds { without_padding(@fields) == without_padding(old @fields) }
   claim if succeeds {
-    every field in @fields { (old @fields).has(field) or field.kind == byte }
+    every field in @fields { (old @fields).has(field) or field.type.kind == byte }
   }
 
   @alignment = max(@alignment, alignment)
@@ -82,10 +82,10 @@ fn Packer.pad_to(edit self, alignment: Alignment, edit names: PaddingNames) {
 }
 
 fn Packer.push(edit self, field: Field) {
-  proved require has_common_size(field.kind, @targets)
+  proved require has_common_size(field.type.kind, @targets)
   proved require every target in @targets {
-    @end % target.item_alignment(field.kind) == 0
-      and target.item_alignment(field.kind) <= @alignment
+    @end % target.item_alignment(field.type.kind) == 0
+      and target.item_alignment(field.type.kind) <= @alignment
   }
 
   claim identical(@targets, old @targets) and @alignment == old @alignment
@@ -93,7 +93,7 @@ fn Packer.push(edit self, field: Field) {
   claim if succeeds { @end == old @end + @targets[0].field_size(field) }
   claim fails == (old @end + @targets[0].field_size(field) > max_size)
 
-  @end = to_size(@end + i128(@targets[0].shape(field.kind).size) * field.count)
+  @end = to_size(@end + i128(@targets[0].shape(field.type.kind).size) * field.type.count)
   @fields.push(field)
 }
 
@@ -123,10 +123,8 @@ fn strictest_alignment(kind: Kind, targets: [Target]) -> Alignment {
 fn padding(take name: Text, count: Count) -> Field {
   Field {
     name,
-    kind: byte,
+    type: Type { kind: byte, dimensions: [Length { value: count }], count },
     spelling: "uint8_t",
-    dimensions: [Length { value: count }],
-    count,
     is_padding: true,
   }
 }
@@ -153,7 +151,7 @@ pub spec fn strict_rooms(fields: [Field], targets: [Target]) -> [Room] {
 
 pub spec fn strict_room(field: Field, targets: [Target]) -> Room {
   first = targets.first() else return Room { size: 0, alignment: 1 }
-  Room { size: first.field_size(field), alignment: strict_alignment(field.kind, targets) }
+  Room { size: first.field_size(field), alignment: strict_alignment(field.type.kind, targets) }
 }
 
 pub spec fn strict_alignment(kind: Kind, targets: [Target]) -> Alignment {
@@ -165,7 +163,7 @@ pub spec fn strict_least(targets: [Target]) -> Alignment {
 }
 
 pub spec fn have_common_sizes(fields: [Field], targets: [Target]) -> Bool {
-  every field in fields { has_common_size(field.kind, targets) }
+  every field in fields { has_common_size(field.type.kind, targets) }
 }
 
 pub spec fn has_common_size(kind: Kind, targets: [Target]) -> Bool {
@@ -184,7 +182,7 @@ pub spec fn is_packed(target: Target, fields: [Field]) -> Bool {
 pub spec fn has_no_gaps(target: Target, fields: [Field]) -> Bool {
   last = fields.last() else return true
   before = fields[..fields.size - 1]
-  has_no_gaps(target, before) and target.end(before) % target.item_alignment(last.kind) == 0
+  has_no_gaps(target, before) and target.end(before) % target.item_alignment(last.type.kind) == 0
 }
 
 // Two machines that add no padding, and agree on each field's size, agree on every offset.
@@ -197,7 +195,7 @@ pub proof fn packed_layouts_agree(
 ) {
   require is_packed(a, fields), is_packed(b, fields)
   require a.is_layout_of(on_a, fields), b.is_layout_of(on_b, fields)
-  require every field in fields { a.item_size(field.kind) == b.item_size(field.kind) }
+  require every field in fields { a.item_size(field.type.kind) == b.item_size(field.type.kind) }
   claim on_a.size == on_b.size and on_a.slots == on_b.slots
 
   prove every i in 0..fields.size { on_a.slots[i] == on_b.slots[i] } by {
@@ -210,7 +208,7 @@ pub proof fn packed_layouts_agree(
 
 pub proof fn ends_agree(fields: [Field], a: Target, b: Target, count: Int) {
   require has_no_gaps(a, fields), has_no_gaps(b, fields), 0 <= count <= fields.size
-  require every field in fields { a.item_size(field.kind) == b.item_size(field.kind) }
+  require every field in fields { a.item_size(field.type.kind) == b.item_size(field.type.kind) }
   claim has_no_gaps(a, fields[..count]) and has_no_gaps(b, fields[..count])
   claim a.end(fields[..count]) == b.end(fields[..count])
 

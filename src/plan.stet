@@ -85,7 +85,7 @@ pub fn Plan.new(input: Input, wire: ByteOrder? = none) -> Plan {
 
   prove every i, outcome in all {
     not outcome.revision.verdict.is_portable()
-      or every field in outcome.revision.fields { has_one_format(field.kind, input.machines) }
+      or every field in outcome.revision.fields { has_one_format(field.type.kind, input.machines) }
   } by {
     portable_formats_agree(all, input.records, input.machines, i)
   }
@@ -116,7 +116,7 @@ pub fn Plan.outcome_of(self, record: Str) -> read Outcome {
 // Whether a revised field's bytes depend on the byte order. In a portable record, each number has
 // one width, so any machine can say what that is.
 pub fn Plan.is_order_sensitive(self, field: Field) -> Bool {
-  match field.kind {
+  match field.type.kind {
     :number(number) => @machines[0].format(number).width > 1
     :record(name) => @order_sensitive.has(name)
     :address => false
@@ -151,7 +151,7 @@ pub fn Plan.is_all_portable(self) -> Bool {
 // on an inner record says to swap that record's marked fields. Nothing may be marked in vain.
 spec fn Plan.is_marked_rightly(self, machine: Machine, field: Field) -> Bool {
   is_marked = @swaps(machine, field)
-  match field.kind {
+  match field.type.kind {
     :number(number) =>
       is_right_to_swap(is_marked, machine.stated_format(number).width, machine.order, @wire)
     :record(name) => every inner in @outcomes {

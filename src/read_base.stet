@@ -1,9 +1,9 @@
 // Reads the type that begins a field's or a typedef's declaration.
 import ./context { Context }
-import ./names { TagKeyword, Type }
+import ./names { TagKeyword }
 import ./numbers { Number, Sign }
 import ./read_name { read_tagged }
-import ./records { Kind, Qualifier }
+import ./records { Kind, Qualifier, Type }
 import ./source { Origin }
 import ./tokens { Tokens }
 
@@ -27,6 +27,11 @@ pub fn Base.held_struct(self) -> Str? {
     :direct(:record(name)) | :named(Type { kind: :record(name), .. }) => name
     else => none
   }
+}
+
+// Returns the struct that it holds or points to.
+pub fn Base.struct(self) -> Str? {
+  if @meaning is :named(named) { named.struct() } else { @held_struct() }
 }
 
 pub fn read_base(edit tokens: Tokens, edit context: Context) -> Base {

@@ -9,7 +9,7 @@ fn value(length: Str, before: Str = "") -> Text {
     return message.trim_prefix("b.h:1:22: ")
   }
 
-  "{plan.outcomes[0].record.fields[0].count}"
+  "{plan.outcomes[0].record.fields[0].type.count}"
 }
 
 test "operators bind as they do in C" {

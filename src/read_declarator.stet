@@ -1,23 +1,24 @@
 // Reads a field's or a typedef's name, with the stars, lengths and parameters around it.
 import ./constants { plain_number }
 import ./context { Context }
-import ./names { Type }
 import ./read_base { Base, read_qualifiers }
 import ./read_constant { read_constant }
 import ./read_name { read_name }
 import ./read_parameters { skip_parameters }
-import ./records { Alias, Count, Field, Length }
+import ./records { Count, Length, Type }
 import ./reserved { is_keyword }
 import ./source { Origin }
 import ./tokens { Tokens }
 
+// A name and what's written around it, which mean nothing without a Base.
 pub data Declarator {
   name: Text,
   origin: Origin,
   stars: Text,                    // Such as "*" or "(*)". It's empty unless this declares pointers.
   dimensions: List<Length> = [],  // Its own, and not those of what it points to.
-  count: Count = 1,
 }
+
+pub fn Declarator.is_pointer(self) -> Bool { not @stars.is_empty() }
 
 // What the part of a declarator that has been read ends in, going outward from the name.
 type Layer = name | pointer | array | function
@@ -46,9 +47,10 @@ pub fn read_declarator(
   }
 
   turn = context.needs.turn()
-  var layer = Layer.name
+  var layer = Layer.name, count: Count = 1
   while levels.pop() is some(stars) {
-    layer = declarator.read_suffixes(edit tokens, edit context, layer)
+    if layer is not :name { count = 1 }
+    layer = declarator.read_suffixes(edit tokens, edit context, layer, edit count)
     if not stars.is_empty() { layer = :pointer }
     if not levels.is_empty() { tokens.demand(")") }
   }
@@ -61,28 +63,28 @@ pub fn read_declarator(
   declarator
 }
 
+// `count` is the product of the array's lengths so far, so that the one that makes it too large is
+// blamed.
 fn Declarator.read_suffixes(
   edit self,
   edit tokens: Tokens,
   edit context: Context,
   inner: Layer,
+  edit count: Count,
 ) -> Layer {
   if inner is :pointer and tokens.eat("(") {
     skip_parameters(edit tokens, edit context)
     return :function
   }
 
-  var layer = inner, count: Count = if inner is :name { @count } else { 1 }
+  var layer = inner
   while layer is not :function and tokens.eat("[") {
     // An array that's pointed to needs no length.
     if layer is not :pointer or tokens.next != "]" {
       start = tokens.origin()
       (value, wording) = read_length(edit tokens, edit context)
       count = times(count, value) else fail start.mistake(too_large)
-      if layer is :name {
-        @dimensions.push(Length { value, wording })
-        @count = count
-      }
+      if layer is :name { @dimensions.push(Length { value, wording }) }
     }
 
     tokens.demand("]")
@@ -134,36 +136,33 @@ fn refuse_keyword_as_name(tokens: Tokens, base: Base, what: Str) {
   }
 }
 
-pub fn field_of(base: Base, take declarator: Declarator) -> Field {
-  Declarator { name, origin, stars, dimensions, count } = take declarator
-  field = Field {
-    name,
-    kind: :address,
-    spelling: "{base.spelling} {stars}",
-    qualifiers: base.qualifiers,
-    dimensions,
-    count,
+// Returns the type that the base and this give the name.
+pub fn Declarator.type_on(self, base: Base) -> Type {
+  var built = Type { kind: :address, qualifiers: base.qualifiers, dimensions: @dimensions }
+  if @is_pointer() {
+    if base.struct() is some(struct) { built.pointee = Frozen.of(copy struct) }
+  } else {
+    match base.meaning {
+      :direct(kind) => built.kind = kind
+      :named(named) => {
+        built.kind = named.kind
+        built.pointee = named.pointee
+        built.dimensions.extend(named.dimensions)
+        for qualifier in named.qualifiers { built.qualifiers.push_unique(qualifier) }
+      }
+      :unknown => fail base.origin.mistake("unknown type '{base.spelling}'")
+      :named_unknown(unknown) => fail base.origin.mistake(
+        "{base.spelling} stands for the unknown type '{unknown}', so it can only be pointed to"
+      )
+    }
   }
 
-  if not stars.is_empty() { return field }
-  named = match base.meaning {
-    :direct(kind) => return Field { ..field, kind, spelling: base.spelling }
-    :named(declared) => declared
-    :unknown => fail base.origin.mistake("unknown type '{base.spelling}'")
-    :named_unknown(unknown) => fail base.origin.mistake(
-      "{base.spelling} stands for the unknown type '{unknown}', so it can only be pointed to"
-    )
-  }
+  built.count = count_of(built.dimensions) else fail @origin.mistake(too_large)
+  built
+}
 
-  Field {
-    ..field,
-    kind: named.kind,
-    spelling: base.spelling,
-    dimensions: field.dimensions + named.dimensions,
-    count: times(count, named.count) else fail origin.mistake(too_large),
-    alias: Frozen.of(Alias {
-      dimension_count: named.dimensions.size,
-      qualifiers: named.qualifiers,
-    }),
-  }
+fn count_of(dimensions: [Length]) -> Count? {
+  var count: Count = 1
+  for length in dimensions { count = try times(count, length.value) }
+  count
 }

@@ -2,12 +2,11 @@
 import ./constants { Flaw, to_int }
 import ./context { Context }
 import ./declarations { Declaration }
-import ./names { Type }
 import ./numbers { enum_holding }
 import ./read_constant { read_constant }
 import ./read_name { read_name, read_tagged }
 import ./read_passage { end_passage, read_inner_macros }
-import ./records { Kind }
+import ./records { Kind, Type }
 import ./tokens { Tokens }
 
 // Reads an enum that's a declaration by itself.

@@ -18,7 +18,7 @@ fn stored(members: Str, machines: Str = two_machines) -> Text {
     return message
   }
 
-  :number(number) = plan.outcomes[0].record.fields[0].kind else panic("an enum is a number")
+  :number(number) = plan.outcomes[0].record.fields[0].type.kind else panic("an enum is a number")
   Format { encoding: :integer(sign), width } =
     plan.machines[0].format(number) else panic("it's an integer")
   "{sign.name} {width}"

@@ -1,11 +1,11 @@
 // Reads a C struct whose fields are numbers, other structs, pointers, or arrays of those.
 import ./context { Context }
 import ./declarations { Declaration }
-import ./read_base { read_base }
-import ./read_declarator { field_of, read_declarator }
+import ./read_base { Base, read_base }
+import ./read_declarator { Declarator, read_declarator }
 import ./read_name { read_tagged }
 import ./read_passage { end_passage, read_inner_macros }
-import ./records { Field, Record }
+import ./records { Alias, Field, Record }
 import ./source { Origin }
 import ./tokens { Tokens }
 
@@ -42,7 +42,7 @@ pub fn read_fields(
       turn = context.needs.turn()
       declarator = read_declarator(edit tokens, edit context, base, "a field's name")
       field = field_of(base, declarator)
-      if field.kind is :record(inner) { context.needs.need_body(inner, :held, turn) }
+      if field.type.kind is :record(inner) { context.needs.need_body(inner, :held, turn) }
       if taken.has(field.name) {
         fail field_start.mistake("{name} has two fields named {field.name}")
       }
@@ -58,4 +58,19 @@ pub fn read_fields(
 
   if fields.is_empty() { fail start.mistake("{name} has no fields") }
   fields
+}
+
+fn field_of(base: Base, take declarator: Declarator) -> Field {
+  field_type = declarator.type_on(base)
+  var field = Field { name: take declarator.name, type: field_type, spelling: base.spelling }
+  if not declarator.stars.is_empty() {
+    field.spelling.add(" {declarator.stars}")
+  } else if base.meaning is :named(_) {
+    field.alias = Frozen.of(Alias {
+      own_qualifiers: base.qualifiers.size,
+      own_dimensions: declarator.dimensions.size,
+    })
+  }
+
+  field
 }

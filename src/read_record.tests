@@ -22,7 +22,7 @@ fn problem(body: Str) -> Text {
 }
 
 fn meaning(spelling: Str) -> Text {
-  :number(number) = parse("{spelling} x;")[0].kind else return "not a number"
+  :number(number) = parse("{spelling} x;")[0].type.kind else return "not a number"
   number.spelling()
 }
 
@@ -50,9 +50,10 @@ test "each way to spell a number" {
 
 test "one declaration can have several fields, and a star belongs to just one" {
   fields = parse("const struct B *a, b[2][0x10], c[010];")
-  expect fields.map(field => field.kind) == [:address, :record("struct B"), :record("struct B")]
-  expect fields.map(field => field.count) == [1, 32, 8]
-  expect fields[1].declarator() == "b[2][16]" and fields[1].qualifiers == [:const]
+  expect fields.map(field => field.type.kind)
+    == [:address, :record("struct B"), :record("struct B")]
+  expect fields.map(field => field.type.count) == [1, 32, 8]
+  expect fields[1].declarator() == "b[2][16]" and fields[1].type.qualifiers == [:const]
 }
 
 test "each way to spell an address" {
@@ -66,8 +67,8 @@ test "each way to spell an address" {
   )
 
   [field] = parse(declaration) else panic("expected one field")
-  expect field.name == "a" and field.kind == :address and field.count == 1
-  expect parse("char *(*handlers[3])(void);")[0].count == 3
+  expect field.name == "a" and field.type.kind == :address and field.type.count == 1
+  expect parse("char *(*handlers[3])(void);")[0].type.count == 3
 }
 
 test "what can't be laid out is refused" {
@@ -165,7 +166,7 @@ test "a pointer to any type is a raw address, and an array of them is counted" (
   expect body_of(file).ends_with("struct B \{\n  int32_t b;\n};")
   outcome = plan_of([file]).outcomes[0]
   expect outcome.revision.verdict == :unportable([0])
-  expect outcome.record.fields[0].count == built.addresses
+  expect outcome.record.fields[0].type.count == built.addresses
 }
 
 test "a typedef of an unknown type can only be pointed to" {

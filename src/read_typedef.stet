@@ -1,16 +1,19 @@
 // Reads a C typedef, which may declare a struct or an enum in place.
 import ./context { Context }
 import ./declarations { Declaration }
-import ./names { Type }
+import ./names { Names }
 import ./read_base { Base, read_base, read_qualifiers }
-import ./read_declarator { Declarator, field_of, read_declarator }
+import ./read_declarator { Declarator, read_declarator }
 import ./read_enum { read_enum_type }
 import ./read_name { read_tagged }
 import ./read_passage { end_passage }
 import ./read_record { read_fields }
-import ./records { Field, Kind, Qualifier, Record, Typedef, qualifier_prefix }
+import ./records { Kind, Qualifier, Record, Type, Typedef, qualifier_prefix }
 import ./reserved { is_keyword }
 import ./tokens { Tokens }
+
+// One of the names that a typedef declares.
+data Synonym { name: Text, type: Type }
 
 // Returns none if it only repeats an earlier typedef.
 pub fn read_typedef(edit tokens: Tokens, edit context: Context) -> Declaration? {
@@ -39,9 +42,9 @@ pub fn read_typedef(edit tokens: Tokens, edit context: Context) -> Declaration? 
     Base { ..rest, qualifiers: qualifiers + rest.qualifiers }
   }
 
-  for declared in read_declarators(edit tokens, edit context, base) {
+  for synonym in read_declarators(edit tokens, edit context, base) {
     // C allows a name for a struct that's still to come, but not an array of one.
-    if declared.kind is :record(inner) and not declared.dimensions.is_empty() {
+    if synonym.type.kind is :record(inner) and not synonym.type.dimensions.is_empty() {
       context.needs.need_body(inner, :held)
     }
   }
@@ -64,16 +67,16 @@ fn read_in_place(
     read_fields(edit tokens, edit context, if has_tag { spelling } else { "this struct" }, start)
   after_body = tokens.origin()
   base = base_after_body(edit tokens, :record(spelling), qualifiers)
-  declared = read_declarators(edit tokens, edit context, base)
+  synonyms = read_declarators(edit tokens, edit context, base)
   typedef = Typedef {
     opening: "typedef {qualifier_prefix(qualifiers)}{spelling}",
     closing: tokens.phrase_since(after_body),
   }
 
-  name = if has_tag { spelling } else { name_by_typedef(declared, edit context) }
+  name = if has_tag { spelling } else { name_by_typedef(synonyms, edit context.names) }
   Record {
     name,
-    is_named: has_tag or declared.any(field => is_struct_itself(field)),
+    is_named: has_tag or synonyms.any(synonym => synonym.is_struct_itself()),
     fields,
     heading,
     typedef: Frozen.of(typedef),
@@ -81,17 +84,17 @@ fn read_in_place(
   }
 }
 
-// Whether one of a typedef's names is neither a pointer nor an array.
-fn is_struct_itself(declared: Field) -> Bool {
-  declared.kind is :record(_) and declared.dimensions.is_empty()
+// Whether a typedef's name is neither a pointer nor an array.
+fn Synonym.is_struct_itself(self) -> Bool {
+  @type.kind is :record(_) and @type.dimensions.is_empty()
 }
 
 // Chooses the name of a struct with no tag, and points the typedef's names at it.
-fn name_by_typedef(declared: [Field], edit context: Context) -> Text {
-  plain = declared.first_where(field => is_struct_itself(field))
-  name = plain?.name else declared[0].name
-  for field in declared {
-    if field.kind is :record(_) { context.names.set_kind(field.name, :record(name)) }
+fn name_by_typedef(synonyms: [Synonym], edit names: Names) -> Text {
+  plain = synonyms.first_where(synonym => synonym.is_struct_itself())
+  name = plain?.name else synonyms[0].name
+  for synonym in synonyms {
+    if synonym.type.kind is :record(_) { names.set_kind(synonym.name, :record(name)) }
   }
 
   name
@@ -124,28 +127,27 @@ fn pass_declaration(edit tokens: Tokens) -> List<Text> {
   words
 }
 
-// Declares each name, and returns any field that the same words would declare in a struct.
-fn read_declarators(edit tokens: Tokens, edit context: Context, base: Base) -> List<Field> {
-  struct: Text? = if base.meaning is :named(named) { named.struct } else { base.held_struct() }
-  var fields = List<Field>()
+// Declares each name, and returns those whose types are known.
+fn read_declarators(edit tokens: Tokens, edit context: Context, base: Base) -> List<Synonym> {
+  var synonyms = List<Synonym>()
   loop {
     start = tokens.origin()
     declarator = read_declarator(edit tokens, edit context, base, "the typedef's name")
     if unknown_type(base, declarator) is some(unknown) {
       context.declare(declarator.name, :unknown_type(unknown), start)
     } else {
-      field = field_of(base, declarator)
-      context.declare(field.name, :type(Type.of(field, struct)), start)
-      fields.push(field)
+      synonym = Synonym { name: declarator.name, type: declarator.type_on(base) }
+      context.declare(synonym.name, :type(synonym.type), start)
+      synonyms.push(synonym)
     }
 
-    if not tokens.eat(",") { return fields }
+    if not tokens.eat(",") { return synonyms }
   }
 }
 
 // Returns the type that a typedef names, if C may have it but a field can only point to it.
 fn unknown_type(base: Base, declarator: Declarator) -> Text? {
-  if not declarator.stars.is_empty() { return none }
+  if declarator.is_pointer() { return none }
   unknown = match base.meaning {
     :direct(_) | :named(_) => return none
     :unknown => base.spelling

@@ -45,7 +45,7 @@ test "a pointer is a raw address, whatever it's called" {
   typedef = each("void *T", "uintptr_t T", "int (*T)(void)", "FILE *T[2]", "struct Hidden U, *T")
   plan = plan_of(["typedef {typedef}; typedef int Row[3]; struct A \{ T t; Row *row; };"])
   expect plan.outcomes[0].revision.verdict == :unportable([0, 1])
-  expect plan.outcomes[0].record.fields[1].count == 1
+  expect plan.outcomes[0].record.fields[1].type.count == 1
 }
 
 test "a typedef names only what a field can be or point to" {

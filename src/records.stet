@@ -18,6 +18,20 @@ pub fn qualifier_prefix(qualifiers: [Qualifier]) -> Text {
   prefix
 }
 
+// What a field's or a typedef's type comes to, with every typedef in it followed.
+pub data Type {
+  kind: Kind,
+  qualifiers: List<Qualifier> = [],  // Its own, and then any others from its typedef.
+  dimensions: List<Length> = [],     // Its own, and then any from its typedef.
+  count: Count = 1,                  // The product of the dimensions.
+  pointee: Frozen<Text>? = none,     // The struct that an address leads to, if it does.
+}
+
+// Returns the struct that it holds or points to.
+pub fn Type.struct(self) -> Str? {
+  if @kind is :record(name) { name } else { (try @pointee)[..] }
+}
+
 // How a field, or the end of a record, was written. These are pieces of a Source's text.
 pub data Wording {
   text: Text = "",  // All since the previous field or the record's start, through the ',' or ';'.
@@ -25,19 +39,14 @@ pub data Wording {
   beside: List<Text> = [],  // The comments after it, on the same line.
 }
 
-// Marks a field whose type is spelled by a typedef's or an enum's name.
-pub data Alias {
-  dimension_count: Size = 0,  // How many of the field's last dimensions come from the typedef.
-  qualifiers: List<Qualifier> = [],  // The typedef's own.
-}
+// Marks a field whose type is spelled by a typedef's or an enum's name. It counts the qualifiers
+// and dimensions that the field adds to that name's.
+pub data Alias { own_qualifiers: Size, own_dimensions: Size }
 
 pub data Field {
   name: Text,
-  kind: Kind,
+  type: Type,
   spelling: Text,  // The type as it's written, without its qualifiers.
-  qualifiers: List<Qualifier> = [],
-  dimensions: List<Length> = [],  // Its own, and then any from its typedef.
-  count: Count = 1,               // The product of the dimensions.
   alias: Frozen<Alias>? = none,
   is_padding: Bool = false,  // True only for padding that a repair has just inserted.
   wording: Wording = Wording {},
@@ -73,13 +82,10 @@ pub fn Field.worded_declarator(self) -> Text {
 }
 
 fn Field.own_dimensions(self) -> [Length] {
-  @dimensions[..@dimensions.size - (@alias?.dimension_count else 0)]
+  @type.dimensions[..@alias?.own_dimensions else @type.dimensions.size]
 }
 
-// Returns all its qualifiers, including its typedef's.
-pub fn Field.all_qualifiers(self) -> List<Qualifier> {
-  var qualifiers = copy @qualifiers
-  alias = @alias else return qualifiers
-  for qualifier in alias.qualifiers { qualifiers.push_unique(qualifier) }
-  qualifiers
+// Returns those that are written before its spelling.
+pub fn Field.own_qualifiers(self) -> [Qualifier] {
+  @type.qualifiers[..@alias?.own_qualifiers else @type.qualifiers.size]
 }

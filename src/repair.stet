@@ -13,7 +13,7 @@ import ./padding {
   ends_agree, is_packed, packed_layout_is_full, pad, packed_layouts_agree, padded_size,
   strict_alignment, strict_least, strict_room, strict_rooms, without_padding,
 }
-import ./records { Field, Kind, Record }
+import ./records { Field, Kind, Record, Type }
 import ./rules {
   all_agree, are_full, are_outcomes_of, is_outcome_of, is_portable_if_possible, is_revision_of,
   keeps_rules, loses_nothing, revised_scope,
@@ -116,7 +116,7 @@ fn examine(record: Record, declared: Shelf, revised: Shelf, reserved: Set<Text>)
   // If the machines agree on a record, they agree on all that it contains, so none of that changed.
   prove if disagreement is none {
     every field in record.fields {
-      field.kind is not :record(name) or not declared.disputed.has(name)
+      field.type.kind is not :record(name) or not declared.disputed.has(name)
     }
   }
 
@@ -155,7 +155,8 @@ fn revise(fields: [Field], layouts: [Layout], shelf: Shelf, reserved: Set<Text>)
   claim if succeeds { is_revision_of(result, fields, shelf.machines) }
   claim if succeeds { shelf.are_layouts_of(result.layouts, result.fields) }
   claim if succeeds {
-    (result.verdict is :unportable(_)) == any field in fields { not shelf.is_settled(field.kind) }
+    (result.verdict is :unportable(_))
+      == any field in fields { not shelf.is_settled(field.type.kind) }
   }
 
   claim if succeeds and result.verdict.is_portable() {
@@ -169,7 +170,7 @@ fn revise(fields: [Field], layouts: [Layout], shelf: Shelf, reserved: Set<Text>)
 
   claim if succeeds and result.verdict.is_portable() {
     result.layouts[0].size == common
-      and every field in result.fields { shelf.is_settled(field.kind) }
+      and every field in result.fields { shelf.is_settled(field.type.kind) }
   }
 
   claim if succeeds and result.verdict is :repaired {
@@ -198,7 +199,10 @@ fn revise(fields: [Field], layouts: [Layout], shelf: Shelf, reserved: Set<Text>)
 }
 
 fn rewrite(fields: [Field], shelf: Shelf, reserved: Set<Text>) -> Revision {
-  proved require every field in fields { shelf.is_settled(field.kind) and not field.is_padding }
+  proved require every field in fields {
+    shelf.is_settled(field.type.kind) and not field.is_padding
+  }
+
   proved require is_agreed_if_settled(shelf)
 
   claim if fails {
@@ -211,11 +215,11 @@ fn rewrite(fields: [Field], shelf: Shelf, reserved: Set<Text>) -> Revision {
   }
 
   claim if succeeds {
-    every field in result.fields { shelf.is_settled(field.kind) }
+    every field in result.fields { shelf.is_settled(field.type.kind) }
   }
 
   claim if succeeds {
-    every field in result.fields { field.kind is :number(_) or fields.has(field) }
+    every field in result.fields { field.type.kind is :number(_) or fields.has(field) }
   }
 
   claim if succeeds { are_full(result.layouts) }
@@ -252,11 +256,11 @@ fn rewrite(fields: [Field], shelf: Shelf, reserved: Set<Text>) -> Revision {
   }
 
   prove every field in wider {
-    shelf.is_settled(field.kind) and shelf.scope.agrees_inside(field.kind, shelf.machines)
+    shelf.is_settled(field.type.kind) and shelf.scope.agrees_inside(field.type.kind, shelf.machines)
   }
 
   prove every field in padded {
-    shelf.is_settled(field.kind) and shelf.scope.agrees_inside(field.kind, shelf.machines)
+    shelf.is_settled(field.type.kind) and shelf.scope.agrees_inside(field.type.kind, shelf.machines)
   }
 
   proof comparison_follows_scope(shelf, layouts, padded)
@@ -264,10 +268,10 @@ fn rewrite(fields: [Field], shelf: Shelf, reserved: Set<Text>) -> Revision {
 }
 
 fn widen(field: Field, machines: [Machine]) -> Field {
-  proved require field.kind is not :number(number) or has_common_type(number, machines)
+  proved require field.type.kind is not :number(number) or has_common_type(number, machines)
 
   // A typedef's or an enum's name stays just if it still means the field's type on every machine.
-  claim if field.kind is :number(before) and result.kind is :number(after) {
+  claim if field.type.kind is :number(before) and result.type.kind is :number(after) {
     if field.alias is not none and every machine in machines {
       machine.stated_format(after) == machine.stated_format(before)
     } {
@@ -277,16 +281,11 @@ fn widen(field: Field, machines: [Machine]) -> Field {
     }
   }
 
-  :number(number) = field.kind else return field
+  :number(number) = field.type.kind else return field
   common = common_type(number, machines)
   keeps_name = field.alias is not none
     and machines.all(machine => machine.format(common) == machine.format(number))
-  if keeps_name { return Field { ..field, kind: :number(common) } }
-  Field {
-    ..field,
-    kind: :number(common),
-    spelling: common.spelling(),
-    qualifiers: field.all_qualifiers(),
-    alias: none,
-  }
+  widened_type = Type { ..field.type, kind: :number(common) }
+  if keeps_name { return Field { ..field, type: widened_type } }
+  Field { ..field, type: widened_type, spelling: common.spelling(), alias: none }
 }

@@ -45,7 +45,10 @@ test "an inner record that agrees can still be aligned differently" {
 
 test "an address is unportable even where its size agrees, and so is all that contains it" {
   records = [
-    record("A", [int_field("a"), Field { name: "b", kind: :address, spelling: "char *" }]),
+    record("A", [
+      int_field("a"),
+      Field { name: "b", type: Type { kind: :address }, spelling: "char *" },
+    ]),
     record("B", [record_field("a", "A")]),
     record("C", [record_field("a", "B"), byte_field("b"), record_field("c", "A")]),
   ]

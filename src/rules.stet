@@ -120,9 +120,9 @@ pub spec fn is_revision_of(revision: Revision, fields: [Field], machines: [Machi
   if revision.verdict is not :repaired and revision.fields != fields { return false }
   if not revision.verdict.is_portable() { return true }
   all_agree(revision.layouts)
-    and (every field in revision.fields { field.kind is :number(_) or fields.has(field) })
+    and (every field in revision.fields { field.type.kind is :number(_) or fields.has(field) })
     and loses_nothing(without_padding(revision.fields), fields, machines)
-    and every field in fields { field.kind is not :address }
+    and every field in fields { field.type.kind is not :address }
 }
 
 pub spec fn all_agree(layouts: [Layout]) -> Bool {
@@ -135,9 +135,9 @@ pub spec fn all_agree(layouts: [Layout]) -> Bool {
 pub spec fn loses_nothing(after: [Field], before: [Field], machines: [Machine]) -> Bool {
   after.size == before.size and every i in 0..before.size {
     after[i].name == before[i].name
-      and after[i].dimensions == before[i].dimensions
-      and after[i].count == before[i].count
-      and keeps_values(after[i].kind, before[i].kind, machines)
+      and after[i].type.dimensions == before[i].type.dimensions
+      and after[i].type.count == before[i].type.count
+      and keeps_values(after[i].type.kind, before[i].type.kind, machines)
   }
 }
 

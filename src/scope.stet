@@ -31,7 +31,7 @@ pub spec fn is_inner_first(records: [Record]) -> Bool {
 
 pub spec fn Scope.can_declare(self, record: Record) -> Bool {
   not @declares(record.name)
-    and every field in record.fields { field.kind is not :record(inner) or @declares(inner) }
+    and every field in record.fields { field.type.kind is not :record(inner) or @declares(inner) }
 }
 
 pub spec fn Scope.are_layouts_of(
@@ -49,14 +49,15 @@ pub spec fn Scope.rooms(self, fields: [Field], machine: Machine) -> [Room] {
   decreases (@size(), fields.size + 1)
 
   last = fields.last() else return []
-  item = @item_room(last.kind, machine)
-  @rooms(fields[..fields.size - 1], machine) + [item.times(last.count)]
+  item = @item_room(last.type.kind, machine)
+  @rooms(fields[..fields.size - 1], machine) + [item.times(last.type.count)]
 }
 
 pub proof fn room_of_each(scope: Scope, fields: [Field], machine: Machine) {
   claim scope.rooms(fields, machine).size == fields.size
   claim every i, field in fields {
-    scope.rooms(fields, machine)[i] == scope.item_room(field.kind, machine).times(field.count)
+    scope.rooms(fields, machine)[i]
+      == scope.item_room(field.type.kind, machine).times(field.type.count)
   }
 }
 
@@ -89,7 +90,7 @@ pub spec fn Scope.agrees_before(self, end: Int, fields: [Field], machines: [Mach
 
 pub spec fn Scope.agrees_at(self, index: Int, fields: [Field], machines: [Machine]) -> Bool {
   field = fields.get(index) else return false
-  @has_one_place(index, fields, machines) and @agrees_inside(field.kind, machines)
+  @has_one_place(index, fields, machines) and @agrees_inside(field.type.kind, machines)
 }
 
 pub spec fn Scope.agrees_inside(self, kind: Kind, machines: [Machine]) -> Bool {
@@ -103,7 +104,7 @@ pub spec fn Scope.agrees_inside(self, kind: Kind, machines: [Machine]) -> Bool {
       if latest != name { return earlier.agrees_inside(kind, machines) }
       earlier.has_one_size(fields, machines) and every index, field in fields {
         earlier.has_one_place(index, fields, machines)
-          and earlier.agrees_inside(field.kind, machines)
+          and earlier.agrees_inside(field.type.kind, machines)
       }
     }
   }
@@ -133,7 +134,7 @@ pub spec fn Scope.holds(self, kind: Kind, leaf: Kind) -> Bool {
   :record(name) = kind else return kind == leaf
   :after(latest, fields, earlier) = self else return false
   if latest != name { return earlier.holds(kind, leaf) }
-  any field in fields { earlier.holds(field.kind, leaf) }
+  any field in fields { earlier.holds(field.type.kind, leaf) }
 }
 
 // An obstacle is a raw address, or a double if the machines differ on its size.
@@ -142,5 +143,5 @@ pub spec fn Scope.holds_obstacle(self, kind: Kind, machines: [Machine]) -> Bool 
 }
 
 pub spec fn Scope.has_obstacle(self, fields: [Field], machines: [Machine]) -> Bool {
-  any field in fields { @holds_obstacle(field.kind, machines) }
+  any field in fields { @holds_obstacle(field.type.kind, machines) }
 }

@@ -81,11 +81,11 @@ pub fn Shelf.add(edit self, name: Str, fields: [Field], layouts: [Layout], is_co
 
 // Returns the positions of the fields that no choice of widths or padding could make portable.
 pub fn Shelf.obstacles(self, fields: [Field]) -> List<Size> {
-  claim result.is_empty() == every field in fields { @is_settled(field.kind) }
+  claim result.is_empty() == every field in fields { @is_settled(field.type.kind) }
 
   var found = List<Size>()
   for index, field in fields {
-    if not @is_settled(field.kind) { found.push(index) }
+    if not @is_settled(field.type.kind) { found.push(index) }
   }
 
   found

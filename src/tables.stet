@@ -43,7 +43,7 @@ pub fn offset_table(plan: Plan, outcome: Outcome, machine_index: Size) -> Text {
 fn gap(start: Int, end: Int) -> List<Text> { ["{start}", "{end - start}", "", "(gap)"] }
 
 fn note(plan: Plan, outcome: Outcome, machine: Machine, field: Field) -> Text {
-  if field.kind is :address { return "raw address" }
+  if field.type.kind is :address { return "raw address" }
   if not outcome.revision.verdict.is_portable() or not plan.swaps(machine, field) { return "" }
   swap_action(field)
 }

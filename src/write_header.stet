@@ -86,7 +86,7 @@ fn rewritten(plan: Plan, record: Record, fields: [Field]) -> Text {
   var text = "{record.typedef?.opening else record.name} \{\n"
   for field in fields {
     text.add(lines(field.wording.above, indent: "  "))
-    qualifiers = qualifier_prefix(field.qualifiers)
+    qualifiers = qualifier_prefix(field.own_qualifiers())
     text.add("  {qualifiers}{field.spelling} {field.worded_declarator()};")
     text.add("{swap_mark(plan, field)}{trailing(field.wording.beside)}\n")
   }
@@ -101,8 +101,8 @@ fn swap_mark(plan: Plan, field: Field) -> Text {
 }
 
 pub fn swap_action(field: Field) -> Text {
-  if field.kind is :record(_) { return "swap its marked fields" }
-  if field.count > 1 { "swap each" } else { "swap" }
+  if field.type.kind is :record(_) { return "swap its marked fields" }
+  if field.type.count > 1 { "swap each" } else { "swap" }
 }
 
 fn lines(comments: [Text], indent: Str) -> Text {

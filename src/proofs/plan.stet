@@ -16,7 +16,7 @@ proof fn inner_records_come_first(outcomes: [Outcome], records: [Record], machin
     every i in 0..=later {
       (i == later or outcomes[i].record.name != outcomes[later].record.name)
         and every field in outcomes[i].revision.fields {
-          field.kind != :record(outcomes[later].record.name)
+          field.type.kind != :record(outcomes[later].record.name)
         }
     }
   }
@@ -45,11 +45,11 @@ proof fn portable_formats_agree(
 
   spec revision = outcomes[index].revision
   claim not revision.verdict.is_portable()
-    or every field in revision.fields { has_one_format(field.kind, machines) }
+    or every field in revision.fields { has_one_format(field.type.kind, machines) }
 
   scope = revised_scope(outcomes[..index])
   if revision.verdict.is_portable() {
-    prove every at, field in revision.fields { has_one_format(field.kind, machines) } by {
+    prove every at, field in revision.fields { has_one_format(field.type.kind, machines) } by {
       prove scope.agrees_at(at, revision.fields, machines)
     }
   }

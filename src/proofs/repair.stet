@@ -28,16 +28,17 @@ spec fn is_agreed_if_settled(shelf: Shelf) -> Bool {
 
 proof fn padding_follows_scope(shelf: Shelf, fields: [Field], wider: [Field]) {
   require wider.size == fields.size and every i, field in fields {
-    wider[i].kind == widened(field.kind, shelf.machines) and wider[i].count == field.count
+    wider[i].type.kind == widened(field.type.kind, shelf.machines)
+      and wider[i].type.count == field.type.count
   }
 
   claim padded_size(wider, shelf.targets) == rewritten_size(fields, shelf.scope, shelf.machines)
 
   prove every field in wider {
     strict_room(field, shelf.targets)
-      == common_room(field.kind, shelf.scope, shelf.machines).times(field.count)
+      == common_room(field.type.kind, shelf.scope, shelf.machines).times(field.type.count)
   } by {
-    prove shelf.targets.map(target => target.item_alignment(field.kind))
-      == shelf.machines.map(machine => shelf.scope.item_room(field.kind, machine).alignment)
+    prove shelf.targets.map(target => target.item_alignment(field.type.kind))
+      == shelf.machines.map(machine => shelf.scope.item_room(field.type.kind, machine).alignment)
   }
 }

@@ -18,8 +18,8 @@ pub proof fn rooms_follow_scope(shelf: Shelf, fields: [Field]) {
 // Whether the shelf's word on each of these inner records is what their declarations give.
 pub spec fn Shelf.knows_disputes(self, fields: [Field]) -> Bool {
   every field in fields {
-    field.kind is not :record(name)
-      or @disputed.has(name) == not @scope.agrees_inside(field.kind, @machines)
+    field.type.kind is not :record(name)
+      or @disputed.has(name) == not @scope.agrees_inside(field.type.kind, @machines)
   }
 }
 
