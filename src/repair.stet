@@ -13,7 +13,7 @@ import ./padding {
   ends_agree, is_packed, packed_layout_is_full, pad, packed_layouts_agree, padded_size,
   strict_alignment, strict_least, strict_room, strict_rooms, without_padding,
 }
-import ./records { Field, Kind, Record, Type }
+import ./records { Field, Kind, Record }
 import ./rules {
   all_agree, are_full, are_outcomes_of, is_outcome_of, is_portable_if_possible, is_revision_of,
   keeps_rules, loses_nothing, revised_scope,
@@ -285,7 +285,7 @@ fn widen(field: Field, machines: [Machine]) -> Field {
   common = common_type(number, machines)
   keeps_name = field.alias is not none
     and machines.all(machine => machine.format(common) == machine.format(number))
-  widened_type = Type { ..field.type, kind: :number(common) }
-  if keeps_name { return Field { ..field, type: widened_type } }
-  Field { ..field, type: widened_type, spelling: common.spelling(), alias: none }
+  var wider = copy field
+  wider.type.kind = :number(common)
+  if keeps_name { wider } else { Field { ..wider, spelling: common.spelling(), alias: none } }
 }

@@ -1,4 +1,5 @@
 import ./examples { birds, byte_field, crane, heron, long_field, number_field, record_field, wren }
+import ./records { Type }
 
 fn record(name: Str, fields: [Field]) -> Record { Record { name, fields } }
 

@@ -76,6 +76,7 @@ pub fn is_name(token: Str) -> Bool { is_word(token) and not token[0].is_digit() 
 
 fn Tokens.read_gap(edit self) {
   @gap.clear()
+  if @scanner.peek_byte() is some(byte) and byte != '/' and not spaces.has(byte) { return }
   var is_trailing = true
   loop {
     space = @scanner.eat_while(spaces)
