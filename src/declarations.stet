@@ -79,7 +79,16 @@ pub data TagSources {
 
 // Returns the declaration that this attempt puts before `id` to meet one of its needs, if any.
 pub fn Declarations.provider(self, id: Id, need: Need, attempt: Attempt) -> Id? {
+  // The order's claims rest on this function, so these say which needs it can't pass over.
   claim if need is :declaration(other) { result == other }
+  claim if need is :announcer(other) and attempt is :first { result == other }
+  claim if need is :body(name) and attempt is :second(_) and @by_id.has(:record(name)) {
+    result == Id.record(name) or id == :record(name)
+  }
+
+  claim if need is :tag(tag, _) and attempt is :second(sources) {
+    result is not none or sources.standard.has(tag)
+  }
 
   match (need, attempt) {
     (:declaration(other), _) | (:announcer(other), :first) => other

@@ -22,6 +22,19 @@ pub fn arrange(declarations: Declarations, take standard_tags: List<Text>) -> Or
     }
   }
 
+  // Whichever attempt is chosen, nothing is left out or comes before a declaration that it uses.
+  claim if succeeds {
+    every id, _ in declarations.by_id { result.ids.has(id) }
+  }
+
+  claim if succeeds {
+    every i, id in result.ids {
+      declarations.by_id.get(id) is some(declared) and every need in declared.needs {
+        need is not :declaration(used) or result.ids[..i].has(used)
+      }
+    }
+  }
+
   first = in_order(declarations, :first)
   var sources = TagSources { standard: standard_tags }
   if suits_pointers(first.ids, declarations, sources) { return first }

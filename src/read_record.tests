@@ -33,19 +33,10 @@ test "each way to spell a number" {
   expect meaning("signed") == "int" and meaning("unsigned") == "unsigned int"
   expect meaning("long int") == "long" and meaning("long unsigned") == "unsigned long"
   expect meaning("long unsigned int long") == "unsigned long long"
-  same = each(
-    "short",
-    "int",
-    "long",
-    "long long",
-    "float",
-    "double",
-    "int8_t",
-    "uint16_t",
-    "int32_t",
-    "uint64_t",
-  )
+  same = each("short", "int", "long", "long long", "float", "double")
   expect meaning(same) == same
+  fixed = "{each("int", "uint")}{each(8, 16, 32, 64)}_t"
+  expect meaning(fixed) == fixed
 }
 
 test "one declaration can have several fields, and a star belongs to just one" {
