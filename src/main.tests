@@ -7,6 +7,8 @@ import ./source { Mistake }
 
 const machines: [u8] = embed "../example/machines.txt"
 const weather: [u8] = embed "../example/weather.h"
+const sensor: [u8] = embed "../example/sensor.txt"
+const readme: [u8] = embed "../README.md"
 const weather_report: [u8] = embed "../example/report.txt"
 
 pub const unportable_line = "onelayout: some records are unportable, and the findings say why\n"
@@ -17,6 +19,7 @@ pub fn with_tool(scene: fn()) {
   files: [(Str, [u8])] = [
     ("machines", machines),
     ("weather.h", weather),
+    ("example/sensor.txt", sensor),
     ("point.h", "struct Point \{ int x; };"),
   ]
 
@@ -34,6 +37,22 @@ test "the example, which has an unportable record" with scenarios {
   with_tool(() => {
     expect run_command("machines weather.h")
       == CommandResult { exit_code: 1, stdout: text(weather_report), stderr: unportable_line }
+  })
+}
+
+// Returns the text as a block of code in Markdown, with the blank lines around it.
+fn code_block(code: Str) -> Text {
+  lines = code.lines().map(line => if line.is_empty() { "\n" } else { "    {line}\n" })
+  "\n\n{lines.join("")}\n"
+}
+
+test "README.md's first example runs as it's shown" with scenarios {
+  arguments = "--only {each("findings", "declarations")} example/sensor.txt"
+  with_tool(() => {
+    result = run_command(arguments)
+    expect result.exit_code == 0 and result.stderr.is_empty()
+    expect readme.contains(code_block(text(sensor)))
+    expect readme.contains(code_block("$ tmp/onelayout {arguments}\n{result.stdout}"))
   })
 }
 
