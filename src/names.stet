@@ -8,7 +8,10 @@ import ./tokens { Macro, Word }
 
 // An enum's type is filed under its name as C spells it, such as "enum Mode". A typedef of an
 // unknown type, such as void or FILE, has that type's spelling.
-pub type Meaning = macro(Macro) | member(Int) | type(Type) | unknown_type(Text)
+pub type Meaning = macro(Macro) | member(Int) | type(NamedType) | unknown_type(Text)
+
+// `struct` is the one that it holds or points to, which a parameter's length may look inside.
+pub data NamedType { type: Type, struct: Text? = none }
 
 pub type Names {
   meanings: Map<Text, Meaning> = Map(),
@@ -72,7 +75,7 @@ pub fn Names.declare(edit self, name: Str, take meaning: Meaning, origin: Origin
 
 pub fn Names.set_kind(edit self, typedef: Str, take kind: Kind) {
   some(:type(declared)) = edit @meanings.get(typedef) else panic("it has just been declared")
-  declared.kind = kind
+  declared.type.kind = kind
 }
 
 // Returns false if the typedef only repeats an earlier one.

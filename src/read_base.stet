@@ -1,9 +1,9 @@
 // Reads the type that begins a field's or a typedef's declaration.
 import ./context { Context }
-import ./names { TagKeyword }
+import ./names { NamedType, TagKeyword }
 import ./numbers { Number, Sign }
 import ./read_name { read_tagged }
-import ./records { Kind, Qualifier, Type }
+import ./records { Kind, Qualifier }
 import ./source { Origin }
 import ./tokens { Tokens }
 
@@ -17,21 +17,26 @@ pub data Base {
 
 pub type BaseMeaning =
   | direct(Kind)         // It's spelled out, as `unsigned long` and `struct Cell` are.
-  | named(Type)          // It's a typedef's or an enum's name.
+  | named(NamedType)     // It's a typedef's or an enum's name.
   | unknown              // It can only be pointed to, as void and FILE can.
   | named_unknown(Text)  // It's a typedef of such a type.
 
 // Returns the struct that it is, or is an array of.
 pub fn Base.held_struct(self) -> Str? {
   match @meaning {
-    :direct(:record(name)) | :named(Type { kind: :record(name), .. }) => name
+    :direct(:record(name)) => name
+    :named(named) if named.type.kind is :record(name) => name
     else => none
   }
 }
 
 // Returns the struct that it holds or points to.
 pub fn Base.struct(self) -> Str? {
-  if @meaning is :named(named) { named.struct() } else { @held_struct() }
+  if @meaning is :named(named) { named.struct } else { @held_struct() }
+}
+
+pub fn Base.is_named_pointer(self) -> Bool {
+  @meaning is :named(named) and named.type.kind is :address
 }
 
 pub fn read_base(edit tokens: Tokens, edit context: Context) -> Base {

@@ -34,7 +34,7 @@ pub fn read_declarator(
   while tokens.eat("(") { levels.push(read_stars(edit tokens)) }
   if levels.size > 1 and levels.all(stars => stars.is_empty()) { fail tokens.expected("'*'") }
   refuse_keyword_as_name(tokens, base, what)
-  if base.qualifiers.has(:restrict) and base.meaning is not :named(Type { kind: :address, .. }) {
+  if base.qualifiers.has(:restrict) and not base.is_named_pointer() {
     fail base.origin.mistake("restrict can only qualify a pointer")
   }
 
@@ -139,16 +139,13 @@ fn refuse_keyword_as_name(tokens: Tokens, base: Base, what: Str) {
 // Returns the type that the base and this give the name.
 pub fn Declarator.type_on(self, base: Base) -> Type {
   var built = Type { kind: :address, qualifiers: base.qualifiers, dimensions: @dimensions }
-  if @is_pointer() {
-    if base.struct() is some(struct) { built.pointee = Frozen.of(copy struct) }
-  } else {
+  if not @is_pointer() {
     match base.meaning {
       :direct(kind) => built.kind = kind
       :named(named) => {
-        built.kind = named.kind
-        built.pointee = named.pointee
-        built.dimensions.extend(named.dimensions)
-        for qualifier in named.qualifiers { built.qualifiers.push_unique(qualifier) }
+        built.kind = named.type.kind
+        built.dimensions.extend(named.type.dimensions)
+        for qualifier in named.type.qualifiers { built.qualifiers.push_unique(qualifier) }
       }
       :unknown => fail base.origin.mistake("unknown type '{base.spelling}'")
       :named_unknown(unknown) => fail base.origin.mistake(

@@ -2,6 +2,7 @@
 import ./constants { Flaw, to_int }
 import ./context { Context }
 import ./declarations { Declaration }
+import ./names { NamedType }
 import ./numbers { enum_holding }
 import ./read_constant { read_constant }
 import ./read_name { read_name, read_tagged }
@@ -39,7 +40,10 @@ pub fn read_enum_type(edit tokens: Tokens, edit context: Context) -> Kind {
 
   tokens.demand("}")
   kind = Kind.number(enum_holding(values))
-  if name is some(tagged) { context.declare(tagged, :type(Type { kind }), start) }
+  if name is some(tagged) {
+    context.declare(tagged, :type(NamedType { type: Type { kind } }), start)
+  }
+
   kind
 }
 

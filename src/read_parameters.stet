@@ -108,7 +108,7 @@ fn Scan.see_word(edit self, word: Str, origin: Origin, edit context: Context) {
     }
     "enum" => _ = context.use_or_assume("enum {word}", origin)
     "(" | "," => if context.use_or_assume(word, origin) is some(:type(declared)) {
-      @see_type(declared.struct(), is_held: declared.kind is :record(_), edit context)
+      @see_type(declared.struct, is_held: declared.type.kind is :record(_), edit context)
     } else if is_keyword(word) {
       @level.struct = none
     } else {

@@ -1,7 +1,7 @@
 // Reads a C typedef, which may declare a struct or an enum in place.
 import ./context { Context }
 import ./declarations { Declaration }
-import ./names { Names }
+import ./names { NamedType, Names }
 import ./read_base { Base, read_base, read_qualifiers }
 import ./read_declarator { Declarator, read_declarator }
 import ./read_enum { read_enum_type }
@@ -137,7 +137,8 @@ fn read_declarators(edit tokens: Tokens, edit context: Context, base: Base) -> L
       context.declare(declarator.name, :unknown_type(unknown), start)
     } else {
       synonym = Synonym { name: declarator.name, type: declarator.type_on(base) }
-      context.declare(synonym.name, :type(synonym.type), start)
+      named = NamedType { type: synonym.type, struct: base.struct() }
+      context.declare(synonym.name, :type(named), start)
       synonyms.push(synonym)
     }
 

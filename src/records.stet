@@ -24,12 +24,6 @@ pub data Type {
   qualifiers: List<Qualifier> = [],  // Its own, and then any others from its typedef.
   dimensions: List<Length> = [],     // Its own, and then any from its typedef.
   count: Count = 1,                  // The product of the dimensions.
-  pointee: Frozen<Text>? = none,     // The struct that an address leads to, if it does.
-}
-
-// Returns the struct that it holds or points to.
-pub fn Type.struct(self) -> Str? {
-  if @kind is :record(name) { name } else { (try @pointee)[..] }
 }
 
 // How a field, or the end of a record, was written. These are pieces of a Source's text.
